@@ -1,0 +1,16 @@
+# Notes
+
+## Open questions
+- **What are the city's numbers?** SPEC.md gives no tolerance, cover or minimum slopes, so they're settings. The defaults are common design values, and an engineer should confirm them.
+- **Is cover measured to the invert, or to the top of the pipe?** SPEC.md says the invert, and that's what is checked. So a wide pipe can pass with its top above the ground.
+- **Which length is a slope taken over?** It's the horizontal distance between the two manholes, after snapping, since that's the pipe that joins the network.
+- **What does the elevation service look like?** SPEC.md doesn't say, so README.md gives the call that this service makes.
+- **What should a second survey of a pipe do?** An exact repeat is rejected as a duplicate. One that differs at all is added beside the first, since twin pipes exist. Nothing corrects or removes an accepted pipe or a manhole.
+
+## Rules that must always hold
+1. A snapped endpoint never moves farther than the tolerance.
+2. If two manholes lie equally close to an endpoint, its segment is held, and only a reviewer chooses between them.
+3. No accepted segment flows uphill, or falls less than the minimum slope for its diameter.
+4. No accepted invert is above the ground at its manhole minus the required cover.
+5. A proposed manhole joins the network only when a reviewer confirms it.
+6. Nothing that a crew uploaded is lost: the file is kept as it was sent, and each of its segments is accepted, rejected with a reason, or still waiting.
