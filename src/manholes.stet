@@ -1,0 +1,38 @@
+// The routes for the city's manholes.
+import error
+import json { Json }
+import server/http { Request, Response, Staff }
+import server/verbs { Verbs }
+import ./geometry { Coordinate, Point }
+import ./state { Manhole, database }
+
+pub fn add_routes(edit router: http.Router<Text>) {
+  router.with(http.Options { max_body: 2 << 20, cpu: 2s }, group => {
+    group.write("POST /manholes", register)
+  })
+}
+
+type ManholeId = Text where 1 <= it.size <= 100
+
+data NewManhole is Json { id: ManholeId, x: Coordinate, y: Coordinate }
+data NewManholes is Json { manholes: List<NewManhole> } where manholes.size <= 10_000
+data Registered is Json { added: Int }
+
+// Adds manholes from the city's records, all or none. It's safe to send a list again.
+fn register(caller: Staff<Text>, request: Request, new: NewManholes) -> Response {
+  database.write(request, caller, (state, _) => {
+    var added = 0
+    for index, NewManhole { id, x, y } in new.manholes {
+      manhole = Manhole { at: Point { x, y }, status: :existing }
+      if state.manholes.get(id) is some(known) {
+        if known.at == manhole.at and known.status is :existing { continue }
+        fail error.conflict("manholes[{index}] has the id of another manhole", code: "taken")
+      }
+
+      state.manholes.insert(id, manhole)
+      added += 1
+    }
+
+    http.json_of(200, Registered { added })
+  })
+}

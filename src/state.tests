@@ -1,0 +1,42 @@
+// These tests break each rule in `State.rules` on purpose. The routes never do, so nothing else
+// would notice if a rule were weakened or removed.
+import ./access { Role }
+
+fn manhole(x: geometry.Coordinate, status: ManholeStatus) -> Manhole {
+  Manhole { at: Point { x, y: 0 }, status }
+}
+
+fn city() -> State {
+  var state = State {}
+  state.manholes.put("A", manhole(0, :existing))
+  state.manholes.put("B", manhole(50, :existing))
+  state.manholes.put("P", manhole(100, :proposed))
+  state.manholes.put("R", manhole(150, :rejected))
+  state
+}
+
+// Returns whether the rules let someone with this role make this edit to `city()`.
+fn is_allowed(role: Role, make_edit: fn(edit State)) -> Bool {
+  before = city()
+  var after = copy before, tx = saved_state.fake_tx("ann", Moment.epoch(), role.rank)
+  make_edit(edit after)
+  saved_state.run_rules(before, after, edit tx)
+  tx.broken_rule is none
+}
+
+test "a manhole is never moved or removed" {
+  expect not is_allowed(:admin, state => state.manholes.put("A", manhole(1, :existing)))
+  expect not is_allowed(:admin, state => state.manholes.remove("P"))
+}
+
+test "only a reviewer decides that a manhole exists, and that's final" {
+  expect is_allowed(:crew, state => state.manholes.put("N", manhole(9, :proposed)))
+  for id in ["N", "P"] {
+    status = each(ManholeStatus.existing, ManholeStatus.rejected)
+    expect is_allowed(:reviewer, state => state.manholes.put(id, manhole(100, status)))
+    expect not is_allowed(:crew, state => state.manholes.put(id, manhole(100, status)))
+  }
+
+  expect not is_allowed(:admin, state => state.manholes.put("A", manhole(0, :rejected)))
+  expect not is_allowed(:admin, state => state.manholes.put("R", manhole(150, :existing)))
+}
