@@ -14,3 +14,6 @@
 4. No accepted invert is above the ground at its manhole minus the required cover.
 5. A proposed manhole joins the network only when a reviewer confirms it.
 6. Nothing that a crew uploaded is lost: the file is kept as it was sent, and each of its segments is accepted, rejected with a reason, or still waiting.
+
+## Other rules
+- An admin can't disable themselves or another admin.

@@ -1,4 +1,5 @@
 // These tests run the real server on a simulated network, disk and clock.
+import json
 import server/scenarios { TestClient, anonymous, as_user, kill, start }
 
 with scenarios
@@ -10,6 +11,13 @@ fn with_server(scene: fn()) {
 fn log_in(name: Str) -> TestClient {
   as_user(name)
     .with_login(anonymous().post("/login", "name={name}&password={name}+password", :form))
+}
+
+// Has the admin add an account, and logs in to it.
+fn hire(name: Str, role: Str) -> TestClient {
+  account = json.object().put("name", name).put("password", "{name} password").put("role", role)
+  expect log_in("admin").post("/members", account.finish()).status() == 201
+  log_in(name)
 }
 
 // Three manholes along a street, 50 m apart.
@@ -35,5 +43,35 @@ test "a list that moves a manhole, or has a bad position, adds nothing" {
     expect admin.post("/manholes", moved).status() == 409
     expect admin.post("/manholes", `{"manholes":[{"id":"A","x":1e9,"y":0}]}`).status() == 400
     expect admin.post("/manholes", street).int_at("added") == 3
+  })
+}
+
+test "a crew can't register manholes, and only an admin manages accounts" {
+  with_server(() => {
+    (crew, reviewer) = (hire("cy", "crew"), hire("rae", "reviewer"))
+    expect crew.post("/manholes", street).status() == 403
+    expect reviewer.post("/manholes", street).status() == 200
+
+    everyone = reviewer.get("/members")
+    expect everyone.text_at("members.1.role") == "crew"
+    disable_crew = "/members/{everyone.text_at("members.1.id")}/disable"
+    for client in [crew, reviewer] {
+      account = `{"name":"eve","password":"eve password","role":"crew"}`
+      expect client.post("/members", account).status() == 403
+      expect client.post(disable_crew, "").status() == 403
+    }
+
+    expect log_in("admin").post(disable_crew, "").status() == 204
+    expect crew.post("/logout", "").status() == 401
+  })
+}
+
+test "a member can replace the password that the admin gave them" {
+  with_server(() => {
+    change = `{"old_password":"cy password","password":"a secret of my own"}`
+    expect hire("cy", "crew").post("/password", change).status() == 200
+    expect anonymous().post("/login", `{"name":"cy","password":"cy password"}`).status() == 401
+    expect anonymous().post("/login", `{"name":"cy","password":"a secret of my own"}`).status()
+      == 200
   })
 }
