@@ -7,3 +7,32 @@ pub type Meters = Decimal(3)
 pub type Coordinate = Meters where -100_000_000 <= it <= 100_000_000
 
 pub data Point { x: Coordinate, y: Coordinate }
+
+// A tolerance, or a depth of cover.
+pub type Distance = Meters where 0 <= it <= 100
+
+// The square of the horizontal distance, in square millimeters. Comparing squares avoids a root,
+// which would have to be rounded.
+pub fn squared_distance(a: Point, b: Point) -> i128 {
+  claim result == distance_squared(a, b)
+
+  east = i128(a.x.units) - b.x.units
+  north = i128(a.y.units) - b.y.units
+  east * east + north * north
+}
+
+pub fn is_within(a: Point, b: Point, limit: Distance) -> Bool {
+  claim result == lies_within(a, b, limit)
+
+  squared_distance(a, b) <= limit.units * limit.units
+}
+
+// The same two terms for claims, whose arithmetic can't overflow.
+pub spec fn distance_squared(a: Point, b: Point) -> Int {
+  (a.x.units - b.x.units) * (a.x.units - b.x.units)
+    + (a.y.units - b.y.units) * (a.y.units - b.y.units)
+}
+
+pub spec fn lies_within(a: Point, b: Point, limit: Distance) -> Bool {
+  distance_squared(a, b) <= limit.units * limit.units
+}
