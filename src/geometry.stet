@@ -8,6 +8,9 @@ pub type Coordinate = Meters where -100_000_000 <= it <= 100_000_000
 
 pub data Point { x: Coordinate, y: Coordinate }
 
+// A height above the city's datum.
+pub type Elevation = Meters where -10_000 <= it <= 10_000
+
 // A tolerance, or a depth of cover.
 pub type Distance = Meters where 0 <= it <= 100
 

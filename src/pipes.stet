@@ -1,0 +1,98 @@
+// The checks that a pipe has to pass. Only this module can make a `Pipe`, and its claims hold for
+// every one, so the network can't contain a pipe that breaks them.
+import server/store
+import ./geometry {
+  Distance, Elevation, Point, distance_squared, is_within, lies_within, squared_distance,
+}
+import ./snapping { Site }
+import ./standards { Criteria, Diameter, Slope }
+
+pub type Side = upstream | downstream
+
+// What a crew measured.
+pub data SurveyedEnd { at: Point, invert: Elevation }
+pub data Survey { upstream: SurveyedEnd, downstream: SurveyedEnd, diameter: Diameter }
+
+// The manhole that an end is snapped to, and the ground's elevation there.
+pub data Junction { manhole: Site, ground: Elevation }
+
+pub type Pipe {
+  pub readonly survey: Survey,
+  pub readonly criteria: Criteria,
+  pub readonly upstream: Junction,
+  pub readonly downstream: Junction,
+}
+  claim is_within(@survey.upstream.at, @upstream.manhole.at, @criteria.tolerance)
+  claim is_within(@survey.downstream.at, @downstream.manhole.at, @criteria.tolerance)
+  claim @survey.downstream.invert <= @survey.upstream.invert
+  claim @upstream.manhole.at != @downstream.manhole.at
+  claim meets_slope(@survey, @upstream.manhole.at, @downstream.manhole.at, @criteria.min_slope)
+  claim @survey.upstream.invert <= @upstream.ground - @criteria.cover
+  claim @survey.downstream.invert <= @downstream.ground - @criteria.cover
+
+pub Pipe is store.Row
+
+pub type Defect =
+  | uphill
+  | zero_length
+  | too_flat(from: Site, to: Site, min_slope: Slope)
+  | too_shallow(side: Side, junction: Junction, cover: Distance)
+
+pub fn Survey.flows_uphill(self) -> Bool { @downstream.invert > @upstream.invert }
+
+// Whether fall / length >= min_slope. Both sides are squared and multiplied out, to be exact.
+spec fn is_steep_enough(survey: Survey, from: Point, to: Point, min_slope: Slope) -> Bool {
+  fall = (survey.upstream.invert.units - survey.downstream.invert.units) * 1_000_000
+  fall >= 0 and fall * fall >= min_slope.units * min_slope.units * distance_squared(from, to)
+}
+
+fn meets_slope(survey: Survey, from: Point, to: Point, min_slope: Slope) -> Bool {
+  claim result == is_steep_enough(survey, from, to, min_slope)
+
+  if survey.flows_uphill() { return false }
+  fall = i128((survey.upstream.invert - survey.downstream.invert).units) * 1_000_000
+  fall * fall >= i128(min_slope.units * min_slope.units) * squared_distance(from, to)
+}
+
+fn has_cover(end: SurveyedEnd, junction: Junction, cover: Distance) -> Bool {
+  end.invert <= junction.ground - cover
+}
+
+// Fails with the first defect that it finds.
+pub fn check(survey: Survey, criteria: Criteria, upstream: Junction, downstream: Junction) -> Pipe {
+  proved require lies_within(survey.upstream.at, upstream.manhole.at, criteria.tolerance)
+  proved require lies_within(survey.downstream.at, downstream.manhole.at, criteria.tolerance)
+
+  // No sound pipe is turned away.
+  claim succeeds
+    == (upstream.manhole.at != downstream.manhole.at
+      and is_steep_enough(survey, upstream.manhole.at, downstream.manhole.at, criteria.min_slope)
+      and upstream.ground.units - survey.upstream.invert.units >= criteria.cover.units
+      and downstream.ground.units - survey.downstream.invert.units >= criteria.cover.units)
+  claim if succeeds {
+    result.survey == survey
+      and result.criteria == criteria
+      and result.upstream == upstream
+      and result.downstream == downstream
+  }
+
+  // Sewage never stands in a level pipe, unless the city's own table allows one.
+  claim if succeeds and criteria.min_slope > 0 { survey.downstream.invert < survey.upstream.invert }
+
+  (from, to) = (upstream.manhole, downstream.manhole)
+  if survey.flows_uphill() { fail Defect.uphill }
+  if from.at == to.at { fail Defect.zero_length }
+  if not meets_slope(survey, from.at, to.at, criteria.min_slope) {
+    fail Defect.too_flat(from, to, criteria.min_slope)
+  }
+
+  if not has_cover(survey.upstream, upstream, criteria.cover) {
+    fail Defect.too_shallow(:upstream, upstream, criteria.cover)
+  }
+
+  if not has_cover(survey.downstream, downstream, criteria.cover) {
+    fail Defect.too_shallow(:downstream, downstream, criteria.cover)
+  }
+
+  Pipe { survey, criteria, upstream, downstream }
+}
