@@ -1,0 +1,46 @@
+const header = "id,upstream_x,upstream_y,upstream_invert,downstream_x,downstream_y,downstream_invert,diameter_mm\n"
+
+fn reading_of(line: Str) -> Reading { read(header + line)[0].reading }
+
+test "a survey that's written out reads back the same" (survey: Survey) {
+  (up, down) = (survey.upstream, survey.downstream)
+  ends = "{up.at.x},{up.at.y},{up.invert},{down.at.x},{down.at.y},{down.invert}"
+  expect reading_of("S1,{ends},{survey.diameter}") == :survey(survey)
+}
+
+test "columns are found by name, as a spreadsheet saves them" {
+  names = "\u{feff}Diameter_mm,note, downstream_invert ,downstream_y,downstream_x,"
+    + "upstream_invert,upstream_y,upstream_x\r\n"
+  rows = read(concat([names, "\r\n,,,,,,,\r\n200,\"caf", [0xe9], ", left\", 6 ,5,4,3,2,1\r\n"]))
+  expect rows.size == 1 and rows[0].number == 4
+  expect rows[0].reading == reading_of(",1,2,3,4,5,6,200")
+}
+
+test "a bad row says what's wrong with it" {
+  bad_x = each("", "east", "NaN", "1.0001", "100000000.001", "1e99")
+  expect reading_of("S1,{bad_x},0,9,50,0,8,200") == :misfit(:bad_cell(:upstream_x))
+  expect reading_of("S1,0,0,9,50,0,10001,200") == :misfit(:bad_cell(:downstream_invert))
+  expect reading_of("S1,0,0,9,50,0,8,0.2") == :misfit(:bad_cell(:diameter_mm))
+  expect reading_of("{"S".repeat(101)},0,0,9,50,0,8,200") == :misfit(:bad_cell(:id))
+  expect reading_of("S1,0,0,9,5,50,0,8,200") == :misfit(:wrong_cell_count)
+  expect reading_of("S1,0,0") == :misfit(:wrong_cell_count)
+}
+
+test "a file that can't be read is refused whole" {
+  row = "S1,0,0,9,50,0,8,200\n"
+  missing = header.replace("diameter_mm", "size") + row
+  repeated = header.replace("id,", "upstream_x,") + row
+  for file in [Text(), header, missing, repeated, header + row + "\"S2,0"] {
+    expect read(file) fails error.Error { status: 400, .. }
+  }
+
+  expect read(header + row.repeat(10_000)).size == 10_000
+  expect read(header + row.repeat(10_001)) fails error.Error { status: 413, .. }
+}
+
+test "any bytes are read or refused" (bytes: List<u8>) {
+  _ = read(concat([header, bytes])) catch e {
+    expect e.status == 400
+    return
+  }
+}
