@@ -20,3 +20,4 @@
 - A bad row is rejected alone. A file is refused whole, and isn't kept, if it isn't CSV, lacks or repeats a column, or has no segments or too many.
 - A number in a file is never rounded: a row with one finer than a millimeter is rejected.
 - Blank rows and unknown columns are ignored, as is the case of a column's name.
+- An upload's id has up to 100 letters, digits, dots, dashes and underscores, and all crews share one set of ids.

@@ -13,10 +13,12 @@ import ./access { Role }
 import ./accounts
 import ./manholes
 import ./state { database }
+import ./uploads
 
 fn add_routes(edit router: http.Router<Text>) {
   accounts.add_routes(edit router)
   manholes.add_routes(edit router)
+  uploads.add_routes(edit router)
   router.health("/healthz", () => true)
 }
 

@@ -1,6 +1,6 @@
 // These tests run the real server on a simulated network, disk and clock.
 import json
-import server/scenarios { TestClient, anonymous, as_user, kill, start }
+import server/scenarios { Reply, TestClient, anonymous, as_user, kill, power_loss, start, wait }
 
 with scenarios
 
@@ -23,6 +23,17 @@ fn hire(name: Str, role: Str) -> TestClient {
 // Three manholes along a street, 50 m apart.
 const street =
   `{"manholes":[{"id":"A","x":0,"y":0},{"id":"B","x":50,"y":0},{"id":"C","x":100,"y":0}]}`
+
+fn survey(rows: [Str]) -> Text {
+  "id,upstream_x,upstream_y,upstream_invert,downstream_x,downstream_y,downstream_invert,"
+    + "diameter_mm\n{rows.join("\n")}\n"
+}
+
+fn upload(crew: TestClient, id: Str, rows: [Str]) -> Reply {
+  crew.put("/uploads/{id}", survey(rows), :text)
+}
+
+const a_to_b = "S1,0.1,0.2,98.5,49.9,0,98.2,200"
 
 test "manholes are registered once, and survive a crash" {
   with_server(() => {
@@ -73,5 +84,38 @@ test "a member can replace the password that the admin gave them" {
     expect anonymous().post("/login", `{"name":"cy","password":"cy password"}`).status() == 401
     expect anonymous().post("/login", `{"name":"cy","password":"a secret of my own"}`).status()
       == 200
+  })
+}
+
+test "an upload keeps its file byte for byte" {
+  with_server(() => {
+    crew = hire("cy", "crew")
+    file = concat([survey([a_to_b]), "not UTF-8: ", [0xff], "\r\n"])
+    expect crew.call_with_bytes("PUT", "/uploads/elm", file).status() == 201
+
+    power_loss()
+    start([])
+    expect crew.get("/uploads/elm/file").bytes() == file
+    expect crew.get("/uploads/elm").int_at("segments") == 2
+    expect anonymous().get("/uploads/elm/file").status() == 401
+  })
+}
+
+test "a file that's sent again is kept once, and another can't take its id" {
+  with_server(() => {
+    (cy, di) = (hire("cy", "crew"), hire("di", "crew"))
+    expect upload(cy, "oak", [a_to_b]).status() == 201
+    expect upload(cy, "oak", [a_to_b]).status() == 200
+    expect upload(cy, "oak", [a_to_b, a_to_b]).status() == 409
+    expect upload(di, "oak", [a_to_b]).status() == 409
+    expect upload(di, "a%20b", [a_to_b]).status() == 400
+    expect di.put("/uploads/elm", "x,y\n1,2\n", :text).contains("upstream_x is missing")
+
+    wait(1s)
+    expect upload(di, "elm", [a_to_b]).status() == 201
+    newest = di.get("/uploads?limit=1")
+    expect newest.text_at("uploads.0.id") == "elm"
+    rest = di.get("/uploads?from={newest.text_at("next")}")
+    expect rest.int_at("uploads.size") == 1 and rest.text_at("uploads.0.id") == "oak"
   })
 }

@@ -6,12 +6,17 @@ fn manhole(x: geometry.Coordinate, status: ManholeStatus) -> Manhole {
   Manhole { at: Point { x, y: 0 }, status }
 }
 
+fn upload(crew: Str, row_count: Size) -> Upload {
+  Upload { crew, at: Moment.epoch(), file: attachments.fake_file(), row_count }
+}
+
 fn city() -> State {
   var state = State {}
   state.manholes.put("A", manhole(0, :existing))
   state.manholes.put("B", manhole(50, :existing))
   state.manholes.put("P", manhole(100, :proposed))
   state.manholes.put("R", manhole(150, :rejected))
+  state.uploads.put("elm", upload("ann", 3))
   state
 }
 
@@ -39,4 +44,14 @@ test "only a reviewer decides that a manhole exists, and that's final" {
 
   expect not is_allowed(:admin, state => state.manholes.put("A", manhole(0, :rejected)))
   expect not is_allowed(:admin, state => state.manholes.put("R", manhole(150, :existing)))
+}
+
+test "an upload is never changed or removed" {
+  expect not is_allowed(:admin, state => state.uploads.put("elm", upload("ann", 2)))
+  expect not is_allowed(:admin, state => state.uploads.remove("elm"))
+}
+
+test "an account stays within its quota" {
+  expect is_allowed(:crew, state => state.uploads.put("oak", upload("ann", 499_997)))
+  expect not is_allowed(:crew, state => state.uploads.put("oak", upload("ann", 499_998)))
 }

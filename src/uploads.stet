@@ -1,0 +1,86 @@
+// The routes for survey files.
+import error
+import json { Json }
+import server/attachments
+import server/http { Request, Response, SignedIn }
+import server/verbs { Verbs }
+import ./paging { PageSize, usual_page_size }
+import ./state { Upload, database }
+import ./survey_file
+
+const max_file_bytes = 4 << 20
+
+pub fn add_routes(edit router: http.Router<Text>) {
+  router.read("GET /uploads", list)
+  router.read("GET /uploads/:id", show)
+  router.stream("GET /uploads/:id/file", download)
+  router.with(http.Options { max_body: max_file_bytes, cpu: 5s, time_limit: 2m }, group => {
+    group.write("PUT /uploads/:id", upload)
+  })
+}
+
+data UploadView is Json {
+  id: Text,
+  uploaded_by: Text,
+  uploaded_at: Moment,
+  bytes: Int,
+  sha256: Text,
+  segments: Int,
+}
+
+fn view(id: Str, saved: Upload) -> UploadView {
+  UploadView {
+    id,
+    uploaded_by: saved.crew,
+    uploaded_at: saved.at,
+    bytes: saved.file.blob.size,
+    sha256: saved.file.sha256,
+    segments: saved.row_count,
+  }
+}
+
+const id_characters = ascii_set_where(c => c is 'a'..='z' | 'A'..='Z' | '0'..='9' | '-' | '_' | '.')
+
+// The crew chooses the id, so that sending a file again after a lost reply doesn't add it twice.
+fn upload(caller: SignedIn<Text>, request: Request, id: Str, body: http.Body) -> Response {
+  error.check(
+    id.size <= 100 and id.bytes.all(byte => id_characters.has(byte)),
+    "an upload's id has up to 100 letters, digits, dots, dashes and underscores",
+  )
+
+  rows = request.compute(() => survey_file.read(body.bytes))
+  folder = database.upload_folder()
+  attachments.create_many(caller, caller.id, folder, [body.bytes], database, (state, tx, files) => {
+    new = Upload { crew: tx.user_id, at: tx.now, file: files[0], row_count: rows.size }
+    if state.uploads.get(id) is some(earlier) {
+      if earlier.crew != new.crew or earlier.file.sha256 != new.file.sha256 {
+        fail error.conflict("another upload has that id", code: "taken")
+      }
+
+      return http.json_of(200, view(id, earlier))
+    }
+
+    state.uploads.insert(id, new)
+    http.json_of(201, view(id, new))
+  })
+}
+
+data Wanted is http.Query { from: Text = "", limit: PageSize = usual_page_size }
+data UploadList is Json { uploads: List<UploadView>, next: Text? }
+
+fn list(_: SignedIn<Text>, request: Request, wanted: Wanted) -> UploadList {
+  database.read(request, state => {
+    newest_first = state.uploads.all_by(it => it.time).reversed()
+    page = newest_first.page(wanted.from, wanted.limit, (id, saved) => view(id, saved))
+    UploadList { uploads: page.items, next: page.next }
+  })
+}
+
+fn show(_: SignedIn<Text>, request: Request, id: Str) -> UploadView {
+  database.read(request, state => view(id, error.found(state.uploads.get(id))))
+}
+
+fn download(_: SignedIn<Text>, edit out: http.Stream, request: Request, id: Str) {
+  file = database.read(request, state => error.found(state.uploads.get(id)).file)
+  attachments.send(request, database.upload_folder(), file, "text/csv", "{id}.csv", edit out)
+}
