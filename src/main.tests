@@ -119,3 +119,16 @@ test "a file that's sent again is kept once, and another can't take its id" {
     expect rest.int_at("uploads.size") == 1 and rest.text_at("uploads.0.id") == "oak"
   })
 }
+
+test "manholes can be listed and looked up" {
+  with_server(() => {
+    (crew, admin) = (hire("cy", "crew"), log_in("admin"))
+    _ = admin.post("/manholes", street)
+    _ = admin.post("/manholes", `{"manholes":[{"id":"MH-12/3","x":-0.5,"y":7.125}]}`)
+    expect crew.get("/manholes").int_at("manholes.size") == 4
+    expect crew.get("/manholes?status=proposed").int_at("manholes.size") == 0
+    expect crew.get("/manholes/MH-12%2F3").body
+      == `{"id":"MH-12/3","x":-0.500,"y":7.125,"status":"existing"}`
+    expect crew.get("/manholes/Z").status() == 404
+  })
+}

@@ -1,12 +1,15 @@
 // The routes for the city's manholes.
 import error
 import json { Json }
-import server/http { Request, Response, Staff }
+import server/http { Request, Response, SignedIn, Staff }
 import server/verbs { Verbs }
 import ./geometry { Coordinate, Point }
-import ./state { Manhole, database }
+import ./paging { PageSize, usual_page_size }
+import ./state { Manhole, ManholeStatus, database }
 
 pub fn add_routes(edit router: http.Router<Text>) {
+  router.read("GET /manholes", list)
+  router.read("GET /manholes/:id*", show)
   router.with(http.Options { max_body: 2 << 20, cpu: 2s }, group => {
     group.write("POST /manholes", register)
   })
@@ -35,4 +38,31 @@ fn register(caller: Staff<Text>, request: Request, new: NewManholes) -> Response
 
     http.json_of(200, Registered { added })
   })
+}
+
+data ManholeView is Json { id: Text, x: Coordinate, y: Coordinate, status: ManholeStatus }
+
+fn view(id: Str, manhole: Manhole) -> ManholeView {
+  ManholeView { id, x: manhole.at.x, y: manhole.at.y, status: manhole.status }
+}
+
+data Wanted is http.Query {
+  status: ManholeStatus = :existing,
+  from: Text = "",
+  limit: PageSize = usual_page_size,
+}
+
+data ManholeList is Json { manholes: List<ManholeView>, next: Text? }
+
+fn list(_: SignedIn<Text>, request: Request, wanted: Wanted) -> ManholeList {
+  database.read(request, state => {
+    rows = state.manholes.all_with_key(it => it.status, wanted.status.name)
+    page = rows.page(wanted.from, wanted.limit, (id, manhole) => view(id, manhole))
+    ManholeList { manholes: page.items, next: page.next }
+  })
+}
+
+// A city's ids may have slashes, as in MH-12/3.
+fn show(_: SignedIn<Text>, request: Request, id: http.WithSlashes) -> ManholeView {
+  database.read(request, state => view(id.text, error.found(state.manholes.get(id.text))))
 }

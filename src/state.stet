@@ -3,13 +3,30 @@ import server/attachments
 import server/saved_state { Tx }
 import server/store
 import ./access
-import ./geometry { Point }
+import ./geometry { Distance, Point, is_within, lies_within }
+import ./snapping { Site }
 
 const max_rows_per_account = 500_000
 
 pub type ManholeStatus = existing | proposed | rejected
 
 pub data Manhole { at: Point, status: ManholeStatus }
+
+pub data ManholeIndexes {
+  status: store.Index<Text>,
+  square: store.Index<(Text, Int, Int)>,  // by status, column and row
+}
+
+pub ManholeIndexes is store.Indexes<Text, Manhole> {
+  fn add_keys(edit self, _id: Text, manhole: Manhole) {
+    @status.add(manhole.status.name)
+    @square.add((manhole.status.name, grid_line(manhole.at.x.units), grid_line(manhole.at.y.units)))
+  }
+}
+
+// The map is cut into 5 m squares, so that a search reads few manholes. This is the column that an
+// easting is in, or the row that a northing is in.
+fn grid_line(millimeters: Int) -> Int { millimeters.floor_div(5_000) }
 
 // `crew` is the id of the member who sent the file.
 pub data Upload { crew: Text, at: Moment, file: attachments.File, row_count: Size }
@@ -24,11 +41,71 @@ pub UploadIndexes is store.Indexes<Text, Upload> {
 }
 
 pub type State {
-  pub manholes: store.Table<Text, Manhole> = store.Table(),
+  pub manholes: store.Table<Text, Manhole, store.InMemory, ManholeIndexes> = store.Table(),
   pub uploads: store.Table<Text, Upload, store.InMemory, UploadIndexes> = store.Table(),
 }
 
 pub State is store.Tables
+
+// Whether `site` is a stored manhole that has this status.
+pub spec fn State.has_site(self, site: Site, status: ManholeStatus) -> Bool {
+  @manholes.row(site.id) is some(manhole) and manhole.at == site.at and manhole.status == status
+}
+
+// The manholes with this status that are within the tolerance of a point.
+pub fn State.sites_near(
+  self,
+  point: Point,
+  tolerance: Distance,
+  status: ManholeStatus,
+) -> List<Site> {
+  claim every site: Site {
+    result.has(site) == (@has_site(site, status) and lies_within(point, site.at, tolerance))
+  }
+
+  (x, y, reach) = (point.x.units, point.y.units, tolerance.units)
+  (west, east) = (grid_line(x - reach), grid_line(x + reach))
+  (south, north) = (grid_line(y - reach), grid_line(y + reach))
+  var sites = List<Site>()
+  for column in west..east + 1 {
+    invariant every site: Site {
+      sites.has(site) == (@has_site(site, status) and is_in(site, west, column - 1, south, north))
+    }
+
+    for row in south..north + 1 {
+      invariant every site: Site {
+        sites.has(site)
+          == (@has_site(site, status)
+            and (is_in(site, west, column - 1, south, north)
+              or is_in(site, column, column, south, row - 1)))
+      }
+
+      sites.append(@sites_in_square(status, column, row))
+    }
+  }
+
+  prove every site: Site {
+    if lies_within(point, site.at, tolerance) {
+      x - reach <= site.at.x.units <= x + reach and y - reach <= site.at.y.units <= y + reach
+    }
+  }
+
+  sites.filter(site => is_within(point, site.at, tolerance))
+}
+
+// Whether a site is in this block of the grid's squares.
+spec fn is_in(site: Site, west: Int, east: Int, south: Int, north: Int) -> Bool {
+  west <= grid_line(site.at.x.units) <= east and south <= grid_line(site.at.y.units) <= north
+}
+
+fn State.sites_in_square(self, status: ManholeStatus, column: Int, row: Int) -> List<Site> {
+  claim every site: Site {
+    result.has(site) == (@has_site(site, status) and is_in(site, column, column, row, row))
+  }
+
+  found = @manholes.all_with_key(it => it.square, (status.name, column, row)).to_list()
+  found.map(((id, manhole)) => Site { id, at: manhole.at })
+}
 
 pub const database = saved_state.Database<State>.new()
 

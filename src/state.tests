@@ -1,6 +1,7 @@
 // These tests break each rule in `State.rules` on purpose. The routes never do, so nothing else
 // would notice if a rule were weakened or removed.
 import ./access { Role }
+import ./geometry { Meters }
 
 fn manhole(x: geometry.Coordinate, status: ManholeStatus) -> Manhole {
   Manhole { at: Point { x, y: 0 }, status }
@@ -54,4 +55,28 @@ test "an upload is never changed or removed" {
 test "an account stays within its quota" {
   expect is_allowed(:crew, state => state.uploads.put("oak", upload("ann", 499_997)))
   expect not is_allowed(:crew, state => state.uploads.put("oak", upload("ann", 499_998)))
+}
+
+type Offset = Int where -11 <= it <= 11
+type Reach = Int where 0 <= it <= 11
+
+// Half-meter steps land on the edges of squares, and of the tolerance.
+fn halves(x: Offset, y: Offset) -> Point {
+  Point { x: Meters.units(x * 500), y: Meters.units(y * 500) }
+}
+
+test "a search finds what looking at every manhole does, once each" (
+  manholes: List<(Offset, Offset, ManholeStatus)>,
+  center: (Offset, Offset),
+  reach: Reach,
+) {
+  var state = State {}, wanted = List<Text>()
+  for index, (x, y, status) in manholes {
+    state.manholes.put("{index}", Manhole { at: halves(x, y), status })
+    is_near = (x - center.0).pow(2) + (y - center.1).pow(2) <= reach * reach
+    if is_near and status is :existing { wanted.push("{index}") }
+  }
+
+  found = state.sites_near(halves(center.0, center.1), Meters.units(reach * 500), :existing)
+  expect found.map(site => site.id).sorted() == wanted.sorted()
 }
