@@ -21,3 +21,6 @@
 - A number in a file is never rounded: a row with one finer than a millimeter is rejected.
 - Blank rows and unknown columns are ignored, as is the case of a column's name.
 - An upload's id has up to 100 letters, digits, dots, dashes and underscores, and all crews share one set of ids.
+- A row that can't be read, flows uphill or has no minimum slope is rejected before snapping, so it proposes no manhole.
+- An endpoint snaps to an existing manhole even if a proposed one is closer. With no existing one near, it shares the proposals within the tolerance, and only makes its own if there are none.
+- A segment is judged by the settings at the time of its upload.

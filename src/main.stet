@@ -12,12 +12,15 @@ import server/saved_state
 import ./access { Role }
 import ./accounts
 import ./manholes
+import ./segments
+import ./standards
 import ./state { database }
 import ./uploads
 
 fn add_routes(edit router: http.Router<Text>) {
   accounts.add_routes(edit router)
   manholes.add_routes(edit router)
+  segments.add_routes(edit router)
   uploads.add_routes(edit router)
   router.health("/healthz", () => true)
 }
@@ -38,18 +41,21 @@ fn main() {
 
   // Check the settings first, since opening the data may upgrade it, and that can't be undone.
   http_config.validate(host)
+  city = standards.from_settings()
   with saved_state.Store = database.open() {
     members.add_admin_from_env("ADMIN_NAME", "ADMIN_PASSWORD", database, role: Role.admin.rank)
     cores.each(config.core_count(port), _ => {
-      http.serve(
-        host,
-        port,
-        http_config,
-        sign_in,
-        http.coded_errors,
-        add_routes,
-        store: database.upkeep(),
-      )
+      with settings.Given = settings.give(city) {
+        http.serve(
+          host,
+          port,
+          http_config,
+          sign_in,
+          http.coded_errors,
+          add_routes,
+          store: database.upkeep(),
+        )
+      }
     })
   }
 }

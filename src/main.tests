@@ -132,3 +132,60 @@ test "manholes can be listed and looked up" {
     expect crew.get("/manholes/Z").status() == 404
   })
 }
+
+// Starts the server with the street's manholes, and gives the scene a crew and a reviewer.
+fn on_the_street(scene: fn(TestClient, TestClient)) {
+  with_server(() => {
+    (crew, reviewer) = (hire("cy", "crew"), hire("rae", "reviewer"))
+    expect reviewer.post("/manholes", street).status() == 200
+    scene(crew, reviewer)
+  })
+}
+
+// Row 2 is the first after the header.
+fn segment(client: TestClient, row: Int) -> Reply { client.get("/uploads/elm/segments/{row}") }
+
+// This is 0.6 m from B, so an endpoint at (50, 0.3) is as close to one as to the other.
+const beside_b = `{"manholes":[{"id":"B2","x":50,"y":0.6}]}`
+const a_to_tie = "S2,0,0,98.5,50,0.3,98.2,200"
+
+test "each row is snapped, held, left for a new manhole or rejected" {
+  on_the_street((crew, reviewer) => {
+    _ = reviewer.post("/manholes", beside_b)
+    sent = upload(crew, "elm", [
+      a_to_b,
+      a_to_tie,
+      "S3,100,0,98,150,0,97,200",
+      "S4,300,0,97,350,0,97.001,200",
+      "S5,300,0,98,350,0,97,8",
+      "S6,300,0,deep,350,0,97,200",
+    ])
+
+    expect sent.int_at("counts.awaiting_elevation") == 1 and sent.int_at("counts.rejected") == 3
+    expect segment(crew, 2).text_at("upstream.manhole.id") == "A"
+    expect segment(crew, 2).text_at("downstream.manhole.id") == "B"
+    expect segment(crew, 3).int_at("downstream.tied.size") == 2
+    expect segment(crew, 4).text_at("status") == "awaiting_manhole"
+    expect segment(crew, 5).text_at("reason") == "uphill"
+    expect segment(crew, 6).text_at("reason") == "unknown_diameter"
+    expect segment(crew, 7).text_at("detail").starts_with("upstream_invert must be")
+
+    expect reviewer.get("/segments?status=held").text_at("segments.0.id") == "S2"
+    expect crew.get("/uploads/elm/segments").int_at("segments.size") == 6
+    expect crew.get("/manholes?status=proposed").int_at("manholes.size") == 1
+  })
+}
+
+test "ends that meet share a proposal, but an existing manhole comes first" {
+  on_the_street((crew, _) => {
+    _ = upload(crew, "elm", [
+      "S1,0,0,98,50.501,0,97,200",
+      "S2,50.9,0.1,97,100,0,96,200",
+      "S3,50.5,0,97,100,0,96,200",
+    ])
+
+    proposal = segment(crew, 2).text_at("downstream.proposed.0.id")
+    expect segment(crew, 3).text_at("upstream.proposed.0.id") == proposal
+    expect segment(crew, 4).text_at("upstream.manhole.id") == "B"
+  })
+}

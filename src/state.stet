@@ -4,6 +4,7 @@ import server/saved_state { Tx }
 import server/store
 import ./access
 import ./geometry { Distance, Point, is_within, lies_within }
+import ./segment { Segment, SegmentKey }
 import ./snapping { Site }
 
 const max_rows_per_account = 500_000
@@ -40,9 +41,18 @@ pub UploadIndexes is store.Indexes<Text, Upload> {
   }
 }
 
+pub data SegmentIndexes { status: store.Index<Text> }
+
+pub SegmentIndexes is store.Indexes<SegmentKey, Segment> {
+  fn add_keys(edit self, _key: SegmentKey, saved: Segment) {
+    @status.add(saved.outcome.status().name)
+  }
+}
+
 pub type State {
   pub manholes: store.Table<Text, Manhole, store.InMemory, ManholeIndexes> = store.Table(),
   pub uploads: store.Table<Text, Upload, store.InMemory, UploadIndexes> = store.Table(),
+  pub segments: store.Table<SegmentKey, Segment, store.InMemory, SegmentIndexes> = store.Table(),
 }
 
 pub State is store.Tables
@@ -115,7 +125,7 @@ pub State is saved_state.Stored {
 
   fn rules(before: State, after: State, edit tx: Tx) {
     // A new table won't compile until it's listed here.
-    State { manholes, uploads } = after
+    State { manholes, uploads, segments } = after
     by_reviewer = access.is_reviewer(tx.role)
 
     stay_put =
@@ -130,6 +140,18 @@ pub State is saved_state.Stored {
 
     uploads_stay = uploads.all_old_rows(before.uploads, _ => false)
     tx.guard_rule("an upload is never changed or removed", uploads_stay)
+
+    complete = uploads.all_changes(before.uploads, (id, _, now) => {
+      now?.row_count == segments.count_under(id)
+    })
+
+    tx.guard_rule("an upload has a segment for each of its rows", complete)
+
+    settled_once = segments.all_changes(before.segments, (_, was, now) => {
+      was is none or (was?.outcome is some(:pending(_)) and was?.cells == now?.cells)
+    })
+
+    tx.guard_rule("a segment is never removed, and a decision on it is final", settled_once)
 
     // Segments are kept in memory, so one account mustn't be able to fill it.
     within_quota = uploads.all_new_values(

@@ -2,6 +2,8 @@
 // would notice if a rule were weakened or removed.
 import ./access { Role }
 import ./geometry { Meters }
+import ./segment { Outcome }
+import ./survey_file { Cells }
 
 fn manhole(x: geometry.Coordinate, status: ManholeStatus) -> Manhole {
   Manhole { at: Point { x, y: 0 }, status }
@@ -11,19 +13,33 @@ fn upload(crew: Str, row_count: Size) -> Upload {
   Upload { crew, at: Moment.epoch(), file: attachments.fake_file(), row_count }
 }
 
+fn row_with(outcome: Outcome) -> Segment {
+  Segment { cells: Cells { texts: List.filled(8, Text()) }, outcome }
+}
+
+fn add_upload(edit state: State, id: Str, crew: Str, row_count: Size) {
+  state.uploads.put(id, upload(crew, row_count))
+  for row in 0..row_count {
+    state.segments.put((id, row), row_with(:rejected(:unknown_diameter)))
+  }
+}
+
 fn city() -> State {
   var state = State {}
   state.manholes.put("A", manhole(0, :existing))
   state.manholes.put("B", manhole(50, :existing))
   state.manholes.put("P", manhole(100, :proposed))
   state.manholes.put("R", manhole(150, :rejected))
-  state.uploads.put("elm", upload("ann", 3))
+  add_upload(edit state, "elm", "ann", 3)
   state
 }
 
 // Returns whether the rules let someone with this role make this edit to `city()`.
 fn is_allowed(role: Role, make_edit: fn(edit State)) -> Bool {
-  before = city()
+  is_allowed_after(city(), role, make_edit)
+}
+
+fn is_allowed_after(before: State, role: Role, make_edit: fn(edit State)) -> Bool {
   var after = copy before, tx = saved_state.fake_tx("ann", Moment.epoch(), role.rank)
   make_edit(edit after)
   saved_state.run_rules(before, after, edit tx)
@@ -48,13 +64,26 @@ test "only a reviewer decides that a manhole exists, and that's final" {
 }
 
 test "an upload is never changed or removed" {
-  expect not is_allowed(:admin, state => state.uploads.put("elm", upload("ann", 2)))
+  expect not is_allowed(:admin, state => state.uploads.put("elm", upload("bo", 3)))
   expect not is_allowed(:admin, state => state.uploads.remove("elm"))
 }
 
 test "an account stays within its quota" {
-  expect is_allowed(:crew, state => state.uploads.put("oak", upload("ann", 499_997)))
-  expect not is_allowed(:crew, state => state.uploads.put("oak", upload("ann", 499_998)))
+  var before = city()
+  before.uploads.put("oak", upload("ann", 499_996))
+  expect is_allowed_after(before, :crew, state => add_upload(edit state, "ash", "ann", 1))
+  expect not is_allowed_after(before, :crew, state => add_upload(edit state, "ash", "ann", 2))
+}
+
+test "an upload has a segment for each of its rows" {
+  expect is_allowed(:crew, state => add_upload(edit state, "oak", "ann", 2))
+  expect not is_allowed(:crew, state => state.uploads.put("oak", upload("ann", 2)))
+}
+
+test "a segment is never removed, and a decision on it is final" {
+  expect not is_allowed(:admin, state => state.segments.remove(("elm", 0)))
+  another_reason = row_with(:rejected(:defect(:uphill)))
+  expect not is_allowed(:admin, state => state.segments.put(("elm", 0), another_reason))
 }
 
 type Offset = Int where -11 <= it <= 11

@@ -1,11 +1,15 @@
 // The routes for survey files.
 import error
 import json { Json }
+import settings
 import server/attachments
 import server/http { Request, Response, SignedIn }
 import server/verbs { Verbs }
+import ./network
 import ./paging { PageSize, usual_page_size }
-import ./state { Upload, database }
+import ./segment { Status }
+import ./standards { Standards }
+import ./state { State, Upload, database }
 import ./survey_file
 
 const max_file_bytes = 4 << 20
@@ -26,9 +30,10 @@ data UploadView is Json {
   bytes: Int,
   sha256: Text,
   segments: Int,
+  counts: Map<Text, Int>,  // how many of them have each status
 }
 
-fn view(id: Str, saved: Upload) -> UploadView {
+fn view(state: State, id: Str, saved: Upload) -> UploadView {
   UploadView {
     id,
     uploaded_by: saved.crew,
@@ -36,6 +41,12 @@ fn view(id: Str, saved: Upload) -> UploadView {
     bytes: saved.file.blob.size,
     sha256: saved.file.sha256,
     segments: saved.row_count,
+    counts: Map.of(Status.all, status => {
+      (
+        Text(status.name),
+        state.segments.all_with_key(it => it.status, status.name).under(id).count(),
+      )
+    }),
   }
 }
 
@@ -57,11 +68,12 @@ fn upload(caller: SignedIn<Text>, request: Request, id: Str, body: http.Body) ->
         fail error.conflict("another upload has that id", code: "taken")
       }
 
-      return http.json_of(200, view(id, earlier))
+      return http.json_of(200, view(state, id, earlier))
     }
 
     state.uploads.insert(id, new)
-    http.json_of(201, view(id, new))
+    network.add_segments(edit state, edit tx, id, rows, settings.Given<Standards>.get())
+    http.json_of(201, view(state, id, new))
   })
 }
 
@@ -71,13 +83,13 @@ data UploadList is Json { uploads: List<UploadView>, next: Text? }
 fn list(_: SignedIn<Text>, request: Request, wanted: Wanted) -> UploadList {
   database.read(request, state => {
     newest_first = state.uploads.all_by(it => it.time).reversed()
-    page = newest_first.page(wanted.from, wanted.limit, (id, saved) => view(id, saved))
+    page = newest_first.page(wanted.from, wanted.limit, (id, saved) => view(state, id, saved))
     UploadList { uploads: page.items, next: page.next }
   })
 }
 
 fn show(_: SignedIn<Text>, request: Request, id: Str) -> UploadView {
-  database.read(request, state => view(id, error.found(state.uploads.get(id))))
+  database.read(request, state => view(state, id, error.found(state.uploads.get(id))))
 }
 
 fn download(_: SignedIn<Text>, edit out: http.Stream, request: Request, id: Str) {

@@ -1,0 +1,74 @@
+// A row of an upload, and what has become of it.
+import ./pipes { Defect, Survey }
+import ./placement { Placement }
+import ./standards { Criteria }
+import ./survey_file { Cells, Column, Misfit }
+
+// An upload's id, and a row's number in its file.
+pub type SegmentKey = (Text, Int)
+
+pub data Segment { cells: Cells, outcome: Outcome }
+
+pub type Outcome = pending(Pending) | rejected(Rejection)
+
+// It keeps the criteria from its upload, so a change of settings doesn't affect it halfway.
+pub data Pending { survey: Survey, criteria: Criteria, upstream: Placement, downstream: Placement }
+
+// An outcome as clients see it.
+pub type Status = held | awaiting_manhole | awaiting_elevation | rejected
+
+pub fn Outcome.status(self) -> Status {
+  match self {
+    :pending(pending) => match (pending.upstream, pending.downstream) {
+      (:tied(_), _) | (_, :tied(_)) => :held
+      (:proposed(_), _) | (_, :proposed(_)) => :awaiting_manhole
+      else => :awaiting_elevation
+    }
+    :rejected(_) => :rejected
+  }
+}
+
+pub type Rejection = misfit(Misfit) | unknown_diameter | defect(Defect)
+
+// A code for programs, and a sentence for the crew.
+pub data Explanation { reason: Text, detail: Text }
+
+fn because(reason: Str, detail: Str) -> Explanation { Explanation { reason, detail } }
+
+pub fn Rejection.explain(self) -> Explanation {
+  match self {
+    :misfit(:wrong_cell_count) =>
+      because("bad_row", "The row doesn't have one cell for each column.")
+    :misfit(:bad_cell(column)) => because("bad_row", "{column.name} must be {requirement(column)}.")
+    :unknown_diameter =>
+      because("unknown_diameter", "No minimum slope is set for so narrow a pipe.")
+    :defect(defect) => explain_defect(defect)
+  }
+}
+
+fn requirement(column: Column) -> Str {
+  match column {
+    :id => "at most 100 bytes"
+    :upstream_x | :upstream_y | :downstream_x | :downstream_y =>
+      "meters within 100000000 of zero, with up to three decimals"
+    :upstream_invert | :downstream_invert =>
+      "meters within 10000 of zero, with up to three decimals"
+    :diameter_mm => "a whole number from 1 to 100000"
+  }
+}
+
+fn explain_defect(defect: Defect) -> Explanation {
+  match defect {
+    :uphill => because("uphill", "The downstream invert is above the upstream invert.")
+    :zero_length => because("zero_length", "Both ends snap to the same place.")
+    :too_flat(from, to, min_slope) => because(
+      "too_flat",
+      "The slope from {from.id} to {to.id} is less than {min_slope.text().without_trailing_zeros()}%.",
+    )
+    :too_shallow(side, junction, cover) => because(
+      "too_shallow",
+      "The {side.name} invert must be {cover} m or more below the ground, "
+        + "which is at {junction.ground} m at {junction.manhole.id}.",
+    )
+  }
+}

@@ -1,0 +1,105 @@
+// The routes for segments.
+import error
+import json { Json }
+import server/http { Request, SignedIn }
+import server/verbs { Verbs }
+import ./geometry { Coordinate, Elevation }
+import ./paging { PageSize, usual_page_size }
+import ./pipes { SurveyedEnd }
+import ./placement { Placement }
+import ./segment { Segment, SegmentKey, Status }
+import ./snapping { Site }
+import ./standards { Diameter }
+import ./state { database }
+
+pub fn add_routes(edit router: http.Router<Text>) {
+  router.read("GET /segments", list)
+  router.read("GET /uploads/:id/segments", list_in_upload)
+  router.read("GET /uploads/:id/segments/:row", show)
+}
+
+data SiteView is Json { id: Text, x: Coordinate, y: Coordinate }
+
+// The point that was surveyed, and one of `manhole`, `tied` and `proposed`.
+data EndView is Json {
+  x: Coordinate,
+  y: Coordinate,
+  invert: Elevation,
+  manhole: SiteView? = none,
+  tied: List<SiteView>? = none,
+  proposed: List<SiteView>? = none,
+}
+
+data SegmentView is Json {
+  upload: Text,
+  row: Int,
+  id: Text,
+  status: Status,
+  diameter_mm: Diameter? = none,
+  upstream: EndView? = none,
+  downstream: EndView? = none,
+  reason: Text? = none,
+  detail: Text? = none,
+}
+
+fn site_view(site: Site) -> SiteView { SiteView { id: site.id, x: site.at.x, y: site.at.y } }
+
+fn end_view(end: SurveyedEnd, placement: Placement) -> EndView {
+  var shown = EndView { x: end.at.x, y: end.at.y, invert: end.invert }
+  match placement {
+    :snapped(site) => shown.manhole = site_view(site)
+    :tied(sites) => shown.tied = sites.map(site_view)
+    :proposed(sites) => shown.proposed = sites.map(site_view)
+  }
+
+  shown
+}
+
+fn view(key: SegmentKey, saved: Segment) -> SegmentView {
+  var shown = SegmentView {
+    upload: key.0,
+    row: key.1,
+    id: saved.cells.get(:id),
+    status: saved.outcome.status(),
+  }
+
+  match saved.outcome {
+    :pending(pending) => {
+      shown.diameter_mm = pending.survey.diameter
+      shown.upstream = end_view(pending.survey.upstream, pending.upstream)
+      shown.downstream = end_view(pending.survey.downstream, pending.downstream)
+    }
+    :rejected(rejection) => {
+      explanation = rejection.explain()
+      shown.reason = explanation.reason
+      shown.detail = explanation.detail
+    }
+  }
+
+  shown
+}
+
+data Wanted is http.Query { status: Status, from: Text = "", limit: PageSize = usual_page_size }
+data WantedPage is http.Query { from: Text = "", limit: PageSize = usual_page_size }
+data SegmentList is Json { segments: List<SegmentView>, next: Text? }
+
+fn list(_: SignedIn<Text>, request: Request, wanted: Wanted) -> SegmentList {
+  database.read(request, state => {
+    rows = state.segments.all_with_key(it => it.status, wanted.status.name)
+    page = rows.page(wanted.from, wanted.limit, (key, saved) => view(key, saved))
+    SegmentList { segments: page.items, next: page.next }
+  })
+}
+
+fn list_in_upload(_: SignedIn<Text>, request: Request, id: Str, wanted: WantedPage) -> SegmentList {
+  database.read(request, state => {
+    if not state.uploads.has(id) { fail error.not_found() }
+    rows = state.segments.all().under(id)
+    page = rows.page(wanted.from, wanted.limit, (key, saved) => view(key, saved))
+    SegmentList { segments: page.items, next: page.next }
+  })
+}
+
+fn show(_: SignedIn<Text>, request: Request, id: Str, row: Int) -> SegmentView {
+  database.read(request, state => view((id, row), error.found(state.segments.get((id, row)))))
+}
