@@ -1,12 +1,15 @@
 // Lengths and positions. They're exact, so that "equally close" and "within the tolerance" never
 // depend on rounding.
 
+import json
+
 pub type Meters = Decimal(3)
 
 // An easting or a northing on the city's map grid. The range is wider than any projection's.
 pub type Coordinate = Meters where -100_000_000 <= it <= 100_000_000
 
 pub data Point { x: Coordinate, y: Coordinate }
+pub Point is json.Json
 
 // A height above the city's datum.
 pub type Elevation = Meters where -10_000 <= it <= 10_000
