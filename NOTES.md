@@ -24,3 +24,6 @@
 - A row that can't be read, flows uphill or has no minimum slope is rejected before snapping, so it proposes no manhole.
 - An endpoint snaps to an existing manhole even if a proposed one is closer. With no existing one near, it shares the proposals within the tolerance, and only makes its own if there are none.
 - A segment is judged by the settings at the time of its upload.
+- A pending segment is snapped again just before it's accepted, so a manhole that was added meanwhile can take an end, or make a tie.
+- While the elevation service fails, segments wait for as long as it takes. Tries are at most ten minutes apart.
+- A rejected segment has one reason, which is the first that was found.

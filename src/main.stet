@@ -1,6 +1,7 @@
 // A service that snaps surveyed sewer pipes to manholes, and checks them before they join the
 // city's network. NOTES.md lists the rules that must always hold.
 
+import client
 import cores
 import settings
 import system
@@ -11,6 +12,8 @@ import server/members
 import server/saved_state
 import ./access { Role }
 import ./accounts
+import ./checks
+import ./elevation
 import ./manholes
 import ./segments
 import ./standards
@@ -22,6 +25,7 @@ fn add_routes(edit router: http.Router<Text>) {
   manholes.add_routes(edit router)
   segments.add_routes(edit router)
   uploads.add_routes(edit router)
+  checks.add_job(edit router)
   router.health("/healthz", () => true)
 }
 
@@ -42,10 +46,13 @@ fn main() {
   // Check the settings first, since opening the data may upgrade it, and that can't be undone.
   http_config.validate(host)
   city = standards.from_settings()
+  elevations = elevation.from_settings()
   with saved_state.Store = database.open() {
     members.add_admin_from_env("ADMIN_NAME", "ADMIN_PASSWORD", database, role: Role.admin.rank)
     cores.each(config.core_count(port), _ => {
-      with settings.Given = settings.give(city) {
+      with settings.Given = settings.give(city),
+          settings.Given = settings.give(elevations),
+          Http = client.new_pool() {
         http.serve(
           host,
           port,

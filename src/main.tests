@@ -1,11 +1,39 @@
 // These tests run the real server on a simulated network, disk and clock.
 import json
-import server/scenarios { Reply, TestClient, anonymous, as_user, kill, power_loss, start, wait }
+import server/scenarios {
+  FakeResponse, PeerRequest, Peers, becomes_true, peer_address, set_peer, Reply, TestClient,
+  anonymous, as_user, kill, power_loss, start, wait,
+}
+import ./geometry { Point }
 
-with scenarios
+// The ground is at 100 m where x is 0, and falls 1 mm for each meter east. There's no data north
+// of y = 1000.
+shared type FakeTerrain {}
+
+data Question is json.Json { points: List<Point> }
+
+FakeTerrain is Peers {
+  fn respond(edit self, request: PeerRequest) -> FakeResponse {
+    expect request.route == ["POST", "elevations"]
+    question = json.try_decode<Question>(request.body) else panic("that isn't a list of points")
+    heights = question.points.map(point => {
+      if point.y > 1000 { "null" } else { (100.0 - F64(point.x) / 1000.0).to_fixed(6) }
+    })
+
+    FakeResponse { body: "\{\"elevations\":[{heights.join(",")}]}" }
+  }
+}
+
+with scenarios, Peers = FakeTerrain {}
 
 fn with_server(scene: fn()) {
-  scenarios.run(main, settings: ["ADMIN_NAME=admin", "ADMIN_PASSWORD=admin password"], scene)
+  variables: [Str] = [
+    "ADMIN_NAME=admin",
+    "ADMIN_PASSWORD=admin password",
+    "ELEVATION_URL={peer_address("elevation")}",
+  ]
+
+  scenarios.run(main, settings: variables, scene)
 }
 
 fn log_in(name: Str) -> TestClient {
@@ -187,5 +215,90 @@ test "ends that meet share a proposal, but an existing manhole comes first" {
     proposal = segment(crew, 2).text_at("downstream.proposed.0.id")
     expect segment(crew, 3).text_at("upstream.proposed.0.id") == proposal
     expect segment(crew, 4).text_at("upstream.manhole.id") == "B"
+  })
+}
+
+// Waits for the background checks, and returns each row's status, or its reason if it's rejected.
+fn verdicts(client: TestClient, id: Str = "elm") -> List<Text> {
+  wait(2s)
+  all = client.get("/uploads/{id}/segments?limit=1000")
+  List.filled_by(all.int_at("segments.size"), index => {
+    status = all.text_at("segments.{index}.status")
+    if status == "rejected" { all.text_at("segments.{index}.reason") } else { status }
+  })
+}
+
+test "a snapped segment is checked against the ground at its own manholes" {
+  on_the_street((crew, reviewer) => {
+    _ = reviewer.post("/manholes", `{"manholes":[{"id":"N","x":0,"y":1001}]}`)
+    _ = upload(crew, "elm", [
+      "S1,0.3,0.4,99,50,0,98.8,200",
+      "S2,0,0,99.001,50,0,98.8,200",
+      "S3,0,0,99,50,0,98.801,200",
+      "S4,0,0,99,50,0,98.801,250",
+      "S5,0,0,99,50,0,98.951,900",
+      "S6,0,0,99,50,0,98.95,900",
+      "S7,0,0,99,0.2,0,98,200",
+      "S8,0,0,99,0,1001,90,200",
+    ])
+
+    expect verdicts(crew) == [
+      "accepted", "too_shallow", "too_flat", "accepted", "too_shallow", "accepted", "zero_length",
+      "no_ground",
+    ]
+    expect segment(crew, 2).json_at("downstream.ground") == "99.950"
+    expect segment(crew, 6).contains("downstream invert must be 1.000 m or more below")
+    expect crew.get("/segments?status=accepted").int_at("segments.size") == 3
+  })
+}
+
+test "a file that's mended and sent again doesn't double its pipes" {
+  on_the_street((crew, _) => {
+    _ = upload(crew, "elm", [a_to_b, a_to_b])
+    expect verdicts(crew) == ["accepted", "duplicate"]
+
+    _ = upload(crew, "elm-2", [a_to_b, a_to_b.replace("S1", "its twin")])
+    expect verdicts(crew, "elm-2") == ["duplicate", "accepted"]
+  })
+}
+
+test "segments wait out a long outage of the elevation service" {
+  on_the_street((crew, _) => {
+    set_peer("elevation", :status(503))
+    expect upload(crew, "elm", [a_to_b]).status() == 201
+    wait(120h, jumps: 10)
+    power_loss()
+    start([])
+    expect verdicts(crew) == ["awaiting_elevation"]
+
+    set_peer("elevation", :ok)
+    wait(15m, jumps: 10)
+    expect verdicts(crew) == ["accepted"]
+  })
+}
+
+test "a manhole that's added while the ground is being fetched still counts" {
+  on_the_street((crew, reviewer) => {
+    set_peer("elevation", :slow(500ms))
+    _ = upload(crew, "elm", [a_to_tie, "S3,0,0,98.5,50,0.4,98.2,200"])
+    wait(100ms)
+    _ = reviewer.post("/manholes", beside_b)
+    expect verdicts(crew) == ["held", "accepted"]
+    expect segment(crew, 3).text_at("downstream.manhole.id") == "B2"
+  })
+}
+
+test "the standards come from settings, as they were at the upload" {
+  on_the_street((crew, _) => {
+    rows: [Str] = ["S1,0.6,0,98,50,0,97,200", "S2,0,0,99.5,50,0,99,200", "S3,0,0,98,50,0,97.9,200"]
+    set_peer("elevation", :down)
+    _ = upload(crew, "elm", rows)
+    kill()
+    set_peer("elevation", :ok)
+    start(["SNAP_TOLERANCE=0.6", "REQUIRED_COVER=0.5", "MIN_SLOPES=200:0.2"])
+    _ = upload(crew, "oak", rows)
+    wait(10s)
+    expect verdicts(crew, "elm") == ["awaiting_manhole", "too_shallow", "too_flat"]
+    expect verdicts(crew, "oak") == ["accepted", "accepted", "accepted"]
   })
 }

@@ -1,11 +1,12 @@
 // The steps that take a segment from a crew's file into the network. Each is part of a change.
 import server/saved_state { Tx }
-import ./geometry { Distance, Point }
+import ./geometry { Distance, Elevation, Point, distance_squared, lies_within }
+import ./pipes { Junction }
 import ./placement { Placement, place }
-import ./segment { Outcome, Pending, Segment }
+import ./segment { Outcome, Pending, Segment, SegmentKey, Status }
 import ./snapping { Site }
 import ./standards { Standards }
-import ./state { Manhole, State }
+import ./state { Fingerprint, Manhole, State }
 import ./survey_file { Reading, Row }
 
 // Rows are placed in the file's order, so the first to mention a new manhole sets its position.
@@ -47,4 +48,66 @@ fn place_or_propose(
   id = tx.new_id()
   state.manholes.insert(id, Manhole { at: point, status: :proposed })
   :proposed([Site { id, at: point }])
+}
+
+// The elevation service's answers, by manhole. None means that it has no data there.
+pub type Grounds = Map<Text, Elevation?>
+
+// Takes a segment as far as it can go now, and returns its status.
+pub fn advance(edit state: State, key: SegmentKey, grounds: Grounds) -> Status {
+  var saved = state.segments.get(key) else panic("a segment is never removed")
+  :pending(pending) = saved.outcome else return saved.outcome.status()
+
+  saved.outcome = next_outcome(state, pending, grounds)
+  if Fingerprint.of(saved) is some(fingerprint)
+      and state.segments.find(it => it.fingerprint, fingerprint) is some((original, _)) {
+    saved.outcome = :rejected(:duplicate(original))
+  }
+
+  status = saved.outcome.status()
+  state.segments.put(key, saved)
+  status
+}
+
+// Whether `site` is an existing manhole within the tolerance, and every other one is farther away.
+spec fn may_snap(state: State, point: Point, tolerance: Distance, site: Site) -> Bool {
+  state.has_site(site, :existing) and lies_within(point, site.at, tolerance) and every other: Site {
+    if state.has_site(other, :existing) and other != site {
+      distance_squared(point, site.at) < distance_squared(point, other.at)
+    }
+  }
+}
+
+// Both ends are snapped again, since manholes may have been added while the segment waited.
+fn next_outcome(state: State, was: Pending, grounds: Grounds) -> Outcome {
+  claim if result is :accepted(pipe) {
+    pipe.survey == was.survey
+      and pipe.criteria == was.criteria
+      and may_snap(state, was.survey.upstream.at, was.criteria.tolerance, pipe.upstream.manhole)
+      and may_snap(state, was.survey.downstream.at, was.criteria.tolerance, pipe.downstream.manhole)
+      and grounds.get(pipe.upstream.manhole.id) == some(some(pipe.upstream.ground))
+      and grounds.get(pipe.downstream.manhole.id) == some(some(pipe.downstream.ground))
+  }
+
+  (survey, criteria) = (was.survey, was.criteria)
+  upstream = place_again(state, survey.upstream.at, criteria.tolerance, was.upstream)
+  downstream = place_again(state, survey.downstream.at, criteria.tolerance, was.downstream)
+  pending = Pending { survey, criteria, upstream, downstream }
+
+  (from, to) = pending.manholes() else return :pending(pending)
+  from_answer = grounds.get(from.id) else return :pending(pending)
+  to_answer = grounds.get(to.id) else return :pending(pending)
+  top = Junction { manhole: from, ground: from_answer else return :rejected(:no_ground(from)) }
+  bottom = Junction { manhole: to, ground: to_answer else return :rejected(:no_ground(to)) }
+  :accepted(pipes.check(survey, criteria, top, bottom) catch defect {
+    return :rejected(:defect(defect))
+  })
+}
+
+fn place_again(state: State, point: Point, tolerance: Distance, was: Placement) -> Placement {
+  claim if result.manhole() is some(site) { may_snap(state, point, tolerance, site) }
+
+  if was is :proposed(_) { return was }
+  place(point, tolerance, state.sites_near(point, tolerance, :existing))
+    else panic("a manhole is never removed")
 }

@@ -1,6 +1,7 @@
 // A row of an upload, and what has become of it.
-import ./pipes { Defect, Survey }
+import ./pipes { Defect, Pipe, Survey }
 import ./placement { Placement }
+import ./snapping { Site }
 import ./standards { Criteria }
 import ./survey_file { Cells, Column, Misfit }
 
@@ -9,13 +10,18 @@ pub type SegmentKey = (Text, Int)
 
 pub data Segment { cells: Cells, outcome: Outcome }
 
-pub type Outcome = pending(Pending) | rejected(Rejection)
+pub type Outcome = pending(Pending) | accepted(Pipe) | rejected(Rejection)
 
 // It keeps the criteria from its upload, so a change of settings doesn't affect it halfway.
 pub data Pending { survey: Survey, criteria: Criteria, upstream: Placement, downstream: Placement }
 
+// The upstream and downstream manholes, once both are settled.
+pub fn Pending.manholes(self) -> (Site, Site)? {
+  (try @upstream.manhole(), try @downstream.manhole())
+}
+
 // An outcome as clients see it.
-pub type Status = held | awaiting_manhole | awaiting_elevation | rejected
+pub type Status = held | awaiting_manhole | awaiting_elevation | accepted | rejected
 
 pub fn Outcome.status(self) -> Status {
   match self {
@@ -24,11 +30,17 @@ pub fn Outcome.status(self) -> Status {
       (:proposed(_), _) | (_, :proposed(_)) => :awaiting_manhole
       else => :awaiting_elevation
     }
+    :accepted(_) => :accepted
     :rejected(_) => :rejected
   }
 }
 
-pub type Rejection = misfit(Misfit) | unknown_diameter | defect(Defect)
+pub type Rejection =
+  | misfit(Misfit)
+  | unknown_diameter
+  | defect(Defect)
+  | no_ground(Site)
+  | duplicate(SegmentKey)
 
 // A code for programs, and a sentence for the crew.
 pub data Explanation { reason: Text, detail: Text }
@@ -43,6 +55,9 @@ pub fn Rejection.explain(self) -> Explanation {
     :unknown_diameter =>
       because("unknown_diameter", "No minimum slope is set for so narrow a pipe.")
     :defect(defect) => explain_defect(defect)
+    :no_ground(site) => because("no_ground", "The elevation service has no data at {site.id}.")
+    :duplicate((upload, row)) =>
+      because("duplicate", "It repeats row {row} of the upload {upload}.")
   }
 }
 

@@ -5,7 +5,7 @@ import server/http { Request, SignedIn }
 import server/verbs { Verbs }
 import ./geometry { Coordinate, Elevation }
 import ./paging { PageSize, usual_page_size }
-import ./pipes { SurveyedEnd }
+import ./pipes { Junction, SurveyedEnd }
 import ./placement { Placement }
 import ./segment { Segment, SegmentKey, Status }
 import ./snapping { Site }
@@ -26,6 +26,7 @@ data EndView is Json {
   y: Coordinate,
   invert: Elevation,
   manhole: SiteView? = none,
+  ground: Elevation? = none,  // at the manhole, if the segment is accepted
   tied: List<SiteView>? = none,
   proposed: List<SiteView>? = none,
 }
@@ -55,6 +56,10 @@ fn end_view(end: SurveyedEnd, placement: Placement) -> EndView {
   shown
 }
 
+fn junction_view(end: SurveyedEnd, junction: Junction) -> EndView {
+  EndView { ..end_view(end, :snapped(junction.manhole)), ground: junction.ground }
+}
+
 fn view(key: SegmentKey, saved: Segment) -> SegmentView {
   var shown = SegmentView {
     upload: key.0,
@@ -68,6 +73,11 @@ fn view(key: SegmentKey, saved: Segment) -> SegmentView {
       shown.diameter_mm = pending.survey.diameter
       shown.upstream = end_view(pending.survey.upstream, pending.upstream)
       shown.downstream = end_view(pending.survey.downstream, pending.downstream)
+    }
+    :accepted(pipe) => {
+      shown.diameter_mm = pipe.survey.diameter
+      shown.upstream = junction_view(pipe.survey.upstream, pipe.upstream)
+      shown.downstream = junction_view(pipe.survey.downstream, pipe.downstream)
     }
     :rejected(rejection) => {
       explanation = rejection.explain()

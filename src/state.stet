@@ -41,11 +41,37 @@ pub UploadIndexes is store.Indexes<Text, Upload> {
   }
 }
 
-pub data SegmentIndexes { status: store.Index<Text> }
+// Two accepted segments that agree in all of this would be one pipe, recorded twice.
+pub data Fingerprint {
+  from: Text,
+  to: Text,
+  id: Text,
+  diameter: Int,
+  upstream_invert: Int,
+  downstream_invert: Int,
+}
+
+pub Fingerprint is Ordered
+
+// Returns none unless the segment is accepted.
+pub fn Fingerprint.of(saved: Segment) -> Fingerprint? {
+  :accepted(pipe) = saved.outcome else return none
+  Fingerprint {
+    from: pipe.upstream.manhole.id,
+    to: pipe.downstream.manhole.id,
+    id: saved.cells.get(:id),
+    diameter: pipe.survey.diameter,
+    upstream_invert: pipe.survey.upstream.invert.units,
+    downstream_invert: pipe.survey.downstream.invert.units,
+  }
+}
+
+pub data SegmentIndexes { status: store.Index<Text>, fingerprint: store.Index<Fingerprint> }
 
 pub SegmentIndexes is store.Indexes<SegmentKey, Segment> {
   fn add_keys(edit self, _key: SegmentKey, saved: Segment) {
     @status.add(saved.outcome.status().name)
+    if Fingerprint.of(saved) is some(fingerprint) { @fingerprint.add_unique(fingerprint) }
   }
 }
 
@@ -122,6 +148,7 @@ pub const database = saved_state.Database<State>.new()
 pub State is saved_state.Stored {
   keeps_members = true
   keeps_files = true
+  keeps_jobs = true
 
   fn rules(before: State, after: State, edit tx: Tx) {
     // A new table won't compile until it's listed here.

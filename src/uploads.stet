@@ -5,6 +5,7 @@ import settings
 import server/attachments
 import server/http { Request, Response, SignedIn }
 import server/verbs { Verbs }
+import ./checks
 import ./network
 import ./paging { PageSize, usual_page_size }
 import ./segment { Status }
@@ -73,6 +74,8 @@ fn upload(caller: SignedIn<Text>, request: Request, id: Str, body: http.Body) ->
 
     state.uploads.insert(id, new)
     network.add_segments(edit state, edit tx, id, rows, settings.Given<Standards>.get())
+    snapped = state.segments.all_with_key(it => it.status, Status.awaiting_elevation.name).under(id)
+    checks.schedule(edit tx, snapped.keys())
     http.json_of(201, view(state, id, new))
   })
 }
