@@ -27,3 +27,5 @@
 - A pending segment is snapped again just before it's accepted, so a manhole that was added meanwhile can take an end, or make a tie.
 - While the elevation service fails, segments wait for as long as it takes. Tries are at most ten minutes apart.
 - A rejected segment has one reason, which is the first that was found.
+- An endpoint waits until all the proposals that it shares are decided, and is then snapped like any other. Its segment is rejected if that leaves no manhole within the tolerance.
+- A decision on a proposal is final, but a later upload can propose the same place again. A proposal stays open even if its segments have been rejected.

@@ -1,5 +1,6 @@
 // These tests run the real server on a simulated network, disk and clock.
 import json
+import tasks
 import server/scenarios {
   FakeResponse, PeerRequest, Peers, becomes_true, peer_address, set_peer, Reply, TestClient,
   anonymous, as_user, kill, power_loss, start, wait,
@@ -156,7 +157,8 @@ test "manholes can be listed and looked up" {
     expect crew.get("/manholes").int_at("manholes.size") == 4
     expect crew.get("/manholes?status=proposed").int_at("manholes.size") == 0
     expect crew.get("/manholes/MH-12%2F3").body
-      == `{"id":"MH-12/3","x":-0.500,"y":7.125,"status":"existing"}`
+      == `{"id":"MH-12/3","x":-0.500,"y":7.125,"status":"existing","reviewed_by":"`
+        + "{admin.get("/members").text_at("members.0.id")}\"}"
     expect crew.get("/manholes/Z").status() == 404
   })
 }
@@ -300,5 +302,80 @@ test "the standards come from settings, as they were at the upload" {
     wait(10s)
     expect verdicts(crew, "elm") == ["awaiting_manhole", "too_shallow", "too_flat"]
     expect verdicts(crew, "oak") == ["accepted", "accepted", "accepted"]
+  })
+}
+
+// The path of the proposal that a row's downstream end is waiting for.
+fn proposal_of(client: TestClient, row: Int) -> Text {
+  "/manholes/{segment(client, row).text_at("downstream.proposed.0.id")}"
+}
+
+const c_to_new = "S3,100,0,98,150,0,97,200"
+
+test "a confirmed manhole lets its segments be checked, and a rejected one rejects them" {
+  on_the_street((crew, reviewer) => {
+    _ = upload(crew, "elm", [c_to_new, "S4,150.2,0,97,200,0,96,200", "S5,0,0,98,150,0.1,97.9,200"])
+    (first, second) = (proposal_of(crew, 2), proposal_of(crew, 3))
+    expect reviewer.get(first).int_at("proposed_by.row") == 2
+    expect crew.post("{first}/confirm", "").status() == 403
+    expect verdicts(crew).all(verdict => verdict == "awaiting_manhole")
+
+    expect reviewer.post("{first}/confirm", "").text_at("status") == "existing"
+    expect verdicts(crew) == ["accepted", "awaiting_manhole", "too_flat"]
+    expect reviewer.post("{second}/reject", "").text_at("status") == "rejected"
+    expect verdicts(crew) == ["accepted", "manhole_rejected", "too_flat"]
+
+    expect reviewer.post("{second}/confirm", "").status() == 409
+    expect reviewer.post("/manholes/A/reject", "").status() == 409
+    expect reviewer.post("/manholes/Z/reject", "").status() == 404
+
+    // Later surveys snap to the confirmed one, and propose the rejected one afresh.
+    _ = upload(crew, "oak", ["S6,100,0,98,150.5,0,97,200", "S7,150,0,97,200,0,96,200"])
+    expect verdicts(crew, "oak") == ["accepted", "awaiting_manhole"]
+  })
+}
+
+test "a rejected proposal gives way to a manhole that was registered meanwhile" {
+  on_the_street((crew, reviewer) => {
+    _ = upload(crew, "elm", [c_to_new])
+    _ = reviewer.post("/manholes", `{"manholes":[{"id":"D","x":150.1,"y":0}]}`)
+    _ = reviewer.post("{proposal_of(crew, 2)}/reject", "")
+    expect verdicts(crew) == ["accepted"]
+    expect segment(crew, 2).text_at("downstream.manhole.id") == "D"
+  })
+}
+
+test "an end midway between two proposals is held once both are confirmed" {
+  on_the_street((crew, reviewer) => {
+    _ = upload(crew, "elm", [c_to_new, "S4,100,0,98,150,0.8,97,200", "S5,100,0,98,150,0.4,97,200"])
+    _ = reviewer.post("{proposal_of(crew, 2)}/confirm", "")
+    expect verdicts(crew) == ["accepted", "awaiting_manhole", "awaiting_manhole"]
+    _ = reviewer.post("{proposal_of(crew, 3)}/confirm", "")
+    expect verdicts(crew) == ["accepted", "accepted", "held"]
+  })
+}
+
+test "a segment with both ends at one proposal has no length" {
+  on_the_street((crew, reviewer) => {
+    _ = upload(crew, "elm", ["S1,150,0,98,150.3,0,97,200"])
+    _ = reviewer.post("{proposal_of(crew, 2)}/confirm", "")
+    expect verdicts(crew) == ["zero_length"]
+  })
+}
+
+test "when two reviewers disagree at once, one decides, and the segment follows" {
+  on_the_street((crew, reviewer) => {
+    _ = upload(crew, "elm", [c_to_new])
+    (proposal, admin) = (proposal_of(crew, 2), log_in("admin"))
+    (confirmed, rejected) = simulate(
+      only: [],
+      () => tasks.all(
+        () => reviewer.post("{proposal}/confirm", "").status(),
+        () => admin.post("{proposal}/reject", "").status(),
+      ),
+    )
+
+    expect (confirmed, rejected) is (200, 409) | (409, 200)
+    expect verdicts(crew)[0] == if confirmed == 200 { "accepted" } else { "manhole_rejected" }
   })
 }

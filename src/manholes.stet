@@ -3,6 +3,7 @@ import error
 import json { Json }
 import server/http { Request, Response, SignedIn, Staff }
 import server/verbs { Verbs }
+import ./checks
 import ./geometry { Coordinate, Point }
 import ./paging { PageSize, usual_page_size }
 import ./state { Manhole, ManholeStatus, database }
@@ -12,6 +13,8 @@ pub fn add_routes(edit router: http.Router<Text>) {
   router.read("GET /manholes/:id*", show)
   router.with(http.Options { max_body: 2 << 20, cpu: 2s }, group => {
     group.write("POST /manholes", register)
+    group.write("POST /manholes/:id/confirm", confirm)
+    group.write("POST /manholes/:id/reject", reject)
   })
 }
 
@@ -23,10 +26,10 @@ data Registered is Json { added: Int }
 
 // Adds manholes from the city's records, all or none. It's safe to send a list again.
 fn register(caller: Staff<Text>, request: Request, new: NewManholes) -> Response {
-  database.write(request, caller, (state, _) => {
+  database.write(request, caller, (state, tx) => {
     var added = 0
     for index, NewManhole { id, x, y } in new.manholes {
-      manhole = Manhole { at: Point { x, y }, status: :existing }
+      manhole = Manhole { at: Point { x, y }, status: :existing, reviewed_by: tx.user_id }
       if state.manholes.get(id) is some(known) {
         if known.at == manhole.at and known.status is :existing { continue }
         fail error.conflict("manholes[{index}] has the id of another manhole", code: "taken")
@@ -40,10 +43,26 @@ fn register(caller: Staff<Text>, request: Request, new: NewManholes) -> Response
   })
 }
 
-data ManholeView is Json { id: Text, x: Coordinate, y: Coordinate, status: ManholeStatus }
+data RowView is Json { upload: Text, row: Int }
+
+data ManholeView is Json {
+  id: Text,
+  x: Coordinate,
+  y: Coordinate,
+  status: ManholeStatus,
+  proposed_by: RowView?,
+  reviewed_by: Text?,
+}
 
 fn view(id: Str, manhole: Manhole) -> ManholeView {
-  ManholeView { id, x: manhole.at.x, y: manhole.at.y, status: manhole.status }
+  ManholeView {
+    id,
+    x: manhole.at.x,
+    y: manhole.at.y,
+    status: manhole.status,
+    proposed_by: manhole.proposed_by.map(((upload, row)) => RowView { upload, row }),
+    reviewed_by: manhole.reviewed_by,
+  }
 }
 
 data Wanted is http.Query {
@@ -65,4 +84,27 @@ fn list(_: SignedIn<Text>, request: Request, wanted: Wanted) -> ManholeList {
 // A city's ids may have slashes, as in MH-12/3.
 fn show(_: SignedIn<Text>, request: Request, id: http.WithSlashes) -> ManholeView {
   database.read(request, state => view(id.text, error.found(state.manholes.get(id.text))))
+}
+
+fn confirm(caller: Staff<Text>, request: Request, id: Str) -> Response {
+  decide(caller, request, id, :existing)
+}
+
+fn reject(caller: Staff<Text>, request: Request, id: Str) -> Response {
+  decide(caller, request, id, :rejected)
+}
+
+// Any number of segments may be waiting for the proposal, so they're taken further by jobs.
+fn decide(caller: Staff<Text>, request: Request, id: Str, status: ManholeStatus) -> Response {
+  database.write(request, caller, (state, tx) => {
+    proposal = error.found(state.manholes.get(id))
+    if proposal.status is not :proposed {
+      fail error.conflict("that manhole is already {proposal.status}", code: "decided")
+    }
+
+    decided = Manhole { ..proposal, status, reviewed_by: tx.user_id }
+    state.manholes.put(id, decided)
+    checks.schedule(edit tx, state.segments.all_with_key(it => it.proposal, id).keys())
+    http.json_of(200, view(id, decided))
+  })
 }

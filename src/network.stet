@@ -12,13 +12,20 @@ import ./survey_file { Reading, Row }
 // Rows are placed in the file's order, so the first to mention a new manhole sets its position.
 pub fn add_segments(edit state: State, edit tx: Tx, upload: Str, rows: [Row], city: Standards) {
   for row in rows {
-    outcome = first_outcome(edit state, edit tx, row.reading, city)
-    state.segments.insert((upload, row.number), Segment { cells: row.cells, outcome })
+    key: SegmentKey = (upload, row.number)
+    outcome = first_outcome(edit state, edit tx, key, row.reading, city)
+    state.segments.insert(key, Segment { cells: row.cells, outcome })
   }
 }
 
 // A row that's wrong wherever it lies is rejected first, so that it proposes no manholes.
-fn first_outcome(edit state: State, edit tx: Tx, reading: Reading, city: Standards) -> Outcome {
+fn first_outcome(
+  edit state: State,
+  edit tx: Tx,
+  key: SegmentKey,
+  reading: Reading,
+  city: Standards,
+) -> Outcome {
   survey = match reading {
     :survey(measured) => measured
     :misfit(misfit) => return :rejected(:misfit(misfit))
@@ -27,14 +34,15 @@ fn first_outcome(edit state: State, edit tx: Tx, reading: Reading, city: Standar
   if survey.flows_uphill() { return :rejected(:defect(:uphill)) }
   criteria = city.criteria_for(survey.diameter) else return :rejected(:unknown_diameter)
 
-  upstream = place_or_propose(edit state, edit tx, survey.upstream.at, criteria.tolerance)
-  downstream = place_or_propose(edit state, edit tx, survey.downstream.at, criteria.tolerance)
+  upstream = place_or_propose(edit state, edit tx, key, survey.upstream.at, criteria.tolerance)
+  downstream = place_or_propose(edit state, edit tx, key, survey.downstream.at, criteria.tolerance)
   :pending(Pending { survey, criteria, upstream, downstream })
 }
 
 fn place_or_propose(
   edit state: State,
   edit tx: Tx,
+  key: SegmentKey,
   point: Point,
   tolerance: Distance,
 ) -> Placement {
@@ -46,7 +54,7 @@ fn place_or_propose(
   if not proposals.is_empty() { return :proposed(proposals) }
 
   id = tx.new_id()
-  state.manholes.insert(id, Manhole { at: point, status: :proposed })
+  state.manholes.insert(id, Manhole { at: point, status: :proposed, proposed_by: key })
   :proposed([Site { id, at: point }])
 }
 
@@ -91,7 +99,9 @@ fn next_outcome(state: State, was: Pending, grounds: Grounds) -> Outcome {
 
   (survey, criteria) = (was.survey, was.criteria)
   upstream = place_again(state, survey.upstream.at, criteria.tolerance, was.upstream)
+    else return :rejected(:manhole_rejected(:upstream))
   downstream = place_again(state, survey.downstream.at, criteria.tolerance, was.downstream)
+    else return :rejected(:manhole_rejected(:downstream))
   pending = Pending { survey, criteria, upstream, downstream }
 
   (from, to) = pending.manholes() else return :pending(pending)
@@ -104,10 +114,13 @@ fn next_outcome(state: State, was: Pending, grounds: Grounds) -> Outcome {
   })
 }
 
-fn place_again(state: State, point: Point, tolerance: Distance, was: Placement) -> Placement {
-  claim if result.manhole() is some(site) { may_snap(state, point, tolerance, site) }
+// Returns none if the end's proposals were all rejected, and there's still no manhole near it.
+fn place_again(state: State, point: Point, tolerance: Distance, was: Placement) -> Placement? {
+  claim if result?.manhole() is some(site) { may_snap(state, point, tolerance, site) }
 
-  if was is :proposed(_) { return was }
+  // It waits for every one, so that the order of the reviewers' decisions can't break a tie.
+  undecided = was.proposals().filter(site => state.manholes.get(site.id)?.status == :proposed)
+  if not undecided.is_empty() { return :proposed(undecided) }
+
   place(point, tolerance, state.sites_near(point, tolerance, :existing))
-    else panic("a manhole is never removed")
 }

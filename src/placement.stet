@@ -15,6 +15,10 @@ pub fn Placement.manhole(self) -> Site? {
   }
 }
 
+pub fn Placement.proposals(self) -> [Site] {
+  if self is :proposed(sites) { sites } else { [] }
+}
+
 // Places an end among the existing manholes. Returns none if there's none within the tolerance.
 pub fn place(point: Point, tolerance: Distance, existing: [Site]) -> Placement? {
   claim if result?.manhole() is some(site) {

@@ -1,5 +1,5 @@
 // A row of an upload, and what has become of it.
-import ./pipes { Defect, Pipe, Survey }
+import ./pipes { Defect, Pipe, Side, Survey }
 import ./placement { Placement }
 import ./snapping { Site }
 import ./standards { Criteria }
@@ -39,6 +39,7 @@ pub type Rejection =
   | misfit(Misfit)
   | unknown_diameter
   | defect(Defect)
+  | manhole_rejected(Side)
   | no_ground(Site)
   | duplicate(SegmentKey)
 
@@ -55,6 +56,10 @@ pub fn Rejection.explain(self) -> Explanation {
     :unknown_diameter =>
       because("unknown_diameter", "No minimum slope is set for so narrow a pipe.")
     :defect(defect) => explain_defect(defect)
+    :manhole_rejected(side) => because(
+      "manhole_rejected",
+      "A reviewer rejected the manhole that was proposed for the {side.name} end.",
+    )
     :no_ground(site) => because("no_ground", "The elevation service has no data at {site.id}.")
     :duplicate((upload, row)) =>
       because("duplicate", "It repeats row {row} of the upload {upload}.")

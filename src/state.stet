@@ -11,7 +11,12 @@ const max_rows_per_account = 500_000
 
 pub type ManholeStatus = existing | proposed | rejected
 
-pub data Manhole { at: Point, status: ManholeStatus }
+pub data Manhole {
+  at: Point,
+  status: ManholeStatus,
+  proposed_by: SegmentKey? = none,
+  reviewed_by: Text? = none,  // the member who registered, confirmed or rejected it
+}
 
 pub data ManholeIndexes {
   status: store.Index<Text>,
@@ -66,12 +71,20 @@ pub fn Fingerprint.of(saved: Segment) -> Fingerprint? {
   }
 }
 
-pub data SegmentIndexes { status: store.Index<Text>, fingerprint: store.Index<Fingerprint> }
+pub data SegmentIndexes {
+  status: store.Index<Text>,
+  fingerprint: store.Index<Fingerprint>,
+  proposal: store.Index<Text>,  // the proposed manholes that it's waiting for
+}
 
 pub SegmentIndexes is store.Indexes<SegmentKey, Segment> {
   fn add_keys(edit self, _key: SegmentKey, saved: Segment) {
     @status.add(saved.outcome.status().name)
     if Fingerprint.of(saved) is some(fingerprint) { @fingerprint.add_unique(fingerprint) }
+    if saved.outcome is :pending(pending) {
+      for site in pending.upstream.proposals() { @proposal.add(site.id) }
+      for site in pending.downstream.proposals() { @proposal.add(site.id) }
+    }
   }
 }
 
