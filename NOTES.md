@@ -29,3 +29,4 @@
 - A rejected segment has one reason, which is the first that was found.
 - An endpoint waits until all the proposals that it shares are decided, and is then snapped like any other. Its segment is rejected if that leaves no manhole within the tolerance.
 - A decision on a proposal is final, but a later upload can propose the same place again. A proposal stays open even if its segments have been rejected.
+- A reviewer can choose only among the tied manholes, and the choice gives way if a closer one is added before the segment is accepted.

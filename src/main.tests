@@ -379,3 +379,70 @@ test "when two reviewers disagree at once, one decides, and the segment follows"
     expect verdicts(crew)[0] == if confirmed == 200 { "accepted" } else { "manhole_rejected" }
   })
 }
+
+fn resolve(client: TestClient, row: Int, choices: Str) -> Reply {
+  client.post("/uploads/elm/segments/{row}/resolve", choices)
+}
+
+test "a held segment waits for a reviewer's choice, and is then checked like any other" {
+  on_the_street((crew, reviewer) => {
+    _ = reviewer.post("/manholes", beside_b)
+    _ = upload(crew, "elm", [a_to_tie, "S3,0,0,98.5,50,0.3,98.4,200"])
+    expect resolve(crew, 2, `{"downstream":"B2"}`).status() == 403
+    expect resolve(reviewer, 2, `{}`).status() == 400
+    expect resolve(reviewer, 2, `{"downstream":"C"}`).status() == 409
+    expect resolve(reviewer, 2, `{"upstream":"A","downstream":"B"}`).status() == 409
+    expect verdicts(crew) == ["held", "held"]
+
+    for row in [2, 3] {
+      expect resolve(reviewer, row, `{"downstream":"B2"}`).status() == 200
+    }
+
+    expect verdicts(crew) == ["accepted", "too_flat"]
+    expect segment(crew, 2).text_at("downstream.manhole.id") == "B2"
+    expect resolve(reviewer, 2, `{"downstream":"B"}`).status() == 409
+  })
+}
+
+test "a tie and a proposal can be settled in either order" {
+  on_the_street((crew, reviewer) => {
+    _ = reviewer.post("/manholes", beside_b)
+    _ = upload(crew, "elm", ["S1,50,0.3,98,150,0,97,200"])
+    proposal = proposal_of(crew, 2)
+    if each(true, false) {
+      _ = resolve(reviewer, 2, `{"upstream":"B"}`)
+      expect verdicts(crew) == ["awaiting_manhole"]
+      _ = reviewer.post("{proposal}/confirm", "")
+    } else {
+      _ = reviewer.post("{proposal}/confirm", "")
+      expect verdicts(crew) == ["held"]
+      _ = resolve(reviewer, 2, `{"upstream":"B"}`)
+    }
+
+    expect verdicts(crew) == ["accepted"]
+  })
+}
+
+test "a choice gives way to a closer manhole" {
+  on_the_street((crew, reviewer) => {
+    _ = reviewer.post("/manholes", beside_b)
+    _ = upload(crew, "elm", [a_to_tie])
+    _ = reviewer.post("/manholes", `{"manholes":[{"id":"B3","x":50,"y":0.3}]}`)
+    _ = resolve(reviewer, 2, `{"downstream":"B"}`)
+    expect verdicts(crew) == ["accepted"]
+    expect segment(crew, 2).text_at("downstream.manhole.id") == "B3"
+  })
+}
+
+test "a reviewer can reject a held segment, and no other" {
+  on_the_street((crew, reviewer) => {
+    _ = reviewer.post("/manholes", beside_b)
+    _ = upload(crew, "elm", [a_to_tie, c_to_new])
+    note = `{"note":"Survey it again."}`
+    expect crew.post("/uploads/elm/segments/2/reject", note).status() == 403
+    expect reviewer.post("/uploads/elm/segments/3/reject", note).status() == 409
+    expect reviewer.post("/uploads/elm/segments/2/reject", note).status() == 200
+    expect verdicts(crew) == ["by_reviewer", "awaiting_manhole"]
+    expect segment(crew, 2).text_at("detail") == "Survey it again."
+  })
+}

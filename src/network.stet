@@ -47,7 +47,7 @@ fn place_or_propose(
   tolerance: Distance,
 ) -> Placement {
   existing = state.sites_near(point, tolerance, :existing)
-  if place(point, tolerance, existing) is some(placement) { return placement }
+  if place(point, tolerance, existing, none) is some(placement) { return placement }
 
   // The pipes that meet at one new manhole share its proposal.
   proposals = state.sites_near(point, tolerance, :proposed)
@@ -78,10 +78,18 @@ pub fn advance(edit state: State, key: SegmentKey, grounds: Grounds) -> Status {
 }
 
 // Whether `site` is an existing manhole within the tolerance, and every other one is farther away.
-spec fn may_snap(state: State, point: Point, tolerance: Distance, site: Site) -> Bool {
+// Another may be as close only if a reviewer chose this one.
+spec fn may_snap(
+  state: State,
+  point: Point,
+  tolerance: Distance,
+  was: Placement,
+  site: Site,
+) -> Bool {
   state.has_site(site, :existing) and lies_within(point, site.at, tolerance) and every other: Site {
     if state.has_site(other, :existing) and other != site {
-      distance_squared(point, site.at) < distance_squared(point, other.at)
+      lead = distance_squared(point, other.at) - distance_squared(point, site.at)
+      lead > 0 or (lead == 0 and was == :chosen(site))
     }
   }
 }
@@ -91,8 +99,13 @@ fn next_outcome(state: State, was: Pending, grounds: Grounds) -> Outcome {
   claim if result is :accepted(pipe) {
     pipe.survey == was.survey
       and pipe.criteria == was.criteria
-      and may_snap(state, was.survey.upstream.at, was.criteria.tolerance, pipe.upstream.manhole)
-      and may_snap(state, was.survey.downstream.at, was.criteria.tolerance, pipe.downstream.manhole)
+      and may_snap(
+        state, was.survey.upstream.at, was.criteria.tolerance, was.upstream, pipe.upstream.manhole,
+      )
+      and may_snap(
+        state, was.survey.downstream.at, was.criteria.tolerance, was.downstream,
+        pipe.downstream.manhole,
+      )
       and grounds.get(pipe.upstream.manhole.id) == some(some(pipe.upstream.ground))
       and grounds.get(pipe.downstream.manhole.id) == some(some(pipe.downstream.ground))
   }
@@ -116,11 +129,11 @@ fn next_outcome(state: State, was: Pending, grounds: Grounds) -> Outcome {
 
 // Returns none if the end's proposals were all rejected, and there's still no manhole near it.
 fn place_again(state: State, point: Point, tolerance: Distance, was: Placement) -> Placement? {
-  claim if result?.manhole() is some(site) { may_snap(state, point, tolerance, site) }
+  claim if result?.manhole() is some(site) { may_snap(state, point, tolerance, was, site) }
 
   // It waits for every one, so that the order of the reviewers' decisions can't break a tie.
   undecided = was.proposals().filter(site => state.manholes.get(site.id)?.status == :proposed)
   if not undecided.is_empty() { return :proposed(undecided) }
 
-  place(point, tolerance, state.sites_near(point, tolerance, :existing))
+  place(point, tolerance, state.sites_near(point, tolerance, :existing), was.choice())
 }

@@ -8,7 +8,8 @@ import ./survey_file { Cells, Column, Misfit }
 // An upload's id, and a row's number in its file.
 pub type SegmentKey = (Text, Int)
 
-pub data Segment { cells: Cells, outcome: Outcome }
+// `reviewed_by` is the last member who settled one of its ties, or rejected it.
+pub data Segment { cells: Cells, outcome: Outcome, reviewed_by: Text? = none }
 
 pub type Outcome = pending(Pending) | accepted(Pipe) | rejected(Rejection)
 
@@ -40,6 +41,7 @@ pub type Rejection =
   | unknown_diameter
   | defect(Defect)
   | manhole_rejected(Side)
+  | by_reviewer(note: Text)
   | no_ground(Site)
   | duplicate(SegmentKey)
 
@@ -60,6 +62,7 @@ pub fn Rejection.explain(self) -> Explanation {
       "manhole_rejected",
       "A reviewer rejected the manhole that was proposed for the {side.name} end.",
     )
+    :by_reviewer(note) => because("by_reviewer", note)
     :no_ground(site) => because("no_ground", "The elevation service has no data at {site.id}.")
     :duplicate((upload, row)) =>
       because("duplicate", "It repeats row {row} of the upload {upload}.")

@@ -1,13 +1,14 @@
 // The routes for segments.
 import error
 import json { Json }
-import server/http { Request, SignedIn }
+import server/http { Request, Response, SignedIn, Staff }
 import server/verbs { Verbs }
+import ./checks
 import ./geometry { Coordinate, Elevation }
 import ./paging { PageSize, usual_page_size }
 import ./pipes { Junction, SurveyedEnd }
 import ./placement { Placement }
-import ./segment { Segment, SegmentKey, Status }
+import ./segment { Outcome, Pending, Segment, SegmentKey, Status }
 import ./snapping { Site }
 import ./standards { Diameter }
 import ./state { database }
@@ -16,6 +17,8 @@ pub fn add_routes(edit router: http.Router<Text>) {
   router.read("GET /segments", list)
   router.read("GET /uploads/:id/segments", list_in_upload)
   router.read("GET /uploads/:id/segments/:row", show)
+  router.write("POST /uploads/:id/segments/:row/resolve", resolve)
+  router.write("POST /uploads/:id/segments/:row/reject", reject)
 }
 
 data SiteView is Json { id: Text, x: Coordinate, y: Coordinate }
@@ -41,6 +44,7 @@ data SegmentView is Json {
   downstream: EndView? = none,
   reason: Text? = none,
   detail: Text? = none,
+  reviewed_by: Text?,
 }
 
 fn site_view(site: Site) -> SiteView { SiteView { id: site.id, x: site.at.x, y: site.at.y } }
@@ -48,7 +52,7 @@ fn site_view(site: Site) -> SiteView { SiteView { id: site.id, x: site.at.x, y: 
 fn end_view(end: SurveyedEnd, placement: Placement) -> EndView {
   var shown = EndView { x: end.at.x, y: end.at.y, invert: end.invert }
   match placement {
-    :snapped(site) => shown.manhole = site_view(site)
+    :snapped(site) | :chosen(site) => shown.manhole = site_view(site)
     :tied(sites) => shown.tied = sites.map(site_view)
     :proposed(sites) => shown.proposed = sites.map(site_view)
   }
@@ -66,6 +70,7 @@ fn view(key: SegmentKey, saved: Segment) -> SegmentView {
     row: key.1,
     id: saved.cells.get(:id),
     status: saved.outcome.status(),
+    reviewed_by: saved.reviewed_by,
   }
 
   match saved.outcome {
@@ -112,4 +117,48 @@ fn list_in_upload(_: SignedIn<Text>, request: Request, id: Str, wanted: WantedPa
 
 fn show(_: SignedIn<Text>, request: Request, id: Str, row: Int) -> SegmentView {
   database.read(request, state => view((id, row), error.found(state.segments.get((id, row)))))
+}
+
+// A manhole's id for each tied end that the reviewer is settling.
+data Choices is Json { upstream: Text?, downstream: Text? }
+
+fn resolve(caller: Staff<Text>, request: Request, id: Str, row: Int, choices: Choices) -> Response {
+  error.check(choices.upstream is not none or choices.downstream is not none, "choose a manhole")
+  review(caller, request, (id, row), held => :pending(Pending {
+    ..held,
+    upstream: with_choice(held.upstream, choices.upstream),
+    downstream: with_choice(held.downstream, choices.downstream),
+  }))
+}
+
+fn with_choice(placement: Placement, id: Text?) -> Placement {
+  placement.choose(id else return placement)
+    else fail error.conflict("that manhole isn't in a tie at that end", code: "not_tied")
+}
+
+type Note = Text where not it.is_blank() and it.size <= 1_000
+data Refusal is Json { note: Note }
+
+fn reject(caller: Staff<Text>, request: Request, id: Str, row: Int, refusal: Refusal) -> Response {
+  review(caller, request, (id, row), _ => :rejected(:by_reviewer(refusal.note)))
+}
+
+// Saves a reviewer's decision on a held segment.
+fn review(
+  caller: Staff<Text>,
+  request: Request,
+  key: SegmentKey,
+  decide: pure fn(Pending) -> Outcome fails error.Error,
+) -> Response {
+  database.write(request, caller, (state, tx) => {
+    saved = error.found(state.segments.get(key))
+    if saved.outcome is :pending(held) and saved.outcome.status() is :held {
+      reviewed = Segment { ..saved, outcome: decide(held), reviewed_by: tx.user_id }
+      state.segments.put(key, reviewed)
+      if reviewed.outcome.status() is :awaiting_elevation { checks.schedule(edit tx, [key]) }
+      return http.json_of(200, view(key, reviewed))
+    }
+
+    fail error.conflict("that segment isn't held", code: "not_held")
+  })
 }
