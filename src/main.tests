@@ -1,4 +1,5 @@
 // These tests run the real server on a simulated network, disk and clock.
+import csv
 import json
 import tasks
 import server/scenarios {
@@ -444,5 +445,27 @@ test "a reviewer can reject a held segment, and no other" {
     expect reviewer.post("/uploads/elm/segments/2/reject", note).status() == 200
     expect verdicts(crew) == ["by_reviewer", "awaiting_manhole"]
     expect segment(crew, 2).text_at("detail") == "Survey it again."
+  })
+}
+
+test "the rejected segments download with their reasons, and can be mended and sent again" {
+  on_the_street((crew, _) => {
+    _ = upload(crew, "elm", [a_to_b, "007,50,-0.1,97,100,0,97.5,200", "=1+1,0,0,98,50,0,97.9,200"])
+    wait(2s)
+    sheet = crew.get("/uploads/elm/rejected.csv")
+    expect sheet.header("content-type").starts_with("text/csv")
+
+    rows = csv.rows(sheet.body, ',') catch _ { panic("that isn't CSV") }
+    expect rows.map(cells => cells.join("|")) == [
+      "row|id|upstream_x|upstream_y|upstream_invert|downstream_x|downstream_y|downstream_invert|"
+        + "diameter_mm|reason|detail",
+      "3|'007|50|-0.1|97|100|0|97.5|200|uphill|The downstream invert is above the upstream invert.",
+      "4|'=1+1|0|0|98|50|0|97.9|200|too_flat|The slope from A to B is less than 0.4%.",
+    ]
+
+    _ = crew.put("/uploads/mended", sheet.body.replace("97.5", "96.5"), :text)
+    expect verdicts(crew, "mended") == ["accepted", "too_flat"]
+    expect crew.get("/uploads/mended/segments/2").text_at("id") == "007"
+    expect crew.get("/uploads/oak/rejected.csv").status() == 404
   })
 }

@@ -1,9 +1,11 @@
 // The routes for survey files.
+import csv
 import error
 import json { Json }
 import settings
 import server/attachments
 import server/http { Request, Response, SignedIn }
+import server/sheets
 import server/verbs { Verbs }
 import ./checks
 import ./network
@@ -11,7 +13,7 @@ import ./paging { PageSize, usual_page_size }
 import ./segment { Status }
 import ./standards { Standards }
 import ./state { State, Upload, database }
-import ./survey_file
+import ./survey_file { Column }
 
 const max_file_bytes = 4 << 20
 
@@ -21,6 +23,7 @@ pub fn add_routes(edit router: http.Router<Text>) {
   router.stream("GET /uploads/:id/file", download)
   router.with(http.Options { max_body: max_file_bytes, cpu: 5s, time_limit: 2m }, group => {
     group.write("PUT /uploads/:id", upload)
+    group.read("GET /uploads/:id/rejected.csv", download_rejected)
   })
 }
 
@@ -98,4 +101,32 @@ fn show(_: SignedIn<Text>, request: Request, id: Str) -> UploadView {
 fn download(_: SignedIn<Text>, edit out: http.Stream, request: Request, id: Str) {
   file = database.read(request, state => error.found(state.uploads.get(id)).file)
   attachments.send(request, database.upload_folder(), file, "text/csv", "{id}.csv", edit out)
+}
+
+// It has the columns of a survey, so a crew can mend the rows and upload it.
+fn download_rejected(_: SignedIn<Text>, request: Request, id: Str) -> Response {
+  database.read(request, state => {
+    if not state.uploads.has(id) { fail error.not_found() }
+
+    // The second column is the crew's id, which a spreadsheet mustn't take for a number or a date.
+    var sheet = csv.Writer.for_people(',', [:general, :words])
+    sheet.write_cell("row")
+    for column in Column.all { sheet.write_cell(column.name) }
+    sheet.write_cell("reason")
+    sheet.write_cell("detail")
+    sheet.end_row()
+
+    for entry in state.segments.all().under(id) {
+      saved = entry.value()
+      :rejected(rejection) = saved.outcome else continue
+      explanation = rejection.explain()
+      sheet.write_cell("{entry.key().1}")
+      for cell in saved.cells.texts { sheet.write_cell(cell) }
+      sheet.write_cell(explanation.reason)
+      sheet.write_cell(explanation.detail)
+      sheet.end_row()
+    }
+
+    sheets.download("{id}-rejected.csv", sheet)
+  })
 }
