@@ -1,5 +1,5 @@
 // Where each end of a segment stands, until the segment is accepted or rejected.
-import ./geometry { Distance, Point }
+import ./geometry { Distance, Point, lies_within }
 import ./snapping { Site, has_no_rival, is_closest, snap }
 
 pub type Placement =
@@ -38,6 +38,7 @@ pub fn place(point: Point, tolerance: Distance, existing: [Site], choice: Site?)
       and (has_no_rival(site, point, existing) or choice == site)
   }
 
+  claim (result is none) == every site in existing { not lies_within(point, site.at, tolerance) }
   claim if result?.choice() is some(site) { choice == site }
 
   match snap(point, existing, tolerance) {

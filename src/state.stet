@@ -3,8 +3,10 @@ import server/attachments
 import server/saved_state { Tx }
 import server/store
 import ./access
-import ./geometry { Distance, Point, is_within, lies_within }
-import ./segment { Segment, SegmentKey }
+import ./geometry { Distance, Point, is_within, lies_within, squared_distance }
+import ./pipes { Pipe }
+import ./placement { Placement }
+import ./segment { Outcome, Pending, Segment, SegmentKey }
 import ./snapping { Site }
 
 const max_rows_per_account = 500_000
@@ -170,16 +172,20 @@ pub State is saved_state.Stored {
 
     stay_put =
       manholes.all_changes(before.manholes, (_, was, now) => { was is none or was?.at == now?.at })
-    tx.guard_rule("a manhole is never moved or removed", stay_put)
+    kept_stay_put = tx.keeps_rule("a manhole is never moved or removed", stay_put)
+    proved require kept_stay_put
 
     reviewed = manholes.all_changes(before.manholes, (_, was, now) => {
       is_manhole_step(was?.status, now?.status, by_reviewer)
     })
 
-    tx.guard_rule("only a reviewer decides that a manhole exists, and that's final", reviewed)
+    kept_reviewed =
+      tx.keeps_rule("only a reviewer decides that a manhole exists, and that's final", reviewed)
+    proved require kept_reviewed
 
     uploads_stay = uploads.all_old_rows(before.uploads, _ => false)
-    tx.guard_rule("an upload is never changed or removed", uploads_stay)
+    kept_uploads_stay = tx.keeps_rule("an upload is never changed or removed", uploads_stay)
+    proved require kept_uploads_stay
 
     complete = uploads.all_changes(before.uploads, (id, _, now) => {
       now?.row_count == segments.count_under(id)
@@ -191,7 +197,26 @@ pub State is saved_state.Stored {
       was is none or (was?.outcome is some(:pending(_)) and was?.cells == now?.cells)
     })
 
-    tx.guard_rule("a segment is never removed, and a decision on it is final", settled_once)
+    kept_settled_once =
+      tx.keeps_rule("a segment is never removed, and a decision on it is final", settled_once)
+    proved require kept_settled_once
+
+    snapped_right = segments.all_changes(before.segments, (_, was, now) => {
+      some(:accepted(pipe)) = now?.outcome else return true
+      some(:pending(pending)) = was?.outcome else return false
+      after.is_snapped_right(pipe, pending)
+    })
+
+    tx.guard_rule(
+      "a pipe joins the nearest existing manholes, or ones chosen from a tie",
+      snapped_right,
+    )
+
+    chosen_in_review = by_reviewer or segments.all_changes(before.segments, (_, was, now) => {
+      keeps_choices(was?.outcome, now?.outcome)
+    })
+
+    tx.guard_rule("only a reviewer settles a tie", chosen_in_review)
 
     // Segments are kept in memory, so one account mustn't be able to fill it.
     within_quota = uploads.all_new_values(
@@ -214,4 +239,32 @@ fn is_manhole_step(was: ManholeStatus?, now: ManholeStatus?, by_reviewer: Bool) 
     none | some(:proposed) => now == :proposed or by_reviewer
     some(:existing) | some(:rejected) => now == was
   }
+}
+
+fn State.is_snapped_right(self, pipe: Pipe, was: Pending) -> Bool {
+  (survey, tolerance) = (was.survey, was.criteria.tolerance)
+  pipe.survey == survey
+    and pipe.criteria == was.criteria
+    and @is_best_site(pipe.upstream.manhole, survey.upstream.at, tolerance, was.upstream)
+    and @is_best_site(pipe.downstream.manhole, survey.downstream.at, tolerance, was.downstream)
+}
+
+// This checks the result of snapping, so it mustn't call that code.
+fn State.is_best_site(self, site: Site, point: Point, tolerance: Distance, was: Placement) -> Bool {
+  near = @sites_near(point, tolerance, :existing)
+  near.has(site) and near.all(other => {
+    lead = squared_distance(point, other.at) - squared_distance(point, site.at)
+    other == site or lead > 0 or (lead == 0 and was.choice() == site)
+  })
+}
+
+// Whether a segment has no choice of manhole that it didn't have before.
+fn keeps_choices(was: Outcome?, now: Outcome?) -> Bool {
+  (before, after) = (choices_in(was), choices_in(now))
+  (after.0 is none or after.0 == before.0) and (after.1 is none or after.1 == before.1)
+}
+
+fn choices_in(outcome: Outcome?) -> (Site?, Site?) {
+  some(:pending(pending)) = outcome else return (none, none)
+  (pending.upstream.choice(), pending.downstream.choice())
 }

@@ -2,7 +2,8 @@
 // would notice if a rule were weakened or removed.
 import ./access { Role }
 import ./geometry { Meters }
-import ./segment { Outcome }
+import ./pipes { Junction, Survey, SurveyedEnd }
+import ./standards { Criteria }
 import ./survey_file { Cells }
 
 fn manhole(x: geometry.Coordinate, status: ManholeStatus) -> Manhole {
@@ -108,4 +109,53 @@ test "a search finds what looking at every manhole does, once each" (
 
   found = state.sites_near(halves(center.0, center.1), Meters.units(reach * 500), :existing)
   expect found.map(site => site.id).sorted() == wanted.sorted()
+}
+
+fn site_at(id: Str, x: geometry.Coordinate) -> Site { Site { id, at: Point { x, y: 0 } } }
+
+// A segment from A to an endpoint at `x`.
+fn pending_to(x: geometry.Coordinate, downstream: Placement) -> Pending {
+  Pending {
+    survey: Survey {
+      upstream: SurveyedEnd { at: Point { x: 0, y: 0 }, invert: 98 },
+      downstream: SurveyedEnd { at: Point { x, y: 0 }, invert: 97 },
+      diameter: 200,
+    },
+    criteria: Criteria { tolerance: 0.5, cover: 1, min_slope: 0.4 },
+    upstream: :snapped(site_at("A", 0)),
+    downstream,
+  }
+}
+
+// B2 is 0.6 m east of B.
+fn city_with(pending: Pending) -> State {
+  var state = city()
+  state.manholes.put("B2", manhole(50.6, :existing))
+  state.segments.put(("elm", 0), row_with(:pending(pending)))
+  state
+}
+
+fn may_accept(pending: Pending, to: Site) -> Bool {
+  top = Junction { manhole: site_at("A", 0), ground: 100 }
+  pipe = pipes.check(pending.survey, pending.criteria, top, Junction { manhole: to, ground: 100 })
+  accepted = row_with(:accepted(pipe))
+  is_allowed_after(city_with(pending), :admin, state => state.segments.put(("elm", 0), accepted))
+}
+
+test "a pipe joins the nearest existing manholes, or ones chosen from a tie" {
+  (b, b2, p) = (site_at("B", 50), site_at("B2", 50.6), site_at("P", 100))
+  expect may_accept(pending_to(50.299, :snapped(b)), b)
+  expect not may_accept(pending_to(50.299, :chosen(b2)), b2)
+  expect not may_accept(pending_to(50.3, :snapped(b)), b)
+  expect may_accept(pending_to(50.3, :chosen(b)), b)
+  expect not may_accept(pending_to(50.3, :chosen(b)), b2)
+  expect not may_accept(pending_to(100, :snapped(p)), p)
+}
+
+test "only a reviewer settles a tie" {
+  (b, b2) = (site_at("B", 50), site_at("B2", 50.6))
+  before = city_with(pending_to(50.3, :tied([b, b2])))
+  settled = row_with(:pending(pending_to(50.3, :chosen(b))))
+  expect is_allowed_after(before, :reviewer, state => state.segments.put(("elm", 0), settled))
+  expect not is_allowed_after(before, :crew, state => state.segments.put(("elm", 0), settled))
 }
