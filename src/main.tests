@@ -2,6 +2,9 @@
 import csv
 import json
 import tasks
+import server/access_test { Customer }
+import server/fakes
+import server/request_search
 import server/scenarios {
   FakeResponse, PeerRequest, Peers, becomes_true, peer_address, set_peer, Reply, TestClient,
   anonymous, as_user, kill, power_loss, start, wait,
@@ -468,4 +471,127 @@ test "the rejected segments download with their reasons, and can be mended and s
     expect crew.get("/uploads/mended/segments/2").text_at("id") == "007"
     expect crew.get("/uploads/oak/rejected.csv").status() == 404
   })
+}
+
+test "an upload that's cut off saves nothing" {
+  on_the_street((crew, _) => {
+    token = anonymous().post("/login", "name=cy&password=cy+password", :form).text_at("token")
+    file = survey([a_to_b])
+    head = "PUT /uploads/elm HTTP/1.1\r\nhost: 127.0.0.1\r\nauthorization: Bearer {token}\r\n"
+      + "connection: close\r\ncontent-length: {file.size}\r\n\r\n"
+
+    // What arrives is a valid file, but for a 20 mm pipe.
+    _ = fakes.send_request(8090, head + file[..file.size - 2], true, 0)
+    expect crew.get("/uploads/elm").status() == 404
+
+    (reply, _) = fakes.send_request(8090, head + file, false, 0)
+    expect reply.starts_with("HTTP/1.1 201")
+    expect verdicts(crew) == ["accepted"]
+  })
+}
+
+test "two crews that survey the same pipes at once add one pipe and one proposal" {
+  on_the_street((cy, _) => {
+    di = hire("di", "crew")
+    simulate(only: [], () => {
+      _ = tasks.all(
+        () => upload(cy, "elm", [a_to_b, c_to_new]),
+        () => upload(di, "oak", [a_to_b, c_to_new]),
+      )
+      wait(1s)
+    })
+
+    expect (verdicts(cy, "elm") + verdicts(cy, "oak")).sorted()
+      == ["accepted", "awaiting_manhole", "awaiting_manhole", "duplicate"]
+    expect cy.get("/manholes?status=proposed").int_at("manholes.size") == 1
+  })
+}
+
+// This runs many times, each with a crash, a power loss, a bad disk or a lost call somewhere.
+test "whatever fails, an upload is kept whole and once, and its segments are decided" {
+  set_time_limit(5m)
+  on_the_street((crew, _) => {
+    rows: [Str] = [a_to_b, c_to_new, "S4,50,0,99,100,0,98,200"]
+    first = simulate(() => {
+      reply = upload(crew, "elm", rows)
+      wait(1s)
+      reply
+    })
+
+    again = upload(crew, "elm", rows).status()
+    expect again == 200 or (again == 201 and first.end is not :status(201))
+    expect becomes_true(
+      15m,
+      () => crew.get("/uploads/elm").int_at("counts.awaiting_elevation") == 0,
+    )
+    expect verdicts(crew) == ["accepted", "awaiting_manhole", "too_shallow"]
+    expect crew.get("/uploads/elm/file").body == survey(rows)
+    expect crew.get("/manholes?status=proposed").int_at("manholes.size") == 1
+  })
+}
+
+test "whatever fails, a confirmed manhole's segments go on" {
+  set_time_limit(5m)
+  on_the_street((crew, reviewer) => {
+    _ = upload(crew, "elm", [c_to_new])
+    confirm = "{proposal_of(crew, 2)}/confirm"
+    first = simulate(() => {
+      reply = reviewer.post(confirm, "")
+      wait(1s)
+      reply
+    })
+
+    again = reviewer.post(confirm, "").status()
+    expect again == 409 or (again == 200 and first.end is not :status(200))
+    expect becomes_true(15m, () => segment(crew, 2).text_at("status") == "accepted")
+  })
+}
+
+// Everyone shares the city's records, so a "customer" here is a crew with its reviewer. Each has a
+// street of its own, with segments in every state.
+fn set_up_team(name: Str) -> Customer {
+  (crew, reviewer) = (hire("{name}-crew", "crew"), hire("{name}-reviewer", "reviewer"))
+  admin = log_in("admin")
+  y = admin.get("/members").int_at("members.size") * 10
+  manholes = [("A", "0"), ("B", "50"), ("B2", "50.6")].map(((id, x)) => {
+    "\{\"id\":\"{name}-{id}\",\"x\":{x},\"y\":{y}}"
+  })
+
+  _ = reviewer.post("/manholes", "\{\"manholes\":[{manholes.join(",")}]}")
+
+  ends = ["50", "50.3", "50.3", "50.3", "100", "150", "200", "far"]
+  rows = ends.map(x => "{name},0,{y},98,{x},{y},97,200")
+  _ = upload(crew, name, rows.map(row => row[..]))
+  path = "/uploads/{name}/segments"
+  _ = reviewer.post("{path}/3/resolve", json.object().put("downstream", "{name}-B").finish())
+  _ = reviewer.post("{path}/4/reject", `{"note":"Survey it again."}`)
+  for (row, decision) in [(6, "confirm"), (7, "reject")] {
+    proposal = crew.get("{path}/{row}").text_at("downstream.proposed.0.id")
+    _ = reviewer.post("/manholes/{proposal}/{decision}", "")
+  }
+
+  spare = hire("{name}-spare", "crew")
+  change =
+    json.object().put("old_password", "{name}-spare password").put("password", "a new secret")
+  _ = spare.post("/password", change.finish())
+
+  Customer {
+    people: [admin, reviewer, crew],
+    refused: [
+      (crew, "POST /manholes/*"),
+      (crew, "POST /uploads/*"),
+      (crew, "GET POST /members/*"),
+      (reviewer, "POST /members/*"),
+    ],
+  }
+}
+
+test "each route refuses strangers, and the roles that may not use it" {
+  set_time_limit(5m)
+  access_test.run(with_server, set_up_team, [:shared("/*")])
+}
+
+test "no sequence of requests breaks a rule" (seed: request_search.Seed) {
+  set_time_limit(5m)
+  request_search.run(with_server, seed, set_up_team)
 }
