@@ -1,0 +1,69 @@
+// Compares the steps with a plain model, on a small map where ties and near misses are common.
+import ./geometry { Meters }
+import ./pipes { Survey, SurveyedEnd }
+import ./standards { SlopeRow }
+import ./survey_file { Cells }
+
+// Everything is counted in steps of 0.25 m.
+type Step = Int where 0 <= it <= 5
+data Spot { x: Step, y: Step }
+data Sketch { from: Spot, to: Spot, top: Step, bottom: Step }
+
+const city = Standards {
+  tolerance: 0.5,
+  cover: 0.25,
+  slopes: [SlopeRow { diameter: 200, slope: 50 }],
+}
+
+fn meters(steps: Step) -> Elevation { Meters.units(steps * 250) }
+fn point(spot: Spot) -> Point { Point { x: meters(spot.x), y: meters(spot.y) } }
+fn ground(spot: Spot) -> Step { 5 - spot.x / 2 }
+fn squared(a: Spot, b: Spot) -> Int { (a.x - b.x).pow(2) + (a.y - b.y).pow(2) }
+
+fn closest(spot: Spot, manholes: [Spot]) -> List<Spot> {
+  manholes.filter(manhole => {
+    squared(spot, manhole) <= 4
+      and manholes.all(other => squared(spot, manhole) <= squared(spot, other))
+  })
+}
+
+fn expected(sketch: Sketch, manholes: [Spot]) -> Status {
+  if sketch.bottom > sketch.top { return :rejected }
+  (from, to) = (closest(sketch.from, manholes), closest(sketch.to, manholes))
+  if from.size > 1 or to.size > 1 { return :held }
+  if from.is_empty() or to.is_empty() { return :awaiting_manhole }
+
+  length = F64(squared(from[0], to[0])).sqrt()
+  is_steep = length > 0.0 and F64(sketch.top - sketch.bottom) / length >= 0.5
+  is_deep = sketch.top <= ground(from[0]) - 1 and sketch.bottom <= ground(to[0]) - 1
+  if is_steep and is_deep { :accepted } else { :rejected }
+}
+
+fn row(number: Int, sketch: Sketch) -> Row {
+  survey = Survey {
+    upstream: SurveyedEnd { at: point(sketch.from), invert: meters(sketch.top) },
+    downstream: SurveyedEnd { at: point(sketch.to), invert: meters(sketch.bottom) },
+    diameter: 200,
+  }
+
+  // Each has its own id, so that none is a duplicate.
+  Row { number, cells: Cells { texts: List.filled(8, "{number}") }, reading: :survey(survey) }
+}
+
+test "every segment gets the status that the spec gives it" (
+  spots: Set<Spot>,
+  sketches: List<Sketch>,
+) {
+  manholes = spots.keys()
+  var state = State {}, grounds: Grounds = Map(), tx = saved_state.fake_tx("cy", Moment.epoch())
+  for index, spot in manholes {
+    state.manholes.insert("M{index}", Manhole { at: point(spot), status: :existing })
+    grounds["M{index}"] = meters(ground(spot))
+  }
+
+  rows = List.filled_by(sketches.size, index => row(index, sketches[index]))
+  add_segments(edit state, edit tx, "elm", rows, city)
+  for index, sketch in sketches {
+    expect advance(edit state, ("elm", index), grounds) == expected(sketch, manholes)
+  }
+}
