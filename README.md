@@ -1,3 +1,82 @@
 # Sewer segment snapping service
 
-An HTTP service that snaps surveyed sewer pipes to manholes, and checks them before they join the city's network.
+An HTTP service that rebuilds a city's sewer network from field surveys. Crews upload files of pipe segments. Each endpoint snaps to the nearest manhole within a tolerance, and each pipe's direction, slope and cover are checked before it joins the network. Reviewers confirm new manholes, and settle ties.
+
+## Running it
+
+    stet build
+    ELEVATION_URL=http://127.0.0.1:9000 ADMIN_NAME=admin ADMIN_PASSWORD='a long password' tmp/main
+
+| Setting | Default | Meaning |
+|-|-|-|
+| `ELEVATION_URL` | required | The city's elevation service |
+| `ADMIN_NAME`, `ADMIN_PASSWORD` | | The first account |
+| `SNAP_TOLERANCE` | `0.5` | How far an endpoint may move, in meters |
+| `REQUIRED_COVER` | `1` | How far below the ground an invert has to be, in meters |
+| `MIN_SLOPES` | `100:2,150:1,200:0.4,` … `900:0.046`, in src/standards.stet | Diameters in mm, each with its minimum slope in percent. A size in between has the narrower one's slope, and one below them all is rejected |
+| `HOST`, `PORT`, `DATA` | `127.0.0.1`, `8080`, `data` | Where it listens, and its data folder |
+
+It calls `POST $ELEVATION_URL/elevations` with up to 200 points, as in `{"points":[{"x":0.000,"y":0.000}]}`, and expects `{"elevations":[100.25]}` in the same order. A `null` means that there's no data at that point, and its segments are rejected. After any other failure they wait, and the call is tried again.
+
+## A first survey
+
+    token=$(curl -s 127.0.0.1:8080/login --json '{"name":"admin","password":"a long password"}' |
+      sed 's/.*"token":"\([^"]*\)".*/\1/')
+    api() { route=$1; shift; curl -s -H "Authorization: Bearer $token" "127.0.0.1:8080$route" "$@"; }
+
+    api /manholes --json '{"manholes":[{"id":"A","x":0,"y":0},{"id":"B","x":50,"y":0}]}'
+    api /uploads/elm-street -X PUT --data-binary @- <<END
+    id,upstream_x,upstream_y,upstream_invert,downstream_x,downstream_y,downstream_invert,diameter_mm
+    S1,0.1,0.2,98.5,49.9,0,98.2,200
+    S2,50,0,98.2,100,0,97.9,200
+    S3,50,0,98.2,0,0,98.5,200
+    END
+    api /uploads/elm-street/segments
+    api /uploads/elm-street/rejected.csv
+
+With the ground at 100 m, S1 is accepted a moment after the upload, S2 waits for a proposed manhole, and S3 is rejected as uphill.
+
+A survey is CSV with those columns in any order, and `id` is optional. Coordinates are meters on the city's map grid, and not degrees. Inverts are meters above the elevation service's datum. Both have up to three decimals. A file may have 4 MiB and 10,000 segments, and an account may upload 500,000 segments and 1 GiB in all.
+
+| A segment's `status` | Means |
+|-|-|
+| `held` | An end is equally close to several manholes, which are listed as `tied` |
+| `awaiting_manhole` | An end has no manhole nearby, only those listed as `proposed` |
+| `awaiting_elevation` | Both ends are snapped, and the ground is being fetched |
+| `accepted` | It's in the network |
+| `rejected` | It has a `detail` in words, and a `reason`: `bad_row`, `unknown_diameter`, `uphill`, `zero_length`, `too_flat`, `too_shallow`, `no_ground`, `duplicate`, `manhole_rejected` or `by_reviewer` |
+
+## Routes
+
+The roles are `crew`, `reviewer` and `admin`, and each can do all that the one before can. A list with `next` has more, so send that as `?from=`. A page has 100 items, or up to 1,000 with `?limit=`.
+
+| Route | Role | Does |
+|-|-|-|
+| `POST /login`, `GET /healthz` | none | Logs in with `name` and `password`, or says that it's up |
+| `POST /logout`, `POST /password` | crew | Logs out, or changes `old_password` to `password` |
+| `PUT /uploads/ID` | crew | Uploads a survey under an id that you choose. It's safe to send the same file again |
+| `GET /uploads`, `GET /uploads/ID` | crew | Shows uploads, newest first, with a count for each status |
+| `GET /uploads/ID/file` | crew | Downloads the original file |
+| `GET /uploads/ID/rejected.csv` | crew | Downloads the rows that are rejected so far, with their reasons. It can be mended and uploaded |
+| `GET /uploads/ID/segments`, `…/segments/ROW` | crew | Shows an upload's segments. The header is row 1 |
+| `GET /segments?status=STATUS` | crew | Lists the network (`accepted`), the ties to review (`held`), or another status |
+| `GET /manholes?status=STATUS`, `GET /manholes/ID` | crew | Shows manholes that are `existing` (the default), `proposed` or `rejected` |
+| `POST /manholes` | reviewer | Registers up to 10,000 existing manholes, all or none |
+| `POST /manholes/ID/confirm`, `…/reject` | reviewer | Decides a proposal |
+| `POST /uploads/ID/segments/ROW/resolve` | reviewer | Settles a tie, with a manhole's id in `upstream`, `downstream` or both |
+| `POST /uploads/ID/segments/ROW/reject` | reviewer | Rejects a held segment, with a `note` |
+| `GET /members` | reviewer | Lists the accounts |
+| `POST /members`, `POST /members/ID/disable` | admin | Adds an account with a `name`, `password` and `role`, or disables one |
+
+## What's proved
+
+These take the store library's word for how tables work.
+
+- No accepted pipe has an end that moved farther than the tolerance, flows uphill, falls less than its minimum slope, or has an invert above the ground minus the cover. That's for the measurements, standards and ground that are saved with it.
+- The check of slope and cover turns away no pipe that has a length and meets both, and the lookup of a minimum slope finds the right row for a diameter.
+- The step that accepts a segment puts each end on the nearest existing manhole. If another is as close, it accepts only one that's recorded as chosen.
+- Only a reviewer or an admin makes a manhole exist. No manhole is moved or removed, no upload or segment is removed, and an acceptance or a rejection is final.
+
+**Checked on every change:** any new pipe is on the nearest or chosen manholes, only a reviewer records a choice, no pipe is a duplicate, and an upload has a segment for each row that was read.
+
+**Only tested:** reading files and settings, and giving each segment its own standards; fetching the ground for the right manholes; showing a tie as `held`; making and sharing proposals; the replies and downloads; the other roles' limits; and that files and waiting segments survive crashes, races and outages. test/largest.py sends the largest inputs to the built server.
