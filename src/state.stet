@@ -119,6 +119,7 @@ pub fn State.sites_near(
   (south, north) = (grid_line(y - reach), grid_line(y + reach))
   var sites = List<Site>()
   for column in west..east + 1 {
+    // So far, it has just the manholes in the columns west of this one.
     invariant every site: Site {
       sites.has(site) == (@has_site(site, status) and is_in(site, west, column - 1, south, north))
     }
@@ -135,6 +136,7 @@ pub fn State.sites_near(
     }
   }
 
+  // The circle is inside the block that was searched.
   prove every site: Site {
     if lies_within(point, site.at, tolerance) {
       x - reach <= site.at.x.units <= x + reach and y - reach <= site.at.y.units <= y + reach
