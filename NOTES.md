@@ -5,7 +5,7 @@
 - **Is cover measured to the invert, or to the top of the pipe?** SPEC.md says the invert, and that's what is checked. So a wide pipe can pass with its top above the ground.
 - **Which length is a slope taken over?** It's the horizontal distance between the two manholes, after snapping, since that's the pipe that joins the network.
 - **What does the elevation service look like?** SPEC.md doesn't say, so README.md gives the call that this service makes.
-- **What should a second survey of a pipe do?** An exact repeat is rejected as a duplicate. One that differs at all is added beside the first, since twin pipes exist. Nothing corrects or removes an accepted pipe or a manhole.
+- **What should a second survey of a pipe do?** One with the same id, manholes, diameter and inverts is rejected as a duplicate. One that differs in any of those is added beside the first, since twin pipes exist. Nothing corrects or removes an accepted pipe or a manhole.
 
 ## Rules that must always hold
 1. A snapped endpoint never moves farther than the tolerance.
