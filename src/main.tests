@@ -1,6 +1,8 @@
 // These tests run the real server on a simulated network, disk and clock.
+import arrays
 import csv
 import json
+import random
 import tasks
 import server/access_test { Customer }
 import server/fakes
@@ -9,7 +11,8 @@ import server/scenarios {
   FakeResponse, PeerRequest, Peers, becomes_true, peer_address, set_peer, Reply, TestClient,
   anonymous, as_user, kill, power_loss, start, wait,
 }
-import ./geometry { Point }
+import ./geometry { Meters, Point }
+import ./model { Bore, Entry, Hole, Model, Sketch, Spot, model_settings }
 
 // The ground is at 100 m where x is 0, and falls 1 mm for each meter east. There's no data north
 // of y = 1000.
@@ -594,4 +597,242 @@ test "each route refuses strangers, and the roles that may not use it" {
 test "no sequence of requests breaks a rule" (seed: request_search.Seed) {
   set_time_limit(5m)
   request_search.run(with_server, seed, set_up_team)
+}
+
+// The rest of this file compares the server with the model in model.tests.
+shared type ModelTerrain {}
+
+ModelTerrain is Peers {
+  fn respond(edit self, request: PeerRequest) -> FakeResponse {
+    question = json.try_decode<Question>(request.body) else panic("that isn't a list of points")
+    heights = question.points.map(point => {
+      level = model.ground(Spot { x: point.x.units / 250, y: point.y.units / 250 })
+      level.map(steps => model.meters(steps)) else Text("null")
+    })
+
+    FakeResponse { body: "\{\"elevations\":[{heights.join(",")}]}" }
+  }
+}
+
+// A `pick` chooses one of the things that the action could apply to.
+type Action =
+  | register(Spot)
+  | survey([Sketch; 4], meanwhile: Spot?)  // That manhole is added while the ground is fetched.
+  | survey_again(pick: u8)
+  | confirm(pick: u8)
+  | reject(pick: u8)
+  | settle_tie(pick: u8)
+  | refuse_tie(pick: u8)
+  | crash
+
+fn picked<T: Copy>(options: [T], pick: u8) -> T? {
+  if options.is_empty() { none } else { options[pick % options.size] }
+}
+
+data SeenSite is json.Json { id: Text, x: Meters, y: Meters }
+data SeenManholes is json.Json { manholes: List<SeenSite> }
+
+data SeenEnd is json.Json {
+  manhole: SeenSite? = none,
+  ground: Meters? = none,
+  tied: Set<SeenSite> = Set(),
+  proposed: Set<SeenSite> = Set(),
+}
+
+data SeenSegment is json.Json {
+  upload: Text,
+  row: Int,
+  status: Text,
+  upstream: SeenEnd?,
+  downstream: SeenEnd?,
+  reason: Text?,
+  detail: Text = "",
+}
+
+data SeenSegments is json.Json { segments: List<SeenSegment> }
+
+fn seen_manholes(client: TestClient, status: Str) -> List<SeenSite> {
+  reply = client.get("/manholes?status={status}&limit=1000")
+  (json.try_decode<SeenManholes>(reply.body) else panic("that isn't a list of manholes")).manholes
+}
+
+fn seen_segments(client: TestClient, status: Str) -> List<SeenSegment> {
+  reply = client.get("/segments?status={status}&limit=1000")
+  (json.try_decode<SeenSegments>(reply.body) else panic("that isn't a list of segments")).segments
+}
+
+fn SeenSegment.shows(self, entry: Entry) -> Bool { @upload == entry.upload and @row == entry.row }
+
+fn site_of(hole: Hole) -> SeenSite {
+  SeenSite { id: hole.id, x: Meters.units(hole.spot.x * 250), y: Meters.units(hole.spot.y * 250) }
+}
+
+fn end_of(entry: Entry, side: Int) -> SeenEnd {
+  end = entry.ends[side]
+  if end.is_proposed { return SeenEnd { proposed: Set.of(end.holes.map(site_of)) } }
+  if end.is_tied() { return SeenEnd { tied: Set.of(end.holes.map(site_of)) } }
+
+  level = if entry.verdict is :accepted { model.ground(end.holes[0].spot) } else { none }
+  SeenEnd { manhole: site_of(end.holes[0]), ground: level.map(steps => Meters.units(steps * 250)) }
+}
+
+fn expect_agreement(client: TestClient, plain: Model) {
+  for status in ["existing", "proposed", "rejected"] {
+    wanted = plain.holes.filter(hole => hole.status == status).map(site_of)
+    expect seen_manholes(client, status) == wanted.sorted_by(site => site.id[..])
+  }
+
+  statuses = ["held", "awaiting_manhole", "awaiting_elevation", "accepted", "rejected"]
+  segments = statuses.flat_map(status => seen_segments(client, status))
+  expect segments.size == plain.entries.size
+  for entry in plain.entries {
+    seen = segments.first_where(seen => seen.shows(entry)) else panic("a row was lost")
+    expect (seen.reason else seen.status) == entry.status()
+    if entry.verdict is :rejected(_, mention) {
+      expect seen.detail.contains(mention)
+    } else {
+      expect seen.upstream == end_of(entry, 0) and seen.downstream == end_of(entry, 1)
+    }
+  }
+}
+
+fn register_in_both(client: TestClient, edit plain: Model, spot: Spot) {
+  id = "M{plain.holes.size}"
+  manhole = "\{\"id\":\"{id}\",\"x\":{model.meters(spot.x)},\"y\":{model.meters(spot.y)}}"
+  expect client.post("/manholes", "\{\"manholes\":[{manhole}]}").status() == 200
+  plain.register(id, spot)
+}
+
+fn upload_to_both(client: TestClient, edit plain: Model, sketches: [Sketch]) {
+  (id, lines) = ("u{plain.entries.size}", sketches.map(sketch => sketch.line()))
+  expect upload(client, id, lines.map(line => line[..])).status() == 201
+
+  proposals = seen_manholes(client, "proposed").map(site => site.id)
+  plain.upload(id, sketches, proposals.filter(new => plain.holes.all(hole => hole.id != new)))
+  expect_agreement(client, plain)
+}
+
+fn act_on_both(client: TestClient, edit plain: Model, action: Action) {
+  held = List
+    .filled_by(plain.entries.size, index => index)
+    .filter(index => plain.entries[index].status() == "held")
+  match action {
+    :register(spot) => register_in_both(client, edit plain, spot)
+    :survey(sketches, meanwhile) => {
+      upload_to_both(client, edit plain, sketches)
+      if meanwhile is some(spot) { register_in_both(client, edit plain, spot) }
+    }
+    :survey_again(pick) => {
+      sketch = picked(plain.entries, pick)?.sketch else return
+      upload_to_both(client, edit plain, [sketch])
+    }
+    :confirm(pick) | :reject(pick) => {
+      id = picked(plain.holes.filter(hole => hole.status == "proposed"), pick)?.id else return
+      (verb, status) = if action is :confirm(_) {
+        ("confirm", "existing")
+      } else {
+        ("reject", "rejected")
+      }
+
+      expect client.post("/manholes/{id}/{verb}", "").status() == 200
+      plain.decide(id, status)
+    }
+    :settle_tie(pick) => {
+      edit entry = plain.entries[picked(held, pick) else return]
+      side = picked([0, 1].filter(side => entry.ends[side].is_tied()), pick / 4) else return
+      hole = picked(entry.ends[side].holes, pick / 8) else return
+      choice = json.object().put(model.sides[side], hole.id).finish()
+      expect client.post("/uploads/{entry.upload}/segments/{entry.row}/resolve", choice).status()
+        == 200
+      entry.choose(side, hole)
+    }
+    :refuse_tie(pick) => {
+      edit entry = plain.entries[picked(held, pick) else return]
+      path = "/uploads/{entry.upload}/segments/{entry.row}/reject"
+      expect client.post(path, `{"note":"Survey it again."}`).status() == 200
+      entry.verdict = :rejected("by_reviewer", "Survey it again.")
+    }
+    :crash => {
+      kill()
+      start([])
+    }
+  }
+}
+
+// Returns every status and reason that came up.
+fn compare_with_model(actions: [Action]) -> Set<Text> {
+  var plain = Model {}, met = Set<Text>()
+  with_server(() => {
+    start(model_settings)
+    set_peer("elevation", :slow(500ms))
+    admin = log_in("admin")
+    for action in actions {
+      act_on_both(admin, edit plain, action)
+      met.extend(plain.entries.map(entry => entry.status()))
+
+      wait(3s)
+      accepted = seen_segments(admin, "accepted")
+      plain.catch_up(entry => accepted.any(seen => seen.shows(entry)))
+      expect_agreement(admin, plain)
+    }
+  })
+
+  met
+}
+
+type Actions = List<Action> where it.size <= 12
+
+test "the server agrees with a plain model" (actions: Actions) with Peers = ModelTerrain {} {
+  set_time_limit(5m)
+
+  // There's a pipe to begin with, so that even a few actions have something to meet.
+  (from, to) = (Spot { x: 0, y: 0 }, Spot { x: 3, y: 0 })
+  pipe = Sketch { from, to, top: 5, fall: 2, bore: :usual, is_twin: false }
+  opening: List<Action> = [:register(from), :register(to), :survey([pipe; 4], none)]
+  _ = compare_with_model(opening + actions)
+}
+
+fn any_spot(edit rng: random.Rng) -> Spot { Spot { x: rng.below(13) - 6, y: rng.below(3) } }
+
+fn any_sketch(edit rng: random.Rng) -> Sketch {
+  Sketch {
+    from: any_spot(edit rng),
+    to: any_spot(edit rng),
+    top: 4 + rng.below(3),
+    fall: rng.below(6) - 1,
+    bore: Bore.all[rng.below(if rng.chance(0.2) { 5 } else { 3 })],
+    is_twin: rng.chance(0.2),
+  }
+}
+
+fn any_action(edit rng: random.Rng) -> Action {
+  pick = u8(rng.below(256))
+  match rng.below(16) {
+    0 => :register(any_spot(edit rng))
+    1..=4 => {
+      meanwhile = if rng.chance(0.3) { some(any_spot(edit rng)) } else { none }
+      :survey(arrays.map([0; 4], _ => any_sketch(edit rng)), meanwhile)
+    }
+    5..=7 => :survey_again(pick)
+    8..=10 => :confirm(pick)
+    11 => :reject(pick)
+    12..=14 => :settle_tie(pick)
+    else => :refuse_tie(pick)
+  }
+}
+
+// Generated lists are short, and seldom get as far as a duplicate or a settled tie.
+test "the server agrees with the model in long runs, which reach every outcome"
+    with Peers = ModelTerrain {} {
+  set_time_limit(5m)
+  var rng = random.new(1), met = Set<Text>()
+  for _ in 0..12 {
+    met.add_all(compare_with_model(List.filled_by(40, _ => any_action(edit rng))))
+  }
+
+  expect met.keys().sorted() == [
+    "accepted", "awaiting_elevation", "awaiting_manhole", "bad_row", "by_reviewer", "duplicate",
+    "held", "manhole_rejected", "no_ground", "too_flat", "too_shallow", "unknown_diameter",
+    "uphill", "zero_length",
+  ]
 }

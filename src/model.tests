@@ -1,0 +1,189 @@
+// A slow, plain version of the service, written from SPEC.md and NOTES.md. It uses none of the
+// service's code. main.tests takes the same steps on both, and compares them after each.
+
+// The map is so small that ties and near misses are common. Everything is counted in steps of
+// 0.25 m, so the tolerance is two steps, and the cover is one.
+pub const model_settings: List<Text> = [
+  "SNAP_TOLERANCE=0.5", "REQUIRED_COVER=0.25", "MIN_SLOPES=200:40,300:10",
+]
+
+pub type East = Int where -6 <= it <= 6
+pub type North = Int where 0 <= it <= 2
+pub data Spot { x: East, y: North }
+
+pub fn meters(steps: Int) -> Text { (F64(steps) / 4.0).to_fixed(3) }
+
+// Neighboring spots mostly differ, so that the ground at the wrong one shows.
+pub fn ground(spot: Spot) -> Int? {
+  if spot.x == 5 { none } else { 6 + (spot.x + 2 * spot.y).floor_mod(3) }
+}
+
+pub table Bore | cell: Str {
+  usual        | "200"
+  between      | "250"
+  wide         | "300"
+  too_narrow   | "199"
+  unreadable   | "wide"
+}
+
+pub type Top = Int where 4 <= it <= 6
+pub type Fall = Int where -1 <= it <= 4
+pub data Sketch { from: Spot, to: Spot, top: Top, fall: Fall, bore: Bore, is_twin: Bool }
+
+pub fn Sketch.line(self) -> Text {
+  numbers = [@from.x, @from.y, @top, @to.x, @to.y, @top - @fall].map(steps => meters(steps))
+  "{if @is_twin { "twin" } else { "S" }},{numbers.join(",")},{@bore.cell}"
+}
+
+pub data Hole { id: Text, spot: Spot, status: Text }
+
+// An end is on its one manhole, is tied between several, or awaits them as proposals.
+pub data End { spot: Spot, holes: List<Hole>, is_proposed: Bool = false, choice: Text? = none }
+
+pub fn End.is_tied(self) -> Bool { not @is_proposed and @holes.size > 1 }
+
+// `mention` is something that the sentence for the crew has to say.
+pub type Verdict = waiting | accepted | rejected(reason: Text, mention: Text)
+
+// A row that's rejected at once has no ends. `is_due` says that it's going to be looked at again.
+pub data Entry {
+  upload: Text,
+  row: Int,
+  sketch: Sketch,
+  ends: List<End> = [],
+  verdict: Verdict = :waiting,
+  is_due: Bool = false,
+}
+
+pub fn Entry.status(self) -> Text {
+  match @verdict {
+    :accepted => "accepted"
+    :rejected(reason, _) => reason
+    :waiting if @ends.any(end => end.is_tied()) => "held"
+    :waiting if @ends.any(end => end.is_proposed) => "awaiting_manhole"
+    :waiting => "awaiting_elevation"
+  }
+}
+
+pub data Model { holes: List<Hole> = [], entries: List<Entry> = [] }
+
+pub const sides: List<Text> = ["upstream", "downstream"]
+
+fn squared(a: Spot, b: Spot) -> Int { (a.x - b.x).pow(2) + (a.y - b.y).pow(2) }
+
+fn Model.near(self, spot: Spot, status: Str) -> List<Hole> {
+  @holes.filter(hole => hole.status == status and squared(spot, hole.spot) <= 4)
+}
+
+fn Model.closest(self, spot: Spot) -> List<Hole> {
+  near = @near(spot, "existing")
+  near.filter(hole => near.all(other => squared(spot, hole.spot) <= squared(spot, other.spot)))
+}
+
+pub fn Model.register(edit self, id: Str, spot: Spot) {
+  @holes.push(Hole { id, spot, status: "existing" })
+}
+
+// The spec doesn't say what a proposal is called, so `new_ids` has the service's names, in order.
+pub fn Model.upload(edit self, upload: Str, sketches: [Sketch], new_ids: [Text]) {
+  known = @holes.size
+  for index, sketch in sketches {
+    var entry = Entry { upload, row: index + 2, sketch }
+    if sketch.bore is :unreadable {
+      entry.verdict = :rejected("bad_row", "diameter_mm")
+    } else if sketch.fall < 0 {
+      entry.verdict = :rejected("uphill", "above")
+    } else if sketch.bore is :too_narrow {
+      entry.verdict = :rejected("unknown_diameter", "narrow")
+    } else {
+      for spot in [sketch.from, sketch.to] {
+        is_proposed = @closest(spot).is_empty()
+        if is_proposed and @near(spot, "proposed").is_empty() {
+          id = new_ids.get(@holes.size - known) else "a proposal that the service didn't make"
+          @holes.push(Hole { id, spot, status: "proposed" })
+        }
+
+        holes = if is_proposed { @near(spot, "proposed") } else { @closest(spot) }
+        entry.ends.push(End { spot, holes, is_proposed })
+      }
+    }
+
+    entry.is_due = entry.status() == "awaiting_elevation"
+    @entries.push(entry)
+  }
+}
+
+pub fn Model.decide(edit self, id: Str, status: Str) {
+  for edit hole in @holes {
+    if hole.id == id { hole.status = status }
+  }
+
+  for edit entry in @entries {
+    if entry.ends.any(end => end.holes.any(hole => hole.id == id)) { entry.is_due = true }
+  }
+}
+
+pub fn Entry.choose(edit self, side: Int, hole: Hole) {
+  @ends[side] = End { spot: @ends[side].spot, holes: [hole], choice: hole.id }
+  @is_due = @status() == "awaiting_elevation"
+}
+
+// Does the background work. The spec doesn't say which of two copies of a pipe is kept if both are
+// checked at once, so the entries that `goes_first` picks are checked first.
+pub fn Model.catch_up(edit self, goes_first: fn(Entry) -> Bool) {
+  for is_first_pass in [true, false] {
+    for index in 0..@entries.size {
+      var entry = @entries[index]
+      if entry.is_due and entry.verdict is :waiting and goes_first(entry) == is_first_pass {
+        entry.ends = entry.ends.map(end => @placed_again(end))
+        entry.verdict = @verdict_on(entry)
+        entry.is_due = false
+        @entries[index] = entry
+      }
+    }
+  }
+}
+
+fn Model.placed_again(self, end: End) -> End {
+  open = @near(end.spot, "proposed").filter(hole => end.holes.has(hole))
+  if not open.is_empty() { return End { ..end, holes: open } }
+
+  closest = @closest(end.spot)
+  chosen = closest.filter(hole => end.choice == hole.id)
+  if chosen.is_empty() { End { spot: end.spot, holes: closest } } else { end }
+}
+
+fn Model.verdict_on(self, entry: Entry) -> Verdict {
+  if entry.ends.find_where(end => end.holes.is_empty()) is some(side) {
+    return :rejected("manhole_rejected", "the {sides[side]} end")
+  }
+
+  if entry.status() != "awaiting_elevation" { return :waiting }
+  (sketch, holes) = (entry.sketch, entry.ends.map(end => end.holes[0]))
+  if holes.first_where(hole => ground(hole.spot) is none) is some(hole) {
+    return :rejected("no_ground", "at {hole.id}.")
+  }
+
+  length = F64(squared(holes[0].spot, holes[1].spot)).sqrt()
+  if length == 0.0 { return :rejected("zero_length", "same place") }
+
+  percent = if sketch.bore is :wide { 10 } else { 40 }
+  if F64(sketch.fall * 100) / length < F64(percent) {
+    return :rejected("too_flat", "from {holes[0].id} to {holes[1].id} is less than {percent}%")
+  }
+
+  for side, invert in [sketch.top, sketch.top - sketch.fall] {
+    if ground(holes[side].spot) is some(level) and invert > level - 1 {
+      return :rejected("too_shallow", "{sides[side]} invert")
+    }
+  }
+
+  original = @entries.first_where(other => other.verdict is :accepted and is_same(other, entry))
+    else return :accepted
+  :rejected("duplicate", "row {original.row} of the upload {original.upload}.")
+}
+
+fn is_same(a: Entry, b: Entry) -> Bool {
+  Sketch { ..a.sketch, from: b.sketch.from, to: b.sketch.to } == b.sketch
+    and a.ends.map(end => end.holes[0].id) == b.ends.map(end => end.holes[0].id)
+}
