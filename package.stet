@@ -7,3 +7,5 @@ limits src/main.stet
   // `including` lets an operator link a subfolder to another disk, which they name in MORE_DATA.
   may edit ($DATA or data) including $MORE_DATA
   may connect to $ELEVATION_URL
+  // A pipe is made only by the step that takes its ground from the elevation service's answers.
+  only src/network may use src/pipes.check

@@ -5,10 +5,10 @@ import settings
 import server/http
 import server/jobs
 import server/saved_state { Tx }
-import ./elevation
-import ./network { Grounds }
+import ./elevation { Grounds }
+import ./geometry { Point }
+import ./network
 import ./segment { SegmentKey }
-import ./snapping { Site }
 import ./state { State, database }
 
 const batch_size = 100
@@ -39,26 +39,33 @@ pub fn schedule(edit tx: Tx, keys: [SegmentKey]) {
 
 // The ground is asked for afresh for each batch, since streets get regraded.
 fn fetch_grounds(job: jobs.Job<Batch>) -> Grounds {
-  sites = sites_to_measure(database.state(), job.value.segments)
-  if sites.is_empty() { return Map() }
-
-  grounds = settings.Given<elevation.Service>.get().ground_at(sites.map(site => site.at))
-  var by_manhole: Grounds = Map()
-  for index, site in sites { by_manhole[site.id] = grounds[index] }
-  by_manhole
+  points = points_to_measure(database.state(), job.value.segments)
+  if points.is_empty() { return Grounds.empty() }
+  settings.Given<elevation.Service>.get().ground_at(points)
 }
 
-fn sites_to_measure(state: State, keys: [SegmentKey]) -> List<Site> {
-  var sites = List<Site>()
-  for key in keys {
+fn points_to_measure(state: State, keys: [SegmentKey]) -> List<Point> {
+  // A segment whose manhole was left out would be queued again for ever.
+  claim every key in keys { are_manholes_among(state, key, result) }
+
+  var points = List<Point>()
+  for done, key in keys {
+    invariant every earlier in keys[..done] { are_manholes_among(state, earlier, points) }
+
     saved = state.segments.get(key) else panic("a segment is never removed")
     :pending(pending) = saved.outcome else continue
     (from, to) = pending.manholes() else continue
-    sites.push_unique(from)
-    sites.push_unique(to)
+    points.push_unique(from.at)
+    points.push_unique(to.at)
   }
 
-  sites
+  points
+}
+
+spec fn are_manholes_among(state: State, key: SegmentKey, points: [Point]) -> Bool {
+  some(:pending(pending)) = state.segments.row(key)?.outcome else return true
+  (from, to) = pending.manholes() else return true
+  points.has(from.at) and points.has(to.at)
 }
 
 // A segment may have reached other manholes since the call, and then it needs another.

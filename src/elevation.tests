@@ -18,7 +18,8 @@ fn ask(status: Int, body: Str) -> (Text, List<Elevation?>?) {
       () => fakes.serve_once(9000, reply),
       () => {
         _ = tasks.sleep(1ms)  // The upstream has to be listening first.
-        some(service.ground_at(two_points)) catch _ { none }
+        grounds = service.ground_at(two_points) catch _ { return none }
+        some(two_points.map(point => grounds.at(point) else panic("that point was asked about")))
       },
     )
   }

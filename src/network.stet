@@ -1,6 +1,7 @@
 // The steps that take a segment from a crew's file into the network. Each is part of a change.
 import server/saved_state { Tx }
-import ./geometry { Distance, Elevation, Point, distance_squared, lies_within }
+import ./elevation { Grounds }
+import ./geometry { Distance, Point, distance_squared, lies_within }
 import ./pipes { Junction }
 import ./placement { Placement, place }
 import ./segment { Outcome, Pending, Segment, SegmentKey, Status }
@@ -58,9 +59,6 @@ fn place_or_propose(
   :proposed([Site { id, at: point }])
 }
 
-// The elevation service's answers, by manhole. None means that it has no data there.
-pub type Grounds = Map<Text, Elevation?>
-
 // Takes a segment as far as it can go now, and returns its status.
 pub fn advance(edit state: State, key: SegmentKey, grounds: Grounds) -> Status {
   var saved = state.segments.get(key) else panic("a segment is never removed")
@@ -106,8 +104,8 @@ fn next_outcome(state: State, was: Pending, grounds: Grounds) -> Outcome {
         state, was.survey.downstream.at, was.criteria.tolerance, was.downstream,
         pipe.downstream.manhole,
       )
-      and grounds.get(pipe.upstream.manhole.id) == some(some(pipe.upstream.ground))
-      and grounds.get(pipe.downstream.manhole.id) == some(some(pipe.downstream.ground))
+      and grounds.at(pipe.upstream.manhole.at) == some(some(pipe.upstream.ground))
+      and grounds.at(pipe.downstream.manhole.at) == some(some(pipe.downstream.ground))
   }
 
   (survey, criteria) = (was.survey, was.criteria)
@@ -118,8 +116,8 @@ fn next_outcome(state: State, was: Pending, grounds: Grounds) -> Outcome {
   pending = Pending { survey, criteria, upstream, downstream }
 
   (from, to) = pending.manholes() else return :pending(pending)
-  from_answer = grounds.get(from.id) else return :pending(pending)
-  to_answer = grounds.get(to.id) else return :pending(pending)
+  from_answer = grounds.at(from.at) else return :pending(pending)
+  to_answer = grounds.at(to.at) else return :pending(pending)
   top = Junction { manhole: from, ground: from_answer else return :rejected(:no_ground(from)) }
   bottom = Junction { manhole: to, ground: to_answer else return :rejected(:no_ground(to)) }
   :accepted(pipes.check(survey, criteria, top, bottom) catch defect {

@@ -1,5 +1,6 @@
 // Compares the steps with a plain model, on a small map where ties and near misses are common.
-import ./geometry { Meters }
+import ./elevation { fake_grounds }
+import ./geometry { Elevation, Meters }
 import ./pipes { Survey, SurveyedEnd }
 import ./standards { SlopeRow }
 import ./survey_file { Cells }
@@ -55,12 +56,12 @@ test "every segment gets the status that the spec gives it" (
   sketches: List<Sketch>,
 ) {
   manholes = spots.keys()
-  var state = State {}, grounds: Grounds = Map(), tx = saved_state.fake_tx("cy", Moment.epoch())
+  var state = State {}, tx = saved_state.fake_tx("cy", Moment.epoch())
   for index, spot in manholes {
     state.manholes.insert("M{index}", Manhole { at: point(spot), status: :existing })
-    grounds["M{index}"] = meters(ground(spot))
   }
 
+  grounds = fake_grounds(manholes.map(spot => (point(spot), meters(ground(spot)))))
   rows = List.filled_by(sketches.size, index => row(index, sketches[index]))
   add_segments(edit state, edit tx, "elm", rows, city)
   for index, sketch in sketches {
