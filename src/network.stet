@@ -1,7 +1,8 @@
 // The steps that take a segment from a crew's file into the network. Each is part of a change.
 import server/saved_state { Tx }
+import ./deciding { End, end_of, is_fit, is_right_outcome }
 import ./elevation { Grounds }
-import ./geometry { Distance, Point, distance_squared, lies_within }
+import ./geometry { Distance, Point }
 import ./pipes { Junction }
 import ./placement { Placement, place }
 import ./segment { Outcome, Pending, Segment, SegmentKey, Status }
@@ -75,37 +76,18 @@ pub fn advance(edit state: State, key: SegmentKey, grounds: Grounds) -> Status {
   status
 }
 
-// Whether `site` is an existing manhole within the tolerance, and every other one is farther away.
-// Another may be as close only if a reviewer chose this one.
-spec fn may_snap(
-  state: State,
-  point: Point,
-  tolerance: Distance,
-  was: Placement,
-  site: Site,
-) -> Bool {
-  state.has_site(site, :existing) and lies_within(point, site.at, tolerance) and every other: Site {
-    if state.has_site(other, :existing) and other != site {
-      lead = distance_squared(point, other.at) - distance_squared(point, site.at)
-      lead > 0 or (lead == 0 and was == :chosen(site))
-    }
-  }
-}
-
 // Both ends are snapped again, since manholes may have been added while the segment waited.
 fn next_outcome(state: State, was: Pending, grounds: Grounds) -> Outcome {
-  claim if result is :accepted(pipe) {
-    pipe.survey == was.survey
-      and pipe.criteria == was.criteria
-      and may_snap(
-        state, was.survey.upstream.at, was.criteria.tolerance, was.upstream, pipe.upstream.manhole,
-      )
-      and may_snap(
-        state, was.survey.downstream.at, was.criteria.tolerance, was.downstream,
-        pipe.downstream.manhole,
-      )
-      and grounds.at(pipe.upstream.manhole.at) == some(some(pipe.upstream.ground))
-      and grounds.at(pipe.downstream.manhole.at) == some(some(pipe.downstream.ground))
+  claim is_right_outcome(state, was, grounds, result)
+
+  // A crew is never sent back to a pipe that's sound, and no pipe is let in that isn't.
+  claim (result is :accepted(_)) == is_fit(state, was, grounds) by {
+    deciding.fit_is_accepted(state, was, grounds, result)
+  }
+
+  // A tie is always left to a reviewer, unless the other end has nowhere to go.
+  claim if end_of(was, :upstream).is_tied(state) or end_of(was, :downstream).is_tied(state) {
+    result.status() is :held or result is :rejected(:manhole_rejected(_))
   }
 
   (survey, criteria) = (was.survey, was.criteria)
@@ -127,7 +109,10 @@ fn next_outcome(state: State, was: Pending, grounds: Grounds) -> Outcome {
 
 // Returns none if the end's proposals were all rejected, and there's still no manhole near it.
 fn place_again(state: State, point: Point, tolerance: Distance, was: Placement) -> Placement? {
-  claim if result?.manhole() is some(site) { may_snap(state, point, tolerance, was, site) }
+  claim match result {
+    some(now) => End { at: point, tolerance, was }.belongs_at(state, now)
+    none => End { at: point, tolerance, was }.has_no_manhole(state)
+  }
 
   // It waits for every one, so that the order of the reviewers' decisions can't break a tie.
   undecided = was.proposals().filter(site => state.manholes.get(site.id)?.status == :proposed)

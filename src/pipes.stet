@@ -58,17 +58,47 @@ fn has_cover(end: SurveyedEnd, junction: Junction, cover: Distance) -> Bool {
   end.invert <= junction.ground - cover
 }
 
+spec fn is_deep_enough(end: SurveyedEnd, junction: Junction, cover: Distance) -> Bool {
+  junction.ground.units - end.invert.units >= cover.units
+}
+
+pub spec fn is_sound(survey: Survey, criteria: Criteria, top: Junction, bottom: Junction) -> Bool {
+  top.manhole.at != bottom.manhole.at
+    and is_steep_enough(survey, top.manhole.at, bottom.manhole.at, criteria.min_slope)
+    and is_deep_enough(survey.upstream, top, criteria.cover)
+    and is_deep_enough(survey.downstream, bottom, criteria.cover)
+}
+
+// Whether all that `defect` says is true of the pipe.
+pub spec fn has_defect(
+  survey: Survey,
+  criteria: Criteria,
+  top: Junction,
+  bottom: Junction,
+  defect: Defect,
+) -> Bool {
+  match defect {
+    :uphill => survey.downstream.invert > survey.upstream.invert
+    :zero_length => top.manhole.at == bottom.manhole.at
+    :too_flat(from, to, min_slope) => from == top.manhole
+      and to == bottom.manhole
+      and min_slope == criteria.min_slope
+      and not is_steep_enough(survey, from.at, to.at, min_slope)
+    :too_shallow(side, junction, cover) => cover == criteria.cover and match side {
+      :upstream => junction == top and not is_deep_enough(survey.upstream, top, cover)
+      :downstream => junction == bottom and not is_deep_enough(survey.downstream, bottom, cover)
+    }
+  }
+}
+
 // Fails with the first defect that it finds.
 pub fn check(survey: Survey, criteria: Criteria, upstream: Junction, downstream: Junction) -> Pipe {
   proved require lies_within(survey.upstream.at, upstream.manhole.at, criteria.tolerance)
   proved require lies_within(survey.downstream.at, downstream.manhole.at, criteria.tolerance)
 
   // No sound pipe is turned away.
-  claim succeeds
-    == (upstream.manhole.at != downstream.manhole.at
-      and is_steep_enough(survey, upstream.manhole.at, downstream.manhole.at, criteria.min_slope)
-      and upstream.ground.units - survey.upstream.invert.units >= criteria.cover.units
-      and downstream.ground.units - survey.downstream.invert.units >= criteria.cover.units)
+  claim succeeds == is_sound(survey, criteria, upstream, downstream)
+  claim if fails defect { has_defect(survey, criteria, upstream, downstream, defect) }
   claim if succeeds {
     result.survey == survey
       and result.criteria == criteria

@@ -1,6 +1,6 @@
 // Where each end of a segment stands, until the segment is accepted or rejected.
 import ./geometry { Distance, Point, lies_within }
-import ./snapping { Site, has_no_rival, is_closest, snap }
+import ./snapping { Site, has_no_repeats, has_no_rival, is_closest, snap }
 
 pub type Placement =
   | snapped(Site)
@@ -40,6 +40,15 @@ pub fn place(point: Point, tolerance: Distance, existing: [Site], choice: Site?)
 
   claim (result is none) == every site in existing { not lies_within(point, site.at, tolerance) }
   claim if result?.choice() is some(site) { choice == site }
+  claim result is not some(:proposed(_))
+  claim if result is some(:tied(tied)) {
+    tied.size >= 2
+      and (if has_no_repeats(existing) { tied[0] != tied[1] })
+      and not (choice is some(chosen) and tied.has(chosen))
+      and every site: Site {
+        tied.has(site) == is_closest(site, point, existing, tolerance)
+      }
+  }
 
   match snap(point, existing, tolerance) {
     :nothing_near => none

@@ -23,6 +23,10 @@ pub spec fn has_no_rival(site: Site, point: Point, sites: [Site]) -> Bool {
   }
 }
 
+pub spec fn has_no_repeats(sites: [Site]) -> Bool {
+  every site: Site { sites.count_of(site) <= 1 }
+}
+
 pub fn snap(point: Point, sites: [Site], tolerance: Distance) -> Snap {
   claim match result {
     :nothing_near => every site in sites { not lies_within(point, site.at, tolerance) }
@@ -30,6 +34,9 @@ pub fn snap(point: Point, sites: [Site], tolerance: Distance) -> Snap {
     :tie(tied) => tied.size >= 2
       and every site in tied { is_closest(site, point, sites, tolerance) }
   }
+
+  // No manhole ties with itself.
+  claim if result is :tie(tied) and has_no_repeats(sites) { tied[0] != tied[1] }
 
   // A reviewer is shown every manhole that's in a tie.
   claim if result is :tie(tied) {
@@ -43,5 +50,9 @@ pub fn snap(point: Point, sites: [Site], tolerance: Distance) -> Snap {
 
   least = squared_distance(point, best.at)
   closest = sites.filter(site => squared_distance(point, site.at) == least)
+  prove if closest.size >= 2 and closest[0] == closest[1] { closest.count_of(closest[0]) >= 2 } by {
+    prove closest[..2].count_of(closest[0]) == 2
+  }
+
   if closest.size == 1 { :nearest(best) } else { :tie(closest) }
 }

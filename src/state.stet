@@ -7,7 +7,7 @@ import ./geometry { Distance, Point, is_within, lies_within, squared_distance }
 import ./pipes { Pipe }
 import ./placement { Placement }
 import ./segment { Outcome, Pending, Segment, SegmentKey }
-import ./snapping { Site }
+import ./snapping { Site, has_no_repeats }
 
 const max_rows_per_account = 500_000
 
@@ -114,6 +114,8 @@ pub fn State.sites_near(
     result.has(site) == (@has_site(site, status) and lies_within(point, site.at, tolerance))
   }
 
+  claim has_no_repeats(result)
+
   (x, y, reach) = (point.x.units, point.y.units, tolerance.units)
   (west, east) = (grid_line(x - reach), grid_line(x + reach))
   (south, north) = (grid_line(y - reach), grid_line(y + reach))
@@ -124,7 +126,10 @@ pub fn State.sites_near(
       sites.has(site) == (@has_site(site, status) and is_in(site, west, column - 1, south, north))
     }
 
+    invariant has_no_repeats(sites)
+
     for row in south..north + 1 {
+      invariant has_no_repeats(sites)
       invariant every site: Site {
         sites.has(site)
           == (@has_site(site, status)
@@ -155,6 +160,8 @@ fn State.sites_in_square(self, status: ManholeStatus, column: Int, row: Int) -> 
   claim every site: Site {
     result.has(site) == (@has_site(site, status) and is_in(site, column, column, row, row))
   }
+
+  claim has_no_repeats(result)
 
   found = @manholes.all_with_key(it => it.square, (status.name, column, row)).to_list()
   found.map(((id, manhole)) => Site { id, at: manhole.at })

@@ -1,0 +1,167 @@
+// What SPEC.md and NOTES.md say should become of a segment, in terms for claims. None of this runs.
+// It looks at every manhole, and doesn't call the code that it judges.
+import ./elevation { Grounds }
+import ./geometry { Distance, Point, distance_squared, lies_within }
+import ./pipes { Junction, Pipe, Side, has_defect, is_sound }
+import ./placement { Placement }
+import ./segment { Outcome, Pending, Rejection }
+import ./snapping { Site }
+import ./state { State }
+
+// One end of a pending segment, and where it stood before this step.
+pub data End { at: Point, tolerance: Distance, was: Placement }
+
+pub spec fn end_of(pending: Pending, side: Side) -> End {
+  tolerance = pending.criteria.tolerance
+  match side {
+    :upstream => End { at: pending.survey.upstream.at, tolerance, was: pending.upstream }
+    :downstream => End { at: pending.survey.downstream.at, tolerance, was: pending.downstream }
+  }
+}
+
+// Whether `site` is one of the end's proposals, and is still undecided.
+pub spec fn End.awaits(self, state: State, site: Site) -> Bool {
+  @was is :proposed(sites) and sites.has(site) and state.manholes.row(site.id)?.status == :proposed
+}
+
+pub spec fn End.is_waiting(self, state: State) -> Bool {
+  any site: Site { @awaits(state, site) }
+}
+
+pub spec fn End.reaches(self, state: State, site: Site) -> Bool {
+  state.has_site(site, :existing) and lies_within(@at, site.at, @tolerance)
+}
+
+// Whether `site` is an existing manhole within the tolerance, and none is closer.
+pub spec fn End.is_nearest(self, state: State, site: Site) -> Bool {
+  @reaches(state, site) and every other: Site {
+    if state.has_site(other, :existing) {
+      distance_squared(@at, site.at) <= distance_squared(@at, other.at)
+    }
+  }
+}
+
+// Whether the end belongs on `site`. Another manhole may be as close only if this one was chosen.
+pub spec fn End.lands_on(self, state: State, site: Site) -> Bool {
+  not @is_waiting(state)
+    and @is_nearest(state, site)
+    and (@was == :chosen(site)
+      or every other: Site { other == site or not @is_nearest(state, other) })
+}
+
+pub spec fn End.has_no_manhole(self, state: State) -> Bool {
+  not @is_waiting(state) and every site: Site { not @reaches(state, site) }
+}
+
+// Whether `now` is where the end should stand.
+pub spec fn End.belongs_at(self, state: State, now: Placement) -> Bool {
+  match now {
+    :snapped(site) => @lands_on(state, site)
+    :chosen(site) => @lands_on(state, site) and @was == now
+    :tied(sites) => not @is_waiting(state)
+      and sites.size >= 2
+      and sites[0] != sites[1]
+      and not (@was is :chosen(choice) and sites.has(choice))
+      and every site: Site { sites.has(site) == @is_nearest(state, site) }
+    :proposed(sites) => not sites.is_empty()
+      and every site: Site { sites.has(site) == @awaits(state, site) }
+  }
+}
+
+// Whether `now` is what should become of the segment, duplicates aside.
+pub spec fn is_right_outcome(state: State, was: Pending, grounds: Grounds, now: Outcome) -> Bool {
+  match now {
+    :pending(pending) => has_to_wait(state, was, grounds, pending)
+    :accepted(pipe) => is_right_pipe(state, was, grounds, pipe)
+    :rejected(rejection) => is_true_reason(state, was, grounds, rejection)
+  }
+}
+
+spec fn has_to_wait(state: State, was: Pending, grounds: Grounds, now: Pending) -> Bool {
+  now.survey == was.survey
+    and now.criteria == was.criteria
+    and end_of(was, :upstream).belongs_at(state, now.upstream)
+    and end_of(was, :downstream).belongs_at(state, now.downstream)
+    and if now.manholes() is some((from, to)) {
+      grounds.at(from.at) is none or grounds.at(to.at) is none
+    }
+}
+
+spec fn is_right_pipe(state: State, was: Pending, grounds: Grounds, pipe: Pipe) -> Bool {
+  pipe.survey == was.survey
+    and pipe.criteria == was.criteria
+    and joins(state, was, grounds, pipe.upstream, pipe.downstream)
+}
+
+// Whether these are the segment's own manholes, with the service's answers for them.
+pub spec fn joins(
+  state: State,
+  was: Pending,
+  grounds: Grounds,
+  top: Junction,
+  bottom: Junction,
+) -> Bool {
+  end_of(was, :upstream).lands_on(state, top.manhole)
+    and end_of(was, :downstream).lands_on(state, bottom.manhole)
+    and grounds.at(top.manhole.at) == some(some(top.ground))
+    and grounds.at(bottom.manhole.at) == some(some(bottom.ground))
+}
+
+spec fn is_true_reason(state: State, was: Pending, grounds: Grounds, why: Rejection) -> Bool {
+  match why {
+    :manhole_rejected(side) => end_of(was, side).has_no_manhole(state)
+    :no_ground(site) => grounds.at(site.at) is some(none) and any from: Site, to: Site {
+      end_of(was, :upstream).lands_on(state, from)
+        and end_of(was, :downstream).lands_on(state, to)
+        and (site == from or site == to)
+    }
+    :defect(defect) => any top: Junction, bottom: Junction {
+      joins(state, was, grounds, top, bottom)
+        and has_defect(was.survey, was.criteria, top, bottom, defect)
+    }
+    :misfit(_) | :unknown_diameter | :by_reviewer(_) | :duplicate(_) => false
+  }
+}
+
+// Whether the segment has a manhole at each end, and meets every standard between them.
+pub spec fn is_fit(state: State, was: Pending, grounds: Grounds) -> Bool {
+  any top: Junction, bottom: Junction {
+    joins(state, was, grounds, top, bottom) and is_sound(was.survey, was.criteria, top, bottom)
+  }
+}
+
+// Whether two manholes are the nearest to the end, and no reviewer has chosen one of the nearest.
+pub spec fn End.is_tied(self, state: State) -> Bool {
+  not @is_waiting(state)
+    and not (@was is :chosen(choice) and @is_nearest(state, choice))
+    and any one: Site, other: Site {
+      one != other and @is_nearest(state, one) and @is_nearest(state, other)
+    }
+}
+
+// The rules leave no choice: a segment that's fit can only be accepted.
+pub proof fn fit_is_accepted(state: State, was: Pending, grounds: Grounds, now: Outcome) {
+  require is_right_outcome(state, was, grounds, now)
+  claim (now is :accepted(_)) == is_fit(state, was, grounds)
+
+  (upstream, downstream) = (end_of(was, :upstream), end_of(was, :downstream))
+  prove every top: Junction, bottom: Junction {
+    if joins(state, was, grounds, top, bottom) and is_sound(was.survey, was.criteria, top, bottom) {
+      now is :accepted(_)
+    }
+  } by {
+    lands_nowhere_else(state, upstream, top.manhole)
+    lands_nowhere_else(state, downstream, bottom.manhole)
+  }
+}
+
+proof fn lands_nowhere_else(state: State, end: End, site: Site) {
+  require end.lands_on(state, site)
+  claim every other: Site {
+    if end.lands_on(state, other) { other == site }
+  }
+
+  claim every now: Placement {
+    if end.belongs_at(state, now) { now.manhole() == site }
+  }
+}
