@@ -2,9 +2,9 @@
 // It looks at every manhole, and doesn't call the code that it judges.
 import ./elevation { Grounds }
 import ./geometry { Distance, Point, distance_squared, lies_within }
-import ./pipes { Junction, Pipe, Side, has_defect, is_sound }
+import ./pipes { Junction, Pipe, Side, Survey, has_defect, is_sound }
 import ./placement { Placement }
-import ./segment { Outcome, Pending, Rejection }
+import ./segment { Outcome, Pending, Rejection, Segment, SegmentKey }
 import ./snapping { Site }
 import ./state { State }
 
@@ -163,5 +163,39 @@ proof fn lands_nowhere_else(state: State, end: End, site: Site) {
 
   claim every now: Placement {
     if end.belongs_at(state, now) { now.manhole() == site }
+  }
+}
+
+// Whether `other` is an accepted pipe with this id, manholes, diameter and inverts.
+spec fn is_same_pipe(other: Segment?, id: Str, survey: Survey, from: Site, to: Site) -> Bool {
+  other is some(Segment { cells, outcome: :accepted(pipe), .. })
+    and cells.get(:id) == id
+    and pipe.upstream.manhole.id == from.id
+    and pipe.downstream.manhole.id == to.id
+    and pipe.survey.diameter == survey.diameter
+    and pipe.survey.upstream.invert == survey.upstream.invert
+    and pipe.survey.downstream.invert == survey.downstream.invert
+}
+
+// Whether `now` is what should become of a stored segment when it's checked.
+pub spec fn is_right_step(state: State, was: Segment, grounds: Grounds, now: Outcome) -> Bool {
+  :pending(pending) = was.outcome else return now == was.outcome
+  (id, survey) = (was.cells.get(:id), pending.survey)
+  match now {
+    :rejected(:duplicate(original)) => any top: Junction, bottom: Junction {
+      joins(state, pending, grounds, top, bottom)
+        and is_sound(survey, pending.criteria, top, bottom)
+        and is_same_pipe(state.segments.row(original), id, survey, top.manhole, bottom.manhole)
+    }
+    :accepted(pipe) => is_right_outcome(state, pending, grounds, now) and every key: SegmentKey {
+      not is_same_pipe(
+        state.segments.row(key),
+        id,
+        survey,
+        pipe.upstream.manhole,
+        pipe.downstream.manhole,
+      )
+    }
+    else => is_right_outcome(state, pending, grounds, now)
   }
 }

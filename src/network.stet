@@ -1,6 +1,6 @@
 // The steps that take a segment from a crew's file into the network. Each is part of a change.
 import server/saved_state { Tx }
-import ./deciding { End, end_of, is_fit, is_right_outcome }
+import ./deciding { End, end_of, is_fit, is_right_outcome, is_right_step }
 import ./elevation { Grounds }
 import ./geometry { Distance, Point }
 import ./pipes { Junction }
@@ -62,6 +62,14 @@ fn place_or_propose(
 
 // Takes a segment as far as it can go now, and returns its status.
 pub fn advance(edit state: State, key: SegmentKey, grounds: Grounds) -> Status {
+  claim (old state).segments.row(key) is some(was)
+    and state.segments.row(key) is some(now)
+    and is_right_step(old state, was, grounds, now.outcome)
+    and now.cells == was.cells
+    and result == now.outcome.status()
+
+  claim identical(state, old state) or state.segments.differs_only_at((old state).segments, key)
+
   var saved = state.segments.get(key) else panic("a segment is never removed")
   :pending(pending) = saved.outcome else return saved.outcome.status()
 

@@ -21,6 +21,13 @@ pub fn Pending.manholes(self) -> (Site, Site)? {
   (try @upstream.manhole(), try @downstream.manhole())
 }
 
+// Whether either end is listed as waiting for this proposal.
+pub spec fn Outcome.awaits(self, id: Str) -> Bool {
+  self is :pending(pending)
+    and (pending.upstream.proposals().any(site => site.id == id)
+      or pending.downstream.proposals().any(site => site.id == id))
+}
+
 // An outcome as clients see it.
 pub type Status = held | awaiting_manhole | awaiting_elevation | accepted | rejected
 

@@ -81,6 +81,18 @@ pub data SegmentIndexes {
 
 pub SegmentIndexes is store.Indexes<SegmentKey, Segment> {
   fn add_keys(edit self, _key: SegmentKey, saved: Segment) {
+    claim every name: Text {
+      @status.has(name) == ((old @status).has(name) or name == saved.outcome.status().name)
+    }
+
+    claim every print: Fingerprint {
+      @fingerprint.has(print) == ((old @fingerprint).has(print) or Fingerprint.of(saved) == print)
+    }
+
+    claim every id: Text {
+      @proposal.has(id) == ((old @proposal).has(id) or saved.outcome.awaits(id))
+    }
+
     @status.add(saved.outcome.status().name)
     if Fingerprint.of(saved) is some(fingerprint) { @fingerprint.add_unique(fingerprint) }
     if saved.outcome is :pending(pending) {
