@@ -1,9 +1,8 @@
 // Compares the steps with a plain model, on a small map where ties and near misses are common.
 import ./elevation { fake_grounds }
 import ./geometry { Elevation, Meters }
-import ./pipes { Survey, SurveyedEnd }
 import ./standards { SlopeRow }
-import ./survey_file { Cells }
+import ./survey_file { Column }
 
 // Everything is counted in steps of 0.25 m.
 type Step = Int where 0 <= it <= 5
@@ -40,15 +39,16 @@ fn expected(sketch: Sketch, manholes: [Spot]) -> Status {
   if is_steep and is_deep { :accepted } else { :rejected }
 }
 
-fn row(number: Int, sketch: Sketch) -> Row {
-  survey = Survey {
-    upstream: SurveyedEnd { at: point(sketch.from), invert: meters(sketch.top) },
-    downstream: SurveyedEnd { at: point(sketch.to), invert: meters(sketch.bottom) },
-    diameter: 200,
+// Each has its own id, so that none is a duplicate.
+fn rows_of(sketches: [Sketch]) -> List<Row> {
+  if sketches.is_empty() { return [] }
+  var file = Text("{Column.all.map(column => column.name).join(",")}\n")
+  for index, Sketch { from, to, top, bottom } in sketches {
+    numbers = [from.x, from.y, top, to.x, to.y, bottom].map(steps => "{meters(steps)}")
+    file.add("{index},{numbers.join(",")},200\n")
   }
 
-  // Each has its own id, so that none is a duplicate.
-  Row { number, cells: Cells { texts: List.filled(8, "{number}") }, reading: :survey(survey) }
+  survey_file.read(file)
 }
 
 test "every segment gets the status that the spec gives it" (
@@ -62,9 +62,9 @@ test "every segment gets the status that the spec gives it" (
   }
 
   grounds = fake_grounds(manholes.map(spot => (point(spot), meters(ground(spot)))))
-  rows = List.filled_by(sketches.size, index => row(index, sketches[index]))
+  rows = rows_of(sketches)
   add_segments(edit state, edit tx, "elm", rows, city)
   for index, sketch in sketches {
-    expect advance(edit state, ("elm", index), grounds) == expected(sketch, manholes)
+    expect advance(edit state, ("elm", rows[index].number), grounds) == expected(sketch, manholes)
   }
 }

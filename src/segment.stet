@@ -21,6 +21,15 @@ pub fn Pending.manholes(self) -> (Site, Site)? {
   (try @upstream.manhole(), try @downstream.manhole())
 }
 
+// What was measured, and what that has to meet. A rejection keeps neither.
+pub fn Outcome.terms(self) -> (Survey, Criteria)? {
+  match self {
+    :pending(pending) => (pending.survey, pending.criteria)
+    :accepted(pipe) => (pipe.survey, pipe.criteria)
+    :rejected(_) => none
+  }
+}
+
 // Whether either end is listed as waiting for this proposal.
 pub spec fn Outcome.awaits(self, id: Str) -> Bool {
   self is :pending(pending)

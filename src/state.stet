@@ -222,6 +222,11 @@ pub State is saved_state.Stored {
       tx.keeps_rule("a segment is never removed, and a decision on it is final", settled_once)
     proved require kept_settled_once
 
+    as_surveyed = segments.all_changes(before.segments, (_, was, now) => keeps_terms(was, now))
+    kept_as_surveyed =
+      tx.keeps_rule("a segment keeps its row's measurements, and its first criteria", as_surveyed)
+    proved require kept_as_surveyed
+
     snapped_right = segments.all_changes(before.segments, (_, was, now) => {
       some(:accepted(pipe)) = now?.outcome else return true
       some(:pending(pending)) = was?.outcome else return false
@@ -260,6 +265,13 @@ fn is_manhole_step(was: ManholeStatus?, now: ManholeStatus?, by_reviewer: Bool) 
     none | some(:proposed) => now == :proposed or by_reviewer
     some(:existing) | some(:rejected) => now == was
   }
+}
+
+fn keeps_terms(was: Segment?, now: Segment?) -> Bool {
+  saved = now else return true
+  (survey, criteria) = saved.outcome.terms() else return true
+  earlier = was else return saved.cells.say(survey)
+  earlier.outcome.terms() == (survey, criteria)
 }
 
 fn State.is_snapped_right(self, pipe: Pipe, was: Pending) -> Bool {

@@ -152,6 +152,23 @@ test "a pipe joins the nearest existing manholes, or ones chosen from a tie" {
   expect not may_accept(pending_to(100, :snapped(p)), p)
 }
 
+test "a segment keeps its row's measurements, and its first criteria" {
+  pending = pending_to(50, :snapped(site_at("B", 50)))
+  for (invert, is_its_own) in [("97", true), ("97.001", false)] {
+    cells = Cells { texts: ["S1", "0", "0", "98", "50", "0", invert, "200"] }
+    expect is_its_own == is_allowed(:crew, state => {
+      state.uploads.put("oak", upload("ann", 1))
+      state.segments.put(("oak", 2), Segment { cells, outcome: :pending(pending) })
+    })
+  }
+
+  var altered = pending
+  if each(true, false) { altered.survey.diameter = 900 } else { altered.criteria.cover = 0 }
+  expect not is_allowed_after(city_with(pending), :admin, state => {
+    state.segments.put(("elm", 0), row_with(:pending(altered)))
+  })
+}
+
 test "only a reviewer settles a tie" {
   (b, b2) = (site_at("B", 50), site_at("B2", 50.6))
   before = city_with(pending_to(50.3, :tied([b, b2])))

@@ -31,7 +31,40 @@ pub type Misfit = wrong_cell_count | bad_cell(Column)
 pub type Reading = survey(Survey) | misfit(Misfit)
 
 // `number` is the one that a spreadsheet shows, so the header is row 1.
-pub data Row { number: Int, cells: Cells, reading: Reading }
+pub type Row { pub readonly number: Int, pub readonly cells: Cells, pub readonly reading: Reading }
+  claim @cells.reads_as(@reading)
+
+// Whether each of the survey's numbers is the one in its own column. This checks the result of
+// reading, so it mustn't call that code.
+pub fn Cells.say(self, survey: Survey) -> Bool {
+  Meters.read(@get(:upstream_x)) == survey.upstream.at.x
+    and Meters.read(@get(:upstream_y)) == survey.upstream.at.y
+    and Meters.read(@get(:upstream_invert)) == survey.upstream.invert
+    and Meters.read(@get(:downstream_x)) == survey.downstream.at.x
+    and Meters.read(@get(:downstream_y)) == survey.downstream.at.y
+    and Meters.read(@get(:downstream_invert)) == survey.downstream.invert
+    and @get(:diameter_mm).to_int() == survey.diameter
+}
+
+spec fn Cells.reads_as(self, reading: Reading) -> Bool {
+  match reading {
+    :survey(survey) => @say(survey) and is_valid(:id, @get(:id))
+    :misfit(:bad_cell(column)) => not is_valid(column, @get(column))
+    :misfit(:wrong_cell_count) => true  // The cells can't show that, so see `read_row`.
+  }
+}
+
+// What a rejected row's `detail` tells the crew that a cell has to be.
+spec fn is_valid(column: Column, cell: Str) -> Bool {
+  match column {
+    :id => cell.size <= 100
+    :upstream_x | :upstream_y | :downstream_x | :downstream_y =>
+      Meters.read(cell) is some(meters) and -100_000_000 <= meters <= 100_000_000
+    :upstream_invert | :downstream_invert =>
+      Meters.read(cell) is some(meters) and -10_000 <= meters <= 10_000
+    :diameter_mm => cell.to_int() is some(size) and 1 <= size <= 100_000
+  }
+}
 
 // Fails with a 4xx if the file as a whole can't be read.
 pub fn read(file: [u8]) -> List<Row> {
@@ -51,19 +84,43 @@ fn read_text(text: Str) -> List<Row> {
   while reader.next() {
     if reader.row.all(cell => cell.is_blank()) { continue }
     if rows.size == max_rows { fail error.new(413, "a file may have {max_rows} segments") }
-
-    cells = Cells { texts: positions.map(position => cell_at(reader.row, position)) }
-
-    // A cell too many or too few may have moved the numbers to the wrong columns.
-    is_aligned = reader.row.size == header.size
-    reading = if is_aligned { read_cells(cells) } else { Reading.misfit(:wrong_cell_count) }
-    rows.push(Row { number: reader.row_number, cells, reading })
+    rows.push(read_row(reader.row_number, reader.row, header, positions))
   }
 
   rows
 }
 
+fn read_row(number: Int, line: [Text], header: [Text], positions: [Int?]) -> Row {
+  proved require positions.size == Column.all.size
+    and every column: Column { is_position(positions[Int(column)], column, header) }
+
+  claim result.number == number
+  claim (result.reading is :misfit(:wrong_cell_count)) == (line.size != header.size)
+
+  // Each cell is the one under its column's name.
+  claim every column: Column {
+    every index in 0..min(line.size, header.size) {
+      if header[index] == column.name {
+        result.cells.get(column) == csv.unescape_formula(line[index].trim())
+      }
+    }
+  }
+
+  cells = Cells { texts: positions.map(position => cell_at(line, position)) }
+
+  // A cell too many or too few may have moved the numbers to the wrong columns.
+  is_aligned = line.size == header.size
+  reading = if is_aligned { read_cells(cells) } else { Reading.misfit(:wrong_cell_count) }
+  Row { number, cells, reading }
+}
+
+spec fn is_position(position: Int?, column: Column, header: [Text]) -> Bool {
+  every index in 0..header.size { (header[index] == column.name) == (position == index) }
+}
+
 fn position_of(column: Column, header: [Text]) -> Int? {
+  claim if succeeds { is_position(result, column, header) }
+
   count = header.count(name => name == column.name)
   error.check(count <= 1, "the column {column} is repeated")
   error.check(count == 1 or column is :id, "the column {column} is missing")
@@ -78,6 +135,8 @@ fn cell_at(row: [Text], position: Int?) -> Text {
 }
 
 fn read_cells(cells: Cells) -> Reading {
+  claim cells.reads_as(result) and result is not :misfit(:wrong_cell_count)
+
   :survey(cells.survey() catch misfit { return :misfit(misfit) })
 }
 
