@@ -6,7 +6,9 @@ import ./pipes { Junction, Pipe, Side, Survey, has_defect, is_sound }
 import ./placement { Placement }
 import ./segment { Outcome, Pending, Rejection, Segment, SegmentKey }
 import ./snapping { Site }
+import ./standards { Standards }
 import ./state { State }
+import ./survey_file { Reading }
 
 // One end of a pending segment, and where it stood before this step.
 pub data End { at: Point, tolerance: Distance, was: Placement }
@@ -197,5 +199,36 @@ pub spec fn is_right_step(state: State, was: Segment, grounds: Grounds, now: Out
       )
     }
     else => is_right_outcome(state, pending, grounds, now)
+  }
+}
+
+// Whether a row is rejected at once for a true reason, or else is to be judged by its own
+// measurements and the city's standards for its diameter.
+pub spec fn is_right_start(reading: Reading, city: Standards, now: Outcome) -> Bool {
+  match reading {
+    :misfit(misfit) => now == :rejected(:misfit(misfit))
+    :survey(survey) if survey.downstream.invert > survey.upstream.invert =>
+      now == :rejected(:defect(:uphill))
+    :survey(survey) => match city.criteria_for(survey.diameter) {
+      none => now == :rejected(:unknown_diameter)
+      some(criteria) => now is :pending(new) and new.survey == survey and new.criteria == criteria
+    }
+  }
+}
+
+// Whether a new end stands where it should, which is on proposals only if no manhole is near.
+pub spec fn starts_at(state: State, at: Point, tolerance: Distance, now: Placement) -> Bool {
+  end = End { at, tolerance, was: :proposed([]) }
+  :proposed(sites) = now else return end.belongs_at(state, now)
+  end.has_no_manhole(state) and not sites.is_empty() and every site in sites {
+    state.has_site(site, :proposed) and lies_within(at, site.at, tolerance)
+  }
+}
+
+// Whether the only change to the manholes is that some may have been proposed.
+pub spec fn only_proposes(before: State, after: State) -> Bool {
+  every id: Text {
+    (was, now) = (before.manholes.row(id), after.manholes.row(id))
+    now == was or (was is none and now?.status == :proposed)
   }
 }

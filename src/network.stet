@@ -1,8 +1,10 @@
 // The steps that take a segment from a crew's file into the network. Each is part of a change.
 import server/saved_state { Tx }
-import ./deciding { End, end_of, is_fit, is_right_outcome, is_right_step }
+import ./deciding {
+  End, end_of, is_fit, is_right_outcome, is_right_start, is_right_step, only_proposes, starts_at,
+}
 import ./elevation { Grounds }
-import ./geometry { Distance, Point }
+import ./geometry { Distance, Point, lies_within }
 import ./pipes { Junction }
 import ./placement { Placement, place }
 import ./segment { Outcome, Pending, Segment, SegmentKey, Status }
@@ -13,11 +15,21 @@ import ./survey_file { Reading, Row }
 
 // Rows are placed in the file's order, so the first to mention a new manhole sets its position.
 pub fn add_segments(edit state: State, edit tx: Tx, upload: Str, rows: [Row], city: Standards) {
-  for row in rows {
+  claim every row in rows { is_saved(state, upload, row, city) }
+
+  for done, row in rows {
+    invariant every earlier in rows[..done] { is_saved(state, upload, earlier, city) }
+
     key: SegmentKey = (upload, row.number)
     outcome = first_outcome(edit state, edit tx, key, row.reading, city)
     state.segments.insert(key, Segment { cells: row.cells, outcome })
   }
+}
+
+spec fn is_saved(state: State, upload: Str, row: Row, city: Standards) -> Bool {
+  state.segments.row((upload, row.number)) is some(saved)
+    and saved.cells == row.cells
+    and is_right_start(row.reading, city, saved.outcome)
 }
 
 // A row that's wrong wherever it lies is rejected first, so that it proposes no manholes.
@@ -28,6 +40,15 @@ fn first_outcome(
   reading: Reading,
   city: Standards,
 ) -> Outcome {
+  claim is_right_start(reading, city, result)
+  claim only_proposes(old state, state)
+  claim if result is :pending(new) {
+    starts_at(state, new.survey.upstream.at, new.criteria.tolerance, new.upstream)
+      and starts_at(state, new.survey.downstream.at, new.criteria.tolerance, new.downstream)
+  } else {
+    identical(state, old state)
+  }
+
   survey = match reading {
     :survey(measured) => measured
     :misfit(misfit) => return :rejected(:misfit(misfit))
@@ -48,6 +69,16 @@ fn place_or_propose(
   point: Point,
   tolerance: Distance,
 ) -> Placement {
+  claim starts_at(state, point, tolerance, result)
+  claim only_proposes(old state, state)
+
+  // Reviewers are never asked about a new manhole where there's one already, or a proposal for one.
+  claim identical(state, old state) or every site: Site {
+    if (old state).has_site(site, :existing) or (old state).has_site(site, :proposed) {
+      not lies_within(point, site.at, tolerance)
+    }
+  }
+
   existing = state.sites_near(point, tolerance, :existing)
   if place(point, tolerance, existing, none) is some(placement) { return placement }
 

@@ -58,6 +58,13 @@ const id_characters = ascii_set_where(c => c is 'a'..='z' | 'A'..='Z' | '0'..='9
 
 // The crew chooses the id, so that sending a file again after a lost reply doesn't add it twice.
 fn upload(caller: SignedIn<Text>, request: Request, id: Str, body: http.Body) -> Response {
+  // The rows are this file's, and the standards are the ones that `main` read from the settings.
+  claim before network.add_segments(_, _, upload_id, added, city) {
+    upload_id == id
+      and (any survey_file.read(file) returned read { file == body.bytes and read == added })
+      and (any settings.Given<Standards>.get() returned given { given == city })
+  }
+
   error.check(
     id.size <= 100 and id.bytes.all(byte => id_characters.has(byte)),
     "an upload's id has up to 100 letters, digits, dots, dashes and underscores",
