@@ -35,56 +35,61 @@ fn city() -> State {
   state
 }
 
-// Returns whether the rules let someone with this role make this edit to `city()`.
-fn is_allowed(role: Role, make_edit: fn(edit State)) -> Bool {
-  is_allowed_after(city(), role, make_edit)
-}
+// Returns the first rule that stops someone with this role from making this edit to `city()`, or ""
+// if none does. The tests name the rule, so that another one can't hide its loss.
+fn refusal(role: Role, make_edit: fn(edit State)) -> Text { refusal_after(city(), role, make_edit) }
 
-fn is_allowed_after(before: State, role: Role, make_edit: fn(edit State)) -> Bool {
+fn refusal_after(before: State, role: Role, make_edit: fn(edit State)) -> Text {
   var after = copy before, tx = saved_state.fake_tx("ann", Moment.epoch(), role.rank)
   make_edit(edit after)
   saved_state.run_rules(before, after, edit tx)
-  tx.broken_rule is none
+  tx.broken_rule.map(broken => Text("{broken.text()}")) else Text()
 }
 
 test "a manhole is never moved or removed" {
-  expect not is_allowed(:admin, state => state.manholes.put("A", manhole(1, :existing)))
-  expect not is_allowed(:admin, state => state.manholes.remove("P"))
+  rule = "a manhole is never moved or removed"
+  expect refusal(:admin, state => state.manholes.put("A", manhole(1, :existing))) == rule
+  expect refusal(:admin, state => state.manholes.remove("P")) == rule
 }
 
 test "only a reviewer decides that a manhole exists, and that's final" {
-  expect is_allowed(:crew, state => state.manholes.put("N", manhole(9, :proposed)))
+  rule = "only a reviewer decides that a manhole exists, and that's final"
+  expect refusal(:crew, state => state.manholes.put("N", manhole(9, :proposed))) == ""
   for id in ["N", "P"] {
     status = each(ManholeStatus.existing, ManholeStatus.rejected)
-    expect is_allowed(:reviewer, state => state.manholes.put(id, manhole(100, status)))
-    expect not is_allowed(:crew, state => state.manholes.put(id, manhole(100, status)))
+    expect refusal(:reviewer, state => state.manholes.put(id, manhole(100, status))) == ""
+    expect refusal(:crew, state => state.manholes.put(id, manhole(100, status))) == rule
   }
 
-  expect not is_allowed(:admin, state => state.manholes.put("A", manhole(0, :rejected)))
-  expect not is_allowed(:admin, state => state.manholes.put("R", manhole(150, :existing)))
+  expect refusal(:admin, state => state.manholes.put("A", manhole(0, :rejected))) == rule
+  expect refusal(:admin, state => state.manholes.put("R", manhole(150, :existing))) == rule
 }
 
 test "an upload is never changed or removed" {
-  expect not is_allowed(:admin, state => state.uploads.put("elm", upload("bo", 3)))
-  expect not is_allowed(:admin, state => state.uploads.remove("elm"))
+  rule = "an upload is never changed or removed"
+  expect refusal(:admin, state => state.uploads.put("elm", upload("bo", 3))) == rule
+  expect refusal(:admin, state => state.uploads.remove("elm")) == rule
 }
 
 test "an account stays within its quota" {
   var before = city()
   before.uploads.put("oak", upload("ann", 499_996))
-  expect is_allowed_after(before, :crew, state => add_upload(edit state, "ash", "ann", 1))
-  expect not is_allowed_after(before, :crew, state => add_upload(edit state, "ash", "ann", 2))
+  expect refusal_after(before, :crew, state => add_upload(edit state, "ash", "ann", 1)) == ""
+  expect refusal_after(before, :crew, state => add_upload(edit state, "ash", "ann", 2))
+    == "This account has uploaded too many segments."
 }
 
 test "an upload has a segment for each of its rows" {
-  expect is_allowed(:crew, state => add_upload(edit state, "oak", "ann", 2))
-  expect not is_allowed(:crew, state => state.uploads.put("oak", upload("ann", 2)))
+  rule = "an upload has a segment for each of its rows"
+  expect refusal(:crew, state => add_upload(edit state, "oak", "ann", 2)) == ""
+  expect refusal(:crew, state => state.uploads.put("oak", upload("ann", 2))) == rule
 }
 
 test "a segment is never removed, and a decision on it is final" {
-  expect not is_allowed(:admin, state => state.segments.remove(("elm", 0)))
+  rule = "a segment is never removed, and a decision on it is final"
+  expect refusal(:admin, state => state.segments.remove(("elm", 0))) == rule
   another_reason = row_with(:rejected(:defect(:uphill)))
-  expect not is_allowed(:admin, state => state.segments.put(("elm", 0), another_reason))
+  expect refusal(:admin, state => state.segments.put(("elm", 0), another_reason)) == rule
 }
 
 type Offset = Int where -11 <= it <= 11
@@ -135,28 +140,34 @@ fn city_with(pending: Pending) -> State {
   state
 }
 
-fn may_accept(pending: Pending, to: Site) -> Bool {
+// Returns the rule that stops this role from taking the segment from `was` to `now`.
+fn step_refusal(role: Role, was: Pending, now: Outcome) -> Text {
+  refusal_after(city_with(was), role, state => state.segments.put(("elm", 0), row_with(now)))
+}
+
+fn refusal_to_accept(pending: Pending, to: Site) -> Text {
   top = Junction { manhole: site_at("A", 0), ground: 100 }
   pipe = pipes.check(pending.survey, pending.criteria, top, Junction { manhole: to, ground: 100 })
-  accepted = row_with(:accepted(pipe))
-  is_allowed_after(city_with(pending), :admin, state => state.segments.put(("elm", 0), accepted))
+  step_refusal(:admin, pending, :accepted(pipe))
 }
 
 test "a pipe joins the nearest existing manholes, or ones chosen from a tie" {
+  rule = "a pipe joins the nearest existing manholes, or ones chosen from a tie"
   (b, b2, p) = (site_at("B", 50), site_at("B2", 50.6), site_at("P", 100))
-  expect may_accept(pending_to(50.299, :snapped(b)), b)
-  expect not may_accept(pending_to(50.299, :chosen(b2)), b2)
-  expect not may_accept(pending_to(50.3, :snapped(b)), b)
-  expect may_accept(pending_to(50.3, :chosen(b)), b)
-  expect not may_accept(pending_to(50.3, :chosen(b)), b2)
-  expect not may_accept(pending_to(100, :snapped(p)), p)
+  expect refusal_to_accept(pending_to(50.299, :snapped(b)), b) == ""
+  expect refusal_to_accept(pending_to(50.299, :chosen(b2)), b2) == rule
+  expect refusal_to_accept(pending_to(50.3, :snapped(b)), b) == rule
+  expect refusal_to_accept(pending_to(50.3, :chosen(b)), b) == ""
+  expect refusal_to_accept(pending_to(50.3, :chosen(b)), b2) == rule
+  expect refusal_to_accept(pending_to(100, :snapped(p)), p) == rule
 }
 
 test "a segment keeps its row's measurements, and its first criteria" {
-  pending = pending_to(50, :snapped(site_at("B", 50)))
-  for (invert, is_its_own) in [("97", true), ("97.001", false)] {
-    cells = Cells { texts: ["S1", "0", "0", "98", "50", "0", invert, "200"] }
-    expect is_its_own == is_allowed(:crew, state => {
+  rule = "a segment keeps its row's measurements, and its first criteria"
+  pending = pending_to(100, :proposed([site_at("P", 100)]))
+  for (invert, broken) in [("97", ""), ("97.001", rule)] {
+    cells = Cells { texts: ["S1", "0", "0", "98", "100", "0", invert, "200"] }
+    expect broken == refusal(:crew, state => {
       state.uploads.put("oak", upload("ann", 1))
       state.segments.put(("oak", 2), Segment { cells, outcome: :pending(pending) })
     })
@@ -164,15 +175,12 @@ test "a segment keeps its row's measurements, and its first criteria" {
 
   var altered = pending
   if each(true, false) { altered.survey.diameter = 900 } else { altered.criteria.cover = 0 }
-  expect not is_allowed_after(city_with(pending), :admin, state => {
-    state.segments.put(("elm", 0), row_with(:pending(altered)))
-  })
+  expect step_refusal(:admin, pending, :pending(altered)) == rule
 }
 
 test "only a reviewer settles a tie" {
   (b, b2) = (site_at("B", 50), site_at("B2", 50.6))
-  before = city_with(pending_to(50.3, :tied([b, b2])))
-  settled = row_with(:pending(pending_to(50.3, :chosen(b))))
-  expect is_allowed_after(before, :reviewer, state => state.segments.put(("elm", 0), settled))
-  expect not is_allowed_after(before, :crew, state => state.segments.put(("elm", 0), settled))
+  (held, settled) = (pending_to(50.3, :tied([b, b2])), pending_to(50.3, :chosen(b)))
+  expect step_refusal(:reviewer, held, :pending(settled)) == ""
+  expect step_refusal(:crew, held, :pending(settled)) == "only a reviewer settles a tie"
 }
