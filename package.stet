@@ -9,3 +9,6 @@ limits src/main.stet
   may connect to $ELEVATION_URL
   // A pipe is made only by the step that takes its ground from the elevation service's answers.
   only src/network may use src/pipes.check
+  // These would get round the proofs of the store's rules.
+  nobody may use saved_state.Tx.skip_proof
+  nobody may use jobs.Queue.remove_for, jobs.Queue.cancel

@@ -5,6 +5,7 @@ import settings
 import server/http
 import server/jobs
 import server/saved_state { Tx }
+import server/store
 import ./elevation { Grounds }
 import ./geometry { Point }
 import ./network
@@ -23,18 +24,54 @@ Checks is jobs.Queue {
   Value = Batch
 }
 
+// Segments that are known to have a job. The store's rules can't see the jobs, so they read this.
+// Nothing else does, which is why it needn't be saved.
+pub type Queued { pub readonly keys: store.Table<SegmentKey, (), store.Unsaved> = store.Table() }
+pub Queued is store.Tables { may edit }
+
+pub fn Queued.empty() -> Queued { Queued {} }
+
 pub fn add_job(edit router: http.Router<Text>) {
   options = jobs.Options { give_up: :not_ever }
   router.background(() => Checks {}.run(database, :one_peer, fetch_grounds, save, options))
 }
 
 // Uploads take turns, so a large one doesn't hold up the others.
-pub fn schedule(edit tx: Tx, keys: [SegmentKey]) {
-  for in_upload in keys.chunks_by(key => key.0[..]) {
-    for batch in in_upload.chunks(batch_size) {
-      Checks {}.add(edit tx, batch[0].0, Batch { segments: copy batch })
-    }
+pub fn schedule(edit queued: Queued, edit tx: Tx, keys: [SegmentKey]) {
+  claim queued.has_gained(old queued, keys)
+
+  uploads = keys.chunks_by(key => key.0[..])
+  for done, in_upload in uploads {
+    invariant queued.has_gained(old queued, uploads[..done].flat_map(run => run))
+
+    add_batches(edit queued, edit tx, in_upload)
   }
+}
+
+fn add_batches(edit queued: Queued, edit tx: Tx, keys: [SegmentKey]) {
+  claim queued.has_gained(old queued, keys)
+
+  for batch in keys.chunks(batch_size) {
+    invariant every key: SegmentKey {
+      (queued.keys.has(key) or _rest.remaining().any(later => later.has(key)))
+        == ((old queued).keys.has(key) or keys.has(key))
+    }
+
+    add_batch(edit queued, edit tx, batch)
+  }
+}
+
+// This is the only way into `queued`, so keep it too short to be wrong.
+fn add_batch(edit queued: Queued, edit tx: Tx, keys: [SegmentKey]) {
+  claim queued.has_gained(old queued, keys)
+  claim jobs.Queue.add returned _
+
+  Checks {}.add(edit tx, keys[0].0, Batch { segments: copy keys })
+  for key in keys { queued.keys.put(key, ()) }
+}
+
+spec fn Queued.has_gained(self, before: Queued, keys: [SegmentKey]) -> Bool {
+  every key: SegmentKey { @keys.has(key) == (before.keys.has(key) or keys.has(key)) }
 }
 
 // The ground is asked for afresh for each batch, since streets get regraded.
@@ -70,10 +107,17 @@ spec fn are_manholes_among(state: State, key: SegmentKey, points: [Point]) -> Bo
 
 // A segment may have reached other manholes since the call, and then it needs another.
 fn save(edit state: State, edit tx: Tx, batch: Batch, grounds: Grounds) {
+  claim every key: SegmentKey { not state.is_stranded(key) or (old state).is_stranded(key) }
+
   var unmeasured = List<SegmentKey>()
   for key in batch.segments {
+    invariant every other: SegmentKey {
+      not state.is_stranded(other) or (old state).is_stranded(other) or unmeasured.has(other)
+    }
+
+    state.queued.keys.remove(key)  // This change removes its job.
     if network.advance(edit state, key, grounds) is :awaiting_elevation { unmeasured.push(key) }
   }
 
-  schedule(edit tx, unmeasured)
+  schedule(edit state.queued, edit tx, unmeasured)
 }

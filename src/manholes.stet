@@ -104,7 +104,7 @@ fn decide(caller: Staff<Text>, request: Request, id: Str, status: ManholeStatus)
 
     decided = Manhole { ..proposal, status, reviewed_by: tx.user_id }
     state.manholes.put(id, decided)
-    checks.schedule(edit tx, state.segments.all_with_key(it => it.proposal, id).keys())
+    checks.schedule(edit state.queued, edit tx, state.segments_awaiting(id))
     http.json_of(200, view(id, decided))
   })
 }

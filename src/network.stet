@@ -14,22 +14,65 @@ import ./state { Fingerprint, Manhole, State }
 import ./survey_file { Reading, Row }
 
 // Rows are placed in the file's order, so the first to mention a new manhole sets its position.
-pub fn add_segments(edit state: State, edit tx: Tx, upload: Str, rows: [Row], city: Standards) {
+// Returns the segments that now wait only for the ground.
+pub fn add_segments(
+  edit state: State,
+  edit tx: Tx,
+  upload: Str,
+  rows: [Row],
+  city: Standards,
+) -> List<SegmentKey> {
   claim every row in rows { is_saved(state, upload, row, city) }
+  claim only_adds(old state, state)
+  claim has_new_due(old state, state, result)
 
+  var snapped = List<SegmentKey>()
   for done, row in rows {
     invariant every earlier in rows[..done] { is_saved(state, upload, earlier, city) }
+    invariant only_adds(old state, state)
+    invariant has_new_due(old state, state, snapped)
 
     key: SegmentKey = (upload, row.number)
     outcome = first_outcome(edit state, edit tx, key, row.reading, city)
+    if outcome.status() is :awaiting_elevation { snapped.push(key) }
     state.segments.insert(key, Segment { cells: row.cells, outcome })
   }
+
+  snapped
 }
 
 spec fn is_saved(state: State, upload: Str, row: Row, city: Standards) -> Bool {
   state.segments.row((upload, row.number)) is some(saved)
     and saved.cells == row.cells
     and is_right_start(row.reading, city, saved.outcome)
+}
+
+// Whether all that has happened is that there are new segments, and they've made proposals.
+spec fn only_adds(before: State, after: State) -> Bool {
+  only_proposes(before, after) and every key: SegmentKey {
+    (was, now) = (before.segments.row(key), after.segments.row(key))
+    now == was or (was is none and now is some(saved) and is_new(after, saved))
+  }
+}
+
+spec fn has_new_due(before: State, after: State, keys: [SegmentKey]) -> Bool {
+  every key: SegmentKey {
+    if after.is_due(key) and not before.is_due(key) { keys.has(key) }
+  }
+}
+
+spec fn is_new(state: State, saved: Segment) -> Bool {
+  match saved.outcome {
+    :pending(new) => saved.cells.say(new.survey)
+      and is_new_end(state, new.upstream)
+      and is_new_end(state, new.downstream)
+    :accepted(_) => false
+    :rejected(why) => why is not :by_reviewer(_)
+  }
+}
+
+spec fn is_new_end(state: State, end: Placement) -> Bool {
+  end is not :chosen(_) and not state.is_outdated(end)
 }
 
 // A row that's wrong wherever it lies is rejected first, so that it proposes no manholes.
@@ -99,6 +142,7 @@ pub fn advance(edit state: State, key: SegmentKey, grounds: Grounds) -> Status {
     and now.cells == was.cells
     and result == now.outcome.status()
 
+  claim state.is_due(key) == (result is :awaiting_elevation)
   claim identical(state, old state) or state.segments.differs_only_at((old state).segments, key)
 
   var saved = state.segments.get(key) else panic("a segment is never removed")

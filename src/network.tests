@@ -63,7 +63,7 @@ test "every segment gets the status that the spec gives it" (
 
   grounds = fake_grounds(manholes.map(spot => (point(spot), meters(ground(spot)))))
   rows = rows_of(sketches)
-  add_segments(edit state, edit tx, "elm", rows, city)
+  _ = add_segments(edit state, edit tx, "elm", rows, city)
   for index, sketch in sketches {
     expect advance(edit state, ("elm", rows[index].number), grounds) == expected(sketch, manholes)
   }

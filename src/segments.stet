@@ -155,7 +155,10 @@ fn review(
     if saved.outcome is :pending(held) and saved.outcome.status() is :held {
       reviewed = Segment { ..saved, outcome: decide(held), reviewed_by: tx.user_id }
       state.segments.put(key, reviewed)
-      if reviewed.outcome.status() is :awaiting_elevation { checks.schedule(edit tx, [key]) }
+      if reviewed.outcome.status() is :awaiting_elevation {
+        checks.schedule(edit state.queued, edit tx, [key])
+      }
+
       return http.json_of(200, view(key, reviewed))
     }
 

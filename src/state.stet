@@ -3,6 +3,7 @@ import server/attachments
 import server/saved_state { Tx }
 import server/store
 import ./access
+import ./checks { Queued }
 import ./geometry { Distance, Point, is_within, lies_within, squared_distance }
 import ./pipes { Pipe }
 import ./placement { Placement }
@@ -106,6 +107,7 @@ pub type State {
   pub manholes: store.Table<Text, Manhole, store.InMemory, ManholeIndexes> = store.Table(),
   pub uploads: store.Table<Text, Upload, store.InMemory, UploadIndexes> = store.Table(),
   pub segments: store.Table<SegmentKey, Segment, store.InMemory, SegmentIndexes> = store.Table(),
+  pub queued: Queued = Queued.empty(),
 }
 
 pub State is store.Tables
@@ -179,6 +181,33 @@ fn State.sites_in_square(self, status: ManholeStatus, column: Int, row: Int) -> 
   found.map(((id, manhole)) => Site { id, at: manhole.at })
 }
 
+// The segments that are listed as waiting for this proposal.
+pub fn State.segments_awaiting(self, id: Str) -> List<SegmentKey> {
+  claim every key: SegmentKey {
+    result.has(key) == (@segments.row(key) is some(saved) and saved.outcome.awaits(id))
+  }
+
+  @segments.all_with_key(it => it.proposal, id).keys()
+}
+
+// Whether a segment needs a job, because there's a step for it that no reviewer has to take.
+pub fn State.is_due(self, key: SegmentKey) -> Bool {
+  some(:pending(pending)) = @segments.get(key)?.outcome else return false
+  pending.manholes() is not none
+    or @is_outdated(pending.upstream)
+    or @is_outdated(pending.downstream)
+}
+
+// Whether an end is waiting for nothing, or for a proposal that's no longer open.
+pub fn State.is_outdated(self, end: Placement) -> Bool {
+  :proposed(sites) = end else return false
+  sites.is_empty() or sites.any(site => @manholes.get(site.id)?.status != :proposed)
+}
+
+pub fn State.is_stranded(self, key: SegmentKey) -> Bool {
+  @is_due(key) and not @queued.keys.has(key)
+}
+
 pub const database = saved_state.Database<State>.new()
 
 pub State is saved_state.Stored {
@@ -188,7 +217,7 @@ pub State is saved_state.Stored {
 
   fn rules(before: State, after: State, edit tx: Tx) {
     // A new table won't compile until it's listed here.
-    State { manholes, uploads, segments } = after
+    State { manholes, uploads, segments, queued } = after
     by_reviewer = access.is_reviewer(tx.role)
 
     stay_put =
@@ -244,6 +273,21 @@ pub State is saved_state.Stored {
 
     tx.guard_rule("only a reviewer settles a tie", chosen_in_review)
 
+    // A segment can be stranded by a change to itself, to a proposal or to the queue.
+    followed_up = segments.all_changes(
+      before.segments,
+      (key, _, _) => is_kept_up(before, after, key),
+    )
+      and queued.keys.all_changes(before.queued.keys, (key, _, _) => is_kept_up(before, after, key))
+      and manholes.all_changes(before.manholes, (id, was, _) => {
+        was is none or after.segments_awaiting(id).all(key => is_kept_up(before, after, key))
+      })
+
+    tx.guard_rule("a waiting segment is never stranded", followed_up)
+    if not tx.skips_proof {
+      proved require every key: SegmentKey { is_kept_up(before, after, key) }
+    }
+
     // Segments are kept in memory, so one account mustn't be able to fill it.
     within_quota = uploads.all_new_values(
       before.uploads,
@@ -265,6 +309,12 @@ fn is_manhole_step(was: ManholeStatus?, now: ManholeStatus?, by_reviewer: Bool) 
     none | some(:proposed) => now == :proposed or by_reviewer
     some(:existing) | some(:rejected) => now == was
   }
+}
+
+// `queued` starts empty after a restart, though the jobs are still there. So this doesn't blame a
+// change for a segment that already seemed to be stranded.
+fn is_kept_up(before: State, after: State, key: SegmentKey) -> Bool {
+  not after.is_stranded(key) or before.is_stranded(key)
 }
 
 fn keeps_terms(was: Segment?, now: Segment?) -> Bool {

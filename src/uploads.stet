@@ -83,9 +83,8 @@ fn upload(caller: SignedIn<Text>, request: Request, id: Str, body: http.Body) ->
     }
 
     state.uploads.insert(id, new)
-    network.add_segments(edit state, edit tx, id, rows, settings.Given<Standards>.get())
-    snapped = state.segments.all_with_key(it => it.status, Status.awaiting_elevation.name).under(id)
-    checks.schedule(edit tx, snapped.keys())
+    snapped = network.add_segments(edit state, edit tx, id, rows, settings.Given<Standards>.get())
+    checks.schedule(edit state.queued, edit tx, snapped)
     http.json_of(201, view(state, id, new))
   })
 }
