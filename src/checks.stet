@@ -108,12 +108,15 @@ spec fn are_manholes_among(state: State, key: SegmentKey, points: [Point]) -> Bo
 // A segment may have reached other manholes since the call, and then it needs another.
 fn save(edit state: State, edit tx: Tx, batch: Batch, grounds: Grounds) {
   claim every key: SegmentKey { not state.is_stranded(key) or (old state).is_stranded(key) }
+  claim network.only_advances(old state, state)
 
   var unmeasured = List<SegmentKey>()
   for key in batch.segments {
     invariant every other: SegmentKey {
       not state.is_stranded(other) or (old state).is_stranded(other) or unmeasured.has(other)
     }
+
+    invariant network.only_advances(old state, state)
 
     state.queued.keys.remove(key)  // This change removes its job.
     if network.advance(edit state, key, grounds) is :awaiting_elevation { unmeasured.push(key) }

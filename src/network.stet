@@ -134,6 +134,28 @@ fn place_or_propose(
   :proposed([Site { id, at: point }])
 }
 
+// Whether all that has happened to the segments is some calls of `advance`.
+pub spec fn only_advances(before: State, after: State) -> Bool {
+  every key: SegmentKey {
+    (was, now) = (before.segments.row(key), after.segments.row(key))
+    now == was
+      or (was?.outcome is some(:pending(pending))
+        and now is some(saved)
+        and was?.cells == saved.cells
+        and can_become(before, pending, saved.outcome))
+  }
+}
+
+spec fn can_become(state: State, was: Pending, now: Outcome) -> Bool {
+  match now {
+    :pending(later) => now.terms() == (was.survey, was.criteria)
+      and (later.upstream is not :chosen(_) or later.upstream == was.upstream)
+      and (later.downstream is not :chosen(_) or later.downstream == was.downstream)
+    :accepted(pipe) => state.is_snapped_right(pipe, was)
+    :rejected(why) => why is not :by_reviewer(_)
+  }
+}
+
 // Takes a segment as far as it can go now, and returns its status.
 pub fn advance(edit state: State, key: SegmentKey, grounds: Grounds) -> Status {
   claim (old state).segments.row(key) is some(was)
@@ -142,6 +164,7 @@ pub fn advance(edit state: State, key: SegmentKey, grounds: Grounds) -> Status {
     and now.cells == was.cells
     and result == now.outcome.status()
 
+  claim only_advances(old state, state)
   claim state.is_due(key) == (result is :awaiting_elevation)
   claim identical(state, old state) or state.segments.differs_only_at((old state).segments, key)
 

@@ -262,16 +262,18 @@ pub State is saved_state.Stored {
       after.is_snapped_right(pipe, pending)
     })
 
-    tx.guard_rule(
+    kept_snapped_right = tx.keeps_rule(
       "a pipe joins the nearest existing manholes, or ones chosen from a tie",
       snapped_right,
     )
+    proved require kept_snapped_right
 
-    chosen_in_review = by_reviewer or segments.all_changes(before.segments, (_, was, now) => {
-      keeps_choices(was?.outcome, now?.outcome)
+    chosen_in_review = segments.all_changes(before.segments, (_, was, now) => {
+      is_reviewed_right(was?.outcome, now?.outcome, by_reviewer)
     })
 
-    tx.guard_rule("only a reviewer settles a tie", chosen_in_review)
+    kept_chosen_in_review = tx.keeps_rule("only a reviewer settles a tie", chosen_in_review)
+    proved require kept_chosen_in_review
 
     // A segment can be stranded by a change to itself, to a proposal or to the queue.
     followed_up = segments.all_changes(
@@ -324,7 +326,7 @@ fn keeps_terms(was: Segment?, now: Segment?) -> Bool {
   earlier.outcome.terms() == (survey, criteria)
 }
 
-fn State.is_snapped_right(self, pipe: Pipe, was: Pending) -> Bool {
+pub fn State.is_snapped_right(self, pipe: Pipe, was: Pending) -> Bool {
   (survey, tolerance) = (was.survey, was.criteria.tolerance)
   pipe.survey == survey
     and pipe.criteria == was.criteria
@@ -341,13 +343,21 @@ fn State.is_best_site(self, site: Site, point: Point, tolerance: Distance, was: 
   })
 }
 
-// Whether a segment has no choice of manhole that it didn't have before.
-fn keeps_choices(was: Outcome?, now: Outcome?) -> Bool {
-  (before, after) = (choices_in(was), choices_in(now))
-  (after.0 is none or after.0 == before.0) and (after.1 is none or after.1 == before.1)
+// Whether any new choice, or rejection by hand, is a reviewer's decision on a tie.
+fn is_reviewed_right(was: Outcome?, now: Outcome?, by_reviewer: Bool) -> Bool {
+  if now is some(:rejected(:by_reviewer(_))) { return by_reviewer and was?.status() == :held }
+
+  (before, after) = (ends_of(was), ends_of(now))
+  is_chosen_right(before?.0, after?.0, by_reviewer)
+    and is_chosen_right(before?.1, after?.1, by_reviewer)
 }
 
-fn choices_in(outcome: Outcome?) -> (Site?, Site?) {
-  some(:pending(pending)) = outcome else return (none, none)
-  (pending.upstream.choice(), pending.downstream.choice())
+fn ends_of(outcome: Outcome?) -> (Placement, Placement)? {
+  some(:pending(pending)) = outcome else return none
+  (pending.upstream, pending.downstream)
+}
+
+fn is_chosen_right(was: Placement?, now: Placement?, by_reviewer: Bool) -> Bool {
+  some(:chosen(site)) = now else return true
+  was == now or (by_reviewer and was is some(:tied(sites)) and sites.has(site))
 }

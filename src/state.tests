@@ -188,10 +188,20 @@ test "a segment keeps its row's measurements, and its first criteria" {
 }
 
 test "only a reviewer settles a tie" {
+  rule = "only a reviewer settles a tie"
   (b, b2) = (site_at("B", 50), site_at("B2", 50.6))
   (held, settled) = (pending_to(50.3, :tied([b, b2])), pending_to(50.3, :chosen(b)))
   expect step_refusal(:reviewer, held, :pending(settled)) == ""
-  expect step_refusal(:crew, held, :pending(settled)) == "only a reviewer settles a tie"
+  expect step_refusal(:crew, held, :pending(settled)) == rule
+  expect step_refusal(:reviewer, held, :pending(pending_to(50.3, :chosen(site_at("A", 0))))) == rule
+
+  untied = pending_to(50.3, :snapped(b))
+  expect step_refusal(:reviewer, untied, :pending(settled)) == rule
+
+  refused = Outcome.rejected(:by_reviewer("Survey it again."))
+  expect step_refusal(:reviewer, held, refused) == ""
+  expect step_refusal(:crew, held, refused) == rule
+  expect step_refusal(:reviewer, untied, refused) == rule
 }
 
 test "a waiting segment is never stranded" {
