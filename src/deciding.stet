@@ -232,3 +232,32 @@ pub spec fn only_proposes(before: State, after: State) -> Bool {
     now == was or (was is none and now?.status == :proposed)
   }
 }
+
+// Whether the end is listed with just stored manholes that are within the tolerance.
+pub spec fn End.is_in_reach(self, state: State) -> Bool {
+  match @was {
+    :snapped(site) | :chosen(site) => @reaches(state, site)
+    :tied(sites) => not sites.is_empty() and every site in sites { @reaches(state, site) }
+    :proposed(sites) => not sites.is_empty() and every site in sites {
+      state.manholes.row(site.id)?.at == site.at and lies_within(@at, site.at, @tolerance)
+    }
+  }
+}
+
+pub spec fn has_ends_in_reach(state: State, outcome: Outcome?) -> Bool {
+  some(:pending(pending)) = outcome else return true
+  end_of(pending, :upstream).is_in_reach(state) and end_of(pending, :downstream).is_in_reach(state)
+}
+
+// `State.rules` proves that every change keeps this true.
+pub spec fn is_valid(state: State) -> Bool {
+  every key: SegmentKey { has_ends_in_reach(state, state.segments.row(key)?.outcome) }
+}
+
+pub proof fn new_state_is_valid() { claim is_valid(State {}) }
+
+// So a crew that's told that a reviewer rejected its manhole is told the truth.
+pub proof fn no_manhole_means_rejected(state: State, end: End) {
+  require end.is_in_reach(state) and end.has_no_manhole(state)
+  claim end.was is :proposed(sites) and every site in sites { state.has_site(site, :rejected) }
+}

@@ -64,6 +64,7 @@ spec fn has_new_due(before: State, after: State, keys: [SegmentKey]) -> Bool {
 spec fn is_new(state: State, saved: Segment) -> Bool {
   match saved.outcome {
     :pending(new) => saved.cells.say(new.survey)
+      and deciding.has_ends_in_reach(state, saved.outcome)
       and is_new_end(state, new.upstream)
       and is_new_end(state, new.downstream)
     :accepted(_) => false
@@ -149,6 +150,8 @@ pub spec fn only_advances(before: State, after: State) -> Bool {
 spec fn can_become(state: State, was: Pending, now: Outcome) -> Bool {
   match now {
     :pending(later) => now.terms() == (was.survey, was.criteria)
+      and (deciding.has_ends_in_reach(state, now)
+        or not deciding.has_ends_in_reach(state, :pending(was)))
       and (later.upstream is not :chosen(_) or later.upstream == was.upstream)
       and (later.downstream is not :chosen(_) or later.downstream == was.downstream)
     :accepted(pipe) => state.is_snapped_right(pipe, was)

@@ -4,6 +4,7 @@ import server/saved_state { Tx }
 import server/store
 import ./access
 import ./checks { Queued }
+import ./deciding
 import ./geometry { Distance, Point, is_within, lies_within, squared_distance }
 import ./pipes { Pipe }
 import ./placement { Placement }
@@ -288,6 +289,9 @@ pub State is saved_state.Stored {
     tx.guard_rule("a waiting segment is never stranded", followed_up)
     if not tx.skips_proof {
       proved require every key: SegmentKey { is_kept_up(before, after, key) }
+
+      // No end of a waiting segment is on a manhole that's beyond the tolerance, or isn't there.
+      proved require if deciding.is_valid(before) { deciding.is_valid(after) }
     }
 
     // Segments are kept in memory, so one account mustn't be able to fill it.
