@@ -6,6 +6,7 @@ import server/http
 import server/jobs
 import server/saved_state { Tx }
 import server/store
+import ./deciding { is_stranded }
 import ./elevation { Grounds }
 import ./geometry { Point }
 import ./network
@@ -24,10 +25,16 @@ Checks is jobs.Queue {
   Value = Batch
 }
 
-// Segments that are known to have a job. The store's rules can't see the jobs, so they read this.
-// Nothing else does, which is why it needn't be saved.
-pub type Queued { pub readonly keys: store.Table<SegmentKey, (), store.Unsaved> = store.Table() }
+// The segments that have a job, for the proof that none is stranded, since that can't see the jobs
+// themselves. It holds nothing at run time. A State can't have a proof-only field, so the set is
+// the one row of a table that isn't saved.
+pub type Queued {
+  cell: store.Table<Int, ProofOnly<SpecSet<SegmentKey>>, store.Unsaved> = store.Table(),
+}
+
 pub Queued is store.Tables { may edit }
+
+pub spec fn Queued.keys(self) -> SpecSet<SegmentKey> { @cell.row(0) else SpecSet<SegmentKey>() }
 
 pub fn Queued.empty() -> Queued { Queued {} }
 
@@ -53,8 +60,8 @@ fn add_batches(edit queued: Queued, edit tx: Tx, keys: [SegmentKey]) {
 
   for batch in keys.chunks(batch_size) {
     invariant every key: SegmentKey {
-      (queued.keys.has(key) or _rest.remaining().any(later => later.has(key)))
-        == ((old queued).keys.has(key) or keys.has(key))
+      (queued.keys().has(key) or _rest.remaining().any(later => later.has(key)))
+        == ((old queued).keys().has(key) or keys.has(key))
     }
 
     add_batch(edit queued, edit tx, batch)
@@ -67,11 +74,13 @@ fn add_batch(edit queued: Queued, edit tx: Tx, keys: [SegmentKey]) {
   claim jobs.Queue.add returned _
 
   Checks {}.add(edit tx, keys[0].0, Batch { segments: copy keys })
-  for key in keys { queued.keys.put(key, ()) }
+  queued.cell.put(0, proof_only(queued.keys().union(SpecSet.of(keys))))
 }
 
 spec fn Queued.has_gained(self, before: Queued, keys: [SegmentKey]) -> Bool {
-  every key: SegmentKey { @keys.has(key) == (before.keys.has(key) or keys.has(key)) }
+  every key: SegmentKey {
+    @keys().has(key) == (before.keys().has(key) or keys.has(key))
+  }
 }
 
 // The ground is asked for afresh for each batch, since streets get regraded.
@@ -107,18 +116,23 @@ spec fn are_manholes_among(state: State, key: SegmentKey, points: [Point]) -> Bo
 
 // A segment may have reached other manholes since the call, and then it needs another.
 fn save(edit state: State, edit tx: Tx, batch: Batch, grounds: Grounds) {
-  claim every key: SegmentKey { not state.is_stranded(key) or (old state).is_stranded(key) }
+  claim every key: SegmentKey { not is_stranded(state, key) or is_stranded(old state, key) }
   claim network.only_advances(old state, state)
 
+  // This change removes the job, whatever the loop does.
+  state.queued.cell.put(0, proof_only(state.queued.keys().difference(SpecSet.of(batch.segments))))
+
   var unmeasured = List<SegmentKey>()
-  for key in batch.segments {
+  for done, key in batch.segments {
     invariant every other: SegmentKey {
-      not state.is_stranded(other) or (old state).is_stranded(other) or unmeasured.has(other)
+      not is_stranded(state, other)
+        or is_stranded(old state, other)
+        or unmeasured.has(other)
+        or batch.segments[done..].has(other)
     }
 
     invariant network.only_advances(old state, state)
 
-    state.queued.keys.remove(key)  // This change removes its job.
     if network.advance(edit state, key, grounds) is :awaiting_elevation { unmeasured.push(key) }
   }
 

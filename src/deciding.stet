@@ -249,15 +249,54 @@ pub spec fn has_ends_in_reach(state: State, outcome: Outcome?) -> Bool {
   end_of(pending, :upstream).is_in_reach(state) and end_of(pending, :downstream).is_in_reach(state)
 }
 
+// No end of a waiting segment is on a manhole that isn't there, or is beyond the tolerance.
 // `State.rules` proves that every change keeps this true.
 pub spec fn is_valid(state: State) -> Bool {
   every key: SegmentKey { has_ends_in_reach(state, state.segments.row(key)?.outcome) }
 }
 
-pub proof fn new_state_is_valid() { claim is_valid(State {}) }
+pub proof fn new_state_is_valid() {
+  claim is_valid(State {}) and every key: SegmentKey { not is_stranded(State {}, key) }
+}
 
 // So a crew that's told that a reviewer rejected its manhole is told the truth.
 pub proof fn no_manhole_means_rejected(state: State, end: End) {
   require end.is_in_reach(state) and end.has_no_manhole(state)
   claim end.was is :proposed(sites) and every site in sites { state.has_site(site, :rejected) }
+}
+
+// Whether a segment needs a job, because there's a step for it that no reviewer has to take.
+pub spec fn is_due(state: State, key: SegmentKey) -> Bool {
+  some(:pending(pending)) = state.segments.row(key)?.outcome else return false
+  pending.manholes() is not none
+    or is_outdated(state, pending.upstream)
+    or is_outdated(state, pending.downstream)
+}
+
+// Whether an end is waiting for nothing, or for a proposal that's no longer open.
+pub spec fn is_outdated(state: State, end: Placement) -> Bool {
+  :proposed(sites) = end else return false
+  sites.is_empty() or sites.any(site => state.manholes.row(site.id)?.status != :proposed)
+}
+
+// `State.rules` proves that no change makes this true.
+pub spec fn is_stranded(state: State, key: SegmentKey) -> Bool {
+  is_due(state, key) and not state.queued.keys().has(key)
+}
+
+// What that means to a crew: a waiting segment has a job, or else a reviewer has something to do.
+pub proof fn someone_has_the_next_step(state: State, key: SegmentKey, waiting: Outcome) {
+  require state.segments.row(key)?.outcome == waiting and not is_stranded(state, key)
+  claim state.queued.keys().has(key) or match waiting.status() {
+    :awaiting_elevation => false
+    :awaiting_manhole => any id: Text { waiting.awaits(id) } and every id: Text {
+      if waiting.awaits(id) { state.manholes.row(id)?.status == :proposed }
+    }
+    :held | :accepted | :rejected => true
+  }
+
+  if waiting is :pending(pending) {
+    if pending.upstream.proposals().first() is some(site) { prove waiting.awaits(site.id) }
+    if pending.downstream.proposals().first() is some(site) { prove waiting.awaits(site.id) }
+  }
 }

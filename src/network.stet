@@ -1,7 +1,8 @@
 // The steps that take a segment from a crew's file into the network. Each is part of a change.
 import server/saved_state { Tx }
 import ./deciding {
-  End, end_of, is_fit, is_right_outcome, is_right_start, is_right_step, only_proposes, starts_at,
+  End, end_of, is_due, is_fit, is_outdated, is_right_outcome, is_right_start, is_right_step,
+  only_proposes, starts_at,
 }
 import ./elevation { Grounds }
 import ./geometry { Distance, Point, lies_within }
@@ -57,7 +58,7 @@ spec fn only_adds(before: State, after: State) -> Bool {
 
 spec fn has_new_due(before: State, after: State, keys: [SegmentKey]) -> Bool {
   every key: SegmentKey {
-    if after.is_due(key) and not before.is_due(key) { keys.has(key) }
+    if is_due(after, key) and not is_due(before, key) { keys.has(key) }
   }
 }
 
@@ -73,7 +74,7 @@ spec fn is_new(state: State, saved: Segment) -> Bool {
 }
 
 spec fn is_new_end(state: State, end: Placement) -> Bool {
-  end is not :chosen(_) and not state.is_outdated(end)
+  end is not :chosen(_) and not is_outdated(state, end)
 }
 
 // A row that's wrong wherever it lies is rejected first, so that it proposes no manholes.
@@ -168,7 +169,7 @@ pub fn advance(edit state: State, key: SegmentKey, grounds: Grounds) -> Status {
     and result == now.outcome.status()
 
   claim only_advances(old state, state)
-  claim state.is_due(key) == (result is :awaiting_elevation)
+  claim is_due(state, key) == (result is :awaiting_elevation)
   claim identical(state, old state) or state.segments.differs_only_at((old state).segments, key)
 
   var saved = state.segments.get(key) else panic("a segment is never removed")
@@ -188,6 +189,7 @@ pub fn advance(edit state: State, key: SegmentKey, grounds: Grounds) -> Status {
 // Both ends are snapped again, since manholes may have been added while the segment waited.
 fn next_outcome(state: State, was: Pending, grounds: Grounds) -> Outcome {
   claim is_right_outcome(state, was, grounds, result)
+  claim can_become(state, was, result)
 
   // A crew is never sent back to a pipe that's sound, and no pipe is let in that isn't.
   claim (result is :accepted(_)) == is_fit(state, was, grounds) by {

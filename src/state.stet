@@ -191,24 +191,6 @@ pub fn State.segments_awaiting(self, id: Str) -> List<SegmentKey> {
   @segments.all_with_key(it => it.proposal, id).keys()
 }
 
-// Whether a segment needs a job, because there's a step for it that no reviewer has to take.
-pub fn State.is_due(self, key: SegmentKey) -> Bool {
-  some(:pending(pending)) = @segments.get(key)?.outcome else return false
-  pending.manholes() is not none
-    or @is_outdated(pending.upstream)
-    or @is_outdated(pending.downstream)
-}
-
-// Whether an end is waiting for nothing, or for a proposal that's no longer open.
-pub fn State.is_outdated(self, end: Placement) -> Bool {
-  :proposed(sites) = end else return false
-  sites.is_empty() or sites.any(site => @manholes.get(site.id)?.status != :proposed)
-}
-
-pub fn State.is_stranded(self, key: SegmentKey) -> Bool {
-  @is_due(key) and not @queued.keys.has(key)
-}
-
 pub const database = saved_state.Database<State>.new()
 
 pub State is saved_state.Stored {
@@ -218,7 +200,7 @@ pub State is saved_state.Stored {
 
   fn rules(before: State, after: State, edit tx: Tx) {
     // A new table won't compile until it's listed here.
-    State { manholes, uploads, segments, queued } = after
+    State { manholes, uploads, segments, queued: _ } = after
     by_reviewer = access.is_reviewer(tx.role)
 
     stay_put =
@@ -276,24 +258,6 @@ pub State is saved_state.Stored {
     kept_chosen_in_review = tx.keeps_rule("only a reviewer settles a tie", chosen_in_review)
     proved require kept_chosen_in_review
 
-    // A segment can be stranded by a change to itself, to a proposal or to the queue.
-    followed_up = segments.all_changes(
-      before.segments,
-      (key, _, _) => is_kept_up(before, after, key),
-    )
-      and queued.keys.all_changes(before.queued.keys, (key, _, _) => is_kept_up(before, after, key))
-      and manholes.all_changes(before.manholes, (id, was, _) => {
-        was is none or after.segments_awaiting(id).all(key => is_kept_up(before, after, key))
-      })
-
-    tx.guard_rule("a waiting segment is never stranded", followed_up)
-    if not tx.skips_proof {
-      proved require every key: SegmentKey { is_kept_up(before, after, key) }
-
-      // No end of a waiting segment is on a manhole that's beyond the tolerance, or isn't there.
-      proved require if deciding.is_valid(before) { deciding.is_valid(after) }
-    }
-
     // Segments are kept in memory, so one account mustn't be able to fill it.
     within_quota = uploads.all_new_values(
       before.uploads,
@@ -307,6 +271,15 @@ pub State is saved_state.Stored {
       within_quota,
       message: "This account has uploaded too many segments.",
     )
+
+    // These two aren't guarded, since one decision can affect any number of segments.
+    if not tx.skips_proof {
+      proved require every key: SegmentKey {
+        if deciding.is_stranded(after, key) { deciding.is_stranded(before, key) }
+      }
+
+      proved require if deciding.is_valid(before) { deciding.is_valid(after) }
+    }
   }
 }
 
@@ -315,12 +288,6 @@ fn is_manhole_step(was: ManholeStatus?, now: ManholeStatus?, by_reviewer: Bool) 
     none | some(:proposed) => now == :proposed or by_reviewer
     some(:existing) | some(:rejected) => now == was
   }
-}
-
-// `queued` starts empty after a restart, though the jobs are still there. So this doesn't blame a
-// change for a segment that already seemed to be stranded.
-fn is_kept_up(before: State, after: State, key: SegmentKey) -> Bool {
-  not after.is_stranded(key) or before.is_stranded(key)
 }
 
 fn keeps_terms(was: Segment?, now: Segment?) -> Bool {

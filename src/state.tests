@@ -1,7 +1,6 @@
 // These tests break each rule in `State.rules` on purpose. The routes never do, so nothing else
 // would notice if a rule were weakened or removed.
 import ./access { Role }
-import ./checks { fake_job_end }
 import ./geometry { Meters }
 import ./pipes { Junction, Survey, SurveyedEnd }
 import ./standards { Criteria }
@@ -141,17 +140,9 @@ fn city_with(pending: Pending) -> State {
   state
 }
 
-fn queue_it(edit state: State) {
-  var tx = saved_state.fake_tx("ann", Moment.epoch())
-  checks.schedule(edit state.queued, edit tx, [("elm", 0)])
-}
-
 // Returns the rule that stops this role from taking the segment from `was` to `now`.
 fn step_refusal(role: Role, was: Pending, now: Outcome) -> Text {
-  refusal_after(city_with(was), role, state => {
-    state.segments.put(("elm", 0), row_with(now))
-    queue_it(edit state)
-  })
+  refusal_after(city_with(was), role, state => state.segments.put(("elm", 0), row_with(now)))
 }
 
 fn refusal_to_accept(pending: Pending, to: Site) -> Text {
@@ -202,37 +193,4 @@ test "only a reviewer settles a tie" {
   expect step_refusal(:reviewer, held, refused) == ""
   expect step_refusal(:crew, held, refused) == rule
   expect step_refusal(:reviewer, untied, refused) == rule
-}
-
-test "a waiting segment is never stranded" {
-  rule = "a waiting segment is never stranded"
-  (b, b2, p) = (site_at("B", 50), site_at("B2", 50.6), site_at("P", 100))
-  has_job = each(true, false)
-  (held, waiting) = (pending_to(50.3, :tied([b, b2])), pending_to(100, :proposed([p])))
-
-  // It comes to wait for the ground, or for no proposal at all.
-  for end in [Placement.chosen(b), :proposed([])] {
-    broken = refusal_after(city_with(held), :reviewer, state => {
-      state.segments.put(("elm", 0), row_with(:pending(Pending { ..held, downstream: end })))
-      if has_job { queue_it(edit state) }
-    })
-
-    expect broken == if has_job { "" } else { rule }
-  }
-
-  // Its proposal is decided.
-  for status in [ManholeStatus.existing, :rejected] {
-    broken = refusal_after(city_with(waiting), :reviewer, state => {
-      state.manholes.put("P", manhole(100, status))
-      if has_job { queue_it(edit state) }
-    })
-
-    expect broken == if has_job { "" } else { rule }
-  }
-
-  // Its job ends with nothing done.
-  var fetching = city_with(pending_to(50, :snapped(b)))
-  queue_it(edit fetching)
-  expect refusal_after(fetching, :crew, state => fake_job_end(edit state.queued, ("elm", 0)))
-    == rule
 }
