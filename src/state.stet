@@ -226,6 +226,12 @@ pub State is saved_state.Stored {
 
     tx.guard_rule("an upload has a segment for each of its rows", complete)
 
+    in_an_upload = segments.all_changes(before.segments, (key, was, _) => {
+      was is not none or (uploads.has(key.0) and not before.uploads.has(key.0))
+    })
+
+    tx.guard_rule("a segment is only added along with its upload", in_an_upload)
+
     settled_once = segments.all_changes(before.segments, (_, was, now) => {
       was is none or (was?.outcome is some(:pending(_)) and was?.cells == now?.cells)
     })

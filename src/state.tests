@@ -85,6 +85,12 @@ test "an upload has a segment for each of its rows" {
   expect refusal(:crew, state => state.uploads.put("oak", upload("ann", 2))) == rule
 }
 
+test "a segment is only added along with its upload" {
+  key: SegmentKey = (each("elm", "oak"), 9)
+  expect refusal(:admin, state => state.segments.put(key, row_with(:rejected(:unknown_diameter))))
+    == "a segment is only added along with its upload"
+}
+
 test "a segment is never removed, and a decision on it is final" {
   rule = "a segment is never removed, and a decision on it is final"
   expect refusal(:admin, state => state.segments.remove(("elm", 0))) == rule

@@ -26,6 +26,27 @@ test "a bad row says what's wrong with it" {
   expect reading_of("S1,0,0") == :misfit(:wrong_cell_count)
 }
 
+type Line = sound | bad | short | blank | empty_cells | two_lines
+
+test "every row that isn't blank is read once, under its own number" (lines: List<Line>) {
+  var file = header + "first,0,0,9,50,0,8,200", wanted: List<(Int, Text)> = [(2, "first")]
+  for index, line in lines {
+    id = "S{index}"
+    file.add(match line {
+      :sound => "\n{id},0,0,9,50,0,8,200"
+      :bad => "\r\n{id},0,0,deep,50,0,8,200"
+      :short => "\n{id}"
+      :blank => "\n"
+      :empty_cells => "\n, ,,"
+      :two_lines => "\n{id},0,0,9,50,0,8,\"2\n00\""
+    })
+
+    if line is not (:blank | :empty_cells) { wanted.push((index + 3, id)) }
+  }
+
+  expect read(file).map(row => (row.number, Text(row.cells.get(:id)))) == wanted
+}
+
 test "a file that can't be read is refused whole" {
   row = "S1,0,0,9,50,0,8,200\n"
   missing = header.replace("diameter_mm", "size") + row
