@@ -273,7 +273,7 @@ test "a file that's mended and sent again doesn't double its pipes" {
 
 test "segments wait out a long outage of the elevation service" {
   on_the_street((crew, _) => {
-    set_peer("elevation", :status(503))
+    set_peer("elevation", :status(each(503, 404)))
     expect upload(crew, "elm", [a_to_b]).status() == 201
     wait(120h, jumps: 10)
     power_loss()
@@ -510,6 +510,42 @@ test "two crews that survey the same pipes at once add one pipe and one proposal
   })
 }
 
+test "a survey that meets a proposal just as it's decided isn't left waiting for it" {
+  on_the_street((crew, reviewer) => {
+    _ = upload(crew, "elm", [c_to_new])
+    proposal = proposal_of(crew, 2)
+    _ = simulate(
+      only: [],
+      () => tasks.all(
+        () => upload(crew, "oak", ["S4,100,0,98,150.2,0,96,200"]),
+        () => reviewer.post("{proposal}/confirm", ""),
+      ),
+    )
+
+    expect verdicts(crew, "elm") + verdicts(crew, "oak") == ["accepted", "accepted"]
+  })
+}
+
+test "when two reviewers settle a tie at once, one decides, and the segment follows" {
+  on_the_street((crew, reviewer) => {
+    _ = reviewer.post("/manholes", beside_b)
+    _ = upload(crew, "elm", [a_to_tie])
+    admin = log_in("admin")
+    (first, second) = simulate(
+      only: [],
+      () => tasks.all(
+        () => resolve(reviewer, 2, `{"downstream":"B"}`).status(),
+        () => resolve(admin, 2, `{"downstream":"B2"}`).status(),
+      ),
+    )
+
+    expect (first, second) is (200, 409) | (409, 200)
+    expect verdicts(crew) == ["accepted"]
+    expect segment(crew, 2).text_at("downstream.manhole.id")
+      == if first == 200 { "B" } else { "B2" }
+  })
+}
+
 // This runs many times, each with a crash, a power loss, a bad disk or a lost call somewhere.
 test "whatever fails, an upload is kept whole and once, and its segments are decided" {
   set_time_limit(5m)
@@ -633,6 +669,9 @@ data SeenSite is json.Json { id: Text, x: Meters, y: Meters }
 data SeenManholes is json.Json { manholes: List<SeenSite> }
 
 data SeenEnd is json.Json {
+  x: Meters,
+  y: Meters,
+  invert: Meters,
   manhole: SeenSite? = none,
   ground: Meters? = none,
   tied: Set<SeenSite> = Set(),
@@ -643,6 +682,7 @@ data SeenSegment is json.Json {
   upload: Text,
   row: Int,
   status: Text,
+  diameter_mm: Int?,
   upstream: SeenEnd?,
   downstream: SeenEnd?,
   reason: Text?,
@@ -663,17 +703,30 @@ fn seen_segments(client: TestClient, status: Str) -> List<SeenSegment> {
 
 fn SeenSegment.shows(self, entry: Entry) -> Bool { @upload == entry.upload and @row == entry.row }
 
+fn in_meters(steps: Int) -> Meters { Meters.units(steps * 250) }
+
 fn site_of(hole: Hole) -> SeenSite {
-  SeenSite { id: hole.id, x: Meters.units(hole.spot.x * 250), y: Meters.units(hole.spot.y * 250) }
+  SeenSite { id: hole.id, x: in_meters(hole.spot.x), y: in_meters(hole.spot.y) }
 }
 
 fn end_of(entry: Entry, side: Int) -> SeenEnd {
-  end = entry.ends[side]
-  if end.is_proposed { return SeenEnd { proposed: Set.of(end.holes.map(site_of)) } }
-  if end.is_tied() { return SeenEnd { tied: Set.of(end.holes.map(site_of)) } }
+  (end, invert) = (entry.ends[side], entry.sketch.top - side * entry.sketch.fall)
+  surveyed = SeenEnd {
+    x: in_meters(end.spot.x),
+    y: in_meters(end.spot.y),
+    invert: in_meters(invert),
+  }
+
+  if end.is_proposed {
+    return SeenEnd { ..surveyed, proposed: Set.of(end.holes.map(site_of)) }
+  }
+
+  if end.is_tied() {
+    return SeenEnd { ..surveyed, tied: Set.of(end.holes.map(site_of)) }
+  }
 
   level = if entry.verdict is :accepted { model.ground(end.holes[0].spot) } else { none }
-  SeenEnd { manhole: site_of(end.holes[0]), ground: level.map(steps => Meters.units(steps * 250)) }
+  SeenEnd { ..surveyed, manhole: site_of(end.holes[0]), ground: level.map(in_meters) }
 }
 
 fn expect_agreement(client: TestClient, plain: Model) {
@@ -691,8 +744,26 @@ fn expect_agreement(client: TestClient, plain: Model) {
     if entry.verdict is :rejected(_, mention) {
       expect seen.detail.contains(mention)
     } else {
+      expect seen.diameter_mm == entry.sketch.bore.cell.to_int()
       expect seen.upstream == end_of(entry, 0) and seen.downstream == end_of(entry, 1)
     }
+  }
+}
+
+// `entries` are all of one upload's.
+fn expect_downloads(client: TestClient, entries: [Entry]) {
+  (path, lines) = ("/uploads/{entries[0].upload}", entries.map(entry => entry.sketch.line()))
+  expect client.get("{path}/file").body == survey(lines.map(line => line[..]))
+
+  rejected = entries.filter(entry => entry.verdict is :rejected(_, _))
+  sheet = csv.rows(client.get("{path}/rejected.csv").body, ',') catch _ { panic("that isn't CSV") }
+  expect sheet[1..].map(cells => cells[..cells.size - 1].join(","))
+    == rejected.map(entry => "{entry.row},{entry.sketch.line()},{entry.status()}")
+
+  summary = client.get(path)
+  expect summary.int_at("counts.rejected") == rejected.size
+  for status in ["held", "awaiting_manhole", "awaiting_elevation", "accepted"] {
+    expect summary.int_at("counts.{status}") == entries.count(entry => entry.status() == status)
   }
 }
 
@@ -774,6 +845,10 @@ fn compare_with_model(actions: [Action]) -> Set<Text> {
       accepted = seen_segments(admin, "accepted")
       plain.catch_up(entry => accepted.any(seen => seen.shows(entry)))
       expect_agreement(admin, plain)
+    }
+
+    for entries in plain.entries.chunks_by(entry => entry.upload[..]) {
+      expect_downloads(admin, entries)
     }
   })
 
