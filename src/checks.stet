@@ -95,9 +95,7 @@ fn points_to_measure(state: State, keys: [SegmentKey]) -> List<Point> {
   claim every key in keys { are_manholes_among(state, key, result) }
 
   var points = List<Point>()
-  for done, key in keys {
-    invariant every earlier in keys[..done] { are_manholes_among(state, earlier, points) }
-
+  for key in keys {
     saved = state.segments.get(key) else panic("a segment is never removed")
     :pending(pending) = saved.outcome else continue
     (from, to) = pending.manholes() else continue

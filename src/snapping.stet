@@ -50,9 +50,7 @@ pub fn snap(point: Point, sites: [Site], tolerance: Distance) -> Snap {
 
   least = squared_distance(point, best.at)
   closest = sites.filter(site => squared_distance(point, site.at) == least)
-  prove if closest.size >= 2 and closest[0] == closest[1] { closest.count_of(closest[0]) >= 2 } by {
-    prove closest[..2].count_of(closest[0]) == 2
-  }
+  prove if closest.size >= 2 and closest[0] == closest[1] { closest.count_of(closest[0]) >= 2 }
 
   if closest.size == 1 { :nearest(best) } else { :tie(closest) }
 }

@@ -144,7 +144,6 @@ pub fn State.sites_near(
     invariant has_no_repeats(sites)
 
     for row in south..north + 1 {
-      invariant has_no_repeats(sites)
       invariant every site: Site {
         sites.has(site)
           == (@has_site(site, status)
