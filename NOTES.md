@@ -4,7 +4,7 @@
 - **What are the city's numbers?** SPEC.md gives no tolerance, cover or minimum slopes, so they're settings. The defaults are common design values, and an engineer should confirm them.
 - **Is cover measured to the invert, or to the top of the pipe?** SPEC.md says the invert, and that's what is checked. So a wide pipe can pass with its top above the ground.
 - **Which length is a slope taken over?** It's the horizontal distance between the two manholes, after snapping, since that's the pipe that joins the network.
-- **What does the elevation service look like?** SPEC.md doesn't say, so README.md gives the call that this service makes.
+- **What does the elevation service look like?** SPEC.md doesn't say, so README.md gives the call that this service makes. If the real one answers an error, and not `null`, for a point outside its area, then that point's whole batch of up to 100 segments waits for ever.
 - **What should a second survey of a pipe do?** One with the same id, manholes, diameter and inverts is rejected as a duplicate. One that differs in any of those is added beside the first, since twin pipes exist. Nothing corrects or removes an accepted pipe or a manhole.
 
 ## Rules that must always hold
@@ -14,6 +14,8 @@
 4. No accepted invert is above the ground at its manhole minus the required cover.
 5. A proposed manhole joins the network only when a reviewer confirms it.
 6. Nothing that a crew uploaded is lost: the file is kept as it was sent, and each of its segments is accepted, rejected with a reason, or still waiting.
+7. A waiting segment is never stranded: either a reviewer has a decision to make on it, or the service is taking it further.
+8. A segment is judged by its own row's numbers, the standards for its diameter and the ground at its own manholes, and the reason for a rejection is true.
 
 ## Other rules
 - An admin can't disable themselves or another admin.
@@ -30,3 +32,4 @@
 - An endpoint waits until all the proposals that it shares are decided, and is then snapped like any other. Its segment is rejected if that leaves no manhole within the tolerance.
 - A decision on a proposal is final, but a later upload can propose the same place again. A proposal stays open even if its segments have been rejected.
 - A reviewer can choose only among the tied manholes, and the choice gives way if a closer one is added before the segment is accepted.
+- Registering a manhole doesn't by itself change a waiting segment, so a tie is listed as it was found. A choice from it stands against a later manhole that's just as close.

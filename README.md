@@ -70,13 +70,26 @@ The roles are `crew`, `reviewer` and `admin`, and each can do all that the one b
 
 ## What's proved
 
-These take the store library's word for how tables work.
+These take the libraries' word for how tables, jobs and HTTP calls work.
 
-- No accepted pipe has an end that moved farther than the tolerance, flows uphill, falls less than its minimum slope, or has an invert above the ground minus the cover. That's for the measurements, standards and ground that are saved with it.
-- The check of slope and cover turns away no pipe that has a length and meets both, and the lookup of a minimum slope finds the right row for a diameter.
-- The step that accepts a segment puts each end on the nearest existing manhole. If another is as close, it accepts only one that's recorded as chosen.
+**For every route and job:**
+- No accepted pipe has an end that moved farther than the tolerance, flows uphill, falls less than its minimum slope, or has an invert above the ground minus the cover. No end of a waiting segment is beyond the tolerance either.
+- A segment's measurements are the numbers in its own row's cells. They and its standards stay the same from its upload to its acceptance.
+- A pipe is accepted only on the nearest existing manholes. If another is as close, a reviewer chose this one, from those that were listed as tied. Only a reviewer rejects a segment by hand, and only a held one.
+- No waiting segment is stranded. Each has a job, is held for a reviewer, or waits only for proposals that are still open. The proof counts a segment as having a job from when `add_batch` adds one until `save` ends it. That jobs run, and are tried until they succeed, is only tested.
 - Only a reviewer or an admin makes a manhole exist. No manhole is moved or removed, no upload or segment is removed, and an acceptance or a rejection is final.
 
-**Checked on every change:** any new pipe is on the nearest or chosen manholes, only a reviewer records a choice, no pipe is a duplicate, and an upload has a segment for each row that was read.
+**Of an upload:**
+- Each cell is the one under its column's name, and a row is called bad only if it is. Splitting the file into rows, and skipping none but blank ones, is only tested.
+- Each row that was read is saved. It's rejected at once only if it's bad, flows uphill or has no minimum slope, and otherwise gets the city's standards for its own diameter. Reading those from the settings is only tested.
+- An end is snapped to its nearest manhole, or is tied between all that are equally close. It's left to proposals only if no manhole is within the tolerance, and makes one only if no proposal is either. That it shares every proposal in reach is only tested.
 
-**Only tested:** reading files and settings, and giving each segment its own standards; fetching the ground for the right manholes; showing a tie as `held`; making and sharing proposals; the replies and downloads; the other roles' limits; and that files and waiting segments survive crashes, races and outages. test/largest.py sends the largest inputs to the built server.
+**Of the step that checks a segment:**
+- A pipe's ground is what the elevation service answered for the positions of its own two manholes. Reading that answer's JSON, and rounding it to millimeters, is only tested.
+- Once its manholes are settled and the ground is known, a sound segment is accepted, unless it repeats an accepted pipe. A segment goes on waiting only for an open proposal, a tie or the ground.
+- A tie is held, unless the other end's proposals were all rejected and it has no manhole.
+- Each reason for a rejection is true, as are the manholes and numbers that are saved with it. Putting it into words is only tested.
+
+**Checked on every change:** no pipe is a duplicate, an upload has a segment for each row that was read and never gains another, and an account stays within its quota of segments.
+
+**Also only tested:** that a reviewer's request makes the decision that it asks for; the replies and downloads; the other roles' limits; and that files and waiting segments survive crashes, races and outages. The whole server is compared with a plain model (src/model.tests) through uploads, registrations, reviews and crashes. test/largest.py sends the largest inputs to the built server.
