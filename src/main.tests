@@ -1,5 +1,4 @@
 // These tests run the real server on a simulated network, disk and clock.
-import arrays
 import csv
 import json
 import random
@@ -886,7 +885,13 @@ fn any_action(edit rng: random.Rng) -> Action {
     0 => :register(any_spot(edit rng))
     1..=4 => {
       meanwhile = if rng.chance(0.3) { some(any_spot(edit rng)) } else { none }
-      :survey(arrays.map([0; 4], _ => any_sketch(edit rng)), meanwhile)
+      sketches = [
+        any_sketch(edit rng),
+        any_sketch(edit rng),
+        any_sketch(edit rng),
+        any_sketch(edit rng),
+      ]
+      :survey(sketches, meanwhile)
     }
     5..=7 => :survey_again(pick)
     8..=10 => :confirm(pick)
