@@ -361,6 +361,20 @@ test "an end midway between two proposals is held once both are confirmed" {
   })
 }
 
+test "an end also waits for a proposal that a later row makes" {
+  on_the_street((crew, reviewer) => {
+    _ = upload(crew, "elm", [c_to_new, "S4,100,0,98,150,0.4,97,200", "S5,100,0,98,150,0.8,97,200"])
+    is_first_real = each(true, false)
+    _ = reviewer.post(
+      "{proposal_of(crew, 2)}/{if is_first_real { "confirm" } else { "reject" }}",
+      "",
+    )
+    expect verdicts(crew)[1] == "awaiting_manhole"
+    _ = reviewer.post("{proposal_of(crew, 4)}/confirm", "")
+    expect verdicts(crew)[1] == if is_first_real { "held" } else { "accepted" }
+  })
+}
+
 test "a segment with both ends at one proposal has no length" {
   on_the_street((crew, reviewer) => {
     _ = upload(crew, "elm", ["S1,150,0,98,150.3,0,97,200"])
