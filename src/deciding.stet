@@ -21,9 +21,9 @@ pub spec fn end_of(pending: Pending, side: Side) -> End {
   }
 }
 
-// Whether `site` is one of the end's proposals, and is still undecided.
+// An end that had no manhole waits for every open proposal in its reach, whenever that was made.
 pub spec fn End.awaits(self, state: State, site: Site) -> Bool {
-  @was is :proposed(sites) and sites.has(site) and state.manholes.row(site.id)?.status == :proposed
+  @was is :proposed(_) and state.has_site(site, :proposed) and lies_within(@at, site.at, @tolerance)
 }
 
 pub spec fn End.is_waiting(self, state: State) -> Bool {
@@ -218,7 +218,7 @@ pub spec fn is_right_start(reading: Reading, city: Standards, now: Outcome) -> B
 
 // Whether a new end stands where it should, which is on proposals only if no manhole is near.
 pub spec fn starts_at(state: State, at: Point, tolerance: Distance, now: Placement) -> Bool {
-  end = End { at, tolerance, was: :proposed([]) }
+  end = End { at, tolerance, was: :tied([]) }  // It has no choice to keep, and nothing to wait for.
   :proposed(sites) = now else return end.belongs_at(state, now)
   end.has_no_manhole(state) and not sites.is_empty() and every site in sites {
     state.has_site(site, :proposed) and lies_within(at, site.at, tolerance)

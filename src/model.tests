@@ -145,8 +145,8 @@ pub fn Model.catch_up(edit self, goes_first: fn(Entry) -> Bool) {
 }
 
 fn Model.placed_again(self, end: End) -> End {
-  open = @near(end.spot, "proposed").filter(hole => end.holes.has(hole))
-  if not open.is_empty() { return End { ..end, holes: open } }
+  open = @near(end.spot, "proposed")
+  if end.is_proposed and not open.is_empty() { return End { ..end, holes: open } }
 
   closest = @closest(end.spot)
   chosen = closest.filter(hole => end.choice == hole.id)
