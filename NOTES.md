@@ -29,7 +29,7 @@
 - A pending segment is snapped again just before it's accepted, so a manhole that was added meanwhile can take an end, or make a tie.
 - While the elevation service fails, segments wait for as long as it takes. Tries are at most ten minutes apart.
 - A rejected segment has one reason, which is the first that was found.
-- An endpoint waits until all the proposals that it shares are decided, and is then snapped like any other. Its segment is rejected if that leaves no manhole within the tolerance.
+- An endpoint with no manhole waits until every proposal within the tolerance is decided, and is then snapped like any other. One that's made later counts too, and is listed with the endpoint after the next decision on its proposals. Its segment is rejected if that leaves no manhole within the tolerance.
 - A decision on a proposal is final, but a later upload can propose the same place again. A proposal stays open even if its segments have been rejected.
 - A reviewer can choose only among the tied manholes, and the choice gives way if a closer one is added before the segment is accepted.
 - Registering a manhole doesn't by itself change a waiting segment, so a tie is listed as it was found. A choice from it stands against a later manhole that's just as close.

@@ -82,11 +82,12 @@ These take the libraries' word for how tables, jobs and HTTP calls work.
 **Of an upload:**
 - Each cell is the one under its column's name, and a row is called bad only if it is. Splitting the file into rows, and skipping none but blank ones, is only tested.
 - Each row that was read is saved. It's rejected at once only if it's bad, flows uphill or has no minimum slope, and otherwise gets the city's standards for its own diameter. Reading those from the settings is only tested.
-- An end is snapped to its nearest manhole, or is tied between all that are equally close. It's left to proposals only if no manhole is within the tolerance, and makes one only if no proposal is either. That it shares every proposal in reach is only tested.
+- An end is snapped to its nearest manhole, or is tied between all that are equally close. It's left to proposals only if no manhole is within the tolerance, and makes one only if no proposal is either.
 
 **Of the step that checks a segment:**
 - A pipe's ground is what the elevation service answered for the positions of its own two manholes. Reading that answer's JSON, and rounding it to millimeters, is only tested.
 - Once its manholes are settled and the ground is known, a sound segment is accepted, unless it repeats an accepted pipe. A segment goes on waiting only for an open proposal, a tie or the ground.
+- An end that's waiting for proposals is neither snapped, nor rejected for want of a manhole, while any proposal within the tolerance is open.
 - A tie is held, unless the other end's proposals were all rejected and it has no manhole.
 - Each reason for a rejection is true, as are the manholes and numbers that are saved with it. Putting it into words is only tested.
 

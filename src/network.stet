@@ -225,9 +225,12 @@ fn place_again(state: State, point: Point, tolerance: Distance, was: Placement) 
     none => End { at: point, tolerance, was }.has_no_manhole(state)
   }
 
-  // It waits for every one, so that the order of the reviewers' decisions can't break a tie.
-  undecided = was.proposals().filter(site => state.manholes.get(site.id)?.status == :proposed)
-  if not undecided.is_empty() { return :proposed(undecided) }
+  // It waits for every proposal in reach, even a later one, so that neither the order of the rows
+  // nor that of the reviewers' decisions can break a tie.
+  if was is :proposed(_) {
+    undecided = state.sites_near(point, tolerance, :proposed)
+    if not undecided.is_empty() { return :proposed(undecided) }
+  }
 
   place(point, tolerance, state.sites_near(point, tolerance, :existing), was.choice())
 }
