@@ -236,9 +236,12 @@ fn verdicts(client: TestClient, id: Str = "elm") -> List<Text> {
   })
 }
 
+const far_north = `{"manholes":[{"id":"N","x":0,"y":1001}]}`
+const a_to_north = "S8,0,0,99,0,1001,90,200"
+
 test "a snapped segment is checked against the ground at its own manholes" {
   on_the_street((crew, reviewer) => {
-    _ = reviewer.post("/manholes", `{"manholes":[{"id":"N","x":0,"y":1001}]}`)
+    _ = reviewer.post("/manholes", far_north)
     _ = upload(crew, "elm", [
       "S1,0.3,0.4,99,50,0,98.8,200",
       "S2,0,0,99.001,50,0,98.8,200",
@@ -247,7 +250,7 @@ test "a snapped segment is checked against the ground at its own manholes" {
       "S5,0,0,99,50,0,98.951,900",
       "S6,0,0,99,50,0,98.95,900",
       "S7,0,0,99,0.2,0,98,200",
-      "S8,0,0,99,0,1001,90,200",
+      a_to_north,
     ])
 
     expect verdicts(crew) == [
@@ -282,6 +285,27 @@ test "segments wait out a long outage of the elevation service" {
     set_peer("elevation", :ok)
     wait(15m, jumps: 10)
     expect verdicts(crew) == ["accepted"]
+  })
+}
+
+// It answers an error, and not null, if any point is north of y = 1000.
+shared type FussyTerrain { status: Int = 400 }
+
+FussyTerrain is Peers {
+  fn respond(edit self, request: PeerRequest) -> FakeResponse {
+    question = json.try_decode<Question>(request.body) else panic("that isn't a list of points")
+    if question.points.any(point => point.y > 1000) { return FakeResponse { status: @status } }
+    FakeResponse { body: "\{\"elevations\":[{question.points.map(_ => "100").join(",")}]}" }
+  }
+}
+
+test "a point that the elevation service refuses doesn't hold up the next row"
+    with Peers = FussyTerrain {} {
+  on_the_street((crew, reviewer) => {
+    _ = reviewer.post("/manholes", far_north)
+    _ = upload(crew, "elm", [a_to_north, a_to_b])
+    wait(1m)
+    expect verdicts(crew) == ["awaiting_elevation", "accepted"]
   })
 }
 
