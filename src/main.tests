@@ -288,14 +288,29 @@ test "segments wait out a long outage of the elevation service" {
   })
 }
 
-// It answers an error, and not null, if any point is north of y = 1000.
-shared type FussyTerrain { status: Int = 400 }
+type ErrorStatus = Int where it is 400 | 404 | 413 | 422 | 500 | 502 | 504
+type Fuss = status(ErrorStatus) | hangs_up | stalls | answers_short
+
+// A service takes at least one pipe's two ends in a call.
+type MaxPoints = Int where 2 <= it <= 200
+
+// It fails the whole call if that has too many points, or any that's north of y = 1000.
+shared type FussyTerrain { fuss: Fuss = :status(400), max_points: MaxPoints = 200 }
 
 FussyTerrain is Peers {
   fn respond(edit self, request: PeerRequest) -> FakeResponse {
     question = json.try_decode<Question>(request.body) else panic("that isn't a list of points")
-    if question.points.any(point => point.y > 1000) { return FakeResponse { status: @status } }
-    FakeResponse { body: "\{\"elevations\":[{question.points.map(_ => "100").join(",")}]}" }
+    points = question.points
+    if points.size <= @max_points and points.all(point => point.y <= 1000) {
+      return FakeResponse { body: "\{\"elevations\":[{points.map(_ => "100").join(",")}]}" }
+    }
+
+    match @fuss {
+      :status(status) => FakeResponse { status }
+      :hangs_up => FakeResponse { status: 0 }
+      :stalls => FakeResponse { delay_ms: 20_000 }
+      :answers_short => FakeResponse { body: `{"elevations":[100]}` }
+    }
   }
 }
 
@@ -307,6 +322,40 @@ test "a point that the elevation service refuses doesn't hold up the next row"
     wait(1m)
     expect verdicts(crew) == ["awaiting_elevation", "accepted"]
   })
+}
+
+// Uploads a pipe from A to a manhole of its own for each item, which says whether the service
+// refuses that manhole.
+fn expect_only_refused_to_wait(are_refused: [Bool]) {
+  on_the_street((crew, reviewer) => {
+    var manholes = List<Text>(), rows = List<Text>()
+    for index, is_refused in are_refused {
+      (x, y) = (index * 2, if is_refused { 1001 } else { 50 })
+      manholes.push("\{\"id\":\"M{index}\",\"x\":{x},\"y\":{y}}")
+      rows.push("S,0,0,99,{x},{y},90,200")
+    }
+
+    _ = reviewer.post("/manholes", "\{\"manholes\":[{manholes.join(",")}]}")
+    _ = upload(crew, "elm", rows.map(row => row[..]))
+    wait(10m)
+    wanted = are_refused.map(it => Text(if it { "awaiting_elevation" } else { "accepted" }))
+    expect verdicts(crew) == wanted
+  })
+}
+
+type FewRows = List<Bool> where 1 <= it.size <= 8
+
+test "a segment waits for the ground only if the service won't give its own" (
+  are_refused: FewRows,
+  fuss: Fuss,
+  max_points: MaxPoints,
+) with Peers = FussyTerrain { fuss, max_points } {
+  set_time_limit(5m)
+  expect_only_refused_to_wait(are_refused)
+}
+
+test "refused points are found among full batches" with Peers = FussyTerrain {} {
+  expect_only_refused_to_wait(List.filled_by(150, index => index is 0 | 37 | 38 | 149))
 }
 
 test "a manhole that's added while the ground is being fetched still counts" {
