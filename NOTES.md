@@ -4,7 +4,7 @@
 - **What are the city's numbers?** SPEC.md gives no tolerance, cover or minimum slopes, so they're settings. The defaults are common design values, and an engineer should confirm them.
 - **Is cover measured to the invert, or to the top of the pipe?** SPEC.md says the invert, and that's what is checked. So a wide pipe can pass with its top above the ground.
 - **Which length is a slope taken over?** It's the horizontal distance between the two manholes, after snapping, since that's the pipe that joins the network.
-- **What does the elevation service look like?** SPEC.md doesn't say, so README.md gives the call that this service makes. If the real one answers an error, and not `null`, for a point outside its area, then that point's whole batch of up to 100 segments waits for ever.
+- **What does the elevation service look like?** SPEC.md doesn't say, so README.md gives the call that this service makes. If the real one answers an error, and not `null`, for a point outside its area, then the segments at that point wait for ever, and nobody can reject them. They could be rejected as `no_ground`, once we know which error means that.
 - **What should a second survey of a pipe do?** One with the same id, manholes, diameter and inverts is rejected as a duplicate. One that differs in any of those is added beside the first, since twin pipes exist. Nothing corrects or removes an accepted pipe or a manhole.
 
 ## Rules that must always hold

@@ -14,6 +14,7 @@ import ./segment { SegmentKey }
 import ./state { State, database }
 
 const batch_size = 100
+const tries_before_split = 3
 
 data Batch { segments: List<SegmentKey> }
 Batch is Json { is_saved = true }
@@ -83,11 +84,18 @@ spec fn Queued.has_gained(self, before: Queued, keys: [SegmentKey]) -> Bool {
   }
 }
 
-// The ground is asked for afresh for each batch, since streets get regraded.
-fn fetch_grounds(job: jobs.Job<Batch>) -> Grounds {
+// The ground is asked for afresh for each batch, since streets get regraded. Returns none if the
+// batch should be split, so that a point that makes the call fail holds up only its own segments.
+fn fetch_grounds(job: jobs.Job<Batch>) -> Grounds? {
   points = points_to_measure(database.state(), job.value.segments)
   if points.is_empty() { return Grounds.empty() }
-  settings.Given<elevation.Service>.get().ground_at(points)
+  grounds = settings.Given<elevation.Service>.get().ground_at(points) catch e {
+    keeps_failing = job.earlier_tries + 1 >= tries_before_split
+    if keeps_failing and job.value.segments.size > 1 and not elevation.is_outage(e) { return none }
+    fail e
+  }
+
+  grounds
 }
 
 fn points_to_measure(state: State, keys: [SegmentKey]) -> List<Point> {
@@ -113,13 +121,14 @@ spec fn are_manholes_among(state: State, key: SegmentKey, points: [Point]) -> Bo
 }
 
 // A segment may have reached other manholes since the call, and then it needs another.
-fn save(edit state: State, edit tx: Tx, batch: Batch, grounds: Grounds) {
+fn save(edit state: State, edit tx: Tx, batch: Batch, answer: Grounds?) {
   claim every key: SegmentKey { not is_stranded(state, key) or is_stranded(old state, key) }
   claim network.only_advances(old state, state)
 
   // This change removes the job, whatever the loop does.
   state.queued.cell.put(0, proof_only(state.queued.keys().difference(SpecSet.of(batch.segments))))
 
+  grounds = answer else Grounds.empty()
   var unmeasured = List<SegmentKey>()
   for done, key in batch.segments {
     invariant every other: SegmentKey {
@@ -134,5 +143,7 @@ fn save(edit state: State, edit tx: Tx, batch: Batch, grounds: Grounds) {
     if network.advance(edit state, key, grounds) is :awaiting_elevation { unmeasured.push(key) }
   }
 
-  schedule(edit state.queued, edit tx, unmeasured)
+  split_at = if answer is none { unmeasured.size / 2 } else { 0 }
+  schedule(edit state.queued, edit tx, unmeasured[..split_at])
+  schedule(edit state.queued, edit tx, unmeasured[split_at..])
 }

@@ -45,6 +45,10 @@ pub fn Service.ground_at(self, points: [Point]) -> Grounds {
   pair_up(points, answer.elevations)
 }
 
+// Whether a call failed because the service is off or busy. Any other failure may be down to the
+// points that it was asked about.
+pub fn is_outage(failure: error.Error) -> Bool { failure.code is "refused" | "429" | "503" }
+
 // Whether it has just these points, each with the height that's at the same place in `heights`.
 spec fn Grounds.is_from(self, points: [Point], heights: [F64?]) -> Bool {
   heights.size == points.size and every point: Point {

@@ -7,8 +7,8 @@ import server/access_test { Customer }
 import server/fakes
 import server/request_search
 import server/scenarios {
-  FakeResponse, PeerRequest, Peers, becomes_true, peer_address, set_peer, Reply, TestClient,
-  anonymous, as_user, kill, power_loss, start, wait,
+  FakeResponse, PeerRequest, PeerResponse, Peers, becomes_true, checkpoint, peer_address, set_peer,
+  Reply, TestClient, anonymous, as_user, kill, power_loss, start, wait,
 }
 import ./geometry { Meters, Point }
 import ./model { Bore, Entry, Hole, Model, Sketch, Spot, model_settings }
@@ -356,6 +356,23 @@ test "a segment waits for the ground only if the service won't give its own" (
 
 test "refused points are found among full batches" with Peers = FussyTerrain {} {
   expect_only_refused_to_wait(List.filled_by(150, index => index is 0 | 37 | 38 | 149))
+}
+
+test "an outage doesn't split a batch" {
+  on_the_street((crew, _) => {
+    set_peer(
+      "elevation",
+      each(PeerResponse.down, PeerResponse.status(429), PeerResponse.status(503)),
+    )
+    _ = upload(crew, "elm", [a_to_b, a_to_b])
+    wait(5m)
+
+    since = checkpoint()
+    set_peer("elevation", :ok)
+    wait(10m)
+    expect verdicts(crew) == ["accepted", "duplicate"]
+    expect since.outgoing_calls("POST").size == 1
+  })
 }
 
 test "a manhole that's added while the ground is being fetched still counts" {
