@@ -35,6 +35,7 @@ test "it sends the points, and rounds each elevation down to a millimeter" {
 test "null and impossible heights mean that there's no data" {
   expect ask(200, `{"elevations":[null,-3.4e38]}`).1 is some([none, none])
   expect ask(200, `{"elevations":[-32768,10000.001]}`).1 is some([none, none])
+  expect ask(200, `{"elevations":[-9999,9999]}`).1 is some([none, none])
 }
 
 test "an error or a partial answer isn't taken for missing data" {
