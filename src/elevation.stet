@@ -76,7 +76,10 @@ fn pair_up(points: [Point], heights: [F64?]) -> Grounds {
 }
 
 // Inverts and cover are whole millimeters, so rounding down never changes which pipes have enough
-// cover. A height that no ground has, such as -32768, is how many services say "no data".
+// cover. A height that no ground has, such as -9999, is how many services say "no data".
 fn to_elevation(meters: F64?) -> Elevation? {
+  // No cover is ever measured from a height that's farther from the sea than Everest's.
+  claim if result is some(ground) { -9_000 <= ground <= 9_000 }
+
   Elevation.of(try Meters.from_float(try meters, :floor))
 }

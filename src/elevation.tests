@@ -38,6 +38,13 @@ test "null and impossible heights mean that there's no data" {
   expect ask(200, `{"elevations":[-9999,9999]}`).1 is some([none, none])
 }
 
+type LandHeight = Int where -9_000_000 <= it <= 9_000_000
+
+test "any height that land could have is read to the millimeter" (millimeters: LandHeight) {
+  height = Meters.units(millimeters)
+  expect ask(200, "\{\"elevations\":[{height},0]}").1?.first() == some(some(height))
+}
+
 test "an error or a partial answer isn't taken for missing data" {
   expect ask(each(404, 500), `{"elevations":[1,2]}`).1 is none
   expect ask(200, each("", "\{}", `{"elevations":[1]}`, `{"elevations":[1,2,3]}`)).1 is none
