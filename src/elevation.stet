@@ -81,5 +81,6 @@ fn to_elevation(meters: F64?) -> Elevation? {
   // No cover is ever measured from a height that's farther from the sea than Everest's.
   claim if result is some(ground) { -9_000 <= ground <= 9_000 }
 
-  Elevation.of(try Meters.from_float(try meters, :floor))
+  height = try Meters.from_float(try meters, :floor)
+  if -9_000 <= height <= 9_000 { height } else { none }
 }
