@@ -579,6 +579,15 @@ test "the rejected segments download with their reasons, and can be mended and s
   })
 }
 
+test "a row with a cell too many isn't made to look sound by the sheet" {
+  on_the_street((crew, _) => {
+    // The invert 97.500 was written with a comma, so 500 is under diameter_mm.
+    _ = upload(crew, "elm", ["S1,0,0,98,50,0,97,500,200"])
+    _ = crew.put("/uploads/again", crew.get("/uploads/elm/rejected.csv").body, :text)
+    expect verdicts(crew, "again") == ["bad_row"]
+  })
+}
+
 test "an upload that's cut off saves nothing" {
   on_the_street((crew, _) => {
     token = anonymous().post("/login", "name=cy&password=cy+password", :form).text_at("token")
