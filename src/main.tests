@@ -588,6 +588,43 @@ test "a row with a cell too many isn't made to look sound by the sheet" {
   })
 }
 
+type Position = Int where 0 <= it <= 7
+type Typo = number(u8) | padded_number(zeros: u8, u8) | words(Text)
+type Slip = extra(Position, Typo) | wrong(Position, Typo) | left_out(Position)
+type Slips = List<Slip> where 1 <= it.size <= 10
+
+fn Typo.cell(self) -> Text {
+  match self {
+    :number(number) => "{number}"
+    :padded_number(zeros, number) => "{number}.{"0".repeat(zeros)}1"
+    :words(text) => text
+  }
+}
+
+// A sound row, but for the slip.
+fn Slip.cells(self) -> List<Text> {
+  var cells: List<Text> = ["S1", "0", "0", "98", "50", "0", "97", "200"]
+  match self {
+    :extra(at, typo) => cells.insert(at, typo.cell())
+    :wrong(at, typo) => cells[at] = typo.cell()
+    :left_out(at) => _ = cells.remove(at)
+  }
+
+  cells
+}
+
+test "a sheet that isn't mended is rejected again, for the same reasons" (slips: Slips) {
+  on_the_street((crew, _) => {
+    var file = csv.Writer.for_programs(',')
+    for slip in slips { file.write_row(slip.cells()) }
+    _ = upload(crew, "elm", [file.take_text(), "so that the sheet has a row"])
+    reasons = verdicts(crew).filter(verdict => verdict is not ("accepted" | "awaiting_manhole"))
+
+    _ = crew.put("/uploads/again", crew.get("/uploads/elm/rejected.csv").body, :text)
+    expect verdicts(crew, "again") == reasons
+  })
+}
+
 test "an upload that's cut off saves nothing" {
   on_the_street((crew, _) => {
     token = anonymous().post("/login", "name=cy&password=cy+password", :form).text_at("token")
