@@ -583,7 +583,9 @@ test "a row with a cell too many isn't made to look sound by the sheet" {
   on_the_street((crew, _) => {
     // The invert 97.500 was written with a comma, so 500 is under diameter_mm.
     _ = upload(crew, "elm", ["S1,0,0,98,50,0,97,500,200"])
-    _ = crew.put("/uploads/again", crew.get("/uploads/elm/rejected.csv").body, :text)
+    sheet = crew.get("/uploads/elm/rejected.csv").body
+    expect sheet.contains("2,S1,0?,0?,98?,50?,0?,97?,500?,bad_row,")
+    _ = crew.put("/uploads/again", sheet, :text)
     expect verdicts(crew, "again") == ["bad_row"]
   })
 }

@@ -68,8 +68,10 @@ fn because(reason: Str, detail: Str) -> Explanation { Explanation { reason, deta
 
 pub fn Rejection.explain(self) -> Explanation {
   match self {
-    :misfit(:wrong_cell_count) =>
-      because("bad_row", "The row doesn't have one cell for each column.")
+    :misfit(:wrong_cell_count) => because(
+      "bad_row",
+      "The row doesn't have one cell for each column, so check its numbers in the original file.",
+    )
     :misfit(:bad_cell(column)) => because("bad_row", "{column.name} must be {requirement(column)}.")
     :unknown_diameter =>
       because("unknown_diameter", "No minimum slope is set for so narrow a pipe.")

@@ -127,7 +127,15 @@ fn download_rejected(_: SignedIn<Text>, request: Request, id: Str) -> Response {
       :rejected(rejection) = saved.outcome else continue
       explanation = rejection.explain()
       sheet.write_cell("{entry.key().1}")
-      for cell in saved.cells.texts { sheet.write_cell(cell) }
+
+      // These numbers may be in the wrong columns, so they mustn't read as numbers until someone
+      // has checked them.
+      is_shifted = rejection is :misfit(:wrong_cell_count)
+      for column in Column.all {
+        mark = if is_shifted and column is not :id { "?" } else { "" }
+        sheet.write_cell("{saved.cells.get(column)}{mark}")
+      }
+
       sheet.write_cell(explanation.reason)
       sheet.write_cell(explanation.detail)
       sheet.end_row()
