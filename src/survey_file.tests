@@ -26,6 +26,12 @@ test "a bad row says what's wrong with it" {
   expect reading_of("S1,0,0") == :misfit(:wrong_cell_count)
 }
 
+test "an id in another code page is a bad cell" {
+  rows = read(concat([header, "S", [0xf6], ",0,0,9,50,0,8,200\nSö,0,0,9,50,0,8,200"]))
+  expect rows[0].reading == :misfit(:bad_cell(:id))
+  expect rows[1].reading is :survey(_) and rows[1].cells.get(:id) == "Sö"
+}
+
 type Line = sound | bad | short | blank | empty_cells | two_lines
 
 test "every row that isn't blank is read once, under its own number" (lines: List<Line>) {
