@@ -32,6 +32,14 @@ test "an id in another code page is a bad cell" {
   expect rows[1].reading is :survey(_) and rows[1].cells.get(:id) == "Sö"
 }
 
+type IdByte = u8 where it is 'a'..='z' | 0x80..=0xff
+
+test "a segment's id is the very bytes that the crew sent" (id: List<IdByte>) {
+  sent: List<u8> = id.map(byte => u8(byte))
+  row = read(concat([header, sent, ",0,0,9,50,0,8,200"]))[0]
+  if row.reading is :survey(_) { expect row.cells.get(:id).bytes == sent }
+}
+
 type Line = sound | bad | short | blank | empty_cells | two_lines
 
 test "every row that isn't blank is read once, under its own number" (lines: List<Line>) {
