@@ -36,7 +36,7 @@ It calls `POST $ELEVATION_URL/elevations` with up to 200 points, as in `{"points
 
 With the ground at 100 m, S1 is accepted a moment after the upload, S2 waits for a proposed manhole, and S3 is rejected as uphill.
 
-A survey is CSV with those columns in any order, and `id` is optional. Coordinates are meters on the city's map grid, and not degrees. Inverts are meters above the elevation service's datum. Both have up to three decimals. A file may have 4 MiB and 10,000 segments, and an account may upload 500,000 segments and 1 GiB in all.
+A survey is CSV with those columns in any order, and `id` is optional. An id has up to 100 bytes of UTF-8. Coordinates are meters on the city's map grid, and not degrees. Inverts are meters above the elevation service's datum. Both have up to three decimals. A file may have 4 MiB and 10,000 segments, and an account may upload 500,000 segments and 1 GiB in all.
 
 | A segment's `status` | Means |
 |-|-|

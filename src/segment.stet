@@ -89,7 +89,7 @@ pub fn Rejection.explain(self) -> Explanation {
 
 fn requirement(column: Column) -> Str {
   match column {
-    :id => "at most 100 bytes"
+    :id => "at most 100 bytes of UTF-8"
     :upstream_x | :upstream_y | :downstream_x | :downstream_y =>
       "meters within 100000000 of zero, with up to three decimals"
     :upstream_invert | :downstream_invert =>

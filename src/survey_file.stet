@@ -57,7 +57,7 @@ spec fn Cells.reads_as(self, reading: Reading) -> Bool {
 // What a rejected row's `detail` tells the crew that a cell has to be.
 spec fn is_valid(column: Column, cell: Str) -> Bool {
   match column {
-    :id => cell.size <= 100
+    :id => cell.size <= 100 and not cell.contains("\u{fffd}")
     :upstream_x | :upstream_y | :downstream_x | :downstream_y =>
       Meters.read(cell) is some(meters) and -100_000_000 <= meters <= 100_000_000
     :upstream_invert | :downstream_invert =>
@@ -141,7 +141,9 @@ fn read_cells(cells: Cells) -> Reading {
 }
 
 fn Cells.survey(self) -> Survey {
-  if @get(:id).size > max_id_bytes { fail Misfit.bad_cell(:id) }
+  // `read` puts U+FFFD in place of bytes that aren't UTF-8.
+  id = @get(:id)
+  if id.size > max_id_bytes or id.contains("\u{fffd}") { fail Misfit.bad_cell(:id) }
   Survey {
     upstream: @end(:upstream_x, :upstream_y, :upstream_invert),
     downstream: @end(:downstream_x, :downstream_y, :downstream_invert),
