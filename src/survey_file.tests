@@ -32,6 +32,16 @@ test "an id in another code page is a bad cell" {
   expect rows[1].reading is :survey(_) and rows[1].cells.get(:id) == "Sö"
 }
 
+test "a huge cell is cut short, and its row is bad" {
+  rows = read(concat([header, List.filled(100_000, u8(0xff)), ",0,0,9,50,0,8,200"]))
+  expect rows[0].cells.get(:id).size <= 120
+  expect rows[0].reading == :misfit(:bad_cell(:id))
+
+  // Its first digits alone would be a good number.
+  expect reading_of("S1,0,0,9.{"0".repeat(200)}1,50,0,8,200")
+    == :misfit(:bad_cell(:upstream_invert))
+}
+
 type IdByte = u8 where it is 'a'..='z' | 0x80..=0xff
 
 test "a segment's id is the very bytes that the crew sent" (id: List<IdByte>) {
