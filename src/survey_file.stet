@@ -33,6 +33,8 @@ pub type Reading = survey(Survey) | misfit(Misfit)
 // `number` is the one that a spreadsheet shows, so the header is row 1.
 pub type Row { pub readonly number: Int, pub readonly cells: Cells, pub readonly reading: Reading }
   claim @cells.reads_as(@reading)
+  // The cells stay in memory, so a quota of rows has to be a limit on bytes too.
+  claim every cell in @cells.texts { cell.size <= 120 }
 
 // Whether each of the survey's numbers is the one in its own column. This checks the result of
 // reading, so it mustn't call that code.
