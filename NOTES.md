@@ -21,6 +21,7 @@
 - An admin can't disable themselves or another admin.
 - A bad row is rejected alone. A file is refused whole, and isn't kept, if it isn't CSV, lacks or repeats a column, or has no segments or too many.
 - A number in a file is never rounded: a row with one finer than a millimeter is rejected.
+- A row is bad if a cell that's read has over 100 bytes. Only the first 120 or so are shown, though the original file has them all.
 - In the sheet of rejected rows, one that had a cell too many or too few has a `?` after each number, and is rejected again until the crew takes those off.
 - Blank rows and unknown columns are ignored, as is the case of a column's name.
 - An upload's id has up to 100 letters, digits, dots, dashes and underscores, and all crews share one set of ids.

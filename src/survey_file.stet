@@ -6,7 +6,7 @@ import ./pipes { Survey, SurveyedEnd }
 import ./standards
 
 pub const max_rows = 10_000
-pub const max_id_bytes = 100
+const max_cell_bytes = 100
 const max_columns = 1_000
 
 // The columns that are read. Only `id`, the crew's own name for a segment, may be left out.
@@ -50,7 +50,7 @@ pub fn Cells.say(self, survey: Survey) -> Bool {
 
 spec fn Cells.reads_as(self, reading: Reading) -> Bool {
   match reading {
-    :survey(survey) => @say(survey) and is_valid(:id, @get(:id))
+    :survey(survey) => @say(survey) and every column: Column { is_valid(column, @get(column)) }
     :misfit(:bad_cell(column)) => not is_valid(column, @get(column))
     :misfit(:wrong_cell_count) => true  // The cells can't show that, so see `read_row`.
   }
@@ -58,8 +58,8 @@ spec fn Cells.reads_as(self, reading: Reading) -> Bool {
 
 // What a rejected row's `detail` tells the crew that a cell has to be.
 spec fn is_valid(column: Column, cell: Str) -> Bool {
-  match column {
-    :id => cell.size <= 100 and not cell.contains("\u{fffd}")
+  cell.size <= 100 and match column {
+    :id => not cell.contains("\u{fffd}")
     :upstream_x | :upstream_y | :downstream_x | :downstream_y =>
       Meters.read(cell) is some(meters) and -100_000_000 <= meters <= 100_000_000
     :upstream_invert | :downstream_invert =>
@@ -99,11 +99,12 @@ fn read_row(number: Int, line: [Text], header: [Text], positions: [Int?]) -> Row
   claim result.number == number
   claim (result.reading is :misfit(:wrong_cell_count)) == (line.size != header.size)
 
-  // Each cell is the one under its column's name.
+  // Each cell is the one under its column's name. It's cut short only if the row is bad.
   claim every column: Column {
     every index in 0..min(line.size, header.size) {
       if header[index] == column.name {
-        result.cells.get(column) == csv.unescape_formula(line[index].trim())
+        whole = csv.unescape_formula(line[index].trim())
+        result.cells.get(column) == whole or (whole.size > 100 and result.reading is :misfit(_))
       }
     }
   }
@@ -133,7 +134,15 @@ fn position_of(column: Column, header: [Text]) -> Int? {
 // segments may be mended and sent again, so this takes off the marks that it adds.
 fn cell_at(row: [Text], position: Int?) -> Text {
   cell = row.get(position else return "") else return ""
-  csv.unescape_formula(cell.trim())
+  cut_short(csv.unescape_formula(cell.trim()))
+}
+
+// What's left of a long cell is still too long, so it can't pass for a good one.
+fn cut_short(cell: Str) -> Text {
+  claim result.size <= 120
+  claim result == cell or (cell.size > max_cell_bytes and result.size > max_cell_bytes)
+
+  if cell.size <= 120 { cell } else { cell.first_bytes(117) + "…" }
 }
 
 fn read_cells(cells: Cells) -> Reading {
@@ -143,9 +152,12 @@ fn read_cells(cells: Cells) -> Reading {
 }
 
 fn Cells.survey(self) -> Survey {
+  for column in Column.all {
+    if @get(column).size > max_cell_bytes { fail Misfit.bad_cell(column) }
+  }
+
   // `read` puts U+FFFD in place of bytes that aren't UTF-8.
-  id = @get(:id)
-  if id.size > max_id_bytes or id.contains("\u{fffd}") { fail Misfit.bad_cell(:id) }
+  if @get(:id).contains("\u{fffd}") { fail Misfit.bad_cell(:id) }
   Survey {
     upstream: @end(:upstream_x, :upstream_y, :upstream_invert),
     downstream: @end(:downstream_x, :downstream_y, :downstream_invert),
