@@ -48,18 +48,33 @@ def call(method, path, body=None, status=200):
     return json.loads(content) if "json" in reply.headers["content-type"] else content
 
 
-def start(elevation_port):
-    settings = dict(os.environ, ADMIN_NAME="admin", ADMIN_PASSWORD="a long password",
+def start(elevation_port, **more):
+    settings = dict(os.environ, **more, ADMIN_NAME="admin", ADMIN_PASSWORD="a long password",
                     ELEVATION_URL=f"http://127.0.0.1:{elevation_port}/terrain")
     server = subprocess.Popen([os.environ["PROGRAM"]], env=settings, stdout=subprocess.PIPE)
     assert server.stdout.readline(), "the server didn't start"
     return server
 
 
+def log_in():
+    global token
+    token = ""
+    token = call("POST", "/login", {"name": "admin", "password": "a long password"})["token"]
+
+
 def survey(ends):
     """The largest file, whose row i has the longest id and the six numbers in ends(i)."""
     rows = (f"S{i:099},{','.join(map(str, ends(i)))},200,".ljust(400, "n") for i in range(ROWS))
     return (HEADER + "\n".join(rows)).encode().ljust(FILE_BYTES, b"n")
+
+
+def packed(tolerance):
+    """The largest file whose ends are each just too far from the next to share a proposal."""
+    def ends(i):
+        x, y, far_x = (round(n * (tolerance + 0.001), 3) for n in (i % 100, i // 100, i % 100 + 100))
+        return (x, y, 98, far_x, y, 97)
+
+    return survey(ends)
 
 
 def wait_for(upload, status, count):
@@ -69,13 +84,25 @@ def wait_for(upload, status, count):
         time.sleep(0.1)
 
 
+def cost_of_packed(elevation_port, tolerance):
+    """The CPU time that a new server takes for that file, which other load hardly changes."""
+    before = os.times().children_user
+    server = start(elevation_port, DATA=f"data-{tolerance}", SNAP_TOLERANCE=str(tolerance))
+    try:
+        log_in()
+        call("PUT", f"/uploads/within-{tolerance}", packed(tolerance), 201)
+    finally:
+        server.kill()
+        server.wait()
+    return os.times().children_user - before
+
+
 def main():
-    global token
     ground = http.server.ThreadingHTTPServer(("127.0.0.1", 0), FlatGround)
     threading.Thread(target=ground.serve_forever, daemon=True).start()
     server = start(ground.server_port)
     try:
-        token = call("POST", "/login", {"name": "admin", "password": "a long password"})["token"]
+        log_in()
         for y in (4_500_000, 4_500_050):
             manholes = [{"id": f"M{y}-{i:091}", "x": i * 50, "y": y} for i in range(ROWS)]
             assert call("POST", "/manholes", {"manholes": manholes})["added"] == ROWS
@@ -96,11 +123,7 @@ def main():
         assert [row["reason"] for row in csv.DictReader(io.StringIO(sheet))] == ["duplicate"] * ROWS
 
         # Every end proposes a manhole, packed as closely as proposals can be.
-        def packed(i):
-            x, y = round(i % 100 * 0.501, 3), round(i // 100 * 0.501, 3)
-            return (x, y, 98, round(x + 100, 3), y, 97)
-
-        call("PUT", "/uploads/new", survey(packed), 201)
+        call("PUT", "/uploads/new", packed(0.5), 201)
         wait_for("new", "awaiting_manhole", ROWS)
         assert len(call("GET", "/manholes?status=proposed&limit=1000")["manholes"]) == 1000
 
@@ -114,6 +137,12 @@ def main():
         assert server.wait(30) == 0, "the server didn't stop cleanly"
     finally:
         server.kill()
+
+    # Every other writer waits for an upload, so no tolerance may make one much slower.
+    usual = cost_of_packed(ground.server_port, 0.5)
+    for tolerance in (0.05,):
+        cost = cost_of_packed(ground.server_port, tolerance)
+        assert cost < 8 * usual, f"{cost:.1f} s at {tolerance} m, and {usual:.1f} s at 0.5 m"
 
 
 main()
