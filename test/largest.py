@@ -140,7 +140,7 @@ def main():
 
     # Every other writer waits for an upload, so no tolerance may make one much slower.
     usual = cost_of_packed(ground.server_port, 0.5)
-    for tolerance in (0.05,):
+    for tolerance in (0, 0.002, 0.02, 0.05, 0.2, 2, 9, 25, 100):
         cost = cost_of_packed(ground.server_port, tolerance)
         assert cost < 8 * usual, f"{cost:.1f} s at {tolerance} m, and {usual:.1f} s at 0.5 m"
 
