@@ -24,19 +24,42 @@ pub data Manhole {
 
 pub data ManholeIndexes {
   status: store.Index<Text>,
-  square: store.Index<(Text, Int, Int)>,  // by status, column and row
+  square: store.Index<(Text, Int, Int, Int)>,  // by status, width, column and row
 }
 
 pub ManholeIndexes is store.Indexes<Text, Manhole> {
   fn add_keys(edit self, _id: Text, manhole: Manhole) {
+    claim every key: (Text, Int, Int, Int) {
+      @square.has(key) == ((old @square).has(key) or any grid: Grid { key == grid.key_of(manhole) })
+    }
+
     @status.add(manhole.status.name)
-    @square.add((manhole.status.name, grid_line(manhole.at.x.units), grid_line(manhole.at.y.units)))
+    for grid in Grid.all { @square.add(grid.key_of(manhole)) }
   }
 }
 
-// The map is cut into 5 m squares, so that a search reads few manholes. This is the column that an
-// easting is in, or the row that a northing is in.
-fn grid_line(millimeters: Int) -> Int { millimeters.floor_div(5_000) }
+// The map is cut into squares of several widths, in millimeters. A search takes the grid that suits
+// its tolerance, so that it visits few squares, and none of them can hold many proposals.
+table Grid | width: Int {
+  finest   | 10
+  fine     | 250
+  usual    | 5_000
+  coarse   | 100_000
+}
+
+table grid_for(reach: Int) -> Grid {
+  0..=24      => :finest
+  25..=499    => :fine
+  500..=9_999 => :usual
+  else        => :coarse
+}
+
+// The column that an easting is in, or the row that a northing is in.
+fn Grid.line(self, millimeters: Int) -> Int { millimeters.floor_div(@width) }
+
+fn Grid.key_of(self, manhole: Manhole) -> (Text, Int, Int, Int) {
+  (manhole.status.name, @width, @line(manhole.at.x.units), @line(manhole.at.y.units))
+}
 
 // `crew` is the id of the member who sent the file.
 pub data Upload { crew: Text, at: Moment, file: attachments.File, row_count: Size }
@@ -132,13 +155,15 @@ pub fn State.sites_near(
   claim has_no_repeats(result)
 
   (x, y, reach) = (point.x.units, point.y.units, tolerance.units)
-  (west, east) = (grid_line(x - reach), grid_line(x + reach))
-  (south, north) = (grid_line(y - reach), grid_line(y + reach))
+  grid = grid_for(reach)
+  (west, east) = (grid.line(x - reach), grid.line(x + reach))
+  (south, north) = (grid.line(y - reach), grid.line(y + reach))
   var sites = List<Site>()
   for column in west..east + 1 {
     // So far, it has just the manholes in the columns west of this one.
     invariant every site: Site {
-      sites.has(site) == (@has_site(site, status) and is_in(site, west, column - 1, south, north))
+      sites.has(site)
+        == (@has_site(site, status) and grid.has_in_block(site, west, column - 1, south, north))
     }
 
     invariant has_no_repeats(sites)
@@ -147,11 +172,11 @@ pub fn State.sites_near(
       invariant every site: Site {
         sites.has(site)
           == (@has_site(site, status)
-            and (is_in(site, west, column - 1, south, north)
-              or is_in(site, column, column, south, row - 1)))
+            and (grid.has_in_block(site, west, column - 1, south, north)
+              or grid.has_in_block(site, column, column, south, row - 1)))
       }
 
-      sites.append(@sites_in_square(status, column, row))
+      sites.append(@sites_in_square(status, grid, column, row))
     }
   }
 
@@ -166,18 +191,25 @@ pub fn State.sites_near(
 }
 
 // Whether a site is in this block of the grid's squares.
-spec fn is_in(site: Site, west: Int, east: Int, south: Int, north: Int) -> Bool {
-  west <= grid_line(site.at.x.units) <= east and south <= grid_line(site.at.y.units) <= north
+spec fn Grid.has_in_block(self, site: Site, west: Int, east: Int, south: Int, north: Int) -> Bool {
+  west <= @line(site.at.x.units) <= east and south <= @line(site.at.y.units) <= north
 }
 
-fn State.sites_in_square(self, status: ManholeStatus, column: Int, row: Int) -> List<Site> {
+fn State.sites_in_square(
+  self,
+  status: ManholeStatus,
+  grid: Grid,
+  column: Int,
+  row: Int,
+) -> List<Site> {
   claim every site: Site {
-    result.has(site) == (@has_site(site, status) and is_in(site, column, column, row, row))
+    result.has(site)
+      == (@has_site(site, status) and grid.has_in_block(site, column, column, row, row))
   }
 
   claim has_no_repeats(result)
 
-  found = @manholes.all_with_key(it => it.square, (status.name, column, row)).to_list()
+  found = @manholes.all_with_key(it => it.square, (status.name, grid.width, column, row)).to_list()
   found.map(((id, manhole)) => Site { id, at: manhole.at })
 }
 
