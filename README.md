@@ -76,16 +76,16 @@ These take the libraries' word for how tables, jobs and HTTP calls work.
 - No accepted pipe has an end that moved farther than the tolerance, flows uphill, falls less than its minimum slope, or has an invert above the ground minus the cover. No end of a waiting segment is beyond the tolerance either.
 - A segment's measurements are the numbers in its own row's cells. They and its standards stay the same from its upload to its acceptance.
 - A pipe is accepted only on the nearest existing manholes. If another is as close, a reviewer chose this one, from those that were listed as tied. Only a reviewer rejects a segment by hand, and only a held one.
-- No waiting segment is stranded. Each has a job, is held for a reviewer, or waits only for proposals that are still open. The proof counts a segment as having a job from when `add_batch` adds one until `save` ends it. That jobs run, and are tried until they succeed, is only tested.
+- No waiting segment is stranded. Each has a job, is held for a reviewer, or waits only for proposals that are still open. The proof counts a segment as having a job from when `add_batch` adds one until `save` ends it. That jobs run, are tried until they succeed, and aren't held up by another segment's point, is only tested.
 - Only a reviewer or an admin makes a manhole exist. No manhole is moved or removed, no upload or segment is removed, and an acceptance or a rejection is final.
 
 **Of an upload:**
-- Each cell is the one under its column's name, and a row is called bad only if it is. Splitting the file into rows, and skipping none but blank ones, is only tested.
+- Each cell is the one under its column's name, though a long one in a bad row is cut short, so that none keeps over 120 bytes. A row is called bad only if it is. Decoding the file, splitting it into rows, and skipping none but blank ones, is only tested.
 - Each row that was read is saved. It's rejected at once only if it's bad, flows uphill or has no minimum slope, and otherwise gets the city's standards for its own diameter. Reading those from the settings is only tested.
 - An end is snapped to its nearest manhole, or is tied between all that are equally close. It's left to proposals only if no manhole is within the tolerance, and makes one only if no proposal is either.
 
 **Of the step that checks a segment:**
-- A pipe's ground is what the elevation service answered for the positions of its own two manholes. Reading that answer's JSON, and rounding it to millimeters, is only tested.
+- A pipe's ground is what the elevation service answered for the positions of its own two manholes, and is within ±9,000 m. Reading that answer's JSON, and rounding it to millimeters, is only tested.
 - Once its manholes are settled and the ground is known, a sound segment is accepted, unless it repeats an accepted pipe. A segment goes on waiting only for an open proposal, a tie or the ground.
 - An end that's waiting for proposals is neither snapped, nor rejected for want of a manhole, while any proposal within the tolerance is open.
 - A tie is held, unless the other end's proposals were all rejected and it has no manhole.
@@ -93,4 +93,4 @@ These take the libraries' word for how tables, jobs and HTTP calls work.
 
 **Checked on every change:** no pipe is a duplicate, an upload has a segment for each row that was read and never gains another, and an account stays within its quota of segments.
 
-**Also only tested:** that a reviewer's request makes the decision that it asks for; the replies and downloads; the other roles' limits; and that files and waiting segments survive crashes, races and outages. The whole server is compared with a plain model (src/model.tests) through uploads, registrations, reviews and crashes. test/largest.py sends the largest inputs to the built server.
+**Also only tested:** that a reviewer's request makes the decision that it asks for; the replies and downloads, and that a sheet that isn't mended is rejected again; the other roles' limits; and that files and waiting segments survive crashes, races and outages. The whole server is compared with a plain model (src/model.tests) through uploads, registrations, reviews and crashes. test/largest.py sends the largest inputs to the built server, and the densest at tolerances from 0 to 100 m.
