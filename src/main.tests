@@ -441,6 +441,89 @@ test "a rejected proposal gives way to a manhole that was registered meanwhile" 
   })
 }
 
+// Each manhole is an id, an x and a y.
+fn register(reviewer: TestClient, manholes: [(Str, Str, Str)]) {
+  items = manholes.map(((id, x, y)) => "\{\"id\":{json.quote(id)},\"x\":{x},\"y\":{y}}")
+  expect reviewer.post("/manholes", "\{\"manholes\":[{items.join(",")}]}").status() == 200
+}
+
+// Like `on_the_street`, but the only manhole is A.
+fn with_only_a(scene: fn(TestClient, TestClient)) {
+  with_server(() => {
+    (crew, reviewer) = (hire("cy", "crew"), hire("rae", "reviewer"))
+    register(reviewer, [("A", "0", "0")])
+    scene(crew, reviewer)
+  })
+}
+
+fn from_a_to(x: Str, y: Str, id: Str = "S1") -> Text { "{id},0,0,98.5,{x},{y},98.2,200" }
+
+fn expect_pipe_from_a(client: TestClient, row: Int, to: Str) {
+  shown = segment(client, row)
+  expect shown.text_at("status") == "accepted"
+  expect shown.text_at("upstream.manhole.id") == "A"
+  expect shown.text_at("downstream.manhole.id") == to
+}
+
+fn conflict_code(reply: Reply) -> Text {
+  expect reply.status() == 409
+  reply.text_at("error")
+}
+
+test "a proposal beside a manhole that was registered since can only be rejected" {
+  with_only_a((crew, reviewer) => {
+    _ = upload(crew, "elm", [from_a_to("50.1", "0")])
+    proposal = proposal_of(crew, 2)
+    register(reviewer, [("B", "50", "0")])
+
+    refusal = reviewer.post("{proposal}/confirm", "")
+    expect conflict_code(refusal) == "too_close" and refusal.text_at("message").contains("B")
+    expect crew.get(proposal).text_at("status") == "proposed"
+    expect verdicts(crew) == ["awaiting_manhole"]
+
+    expect reviewer.post("{proposal}/reject", "").status() == 200
+    wait(2s)
+    expect_pipe_from_a(crew, 2, "B")
+  })
+}
+
+test "a manhole that's exactly the tolerance from a proposal is too close" {
+  with_only_a((crew, reviewer) => {
+    _ = upload(crew, "elm", [from_a_to("50.1", "0")])
+    x = each("50.6", "50.601")
+    register(reviewer, [("B", x, "0")])
+
+    reply = reviewer.post("{proposal_of(crew, 2)}/confirm", "")
+    if x == "50.6" {
+      expect conflict_code(reply) == "too_close"
+    } else {
+      expect reply.status() == 200
+      wait(2s)
+      expect_pipe_from_a(crew, 2, reply.text_at("id"))
+    }
+  })
+}
+
+test "a confirmation goes by the tolerance that's set now, and not the upload's" {
+  with_only_a((crew, reviewer) => {
+    _ = upload(crew, "elm", [from_a_to("50", "0"), from_a_to("60", "0")])
+    register(reviewer, [("B", "50.7", "0"), ("C", "60.3", "0")])
+    start(["SNAP_TOLERANCE=0.7"])
+    expect conflict_code(reviewer.post("{proposal_of(crew, 2)}/confirm", "")) == "too_close"
+    start(["SNAP_TOLERANCE=0.299"])
+    expect reviewer.post("{proposal_of(crew, 3)}/confirm", "").status() == 200
+  })
+}
+
+test "a refused confirmation names the nearest manhole, however its id is spelled" {
+  with_only_a((crew, reviewer) => {
+    _ = upload(crew, "elm", [from_a_to("50", "0")])
+    id = each("MH-12/3", "Élm \"St\" 4\\5 \{id}", "N".repeat(100))
+    register(reviewer, [("B", "49.7", "0"), (id, "50", "0.2"), ("Z", "50.3", "0")])
+    expect reviewer.post("{proposal_of(crew, 2)}/confirm", "").text_at("message").contains(id)
+  })
+}
+
 test "an end midway between two proposals is held once both are confirmed" {
   on_the_street((crew, reviewer) => {
     _ = upload(crew, "elm", [c_to_new, "S4,100,0,98,150,0.8,97,200", "S5,100,0,98,150,0.4,97,200"])
