@@ -1032,15 +1032,22 @@ fn act_on_both(client: TestClient, edit plain: Model, action: Action) {
       upload_to_both(client, edit plain, [sketch])
     }
     :confirm(pick) | :reject(pick) => {
-      id = picked(plain.holes.filter(hole => hole.status == "proposed"), pick)?.id else return
+      proposal = picked(plain.holes.filter(hole => hole.status == "proposed"), pick) else return
       (verb, status) = if action is :confirm(_) {
         ("confirm", "existing")
       } else {
         ("reject", "rejected")
       }
 
-      expect client.post("/manholes/{id}/{verb}", "").status() == 200
-      plain.decide(id, status)
+      reply = client.post("/manholes/{proposal.id}/{verb}", "")
+      rivals = plain.in_the_way(proposal)
+      if action is :confirm(_) and not rivals.is_empty() {
+        expect conflict_code(reply) == "too_close"
+        expect rivals.any(hole => reply.text_at("message").words().has(hole.id))
+      } else {
+        expect reply.status() == 200
+        plain.decide(proposal.id, status)
+      }
     }
     :settle_tie(pick) => {
       edit entry = plain.entries[picked(held, pick) else return]

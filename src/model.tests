@@ -113,6 +113,9 @@ pub fn Model.upload(edit self, upload: Str, sketches: [Sketch], new_ids: [Text])
   }
 }
 
+// The manholes that stop a proposal from being confirmed. The refusal has to name one of them.
+pub fn Model.in_the_way(self, proposal: Hole) -> List<Hole> { @closest(proposal.spot) }
+
 pub fn Model.decide(edit self, id: Str, status: Str) {
   for edit hole in @holes {
     if hole.id == id { hole.status = status }

@@ -1,4 +1,5 @@
 // The stored data, and the rules that every change to it has to pass.
+import settings
 import server/attachments
 import server/saved_state { Tx }
 import server/store
@@ -10,6 +11,7 @@ import ./pipes { Pipe }
 import ./placement { Placement }
 import ./segment { Outcome, Pending, Segment, SegmentKey }
 import ./snapping { Site, has_no_repeats }
+import ./standards { Standards }
 
 const max_rows_per_account = 500_000
 
@@ -246,6 +248,17 @@ pub State is saved_state.Stored {
     kept_reviewed =
       tx.keeps_rule("only a reviewer decides that a manhole exists, and that's final", reviewed)
     proved require kept_reviewed
+
+    tolerance = settings.Given<Standards>.get().tolerance
+    stands_apart = manholes.all_changes(before.manholes, (id, was, now) => {
+      some(Manhole { at, status: :existing, .. }) = now else return true
+      was?.status != :proposed
+        or after.sites_near(at, tolerance, :existing).all(site => site.id == id)
+    })
+
+    kept_stands_apart =
+      tx.keeps_rule("no proposal is confirmed within the tolerance of a manhole", stands_apart)
+    proved require kept_stands_apart
 
     uploads_stay = uploads.all_old_rows(before.uploads, _ => false)
     kept_uploads_stay = tx.keeps_rule("an upload is never changed or removed", uploads_stay)

@@ -6,6 +6,8 @@ import ./pipes { Junction, Survey, SurveyedEnd }
 import ./standards { Criteria }
 import ./survey_file { Cells }
 
+with settings.Given = settings.give(Standards { tolerance: 0.5 })
+
 fn manhole(x: geometry.Coordinate, status: ManholeStatus) -> Manhole {
   Manhole { at: Point { x, y: 0 }, status }
 }
@@ -63,6 +65,17 @@ test "only a reviewer decides that a manhole exists, and that's final" {
 
   expect refusal(:admin, state => state.manholes.put("A", manhole(0, :rejected))) == rule
   expect refusal(:admin, state => state.manholes.put("R", manhole(150, :existing))) == rule
+}
+
+test "no proposal is confirmed within the tolerance of a manhole" {
+  rule = "no proposal is confirmed within the tolerance of a manhole"
+  for (x, broken) in [(Meters.units(100_500), rule), (Meters.units(100_501), "")] {
+    var before = city()
+    before.manholes.put("N", manhole(x, :existing))
+    confirmed = manhole(100, :existing)
+    expect refusal_after(before, :admin, state => state.manholes.put("P", confirmed)) == broken
+    expect refusal_after(before, :admin, state => state.manholes.put("M", confirmed)) == ""
+  }
 }
 
 test "an upload is never changed or removed" {
