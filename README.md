@@ -62,7 +62,7 @@ The roles are `crew`, `reviewer` and `admin`, and each can do all that the one b
 | `GET /segments?status=STATUS` | crew | Lists the network (`accepted`), the ties to review (`held`), or another status |
 | `GET /manholes?status=STATUS`, `GET /manholes/ID` | crew | Shows manholes that are `existing` (the default), `proposed` or `rejected` |
 | `POST /manholes` | reviewer | Registers up to 10,000 existing manholes, all or none |
-| `POST /manholes/ID/confirm`, `…/reject` | reviewer | Decides a proposal |
+| `POST /manholes/ID/confirm`, `…/reject` | reviewer | Decides a proposal. Confirming answers 409 `too_close`, and names the nearest manhole, if an existing one is within the tolerance or exactly at it. Reject the proposal then, and its ends snap to the manholes in their reach |
 | `POST /uploads/ID/segments/ROW/resolve` | reviewer | Settles a tie, with a manhole's id in `upstream`, `downstream` or both |
 | `POST /uploads/ID/segments/ROW/reject` | reviewer | Rejects a held segment, with a `note` |
 | `GET /members` | reviewer | Lists the accounts |
@@ -77,6 +77,7 @@ These take the libraries' word for how tables, jobs and HTTP calls work.
 - A segment's measurements are the numbers in its own row's cells. They and its standards stay the same from its upload to its acceptance.
 - A pipe is accepted only on the nearest existing manholes. If another is as close, a reviewer chose this one, from those that were listed as tied. Only a reviewer rejects a segment by hand, and only a held one.
 - No waiting segment is stranded. Each has a job, is held for a reviewer, or waits only for proposals that are still open. The proof counts a segment as having a job from when `add_batch` adds one until `save` ends it. That jobs run, are tried until they succeed, and aren't held up by another segment's point, is only tested.
+- No proposal is confirmed while an existing manhole is within the tolerance that's set then. That any other can be confirmed, and which manhole a refusal names, is only tested.
 - Only a reviewer or an admin makes a manhole exist. No manhole is moved or removed, no upload or segment is removed, and an acceptance or a rejection is final.
 
 **Of an upload:**

@@ -1,12 +1,15 @@
 // The routes for the city's manholes.
 import error
 import json { Json }
+import settings
 import server/http { Request, Response, SignedIn, Staff }
 import server/verbs { Verbs }
 import ./checks
-import ./geometry { Coordinate, Point }
+import ./geometry { Coordinate, Point, squared_distance }
 import ./paging { PageSize, usual_page_size }
-import ./state { Manhole, ManholeStatus, database }
+import ./snapping { Site }
+import ./standards { Standards }
+import ./state { Manhole, ManholeStatus, State, database }
 
 pub fn add_routes(edit router: http.Router<Text>) {
   router.read("GET /manholes", list)
@@ -102,9 +105,27 @@ fn decide(caller: Staff<Text>, request: Request, id: Str, status: ManholeStatus)
       fail error.conflict("that manhole is already {proposal.status}", code: "decided")
     }
 
+    if status is :existing and nearest_manhole(state, proposal.at) is some(manhole) {
+      return too_close(manhole)
+    }
+
     decided = Manhole { ..proposal, status, reviewed_by: tx.user_id }
     state.manholes.put(id, decided)
     checks.schedule(edit state.queued, edit tx, state.segments_awaiting(id))
     http.json_of(200, view(id, decided))
   })
+}
+
+// The closest existing manhole within the tolerance that's set now.
+fn nearest_manhole(state: State, at: Point) -> Site? {
+  near = state.sites_near(at, settings.Given<Standards>.get().tolerance, :existing)
+  near.min_by(site => squared_distance(at, site.at))
+}
+
+// This has the form of `http.coded_errors`, whose messages can't hold an id as it's spelled.
+data Refusal is Json { error: Text, message: Text }
+
+fn too_close(manhole: Site) -> Response {
+  message = "the manhole {manhole.id} is within the tolerance of that proposal"
+  http.json(409, json.encode(Refusal { error: "too_close", message }))
 }
