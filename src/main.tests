@@ -627,6 +627,113 @@ test "a choice gives way to a closer manhole" {
   })
 }
 
+// Holds S1, whose downstream end at (50, 0) is 0.3 m from both B and C.
+fn with_a_tie(scene: fn(TestClient, TestClient)) {
+  with_only_a((crew, reviewer) => {
+    register(reviewer, [("B", "50", "0.3"), ("C", "50", "-0.3")])
+    expect upload(crew, "elm", [from_a_to("50", "0")]).int_at("counts.held") == 1
+    scene(crew, reviewer)
+  })
+}
+
+// The ids in the tie at S1's downstream end, in order.
+fn tie_of(client: TestClient) -> List<Text> {
+  shown = segment(client, 2)
+  expect shown.text_at("status") == "held"
+  size = shown.int_at("downstream.tied.size")
+  List.filled_by(size, index => shown.text_at("downstream.tied.{index}.id")).sorted()
+}
+
+test "a later manhole that's just as close joins a tie, and can be chosen" {
+  with_a_tie((crew, reviewer) => {
+    register(reviewer, [("D", "50.3", "0")])
+    wait(2s)
+    expect tie_of(crew) == ["B", "C", "D"]
+    expect resolve(reviewer, 2, `{"downstream":"D"}`).status() == 200
+    wait(2s)
+    expect_pipe_from_a(crew, 2, "D")
+  })
+}
+
+test "a later manhole that's closer ends a tie, and one that's farther doesn't" {
+  with_a_tie((crew, reviewer) => {
+    register(reviewer, [("far", "50.4", "0")])
+    wait(2s)
+    expect tie_of(crew) == ["B", "C"]
+
+    register(reviewer, [("D", "50.1", "0")])
+    wait(2s)
+    expect_pipe_from_a(crew, 2, "D")
+    expect not segment(crew, 2).contains("reviewed_by")
+  })
+}
+
+test "a confirmed manhole joins a tie too" {
+  with_only_a((crew, reviewer) => {
+    register(reviewer, [("B", "50.3", "0.1"), ("C", "50.3", "-0.1")])
+    _ = upload(crew, "elm", [from_a_to("50", "0"), from_a_to("49.7", "0.1", id: "S2")])
+    confirmed = reviewer.post("{proposal_of(crew, 3)}/confirm", "")
+    expect confirmed.status() == 200
+    expect verdicts(crew) == ["held", "accepted"]
+    expect tie_of(crew) == [confirmed.text_at("id"), "B", "C"].sorted()
+  })
+}
+
+test "a choice stands while the other end's tie takes in a manhole" {
+  with_a_tie((crew, reviewer) => {
+    register(reviewer, [("A2", "0", "0.6")])
+    _ = upload(crew, "oak", ["S2,0,0.3,98.5,50,0,98.2,200"])
+    path = "/uploads/oak/segments/2"
+    expect reviewer.post("{path}/resolve", `{"upstream":"A2"}`).status() == 200
+
+    register(reviewer, [("A3", "0.3", "0.3"), ("D", "50.3", "0")])
+    wait(2s)
+    expect crew.get(path).text_at("upstream.manhole.id") == "A2"
+    expect crew.get(path).int_at("downstream.tied.size") == 3
+  })
+}
+
+test "a tie takes in a manhole by its own upload's tolerance" {
+  with_a_tie((crew, reviewer) => {
+    start(["SNAP_TOLERANCE={each("0.01", "20")}"])
+    register(reviewer, [("D", "49.7", "0")])
+    wait(2s)
+    expect tie_of(crew) == ["B", "C", "D"]
+  })
+}
+
+test "a tie doesn't wait for the elevation service to take in a manhole" {
+  with_a_tie((crew, reviewer) => {
+    set_peer("elevation", each(PeerResponse.down, PeerResponse.stall, PeerResponse.status(429)))
+    for number in 0..10 {
+      _ = upload(crew, "waiting-{number}", [from_a_to("50", "0.3")])
+    }
+
+    wait(1m)
+
+    register(reviewer, [("D", "50.3", "0")])
+    wait(1s)
+    expect tie_of(crew) == ["B", "C", "D"]
+  })
+}
+
+test "a survey that meets a tie just as it grows lists the whole of it" {
+  with_only_a((crew, reviewer) => {
+    register(reviewer, [("B", "50", "0.3"), ("C", "50", "-0.3")])
+    admin = log_in("admin")
+    simulate(only: [], () => {
+      _ = tasks.all(
+        () => upload(crew, "elm", [from_a_to("50", "0")]),
+        () => register(reviewer, [("D", "50.3", "0")]),
+        () => register(admin, [("E", "49.7", "0")]),
+      )
+      wait(1s)
+    })
+
+    expect tie_of(crew) == ["B", "C", "D", "E"]
+  })
+}
+
 test "a reviewer can reject a held segment, and no other" {
   on_the_street((crew, reviewer) => {
     _ = reviewer.post("/manholes", beside_b)
@@ -817,6 +924,19 @@ test "whatever fails, a confirmed manhole's segments go on" {
     again = reviewer.post(confirm, "").status()
     expect again == 409 or (again == 200 and first.end is not :status(200))
     expect becomes_true(15m, () => segment(crew, 2).text_at("status") == "accepted")
+  })
+}
+
+test "whatever fails, a tie takes in a manhole that was registered" {
+  set_time_limit(5m)
+  with_a_tie((crew, reviewer) => {
+    simulate(() => {
+      _ = reviewer.post("/manholes", `{"manholes":[{"id":"D","x":50.3,"y":0}]}`)
+      wait(1s)
+    })
+
+    register(reviewer, [("D", "50.3", "0")])
+    expect becomes_true(15m, () => tie_of(crew) == ["B", "C", "D"])
   })
 }
 
