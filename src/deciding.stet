@@ -271,6 +271,13 @@ pub spec fn is_due(state: State, key: SegmentKey) -> Bool {
   pending.manholes() is not none
     or is_outdated(state, pending.upstream)
     or is_outdated(state, pending.downstream)
+    or end_of(pending, :upstream).has_stale_tie(state)
+    or end_of(pending, :downstream).has_stale_tie(state)
+}
+
+// Whether the end is listed as tied, with any list but the existing manholes that are nearest.
+pub spec fn End.has_stale_tie(self, state: State) -> Bool {
+  @was is :tied(sites) and any site: Site { sites.has(site) != @is_nearest(state, site) }
 }
 
 // Whether an end is waiting for nothing, or for a proposal that's no longer open.
@@ -292,7 +299,10 @@ pub proof fn someone_has_the_next_step(state: State, key: SegmentKey, waiting: O
     :awaiting_manhole => any id: Text { waiting.awaits(id) } and every id: Text {
       if waiting.awaits(id) { state.manholes.row(id)?.status == :proposed }
     }
-    :held | :accepted | :rejected => true
+    :held => waiting is :pending(held)
+      and not end_of(held, :upstream).has_stale_tie(state)
+      and not end_of(held, :downstream).has_stale_tie(state)
+    :accepted | :rejected => true
   }
 
   if waiting is :pending(pending) {

@@ -1166,7 +1166,7 @@ fn act_on_both(client: TestClient, edit plain: Model, action: Action) {
         expect rivals.any(hole => reply.text_at("message").words().has(hole.id))
       } else {
         expect reply.status() == 200
-        plain.decide(proposal.id, status)
+        plain.decide(proposal, status)
       }
     }
     :settle_tie(pick) => {

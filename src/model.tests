@@ -82,6 +82,13 @@ fn Model.closest(self, spot: Spot) -> List<Hole> {
 
 pub fn Model.register(edit self, id: Str, spot: Spot) {
   @holes.push(Hole { id, spot, status: "existing" })
+  @reopen_ties_near(spot)
+}
+
+fn Model.reopen_ties_near(edit self, spot: Spot) {
+  for edit entry in @entries {
+    if entry.ends.any(end => end.is_tied() and squared(end.spot, spot) <= 4) { entry.is_due = true }
+  }
 }
 
 // The spec doesn't say what a proposal is called, so `new_ids` has the service's names, in order.
@@ -116,14 +123,16 @@ pub fn Model.upload(edit self, upload: Str, sketches: [Sketch], new_ids: [Text])
 // The manholes that stop a proposal from being confirmed. The refusal has to name one of them.
 pub fn Model.in_the_way(self, proposal: Hole) -> List<Hole> { @closest(proposal.spot) }
 
-pub fn Model.decide(edit self, id: Str, status: Str) {
+pub fn Model.decide(edit self, proposal: Hole, status: Str) {
   for edit hole in @holes {
-    if hole.id == id { hole.status = status }
+    if hole.id == proposal.id { hole.status = status }
   }
 
   for edit entry in @entries {
-    if entry.ends.any(end => end.holes.any(hole => hole.id == id)) { entry.is_due = true }
+    if entry.ends.any(end => end.holes.any(hole => hole.id == proposal.id)) { entry.is_due = true }
   }
+
+  if status == "existing" { @reopen_ties_near(proposal.spot) }
 }
 
 pub fn Entry.choose(edit self, side: Int, hole: Hole) {

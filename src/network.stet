@@ -66,15 +66,15 @@ spec fn is_new(state: State, saved: Segment) -> Bool {
   match saved.outcome {
     :pending(new) => saved.cells.say(new.survey)
       and deciding.has_ends_in_reach(state, saved.outcome)
-      and is_new_end(state, new.upstream)
-      and is_new_end(state, new.downstream)
+      and is_new_end(state, end_of(new, :upstream))
+      and is_new_end(state, end_of(new, :downstream))
     :accepted(_) => false
     :rejected(why) => why is not :by_reviewer(_)
   }
 }
 
-spec fn is_new_end(state: State, end: Placement) -> Bool {
-  end is not :chosen(_) and not is_outdated(state, end)
+spec fn is_new_end(state: State, end: End) -> Bool {
+  end.was is not :chosen(_) and not is_outdated(state, end.was) and not end.has_stale_tie(state)
 }
 
 // A row that's wrong wherever it lies is rejected first, so that it proposes no manholes.
