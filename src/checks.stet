@@ -1,4 +1,4 @@
-// The background job that takes pending segments further. It's saved with the change that calls
+// The background jobs that take pending segments further. Each is saved with the change that calls
 // for it, so a crash or an outage of the elevation service only delays a segment.
 import json { Json }
 import settings
@@ -26,6 +26,16 @@ Checks is jobs.Queue {
   Value = Batch
 }
 
+// A tie needs no ground to be snapped again, so it doesn't queue behind the calls that are failing.
+data Resnaps {}
+
+Resnaps is jobs.Queue {
+  name = "resnaps"
+  Value = Batch
+}
+
+pub type Work = check | resnap
+
 // The segments that have a job, for the proof that none is stranded, since that can't see the jobs
 // themselves. It holds nothing at run time. A State can't have a proof-only field, so the set is
 // the one row of a table that isn't saved.
@@ -39,24 +49,27 @@ pub spec fn Queued.keys(self) -> SpecSet<SegmentKey> { @cell.row(0) else SpecSet
 
 pub fn Queued.empty() -> Queued { Queued {} }
 
-pub fn add_job(edit router: http.Router<Text>) {
+pub fn add_jobs(edit router: http.Router<Text>) {
   options = jobs.Options { give_up: :not_ever }
   router.background(() => Checks {}.run(database, :one_peer, fetch_grounds, save, options))
+  router.background(
+    () => Resnaps {}.run(database, :exact, _ => some(Grounds.empty()), save, options)
+  )
 }
 
 // Uploads take turns, so a large one doesn't hold up the others.
-pub fn schedule(edit queued: Queued, edit tx: Tx, keys: [SegmentKey]) {
+pub fn schedule(edit queued: Queued, edit tx: Tx, keys: [SegmentKey], work: Work = :check) {
   claim queued.has_gained(old queued, keys)
 
   uploads = keys.chunks_by(key => key.0[..])
   for done, in_upload in uploads {
     invariant queued.has_gained(old queued, uploads[..done].flat_map(run => run))
 
-    add_batches(edit queued, edit tx, in_upload)
+    add_batches(edit queued, edit tx, in_upload, work)
   }
 }
 
-fn add_batches(edit queued: Queued, edit tx: Tx, keys: [SegmentKey]) {
+fn add_batches(edit queued: Queued, edit tx: Tx, keys: [SegmentKey], work: Work) {
   claim queued.has_gained(old queued, keys)
 
   for batch in keys.chunks(batch_size) {
@@ -65,16 +78,21 @@ fn add_batches(edit queued: Queued, edit tx: Tx, keys: [SegmentKey]) {
         == ((old queued).keys().has(key) or keys.has(key))
     }
 
-    add_batch(edit queued, edit tx, batch)
+    add_batch(edit queued, edit tx, batch, work)
   }
 }
 
 // This is the only way into `queued`, so keep it too short to be wrong.
-fn add_batch(edit queued: Queued, edit tx: Tx, keys: [SegmentKey]) {
+fn add_batch(edit queued: Queued, edit tx: Tx, keys: [SegmentKey], work: Work) {
   claim queued.has_gained(old queued, keys)
   claim jobs.Queue.add returned _
 
-  Checks {}.add(edit tx, keys[0].0, Batch { segments: copy keys })
+  (upload, batch) = (keys[0].0, Batch { segments: copy keys })
+  match work {
+    :check => Checks {}.add(edit tx, upload, batch)
+    :resnap => Resnaps {}.add(edit tx, upload, batch)
+  }
+
   queued.cell.put(0, proof_only(queued.keys().union(SpecSet.of(keys))))
 }
 

@@ -271,7 +271,12 @@ pub spec fn is_due(state: State, key: SegmentKey) -> Bool {
   pending.manholes() is not none
     or is_outdated(state, pending.upstream)
     or is_outdated(state, pending.downstream)
-    or end_of(pending, :upstream).has_stale_tie(state)
+    or has_stale_tie(state, key)
+}
+
+pub spec fn has_stale_tie(state: State, key: SegmentKey) -> Bool {
+  some(:pending(pending)) = state.segments.row(key)?.outcome else return false
+  end_of(pending, :upstream).has_stale_tie(state)
     or end_of(pending, :downstream).has_stale_tie(state)
 }
 
@@ -284,6 +289,30 @@ pub spec fn End.has_stale_tie(self, state: State) -> Bool {
 pub spec fn is_outdated(state: State, end: Placement) -> Bool {
   :proposed(sites) = end else return false
   sites.is_empty() or sites.any(site => state.manholes.row(site.id)?.status != :proposed)
+}
+
+// Whether every manhole that existed still does, and any other that does is at one of these points.
+pub spec fn only_adds_at(before: State, after: State, points: [Point]) -> Bool {
+  every site: Site {
+    (was, now) = (before.has_site(site, :existing), after.has_site(site, :existing))
+    now == was or (now and points.has(site.at))
+  }
+}
+
+// A new manhole can't change a tie from beyond its tolerance.
+pub proof fn only_near_ties_go_stale(before: State, after: State, points: [Point]) {
+  require only_adds_at(before, after, points) and identical(before.segments, after.segments)
+  claim every key: SegmentKey {
+    if has_stale_tie(after, key) and not has_stale_tie(before, key) {
+      any point in points { after.is_tied_near(key, point) }
+    }
+  }
+
+  prove every end: End, site: Site {
+    if end.is_nearest(before, site) != end.is_nearest(after, site) {
+      any point in points { lies_within(end.at, point, end.tolerance) }
+    }
+  }
 }
 
 // `State.rules` proves that no change makes this true.
@@ -299,9 +328,7 @@ pub proof fn someone_has_the_next_step(state: State, key: SegmentKey, waiting: O
     :awaiting_manhole => any id: Text { waiting.awaits(id) } and every id: Text {
       if waiting.awaits(id) { state.manholes.row(id)?.status == :proposed }
     }
-    :held => waiting is :pending(held)
-      and not end_of(held, :upstream).has_stale_tie(state)
-      and not end_of(held, :downstream).has_stale_tie(state)
+    :held => not has_stale_tie(state, key)
     :accepted | :rejected => true
   }
 

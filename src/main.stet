@@ -25,7 +25,7 @@ fn add_routes(edit router: http.Router<Text>) {
   manholes.add_routes(edit router)
   segments.add_routes(edit router)
   uploads.add_routes(edit router)
-  checks.add_job(edit router)
+  checks.add_jobs(edit router)
   router.health("/healthz", () => true)
 }
 

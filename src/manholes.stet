@@ -5,6 +5,7 @@ import settings
 import server/http { Request, Response, SignedIn, Staff }
 import server/verbs { Verbs }
 import ./checks
+import ./deciding
 import ./geometry { Coordinate, Point, squared_distance }
 import ./paging { PageSize, usual_page_size }
 import ./snapping { Site }
@@ -30,8 +31,15 @@ data Registered is Json { added: Int }
 // Adds manholes from the city's records, all or none. It's safe to send a list again.
 fn register(caller: Staff<Text>, request: Request, new: NewManholes) -> Response {
   database.write(request, caller, (state, tx) => {
-    var added = 0
+    spec before = state
+    var added = List<Point>()
     for index, NewManhole { id, x, y } in new.manholes {
+      invariant deciding.only_adds_at(before, state, added)
+      invariant every known: Text {
+        before.manholes.row(known) is none
+          or before.manholes.row(known) == state.manholes.row(known)
+      }
+
       manhole = Manhole { at: Point { x, y }, status: :existing, reviewed_by: tx.user_id }
       if state.manholes.get(id) is some(known) {
         if known.at == manhole.at and known.status is :existing { continue }
@@ -39,10 +47,12 @@ fn register(caller: Staff<Text>, request: Request, new: NewManholes) -> Response
       }
 
       state.manholes.insert(id, manhole)
-      added += 1
+      added.push(manhole.at)
     }
 
-    http.json_of(200, Registered { added })
+    proof deciding.only_near_ties_go_stale(before, state, added)
+    checks.schedule(edit state.queued, edit tx, state.segments_tied_near(added), :resnap)
+    http.json_of(200, Registered { added: added.size })
   })
 }
 
@@ -109,9 +119,14 @@ fn decide(caller: Staff<Text>, request: Request, id: Str, status: ManholeStatus)
       return too_close(manhole)
     }
 
+    spec before = state
     decided = Manhole { ..proposal, status, reviewed_by: tx.user_id }
     state.manholes.put(id, decided)
     checks.schedule(edit state.queued, edit tx, state.segments_awaiting(id))
+
+    added: List<Point> = if status is :existing { [decided.at] } else { [] }
+    proof deciding.only_near_ties_go_stale(before, state, added)
+    checks.schedule(edit state.queued, edit tx, state.segments_tied_near(added), :resnap)
     http.json_of(200, view(id, decided))
   })
 }

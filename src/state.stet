@@ -12,6 +12,7 @@ import ./placement { Placement }
 import ./segment { Outcome, Pending, Segment, SegmentKey }
 import ./snapping { Site, has_no_repeats }
 import ./standards { Standards }
+import ./ties { Scale, Square }
 
 const max_rows_per_account = 500_000
 
@@ -104,6 +105,7 @@ pub data SegmentIndexes {
   status: store.Index<Text>,
   fingerprint: store.Index<Fingerprint>,
   proposal: store.Index<Text>,  // the proposed manholes that it's waiting for
+  tie: store.Index<Square>,     // where a new manhole could change one of its ties
 }
 
 pub SegmentIndexes is store.Indexes<SegmentKey, Segment> {
@@ -120,7 +122,12 @@ pub SegmentIndexes is store.Indexes<SegmentKey, Segment> {
       @proposal.has(id) == ((old @proposal).has(id) or saved.outcome.awaits(id))
     }
 
+    claim every square: Square {
+      @tie.has(square) == ((old @tie).has(square) or ties.squares_of(saved.outcome).has(square))
+    }
+
     @status.add(saved.outcome.status().name)
+    for square in ties.squares_of(saved.outcome) { @tie.add(square) }
     if Fingerprint.of(saved) is some(fingerprint) { @fingerprint.add_unique(fingerprint) }
     if saved.outcome is :pending(pending) {
       for site in pending.upstream.proposals() { @proposal.add(site.id) }
@@ -222,6 +229,78 @@ pub fn State.segments_awaiting(self, id: Str) -> List<SegmentKey> {
   }
 
   @segments.all_with_key(it => it.proposal, id).keys()
+}
+
+// The segments that have a tied end within its tolerance of any of these points, in order.
+pub fn State.segments_tied_near(self, points: [Point]) -> List<SegmentKey> {
+  claim every key: SegmentKey {
+    result.has(key) == any point in points { @is_tied_near(key, point) }
+  }
+
+  var keys =
+    @ties_at_scale(:fine, points) + @ties_at_scale(:usual, points) + @ties_at_scale(:coarse, points)
+  keys.sort()
+  keys.dedup()
+  keys
+}
+
+pub spec fn State.is_tied_near(self, key: SegmentKey, point: Point) -> Bool {
+  @segments.row(key) is some(saved) and ties.is_near(saved.outcome, point)
+}
+
+spec fn State.is_filed_in(self, key: SegmentKey, square: Square) -> Bool {
+  @segments.row(key) is some(saved) and ties.squares_of(saved.outcome).has(square)
+}
+
+// Each square is read once, however many of the points are in it.
+fn State.ties_at_scale(self, scale: Scale, points: [Point]) -> List<SegmentKey> {
+  claim every key in result {
+    any point in points { @is_tied_near(key, point) }
+  }
+
+  claim every key: SegmentKey, point: Point {
+    if points.has(point)
+        and @is_tied_near(key, point)
+        and @is_filed_in(key, scale.square_of(point)) {
+      result.has(key)
+    }
+  }
+
+  groups = points.group_by(point => scale.square_of(point))
+  var keys = List<SegmentKey>()
+  for square, inside in groups {
+    invariant every key in keys {
+      any point in points { @is_tied_near(key, point) }
+    }
+
+    invariant every key: SegmentKey, point: Point {
+      if points.has(point)
+          and @is_tied_near(key, point)
+          and @is_filed_in(key, scale.square_of(point)) {
+        keys.has(key) or _rest.has(scale.square_of(point))
+      }
+    }
+
+    prove every point: Point {
+      inside.has(point) == (points.has(point) and scale.square_of(point) == square)
+    }
+
+    keys.append(@ties_in_square(square, inside))
+  }
+
+  keys
+}
+
+fn State.ties_in_square(self, square: Square, points: [Point]) -> List<SegmentKey> {
+  claim every key: SegmentKey {
+    result.has(key)
+      == (@is_filed_in(key, square) and any point in points { @is_tied_near(key, point) })
+  }
+
+  @segments.all_with_key(it => it.tie, square).keys().filter(key => {
+    saved = @segments.get(key) else panic("an index has only stored rows")
+    points.any(point => ties.is_near(saved.outcome, point))
+  })
 }
 
 pub const database = saved_state.Database<State>.new()

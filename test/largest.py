@@ -62,6 +62,13 @@ def log_in():
     token = call("POST", "/login", {"name": "admin", "password": "a long password"})["token"]
 
 
+def register(name, points):
+    """Sends the longest list, with the longest ids."""
+    manholes = [{"id": f"{name}-{i}".ljust(100, "m"), "x": round(x, 3), "y": round(y, 3)}
+                for i, (x, y) in enumerate(points)]
+    assert call("POST", "/manholes", {"manholes": manholes})["added"] == ROWS
+
+
 def survey(ends):
     """The largest file, whose row i has the longest id and the six numbers in ends(i)."""
     rows = (f"S{i:099},{','.join(map(str, ends(i)))},200,".ljust(400, "n") for i in range(ROWS))
@@ -104,8 +111,7 @@ def main():
     try:
         log_in()
         for y in (4_500_000, 4_500_050):
-            manholes = [{"id": f"M{y}-{i:091}", "x": i * 50, "y": y} for i in range(ROWS)]
-            assert call("POST", "/manholes", {"manholes": manholes})["added"] == ROWS
+            register(f"M{y}", ((i * 50, y) for i in range(ROWS)))
 
         # The server is killed while it's still checking these.
         sound = survey(lambda i: (i * 50 + 0.25, 4_500_000, 98, i * 50, 4_500_050.25, 97))
@@ -132,6 +138,17 @@ def main():
         hub = call("GET", "/uploads/hub/segments/2")["downstream"]["proposed"][0]["id"]
         call("POST", f"/manholes/{hub}/confirm", b"")
         wait_for("hub", "accepted", ROWS)
+
+        # Every segment is held at both ends, and a full list then ends each tie.
+        for side in (-1, 1):
+            register(f"T{side}", ((i * 50, 100 + side * 0.3) for i in range(ROWS)))
+        tied = survey(lambda i: (i // 2 * 100, 100, 98, i // 2 * 100 + 50, 100, 97))
+        assert call("PUT", "/uploads/tied", tied, 201)["counts"]["held"] == ROWS
+        register("T0", ((i * 50 + 0.1, 100) for i in range(ROWS)))
+        server.kill()
+        server.wait()
+        server = start(ground.server_port)
+        wait_for("tied", "accepted", ROWS)
 
         server.terminate()
         assert server.wait(30) == 0, "the server didn't stop cleanly"
