@@ -6,6 +6,7 @@ import tasks
 import server/access_test { Customer }
 import server/fakes
 import server/request_search
+import server/rules
 import server/scenarios {
   FakeResponse, PeerRequest, PeerResponse, Peers, becomes_true, checkpoint, peer_address, set_peer,
   Reply, TestClient, anonymous, as_user, kill, power_loss, start, wait,
@@ -33,14 +34,12 @@ FakeTerrain is Peers {
 
 with scenarios, Peers = FakeTerrain {}
 
-fn with_server(scene: fn()) {
-  variables: [Str] = [
-    "ADMIN_NAME=admin",
-    "ADMIN_PASSWORD=admin password",
-    "ELEVATION_URL={peer_address("elevation")}",
-  ]
+fn usual_settings() -> List<Text> {
+  ["ADMIN_NAME=admin", "ADMIN_PASSWORD=admin password", "ELEVATION_URL={peer_address("elevation")}"]
+}
 
-  scenarios.run(main, settings: variables, scene)
+fn with_server(scene: fn()) {
+  scenarios.run(main, settings: usual_settings().map(it => it[..]), scene)
 }
 
 fn log_in(name: Str) -> TestClient {
@@ -714,6 +713,39 @@ test "a tie doesn't wait for the elevation service to take in a manhole" {
     register(reviewer, [("D", "50.3", "0")])
     wait(1s)
     expect tie_of(crew) == ["B", "C", "D"]
+  })
+}
+
+// Leaves S1 as a release did that didn't snap ties again, with a list that lacks D and no job.
+fn drop_d_from_tie() {
+  with saved_state.Store = database.open(), settings.Given = settings.give(standards.Standards {}) {
+    database.change(rules.no_caller(), (state, _) => {
+      _ = state.segments.update(("elm", 2), saved => {
+        if edit saved.outcome is :pending(pending) and edit pending.downstream is :tied(sites) {
+          sites.retain(site => site.id != "D")
+        }
+      })
+    })
+  }
+}
+
+fn main_or_old_release() -> u8 {
+  if Env.get("OLD_RELEASE") != "yes" { return main() }
+  drop_d_from_tie() catch _ { panic("the store can be changed") }
+  0
+}
+
+test "a tie that was saved out of date is snapped again when the service starts" {
+  scenarios.run(main_or_old_release, settings: usual_settings().map(it => it[..]), () => {
+    admin = log_in("admin")
+    register(admin, [("A", "0", "0"), ("B", "50", "0.3"), ("C", "50", "-0.3"), ("D", "50.3", "0")])
+    _ = upload(admin, "elm", [from_a_to("50", "0")])
+    start(["OLD_RELEASE=yes"])
+    wait(1s)
+
+    start(["OLD_RELEASE=no"])
+    wait(2s)
+    expect tie_of(admin) == ["B", "C", "D"]
   })
 }
 
