@@ -38,5 +38,6 @@
 - A proposal that's made after the endpoint's row counts too, but is listed with it only once its segment is snapped again, as when one of its earlier proposals is decided.
 - A decision on a proposal is final, but a later upload can propose the same place again. A proposal stays open even if its segments have been rejected.
 - A reviewer can choose only among the tied manholes, and the choice gives way if a closer one is added before the segment is accepted.
+- Each start of the service snaps again any tie that's out of date, such as one that an earlier release saved.
 - A reviewer's choice stands against a later manhole that's just as close.
 - A manhole that's registered or confirmed within a tied end's own tolerance has both ends of that segment snapped again a moment later, even while the elevation service fails. Until then, a reviewer chooses from the old list. Registering doesn't by itself change any other waiting segment.

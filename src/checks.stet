@@ -2,15 +2,17 @@
 // for it, so a crash or an outage of the elevation service only delays a segment.
 import json { Json }
 import settings
+import tasks
 import server/http
 import server/jobs
+import server/rules
 import server/saved_state { Tx }
 import server/store
 import ./deciding { is_stranded }
 import ./elevation { Grounds }
 import ./geometry { Point }
 import ./network
-import ./segment { SegmentKey }
+import ./segment { SegmentKey, Status }
 import ./state { State, database }
 
 const batch_size = 100
@@ -55,6 +57,22 @@ pub fn add_jobs(edit router: http.Router<Text>) {
   router.background(
     () => Resnaps {}.run(database, :exact, _ => some(Grounds.empty()), save, options)
   )
+  router.background(() => resnap_stale_ties())
+}
+
+// A tie may be out of date with no job, if it was saved by a release that didn't snap ties again.
+fn resnap_stale_ties() {
+  held = database.state().segments.all_with_key(it => it.status, Status.held.name).keys()
+  for keys in held.chunks(batch_size) {
+    stale = keys.filter(key => network.may_be_stale(database.state(), key))
+    if not stale.is_empty() {
+      database.change(rules.no_caller(), (state, tx) => {
+        schedule(edit state.queued, edit tx, stale, :resnap)
+      })
+    }
+
+    if not tasks.yield_now() { return }
+  }
 }
 
 // Uploads take turns, so a large one doesn't hold up the others.

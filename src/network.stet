@@ -234,3 +234,17 @@ fn place_again(state: State, point: Point, tolerance: Distance, was: Placement) 
 
   place(point, tolerance, state.sites_near(point, tolerance, :existing), was.choice())
 }
+
+// Whether snapping a tied end again would give it another list, if only in its order.
+pub fn may_be_stale(state: State, key: SegmentKey) -> Bool {
+  claim if deciding.has_stale_tie(state, key) { result }
+
+  saved = state.segments.get(key) else panic("a segment is never removed")
+  :pending(Pending { survey, criteria, upstream, downstream }) = saved.outcome else return false
+  tie_would_change(state, survey.upstream.at, criteria.tolerance, upstream)
+    or tie_would_change(state, survey.downstream.at, criteria.tolerance, downstream)
+}
+
+fn tie_would_change(state: State, point: Point, tolerance: Distance, was: Placement) -> Bool {
+  was is :tied(_) and place_again(state, point, tolerance, was) != was
+}
