@@ -91,6 +91,13 @@ def wait_for(upload, status, count):
         time.sleep(0.1)
 
 
+def wait_for_tie(segment, count):
+    deadline = time.monotonic() + 60
+    while len(call("GET", segment)["upstream"]["tied"]) != count:
+        assert time.monotonic() < deadline, f"{segment} has a tie that's out of date"
+        time.sleep(0.1)
+
+
 def cost_of_packed(elevation_port, tolerance):
     """The CPU time that a new server takes for that file, which other load hardly changes."""
     before = os.times().children_user
@@ -149,6 +156,14 @@ def main():
         server.wait()
         server = start(ground.server_port)
         wait_for("tied", "accepted", ROWS)
+
+        # A full list at one position joins a whole batch of ties, which one change can't hold.
+        call("POST", "/manholes", {"manholes": [{"id": id, "x": 0, "y": 200} for id in "PQ"]})
+        rows = "".join(f"S{i},0,200,98,0.1,100,97,200,\n" for i in range(100))
+        call("PUT", "/uploads/pile", (HEADER + rows).encode(), 201)
+        register("P", [(0, 200)] * ROWS)
+        for row in range(2, 102):
+            wait_for_tie(f"/uploads/pile/segments/{row}", ROWS + 2)
 
         server.terminate()
         assert server.wait(30) == 0, "the server didn't stop cleanly"
