@@ -54,9 +54,7 @@ pub fn Queued.empty() -> Queued { Queued {} }
 pub fn add_jobs(edit router: http.Router<Text>) {
   options = jobs.Options { give_up: :not_ever }
   router.background(() => Checks {}.run(database, :one_peer, fetch_grounds, save, options))
-  router.background(
-    () => Resnaps {}.run(database, :exact, _ => some(Grounds.empty()), save, options)
-  )
+  router.background(() => Resnaps {}.run(database, :exact, should_split, resnap, options))
   router.background(() => resnap_stale_ties())
 }
 
@@ -114,6 +112,11 @@ fn add_batch(edit queued: Queued, edit tx: Tx, keys: [SegmentKey], work: Work) {
   queued.cell.put(0, proof_only(queued.keys().union(SpecSet.of(keys))))
 }
 
+// The change that saves a job's result removes the job, so each has to begin with this.
+fn end_job(edit queued: Queued, batch: Batch) {
+  queued.cell.put(0, proof_only(queued.keys().difference(SpecSet.of(batch.segments))))
+}
+
 spec fn Queued.has_gained(self, before: Queued, keys: [SegmentKey]) -> Bool {
   every key: SegmentKey {
     @keys().has(key) == (before.keys().has(key) or keys.has(key))
@@ -161,8 +164,7 @@ fn save(edit state: State, edit tx: Tx, batch: Batch, answer: Grounds?) {
   claim every key: SegmentKey { not is_stranded(state, key) or is_stranded(old state, key) }
   claim network.only_advances(old state, state)
 
-  // This change removes the job, whatever the loop does.
-  state.queued.cell.put(0, proof_only(state.queued.keys().difference(SpecSet.of(batch.segments))))
+  end_job(edit state.queued, batch)
 
   grounds = answer else Grounds.empty()
   var unmeasured = List<SegmentKey>()
@@ -182,4 +184,18 @@ fn save(edit state: State, edit tx: Tx, batch: Batch, answer: Grounds?) {
   split_at = if answer is none { unmeasured.size / 2 } else { 0 }
   schedule(edit state.queued, edit tx, unmeasured[..split_at])
   schedule(edit state.queued, edit tx, unmeasured[split_at..])
+}
+
+// A tie can list any number of manholes, so a batch that has failed may be too much for one change.
+fn should_split(job: jobs.Job<Batch>) -> Bool {
+  job.earlier_tries > 0 and job.value.segments.size > 1
+}
+
+fn resnap(edit state: State, edit tx: Tx, batch: Batch, splits: Bool) {
+  if not splits { return save(edit state, edit tx, batch, Grounds.empty()) }
+
+  end_job(edit state.queued, batch)
+  half = batch.segments.size / 2
+  schedule(edit state.queued, edit tx, batch.segments[..half], :resnap)
+  schedule(edit state.queued, edit tx, batch.segments[half..], :resnap)
 }
