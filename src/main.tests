@@ -766,16 +766,97 @@ test "a survey that meets a tie just as it grows lists the whole of it" {
   })
 }
 
-test "a reviewer can reject a held segment, and no other" {
+fn reject(client: TestClient, row: Int, note: Str = "Survey it again.") -> Reply {
+  client.post("/uploads/elm/segments/{row}/reject", json.object().put("note", note).finish())
+}
+
+test "a reviewer can reject a held segment" {
   on_the_street((crew, reviewer) => {
     _ = reviewer.post("/manholes", beside_b)
     _ = upload(crew, "elm", [a_to_tie, c_to_new])
-    note = `{"note":"Survey it again."}`
-    expect crew.post("/uploads/elm/segments/2/reject", note).status() == 403
-    expect reviewer.post("/uploads/elm/segments/3/reject", note).status() == 409
-    expect reviewer.post("/uploads/elm/segments/2/reject", note).status() == 200
+    expect reject(crew, 2).status() == 403
+    expect reject(reviewer, 2).status() == 200
     expect verdicts(crew) == ["by_reviewer", "awaiting_manhole"]
     expect segment(crew, 2).text_at("detail") == "Survey it again."
+  })
+}
+
+// While it has the gap, it fails any call that asks about (100, 0).
+shared type GappedTerrain { has_gap: Bool = true, gap_calls: Int = 0 }
+
+GappedTerrain is Peers {
+  fn respond(edit self, request: PeerRequest) -> FakeResponse {
+    question = json.try_decode<Question>(request.body) else panic("that isn't a list of points")
+    if question.points.has(Point { x: 100, y: 0 }) {
+      @gap_calls += 1
+      if @has_gap { return FakeResponse { status: 500 } }
+    }
+
+    FakeResponse { body: "\{\"elevations\":[{question.points.map(_ => "100").join(",")}]}" }
+  }
+}
+
+fn GappedTerrain.fill_gap(edit self) { @has_gap = false }
+
+test "a reviewer can end the wait for a point that the elevation service always fails"
+    with Peers = GappedTerrain {} {
+  on_the_street((crew, reviewer) => {
+    _ = upload(crew, "elm", [from_a_to("50", "0"), "S2,50,0,98.2,100,0,97.9,200"])
+    wait(1m)
+    expect verdicts(crew) == ["accepted", "awaiting_elevation"]
+    expect conflict_code(resolve(reviewer, 3, `{"downstream":"C"}`)) == "not_held"
+    expect reject(crew, 3).status() == 403
+    expect reject(reviewer, 3, note: " ").status() == 400
+    expect reject(reviewer, 3, note: "outside the area").status() == 200
+    expect crew.get("/uploads/elm/rejected.csv").body
+      .contains("3,S2,50,0,98.2,100,0,97.9,200,by_reviewer,outside the area")
+
+    calls = Peers.gap_calls
+    Peers.fill_gap()
+    wait(30m)
+    expect verdicts(crew) == ["accepted", "by_reviewer"]
+    expect Peers.gap_calls == calls
+    for row in [2, 3] {
+      expect conflict_code(reject(reviewer, row)) == "decided"
+      expect conflict_code(resolve(reviewer, row, `{"downstream":"B"}`)) == "not_held"
+    }
+  })
+}
+
+test "a segment that's rejected while it awaits a manhole leaves its proposal open" {
+  with_only_a((crew, reviewer) => {
+    _ = upload(crew, "elm", [from_a_to("50", "0")])
+    proposal = proposal_of(crew, 2)
+    expect conflict_code(resolve(reviewer, 2, `{"downstream":"A"}`)) == "not_held"
+    expect reject(reviewer, 2).status() == 200
+    expect crew.get(proposal).text_at("status") == "proposed"
+    expect reviewer.post("{proposal}/confirm", "").status() == 200
+    expect verdicts(crew) == ["by_reviewer"]
+  })
+}
+
+test "when a rejection meets the segment's own check, one decides, and the reply says which" {
+  on_the_street((crew, reviewer) => {
+    _ = upload(crew, "elm", [c_to_new])
+    (proposal, admin) = (proposal_of(crew, 2), log_in("admin"))
+    set_peer("elevation", :slow(500ms))
+    delay = each(0ms, 250ms, 1s)
+    (_, reply) = simulate(
+      only: [],
+      () => tasks.all(
+        () => admin.post("{proposal}/confirm", ""),
+        () => {
+          wait(delay)
+          reject(reviewer, 2)
+        },
+      ),
+    )
+
+    if reply.status() == 200 {
+      expect verdicts(crew) == ["by_reviewer"]
+    } else {
+      expect conflict_code(reply) == "decided" and verdicts(crew) == ["accepted"]
+    }
   })
 }
 
