@@ -1125,7 +1125,9 @@ type Action =
   | confirm(pick: u8)
   | reject(pick: u8)
   | settle_tie(pick: u8)
-  | refuse_tie(pick: u8)
+  | refuse_waiting(pick: u8)
+  | refuse_any(pick: u8)
+  | refuse_at_once(pick: u8)  // It's surveyed again, and is refused before the ground is known.
   | crash
 
 fn picked<T: Copy>(options: [T], pick: u8) -> T? {
@@ -1250,10 +1252,20 @@ fn upload_to_both(client: TestClient, edit plain: Model, sketches: [Sketch]) {
   expect_agreement(client, plain)
 }
 
+fn refuse_in_both(client: TestClient, edit entry: Entry) {
+  path = "/uploads/{entry.upload}/segments/{entry.row}/reject"
+  reply = client.post(path, `{"note":"Survey it again."}`)
+  if entry.verdict is :waiting {
+    expect reply.status() == 200
+    entry.verdict = :rejected("by_reviewer", "Survey it again.")
+  } else {
+    expect conflict_code(reply) == "decided"
+  }
+}
+
 fn act_on_both(client: TestClient, edit plain: Model, action: Action) {
-  held = List
-    .filled_by(plain.entries.size, index => index)
-    .filter(index => plain.entries[index].status() == "held")
+  indexes = List.filled_by(plain.entries.size, index => index)
+  held = indexes.filter(index => plain.entries[index].status() == "held")
   match action {
     :register(spot) => register_in_both(client, edit plain, spot)
     :survey(sketches, meanwhile) => {
@@ -1291,11 +1303,16 @@ fn act_on_both(client: TestClient, edit plain: Model, action: Action) {
         == 200
       entry.choose(side, hole)
     }
-    :refuse_tie(pick) => {
-      edit entry = plain.entries[picked(held, pick) else return]
-      path = "/uploads/{entry.upload}/segments/{entry.row}/reject"
-      expect client.post(path, `{"note":"Survey it again."}`).status() == 200
-      entry.verdict = :rejected("by_reviewer", "Survey it again.")
+    :refuse_waiting(pick) => {
+      waiting = indexes.filter(index => plain.entries[index].verdict is :waiting)
+      refuse_in_both(client, edit plain.entries[picked(waiting, pick) else return])
+    }
+    :refuse_any(pick) =>
+      refuse_in_both(client, edit plain.entries[picked(indexes, pick) else return])
+    :refuse_at_once(pick) => {
+      sketch = picked(plain.entries, pick)?.sketch else return
+      upload_to_both(client, edit plain, [sketch])
+      refuse_in_both(client, edit plain.entries[indexes.size])
     }
     :crash => {
       kill()
@@ -1356,7 +1373,7 @@ fn any_sketch(edit rng: random.Rng) -> Sketch {
 
 fn any_action(edit rng: random.Rng) -> Action {
   pick = u8(rng.below(256))
-  match rng.below(16) {
+  match rng.below(18) {
     0 => :register(any_spot(edit rng))
     1..=4 => {
       meanwhile = if rng.chance(0.3) { some(any_spot(edit rng)) } else { none }
@@ -1372,7 +1389,9 @@ fn any_action(edit rng: random.Rng) -> Action {
     8..=10 => :confirm(pick)
     11 => :reject(pick)
     12..=14 => :settle_tie(pick)
-    else => :refuse_tie(pick)
+    15 => :refuse_waiting(pick)
+    16 => :refuse_any(pick)
+    else => :refuse_at_once(pick)
   }
 }
 
