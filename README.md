@@ -16,7 +16,7 @@ An HTTP service that rebuilds a city's sewer network from field surveys. Crews u
 | `MIN_SLOPES` | `100:2,150:1,200:0.4,` … `900:0.046`, in src/standards.stet | Diameters in mm, each with its minimum slope in percent. A size in between has the narrower one's slope, and one below them all is rejected |
 | `HOST`, `PORT`, `DATA` | `127.0.0.1`, `8080`, `data` | Where it listens, and its data folder |
 
-It calls `POST $ELEVATION_URL/elevations` with up to 200 points, as in `{"points":[{"x":0.000,"y":0.000}]}`, and expects `{"elevations":[100.25]}` in the same order. A `null`, or a height beyond ±9,000 m such as -9999, means that there's no data at that point, and its segments are rejected. After any other failure they wait, and the call is tried again. One that keeps failing is split in two, unless the service is off or busy, so that a point that it refuses holds up only its own segments.
+It calls `POST $ELEVATION_URL/elevations` with up to 200 points, as in `{"points":[{"x":0.000,"y":0.000}]}`, and expects `{"elevations":[100.25]}` in the same order. A `null`, or a height beyond ±9,000 m such as -9999, means that there's no data at that point, and its segments are rejected. No error means that, whatever its status. After any failure the segments wait, and the call is tried again until it works or a reviewer rejects them. One that keeps failing is split in two, unless the service is off or busy, so that a point that it refuses holds up only its own segments.
 
 ## A first survey
 
@@ -64,7 +64,7 @@ The roles are `crew`, `reviewer` and `admin`, and each can do all that the one b
 | `POST /manholes` | reviewer | Registers up to 10,000 existing manholes, all or none |
 | `POST /manholes/ID/confirm`, `…/reject` | reviewer | Decides a proposal. Confirming answers 409 `too_close`, and names the nearest manhole, if an existing one is within the tolerance or exactly at it. Reject the proposal then, and its ends snap to the manholes in their reach |
 | `POST /uploads/ID/segments/ROW/resolve` | reviewer | Settles a tie, with a manhole's id in `upstream`, `downstream` or both |
-| `POST /uploads/ID/segments/ROW/reject` | reviewer | Rejects a held segment, with a `note` |
+| `POST /uploads/ID/segments/ROW/reject` | reviewer | Rejects a segment that's `held`, `awaiting_manhole` or `awaiting_elevation`, with a `note`. Its proposals stay open. One that's accepted or rejected answers 409 `decided` |
 | `GET /members` | reviewer | Lists the accounts |
 | `POST /members`, `POST /members/ID/disable` | admin | Adds an account with a `name`, `password` and `role`, or disables one |
 
@@ -75,7 +75,7 @@ These take the libraries' word for how tables, jobs and HTTP calls work.
 **For every route and job:**
 - No accepted pipe has an end that moved farther than the tolerance, flows uphill, falls less than its minimum slope, or has an invert above the ground minus the cover. No end of a waiting segment is beyond the tolerance either.
 - A segment's measurements are the numbers in its own row's cells. They and its standards stay the same from its upload to its acceptance.
-- A pipe is accepted only on the nearest existing manholes. If another is as close, a reviewer chose this one, from those that were listed as tied. Only a reviewer rejects a segment by hand, and only a held one.
+- A pipe is accepted only on the nearest existing manholes. If another is as close, a reviewer chose this one, from those that were listed as tied. Only a reviewer rejects a segment by hand, and only a waiting one. That they can reject any waiting one, and that its ground is no longer asked for, is only tested.
 - No waiting segment is stranded. Each has a job, is held for a reviewer, or waits only for proposals that are still open. The proof counts a segment as having a job from when `add_batch` adds one until `end_job` ends it. That jobs run, are tried until they succeed, and aren't held up by another segment's point, is only tested.
 - No proposal is confirmed while an existing manhole is within the tolerance that's set then. That any other can be confirmed, and which manhole a refusal names, is only tested.
 - No change leaves a tied end with a list other than its nearest existing manholes, unless its segment has a job, and a job that's saved puts the list right. That this takes only a moment, even in an outage of the elevation service, is only tested.

@@ -839,7 +839,9 @@ test "when a rejection meets the segment's own check, one decides, and the reply
   on_the_street((crew, reviewer) => {
     _ = upload(crew, "elm", [c_to_new])
     (proposal, admin) = (proposal_of(crew, 2), log_in("admin"))
-    set_peer("elevation", :slow(500ms))
+
+    // It isn't called if the rejection is first.
+    set_peer("elevation", :slow(500ms), optional: true)
     delay = each(0ms, 250ms, 1s)
     (_, reply) = simulate(
       only: [],

@@ -124,11 +124,14 @@ data Choices is Json { upstream: Text?, downstream: Text? }
 
 fn resolve(caller: Staff<Text>, request: Request, id: Str, row: Int, choices: Choices) -> Response {
   error.check(choices.upstream is not none or choices.downstream is not none, "choose a manhole")
-  review(caller, request, (id, row), held => :pending(Pending {
-    ..held,
-    upstream: with_choice(held.upstream, choices.upstream),
-    downstream: with_choice(held.downstream, choices.downstream),
-  }))
+  review(caller, request, (id, row), was => match was {
+    :pending(held) if was.status() is :held => :pending(Pending {
+      ..held,
+      upstream: with_choice(held.upstream, choices.upstream),
+      downstream: with_choice(held.downstream, choices.downstream),
+    })
+    else => fail error.conflict("that segment isn't held", code: "not_held")
+  })
 }
 
 fn with_choice(placement: Placement, id: Text?) -> Placement {
@@ -140,28 +143,27 @@ type Note = Text where not it.is_blank() and it.size <= 1_000
 data Refusal is Json { note: Note }
 
 fn reject(caller: Staff<Text>, request: Request, id: Str, row: Int, refusal: Refusal) -> Response {
-  review(caller, request, (id, row), _ => :rejected(:by_reviewer(refusal.note)))
+  review(caller, request, (id, row), was => match was {
+    :pending(_) => :rejected(:by_reviewer(refusal.note))
+    else => fail error.conflict("that segment is already {was.status()}", code: "decided")
+  })
 }
 
-// Saves a reviewer's decision on a held segment.
+// Saves a reviewer's decision on a segment.
 fn review(
   caller: Staff<Text>,
   request: Request,
   key: SegmentKey,
-  decide: pure fn(Pending) -> Outcome fails error.Error,
+  decide: pure fn(Outcome) -> Outcome fails error.Error,
 ) -> Response {
   database.write(request, caller, (state, tx) => {
     saved = error.found(state.segments.get(key))
-    if saved.outcome is :pending(held) and saved.outcome.status() is :held {
-      reviewed = Segment { ..saved, outcome: decide(held), reviewed_by: tx.user_id }
-      state.segments.put(key, reviewed)
-      if reviewed.outcome.status() is :awaiting_elevation {
-        checks.schedule(edit state.queued, edit tx, [key])
-      }
-
-      return http.json_of(200, view(key, reviewed))
+    reviewed = Segment { ..saved, outcome: decide(saved.outcome), reviewed_by: tx.user_id }
+    state.segments.put(key, reviewed)
+    if reviewed.outcome.status() is :awaiting_elevation {
+      checks.schedule(edit state.queued, edit tx, [key])
     }
 
-    fail error.conflict("that segment isn't held", code: "not_held")
+    http.json_of(200, view(key, reviewed))
   })
 }

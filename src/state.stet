@@ -384,7 +384,8 @@ pub State is saved_state.Stored {
       is_reviewed_right(was?.outcome, now?.outcome, by_reviewer)
     })
 
-    kept_chosen_in_review = tx.keeps_rule("only a reviewer settles a tie", chosen_in_review)
+    kept_chosen_in_review =
+      tx.keeps_rule("only a reviewer settles a tie, or rejects by hand", chosen_in_review)
     proved require kept_chosen_in_review
 
     // Segments are kept in memory, so one account mustn't be able to fill it.
@@ -443,9 +444,10 @@ fn State.is_best_site(self, site: Site, point: Point, tolerance: Distance, was: 
   })
 }
 
-// Whether any new choice, or rejection by hand, is a reviewer's decision on a tie.
+// Whether any new choice is a reviewer's, from a tie, and any rejection by hand is a reviewer's, of
+// a waiting segment.
 fn is_reviewed_right(was: Outcome?, now: Outcome?, by_reviewer: Bool) -> Bool {
-  if now is some(:rejected(:by_reviewer(_))) { return by_reviewer and was?.status() == :held }
+  if now is some(:rejected(:by_reviewer(_))) { return by_reviewer and was is some(:pending(_)) }
 
   (before, after) = (ends_of(was), ends_of(now))
   is_chosen_right(before?.0, after?.0, by_reviewer)

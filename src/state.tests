@@ -228,8 +228,8 @@ test "a segment keeps its row's measurements, and its first criteria" {
   expect step_refusal(:admin, pending, :pending(altered)) == rule
 }
 
-test "only a reviewer settles a tie" {
-  rule = "only a reviewer settles a tie"
+test "only a reviewer settles a tie, or rejects by hand" {
+  rule = "only a reviewer settles a tie, or rejects by hand"
   (b, b2) = (site_at("B", 50), site_at("B2", 50.6))
   (held, settled) = (pending_to(50.3, :tied([b, b2])), pending_to(50.3, :chosen(b)))
   expect step_refusal(:reviewer, held, :pending(settled)) == ""
@@ -240,7 +240,8 @@ test "only a reviewer settles a tie" {
   expect step_refusal(:reviewer, untied, :pending(settled)) == rule
 
   refused = Outcome.rejected(:by_reviewer("Survey it again."))
-  expect step_refusal(:reviewer, held, refused) == ""
-  expect step_refusal(:crew, held, refused) == rule
-  expect step_refusal(:reviewer, untied, refused) == rule
+  for waiting in [held, untied, pending_to(100, :proposed([site_at("P", 100)]))] {
+    expect step_refusal(:reviewer, waiting, refused) == ""
+    expect step_refusal(:crew, waiting, refused) == rule
+  }
 }
