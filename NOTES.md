@@ -1,12 +1,7 @@
 # Notes
 
 ## Open questions
-- **What are the city's numbers?** SPEC.md gives no tolerance, cover or minimum slopes, so they're settings. The defaults are common design values, and an engineer should confirm them.
-- **Is cover measured to the invert, or to the top of the pipe?** SPEC.md says the invert, and that's what is checked. So a wide pipe can pass with its top above the ground.
-- **Which length is a slope taken over?** It's the horizontal distance between the two manholes, after snapping, since that's the pipe that joins the network.
-- **What should a second survey of a pipe do?** One with the same id, manholes, diameter and inverts is rejected as a duplicate. One that differs in any of those is added beside the first, since twin pipes exist. That goes for an invert that's 1 mm off, and for the same pipe with its ends swapped. Nothing corrects or removes an accepted pipe or a manhole.
-- **May several manholes be registered at one position?** They may, and each end near them is held with all of them listed. If a city's list has 50 at a placeholder such as 0,0, a full file of rows there keeps about 100 MB of memory, and with 200 it's refused. Such a list could be refused.
-- **Who can shut out an admin, or reset a forgotten password?** Nobody. An admin can't disable themselves or another admin, and a member who forgets a password needs a new account.
+None.
 
 ## Rules that must always hold
 1. A snapped endpoint never moves farther than the tolerance.
@@ -33,6 +28,7 @@
 - A segment is judged by the settings at the time of its upload, and a confirmation by the tolerance at the time of confirming.
 - A pending segment is snapped again just before it's accepted, so a manhole that was added meanwhile can take an end, or make a tie.
 - While the elevation service fails, segments wait for as long as it takes, or until a reviewer rejects them. Tries are at most ten minutes apart.
+- A second survey of a pipe is rejected as a duplicate if it has the same id, manholes, diameter and inverts. One that differs in any of those, even by 1 mm or with its ends swapped, is added beside the first.
 - A rejected segment has one reason, which is the first that was found.
 - An endpoint with no manhole waits until every proposal within the tolerance is decided, and is then snapped like any other. Its segment is rejected if that leaves no manhole within the tolerance.
 - A proposal that's made after the endpoint's row counts too, but is listed with it only once its segment is snapped again, as when one of its earlier proposals is decided.

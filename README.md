@@ -68,6 +68,13 @@ The roles are `crew`, `reviewer` and `admin`, and each can do all that the one b
 | `GET /members` | reviewer | Lists the accounts |
 | `POST /members`, `POST /members/ID/disable` | admin | Adds an account with a `name`, `password` and `role`, or disables one |
 
+## Limits
+
+- Cover is measured to the invert, so a wide pipe can pass with its top above the ground. Slope is taken over the horizontal distance between the two manholes.
+- Manholes may be registered at any distance from one another, even several at one position. Each end near such a position is held with all of them listed, which takes memory: about 100 MB for a full file and 50 manholes. With 200 the file is refused, but ties that are already held take in any number.
+- Nobody can disable an admin or reset a password. A member who forgets theirs needs a new account.
+- Nothing corrects or removes an accepted pipe or a manhole.
+
 ## What's proved
 
 These take the libraries' word for how tables, jobs and HTTP calls work.
