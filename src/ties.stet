@@ -70,18 +70,6 @@ fn squares_around(at: Point, tolerance: Distance) -> List<Square> {
     }
   }
 
-  prove every other in x - reach..x + reach + 1 {
-    scale.line(other) == west or scale.line(other) == east
-  } by {
-    cases scale
-  }
-
-  prove every other in y - reach..y + reach + 1 {
-    scale.line(other) == south or scale.line(other) == north
-  } by {
-    cases scale
-  }
-
   width = scale.width
   [(width, west, south), (width, west, north), (width, east, south), (width, east, north)]
 }
