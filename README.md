@@ -85,7 +85,7 @@ These take the libraries' word for how tables, jobs and HTTP calls work.
 - A pipe is accepted only on the nearest existing manholes. If another is as close, a reviewer chose this one, from those that were listed as tied. Only a reviewer rejects a segment by hand, and only a waiting one. That they can reject any waiting one, and that its ground is no longer asked for, is only tested.
 - No waiting segment is stranded. Each has a job, is held for a reviewer, or waits only for proposals that are still open. The proof counts a segment as having a job from when `add_batch` adds one until `end_job` ends it. That jobs run, are tried until they succeed, and aren't held up by another segment's point, is only tested.
 - No proposal is confirmed while an existing manhole is within the tolerance that's set then. That any other can be confirmed, and which manhole a refusal names, is only tested.
-- No change leaves a tied end with a list other than its nearest existing manholes, unless its segment has a job, and a job that's saved puts the list right. That this takes only a moment, even in an outage of the elevation service, is only tested.
+- No change leaves a tied end with a list other than its nearest existing manholes, unless its segment has a job, and checking the segment puts the list right. That this takes only a moment, even in an outage of the elevation service, and that a start mends the lists that an earlier release left, is only tested.
 - Only a reviewer or an admin makes a manhole exist. No manhole is moved or removed, no upload or segment is removed, and an acceptance or a rejection is final.
 
 **Of an upload:**
