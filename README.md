@@ -16,7 +16,7 @@ An HTTP service that rebuilds a city's sewer network from field surveys. Crews u
 | `MIN_SLOPES` | `100:2,150:1,200:0.4,` … `900:0.046`, in src/standards.stet | Diameters in mm, each with its minimum slope in percent. A size in between has the narrower one's slope, and one below them all is rejected |
 | `HOST`, `PORT`, `DATA` | `127.0.0.1`, `8080`, `data` | Where it listens, and its data folder |
 
-It calls `POST $ELEVATION_URL/elevations` with up to 200 points, as in `{"points":[{"x":0.000,"y":0.000}]}`, and expects `{"elevations":[100.25]}` in the same order. A `null`, or a height beyond ±9,000 m such as -9999, means that there's no data at that point, and its segments are rejected. No error means that, whatever its status. After any failure the segments wait, and the call is tried again until it works or a reviewer rejects them. One that keeps failing is split in two, unless the service is off or busy, so that a point that it refuses holds up only its own segments.
+It calls `POST $ELEVATION_URL/elevations` with up to 200 points, as in `{"points":[{"x":0.000,"y":0.000}]}`, and expects `{"elevations":[100.25]}` in the same order. A `null`, or a height beyond ±9,000 m such as -9999, means that there's no data at that point, and its segments are rejected. An error never means "no data", whatever its status. After any failure the segments wait, and the call is tried again until it works or a reviewer rejects them. A call that keeps failing is split in two, unless the service is off or busy, so that a point that it refuses holds up only its own segments.
 
 ## A first survey
 
