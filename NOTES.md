@@ -1,7 +1,7 @@
 # Notes
 
 ## Open questions
-None.
+- Should a conflicting segment's ground be fetched again when its last conflict goes? A street may have been regraded while it waited. For now it keeps the ground that it shows, as it does for a reviewer's decision, so that an outage can't delay it.
 
 ## Rules that must always hold
 1. A snapped endpoint never moves farther than the tolerance.
@@ -9,12 +9,15 @@ None.
 3. No accepted segment flows uphill, or falls less than the minimum slope for its diameter.
 4. No accepted invert is above the ground at its manhole minus the required cover.
 5. A proposed manhole joins the network only when a reviewer confirms it.
-6. Nothing that a crew uploaded is lost: the file is kept as it was sent, and each of its segments is accepted, rejected with a reason, or still waiting.
+6. Nothing that a crew uploaded is lost: the file is kept as it was sent, and each of its segments is accepted, superseded, retired, rejected with a reason, or still waiting.
 7. A waiting segment is never stranded: either a reviewer has a decision to make on it, or the service is taking it further.
 8. A segment is judged by its own row's numbers, the standards for its diameter and the ground at its own manholes, and the reason for a rejection is true.
 9. Confirming a proposal never puts a manhole within the tolerance of an existing one.
 10. A tied end is never left with a list other than the existing manholes that are nearest to it.
 11. A reviewer can end any segment's wait, and that rejection is final.
+12. No pipe joins the network beside another between the same two manholes unless a reviewer decided that it should.
+13. A pipe leaves the network only by a reviewer's decision, and its record is kept.
+14. A replacement never leaves both pipes in the network, or neither, whatever else happens at that moment.
 
 ## Other rules
 - A bad row is rejected alone. A file is refused whole, and isn't kept, if it isn't CSV, lacks or repeats a column, or has no segments or too many.
@@ -28,12 +31,17 @@ None.
 - A segment is judged by the settings at the time of its upload, and a confirmation by the tolerance at the time of confirming.
 - A pending segment is snapped again just before it's accepted, so a manhole that was added meanwhile can take an end, or make a tie.
 - While the elevation service fails, segments wait for as long as it takes, or until a reviewer rejects them. Tries are at most ten minutes apart.
-- A second survey of a pipe is rejected as a duplicate if it has the same id, manholes, diameter and inverts. One that differs in any of those, even by 1 mm or with its ends swapped, is added beside the first.
+- A second survey of a pipe is rejected as a duplicate if an accepted pipe has the same id, manholes, diameter and inverts. One that differs in its id or numbers, even by 1 mm or with its ends swapped, is conflicting.
+- A conflicting segment is snapped again whenever it's judged again. It keeps its ground unless an end moves, and is then checked afresh, so it isn't a duplicate of a pipe at the manholes that it has left.
+- A decision that's both `no_conflict` and `outdated` answers `no_conflict`. In the moment between losing its last conflict and being judged again, a segment can still be accepted by `/keep-both`.
+- Replacing a whole upload goes by how things stood when the call began. It has every outdated conflicting segment of that upload snapped again, whether or not its id matches a pipe's.
+- An upload is earlier than another if it was saved first, whatever the clock said. Those from before there were conflicts go by their times.
+- A pipe that's taken out shows who did that as `reviewed_by`, and still shows what it `replaces`.
 - A rejected segment has one reason, which is the first that was found.
 - An endpoint with no manhole waits until every proposal within the tolerance is decided, and is then snapped like any other. Its segment is rejected if that leaves no manhole within the tolerance.
 - A proposal that's made after the endpoint's row counts too, but is listed with it only once its segment is snapped again, as when one of its earlier proposals is decided.
 - A decision on a proposal is final, but a later upload can propose the same place again. A proposal stays open even if its segments have been rejected.
 - A reviewer can choose only among the tied manholes, and the choice gives way if a closer one is added before the segment is accepted.
 - Each start of the service snaps again any tie that's out of date, such as one that an earlier release saved.
-- A reviewer's choice stands against a later manhole that's just as close.
+- A reviewer's choice stands against a later manhole that's just as close, so that doesn't make a conflicting segment outdated.
 - A manhole that's registered or confirmed within a tied end's own tolerance has both ends of that segment snapped again a moment later, even while the elevation service fails. Until then, a reviewer chooses from the old list. Registering doesn't by itself change any other waiting segment.
