@@ -4,7 +4,7 @@ import ./elevation { Grounds }
 import ./geometry { Distance, Point, distance_squared, lies_within }
 import ./pipes { Junction, Pipe, Side, Survey, has_defect, is_sound }
 import ./placement { Placement }
-import ./segment { Outcome, Pending, Rejection, Segment, SegmentKey }
+import ./segment { Contender, Outcome, Pending, Rejection, Segment, SegmentKey }
 import ./snapping { Site }
 import ./standards { Standards }
 import ./state { State }
@@ -70,10 +70,11 @@ pub spec fn End.belongs_at(self, state: State, now: Placement) -> Bool {
   }
 }
 
-// Whether `now` is what should become of the segment, duplicates aside.
+// Whether `now` is what should become of the segment, other pipes aside.
 pub spec fn is_right_outcome(state: State, was: Pending, grounds: Grounds, now: Outcome) -> Bool {
   match now {
     :pending(pending) => has_to_wait(state, was, grounds, pending)
+    :conflicting(_) => false
     :accepted(pipe) => is_right_pipe(state, was, grounds, pipe)
     :rejected(rejection) => is_true_reason(state, was, grounds, rejection)
   }
@@ -179,6 +180,49 @@ spec fn is_same_pipe(other: Segment?, id: Str, survey: Survey, from: Site, to: S
     and pipe.survey.downstream.invert == survey.downstream.invert
 }
 
+pub spec fn is_copy(other: Segment?, id: Str, pipe: Pipe) -> Bool {
+  is_same_pipe(other, id, pipe.survey, pipe.upstream.manhole, pipe.downstream.manhole)
+}
+
+pub spec fn repeats_a_pipe(state: State, id: Str, pipe: Pipe) -> Bool {
+  any key: SegmentKey { is_copy(state.segments.row(key), id, pipe) }
+}
+
+// Whether two pipes join the same two manholes, in either direction.
+pub spec fn are_parallel(one: Pipe, other: Pipe) -> Bool {
+  (from, to) = (one.upstream.manhole.id, one.downstream.manhole.id)
+  (from == other.upstream.manhole.id and to == other.downstream.manhole.id)
+    or (to == other.upstream.manhole.id and from == other.downstream.manhole.id)
+}
+
+// Whether `other` is an accepted pipe between this one's manholes.
+pub spec fn is_conflict(other: Segment?, pipe: Pipe) -> Bool {
+  other?.outcome is some(:accepted(rival)) and are_parallel(rival, pipe)
+}
+
+pub spec fn has_conflict(state: State, pipe: Pipe) -> Bool {
+  any key: SegmentKey { is_conflict(state.segments.row(key), pipe) }
+}
+
+// Whether `now` is what should become of a sound pipe, given those that are in the network.
+pub spec fn is_right_admission(
+  state: State,
+  id: Str,
+  was: Pending,
+  pipe: Pipe,
+  now: Outcome,
+) -> Bool {
+  match now {
+    :rejected(:duplicate(original)) => is_copy(state.segments.row(original), id, pipe)
+    :conflicting(contender) => contender.pipe == pipe
+      and contender.is_upstream_chosen == (was.upstream == :chosen(pipe.upstream.manhole))
+      and contender.is_downstream_chosen == (was.downstream == :chosen(pipe.downstream.manhole))
+      and has_conflict(state, pipe)
+      and not repeats_a_pipe(state, id, pipe)
+    else => now == :accepted(pipe) and not has_conflict(state, pipe)
+  }
+}
+
 // Whether `now` is what should become of a stored segment when it's checked.
 pub spec fn is_right_step(state: State, was: Segment, grounds: Grounds, now: Outcome) -> Bool {
   :pending(pending) = was.outcome else return now == was.outcome
@@ -189,15 +233,9 @@ pub spec fn is_right_step(state: State, was: Segment, grounds: Grounds, now: Out
         and is_sound(survey, pending.criteria, top, bottom)
         and is_same_pipe(state.segments.row(original), id, survey, top.manhole, bottom.manhole)
     }
-    :accepted(pipe) => is_right_outcome(state, pending, grounds, now) and every key: SegmentKey {
-      not is_same_pipe(
-        state.segments.row(key),
-        id,
-        survey,
-        pipe.upstream.manhole,
-        pipe.downstream.manhole,
-      )
-    }
+    :conflicting(Contender { pipe, .. }) | :accepted(pipe) => is_right_pipe(
+      state, pending, grounds, pipe,
+    ) and is_right_admission(state, id, pending, pipe, now)
     else => is_right_outcome(state, pending, grounds, now)
   }
 }
@@ -329,7 +367,7 @@ pub proof fn someone_has_the_next_step(state: State, key: SegmentKey, waiting: O
       if waiting.awaits(id) { state.manholes.row(id)?.status == :proposed }
     }
     :held => not has_stale_tie(state, key)
-    :accepted | :rejected => true
+    :conflicting | :accepted | :rejected => true
   }
 
   if waiting is :pending(pending) {

@@ -253,12 +253,12 @@ test "a snapped segment is checked against the ground at its own manholes" {
     ])
 
     expect verdicts(crew) == [
-      "accepted", "too_shallow", "too_flat", "accepted", "too_shallow", "accepted", "zero_length",
-      "no_ground",
+      "accepted", "too_shallow", "too_flat", "conflicting", "too_shallow", "conflicting",
+      "zero_length", "no_ground",
     ]
     expect segment(crew, 2).json_at("downstream.ground") == "99.950"
     expect segment(crew, 6).contains("downstream invert must be 1.000 m or more below")
-    expect crew.get("/segments?status=accepted").int_at("segments.size") == 3
+    expect crew.get("/segments?status=accepted").int_at("segments.size") == 1
   })
 }
 
@@ -268,7 +268,7 @@ test "a file that's mended and sent again doesn't double its pipes" {
     expect verdicts(crew) == ["accepted", "duplicate"]
 
     _ = upload(crew, "elm-2", [a_to_b, a_to_b.replace("S1", "its twin")])
-    expect verdicts(crew, "elm-2") == ["duplicate", "accepted"]
+    expect verdicts(crew, "elm-2") == ["duplicate", "conflicting"]
   })
 }
 
@@ -396,7 +396,7 @@ test "the standards come from settings, as they were at the upload" {
     _ = upload(crew, "oak", rows)
     wait(10s)
     expect verdicts(crew, "elm") == ["awaiting_manhole", "too_shallow", "too_flat"]
-    expect verdicts(crew, "oak") == ["accepted", "accepted", "accepted"]
+    expect verdicts(crew, "oak") == ["accepted", "conflicting", "conflicting"]
   })
 }
 
@@ -426,7 +426,7 @@ test "a confirmed manhole lets its segments be checked, and a rejected one rejec
 
     // Later surveys snap to the confirmed one, and propose the rejected one afresh.
     _ = upload(crew, "oak", ["S6,100,0,98,150.5,0,97,200", "S7,150,0,97,200,0,96,200"])
-    expect verdicts(crew, "oak") == ["accepted", "awaiting_manhole"]
+    expect verdicts(crew, "oak") == ["conflicting", "awaiting_manhole"]
   })
 }
 
@@ -925,7 +925,8 @@ test "a sheet that isn't mended is rejected again, for the same reasons" (slips:
     var file = csv.Writer.for_programs(',')
     for slip in slips { file.write_row(slip.cells()) }
     _ = upload(crew, "elm", [file.take_text(), "so that the sheet has a row"])
-    reasons = verdicts(crew).filter(verdict => verdict is not ("accepted" | "awaiting_manhole"))
+    reasons = verdicts(crew)
+      .filter(verdict => verdict is not ("accepted" | "conflicting" | "awaiting_manhole"))
 
     _ = crew.put("/uploads/again", crew.get("/uploads/elm/rejected.csv").body, :text)
     expect verdicts(crew, "again") == reasons
@@ -978,7 +979,7 @@ test "a survey that meets a proposal just as it's decided isn't left waiting for
       ),
     )
 
-    expect verdicts(crew, "elm") + verdicts(crew, "oak") == ["accepted", "accepted"]
+    expect (verdicts(crew, "elm") + verdicts(crew, "oak")).sorted() == ["accepted", "conflicting"]
   })
 }
 
@@ -1052,6 +1053,82 @@ test "whatever fails, a tie takes in a manhole that was registered" {
 
     register(reviewer, [("D", "50.3", "0")])
     expect becomes_true(15m, () => tie_of(crew) == ["B", "C", "D"])
+  })
+}
+
+// S1 runs from A to B. `top` is its upstream invert.
+fn s1_at(top: Str, id: Str = "S1") -> Text { "{id},0,0,{top},50,0,98.2,200" }
+
+// The manholes are A and B, and the upload `first` has an accepted pipe between them.
+fn with_a_pipe(scene: fn(TestClient, TestClient)) {
+  with_only_a((crew, reviewer) => {
+    register(reviewer, [("B", "50", "0")])
+    _ = upload(crew, "first", [s1_at("98.5")])
+    expect verdicts(crew, "first") == ["accepted"]
+    scene(crew, reviewer)
+  })
+}
+
+fn path_of(id: Str, row: Int = 2) -> Text { "/uploads/{id}/segments/{row}" }
+
+// The segments that a reply lists in this field, each as UPLOAD/ROW.
+fn rows_in(reply: Reply, field: Str) -> List<Text> {
+  List.filled_by(reply.int_at("{field}.size"), index => {
+    "{reply.text_at("{field}.{index}.upload")}/{reply.int_at("{field}.{index}.row")}"
+  })
+}
+
+fn accepted_rows(client: TestClient) -> List<Text> {
+  rows_in(client.get("/segments?status=accepted"), "segments")
+}
+
+fn conflicts(client: TestClient, id: Str, row: Int = 2) -> List<Text> {
+  rows_in(client.get(path_of(id, row)), "conflicts")
+}
+
+test "a second survey of a pipe waits, and shows its ground and the pipe that's there" {
+  with_a_pipe((crew, _) => {
+    _ = upload(crew, "again", [s1_at("98.51")])
+    expect verdicts(crew, "again") == ["conflicting"]
+    expect accepted_rows(crew) == ["first/2"]
+    expect rows_in(crew.get("/segments?status=conflicting"), "segments") == ["again/2"]
+    expect crew.get("/uploads/again").int_at("counts.conflicting") == 1
+
+    shown = crew.get(path_of("again"))
+    expect shown.text_at("downstream.manhole.id") == "B"
+    expect shown.json_at("downstream.ground") == "99.950"
+    expect shown.json_at("conflicts")
+      == `[{"upload":"first","row":2,"id":"S1","diameter_mm":200,`
+        + `"upstream_invert":98.500,"downstream_invert":98.200}]`
+  })
+}
+
+test "every reason for a rejection comes before a conflict, which a reviewer can reject" {
+  with_a_pipe((crew, reviewer) => {
+    _ = upload(crew, "again", [s1_at("98.5"), s1_at("98.3"), "S2,50,0,98.5,0,0,98.2,200"])
+    expect verdicts(crew, "again") == ["duplicate", "too_flat", "conflicting"]
+
+    path = path_of("again", 4)
+    expect conflict_code(reviewer.post("{path}/resolve", `{"upstream":"B"}`)) == "not_held"
+    expect reviewer.post("{path}/reject", `{"note":"backwards"}`).status() == 200
+    expect crew.get("/uploads/again/rejected.csv").body
+      .contains("4,S2,50,0,98.5,0,0,98.2,200,by_reviewer,backwards")
+    expect accepted_rows(crew) == ["first/2"]
+  })
+}
+
+test "of two crews' pipes that reach unjoined manholes together, one is accepted" {
+  on_the_street((cy, _) => {
+    di = hire("di", "crew")
+    simulate(only: [], () => {
+      _ = tasks.all(
+        () => upload(cy, "elm", [s1_at("98.5")]),
+        () => upload(di, "oak", [s1_at("98.51")]),
+      )
+      wait(1s)
+    })
+
+    expect (verdicts(cy, "elm") + verdicts(cy, "oak")).sorted() == ["accepted", "conflicting"]
   })
 }
 
@@ -1149,6 +1226,15 @@ data SeenEnd is json.Json {
   proposed: Set<SeenSite> = Set(),
 }
 
+data SeenConflict is json.Json {
+  upload: Text,
+  row: Int,
+  id: Text,
+  diameter_mm: Int,
+  upstream_invert: Meters,
+  downstream_invert: Meters,
+}
+
 data SeenSegment is json.Json {
   upload: Text,
   row: Int,
@@ -1156,6 +1242,7 @@ data SeenSegment is json.Json {
   diameter_mm: Int?,
   upstream: SeenEnd?,
   downstream: SeenEnd?,
+  conflicts: List<SeenConflict>?,
   reason: Text?,
   detail: Text = "",
 }
@@ -1196,9 +1283,26 @@ fn end_of(entry: Entry, side: Int) -> SeenEnd {
     return SeenEnd { ..surveyed, tied: Set.of(end.holes.map(site_of)) }
   }
 
-  level = if entry.verdict is :accepted { model.ground(end.holes[0].spot) } else { none }
+  level = if entry.verdict is :waiting { none } else { model.ground(end.holes[0].spot) }
   SeenEnd { ..surveyed, manhole: site_of(end.holes[0]), ground: level.map(in_meters) }
 }
+
+fn conflict_of(entry: Entry) -> SeenConflict {
+  sketch = entry.sketch
+  SeenConflict {
+    upload: entry.upload,
+    row: entry.row,
+    id: sketch.id(),
+    diameter_mm: sketch.bore.cell.to_int() else panic("a pipe has a diameter"),
+    upstream_invert: in_meters(sketch.top),
+    downstream_invert: in_meters(sketch.top - sketch.fall),
+  }
+}
+
+// Every status but `rejected`.
+const statuses: List<Text> = [
+  "held", "awaiting_manhole", "awaiting_elevation", "conflicting", "accepted",
+]
 
 fn expect_agreement(client: TestClient, plain: Model) {
   for status in ["existing", "proposed", "rejected"] {
@@ -1206,8 +1310,8 @@ fn expect_agreement(client: TestClient, plain: Model) {
     expect seen_manholes(client, status) == wanted.sorted_by(site => site.id[..])
   }
 
-  statuses = ["held", "awaiting_manhole", "awaiting_elevation", "accepted", "rejected"]
-  segments = statuses.flat_map(status => seen_segments(client, status))
+  segments =
+    statuses.flat_map(status => seen_segments(client, status)) + seen_segments(client, "rejected")
   expect segments.size == plain.entries.size
   for entry in plain.entries {
     seen = segments.first_where(seen => seen.shows(entry)) else panic("a row was lost")
@@ -1217,6 +1321,13 @@ fn expect_agreement(client: TestClient, plain: Model) {
     } else {
       expect seen.diameter_mm == entry.sketch.bore.cell.to_int()
       expect seen.upstream == end_of(entry, 0) and seen.downstream == end_of(entry, 1)
+    }
+
+    if entry.verdict is :conflicting {
+      conflicts = plain.conflicts_of(entry).map(conflict_of)
+      expect seen.conflicts == conflicts.sorted_by(it => (it.upload[..], it.row))
+    } else {
+      expect seen.conflicts is none
     }
   }
 }
@@ -1233,7 +1344,7 @@ fn expect_downloads(client: TestClient, entries: [Entry]) {
 
   summary = client.get(path)
   expect summary.int_at("counts.rejected") == rejected.size
-  for status in ["held", "awaiting_manhole", "awaiting_elevation", "accepted"] {
+  for status in statuses {
     expect summary.int_at("counts.{status}") == entries.count(entry => entry.status() == status)
   }
 }
@@ -1257,7 +1368,7 @@ fn upload_to_both(client: TestClient, edit plain: Model, sketches: [Sketch]) {
 fn refuse_in_both(client: TestClient, edit entry: Entry) {
   path = "/uploads/{entry.upload}/segments/{entry.row}/reject"
   reply = client.post(path, `{"note":"Survey it again."}`)
-  if entry.verdict is :waiting {
+  if entry.is_waiting() {
     expect reply.status() == 200
     entry.verdict = :rejected("by_reviewer", "Survey it again.")
   } else {
@@ -1306,7 +1417,7 @@ fn act_on_both(client: TestClient, edit plain: Model, action: Action) {
       entry.choose(side, hole)
     }
     :refuse_waiting(pick) => {
-      waiting = indexes.filter(index => plain.entries[index].verdict is :waiting)
+      waiting = indexes.filter(index => plain.entries[index].is_waiting())
       refuse_in_both(client, edit plain.entries[picked(waiting, pick) else return])
     }
     :refuse_any(pick) =>
@@ -1407,8 +1518,8 @@ test "the server agrees with the model in long runs, which reach every outcome"
   }
 
   expect met.keys().sorted() == [
-    "accepted", "awaiting_elevation", "awaiting_manhole", "bad_row", "by_reviewer", "duplicate",
-    "held", "manhole_rejected", "no_ground", "too_flat", "too_shallow", "unknown_diameter",
-    "uphill", "zero_length",
+    "accepted", "awaiting_elevation", "awaiting_manhole", "bad_row", "by_reviewer", "conflicting",
+    "duplicate", "held", "manhole_rejected", "no_ground", "too_flat", "too_shallow",
+    "unknown_diameter", "uphill", "zero_length",
   ]
 }

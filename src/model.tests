@@ -30,9 +30,13 @@ pub type Top = Int where 4 <= it <= 6
 pub type Fall = Int where -1 <= it <= 4
 pub data Sketch { from: Spot, to: Spot, top: Top, fall: Fall, bore: Bore, is_twin: Bool }
 
+pub fn Sketch.id(self) -> Text {
+  if @is_twin { "twin" } else { "S" }
+}
+
 pub fn Sketch.line(self) -> Text {
   numbers = [@from.x, @from.y, @top, @to.x, @to.y, @top - @fall].map(steps => meters(steps))
-  "{if @is_twin { "twin" } else { "S" }},{numbers.join(",")},{@bore.cell}"
+  "{@id()},{numbers.join(",")},{@bore.cell}"
 }
 
 pub data Hole { id: Text, spot: Spot, status: Text }
@@ -43,7 +47,7 @@ pub data End { spot: Spot, holes: List<Hole>, is_proposed: Bool = false, choice:
 pub fn End.is_tied(self) -> Bool { not @is_proposed and @holes.size > 1 }
 
 // `mention` is something that the sentence for the crew has to say.
-pub type Verdict = waiting | accepted | rejected(reason: Text, mention: Text)
+pub type Verdict = waiting | conflicting | accepted | rejected(reason: Text, mention: Text)
 
 // A row that's rejected at once has no ends. `is_due` says that it's going to be looked at again.
 pub data Entry {
@@ -57,6 +61,7 @@ pub data Entry {
 
 pub fn Entry.status(self) -> Text {
   match @verdict {
+    :conflicting => "conflicting"
     :accepted => "accepted"
     :rejected(reason, _) => reason
     :waiting if @ends.any(end => end.is_tied()) => "held"
@@ -64,6 +69,8 @@ pub fn Entry.status(self) -> Text {
     :waiting => "awaiting_elevation"
   }
 }
+
+pub fn Entry.is_waiting(self) -> Bool { @verdict is :waiting | :conflicting }
 
 pub data Model { holes: List<Hole> = [], entries: List<Entry> = [] }
 
@@ -140,7 +147,7 @@ pub fn Entry.choose(edit self, side: Int, hole: Hole) {
   @is_due = @status() == "awaiting_elevation"
 }
 
-// Does the background work. The spec doesn't say which of two copies of a pipe is kept if both are
+// Does the background work. The spec doesn't say which of two rival pipes is let in if both are
 // checked at once, so the entries that `goes_first` picks are checked first.
 pub fn Model.catch_up(edit self, goes_first: fn(Entry) -> Bool) {
   for is_first_pass in [true, false] {
@@ -190,12 +197,23 @@ fn Model.verdict_on(self, entry: Entry) -> Verdict {
     }
   }
 
-  original = @entries.first_where(other => other.verdict is :accepted and is_same(other, entry))
-    else return :accepted
-  :rejected("duplicate", "row {original.row} of the upload {original.upload}.")
+  conflicts = @conflicts_of(entry)
+  if conflicts.first_where(other => is_same(other, entry)) is some(original) {
+    return :rejected("duplicate", "row {original.row} of the upload {original.upload}.")
+  }
+
+  if conflicts.is_empty() { :accepted } else { :conflicting }
 }
+
+pub fn Model.conflicts_of(self, entry: Entry) -> List<Entry> {
+  @entries.filter(other => other.verdict is :accepted and share_holes(other, entry))
+}
+
+fn Entry.hole_ids(self) -> List<Text> { @ends.map(end => end.holes[0].id) }
+
+fn share_holes(a: Entry, b: Entry) -> Bool { Set.of(a.hole_ids()) == Set.of(b.hole_ids()) }
 
 fn is_same(a: Entry, b: Entry) -> Bool {
   Sketch { ..a.sketch, from: b.sketch.from, to: b.sketch.to } == b.sketch
-    and a.ends.map(end => end.holes[0].id) == b.ends.map(end => end.holes[0].id)
+    and a.hole_ids() == b.hole_ids()
 }

@@ -6,12 +6,12 @@ import ./deciding {
 }
 import ./elevation { Grounds }
 import ./geometry { Distance, Point, lies_within }
-import ./pipes { Junction }
+import ./pipes { Junction, Pipe }
 import ./placement { Placement, place }
-import ./segment { Outcome, Pending, Segment, SegmentKey, Status }
+import ./segment { Contender, Outcome, Pending, Segment, SegmentKey, Status }
 import ./snapping { Site }
 import ./standards { Standards }
-import ./state { Fingerprint, Manhole, State }
+import ./state { Manhole, State }
 import ./survey_file { Reading, Row }
 
 // Rows are placed in the file's order, so the first to mention a new manhole sets its position.
@@ -68,7 +68,7 @@ spec fn is_new(state: State, saved: Segment) -> Bool {
       and deciding.has_ends_in_reach(state, saved.outcome)
       and is_new_end(state, end_of(new, :upstream))
       and is_new_end(state, end_of(new, :downstream))
-    :accepted(_) => false
+    :conflicting(_) | :accepted(_) => false
     :rejected(why) => why is not :by_reviewer(_)
   }
 }
@@ -155,6 +155,8 @@ spec fn can_become(state: State, was: Pending, now: Outcome) -> Bool {
         or not deciding.has_ends_in_reach(state, :pending(was)))
       and (later.upstream is not :chosen(_) or later.upstream == was.upstream)
       and (later.downstream is not :chosen(_) or later.downstream == was.downstream)
+    :conflicting(contender) =>
+      contender == Contender.of(contender.pipe, was) and state.is_snapped_right(contender.pipe, was)
     :accepted(pipe) => state.is_snapped_right(pipe, was)
     :rejected(why) => why is not :by_reviewer(_)
   }
@@ -173,17 +175,24 @@ pub fn advance(edit state: State, key: SegmentKey, grounds: Grounds) -> Status {
   claim identical(state, old state) or state.segments.differs_only_at((old state).segments, key)
 
   var saved = state.segments.get(key) else panic("a segment is never removed")
-  :pending(pending) = saved.outcome else return saved.outcome.status()
+  pending = saved.outcome.waiting() else return saved.outcome.status()
 
   saved.outcome = next_outcome(state, pending, grounds)
-  if Fingerprint.of(saved) is some(fingerprint)
-      and state.segments.find(it => it.fingerprint, fingerprint) is some((original, _)) {
-    saved.outcome = :rejected(:duplicate(original))
+  if saved.outcome is :accepted(pipe) {
+    saved.outcome = admit(state, saved.cells.get(:id), pending, pipe)
   }
 
   status = saved.outcome.status()
   state.segments.put(key, saved)
   status
+}
+
+// What becomes of a sound pipe, given those that are in the network.
+fn admit(state: State, id: Str, was: Pending, pipe: Pipe) -> Outcome {
+  claim deciding.is_right_admission(state, id, was, pipe, result)
+
+  if state.original_of(id, pipe) is some(original) { return :rejected(:duplicate(original)) }
+  if state.is_joined(pipe.span()) { :conflicting(Contender.of(pipe, was)) } else { :accepted(pipe) }
 }
 
 // Both ends are snapped again, since manholes may have been added while the segment waited.

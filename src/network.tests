@@ -27,7 +27,8 @@ fn closest(spot: Spot, manholes: [Spot]) -> List<Spot> {
   })
 }
 
-fn expected(sketch: Sketch, manholes: [Spot]) -> Status {
+// `joined` has the pairs of manholes that have a pipe so far.
+fn expected(sketch: Sketch, manholes: [Spot], edit joined: Set<(Spot, Spot)>) -> Status {
   if sketch.bottom > sketch.top { return :rejected }
   (from, to) = (closest(sketch.from, manholes), closest(sketch.to, manholes))
   if from.size > 1 or to.size > 1 { return :held }
@@ -36,7 +37,10 @@ fn expected(sketch: Sketch, manholes: [Spot]) -> Status {
   length = F64(squared(from[0], to[0])).sqrt()
   is_steep = length > 0.0 and F64(sketch.top - sketch.bottom) / length >= 0.5
   is_deep = sketch.top <= ground(from[0]) - 1 and sketch.bottom <= ground(to[0]) - 1
-  if is_steep and is_deep { :accepted } else { :rejected }
+  if not (is_steep and is_deep) { return :rejected }
+  if joined.has((from[0], to[0])) { return :conflicting }
+  joined.extend([(from[0], to[0]), (to[0], from[0])])
+  :accepted
 }
 
 // Each has its own id, so that none is a duplicate.
@@ -64,7 +68,9 @@ test "every segment gets the status that the spec gives it" (
   grounds = fake_grounds(manholes.map(spot => (point(spot), meters(ground(spot)))))
   rows = rows_of(sketches)
   _ = add_segments(edit state, edit tx, "elm", rows, city)
+  var joined = Set<(Spot, Spot)>()
   for index, sketch in sketches {
-    expect advance(edit state, ("elm", rows[index].number), grounds) == expected(sketch, manholes)
+    wanted = expected(sketch, manholes, edit joined)
+    expect advance(edit state, ("elm", rows[index].number), grounds) == wanted
   }
 }

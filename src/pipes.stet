@@ -32,6 +32,14 @@ pub type Pipe {
 
 pub Pipe is store.Row
 
+// The ids of the two manholes that a pipe joins, in an order that ignores which way it flows.
+pub type Span = (Text, Text)
+
+pub fn Pipe.span(self) -> Span {
+  (from, to) = (@upstream.manhole.id, @downstream.manhole.id)
+  if from <= to { (from, to) } else { (to, from) }
+}
+
 pub type Defect =
   | uphill
   | zero_length

@@ -1,5 +1,5 @@
 // A row of an upload, and what has become of it.
-import ./pipes { Defect, Pipe, Side, Survey }
+import ./pipes { Defect, Pipe, Side, Span, Survey }
 import ./placement { Placement }
 import ./snapping { Site }
 import ./standards { Criteria }
@@ -11,7 +11,7 @@ pub type SegmentKey = (Text, Int)
 // `reviewed_by` is the last member who settled one of its ties, or rejected it.
 pub data Segment { cells: Cells, outcome: Outcome, reviewed_by: Text? = none }
 
-pub type Outcome = pending(Pending) | accepted(Pipe) | rejected(Rejection)
+pub type Outcome = pending(Pending) | conflicting(Contender) | accepted(Pipe) | rejected(Rejection)
 
 // It keeps the criteria from its upload, so a change of settings doesn't affect it halfway.
 pub data Pending { survey: Survey, criteria: Criteria, upstream: Placement, downstream: Placement }
@@ -21,11 +21,43 @@ pub fn Pending.manholes(self) -> (Site, Site)? {
   (try @upstream.manhole(), try @downstream.manhole())
 }
 
+// A sound pipe that's kept out because another joins its manholes. It remembers which ends a
+// reviewer chose from a tie, since it may be snapped again.
+pub data Contender { pipe: Pipe, is_upstream_chosen: Bool, is_downstream_chosen: Bool }
+
+pub fn Contender.of(pipe: Pipe, was: Pending) -> Contender {
+  Contender {
+    pipe,
+    is_upstream_chosen: was.upstream.choice() == pipe.upstream.manhole,
+    is_downstream_chosen: was.downstream.choice() == pipe.downstream.manhole,
+  }
+}
+
+// Where its ends stood when it was checked.
+pub fn Contender.pending(self) -> Pending {
+  (from, to) = (@pipe.upstream.manhole, @pipe.downstream.manhole)
+  Pending {
+    survey: @pipe.survey,
+    criteria: @pipe.criteria,
+    upstream: if @is_upstream_chosen { :chosen(from) } else { :snapped(from) },
+    downstream: if @is_downstream_chosen { :chosen(to) } else { :snapped(to) },
+  }
+}
+
+// Returns none once the segment has been decided.
+pub fn Outcome.waiting(self) -> Pending? {
+  match self {
+    :pending(pending) => pending
+    :conflicting(contender) => contender.pending()
+    :accepted(_) | :rejected(_) => none
+  }
+}
+
 // What was measured, and what that has to meet. A rejection keeps neither.
 pub fn Outcome.terms(self) -> (Survey, Criteria)? {
   match self {
     :pending(pending) => (pending.survey, pending.criteria)
-    :accepted(pipe) => (pipe.survey, pipe.criteria)
+    :conflicting(Contender { pipe, .. }) | :accepted(pipe) => (pipe.survey, pipe.criteria)
     :rejected(_) => none
   }
 }
@@ -37,8 +69,13 @@ pub spec fn Outcome.awaits(self, id: Str) -> Bool {
       or pending.downstream.proposals().any(site => site.id == id))
 }
 
+// Whether it's in the network, between these manholes.
+pub spec fn Outcome.joins(self, span: Span) -> Bool {
+  self is :accepted(pipe) and pipe.span() == span
+}
+
 // An outcome as clients see it.
-pub type Status = held | awaiting_manhole | awaiting_elevation | accepted | rejected
+pub type Status = held | awaiting_manhole | awaiting_elevation | conflicting | accepted | rejected
 
 pub fn Outcome.status(self) -> Status {
   match self {
@@ -47,6 +84,7 @@ pub fn Outcome.status(self) -> Status {
       (:proposed(_), _) | (_, :proposed(_)) => :awaiting_manhole
       else => :awaiting_elevation
     }
+    :conflicting(_) => :conflicting
     :accepted(_) => :accepted
     :rejected(_) => :rejected
   }

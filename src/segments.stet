@@ -6,12 +6,12 @@ import server/verbs { Verbs }
 import ./checks
 import ./geometry { Coordinate, Elevation }
 import ./paging { PageSize, usual_page_size }
-import ./pipes { Junction, SurveyedEnd }
+import ./pipes { Junction, Pipe, SurveyedEnd }
 import ./placement { Placement }
 import ./segment { Outcome, Pending, Segment, SegmentKey, Status }
 import ./snapping { Site }
 import ./standards { Diameter }
-import ./state { database }
+import ./state { State, database }
 
 pub fn add_routes(edit router: http.Router<Text>) {
   router.read("GET /segments", list)
@@ -29,9 +29,18 @@ data EndView is Json {
   y: Coordinate,
   invert: Elevation,
   manhole: SiteView? = none,
-  ground: Elevation? = none,  // at the manhole, if the segment is accepted
+  ground: Elevation? = none,  // at the manhole, once the segment has passed its checks
   tied: List<SiteView>? = none,
   proposed: List<SiteView>? = none,
+}
+
+data ConflictView is Json {
+  upload: Text,
+  row: Int,
+  id: Text,
+  diameter_mm: Diameter,
+  upstream_invert: Elevation,
+  downstream_invert: Elevation,
 }
 
 data SegmentView is Json {
@@ -42,6 +51,7 @@ data SegmentView is Json {
   diameter_mm: Diameter? = none,
   upstream: EndView? = none,
   downstream: EndView? = none,
+  conflicts: List<ConflictView>? = none,
   reason: Text? = none,
   detail: Text? = none,
   reviewed_by: Text?,
@@ -64,7 +74,25 @@ fn junction_view(end: SurveyedEnd, junction: Junction) -> EndView {
   EndView { ..end_view(end, :snapped(junction.manhole)), ground: junction.ground }
 }
 
-fn view(key: SegmentKey, saved: Segment) -> SegmentView {
+fn conflict_view(key: SegmentKey, saved: Segment) -> ConflictView {
+  :accepted(pipe) = saved.outcome else panic("a conflict is an accepted pipe")
+  ConflictView {
+    upload: key.0,
+    row: key.1,
+    id: saved.cells.get(:id),
+    diameter_mm: pipe.survey.diameter,
+    upstream_invert: pipe.survey.upstream.invert,
+    downstream_invert: pipe.survey.downstream.invert,
+  }
+}
+
+fn SegmentView.add_pipe(edit self, pipe: Pipe) {
+  @diameter_mm = pipe.survey.diameter
+  @upstream = junction_view(pipe.survey.upstream, pipe.upstream)
+  @downstream = junction_view(pipe.survey.downstream, pipe.downstream)
+}
+
+fn view(state: State, key: SegmentKey, saved: Segment) -> SegmentView {
   var shown = SegmentView {
     upload: key.0,
     row: key.1,
@@ -79,11 +107,12 @@ fn view(key: SegmentKey, saved: Segment) -> SegmentView {
       shown.upstream = end_view(pending.survey.upstream, pending.upstream)
       shown.downstream = end_view(pending.survey.downstream, pending.downstream)
     }
-    :accepted(pipe) => {
-      shown.diameter_mm = pipe.survey.diameter
-      shown.upstream = junction_view(pipe.survey.upstream, pipe.upstream)
-      shown.downstream = junction_view(pipe.survey.downstream, pipe.downstream)
+    :conflicting(contender) => {
+      shown.add_pipe(contender.pipe)
+      conflicts = state.pipes_at(contender.pipe.span())
+      shown.conflicts = conflicts.map(((other, rival)) => conflict_view(other, rival))
     }
+    :accepted(pipe) => shown.add_pipe(pipe)
     :rejected(rejection) => {
       explanation = rejection.explain()
       shown.reason = explanation.reason
@@ -101,7 +130,7 @@ data SegmentList is Json { segments: List<SegmentView>, next: Text? }
 fn list(_: SignedIn<Text>, request: Request, wanted: Wanted) -> SegmentList {
   database.read(request, state => {
     rows = state.segments.all_with_key(it => it.status, wanted.status.name)
-    page = rows.page(wanted.from, wanted.limit, (key, saved) => view(key, saved))
+    page = rows.page(wanted.from, wanted.limit, (key, saved) => view(state, key, saved))
     SegmentList { segments: page.items, next: page.next }
   })
 }
@@ -110,13 +139,16 @@ fn list_in_upload(_: SignedIn<Text>, request: Request, id: Str, wanted: WantedPa
   database.read(request, state => {
     if not state.uploads.has(id) { fail error.not_found() }
     rows = state.segments.all().under(id)
-    page = rows.page(wanted.from, wanted.limit, (key, saved) => view(key, saved))
+    page = rows.page(wanted.from, wanted.limit, (key, saved) => view(state, key, saved))
     SegmentList { segments: page.items, next: page.next }
   })
 }
 
 fn show(_: SignedIn<Text>, request: Request, id: Str, row: Int) -> SegmentView {
-  database.read(request, state => view((id, row), error.found(state.segments.get((id, row)))))
+  database.read(
+    request,
+    state => view(state, (id, row), error.found(state.segments.get((id, row)))),
+  )
 }
 
 // A manhole's id for each tied end that the reviewer is settling.
@@ -144,7 +176,7 @@ data Refusal is Json { note: Note }
 
 fn reject(caller: Staff<Text>, request: Request, id: Str, row: Int, refusal: Refusal) -> Response {
   review(caller, request, (id, row), was => match was {
-    :pending(_) => :rejected(:by_reviewer(refusal.note))
+    :pending(_) | :conflicting(_) => :rejected(:by_reviewer(refusal.note))
     else => fail error.conflict("that segment is already {was.status()}", code: "decided")
   })
 }
@@ -164,6 +196,6 @@ fn review(
       checks.schedule(edit state.queued, edit tx, [key])
     }
 
-    http.json_of(200, view(key, reviewed))
+    http.json_of(200, view(state, key, reviewed))
   })
 }

@@ -7,7 +7,7 @@ import ./access
 import ./checks { Queued }
 import ./deciding
 import ./geometry { Distance, Point, is_within, lies_within, squared_distance }
-import ./pipes { Pipe }
+import ./pipes { Pipe, Span }
 import ./placement { Placement }
 import ./segment { Outcome, Pending, Segment, SegmentKey }
 import ./snapping { Site, has_no_repeats }
@@ -91,10 +91,14 @@ pub Fingerprint is Ordered
 // Returns none unless the segment is accepted.
 pub fn Fingerprint.of(saved: Segment) -> Fingerprint? {
   :accepted(pipe) = saved.outcome else return none
+  Fingerprint.new(saved.cells.get(:id), pipe)
+}
+
+fn Fingerprint.new(id: Str, pipe: Pipe) -> Fingerprint {
   Fingerprint {
     from: pipe.upstream.manhole.id,
     to: pipe.downstream.manhole.id,
-    id: saved.cells.get(:id),
+    id,
     diameter: pipe.survey.diameter,
     upstream_invert: pipe.survey.upstream.invert.units,
     downstream_invert: pipe.survey.downstream.invert.units,
@@ -106,6 +110,7 @@ pub data SegmentIndexes {
   fingerprint: store.Index<Fingerprint>,
   proposal: store.Index<Text>,  // the proposed manholes that it's waiting for
   tie: store.Index<Square>,     // where a new manhole could change one of its ties
+  joins: store.Index<Span>,     // its manholes, if it's accepted
 }
 
 pub SegmentIndexes is store.Indexes<SegmentKey, Segment> {
@@ -126,7 +131,12 @@ pub SegmentIndexes is store.Indexes<SegmentKey, Segment> {
       @tie.has(square) == ((old @tie).has(square) or ties.squares_of(saved.outcome).has(square))
     }
 
+    claim every span: Span {
+      @joins.has(span) == ((old @joins).has(span) or saved.outcome.joins(span))
+    }
+
     @status.add(saved.outcome.status().name)
+    if saved.outcome is :accepted(pipe) { @joins.add(pipe.span()) }
     for square in ties.squares_of(saved.outcome) { @tie.add(square) }
     if Fingerprint.of(saved) is some(fingerprint) { @fingerprint.add_unique(fingerprint) }
     if saved.outcome is :pending(pending) {
@@ -229,6 +239,18 @@ pub fn State.segments_awaiting(self, id: Str) -> List<SegmentKey> {
   }
 
   @segments.all_with_key(it => it.proposal, id).keys()
+}
+
+// The accepted pipes between two manholes.
+pub fn State.pipes_at(self, span: Span) -> List<(SegmentKey, Segment)> {
+  @segments.all_with_key(it => it.joins, span).to_list()
+}
+
+pub fn State.is_joined(self, span: Span) -> Bool { @segments.count_by(it => it.joins, span) > 0 }
+
+// The accepted pipe that this one would repeat, under this id.
+pub fn State.original_of(self, id: Str, pipe: Pipe) -> SegmentKey? {
+  @segments.find(it => it.fingerprint, Fingerprint.new(id, pipe))?.0
 }
 
 // The segments that have a tied end within its tolerance of any of these points, in order.
@@ -356,7 +378,7 @@ pub State is saved_state.Stored {
     tx.guard_rule("a segment is only added along with its upload", in_an_upload)
 
     settled_once = segments.all_changes(before.segments, (_, was, now) => {
-      was is none or (was?.outcome is some(:pending(_)) and was?.cells == now?.cells)
+      was is none or (is_waiting(was?.outcome) and was?.cells == now?.cells)
     })
 
     kept_settled_once =
@@ -370,7 +392,7 @@ pub State is saved_state.Stored {
 
     snapped_right = segments.all_changes(before.segments, (_, was, now) => {
       some(:accepted(pipe)) = now?.outcome else return true
-      some(:pending(pending)) = was?.outcome else return false
+      pending = was?.outcome.waiting() else return false
       after.is_snapped_right(pipe, pending)
     })
 
@@ -387,6 +409,15 @@ pub State is saved_state.Stored {
     kept_chosen_in_review =
       tx.keeps_rule("only a reviewer settles a tie, or rejects by hand", chosen_in_review)
     proved require kept_chosen_in_review
+
+    joins_alone = segments.all_changes(before.segments, (key, was, now) => {
+      some(:accepted(pipe)) = now?.outcome else return true
+      (by_reviewer and was?.outcome is some(:conflicting(_)))
+        or segments.all_with_key(it => it.joins, pipe.span()).keys().all(other => other == key)
+    })
+
+    kept_joins_alone = tx.keeps_rule("only a reviewer lets a pipe in beside another", joins_alone)
+    proved require kept_joins_alone
 
     // Segments are kept in memory, so one account mustn't be able to fill it.
     within_quota = uploads.all_new_values(
@@ -420,6 +451,8 @@ fn is_manhole_step(was: ManholeStatus?, now: ManholeStatus?, by_reviewer: Bool) 
   }
 }
 
+fn is_waiting(outcome: Outcome?) -> Bool { outcome is some(:pending(_) | :conflicting(_)) }
+
 fn keeps_terms(was: Segment?, now: Segment?) -> Bool {
   saved = now else return true
   (survey, criteria) = saved.outcome.terms() else return true
@@ -447,7 +480,7 @@ fn State.is_best_site(self, site: Site, point: Point, tolerance: Distance, was: 
 // Whether any new choice is a reviewer's, from a tie, and any rejection by hand is a reviewer's, of
 // a waiting segment.
 fn is_reviewed_right(was: Outcome?, now: Outcome?, by_reviewer: Bool) -> Bool {
-  if now is some(:rejected(:by_reviewer(_))) { return by_reviewer and was is some(:pending(_)) }
+  if now is some(:rejected(:by_reviewer(_))) { return by_reviewer and is_waiting(was) }
 
   (before, after) = (ends_of(was), ends_of(now))
   is_chosen_right(before?.0, after?.0, by_reviewer)
@@ -455,7 +488,7 @@ fn is_reviewed_right(was: Outcome?, now: Outcome?, by_reviewer: Bool) -> Bool {
 }
 
 fn ends_of(outcome: Outcome?) -> (Placement, Placement)? {
-  some(:pending(pending)) = outcome else return none
+  pending = try outcome?.waiting()
   (pending.upstream, pending.downstream)
 }
 

@@ -245,3 +245,49 @@ test "only a reviewer settles a tie, or rejects by hand" {
     expect step_refusal(:crew, waiting, refused) == rule
   }
 }
+
+// A sound pipe between A and B, whose upstream invert is `top`.
+fn pipe_at(top: geometry.Elevation, is_reversed: Bool = false) -> Pipe {
+  var pending = pending_to(50, :snapped(site_at("B", 50)))
+  var from = site_at("A", 0)
+  var to = site_at("B", 50)
+  pending.survey.upstream.invert = top
+  if is_reversed {
+    swap(edit from, edit to)
+    swap(edit pending.survey.upstream.at, edit pending.survey.downstream.at)
+  }
+
+  (first, second) = (Junction { manhole: from, ground: 100 }, Junction { manhole: to, ground: 100 })
+  pipes.check(pending.survey, pending.criteria, first, second) catch _ { panic("it's sound") }
+}
+
+fn contender(pipe: Pipe) -> segment.Contender {
+  segment.Contender { pipe, is_upstream_chosen: false, is_downstream_chosen: false }
+}
+
+// The rows of "elm" have these outcomes.
+fn city_of(outcomes: [Outcome]) -> State {
+  var state = city()
+  for row, outcome in outcomes { state.segments.put(("elm", row), row_with(outcome)) }
+  state
+}
+
+test "only a reviewer lets a pipe in beside another" {
+  rule = "only a reviewer lets a pipe in beside another"
+  (first, second) = (pipe_at(98), pipe_at(98.1, is_reversed: each(false, true)))
+  accepted = row_with(:accepted(second))
+  conflict = city_of([:accepted(first), :conflicting(contender(second))])
+  expect refusal_after(conflict, :reviewer, state => state.segments.put(("elm", 1), accepted)) == ""
+  expect refusal_after(conflict, :crew, state => state.segments.put(("elm", 1), accepted)) == rule
+
+  // Nobody has been shown this one's conflict.
+  unchecked = city_of([:accepted(first), :pending(contender(second).pending())])
+  expect refusal_after(unchecked, :admin, state => state.segments.put(("elm", 1), accepted)) == rule
+
+  unjoined = city_of([:conflicting(contender(first)), :conflicting(contender(second))])
+  expect refusal_after(unjoined, :crew, state => state.segments.put(("elm", 1), accepted)) == ""
+  expect rule == refusal_after(unjoined, :crew, state => {
+    state.segments.put(("elm", 0), row_with(:accepted(first)))
+    state.segments.put(("elm", 1), accepted)
+  })
+}
