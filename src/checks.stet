@@ -28,7 +28,8 @@ Checks is jobs.Queue {
   Value = Batch
 }
 
-// A tie needs no ground to be snapped again, so it doesn't queue behind the calls that are failing.
+// A tie needs no ground to be snapped again, nor a conflict to be judged again, so they don't queue
+// behind the calls that are failing.
 data Resnaps {}
 
 Resnaps is jobs.Queue {

@@ -74,7 +74,7 @@ pub spec fn End.belongs_at(self, state: State, now: Placement) -> Bool {
 pub spec fn is_right_outcome(state: State, was: Pending, grounds: Grounds, now: Outcome) -> Bool {
   match now {
     :pending(pending) => has_to_wait(state, was, grounds, pending)
-    :conflicting(_) => false
+    :conflicting(_) | :retired(_, _) => false
     :accepted(pipe) => is_right_pipe(state, was, grounds, pipe)
     :rejected(rejection) => is_true_reason(state, was, grounds, rejection)
   }
@@ -223,10 +223,20 @@ pub spec fn is_right_admission(
   }
 }
 
+// Whether no manhole that was added since it was checked would take or tie one of its ends.
+pub spec fn still_lands(state: State, contender: Contender) -> Bool {
+  end_of(contender.pending(), :upstream).lands_on(state, contender.pipe.upstream.manhole)
+    and end_of(contender.pending(), :downstream).lands_on(state, contender.pipe.downstream.manhole)
+}
+
 // Whether `now` is what should become of a stored segment when it's checked.
 pub spec fn is_right_step(state: State, was: Segment, grounds: Grounds, now: Outcome) -> Bool {
-  :pending(pending) = was.outcome else return now == was.outcome
+  pending = was.outcome.waiting() else return now == was.outcome
   (id, survey) = (was.cells.get(:id), pending.survey)
+  if was.outcome is :conflicting(contender) and still_lands(state, contender) {
+    return is_right_admission(state, id, pending, contender.pipe, now)
+  }
+
   match now {
     :rejected(:duplicate(original)) => any top: Junction, bottom: Junction {
       joins(state, pending, grounds, top, bottom)
@@ -283,7 +293,7 @@ pub spec fn End.is_in_reach(self, state: State) -> Bool {
 }
 
 pub spec fn has_ends_in_reach(state: State, outcome: Outcome?) -> Bool {
-  some(:pending(pending)) = outcome else return true
+  pending = outcome?.waiting() else return true
   end_of(pending, :upstream).is_in_reach(state) and end_of(pending, :downstream).is_in_reach(state)
 }
 
@@ -305,7 +315,12 @@ pub proof fn no_manhole_means_rejected(state: State, end: End) {
 
 // Whether a segment needs a job, because there's a step for it that no reviewer has to take.
 pub spec fn is_due(state: State, key: SegmentKey) -> Bool {
-  some(:pending(pending)) = state.segments.row(key)?.outcome else return false
+  saved = state.segments.row(key) else return false
+  if saved.outcome is :conflicting(Contender { pipe, .. }) {
+    return not has_conflict(state, pipe) or repeats_a_pipe(state, saved.cells.get(:id), pipe)
+  }
+
+  :pending(pending) = saved.outcome else return false
   pending.manholes() is not none
     or is_outdated(state, pending.upstream)
     or is_outdated(state, pending.downstream)
@@ -367,7 +382,8 @@ pub proof fn someone_has_the_next_step(state: State, key: SegmentKey, waiting: O
       if waiting.awaits(id) { state.manholes.row(id)?.status == :proposed }
     }
     :held => not has_stale_tie(state, key)
-    :conflicting | :accepted | :rejected => true
+    :conflicting => waiting is :conflicting(contender) and has_conflict(state, contender.pipe)
+    :accepted | :retired | :rejected => true
   }
 
   if waiting is :pending(pending) {

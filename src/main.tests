@@ -1109,6 +1109,7 @@ test "every reason for a rejection comes before a conflict, which a reviewer can
     expect verdicts(crew, "again") == ["duplicate", "too_flat", "conflicting"]
 
     path = path_of("again", 4)
+    expect conflict_code(retire(reviewer, "again", 4)) == "not_accepted"
     expect conflict_code(reviewer.post("{path}/resolve", `{"upstream":"B"}`)) == "not_held"
     expect reviewer.post("{path}/reject", `{"note":"backwards"}`).status() == 200
     expect crew.get("/uploads/again/rejected.csv").body
@@ -1129,6 +1130,93 @@ test "of two crews' pipes that reach unjoined manholes together, one is accepted
     })
 
     expect (verdicts(cy, "elm") + verdicts(cy, "oak")).sorted() == ["accepted", "conflicting"]
+  })
+}
+
+fn retire(client: TestClient, id: Str, row: Int = 2, note: Str = "dug up") -> Reply {
+  client.post("{path_of(id, row)}/retire", json.object().put("note", note).finish())
+}
+
+// The id of the reviewer that `with_only_a` hires.
+fn id_of_rae(reviewer: TestClient) -> Text {
+  everyone = reviewer.get("/members")
+  expect everyone.text_at("members.2.name") == "rae"
+  everyone.text_at("members.2.id")
+}
+
+test "a retired pipe keeps its record, and its rival goes on, even after a restart" {
+  with_a_pipe((crew, reviewer) => {
+    _ = upload(crew, "again", [s1_at("98.51")])
+    expect verdicts(crew, "again") == ["conflicting"]
+    expect retire(crew, "first").status() == 403
+    expect retire(reviewer, "first", note: " ").status() == 400
+    expect retire(reviewer, "first", 3).status() == 404
+    expect retire(reviewer, "first").text_at("status") == "retired"
+    kill()
+    start([])
+
+    expect verdicts(crew, "again") == ["accepted"]
+    expect not crew.get(path_of("again")).contains("replaces")
+    expect accepted_rows(crew) == ["again/2"]
+    expect rows_in(crew.get("/segments?status=retired"), "segments") == ["first/2"]
+
+    shown = crew.get(path_of("first"))
+    expect shown.text_at("detail") == "dug up"
+      and shown.text_at("reviewed_by") == id_of_rae(reviewer)
+    expect shown.json_at("upstream.invert") == "98.500"
+    expect shown.json_at("downstream.ground") == "99.950"
+    expect conflict_code(retire(reviewer, "first")) == "not_accepted"
+    expect conflict_code(reviewer.post("{path_of("first")}/reject", `{"note":"no"}`)) == "decided"
+  })
+}
+
+test "nothing repeats a retired pipe, or conflicts with it" {
+  with_a_pipe((crew, reviewer) => {
+    _ = retire(reviewer, "first")
+    _ = upload(crew, "again", [s1_at("98.5")])
+    expect verdicts(crew, "again") == ["accepted"]
+  })
+}
+
+test "when a pipe is retired in an outage, just one of its rivals takes its place" {
+  with_a_pipe((crew, reviewer) => {
+    _ = upload(crew, "again", [s1_at("98.51"), s1_at("98.51"), s1_at("98.52")])
+    expect verdicts(crew, "again") == ["conflicting", "conflicting", "conflicting"]
+    set_peer("elevation", :down, optional: true)
+    _ = retire(reviewer, "first")
+    expect verdicts(crew, "again") == ["accepted", "duplicate", "conflicting"]
+    expect conflicts(crew, "again", 4) == ["again/2"]
+  })
+}
+
+// Its downstream end is 0.3 m east of B.
+const s1_past_b = "S1,0,0,98.51,50.3,0,98.2,200"
+
+test "a segment whose conflict is retired is snapped again before it's accepted" {
+  with_a_pipe((crew, reviewer) => {
+    _ = upload(crew, "elm", [s1_past_b])
+    expect verdicts(crew) == ["conflicting"]
+    register(reviewer, [("C", "50.4", "0")])
+    _ = retire(reviewer, "first")
+    wait(2s)
+    expect_pipe_from_a(crew, 2, "C")
+  })
+}
+
+test "whatever fails, a retired pipe's rival goes on" {
+  set_time_limit(5m)
+  with_a_pipe((crew, reviewer) => {
+    _ = upload(crew, "again", [s1_at("98.51")])
+    expect verdicts(crew, "again") == ["conflicting"]
+    first = simulate(() => {
+      reply = retire(reviewer, "first")
+      wait(1s)
+      reply
+    })
+
+    again = retire(reviewer, "first").status()
+    expect again == 409 or (again == 200 and first.end is not :status(200))
+    expect becomes_true(15m, () => accepted_rows(crew) == ["again/2"])
   })
 }
 
@@ -1207,6 +1295,7 @@ type Action =
   | refuse_waiting(pick: u8)
   | refuse_any(pick: u8)
   | refuse_at_once(pick: u8)  // It's surveyed again, and is refused before the ground is known.
+  | retire(pick: u8)
   | crash
 
 fn picked<T: Copy>(options: [T], pick: u8) -> T? {
@@ -1301,7 +1390,7 @@ fn conflict_of(entry: Entry) -> SeenConflict {
 
 // Every status but `rejected`.
 const statuses: List<Text> = [
-  "held", "awaiting_manhole", "awaiting_elevation", "conflicting", "accepted",
+  "held", "awaiting_manhole", "awaiting_elevation", "conflicting", "accepted", "retired",
 ]
 
 fn expect_agreement(client: TestClient, plain: Model) {
@@ -1376,6 +1465,23 @@ fn refuse_in_both(client: TestClient, edit entry: Entry) {
   }
 }
 
+// Mostly picks an entry that has this status, but sometimes any other.
+fn aim_at(plain: Model, status: Str, pick: u8) -> Int? {
+  indexes = List.filled_by(plain.entries.size, index => index)
+  picked(indexes.filter(index => pick >= 224 or plain.entries[index].status() == status), pick)
+}
+
+fn retire_in_both(client: TestClient, edit plain: Model, index: Int) {
+  entry = plain.entries[index]
+  reply = retire(client, entry.upload, entry.row)
+  if entry.verdict is :accepted {
+    expect reply.status() == 200
+    plain.retire(index)
+  } else {
+    expect conflict_code(reply) == "not_accepted"
+  }
+}
+
 fn act_on_both(client: TestClient, edit plain: Model, action: Action) {
   indexes = List.filled_by(plain.entries.size, index => index)
   held = indexes.filter(index => plain.entries[index].status() == "held")
@@ -1427,6 +1533,7 @@ fn act_on_both(client: TestClient, edit plain: Model, action: Action) {
       upload_to_both(client, edit plain, [sketch])
       refuse_in_both(client, edit plain.entries[indexes.size])
     }
+    :retire(pick) => retire_in_both(client, edit plain, aim_at(plain, "accepted", pick) else return)
     :crash => {
       kill()
       start([])
@@ -1486,7 +1593,7 @@ fn any_sketch(edit rng: random.Rng) -> Sketch {
 
 fn any_action(edit rng: random.Rng) -> Action {
   pick = u8(rng.below(256))
-  match rng.below(18) {
+  match rng.below(19) {
     0 => :register(any_spot(edit rng))
     1..=4 => {
       meanwhile = if rng.chance(0.3) { some(any_spot(edit rng)) } else { none }
@@ -1504,7 +1611,8 @@ fn any_action(edit rng: random.Rng) -> Action {
     12..=14 => :settle_tie(pick)
     15 => :refuse_waiting(pick)
     16 => :refuse_any(pick)
-    else => :refuse_at_once(pick)
+    17 => :refuse_at_once(pick)
+    else => :retire(pick)
   }
 }
 
@@ -1519,7 +1627,7 @@ test "the server agrees with the model in long runs, which reach every outcome"
 
   expect met.keys().sorted() == [
     "accepted", "awaiting_elevation", "awaiting_manhole", "bad_row", "by_reviewer", "conflicting",
-    "duplicate", "held", "manhole_rejected", "no_ground", "too_flat", "too_shallow",
+    "duplicate", "held", "manhole_rejected", "no_ground", "retired", "too_flat", "too_shallow",
     "unknown_diameter", "uphill", "zero_length",
   ]
 }

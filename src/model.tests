@@ -47,7 +47,12 @@ pub data End { spot: Spot, holes: List<Hole>, is_proposed: Bool = false, choice:
 pub fn End.is_tied(self) -> Bool { not @is_proposed and @holes.size > 1 }
 
 // `mention` is something that the sentence for the crew has to say.
-pub type Verdict = waiting | conflicting | accepted | rejected(reason: Text, mention: Text)
+pub type Verdict =
+  | waiting
+  | conflicting
+  | accepted
+  | retired
+  | rejected(reason: Text, mention: Text)
 
 // A row that's rejected at once has no ends. `is_due` says that it's going to be looked at again.
 pub data Entry {
@@ -63,6 +68,7 @@ pub fn Entry.status(self) -> Text {
   match @verdict {
     :conflicting => "conflicting"
     :accepted => "accepted"
+    :retired => "retired"
     :rejected(reason, _) => reason
     :waiting if @ends.any(end => end.is_tied()) => "held"
     :waiting if @ends.any(end => end.is_proposed) => "awaiting_manhole"
@@ -147,13 +153,25 @@ pub fn Entry.choose(edit self, side: Int, hole: Hole) {
   @is_due = @status() == "awaiting_elevation"
 }
 
+pub fn Model.retire(edit self, index: Int) {
+  @entries[index].verdict = :retired
+  @reopen_conflicts(copy @entries[index])
+}
+
+fn Model.reopen_conflicts(edit self, changed: Entry) {
+  for edit entry in @entries {
+    if entry.verdict is :conflicting and share_holes(entry, changed) { entry.is_due = true }
+  }
+}
+
 // Does the background work. The spec doesn't say which of two rival pipes is let in if both are
 // checked at once, so the entries that `goes_first` picks are checked first.
 pub fn Model.catch_up(edit self, goes_first: fn(Entry) -> Bool) {
   for is_first_pass in [true, false] {
     for index in 0..@entries.size {
       var entry = @entries[index]
-      if entry.is_due and entry.verdict is :waiting and goes_first(entry) == is_first_pass {
+      if entry.is_due and entry.is_waiting() and goes_first(entry) == is_first_pass {
+        entry.verdict = :waiting
         entry.ends = entry.ends.map(end => @placed_again(end))
         entry.verdict = @verdict_on(entry)
         entry.is_due = false

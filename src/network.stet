@@ -68,7 +68,7 @@ spec fn is_new(state: State, saved: Segment) -> Bool {
       and deciding.has_ends_in_reach(state, saved.outcome)
       and is_new_end(state, end_of(new, :upstream))
       and is_new_end(state, end_of(new, :downstream))
-    :conflicting(_) | :accepted(_) => false
+    :conflicting(_) | :accepted(_) | :retired(_, _) => false
     :rejected(why) => why is not :by_reviewer(_)
   }
 }
@@ -141,7 +141,7 @@ pub spec fn only_advances(before: State, after: State) -> Bool {
   every key: SegmentKey {
     (was, now) = (before.segments.row(key), after.segments.row(key))
     now == was
-      or (was?.outcome is some(:pending(pending))
+      or (was?.outcome.waiting() is some(pending)
         and now is some(saved)
         and was?.cells == saved.cells
         and can_become(before, pending, saved.outcome))
@@ -158,6 +158,7 @@ spec fn can_become(state: State, was: Pending, now: Outcome) -> Bool {
     :conflicting(contender) =>
       contender == Contender.of(contender.pipe, was) and state.is_snapped_right(contender.pipe, was)
     :accepted(pipe) => state.is_snapped_right(pipe, was)
+    :retired(_, _) => false
     :rejected(why) => why is not :by_reviewer(_)
   }
 }
@@ -177,7 +178,12 @@ pub fn advance(edit state: State, key: SegmentKey, grounds: Grounds) -> Status {
   var saved = state.segments.get(key) else panic("a segment is never removed")
   pending = saved.outcome.waiting() else return saved.outcome.status()
 
-  saved.outcome = next_outcome(state, pending, grounds)
+  // A conflicting segment keeps its ground, unless an end has to move.
+  saved.outcome = match saved.outcome {
+    :conflicting(contender) if is_up_to_date(state, contender) => :accepted(contender.pipe)
+    else => next_outcome(state, pending, grounds)
+  }
+
   if saved.outcome is :accepted(pipe) {
     saved.outcome = admit(state, saved.cells.get(:id), pending, pipe)
   }
@@ -185,6 +191,19 @@ pub fn advance(edit state: State, key: SegmentKey, grounds: Grounds) -> Status {
   status = saved.outcome.status()
   state.segments.put(key, saved)
   status
+}
+
+// Whether snapping it again would leave both ends on their manholes.
+pub fn is_up_to_date(state: State, contender: Contender) -> Bool {
+  claim result == deciding.still_lands(state, contender)
+
+  Pending { survey, criteria, upstream, downstream } = contender.pending()
+  stays_put(state, survey.upstream.at, criteria.tolerance, upstream)
+    and stays_put(state, survey.downstream.at, criteria.tolerance, downstream)
+}
+
+fn stays_put(state: State, point: Point, tolerance: Distance, was: Placement) -> Bool {
+  place_again(state, point, tolerance, was)?.manhole() == was.manhole()
 }
 
 // What becomes of a sound pipe, given those that are in the network.

@@ -8,10 +8,15 @@ import ./survey_file { Cells, Column, Misfit }
 // An upload's id, and a row's number in its file.
 pub type SegmentKey = (Text, Int)
 
-// `reviewed_by` is the last member who settled one of its ties, or rejected it.
+// `reviewed_by` is the last member who made a decision on it.
 pub data Segment { cells: Cells, outcome: Outcome, reviewed_by: Text? = none }
 
-pub type Outcome = pending(Pending) | conflicting(Contender) | accepted(Pipe) | rejected(Rejection)
+pub type Outcome =
+  | pending(Pending)
+  | conflicting(Contender)
+  | accepted(Pipe)
+  | retired(pipe: Pipe, note: Text)
+  | rejected(Rejection)
 
 // It keeps the criteria from its upload, so a change of settings doesn't affect it halfway.
 pub data Pending { survey: Survey, criteria: Criteria, upstream: Placement, downstream: Placement }
@@ -49,7 +54,7 @@ pub fn Outcome.waiting(self) -> Pending? {
   match self {
     :pending(pending) => pending
     :conflicting(contender) => contender.pending()
-    :accepted(_) | :rejected(_) => none
+    :accepted(_) | :retired(_, _) | :rejected(_) => none
   }
 }
 
@@ -57,7 +62,8 @@ pub fn Outcome.waiting(self) -> Pending? {
 pub fn Outcome.terms(self) -> (Survey, Criteria)? {
   match self {
     :pending(pending) => (pending.survey, pending.criteria)
-    :conflicting(Contender { pipe, .. }) | :accepted(pipe) => (pipe.survey, pipe.criteria)
+    :conflicting(Contender { pipe, .. }) | :accepted(pipe) | :retired(pipe, _) =>
+      (pipe.survey, pipe.criteria)
     :rejected(_) => none
   }
 }
@@ -74,8 +80,20 @@ pub spec fn Outcome.joins(self, span: Span) -> Bool {
   self is :accepted(pipe) and pipe.span() == span
 }
 
+// Whether it's conflicting, between these manholes.
+pub spec fn Outcome.contests(self, span: Span) -> Bool {
+  self is :conflicting(contender) and contender.pipe.span() == span
+}
+
 // An outcome as clients see it.
-pub type Status = held | awaiting_manhole | awaiting_elevation | conflicting | accepted | rejected
+pub type Status =
+  | held
+  | awaiting_manhole
+  | awaiting_elevation
+  | conflicting
+  | accepted
+  | retired
+  | rejected
 
 pub fn Outcome.status(self) -> Status {
   match self {
@@ -86,6 +104,7 @@ pub fn Outcome.status(self) -> Status {
     }
     :conflicting(_) => :conflicting
     :accepted(_) => :accepted
+    :retired(_, _) => :retired
     :rejected(_) => :rejected
   }
 }

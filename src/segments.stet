@@ -4,6 +4,7 @@ import json { Json }
 import server/http { Request, Response, SignedIn, Staff }
 import server/verbs { Verbs }
 import ./checks
+import ./conflicts { Obstacle }
 import ./geometry { Coordinate, Elevation }
 import ./paging { PageSize, usual_page_size }
 import ./pipes { Junction, Pipe, SurveyedEnd }
@@ -19,6 +20,7 @@ pub fn add_routes(edit router: http.Router<Text>) {
   router.read("GET /uploads/:id/segments/:row", show)
   router.write("POST /uploads/:id/segments/:row/resolve", resolve)
   router.write("POST /uploads/:id/segments/:row/reject", reject)
+  router.write("POST /uploads/:id/segments/:row/retire", retire)
 }
 
 data SiteView is Json { id: Text, x: Coordinate, y: Coordinate }
@@ -109,10 +111,14 @@ fn view(state: State, key: SegmentKey, saved: Segment) -> SegmentView {
     }
     :conflicting(contender) => {
       shown.add_pipe(contender.pipe)
-      conflicts = state.pipes_at(contender.pipe.span())
-      shown.conflicts = conflicts.map(((other, rival)) => conflict_view(other, rival))
+      rivals = state.pipes_at(contender.pipe.span())
+      shown.conflicts = rivals.map(((other, rival)) => conflict_view(other, rival))
     }
     :accepted(pipe) => shown.add_pipe(pipe)
+    :retired(pipe, note) => {
+      shown.add_pipe(pipe)
+      shown.detail = note
+    }
     :rejected(rejection) => {
       explanation = rejection.explain()
       shown.reason = explanation.reason
@@ -198,4 +204,22 @@ fn review(
 
     http.json_of(200, view(state, key, reviewed))
   })
+}
+
+fn retire(caller: Staff<Text>, request: Request, id: Str, row: Int, why: Refusal) -> Response {
+  database.write(request, caller, (state, tx) => {
+    key: SegmentKey = (id, row)
+    if not state.segments.has(key) { fail error.not_found() }
+    conflicts.retire(edit state, edit tx, key, why.note) catch obstacle {
+      fail refusal_for(obstacle)
+    }
+
+    http.json_of(200, view(state, key, error.found(state.segments.get(key))))
+  })
+}
+
+fn refusal_for(obstacle: Obstacle) -> error.Error {
+  match obstacle {
+    :not_accepted => error.conflict("that segment isn't in the network", code: "not_accepted")
+  }
 }

@@ -111,6 +111,7 @@ pub data SegmentIndexes {
   proposal: store.Index<Text>,  // the proposed manholes that it's waiting for
   tie: store.Index<Square>,     // where a new manhole could change one of its ties
   joins: store.Index<Span>,     // its manholes, if it's accepted
+  contests: store.Index<Span>,  // its manholes, if it's conflicting
 }
 
 pub SegmentIndexes is store.Indexes<SegmentKey, Segment> {
@@ -135,8 +136,13 @@ pub SegmentIndexes is store.Indexes<SegmentKey, Segment> {
       @joins.has(span) == ((old @joins).has(span) or saved.outcome.joins(span))
     }
 
+    claim every span: Span {
+      @contests.has(span) == ((old @contests).has(span) or saved.outcome.contests(span))
+    }
+
     @status.add(saved.outcome.status().name)
     if saved.outcome is :accepted(pipe) { @joins.add(pipe.span()) }
+    if saved.outcome is :conflicting(contender) { @contests.add(contender.pipe.span()) }
     for square in ties.squares_of(saved.outcome) { @tie.add(square) }
     if Fingerprint.of(saved) is some(fingerprint) { @fingerprint.add_unique(fingerprint) }
     if saved.outcome is :pending(pending) {
@@ -247,6 +253,15 @@ pub fn State.pipes_at(self, span: Span) -> List<(SegmentKey, Segment)> {
 }
 
 pub fn State.is_joined(self, span: Span) -> Bool { @segments.count_by(it => it.joins, span) > 0 }
+
+// The segments that conflict between two manholes.
+pub fn State.contenders_at(self, span: Span) -> List<SegmentKey> {
+  claim every key: SegmentKey {
+    result.has(key) == (@segments.row(key) is some(saved) and saved.outcome.contests(span))
+  }
+
+  @segments.all_with_key(it => it.contests, span).keys()
+}
 
 // The accepted pipe that this one would repeat, under this id.
 pub fn State.original_of(self, id: Str, pipe: Pipe) -> SegmentKey? {
@@ -378,12 +393,22 @@ pub State is saved_state.Stored {
     tx.guard_rule("a segment is only added along with its upload", in_an_upload)
 
     settled_once = segments.all_changes(before.segments, (_, was, now) => {
-      was is none or (is_waiting(was?.outcome) and was?.cells == now?.cells)
+      is_open = is_waiting(was?.outcome) or was?.outcome is some(:accepted(_))
+      was is none or (is_open and was?.cells == now?.cells)
     })
 
     kept_settled_once =
       tx.keeps_rule("a segment is never removed, and a decision on it is final", settled_once)
     proved require kept_settled_once
+
+    left_by_review = segments.all_changes(before.segments, (_, was, now) => {
+      some(Segment { outcome: :accepted(pipe), .. }) = was else return former_pipe(now) is none
+      by_reviewer and former_pipe(now) == pipe and now?.reviewed_by == tx.user_id
+    })
+
+    kept_left_by_review =
+      tx.keeps_rule("only a reviewer takes a pipe out, and its record is kept", left_by_review)
+    proved require kept_left_by_review
 
     as_surveyed = segments.all_changes(before.segments, (_, was, now) => keeps_terms(was, now))
     kept_as_surveyed =
@@ -452,6 +477,11 @@ fn is_manhole_step(was: ManholeStatus?, now: ManholeStatus?, by_reviewer: Bool) 
 }
 
 fn is_waiting(outcome: Outcome?) -> Bool { outcome is some(:pending(_) | :conflicting(_)) }
+
+// The record of a pipe that has left the network.
+fn former_pipe(saved: Segment?) -> Pipe? {
+  if saved?.outcome is some(:retired(pipe, _)) { pipe } else { none }
+}
 
 fn keeps_terms(was: Segment?, now: Segment?) -> Bool {
   saved = now else return true

@@ -291,3 +291,34 @@ test "only a reviewer lets a pipe in beside another" {
     state.segments.put(("elm", 1), accepted)
   })
 }
+
+fn reviewed(outcome: Outcome) -> Segment { Segment { ..row_with(outcome), reviewed_by: "ann" } }
+
+// Returns the rule that stops this role from giving the first of these rows a new record.
+fn refusal_of_first(role: Role, outcomes: [Outcome], now: Segment) -> Text {
+  refusal_after(city_of(outcomes), role, state => state.segments.put(("elm", 0), now))
+}
+
+test "only a reviewer takes a pipe out, and its record is kept" {
+  rule = "only a reviewer takes a pipe out, and its record is kept"
+  pipe = pipe_at(98)
+  (accepted, retired) = (Outcome.accepted(pipe), Outcome.retired(pipe, "dug up"))
+  expect refusal_of_first(:reviewer, [accepted], reviewed(retired)) == ""
+  expect refusal_of_first(:crew, [accepted], reviewed(retired)) == rule
+  expect refusal_of_first(:admin, [accepted], row_with(retired)) == rule
+  expect refusal_of_first(:admin, [:conflicting(contender(pipe))], reviewed(retired)) == rule
+
+  others: List<Outcome> = [
+    :retired(pipe_at(98.1), "dug up"),
+    :conflicting(contender(pipe)),
+    :rejected(:by_reviewer("no")),
+    accepted,
+  ]
+
+  for other in others {
+    expect refusal_of_first(:admin, [accepted], reviewed(other)) == rule
+  }
+
+  expect refusal_of_first(:admin, [retired], reviewed(accepted))
+    == "a segment is never removed, and a decision on it is final"
+}
