@@ -1220,6 +1220,67 @@ test "whatever fails, a retired pipe's rival goes on" {
   })
 }
 
+fn keep_both(client: TestClient, id: Str, row: Int = 2) -> Reply {
+  client.post("{path_of(id, row)}/keep-both", "")
+}
+
+test "a reviewer can keep twin pipes, even in an outage, and a copy of the twin is a duplicate" {
+  with_a_pipe((crew, reviewer) => {
+    _ = upload(crew, "twin", [s1_at("98.5", id: "S2"), s1_at("98.5", id: "S2"), s1_at("98.51")])
+    expect verdicts(crew, "twin") == ["conflicting", "conflicting", "conflicting"]
+    set_peer("elevation", :down, optional: true)
+    expect keep_both(crew, "twin").status() == 403
+    expect keep_both(reviewer, "twin", 9).status() == 404
+
+    kept = keep_both(reviewer, "twin")
+    expect kept.text_at("status") == "accepted"
+      and kept.text_at("reviewed_by") == id_of_rae(reviewer)
+    expect verdicts(crew, "twin") == ["accepted", "duplicate", "conflicting"]
+    expect conflicts(crew, "twin", 4) == ["first/2", "twin/2"]
+    for row in [2, 3] {
+      expect conflict_code(keep_both(reviewer, "twin", row)) == "no_conflict"
+    }
+  })
+}
+
+test "a segment that a new manhole would tie can't be kept, and is held" {
+  with_a_pipe((crew, reviewer) => {
+    _ = upload(crew, "elm", [s1_past_b])
+    expect verdicts(crew) == ["conflicting"]
+    register(reviewer, [("C", "50.6", "0")])
+    expect verdicts(crew) == ["conflicting"]
+
+    expect conflict_code(keep_both(reviewer, "elm")) == "outdated"
+    kill()
+    start([])
+    wait(2s)
+    expect tie_of(crew) == ["B", "C"]
+
+    // The choice lasts through the conflict, and stands against a manhole that's just as close.
+    _ = resolve(reviewer, 2, `{"downstream":"B"}`)
+    expect verdicts(crew) == ["conflicting"]
+    register(reviewer, [("D", "50.3", "0.3")])
+    _ = if each(true, false) { keep_both(reviewer, "elm") } else { retire(reviewer, "first") }
+    wait(2s)
+    expect_pipe_from_a(crew, 2, "B")
+  })
+}
+
+test "when two reviewers keep two copies of a twin at once, one is kept" {
+  with_a_pipe((crew, reviewer) => {
+    _ = upload(crew, "elm", [s1_at("98.51"), s1_at("98.51")])
+    expect verdicts(crew) == ["conflicting", "conflicting"]
+    admin = log_in("admin")
+    (one, other) = simulate(
+      only: [],
+      () => tasks.all(() => keep_both(reviewer, "elm", 2), () => keep_both(admin, "elm", 3)),
+    )
+
+    expect conflict_code(if one.status() == 200 { other } else { one }) == "no_conflict"
+    expect verdicts(crew).sorted() == ["accepted", "duplicate"]
+  })
+}
+
 // Everyone shares the city's records, so a "customer" here is a crew with its reviewer. Each has a
 // street of its own, with segments in every state.
 fn set_up_team(name: Str) -> Customer {
@@ -1296,6 +1357,8 @@ type Action =
   | refuse_any(pick: u8)
   | refuse_at_once(pick: u8)  // It's surveyed again, and is refused before the ground is known.
   | retire(pick: u8)
+  | survey_lower(pick: u8)  // A pipe is surveyed again, with other inverts.
+  | keep_both(pick: u8)
   | crash
 
 fn picked<T: Copy>(options: [T], pick: u8) -> T? {
@@ -1482,6 +1545,13 @@ fn retire_in_both(client: TestClient, edit plain: Model, index: Int) {
   }
 }
 
+fn expect_answer(reply: Reply, refusal: Text?) {
+  match refusal {
+    some(code) => expect conflict_code(reply) == code
+    none => expect reply.status() == 200
+  }
+}
+
 fn act_on_both(client: TestClient, edit plain: Model, action: Action) {
   indexes = List.filled_by(plain.entries.size, index => index)
   held = indexes.filter(index => plain.entries[index].status() == "held")
@@ -1534,6 +1604,15 @@ fn act_on_both(client: TestClient, edit plain: Model, action: Action) {
       refuse_in_both(client, edit plain.entries[indexes.size])
     }
     :retire(pick) => retire_in_both(client, edit plain, aim_at(plain, "accepted", pick) else return)
+    :survey_lower(pick) => {
+      sketch = plain.entries[aim_at(plain, "accepted", pick) else return].sketch
+      upload_to_both(client, edit plain, [Sketch { ..sketch, top: 4, fall: 3 + pick / 16 % 2 }])
+    }
+    :keep_both(pick) => {
+      index = aim_at(plain, "conflicting", pick) else return
+      reply = keep_both(client, plain.entries[index].upload, plain.entries[index].row)
+      expect_answer(reply, plain.keep_both(index))
+    }
     :crash => {
       kill()
       start([])
@@ -1593,7 +1672,7 @@ fn any_sketch(edit rng: random.Rng) -> Sketch {
 
 fn any_action(edit rng: random.Rng) -> Action {
   pick = u8(rng.below(256))
-  match rng.below(19) {
+  match rng.below(23) {
     0 => :register(any_spot(edit rng))
     1..=4 => {
       meanwhile = if rng.chance(0.3) { some(any_spot(edit rng)) } else { none }
@@ -1612,7 +1691,9 @@ fn any_action(edit rng: random.Rng) -> Action {
     15 => :refuse_waiting(pick)
     16 => :refuse_any(pick)
     17 => :refuse_at_once(pick)
-    else => :retire(pick)
+    18 => :retire(pick)
+    19..=21 => :survey_lower(pick)
+    else => :keep_both(pick)
   }
 }
 

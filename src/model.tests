@@ -158,6 +158,27 @@ pub fn Model.retire(edit self, index: Int) {
   @reopen_conflicts(copy @entries[index])
 }
 
+fn Model.is_outdated(self, entry: Entry) -> Bool {
+  entry.ends.any(end => @placed_again(end) != end)
+}
+
+// Returns the code of the refusal, if there is one.
+pub fn Model.keep_both(edit self, index: Int) -> Text? {
+  entry = copy @entries[index]
+  if entry.verdict is not :conflicting or @conflicts_of(entry).any(other => is_same(other, entry)) {
+    return "no_conflict"
+  }
+
+  if @is_outdated(entry) {
+    @entries[index].is_due = true
+    return "outdated"
+  }
+
+  @entries[index].verdict = :accepted
+  @reopen_conflicts(entry)
+  none
+}
+
 fn Model.reopen_conflicts(edit self, changed: Entry) {
   for edit entry in @entries {
     if entry.verdict is :conflicting and share_holes(entry, changed) { entry.is_due = true }

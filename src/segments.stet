@@ -20,6 +20,7 @@ pub fn add_routes(edit router: http.Router<Text>) {
   router.read("GET /uploads/:id/segments/:row", show)
   router.write("POST /uploads/:id/segments/:row/resolve", resolve)
   router.write("POST /uploads/:id/segments/:row/reject", reject)
+  router.write("POST /uploads/:id/segments/:row/keep-both", keep_both)
   router.write("POST /uploads/:id/segments/:row/retire", retire)
 }
 
@@ -206,20 +207,45 @@ fn review(
   })
 }
 
+fn keep_both(caller: Staff<Text>, request: Request, id: Str, row: Int) -> Response {
+  settle(caller, request, (id, row), :keep_both)
+}
+
 fn retire(caller: Staff<Text>, request: Request, id: Str, row: Int, why: Refusal) -> Response {
+  settle(caller, request, (id, row), :retire(why.note))
+}
+
+type Decision = keep_both | retire(note: Text)
+
+// Saves a reviewer's decision on which pipes are in the network.
+fn settle(caller: Staff<Text>, request: Request, key: SegmentKey, decision: Decision) -> Response {
   database.write(request, caller, (state, tx) => {
-    key: SegmentKey = (id, row)
     if not state.segments.has(key) { fail error.not_found() }
-    conflicts.retire(edit state, edit tx, key, why.note) catch obstacle {
+    match decision {
+      :keep_both => conflicts.keep_both(edit state, edit tx, key)
+      :retire(note) => conflicts.retire(edit state, edit tx, key, note)
+    } catch obstacle {
       fail refusal_for(obstacle)
     }
 
     http.json_of(200, view(state, key, error.found(state.segments.get(key))))
-  })
+  }) catch refusal {
+    // A write that's refused saves nothing, so this job takes a change of its own.
+    if refusal.code == "outdated" {
+      database.change(
+        caller,
+        (state, tx) => checks.schedule(edit state.queued, edit tx, [key], :resnap),
+      )
+    }
+
+    fail refusal
+  }
 }
 
 fn refusal_for(obstacle: Obstacle) -> error.Error {
   match obstacle {
     :not_accepted => error.conflict("that segment isn't in the network", code: "not_accepted")
+    :no_conflict => error.conflict("that segment has no such conflict", code: "no_conflict")
+    :outdated => error.conflict("a new manhole has changed that segment's ends", code: "outdated")
   }
 }
