@@ -24,6 +24,36 @@ pub fn keep_both(edit state: State, edit tx: Tx, key: SegmentKey) {
   judge_again(edit state, edit tx, pipe.span())
 }
 
+pub fn replace_pipe(edit state: State, edit tx: Tx, key: SegmentKey, rival: SegmentKey) {
+  span = swap_pipes(edit state, key, rival, tx.user_id)
+  judge_again(edit state, edit tx, span)
+}
+
+// Puts a conflicting segment in the place of its rival, and returns their manholes.
+fn swap_pipes(edit state: State, key: SegmentKey, rival: SegmentKey, reviewer: Str) -> Span {
+  saved = state.segments.get(key) else panic("the route has found the segment")
+  former = state.segments.get(rival) else fail Obstacle.no_conflict
+  (:conflicting(contender), :accepted(outgoing)) =
+    (saved.outcome, former.outcome) else fail Obstacle.no_conflict
+  if outgoing.span() != contender.pipe.span() { fail Obstacle.no_conflict }
+
+  pipe = pipe_to_accept(state, saved)
+  state.segments.put(rival, Segment {
+    ..former,
+    outcome: :superseded(outgoing, key),
+    reviewed_by: reviewer,
+  })
+
+  state.segments.put(key, Segment {
+    ..saved,
+    outcome: :accepted(pipe),
+    reviewed_by: reviewer,
+    replaces: rival,
+  })
+
+  pipe.span()
+}
+
 // The pipe of a conflicting segment, if a reviewer may let it in as it stands.
 fn pipe_to_accept(state: State, saved: Segment) -> Pipe {
   :conflicting(contender) = saved.outcome else fail Obstacle.no_conflict

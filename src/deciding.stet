@@ -74,7 +74,7 @@ pub spec fn End.belongs_at(self, state: State, now: Placement) -> Bool {
 pub spec fn is_right_outcome(state: State, was: Pending, grounds: Grounds, now: Outcome) -> Bool {
   match now {
     :pending(pending) => has_to_wait(state, was, grounds, pending)
-    :conflicting(_) | :retired(_, _) => false
+    :conflicting(_) | :superseded(_, _) | :retired(_, _) => false
     :accepted(pipe) => is_right_pipe(state, was, grounds, pipe)
     :rejected(rejection) => is_true_reason(state, was, grounds, rejection)
   }
@@ -383,7 +383,7 @@ pub proof fn someone_has_the_next_step(state: State, key: SegmentKey, waiting: O
     }
     :held => not has_stale_tie(state, key)
     :conflicting => waiting is :conflicting(contender) and has_conflict(state, contender.pipe)
-    :accepted | :retired | :rejected => true
+    :accepted | :superseded | :retired | :rejected => true
   }
 
   if waiting is :pending(pending) {

@@ -1281,6 +1281,126 @@ test "when two reviewers keep two copies of a twin at once, one is kept" {
   })
 }
 
+fn link(key: (Text, Int)) -> Text {
+  json.object().put("upload", key.0).put("row", key.1).finish()
+}
+
+fn replace_pipe(client: TestClient, key: (Text, Int), rival: (Text, Int)) -> Reply {
+  client.post("{path_of(key.0, key.1)}/replace", link(rival))
+}
+
+test "a new survey replaces a pipe, whose record is kept" {
+  with_a_pipe((crew, reviewer) => {
+    _ = upload(crew, "again", [s1_at("98.51")])
+    expect verdicts(crew, "again") == ["conflicting"]
+    expect replace_pipe(crew, ("again", 2), ("first", 2)).status() == 403
+
+    new = replace_pipe(reviewer, ("again", 2), ("first", 2))
+    expect new.status() == 200 and new.json_at("replaces") == `{"upload":"first","row":2}`
+    expect accepted_rows(crew) == ["again/2"]
+    expect rows_in(crew.get("/segments?status=superseded"), "segments") == ["first/2"]
+
+    former = crew.get(path_of("first"))
+    expect former.json_at("replaced_by") == `{"upload":"again","row":2}`
+    expect former.json_at("upstream.invert") == "98.500"
+    for shown in [new, former] { expect shown.text_at("reviewed_by") == id_of_rae(reviewer) }
+
+    summary = crew.get("/uploads/first")
+    expect summary.int_at("counts.superseded") == 1 and summary.int_at("counts.accepted") == 0
+    expect crew.get("/uploads/first/rejected.csv").body.lines().size == 1
+    expect conflict_code(replace_pipe(reviewer, ("again", 2), ("first", 2))) == "no_conflict"
+    expect conflict_code(retire(reviewer, "first")) == "not_accepted"
+    expect conflict_code(reviewer.post("{path_of("first")}/reject", `{"note":"no"}`)) == "decided"
+
+    _ = upload(crew, "third", [s1_at("98.5")])
+    expect verdicts(crew, "third") == ["conflicting"] and conflicts(crew, "third") == ["again/2"]
+
+    // The history can be followed both ways.
+    expect replace_pipe(reviewer, ("third", 2), ("again", 2)).status() == 200
+    expect crew.get(path_of("again")).json_at("replaces") == link(("first", 2))
+    expect crew.get(path_of("again")).json_at("replaced_by") == link(("third", 2))
+  })
+}
+
+test "a segment can replace only one of its own conflicts" {
+  with_a_pipe((crew, reviewer) => {
+    register(reviewer, [("C", "100", "0")])
+    _ = upload(crew, "elm", [s1_at("98.51"), s1_at("98.52"), "S1,50,0,98.2,100,0,97.9,200"])
+    expect verdicts(crew) == ["conflicting", "conflicting", "accepted"]
+
+    others: List<(Text, Int)> = [
+      ("elm", 2),
+      ("elm", 3),
+      ("elm", 4),
+      ("first", -1),
+      ("", 2),
+      ("n".repeat(40_000), 2),
+    ]
+    for rival in others {
+      expect conflict_code(replace_pipe(reviewer, ("elm", 2), rival)) == "no_conflict"
+    }
+
+    expect replace_pipe(reviewer, ("elm", 5), ("first", 2)).status() == 404
+    expect reviewer.post("{path_of("elm")}/replace", `{"upload":"first"}`).status() == 400
+    expect verdicts(crew) == ["conflicting", "conflicting", "accepted"]
+  })
+}
+
+test "a segment that a new manhole would take replaces nothing, and is checked again" {
+  with_a_pipe((crew, reviewer) => {
+    _ = upload(crew, "elm", [s1_past_b])
+    expect verdicts(crew) == ["conflicting"]
+    register(reviewer, [("C", "50.4", "0")])
+    expect conflict_code(replace_pipe(reviewer, ("elm", 2), ("first", 3))) == "no_conflict"
+    expect verdicts(crew) == ["conflicting"]
+
+    expect conflict_code(replace_pipe(reviewer, ("elm", 2), ("first", 2))) == "outdated"
+    wait(2s)
+    expect_pipe_from_a(crew, 2, "C")
+    expect accepted_rows(crew) == ["elm/2", "first/2"]
+  })
+}
+
+test "when several reviewers take out one pipe at once, one does, and one pipe is left" {
+  with_a_pipe((crew, reviewer) => {
+    _ = upload(crew, "elm", [s1_at("98.51"), s1_at("98.52")])
+    expect verdicts(crew) == ["conflicting", "conflicting"]
+    (admin, sam) = (log_in("admin"), hire("sam", "reviewer"))
+    (one, other, retired) = simulate(
+      only: [],
+      () => tasks.all(
+        () => replace_pipe(reviewer, ("elm", 2), ("first", 2)).status(),
+        () => replace_pipe(admin, ("elm", 3), ("first", 2)).status(),
+        () => retire(sam, "first").status(),
+      ),
+    )
+
+    expect [one, other, retired].sorted() == [200, 409, 409]
+    expect verdicts(crew)
+      == if other == 200 { ["conflicting", "accepted"] } else { ["accepted", "conflicting"] }
+    expect verdicts(crew, "first")[0] == if retired == 200 { "retired" } else { "superseded" }
+  })
+}
+
+test "whatever fails, a replacement leaves one of the two pipes, and a copy is rejected" {
+  set_time_limit(5m)
+  with_a_pipe((crew, reviewer) => {
+    _ = upload(crew, "elm", [s1_at("98.51"), s1_at("98.51")])
+    expect verdicts(crew) == ["conflicting", "conflicting"]
+    first = simulate(() => {
+      reply = replace_pipe(reviewer, ("elm", 2), ("first", 2))
+      wait(1s)
+      reply
+    })
+
+    network = accepted_rows(crew)
+    expect network == ["elm/2"] or (network == ["first/2"] and first.end is not :status(200))
+    _ = replace_pipe(reviewer, ("elm", 2), ("first", 2))
+    expect becomes_true(15m, () => verdicts(crew) == ["accepted", "duplicate"])
+    expect verdicts(crew, "first") == ["superseded"]
+  })
+}
+
 // Everyone shares the city's records, so a "customer" here is a crew with its reviewer. Each has a
 // street of its own, with segments in every state.
 fn set_up_team(name: Str) -> Customer {
@@ -1359,6 +1479,7 @@ type Action =
   | retire(pick: u8)
   | survey_lower(pick: u8)  // A pipe is surveyed again, with other inverts.
   | keep_both(pick: u8)
+  | replace(pick: u8, rival: u8)
   | crash
 
 fn picked<T: Copy>(options: [T], pick: u8) -> T? {
@@ -1387,6 +1508,10 @@ data SeenConflict is json.Json {
   downstream_invert: Meters,
 }
 
+data SeenLink is json.Json { upload: Text, row: Int }
+
+fn SeenLink.key(self) -> (Text, Int) { (@upload, @row) }
+
 data SeenSegment is json.Json {
   upload: Text,
   row: Int,
@@ -1395,6 +1520,8 @@ data SeenSegment is json.Json {
   upstream: SeenEnd?,
   downstream: SeenEnd?,
   conflicts: List<SeenConflict>?,
+  replaces: SeenLink?,
+  replaced_by: SeenLink?,
   reason: Text?,
   detail: Text = "",
 }
@@ -1453,7 +1580,8 @@ fn conflict_of(entry: Entry) -> SeenConflict {
 
 // Every status but `rejected`.
 const statuses: List<Text> = [
-  "held", "awaiting_manhole", "awaiting_elevation", "conflicting", "accepted", "retired",
+  "held", "awaiting_manhole", "awaiting_elevation", "conflicting", "accepted", "superseded",
+  "retired",
 ]
 
 fn expect_agreement(client: TestClient, plain: Model) {
@@ -1475,6 +1603,8 @@ fn expect_agreement(client: TestClient, plain: Model) {
       expect seen.upstream == end_of(entry, 0) and seen.downstream == end_of(entry, 1)
     }
 
+    successor = if entry.verdict is :superseded(key) { some(key) } else { none }
+    expect seen.replaces?.key() == entry.replaces and seen.replaced_by?.key() == successor
     if entry.verdict is :conflicting {
       conflicts = plain.conflicts_of(entry).map(conflict_of)
       expect seen.conflicts == conflicts.sorted_by(it => (it.upload[..], it.row))
@@ -1552,6 +1682,17 @@ fn expect_answer(reply: Reply, refusal: Text?) {
   }
 }
 
+// Mostly names one of the entry's conflicts, but sometimes any other row.
+fn replace_in_both(client: TestClient, edit plain: Model, index: Int, pick: u8) {
+  entry = copy plain.entries[index]
+  is_aimed = entry.verdict is :conflicting and pick < 192
+  former = picked(if is_aimed { plain.conflicts_of(entry) } else { copy plain.entries }, pick)
+    else panic("a conflicting entry has a conflict")
+  rival = plain.entries.find(former) else panic("it was picked from there")
+  reply = replace_pipe(client, entry.key(), former.key())
+  expect_answer(reply, plain.replace_pipe(index, rival))
+}
+
 fn act_on_both(client: TestClient, edit plain: Model, action: Action) {
   indexes = List.filled_by(plain.entries.size, index => index)
   held = indexes.filter(index => plain.entries[index].status() == "held")
@@ -1613,6 +1754,10 @@ fn act_on_both(client: TestClient, edit plain: Model, action: Action) {
       reply = keep_both(client, plain.entries[index].upload, plain.entries[index].row)
       expect_answer(reply, plain.keep_both(index))
     }
+    :replace(pick, rival) => {
+      index = aim_at(plain, "conflicting", pick) else return
+      replace_in_both(client, edit plain, index, rival)
+    }
     :crash => {
       kill()
       start([])
@@ -1672,7 +1817,7 @@ fn any_sketch(edit rng: random.Rng) -> Sketch {
 
 fn any_action(edit rng: random.Rng) -> Action {
   pick = u8(rng.below(256))
-  match rng.below(23) {
+  match rng.below(25) {
     0 => :register(any_spot(edit rng))
     1..=4 => {
       meanwhile = if rng.chance(0.3) { some(any_spot(edit rng)) } else { none }
@@ -1693,7 +1838,8 @@ fn any_action(edit rng: random.Rng) -> Action {
     17 => :refuse_at_once(pick)
     18 => :retire(pick)
     19..=21 => :survey_lower(pick)
-    else => :keep_both(pick)
+    22 => :keep_both(pick)
+    else => :replace(pick, u8(rng.below(256)))
   }
 }
 
@@ -1708,7 +1854,7 @@ test "the server agrees with the model in long runs, which reach every outcome"
 
   expect met.keys().sorted() == [
     "accepted", "awaiting_elevation", "awaiting_manhole", "bad_row", "by_reviewer", "conflicting",
-    "duplicate", "held", "manhole_rejected", "no_ground", "retired", "too_flat", "too_shallow",
-    "unknown_diameter", "uphill", "zero_length",
+    "duplicate", "held", "manhole_rejected", "no_ground", "retired", "superseded", "too_flat",
+    "too_shallow", "unknown_diameter", "uphill", "zero_length",
   ]
 }

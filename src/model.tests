@@ -51,6 +51,7 @@ pub type Verdict =
   | waiting
   | conflicting
   | accepted
+  | superseded(by: (Text, Int))
   | retired
   | rejected(reason: Text, mention: Text)
 
@@ -62,12 +63,16 @@ pub data Entry {
   ends: List<End> = [],
   verdict: Verdict = :waiting,
   is_due: Bool = false,
+  replaces: (Text, Int)? = none,
 }
+
+pub fn Entry.key(self) -> (Text, Int) { (@upload, @row) }
 
 pub fn Entry.status(self) -> Text {
   match @verdict {
     :conflicting => "conflicting"
     :accepted => "accepted"
+    :superseded(_) => "superseded"
     :retired => "retired"
     :rejected(reason, _) => reason
     :waiting if @ends.any(end => end.is_tied()) => "held"
@@ -176,6 +181,18 @@ pub fn Model.keep_both(edit self, index: Int) -> Text? {
 
   @entries[index].verdict = :accepted
   @reopen_conflicts(entry)
+  none
+}
+
+pub fn Model.replace_pipe(edit self, index: Int, rival: Int) -> Text? {
+  (entry, former) = (copy @entries[index], copy @entries[rival])
+  if entry.verdict is not :conflicting or not @conflicts_of(entry).has(former) {
+    return "no_conflict"
+  }
+
+  if @keep_both(index) is some(refusal) { return refusal }
+  @entries[index].replaces = former.key()
+  @entries[rival].verdict = :superseded(entry.key())
   none
 }
 

@@ -63,12 +63,12 @@ spec fn has_new_due(before: State, after: State, keys: [SegmentKey]) -> Bool {
 }
 
 spec fn is_new(state: State, saved: Segment) -> Bool {
-  match saved.outcome {
+  saved.replaces is none and match saved.outcome {
     :pending(new) => saved.cells.say(new.survey)
       and deciding.has_ends_in_reach(state, saved.outcome)
       and is_new_end(state, end_of(new, :upstream))
       and is_new_end(state, end_of(new, :downstream))
-    :conflicting(_) | :accepted(_) | :retired(_, _) => false
+    :conflicting(_) | :accepted(_) | :superseded(_, _) | :retired(_, _) => false
     :rejected(why) => why is not :by_reviewer(_)
   }
 }
@@ -144,6 +144,7 @@ pub spec fn only_advances(before: State, after: State) -> Bool {
       or (was?.outcome.waiting() is some(pending)
         and now is some(saved)
         and was?.cells == saved.cells
+        and was?.replaces == saved.replaces
         and can_become(before, pending, saved.outcome))
   }
 }
@@ -158,7 +159,7 @@ spec fn can_become(state: State, was: Pending, now: Outcome) -> Bool {
     :conflicting(contender) =>
       contender == Contender.of(contender.pipe, was) and state.is_snapped_right(contender.pipe, was)
     :accepted(pipe) => state.is_snapped_right(pipe, was)
-    :retired(_, _) => false
+    :superseded(_, _) | :retired(_, _) => false
     :rejected(why) => why is not :by_reviewer(_)
   }
 }

@@ -8,13 +8,20 @@ import ./survey_file { Cells, Column, Misfit }
 // An upload's id, and a row's number in its file.
 pub type SegmentKey = (Text, Int)
 
-// `reviewed_by` is the last member who made a decision on it.
-pub data Segment { cells: Cells, outcome: Outcome, reviewed_by: Text? = none }
+// `reviewed_by` is the last member who made a decision on it, and `replaces` is the pipe whose
+// place it took.
+pub data Segment {
+  cells: Cells,
+  outcome: Outcome,
+  reviewed_by: Text? = none,
+  replaces: SegmentKey? = none,
+}
 
 pub type Outcome =
   | pending(Pending)
   | conflicting(Contender)
   | accepted(Pipe)
+  | superseded(pipe: Pipe, replaced_by: SegmentKey)
   | retired(pipe: Pipe, note: Text)
   | rejected(Rejection)
 
@@ -54,7 +61,7 @@ pub fn Outcome.waiting(self) -> Pending? {
   match self {
     :pending(pending) => pending
     :conflicting(contender) => contender.pending()
-    :accepted(_) | :retired(_, _) | :rejected(_) => none
+    :accepted(_) | :superseded(_, _) | :retired(_, _) | :rejected(_) => none
   }
 }
 
@@ -62,8 +69,10 @@ pub fn Outcome.waiting(self) -> Pending? {
 pub fn Outcome.terms(self) -> (Survey, Criteria)? {
   match self {
     :pending(pending) => (pending.survey, pending.criteria)
-    :conflicting(Contender { pipe, .. }) | :accepted(pipe) | :retired(pipe, _) =>
-      (pipe.survey, pipe.criteria)
+    :conflicting(Contender { pipe, .. })
+      | :accepted(pipe)
+      | :superseded(pipe, _)
+      | :retired(pipe, _) => (pipe.survey, pipe.criteria)
     :rejected(_) => none
   }
 }
@@ -92,6 +101,7 @@ pub type Status =
   | awaiting_elevation
   | conflicting
   | accepted
+  | superseded
   | retired
   | rejected
 
@@ -104,6 +114,7 @@ pub fn Outcome.status(self) -> Status {
     }
     :conflicting(_) => :conflicting
     :accepted(_) => :accepted
+    :superseded(_, _) => :superseded
     :retired(_, _) => :retired
     :rejected(_) => :rejected
   }

@@ -20,6 +20,7 @@ pub fn add_routes(edit router: http.Router<Text>) {
   router.read("GET /uploads/:id/segments/:row", show)
   router.write("POST /uploads/:id/segments/:row/resolve", resolve)
   router.write("POST /uploads/:id/segments/:row/reject", reject)
+  router.write("POST /uploads/:id/segments/:row/replace", replace_pipe)
   router.write("POST /uploads/:id/segments/:row/keep-both", keep_both)
   router.write("POST /uploads/:id/segments/:row/retire", retire)
 }
@@ -36,6 +37,8 @@ data EndView is Json {
   tied: List<SiteView>? = none,
   proposed: List<SiteView>? = none,
 }
+
+data Link is Json { upload: Text, row: Int }
 
 data ConflictView is Json {
   upload: Text,
@@ -55,10 +58,14 @@ data SegmentView is Json {
   upstream: EndView? = none,
   downstream: EndView? = none,
   conflicts: List<ConflictView>? = none,
+  replaces: Link?,
+  replaced_by: Link? = none,
   reason: Text? = none,
   detail: Text? = none,
   reviewed_by: Text?,
 }
+
+fn link_to(key: SegmentKey) -> Link { Link { upload: key.0, row: key.1 } }
 
 fn site_view(site: Site) -> SiteView { SiteView { id: site.id, x: site.at.x, y: site.at.y } }
 
@@ -101,6 +108,7 @@ fn view(state: State, key: SegmentKey, saved: Segment) -> SegmentView {
     row: key.1,
     id: saved.cells.get(:id),
     status: saved.outcome.status(),
+    replaces: saved.replaces.map(link_to),
     reviewed_by: saved.reviewed_by,
   }
 
@@ -116,6 +124,10 @@ fn view(state: State, key: SegmentKey, saved: Segment) -> SegmentView {
       shown.conflicts = rivals.map(((other, rival)) => conflict_view(other, rival))
     }
     :accepted(pipe) => shown.add_pipe(pipe)
+    :superseded(pipe, successor) => {
+      shown.add_pipe(pipe)
+      shown.replaced_by = link_to(successor)
+    }
     :retired(pipe, note) => {
       shown.add_pipe(pipe)
       shown.detail = note
@@ -207,6 +219,10 @@ fn review(
   })
 }
 
+fn replace_pipe(caller: Staff<Text>, request: Request, id: Str, row: Int, rival: Link) -> Response {
+  settle(caller, request, (id, row), :replace((rival.upload, rival.row)))
+}
+
 fn keep_both(caller: Staff<Text>, request: Request, id: Str, row: Int) -> Response {
   settle(caller, request, (id, row), :keep_both)
 }
@@ -215,13 +231,14 @@ fn retire(caller: Staff<Text>, request: Request, id: Str, row: Int, why: Refusal
   settle(caller, request, (id, row), :retire(why.note))
 }
 
-type Decision = keep_both | retire(note: Text)
+type Decision = replace(SegmentKey) | keep_both | retire(note: Text)
 
 // Saves a reviewer's decision on which pipes are in the network.
 fn settle(caller: Staff<Text>, request: Request, key: SegmentKey, decision: Decision) -> Response {
   database.write(request, caller, (state, tx) => {
     if not state.segments.has(key) { fail error.not_found() }
     match decision {
+      :replace(rival) => conflicts.replace_pipe(edit state, edit tx, key, rival)
       :keep_both => conflicts.keep_both(edit state, edit tx, key)
       :retire(note) => conflicts.retire(edit state, edit tx, key, note)
     } catch obstacle {

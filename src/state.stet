@@ -444,6 +444,20 @@ pub State is saved_state.Stored {
     kept_joins_alone = tx.keeps_rule("only a reviewer lets a pipe in beside another", joins_alone)
     proved require kept_joins_alone
 
+    swapped_whole = segments.all_changes(before.segments, (key, was, now) => {
+      saved = now else return true
+      if saved.outcome is :superseded(_, successor) and not is_swap(before, after, key, successor) {
+        return false
+      }
+
+      saved.replaces == was?.replaces
+        or (saved.replaces is some(rival) and is_swap(before, after, rival, key))
+    })
+
+    kept_swapped_whole =
+      tx.keeps_rule("a replacement takes one pipe out and lets the other in", swapped_whole)
+    proved require kept_swapped_whole
+
     // Segments are kept in memory, so one account mustn't be able to fill it.
     within_quota = uploads.all_new_values(
       before.uploads,
@@ -480,7 +494,19 @@ fn is_waiting(outcome: Outcome?) -> Bool { outcome is some(:pending(_) | :confli
 
 // The record of a pipe that has left the network.
 fn former_pipe(saved: Segment?) -> Pipe? {
-  if saved?.outcome is some(:retired(pipe, _)) { pipe } else { none }
+  if saved?.outcome is some(:superseded(pipe, _) | :retired(pipe, _)) { pipe } else { none }
+}
+
+// Whether a change put one segment in the place of a pipe between the same manholes, and linked
+// them.
+fn is_swap(before: State, after: State, outgoing: SegmentKey, incoming: SegmentKey) -> Bool {
+  some(:accepted(former)) = before.segments.get(outgoing)?.outcome else return false
+  some(:conflicting(contender)) = before.segments.get(incoming)?.outcome else return false
+  former.span() == contender.pipe.span()
+    and after.segments.get(outgoing)?.outcome == :superseded(former, incoming)
+    and after.segments.get(incoming) is some(saved)
+    and saved.outcome == :accepted(contender.pipe)
+    and saved.replaces == outgoing
 }
 
 fn keeps_terms(was: Segment?, now: Segment?) -> Bool {

@@ -322,3 +322,29 @@ test "only a reviewer takes a pipe out, and its record is kept" {
   expect refusal_of_first(:admin, [retired], reviewed(accepted))
     == "a segment is never removed, and a decision on it is final"
 }
+
+test "a replacement takes one pipe out and lets the other in" {
+  rule = "a replacement takes one pipe out and lets the other in"
+  (former, new) = (pipe_at(98), pipe_at(98.1))
+  before = city_of([:accepted(former), :conflicting(contender(new))])
+  outgoing = reviewed(:superseded(former, ("elm", 1)))
+  incoming = Segment { ..reviewed(:accepted(new)), replaces: ("elm", 0) }
+
+  // Each has the new records of rows 0 and 1, if they change.
+  changes: List<(Segment?, Segment?, Text)> = [
+    (outgoing, incoming, ""),
+    (outgoing, none, rule),
+    (none, incoming, rule),
+    (outgoing, reviewed(:accepted(new)), rule),
+    (outgoing, Segment { ..incoming, outcome: :rejected(:by_reviewer("no")) }, rule),
+    (reviewed(:retired(former, "dug up")), incoming, rule),
+    (reviewed(:superseded(former, ("elm", 2))), incoming, rule),
+  ]
+
+  for (first, second, broken) in changes {
+    expect broken == refusal_after(before, :reviewer, state => {
+      if first is some(saved) { state.segments.put(("elm", 0), saved) }
+      if second is some(saved) { state.segments.put(("elm", 1), saved) }
+    })
+  }
+}
