@@ -1401,6 +1401,114 @@ test "whatever fails, a replacement leaves one of the two pipes, and a copy is r
   })
 }
 
+// Returns how many were replaced, and how many were left.
+fn replace_upload(client: TestClient, id: Str) -> (Int, Int) {
+  reply = client.post("/uploads/{id}/replace", "")
+  (reply.int_at("replaced"), reply.int_at("left"))
+}
+
+test "a whole survey replaces the pipes that have its ids" {
+  with_a_pipe((crew, reviewer) => {
+    _ = upload(crew, "twin", [s1_at("98.5", id: "S2")])
+    expect verdicts(crew, "twin") == ["conflicting"]
+    expect keep_both(reviewer, "twin").status() == 200
+    _ = upload(crew, "again", [s1_at("98.51"), s1_at("98.52", id: "S2"), s1_at("98.53", id: "S3")])
+    wait(2s)
+    for row in [2, 3, 4] {
+      expect conflicts(crew, "again", row) == ["first/2", "twin/2"]
+    }
+
+    expect crew.post("/uploads/again/replace", "").status() == 403
+    expect reviewer.post("/uploads/oak/replace", "").status() == 404
+    expect reviewer.post("/uploads/again/replace", "").body == `{"replaced":2,"left":1}`
+    expect crew.get(path_of("first")).json_at("replaced_by") == link(("again", 2))
+    expect crew.get(path_of("twin")).json_at("replaced_by") == link(("again", 3))
+    expect crew.get(path_of("again")).text_at("reviewed_by") == id_of_rae(reviewer)
+    expect conflicts(crew, "again", 4) == ["again/2", "again/3"]
+    expect replace_upload(reviewer, "again") == (0, 1)
+  })
+}
+
+test "a whole survey replaces only earlier pipes, and doesn't wait for the elevation service" {
+  with_a_pipe((crew, reviewer) => {
+    for (id, top) in [("second", "98.51"), ("third", "98.52"), ("fourth", "98.52")] {
+      _ = upload(crew, id, [s1_at(top)])
+      expect verdicts(crew, id) == ["conflicting"]
+    }
+
+    set_peer("elevation", :down, optional: true)
+    expect replace_upload(reviewer, "third") == (1, 0)
+    set_peer("elevation", :ok)
+    expect verdicts(crew, "fourth") == ["duplicate"] and conflicts(crew, "second") == ["third/2"]
+    expect replace_upload(reviewer, "second") == (0, 1)
+    expect conflict_code(replace_pipe(reviewer, ("second", 2), ("first", 2))) == "no_conflict"
+    expect replace_pipe(reviewer, ("second", 2), ("third", 2)).status() == 200
+  })
+}
+
+test "a survey is later than one that was saved before it, even if the clock went back" {
+  with_a_pipe((crew, reviewer) => {
+    scenarios.move_clock(-1h)
+    _ = upload(crew, "again", [s1_at("98.51")])
+    expect verdicts(crew, "again") == ["conflicting"]
+    expect replace_upload(reviewer, "again") == (1, 0)
+  })
+}
+
+test "a whole survey doesn't replace its own pipe" {
+  with_a_pipe((crew, reviewer) => {
+    register(reviewer, [("C", "100", "0")])
+    _ = upload(crew, "next", ["S2,50,0,98.2,100,0,97.9,200", "S2,50,0,98.2,100,0,97.8,200"])
+    expect verdicts(crew, "next").sorted() == ["accepted", "conflicting"]
+    expect replace_upload(reviewer, "next") == (0, 1)
+  })
+}
+
+test "a whole survey passes over an id that two segments or two pipes share, even a blank one" {
+  with_a_pipe((crew, reviewer) => {
+    _ = upload(crew, "blank", [s1_at("98.5", id: ""), s1_at("98.6")])
+    wait(2s)
+    for row in [2, 3] { expect keep_both(reviewer, "blank", row).status() == 200 }
+
+    _ = upload(crew, "elm", [s1_at("98.51"), s1_at("98.51", id: ""), ",50,0,98.5,0,0,98.2,200"])
+    wait(2s)
+    expect replace_upload(reviewer, "elm") == (0, 3)
+    expect reject(reviewer, 3).status() == 200
+    expect replace_upload(reviewer, "elm") == (1, 1)
+    expect crew.get(path_of("blank")).json_at("replaced_by") == link(("elm", 4))
+  })
+}
+
+test "a whole survey passes over its outdated segments, and has them checked again" {
+  with_a_pipe((crew, reviewer) => {
+    _ = upload(crew, "elm", [s1_past_b, s1_past_b.replace("S1", "S2")])
+    expect verdicts(crew) == ["conflicting", "conflicting"]
+    register(reviewer, [("C", "50.4", "0")])
+    expect replace_upload(reviewer, "elm") == (0, 2)
+    expect verdicts(crew) == ["accepted", "conflicting"]
+    expect conflicts(crew, "elm", 3) == ["elm/2"] and accepted_rows(crew) == ["elm/2", "first/2"]
+  })
+}
+
+test "when two copies of a survey are settled at once, one replaces the pipe" {
+  with_a_pipe((crew, reviewer) => {
+    for id in ["elm", "oak"] { _ = upload(crew, id, [s1_at("98.51")]) }
+    wait(2s)
+    admin = log_in("admin")
+    (elm, oak) = simulate(
+      only: [],
+      () => tasks.all(
+        () => replace_upload(reviewer, "elm").0,
+        () => replace_upload(admin, "oak").0,
+      ),
+    )
+
+    expect (elm, oak) is (1, 0) | (0, 1)
+    expect accepted_rows(crew) == [if elm == 1 { "elm/2" } else { "oak/2" }]
+    expect verdicts(crew, if elm == 1 { "oak" } else { "elm" }) == ["duplicate"]
+  })
+}
+
 // Everyone shares the city's records, so a "customer" here is a crew with its reviewer. Each has a
 // street of its own, with segments in every state.
 fn set_up_team(name: Str) -> Customer {
@@ -1423,6 +1531,17 @@ fn set_up_team(name: Str) -> Customer {
     proposal = crew.get("{path}/{row}").text_at("downstream.proposed.0.id")
     _ = reviewer.post("/manholes/{proposal}/{decision}", "")
   }
+
+  // The first row's pipe is surveyed again under several names, so that each decision is made.
+  again = "{name}-again"
+  resurveyed = [name, "S3", "S4", "S5", "S6"].map(id => "{id},0,{y},97.9,50,{y},97,200")
+  wait(1s)
+  _ = upload(crew, again, resurveyed.map(row => row[..]))
+  wait(1s)
+  _ = replace_upload(reviewer, again)
+  _ = replace_pipe(reviewer, (again, 3), (again, 2))
+  _ = keep_both(reviewer, again, 4)
+  _ = retire(reviewer, again, 3)
 
   spare = hire("{name}-spare", "crew")
   change =
@@ -1480,6 +1599,7 @@ type Action =
   | survey_lower(pick: u8)  // A pipe is surveyed again, with other inverts.
   | keep_both(pick: u8)
   | replace(pick: u8, rival: u8)
+  | replace_upload(pick: u8)
   | crash
 
 fn picked<T: Copy>(options: [T], pick: u8) -> T? {
@@ -1758,6 +1878,10 @@ fn act_on_both(client: TestClient, edit plain: Model, action: Action) {
       index = aim_at(plain, "conflicting", pick) else return
       replace_in_both(client, edit plain, index, rival)
     }
+    :replace_upload(pick) => {
+      id = copy plain.entries[aim_at(plain, "conflicting", pick) else return].upload
+      expect replace_upload(client, id) == plain.replace_upload(id)
+    }
     :crash => {
       kill()
       start([])
@@ -1817,7 +1941,7 @@ fn any_sketch(edit rng: random.Rng) -> Sketch {
 
 fn any_action(edit rng: random.Rng) -> Action {
   pick = u8(rng.below(256))
-  match rng.below(25) {
+  match rng.below(27) {
     0 => :register(any_spot(edit rng))
     1..=4 => {
       meanwhile = if rng.chance(0.3) { some(any_spot(edit rng)) } else { none }
@@ -1839,7 +1963,8 @@ fn any_action(edit rng: random.Rng) -> Action {
     18 => :retire(pick)
     19..=21 => :survey_lower(pick)
     22 => :keep_both(pick)
-    else => :replace(pick, u8(rng.below(256)))
+    23 | 24 => :replace(pick, u8(rng.below(256)))
+    else => :replace_upload(pick)
   }
 }
 

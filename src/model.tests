@@ -196,6 +196,25 @@ pub fn Model.replace_pipe(edit self, index: Int, rival: Int) -> Text? {
   none
 }
 
+// Returns how many were replaced, and how many were left.
+pub fn Model.replace_upload(edit self, upload: Str) -> (Int, Int) {
+  before = copy self
+  own = before.entries.filter(entry => entry.upload == upload and entry.verdict is :conflicting)
+  earlier = before.entries[..before.entries.find_where(entry => entry.upload == upload) else 0]
+  var replaced = 0
+  for index, entry in before.entries {
+    if not own.has(entry) { continue }
+    if @is_outdated(entry) { @entries[index].is_due = true }
+
+    id = entry.sketch.id()
+    [pipe] = before.conflicts_of(entry).filter(other => other.sketch.id() == id) else continue
+    if own.count(other => other.sketch.id() == id and share_holes(other, entry)) > 1 { continue }
+    if @replace_pipe(index, earlier.find(pipe) else continue) is none { replaced += 1 }
+  }
+
+  (replaced, own.size - replaced)
+}
+
 fn Model.reopen_conflicts(edit self, changed: Entry) {
   for edit entry in @entries {
     if entry.verdict is :conflicting and share_holes(entry, changed) { entry.is_due = true }

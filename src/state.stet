@@ -64,8 +64,12 @@ fn Grid.key_of(self, manhole: Manhole) -> (Text, Int, Int, Int) {
   (manhole.status.name, @width, @line(manhole.at.x.units), @line(manhole.at.y.units))
 }
 
-// `crew` is the id of the member who sent the file.
-pub data Upload { crew: Text, at: Moment, file: attachments.File, row_count: Size }
+// `crew` is the id of the member who sent the file. `number` counts from 1 in the order of saving,
+// since two uploads can share a time and the clock can go back. It's 0 if an older release saved
+// it.
+pub data Upload { crew: Text, at: Moment, file: attachments.File, row_count: Size, number: Int = 0 }
+
+pub fn Upload.is_before(self, other: Upload) -> Bool { (@number, @at) < (other.number, other.at) }
 
 pub data UploadIndexes { time: store.Index<Moment>, rows_by_crew: store.Index<Text> }
 

@@ -348,3 +348,13 @@ test "a replacement takes one pipe out and lets the other in" {
     })
   }
 }
+
+test "uploads are in the order of saving, and an older release's are in the order of their times" {
+  saved_at = [(0, 5), (0, 9), (3, 9), (4, 9), (5, 1)].map(((number, seconds)) => {
+    Upload { ..upload("ann", 1), number, at: Moment.from_seconds(seconds) }
+  })
+
+  for i, one in saved_at {
+    for j, other in saved_at { expect one.is_before(other) == (i < j) }
+  }
+}

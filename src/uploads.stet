@@ -4,10 +4,11 @@ import error
 import json { Json }
 import settings
 import server/attachments
-import server/http { Request, Response, SignedIn }
+import server/http { Request, Response, SignedIn, Staff }
 import server/sheets
 import server/verbs { Verbs }
 import ./checks
+import ./conflicts
 import ./network
 import ./paging { PageSize, usual_page_size }
 import ./segment { Status }
@@ -23,6 +24,7 @@ pub fn add_routes(edit router: http.Router<Text>) {
   router.stream("GET /uploads/:id/file", download)
   router.with(http.Options { max_body: max_file_bytes, cpu: 5s, time_limit: 2m }, group => {
     group.write("PUT /uploads/:id", upload)
+    group.write("POST /uploads/:id/replace", replace_pipes)
     group.read("GET /uploads/:id/rejected.csv", download_rejected)
   })
 }
@@ -73,7 +75,14 @@ fn upload(caller: SignedIn<Text>, request: Request, id: Str, body: http.Body) ->
   rows = request.compute(() => survey_file.read(body.bytes))
   folder = database.upload_folder()
   attachments.create_many(caller, caller.id, folder, [body.bytes], database, (state, tx, files) => {
-    new = Upload { crew: tx.user_id, at: tx.now, file: files[0], row_count: rows.size }
+    new = Upload {
+      crew: tx.user_id,
+      at: tx.now,
+      file: files[0],
+      row_count: rows.size,
+      number: state.uploads.size() + 1,
+    }
+
     if state.uploads.get(id) is some(earlier) {
       if earlier.crew != new.crew or earlier.file.sha256 != new.file.sha256 {
         fail error.conflict("another upload has that id", code: "taken")
@@ -86,6 +95,13 @@ fn upload(caller: SignedIn<Text>, request: Request, id: Str, body: http.Body) ->
     snapped = network.add_segments(edit state, edit tx, id, rows, settings.Given<Standards>.get())
     checks.schedule(edit state.queued, edit tx, snapped)
     http.json_of(201, view(state, id, new))
+  })
+}
+
+fn replace_pipes(caller: Staff<Text>, request: Request, id: Str) -> Response {
+  database.write(request, caller, (state, tx) => {
+    if not state.uploads.has(id) { fail error.not_found() }
+    http.json_of(200, conflicts.replace_upload(edit state, edit tx, id))
   })
 }
 
