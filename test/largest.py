@@ -98,6 +98,24 @@ def wait_for_tie(segment, count):
         time.sleep(0.1)
 
 
+def listed(status):
+    """Follows `next`, since a page of long items ends early."""
+    cursor = ""
+    while cursor is not None:
+        page = call("GET", f"/segments?status={status}&limit=1000&from={cursor}")
+        yield from page["segments"]
+        cursor = page.get("next")
+
+
+def resurvey(upload, ends):
+    call("PUT", f"/uploads/{upload}", survey(ends), 201)
+    wait_for(upload, "conflicting", ROWS)
+
+
+def replace_all(upload, replaced, left):
+    assert call("POST", f"/uploads/{upload}/replace", b"") == {"replaced": replaced, "left": left}
+
+
 def cost_of_packed(elevation_port, tolerance):
     """The CPU time that a new server takes for that file, which other load hardly changes."""
     before = os.times().children_user
@@ -135,6 +153,19 @@ def main():
         sheet = call("GET", "/uploads/again/rejected.csv").decode("utf-8-sig")
         assert [row["reason"] for row in csv.DictReader(io.StringIO(sheet))] == ["duplicate"] * ROWS
 
+        # The district is surveyed twice more, 10 mm lower, under the longest names.
+        lower, copy = "lower".ljust(100, "r"), "copy".ljust(100, "y")
+        for name in (lower, copy):
+            resurvey(name, lambda i: (i * 50 + 0.25, 4_500_000, 97.99, i * 50, 4_500_050.25, 96.99))
+        assert [len(it["conflicts"]) for it in listed("conflicting")] == [1] * (2 * ROWS)
+        replace_all(lower, ROWS, 0)
+        server.kill()
+        server.wait()
+        server = start(ground.server_port)
+        assert call("GET", f"/uploads/{lower}")["counts"]["accepted"] == ROWS
+        assert call("GET", "/uploads/sound")["counts"]["superseded"] == ROWS
+        wait_for(copy, "rejected", ROWS)
+
         # Every end proposes a manhole, packed as closely as proposals can be.
         call("PUT", "/uploads/new", packed(0.5), 201)
         wait_for("new", "awaiting_manhole", ROWS)
@@ -144,7 +175,17 @@ def main():
         call("PUT", "/uploads/hub", survey(lambda i: (0, 4_500_000, 98, -50, 4_500_000, 97)), 201)
         hub = call("GET", "/uploads/hub/segments/2")["downstream"]["proposed"][0]["id"]
         call("POST", f"/manholes/{hub}/confirm", b"")
-        wait_for("hub", "accepted", ROWS)
+        wait_for("hub", "conflicting", ROWS - 1)
+
+        # They all join the same two manholes, so one takes the place of the pipe that's retired.
+        segment = call("GET", "/segments?status=conflicting&limit=1")["segments"][0]
+        [pipe] = segment["conflicts"]
+        call("POST", f"/uploads/hub/segments/{pipe['row']}/retire", {"note": "n" * 1000})
+        wait_for("hub", "conflicting", ROWS - 2)
+        resurvey("hub-again", lambda i: (0, 4_500_000, 97.99, -50, 4_500_000, 96.99))
+        replace_all("hub-again", 1, ROWS - 1)
+        call("POST", f"/uploads/hub-again/segments/{pipe['row']}/keep-both", b"")
+        assert call("GET", "/uploads/hub-again")["counts"]["accepted"] == 2
 
         # Every segment is held at both ends, and a full list then ends each tie.
         for side in (-1, 1):
@@ -155,7 +196,8 @@ def main():
         server.kill()
         server.wait()
         server = start(ground.server_port)
-        wait_for("tied", "accepted", ROWS)
+        wait_for("tied", "accepted", ROWS // 2)  # Two rows join each pair of manholes.
+        wait_for("tied", "conflicting", ROWS // 2)
 
         # A full list at one position joins a whole batch of ties, which one change can't hold.
         call("POST", "/manholes", {"manholes": [{"id": id, "x": 0, "y": 200} for id in "PQ"]})
