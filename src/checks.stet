@@ -164,6 +164,7 @@ spec fn are_manholes_among(state: State, key: SegmentKey, points: [Point]) -> Bo
 fn save(edit state: State, edit tx: Tx, batch: Batch, answer: Grounds?) {
   claim every key: SegmentKey { not is_stranded(state, key) or is_stranded(old state, key) }
   claim network.only_advances(old state, state)
+  claim network.admits_alone(old state, state)
 
   end_job(edit state.queued, batch)
 
@@ -178,6 +179,7 @@ fn save(edit state: State, edit tx: Tx, batch: Batch, answer: Grounds?) {
     }
 
     invariant network.only_advances(old state, state)
+    invariant network.admits_alone(old state, state)
 
     if network.advance(edit state, key, grounds) is :awaiting_elevation { unmeasured.push(key) }
   }

@@ -2,9 +2,10 @@
 import json { Json }
 import server/saved_state { Tx }
 import ./checks
+import ./deciding { is_contender, is_stranded, only_settles_at }
 import ./network
 import ./pipes { Pipe, Span }
-import ./segment { Segment, SegmentKey, Status }
+import ./segment { Segment, SegmentKey }
 import ./state { State }
 
 // Why a decision can't be made.
@@ -14,19 +15,25 @@ pub fn retire(edit state: State, edit tx: Tx, key: SegmentKey, note: Str) {
   saved = state.segments.get(key) else panic("the route has found the segment")
   :accepted(pipe) = saved.outcome else fail Obstacle.not_accepted
   retired = Segment { ..saved, outcome: :retired(pipe, note), reviewed_by: tx.user_id }
+  spec before = state
   state.segments.put(key, retired)
+  proof deciding.only_contenders_fall_due(before, state, [pipe.span()])
   judge_again(edit state, edit tx, [pipe.span()])
 }
 
 pub fn keep_both(edit state: State, edit tx: Tx, key: SegmentKey) {
   saved = state.segments.get(key) else panic("the route has found the segment")
   pipe = pipe_to_accept(state, saved)
+  spec before = state
   state.segments.put(key, Segment { ..saved, outcome: :accepted(pipe), reviewed_by: tx.user_id })
+  proof deciding.only_contenders_fall_due(before, state, [pipe.span()])
   judge_again(edit state, edit tx, [pipe.span()])
 }
 
 pub fn replace_pipe(edit state: State, edit tx: Tx, key: SegmentKey, rival: SegmentKey) {
+  spec before = state
   span = swap_pipes(edit state, key, rival, tx.user_id)
+  proof deciding.only_contenders_fall_due(before, state, [span])
   judge_again(edit state, edit tx, [span])
 }
 
@@ -34,19 +41,86 @@ pub fn replace_pipe(edit state: State, edit tx: Tx, key: SegmentKey, rival: Segm
 pub data Tally is Json { replaced: Int, left: Int }
 
 pub fn replace_upload(edit state: State, edit tx: Tx, upload: Str) -> Tally {
-  keys = state.segments.all_with_key(it => it.status, Status.conflicting.name).under(upload).keys()
-  namesakes = sole_namesakes(state, keys)
-  var spans = List<Span>()
-  for key in keys {
-    rival = namesakes.get(key) else continue
-    if not is_earlier(state, rival.0, upload) { continue }
-    spans.push(swap_pipes(edit state, key, rival, tx.user_id) catch _ { continue })
-  }
+  claim only_swaps(old state, state, upload, tx.user_id)
+  claim every key: SegmentKey { not is_stranded(state, key) or is_stranded(old state, key) }
+  claim if deciding.is_valid(old state) { deciding.is_valid(state) }
+
+  rows = state.segments.all().under(upload).keys()
+  keys = rows.filter(key => state.segments.get(key)?.outcome is some(:conflicting(_)))
+  spec before = state
+  spans = swap_with_namesakes(edit state, upload, keys, tx.user_id)
+  proof deciding.only_contenders_fall_due(before, state, spans)
 
   outdated = keys.filter(key => is_outdated(state, key))
   checks.schedule(edit state.queued, edit tx, outdated, :resnap)
   judge_again(edit state, edit tx, spans)
   Tally { replaced: spans.size, left: keys.size - spans.size }
+}
+
+// Returns the manholes of each replacement that it made.
+fn swap_with_namesakes(
+  edit state: State,
+  upload: Str,
+  keys: [SegmentKey],
+  reviewer: Str,
+) -> List<Span> {
+  proved require every key in keys { key.0 == upload }
+  claim only_swaps(old state, state, upload, reviewer)
+  claim only_settles_at(old state, state, result)
+
+  namesakes = sole_namesakes(state, keys)
+  var spans = List<Span>()
+  for key in keys {
+    invariant only_swaps(old state, state, upload, reviewer)
+    invariant only_settles_at(old state, state, spans)
+
+    rival = namesakes.get(key) else continue
+    if not is_earlier(state, rival.0, upload) { continue }
+    spans.push(swap_pipes(edit state, key, rival, reviewer) catch _ { continue })
+  }
+
+  spans
+}
+
+// Whether all that has happened is that this upload's segments have replaced other uploads' pipes.
+spec fn only_swaps(before: State, after: State, upload: Str, reviewer: Str) -> Bool {
+  every key: SegmentKey {
+    now = after.segments.row(key)
+    now == before.segments.row(key)
+      or if key.0 == upload {
+        now?.replaces is some(rival)
+          and rival.0 != upload
+          and has_swapped(before, after, key, rival, reviewer)
+      } else {
+        now?.outcome is some(:superseded(_, successor))
+          and successor.0 == upload
+          and has_swapped(before, after, successor, key, reviewer)
+      }
+  }
+}
+
+spec fn has_swapped(
+  before: State,
+  after: State,
+  key: SegmentKey,
+  rival: SegmentKey,
+  reviewer: Str,
+) -> Bool {
+  before.segments.row(key) is some(saved)
+    and saved.outcome is :conflicting(contender)
+    and before.segments.row(rival) is some(former)
+    and former.outcome is :accepted(outgoing)
+    and outgoing.span() == contender.pipe.span()
+    and before.is_snapped_right(contender.pipe, contender.pending())
+    and after.segments.row(key) is some(new)
+    and new.cells == saved.cells
+    and new.outcome == :accepted(contender.pipe)
+    and new.replaces == rival
+    and after.segments.row(rival) is some(record)
+    and record.cells == former.cells
+    and record.outcome == :superseded(outgoing, key)
+    and record.replaces == former.replaces
+    and record.reviewed_by == reviewer
 }
 
 // Pairs each of these conflicting segments with the pipe that has its id and manholes, if there's
@@ -73,6 +147,8 @@ fn by_id(rows: [(SegmentKey, Segment)]) -> Map<Text, List<(SegmentKey, Segment)>
 }
 
 fn is_earlier(state: State, upload: Str, other: Str) -> Bool {
+  claim if result { upload != other }
+
   (some(one), some(later)) =
     (state.uploads.get(upload), state.uploads.get(other)) else panic("a segment has an upload")
   one.is_before(later)
@@ -85,6 +161,18 @@ fn is_outdated(state: State, key: SegmentKey) -> Bool {
 
 // Puts a conflicting segment in the place of its rival, and returns their manholes.
 fn swap_pipes(edit state: State, key: SegmentKey, rival: SegmentKey, reviewer: Str) -> Span {
+  claim if fails { identical(state, old state) }
+  claim if succeeds {
+    has_swapped(old state, state, key, rival, reviewer)
+      and state.segments.row(key) is some(new)
+      and new.outcome.joins(result)
+      and every other: SegmentKey {
+        other == key
+          or other == rival
+          or state.segments.row(other) == (old state).segments.row(other)
+      }
+  }
+
   saved = state.segments.get(key) else panic("the route has found the segment")
   former = state.segments.get(rival) else fail Obstacle.no_conflict
   (:conflicting(contender), :accepted(outgoing)) =
@@ -110,6 +198,17 @@ fn swap_pipes(edit state: State, key: SegmentKey, rival: SegmentKey, reviewer: S
 
 // The pipe of a conflicting segment, if a reviewer may let it in as it stands.
 fn pipe_to_accept(state: State, saved: Segment) -> Pipe {
+  claim succeeds
+    == (saved.outcome is :conflicting(contender)
+      and not deciding.repeats_a_pipe(state, saved.cells.get(:id), contender.pipe)
+      and deciding.still_lands(state, contender))
+
+  claim if succeeds {
+    saved.outcome is :conflicting(contender)
+      and result == contender.pipe
+      and state.is_snapped_right(result, contender.pending())
+  }
+
   :conflicting(contender) = saved.outcome else fail Obstacle.no_conflict
   if state.original_of(saved.cells.get(:id), contender.pipe) is not none {
     fail Obstacle.no_conflict
@@ -121,7 +220,26 @@ fn pipe_to_accept(state: State, saved: Segment) -> Pipe {
 
 // Any number of segments may conflict between two manholes, so they're taken further by jobs.
 fn judge_again(edit state: State, edit tx: Tx, spans: [Span]) {
-  var keys = Set.of(spans).keys().flat_map(span => state.contenders_at(span))
+  claim every key: SegmentKey {
+    if (old state).queued.keys().has(key) or is_contender(state, key, spans) {
+      state.queued.keys().has(key)
+    }
+  }
+
+  var keys = List<SegmentKey>(), seen = Set<Span>()
+  for done, span in spans {
+    invariant every earlier in spans[..done] { seen.has(earlier) }
+    invariant every key: SegmentKey {
+      if state.segments.row(key)?.outcome is some(:conflicting(contender))
+          and seen.has(contender.pipe.span()) {
+        keys.has(key)
+      }
+    }
+
+    if not seen.has(span) { keys.append(state.contenders_at(span)) }
+    seen.add(span)
+  }
+
   keys.sort()  // so that an upload's segments share their jobs
   checks.schedule(edit state.queued, edit tx, keys, :resnap)
 }

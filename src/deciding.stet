@@ -2,7 +2,7 @@
 // It looks at every manhole, and doesn't call the code that it judges.
 import ./elevation { Grounds }
 import ./geometry { Distance, Point, distance_squared, lies_within }
-import ./pipes { Junction, Pipe, Side, Survey, has_defect, is_sound }
+import ./pipes { Junction, Pipe, Side, Span, Survey, has_defect, is_sound }
 import ./placement { Placement }
 import ./segment { Contender, Outcome, Pending, Rejection, Segment, SegmentKey }
 import ./snapping { Site }
@@ -158,7 +158,7 @@ pub proof fn fit_is_accepted(state: State, was: Pending, grounds: Grounds, now: 
   }
 }
 
-proof fn lands_nowhere_else(state: State, end: End, site: Site) {
+pub proof fn lands_nowhere_else(state: State, end: End, site: Site) {
   require end.lands_on(state, site)
   claim every other: Site {
     if end.lands_on(state, other) { other == site }
@@ -193,6 +193,10 @@ pub spec fn are_parallel(one: Pipe, other: Pipe) -> Bool {
   (from, to) = (one.upstream.manhole.id, one.downstream.manhole.id)
   (from == other.upstream.manhole.id and to == other.downstream.manhole.id)
     or (to == other.upstream.manhole.id and from == other.downstream.manhole.id)
+}
+
+pub proof fn spans_are_parallel() {
+  claim every one: Pipe, other: Pipe { (one.span() == other.span()) == are_parallel(one, other) }
 }
 
 // Whether `other` is an accepted pipe between this one's manholes.
@@ -366,6 +370,36 @@ pub proof fn only_near_ties_go_stale(before: State, after: State, points: [Point
       any point in points { lies_within(end.at, point, end.tolerance) }
     }
   }
+}
+
+// Whether all that has happened is that pipes between these manholes have joined the network or
+// left it.
+pub spec fn only_settles_at(before: State, after: State, spans: [Span]) -> Bool {
+  identical(before.manholes, after.manholes) and every key: SegmentKey {
+    (was, now) = (before.segments.row(key), after.segments.row(key))
+    now == was or match (was?.outcome, now?.outcome) {
+      (some(:conflicting(_)), some(:accepted(pipe))) => spans.has(pipe.span())
+      (some(:accepted(pipe)), some(:superseded(_, _) | :retired(_, _))) => spans.has(pipe.span())
+      else => false
+    }
+  }
+}
+
+// That gives no segment anything to do, but those that conflict there.
+pub proof fn only_contenders_fall_due(before: State, after: State, spans: [Span]) {
+  require only_settles_at(before, after, spans)
+  claim every key: SegmentKey {
+    if is_due(after, key) and not is_due(before, key) { is_contender(after, key, spans) }
+  }
+
+  claim if is_valid(before) { is_valid(after) }
+
+  spans_are_parallel()
+}
+
+pub spec fn is_contender(state: State, key: SegmentKey, spans: [Span]) -> Bool {
+  state.segments.row(key)?.outcome is some(:conflicting(contender))
+    and spans.has(contender.pipe.span())
 }
 
 // `State.rules` proves that no change makes this true.

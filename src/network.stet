@@ -149,15 +149,26 @@ pub spec fn only_advances(before: State, after: State) -> Bool {
   }
 }
 
+// Whether each pipe that has been accepted is the only one between its manholes.
+pub spec fn admits_alone(before: State, after: State) -> Bool {
+  every key: SegmentKey, other: SegmentKey {
+    if after.segments.row(key)?.outcome is some(:accepted(pipe))
+        and after.segments.row(key) != before.segments.row(key)
+        and after.segments.row(other) is some(rival)
+        and rival.outcome.joins(pipe.span()) {
+      other == key
+    }
+  }
+}
+
 spec fn can_become(state: State, was: Pending, now: Outcome) -> Bool {
   match now {
-    :pending(later) => now.terms() == (was.survey, was.criteria)
+    :pending(_) | :conflicting(_) => now.waiting() is some(later)
+      and now.terms() == (was.survey, was.criteria)
       and (deciding.has_ends_in_reach(state, now)
         or not deciding.has_ends_in_reach(state, :pending(was)))
       and (later.upstream is not :chosen(_) or later.upstream == was.upstream)
       and (later.downstream is not :chosen(_) or later.downstream == was.downstream)
-    :conflicting(contender) =>
-      contender == Contender.of(contender.pipe, was) and state.is_snapped_right(contender.pipe, was)
     :accepted(pipe) => state.is_snapped_right(pipe, was)
     :superseded(_, _) | :retired(_, _) => false
     :rejected(why) => why is not :by_reviewer(_)
@@ -173,6 +184,7 @@ pub fn advance(edit state: State, key: SegmentKey, grounds: Grounds) -> Status {
     and result == now.outcome.status()
 
   claim only_advances(old state, state)
+  claim admits_alone(old state, state)
   claim is_due(state, key) == (result is :awaiting_elevation)
   claim identical(state, old state) or state.segments.differs_only_at((old state).segments, key)
 
@@ -197,6 +209,7 @@ pub fn advance(edit state: State, key: SegmentKey, grounds: Grounds) -> Status {
 // Whether snapping it again would leave both ends on their manholes.
 pub fn is_up_to_date(state: State, contender: Contender) -> Bool {
   claim result == deciding.still_lands(state, contender)
+  claim if result { state.is_snapped_right(contender.pipe, contender.pending()) }
 
   Pending { survey, criteria, upstream, downstream } = contender.pending()
   stays_put(state, survey.upstream.at, criteria.tolerance, upstream)
@@ -204,6 +217,17 @@ pub fn is_up_to_date(state: State, contender: Contender) -> Bool {
 }
 
 fn stays_put(state: State, point: Point, tolerance: Distance, was: Placement) -> Bool {
+  claim if was.manhole() is some(site) {
+    result == End { at: point, tolerance, was }.lands_on(state, site)
+  }
+
+  spec end = End { at: point, tolerance, was }
+  prove every site: Site, now: Placement {
+    if end.lands_on(state, site) and end.belongs_at(state, now) { now.manhole() == site }
+  } by {
+    deciding.lands_nowhere_else(state, end, site)
+  }
+
   place_again(state, point, tolerance, was)?.manhole() == was.manhole()
 }
 
@@ -211,6 +235,7 @@ fn stays_put(state: State, point: Point, tolerance: Distance, was: Placement) ->
 fn admit(state: State, id: Str, was: Pending, pipe: Pipe) -> Outcome {
   claim deciding.is_right_admission(state, id, was, pipe, result)
 
+  proof deciding.spans_are_parallel()
   if state.original_of(id, pipe) is some(original) { return :rejected(:duplicate(original)) }
   if state.is_joined(pipe.span()) { :conflicting(Contender.of(pipe, was)) } else { :accepted(pipe) }
 }

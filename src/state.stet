@@ -256,7 +256,18 @@ pub fn State.pipes_at(self, span: Span) -> List<(SegmentKey, Segment)> {
   @segments.all_with_key(it => it.joins, span).to_list()
 }
 
-pub fn State.is_joined(self, span: Span) -> Bool { @segments.count_by(it => it.joins, span) > 0 }
+pub fn State.is_joined(self, span: Span) -> Bool {
+  claim result == any key: SegmentKey {
+    @segments.row(key) is some(saved) and saved.outcome.joins(span)
+  }
+
+  spec keys = @segments.rows_with(it => it.joins, span).keys()
+  prove if keys.size > 0 {
+    @segments.row(keys[0]) is some(saved) and saved.outcome.joins(span)
+  }
+
+  @segments.count_by(it => it.joins, span) > 0
+}
 
 // The segments that conflict between two manholes.
 pub fn State.contenders_at(self, span: Span) -> List<SegmentKey> {
@@ -269,6 +280,11 @@ pub fn State.contenders_at(self, span: Span) -> List<SegmentKey> {
 
 // The accepted pipe that this one would repeat, under this id.
 pub fn State.original_of(self, id: Str, pipe: Pipe) -> SegmentKey? {
+  claim match result {
+    some(key) => deciding.is_copy(@segments.row(key), id, pipe)
+    none => not deciding.repeats_a_pipe(self, id, pipe)
+  }
+
   @segments.find(it => it.fingerprint, Fingerprint.new(id, pipe))?.0
 }
 
