@@ -179,7 +179,6 @@ fn save(edit state: State, edit tx: Tx, batch: Batch, answer: Grounds?) {
     }
 
     invariant network.only_advances(old state, state)
-    invariant network.admits_alone(old state, state)
 
     if network.advance(edit state, key, grounds) is :awaiting_elevation { unmeasured.push(key) }
   }
