@@ -1,7 +1,7 @@
 # Notes
 
 ## Open questions
-- Should a conflicting segment's ground be fetched again when its last conflict goes? A street may have been regraded while it waited. For now it keeps the ground that it shows, as it does for a reviewer's decision, so that an outage can't delay it.
+- Should a correction be refused if it takes the manhole beyond the tolerance of an end that's waiting for it? Rule 1 keeps that end off the manhole. For now any distance is allowed, and the segment is rejected as `manhole_moved` unless another manhole is in reach. Both are final, so a slip such as 502 for 50.2 can't be undone.
 
 ## Rules that must always hold
 1. A snapped endpoint never moves farther than the tolerance.
@@ -18,6 +18,8 @@
 12. No pipe joins the network beside another between the same two manholes unless a reviewer decided that it should.
 13. A pipe leaves the network only by a reviewer's decision, and its record is kept.
 14. A replacement never leaves both pipes in the network, or neither, whatever else happens at that moment.
+15. A pipe that's accepted on a corrected manhole was checked at the corrected position.
+16. A manhole that's already in the network never moves.
 
 ## Other rules
 - A bad row is rejected alone. A file is refused whole, and isn't kept, if it isn't CSV, lacks or repeats a column, or has no segments or too many.
@@ -32,13 +34,15 @@
 - A pending segment is snapped again just before it's accepted, so a manhole that was added meanwhile can take an end, or make a tie.
 - While the elevation service fails, segments wait for as long as it takes, or until a reviewer rejects them. Tries are at most ten minutes apart.
 - A second survey of a pipe is rejected as a duplicate if an accepted pipe has the same id, manholes, diameter and inverts. One that differs in its id or numbers, even by 1 mm or with its ends swapped, is conflicting.
-- A conflicting segment is snapped again whenever it's judged again. It keeps its ground unless an end moves, and is then checked afresh, so it isn't a duplicate of a pipe at the manholes that it has left.
+- A conflicting segment is snapped again whenever it's judged again. It keeps the ground that it shows, however long it has waited, unless an end moves, and is then checked afresh, so it isn't a duplicate of a pipe at the manholes that it has left.
 - A decision that's both `no_conflict` and `outdated` answers `no_conflict`. In the moment between losing its last conflict and being judged again, a segment can still be accepted by `/keep-both`.
 - Replacing a whole upload goes by how things stood when the call began. It has every outdated conflicting segment of that upload snapped again, whether or not its id matches a pipe's.
 - An upload is earlier than another if it was saved first, whatever the clock said. Those from before there were conflicts go by their times.
 - A pipe that's taken out shows who did that as `reviewed_by`, and still shows what it `replaces`.
 - A rejected segment has one reason, which is the first that was found.
-- An endpoint with no manhole waits until every proposal within the tolerance is decided, and is then snapped like any other. Its segment is rejected if that leaves no manhole within the tolerance.
+- An endpoint with no manhole waits until every proposal within the tolerance is decided, and is then snapped like any other. Its segment is rejected if that leaves no manhole within the tolerance: as `manhole_moved` if one of the proposals that it last listed was confirmed out of its reach, and otherwise as `manhole_rejected`.
+- A corrected manhole counts only at its corrected position. That's where it has to be clear of other manholes, and where it can take or tie an end, even one that wasn't waiting for it.
+- A confirmation's body is read before its manhole is looked up, so a bad one answers 400 even if the manhole is unknown or decided. A null coordinate or an unknown field is bad, as it is for registering.
 - A proposal that's made after the endpoint's row counts too, but is listed with it only once its segment is snapped again, as when one of its earlier proposals is decided.
 - A decision on a proposal is final, but a later upload can propose the same place again. A proposal stays open even if its segments have been rejected.
 - A reviewer can choose only among the tied manholes, and the choice gives way if a closer one is added before the segment is accepted.
