@@ -64,6 +64,7 @@ data ManholeView is Json {
   y: Coordinate,
   status: ManholeStatus,
   proposed_by: RowView?,
+  proposed_at: Point?,
   reviewed_by: Text?,
 }
 
@@ -74,6 +75,7 @@ fn view(id: Str, manhole: Manhole) -> ManholeView {
     y: manhole.at.y,
     status: manhole.status,
     proposed_by: manhole.proposed_by.map(((upload, row)) => RowView { upload, row }),
+    proposed_at: manhole.proposed_at,
     reviewed_by: manhole.reviewed_by,
   }
 }
@@ -99,32 +101,62 @@ fn show(_: SignedIn<Text>, request: Request, id: http.WithSlashes) -> ManholeVie
   database.read(request, state => view(id.text, error.found(state.manholes.get(id.text))))
 }
 
-fn confirm(caller: Staff<Text>, request: Request, id: Str) -> Response {
-  decide(caller, request, id, :existing)
+data Correction { x: Coordinate?, y: Coordinate? }
+  where (x is none) == (y is none), "needs both x and y, or neither"
+
+Correction is Json { null_is_none = false }
+
+fn Correction.point(self) -> Point? { Point { x: try @x, y: try @y } }
+
+// There may be no body, so the correction is read only if there is one.
+fn confirm(
+  caller: Staff<Text>,
+  request: Request,
+  id: Str,
+  body: http.Body,
+  correction: http.Later<Correction>,
+) -> Response {
+  corrected = if body.bytes.is_empty() { none } else { correction.read().point() }
+  decide(caller, request, id, :confirm(corrected))
 }
 
 fn reject(caller: Staff<Text>, request: Request, id: Str) -> Response {
-  decide(caller, request, id, :rejected)
+  decide(caller, request, id, :reject)
+}
+
+type Decision = confirm(corrected: Point?) | reject
+
+fn Decision.applied_to(self, proposal: Manhole) -> Manhole {
+  match self {
+    :confirm(some(at)) if at != proposal.at => Manhole {
+      ..proposal,
+      status: :existing,
+      at,
+      proposed_at: proposal.at,
+    }
+    :confirm(_) => Manhole { ..proposal, status: :existing }
+    :reject => Manhole { ..proposal, status: :rejected }
+  }
 }
 
 // Any number of segments may be waiting for the proposal, so they're taken further by jobs.
-fn decide(caller: Staff<Text>, request: Request, id: Str, status: ManholeStatus) -> Response {
+fn decide(caller: Staff<Text>, request: Request, id: Str, decision: Decision) -> Response {
   database.write(request, caller, (state, tx) => {
     proposal = error.found(state.manholes.get(id))
     if proposal.status is not :proposed {
       fail error.conflict("that manhole is already {proposal.status}", code: "decided")
     }
 
-    if status is :existing and nearest_manhole(state, proposal.at) is some(manhole) {
+    decided = Manhole { ..decision.applied_to(proposal), reviewed_by: tx.user_id }
+    if decided.status is :existing and nearest_manhole(state, decided.at) is some(manhole) {
       return too_close(manhole)
     }
 
     spec before = state
-    decided = Manhole { ..proposal, status, reviewed_by: tx.user_id }
     state.manholes.put(id, decided)
     checks.schedule(edit state.queued, edit tx, state.segments_awaiting(id))
 
-    added: List<Point> = if status is :existing { [decided.at] } else { [] }
+    added: List<Point> = if decided.status is :existing { [decided.at] } else { [] }
     proof deciding.only_near_ties_go_stale(before, state, added)
     checks.schedule(edit state.queued, edit tx, state.segments_tied_near(added), :resnap)
     http.json_of(200, view(id, decided))

@@ -22,7 +22,8 @@ pub data Manhole {
   at: Point,
   status: ManholeStatus,
   proposed_by: SegmentKey? = none,
-  reviewed_by: Text? = none,  // the member who registered, confirmed or rejected it
+  reviewed_by: Text? = none,   // the member who registered, confirmed or rejected it
+  proposed_at: Point? = none,  // only if it was confirmed somewhere else
 }
 
 pub data ManholeIndexes {
@@ -372,10 +373,22 @@ pub State is saved_state.Stored {
     State { manholes, uploads, segments, queued: _ } = after
     by_reviewer = access.is_reviewer(tx.role)
 
-    stay_put =
-      manholes.all_changes(before.manholes, (_, was, now) => { was is none or was?.at == now?.at })
-    kept_stay_put = tx.keeps_rule("a manhole is never moved or removed", stay_put)
+    stay_put = manholes.all_changes(before.manholes, (_, was, now) => {
+      was is none or was?.at == now?.at or (was?.status == :proposed and now?.status == :existing)
+    })
+
+    kept_stay_put =
+      tx.keeps_rule("a manhole is never removed, and moves only as it's confirmed", stay_put)
     proved require kept_stay_put
+
+    traceable = manholes.all_changes(before.manholes, (_, was, now) => {
+      has_moved = was is not none and was?.at != now?.at
+      now?.proposed_at == if has_moved { was?.at } else { was?.proposed_at }
+    })
+
+    kept_traceable =
+      tx.keeps_rule("just a corrected manhole records where it was proposed", traceable)
+    proved require kept_traceable
 
     reviewed = manholes.all_changes(before.manholes, (_, was, now) => {
       is_manhole_step(was?.status, now?.status, by_reviewer)

@@ -48,10 +48,36 @@ fn refusal_after(before: State, role: Role, make_edit: fn(edit State)) -> Text {
   tx.broken_rule.map(broken => Text("{broken.text()}")) else Text()
 }
 
-test "a manhole is never moved or removed" {
-  rule = "a manhole is never moved or removed"
+fn corrected(from: geometry.Coordinate, to: geometry.Coordinate) -> Manhole {
+  Manhole { ..manhole(to, :existing), proposed_at: Point { x: from, y: 0 } }
+}
+
+test "a manhole is never removed, and moves only as it's confirmed" {
+  rule = "a manhole is never removed, and moves only as it's confirmed"
   expect refusal(:admin, state => state.manholes.put("A", manhole(1, :existing))) == rule
   expect refusal(:admin, state => state.manholes.remove("P")) == rule
+
+  expect refusal(:reviewer, state => state.manholes.put("P", corrected(100, 101))) == ""
+  expect refusal(:admin, state => state.manholes.put("A", corrected(0, 1))) == rule
+  expect refusal(:admin, state => state.manholes.put("R", corrected(150, 151))) == rule
+  for status in [ManholeStatus.proposed, ManholeStatus.rejected] {
+    moved = Manhole { ..corrected(100, 101), status }
+    expect refusal(:admin, state => state.manholes.put("P", moved)) == rule
+  }
+}
+
+test "just a corrected manhole records where it was proposed" {
+  rule = "just a corrected manhole records where it was proposed"
+  for wrong in [manhole(101, :existing), corrected(99, 101), corrected(100, 100)] {
+    expect refusal(:admin, state => state.manholes.put("P", wrong)) == rule
+  }
+
+  expect refusal(:admin, state => state.manholes.put("N", corrected(8, 9))) == rule
+
+  var before = city()
+  before.manholes.put("P", corrected(100, 101))
+  forgetful = manhole(101, :existing)
+  expect refusal_after(before, :admin, state => state.manholes.put("P", forgetful)) == rule
 }
 
 test "only a reviewer decides that a manhole exists, and that's final" {
@@ -76,6 +102,8 @@ test "no proposal is confirmed within the tolerance of a manhole" {
     expect refusal_after(before, :admin, state => state.manholes.put("P", confirmed)) == broken
     expect refusal_after(before, :admin, state => state.manholes.put("M", confirmed)) == ""
   }
+
+  expect refusal(:admin, state => state.manholes.put("P", corrected(100, 50.5))) == rule
 }
 
 test "an upload is never changed or removed" {
@@ -210,6 +238,19 @@ test "a pipe joins the nearest existing manholes, or ones chosen from a tie" {
   expect refusal_to_accept(pending_to(50.3, :chosen(b)), b) == ""
   expect refusal_to_accept(pending_to(50.3, :chosen(b)), b2) == rule
   expect refusal_to_accept(pending_to(100, :snapped(p)), p) == rule
+}
+
+test "a pipe joins a corrected manhole only at the corrected position" {
+  rule = "a pipe joins the nearest existing manholes, or ones chosen from a tie"
+  pending = pending_to(100, :proposed([site_at("P", 100)]))
+  var before = city_with(pending)
+  before.manholes.put("P", corrected(100, 100.2))
+  top = Junction { manhole: site_at("A", 0), ground: 100 }
+  for (site, broken) in [(site_at("P", 100.2), ""), (site_at("P", 100), rule)] {
+    bottom = Junction { manhole: site, ground: 100 }
+    saved = row_with(:accepted(pipes.check(pending.survey, pending.criteria, top, bottom)))
+    expect refusal_after(before, :admin, state => state.segments.put(("elm", 0), saved)) == broken
+  }
 }
 
 test "a segment keeps its row's measurements, and its first criteria" {
