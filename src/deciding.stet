@@ -55,6 +55,19 @@ pub spec fn End.has_no_manhole(self, state: State) -> Bool {
   not @is_waiting(state) and every site: Site { not @reaches(state, site) }
 }
 
+// Whether it has no manhole, and none of its proposals was confirmed.
+pub spec fn End.has_only_rejections(self, state: State) -> Bool {
+  @has_no_manhole(state)
+    and every site in @was.proposals() { state.manholes.row(site.id)?.status != :existing }
+}
+
+// Whether it has no manhole, though one of its proposals was confirmed as `corrected`.
+pub spec fn End.has_lost(self, state: State, corrected: Site) -> Bool {
+  @has_no_manhole(state)
+    and state.has_site(corrected, :existing)
+    and @was.proposals().any(site => site.id == corrected.id)
+}
+
 // Whether `now` is where the end should stand.
 pub spec fn End.belongs_at(self, state: State, now: Placement) -> Bool {
   match now {
@@ -112,7 +125,8 @@ pub spec fn joins(
 
 spec fn is_true_reason(state: State, was: Pending, grounds: Grounds, why: Rejection) -> Bool {
   match why {
-    :manhole_rejected(side) => end_of(was, side).has_no_manhole(state)
+    :manhole_rejected(side) => end_of(was, side).has_only_rejections(state)
+    :manhole_moved(side, corrected) => end_of(was, side).has_lost(state, corrected)
     :no_ground(site) => grounds.at(site.at) is some(none) and any from: Site, to: Site {
       end_of(was, :upstream).lands_on(state, from)
         and end_of(was, :downstream).lands_on(state, to)
@@ -313,7 +327,7 @@ pub proof fn new_state_is_valid() {
 
 // So a crew that's told that a reviewer rejected its manhole is told the truth.
 pub proof fn no_manhole_means_rejected(state: State, end: End) {
-  require end.is_in_reach(state) and end.has_no_manhole(state)
+  require end.is_in_reach(state) and end.has_only_rejections(state)
   claim end.was is :proposed(sites) and every site in sites { state.has_site(site, :rejected) }
 }
 

@@ -1682,6 +1682,42 @@ test "a manhole joins a tie that's near its corrected position" {
   })
 }
 
+test "an end doesn't follow its manhole beyond the tolerance, and its crew is told why" {
+  with_a_proposal("98.2", (crew, reviewer, proposal) => {
+    _ = upload(crew, "next", ["S2,50.3,0,98.2,100,0,97.9,200"])
+    (x, verdict) = each(("49.8", "accepted"), ("49.799", "manhole_moved"))
+    id = confirm_at(reviewer, proposal, x).text_at("id")
+    expect verdicts(crew, "first") == ["accepted"] and verdicts(crew, "next") == [verdict]
+    if verdict == "manhole_moved" {
+      expect crew.get("/uploads/next/rejected.csv").body.contains(
+        "manhole_moved,\"A reviewer confirmed the manhole {id} at (49.799, 0.000), "
+          + "which is beyond the tolerance of the upstream end.\""
+      )
+    }
+  })
+}
+
+test "a manhole can be corrected by any distance" {
+  with_a_proposal("98.2", (crew, reviewer, proposal) => {
+    expect confirm_at(reviewer, proposal, "-100000000", "100000000").status() == 200
+    expect verdicts(crew, "first") == ["manhole_moved"]
+    expect crew.get(path_of("first")).text_at("detail").ends_with("the downstream end.")
+  })
+}
+
+test "an end whose proposal is moved away takes another manhole in its reach" {
+  with_only_a((crew, reviewer) => {
+    _ = upload(crew, "elm", [from_a_to("50", "0"), from_a_to("50.4", "0"), from_a_to("50.8", "0")])
+    (moved, other) = (proposal_of(crew, 2), proposal_of(crew, 4))
+    _ = confirm_at(reviewer, moved, "49.6")
+    expect verdicts(crew) == ["accepted", "awaiting_manhole", "awaiting_manhole"]
+
+    (decision, verdict) = each(("confirm", "accepted"), ("reject", "manhole_rejected"))
+    _ = reviewer.post("{other}/{decision}", "")
+    expect verdicts(crew)[1] == verdict
+  })
+}
+
 test "when two reviewers correct a proposal at once, one does, and the pipe follows" {
   with_a_proposal("98.2", (crew, reviewer, proposal) => {
     admin = log_in("admin")

@@ -6,9 +6,9 @@ import ./deciding {
 }
 import ./elevation { Grounds }
 import ./geometry { Distance, Point, lies_within }
-import ./pipes { Junction, Pipe }
+import ./pipes { Junction, Pipe, Side }
 import ./placement { Placement, place }
-import ./segment { Contender, Outcome, Pending, Segment, SegmentKey, Status }
+import ./segment { Contender, Outcome, Pending, Rejection, Segment, SegmentKey, Status }
 import ./snapping { Site }
 import ./standards { Standards }
 import ./state { Manhole, State }
@@ -252,14 +252,14 @@ fn next_outcome(state: State, was: Pending, grounds: Grounds) -> Outcome {
 
   // A tie is always left to a reviewer, unless the other end has nowhere to go.
   claim if end_of(was, :upstream).is_tied(state) or end_of(was, :downstream).is_tied(state) {
-    result.status() is :held or result is :rejected(:manhole_rejected(_))
+    result.status() is :held or result is :rejected(:manhole_rejected(_) | :manhole_moved(_, _))
   }
 
   (survey, criteria) = (was.survey, was.criteria)
   upstream = place_again(state, survey.upstream.at, criteria.tolerance, was.upstream)
-    else return :rejected(:manhole_rejected(:upstream))
+    else return :rejected(why_no_manhole(state, :upstream, was.upstream))
   downstream = place_again(state, survey.downstream.at, criteria.tolerance, was.downstream)
-    else return :rejected(:manhole_rejected(:downstream))
+    else return :rejected(why_no_manhole(state, :downstream, was.downstream))
   pending = Pending { survey, criteria, upstream, downstream }
 
   (from, to) = pending.manholes() else return :pending(pending)
@@ -272,7 +272,18 @@ fn next_outcome(state: State, was: Pending, grounds: Grounds) -> Outcome {
   })
 }
 
-// Returns none if the end's proposals were all rejected, and there's still no manhole near it.
+// The end has no manhole in its reach, so any proposal of its that exists was confirmed elsewhere.
+fn why_no_manhole(state: State, side: Side, was: Placement) -> Rejection {
+  for Site { id, .. } in was.proposals() {
+    if state.manholes.get(id) is some(Manhole { at, status: :existing, .. }) {
+      return :manhole_moved(side, Site { id, at })
+    }
+  }
+
+  :manhole_rejected(side)
+}
+
+// Returns none if the end's proposals have all been decided, and there's still no manhole near it.
 fn place_again(state: State, point: Point, tolerance: Distance, was: Placement) -> Placement? {
   claim match result {
     some(now) => End { at: point, tolerance, was }.belongs_at(state, now)

@@ -128,6 +128,7 @@ pub type Rejection =
   | by_reviewer(note: Text)
   | no_ground(Site)
   | duplicate(SegmentKey)
+  | manhole_moved(side: Side, corrected: Site)
 
 // A code for programs, and a sentence for the crew.
 pub data Explanation { reason: Text, detail: Text }
@@ -147,6 +148,11 @@ pub fn Rejection.explain(self) -> Explanation {
     :manhole_rejected(side) => because(
       "manhole_rejected",
       "A reviewer rejected the manhole that was proposed for the {side.name} end.",
+    )
+    :manhole_moved(side, Site { id, at }) => because(
+      "manhole_moved",
+      "A reviewer confirmed the manhole {id} at ({at.x}, {at.y}), "
+        + "which is beyond the tolerance of the {side.name} end.",
     )
     :by_reviewer(note) => because("by_reviewer", note)
     :no_ground(site) => because("no_ground", "The elevation service has no data at {site.id}.")
