@@ -1764,15 +1764,16 @@ fn set_up_team(name: Str) -> Customer {
 
   _ = reviewer.post("/manholes", "\{\"manholes\":[{manholes.join(",")}]}")
 
-  ends = ["50", "50.3", "50.3", "50.3", "100", "150", "200", "far"]
+  ends = ["50", "50.3", "50.3", "50.3", "100", "150", "200", "250", "far"]
   rows = ends.map(x => "{name},0,{y},98,{x},{y},97,200")
   _ = upload(crew, name, rows.map(row => row[..]))
   path = "/uploads/{name}/segments"
   _ = reviewer.post("{path}/3/resolve", json.object().put("downstream", "{name}-B").finish())
   _ = reviewer.post("{path}/4/reject", `{"note":"Survey it again."}`)
-  for (row, decision) in [(6, "confirm"), (7, "reject")] {
+  correction = "\{\"x\":250.2,\"y\":{y}}"
+  for (row, decision, body) in [(6, "confirm", ""), (7, "reject", ""), (9, "confirm", correction)] {
     proposal = crew.get("{path}/{row}").text_at("downstream.proposed.0.id")
-    _ = reviewer.post("/manholes/{proposal}/{decision}", "")
+    _ = reviewer.post("/manholes/{proposal}/{decision}", body)
   }
 
   // The first row's pipe is surveyed again under several names, so that each decision is made.
@@ -1833,6 +1834,7 @@ type Action =
   | survey([Sketch; 4], meanwhile: Spot?)  // That manhole is added while the ground is fetched.
   | survey_again(pick: u8)
   | confirm(pick: u8)
+  | correct(pick: u8, place: u8)  // It's confirmed up to four steps from where it was proposed.
   | reject(pick: u8)
   | settle_tie(pick: u8)
   | refuse_waiting(pick: u8)
@@ -1849,7 +1851,7 @@ fn picked<T: Copy>(options: [T], pick: u8) -> T? {
   if options.is_empty() { none } else { options[pick % options.size] }
 }
 
-data SeenSite is json.Json { id: Text, x: Meters, y: Meters }
+data SeenSite is json.Json { id: Text, x: Meters, y: Meters, proposed_at: Point? = none }
 data SeenManholes is json.Json { manholes: List<SeenSite> }
 
 data SeenEnd is json.Json {
@@ -1909,6 +1911,11 @@ fn site_of(hole: Hole) -> SeenSite {
   SeenSite { id: hole.id, x: in_meters(hole.spot.x), y: in_meters(hole.spot.y) }
 }
 
+fn record_of(hole: Hole) -> SeenSite {
+  proposed_at = hole.proposed_at.map(spot => Point { x: in_meters(spot.x), y: in_meters(spot.y) })
+  SeenSite { ..site_of(hole), proposed_at }
+}
+
 fn end_of(entry: Entry, side: Int) -> SeenEnd {
   (end, invert) = (entry.ends[side], entry.sketch.top - side * entry.sketch.fall)
   surveyed = SeenEnd {
@@ -1949,7 +1956,7 @@ const statuses: List<Text> = [
 
 fn expect_agreement(client: TestClient, plain: Model) {
   for status in ["existing", "proposed", "rejected"] {
-    wanted = plain.holes.filter(hole => hole.status == status).map(site_of)
+    wanted = plain.holes.filter(hole => hole.status == status).map(record_of)
     expect seen_manholes(client, status) == wanted.sorted_by(site => site.id[..])
   }
 
@@ -2056,9 +2063,21 @@ fn replace_in_both(client: TestClient, edit plain: Model, index: Int, pick: u8) 
   expect_answer(reply, plain.replace_pipe(index, rival))
 }
 
+fn follow_confirmation(reply: Reply, edit plain: Model, proposal: Hole, spot: Spot) {
+  rivals = plain.in_the_way(spot)
+  if rivals.is_empty() {
+    expect reply.status() == 200
+    plain.decide(proposal, "existing", spot)
+  } else {
+    expect conflict_code(reply) == "too_close"
+    expect rivals.any(hole => reply.text_at("message").words().has(hole.id))
+  }
+}
+
 fn act_on_both(client: TestClient, edit plain: Model, action: Action) {
   indexes = List.filled_by(plain.entries.size, index => index)
   held = indexes.filter(index => plain.entries[index].status() == "held")
+  proposals = plain.holes.filter(hole => hole.status == "proposed")
   match action {
     :register(spot) => register_in_both(client, edit plain, spot)
     :survey(sketches, meanwhile) => {
@@ -2069,23 +2088,22 @@ fn act_on_both(client: TestClient, edit plain: Model, action: Action) {
       sketch = picked(plain.entries, pick)?.sketch else return
       upload_to_both(client, edit plain, [sketch])
     }
-    :confirm(pick) | :reject(pick) => {
-      proposal = picked(plain.holes.filter(hole => hole.status == "proposed"), pick) else return
-      (verb, status) = if action is :confirm(_) {
-        ("confirm", "existing")
-      } else {
-        ("reject", "rejected")
-      }
-
-      reply = client.post("/manholes/{proposal.id}/{verb}", "")
-      rivals = plain.in_the_way(proposal)
-      if action is :confirm(_) and not rivals.is_empty() {
-        expect conflict_code(reply) == "too_close"
-        expect rivals.any(hole => reply.text_at("message").words().has(hole.id))
-      } else {
-        expect reply.status() == 200
-        plain.decide(proposal, status)
-      }
+    :confirm(pick) => {
+      proposal = picked(proposals, pick) else return
+      reply = client.post("/manholes/{proposal.id}/confirm", "")
+      follow_confirmation(reply, edit plain, proposal, proposal.spot)
+    }
+    :correct(pick, place) => {
+      proposal = picked(proposals, pick) else return
+      spot = Spot { x: (proposal.spot.x + place % 9 - 4).clamp(-6, 6), y: place / 9 % 3 }
+      (x, y) = (model.meters(spot.x), model.meters(spot.y))
+      reply = confirm_at(client, "/manholes/{proposal.id}", x, y)
+      follow_confirmation(reply, edit plain, proposal, spot)
+    }
+    :reject(pick) => {
+      proposal = picked(proposals, pick) else return
+      expect client.post("/manholes/{proposal.id}/reject", "").status() == 200
+      plain.decide(proposal, "rejected", proposal.spot)
     }
     :settle_tie(pick) => {
       edit entry = plain.entries[picked(held, pick) else return]
@@ -2184,7 +2202,7 @@ fn any_sketch(edit rng: random.Rng) -> Sketch {
 
 fn any_action(edit rng: random.Rng) -> Action {
   pick = u8(rng.below(256))
-  match rng.below(27) {
+  match rng.below(30) {
     0 => :register(any_spot(edit rng))
     1..=4 => {
       meanwhile = if rng.chance(0.3) { some(any_spot(edit rng)) } else { none }
@@ -2207,6 +2225,7 @@ fn any_action(edit rng: random.Rng) -> Action {
     19..=21 => :survey_lower(pick)
     22 => :keep_both(pick)
     23 | 24 => :replace(pick, u8(rng.below(256)))
+    25..=27 => :correct(pick, u8(rng.below(256)))
     else => :replace_upload(pick)
   }
 }
@@ -2222,7 +2241,7 @@ test "the server agrees with the model in long runs, which reach every outcome"
 
   expect met.keys().sorted() == [
     "accepted", "awaiting_elevation", "awaiting_manhole", "bad_row", "by_reviewer", "conflicting",
-    "duplicate", "held", "manhole_rejected", "no_ground", "retired", "superseded", "too_flat",
-    "too_shallow", "unknown_diameter", "uphill", "zero_length",
+    "duplicate", "held", "manhole_moved", "manhole_rejected", "no_ground", "retired", "superseded",
+    "too_flat", "too_shallow", "unknown_diameter", "uphill", "zero_length",
   ]
 }

@@ -39,7 +39,7 @@ pub fn Sketch.line(self) -> Text {
   "{@id()},{numbers.join(",")},{@bore.cell}"
 }
 
-pub data Hole { id: Text, spot: Spot, status: Text }
+pub data Hole { id: Text, spot: Spot, status: Text, proposed_at: Spot? = none }
 
 // An end is on its one manhole, is tied between several, or awaits them as proposals.
 pub data End { spot: Spot, holes: List<Hole>, is_proposed: Bool = false, choice: Text? = none }
@@ -138,19 +138,21 @@ pub fn Model.upload(edit self, upload: Str, sketches: [Sketch], new_ids: [Text])
   }
 }
 
-// The manholes that stop a proposal from being confirmed. The refusal has to name one of them.
-pub fn Model.in_the_way(self, proposal: Hole) -> List<Hole> { @closest(proposal.spot) }
+// The manholes that stop a proposal from being confirmed here. The refusal has to name one of them.
+pub fn Model.in_the_way(self, spot: Spot) -> List<Hole> { @closest(spot) }
 
-pub fn Model.decide(edit self, proposal: Hole, status: Str) {
+// `spot` is the proposal's own, unless the reviewer corrects it.
+pub fn Model.decide(edit self, proposal: Hole, status: Str, spot: Spot) {
+  proposed_at = if spot == proposal.spot { none } else { some(proposal.spot) }
   for edit hole in @holes {
-    if hole.id == proposal.id { hole.status = status }
+    if hole.id == proposal.id { hole = Hole { id: proposal.id, spot, status, proposed_at } }
   }
 
   for edit entry in @entries {
     if entry.ends.any(end => end.holes.any(hole => hole.id == proposal.id)) { entry.is_due = true }
   }
 
-  if status == "existing" { @reopen_ties_near(proposal.spot) }
+  if status == "existing" { @reopen_ties_near(spot) }
 }
 
 pub fn Entry.choose(edit self, side: Int, hole: Hole) {
@@ -230,7 +232,7 @@ pub fn Model.catch_up(edit self, goes_first: fn(Entry) -> Bool) {
       if entry.is_due and entry.is_waiting() and goes_first(entry) == is_first_pass {
         entry.verdict = :waiting
         entry.ends = entry.ends.map(end => @placed_again(end))
-        entry.verdict = @verdict_on(entry)
+        entry.verdict = @verdict_on(entry, were: @entries[index].ends)
         entry.is_due = false
         @entries[index] = entry
       }
@@ -247,9 +249,13 @@ fn Model.placed_again(self, end: End) -> End {
   if chosen.is_empty() { End { spot: end.spot, holes: closest } } else { end }
 }
 
-fn Model.verdict_on(self, entry: Entry) -> Verdict {
+// `were` has its ends as they stood before they were placed again.
+fn Model.verdict_on(self, entry: Entry, were: [End]) -> Verdict {
   if entry.ends.find_where(end => end.holes.is_empty()) is some(side) {
-    return :rejected("manhole_rejected", "the {sides[side]} end")
+    awaited = @holes.filter(hole => were[side].holes.any(proposal => proposal.id == hole.id))
+    is_moved = awaited.any(hole => hole.proposed_at is not none)
+    reason = if is_moved { "manhole_moved" } else { "manhole_rejected" }
+    return :rejected(reason, "the {sides[side]} end")
   }
 
   if entry.status() != "awaiting_elevation" { return :waiting }
