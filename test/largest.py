@@ -1,5 +1,6 @@
 #!/usr/bin/env python3
 """Sends the largest requests that the limits allow to the built server, over real sockets."""
+import collections
 import csv
 import http.server
 import io
@@ -13,6 +14,7 @@ import urllib.request
 
 ROWS = 10_000
 FILE_BYTES = 4 << 20
+JSON_BYTES = 2 << 20
 HEADER = ("id,upstream_x,upstream_y,upstream_invert,"
           "downstream_x,downstream_y,downstream_invert,diameter_mm,note\n")
 token = ""
@@ -31,10 +33,10 @@ class FlatGround(http.server.BaseHTTPRequestHandler):
         pass
 
 
-def call(method, path, body=None, status=200):
+def call(method, path, body=None, status=200, padded_to=0):
     headers = {"authorization": f"Bearer {token}"} if token else {}
     if isinstance(body, dict):
-        body, headers["content-type"] = json.dumps(body).encode(), "application/json"
+        body, headers["content-type"] = json.dumps(body).encode().ljust(padded_to), "application/json"
     request = urllib.request.Request(os.environ["URL"] + path, body, headers, method=method)
     began = time.monotonic()
     try:
@@ -186,6 +188,18 @@ def main():
         replace_all("hub-again", 1, ROWS - 1)
         call("POST", f"/uploads/hub-again/segments/{pipe['row']}/keep-both", b"")
         assert call("GET", "/uploads/hub-again")["counts"]["accepted"] == 2
+
+        # Every segment waits for one proposal, whose correction is out of half the ends' reach.
+        moved = survey(lambda i: (i * 50, 4_500_050, 98, -50 + i % 2 * 0.4, 4_500_050, 97))
+        call("PUT", "/uploads/moved", moved, 201)
+        wait_for("moved", "awaiting_manhole", ROWS)
+        hub = call("GET", "/uploads/moved/segments/2")["downstream"]["proposed"][0]["id"]
+        call("POST", f"/manholes/{hub}/confirm", {"x": -50.2, "y": 4_500_050}, padded_to=JSON_BYTES)
+        wait_for("moved", "rejected", ROWS - 2)  # Just the two shortest pipes are steep enough.
+        wait_for("moved", "accepted", 2)
+        sheet = call("GET", "/uploads/moved/rejected.csv").decode("utf-8-sig")
+        reasons = collections.Counter(row["reason"] for row in csv.DictReader(io.StringIO(sheet)))
+        assert reasons == {"manhole_moved": ROWS // 2, "too_flat": ROWS // 2 - 2}, reasons
 
         # Every segment is held at both ends, and a full list then ends each tie.
         for side in (-1, 1):
