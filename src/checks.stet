@@ -180,7 +180,9 @@ fn save(edit state: State, edit tx: Tx, batch: Batch, answer: Grounds?) {
 
     invariant network.only_advances(old state, state)
 
+    spec before = state
     if network.advance(edit state, key, grounds) is :awaiting_elevation { unmeasured.push(key) }
+    proof network.advances_add_up(old state, before, state)
   }
 
   split_at = if answer is none { unmeasured.size / 2 } else { 0 }

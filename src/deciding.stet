@@ -305,14 +305,31 @@ pub spec fn End.is_in_reach(self, state: State) -> Bool {
     :snapped(site) | :chosen(site) => @reaches(state, site)
     :tied(sites) => not sites.is_empty() and every site in sites { @reaches(state, site) }
     :proposed(sites) => not sites.is_empty() and every site in sites {
-      state.manholes.row(site.id)?.at == site.at and lies_within(@at, site.at, @tolerance)
+      was_proposed_at(state, site) and lies_within(@at, site.at, @tolerance)
     }
   }
+}
+
+// Whether the manhole is at this site, or was until it was confirmed somewhere else.
+spec fn was_proposed_at(state: State, site: Site) -> Bool {
+  manhole = state.manholes.row(site.id)
+  manhole?.at == site.at or (manhole?.status == :existing and manhole?.proposed_at == site.at)
 }
 
 pub spec fn has_ends_in_reach(state: State, outcome: Outcome?) -> Bool {
   pending = outcome?.waiting() else return true
   end_of(pending, :upstream).is_in_reach(state) and end_of(pending, :downstream).is_in_reach(state)
+}
+
+pub proof fn proposals_keep_ends_in_reach(before: State, after: State) {
+  require only_proposes(before, after)
+  claim every outcome: Outcome? {
+    if has_ends_in_reach(before, outcome) { has_ends_in_reach(after, outcome) }
+  }
+
+  prove every end: End {
+    if end.is_in_reach(before) { end.is_in_reach(after) }
+  }
 }
 
 // No end of a waiting segment is on a manhole that isn't there, or is beyond the tolerance.
@@ -331,6 +348,14 @@ pub proof fn no_manhole_means_rejected(state: State, end: End) {
   claim end.was is :proposed(sites) and every site in sites { state.has_site(site, :rejected) }
 }
 
+// And one that's told that its manhole was moved had it in reach, until a correction took it away.
+pub proof fn lost_means_moved(state: State, end: End, corrected: Site) {
+  require end.is_in_reach(state) and end.has_lost(state, corrected)
+  claim state.manholes.row(corrected.id)?.proposed_at is some(at)
+    and lies_within(end.at, at, end.tolerance)
+    and not lies_within(end.at, corrected.at, end.tolerance)
+}
+
 // Whether a segment needs a job, because there's a step for it that no reviewer has to take.
 pub spec fn is_due(state: State, key: SegmentKey) -> Bool {
   saved = state.segments.row(key) else return false
@@ -343,6 +368,16 @@ pub spec fn is_due(state: State, key: SegmentKey) -> Bool {
     or is_outdated(state, pending.upstream)
     or is_outdated(state, pending.downstream)
     or has_stale_tie(state, key)
+}
+
+pub proof fn other_tables_dont_matter(one: State, other: State) {
+  require identical(one.manholes, other.manholes) and identical(one.segments, other.segments)
+  claim is_valid(one) == is_valid(other)
+  claim every key: SegmentKey { is_due(one, key) == is_due(other, key) }
+
+  prove every outcome: Outcome? {
+    has_ends_in_reach(one, outcome) == has_ends_in_reach(other, outcome)
+  }
 }
 
 pub spec fn has_stale_tie(state: State, key: SegmentKey) -> Bool {

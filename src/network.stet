@@ -26,6 +26,7 @@ pub fn add_segments(
   claim every row in rows { is_saved(state, upload, row, city) }
   claim only_adds(old state, state)
   claim has_new_due(old state, state, result)
+  claim if deciding.is_valid(old state) { deciding.is_valid(state) }
 
   var snapped = List<SegmentKey>()
   for done, row in rows {
@@ -34,11 +35,20 @@ pub fn add_segments(
     invariant has_new_due(old state, state, snapped)
 
     key: SegmentKey = (upload, row.number)
+    spec before = state
     outcome = first_outcome(edit state, edit tx, key, row.reading, city)
+    spec proposed = state
     if outcome.status() is :awaiting_elevation { snapped.push(key) }
     state.segments.insert(key, Segment { cells: row.cells, outcome })
+
+    proof proposals_keep_new(before, state)
+    proof starts_are_new(proposed)
+    proof proposals_keep_new(proposed, state)
+    prove only_adds(before, state)
+    proof only_new_segments_fall_due(before, state)
   }
 
+  proof additions_stay_valid(old state, state)
   snapped
 }
 
@@ -75,6 +85,40 @@ spec fn is_new(state: State, saved: Segment) -> Bool {
 
 spec fn is_new_end(state: State, end: End) -> Bool {
   end.was is not :chosen(_) and not is_outdated(state, end.was) and not end.has_stale_tie(state)
+}
+
+proof fn proposals_keep_new(before: State, after: State) {
+  require only_proposes(before, after)
+  claim every saved: Segment {
+    if is_new(before, saved) { is_new(after, saved) }
+  }
+
+  deciding.proposals_keep_ends_in_reach(before, after)
+}
+
+proof fn starts_are_new(state: State) {
+  claim every end: End {
+    if starts_at(state, end.at, end.tolerance, end.was) {
+      end.is_in_reach(state) and is_new_end(state, end)
+    }
+  }
+}
+
+proof fn only_new_segments_fall_due(before: State, after: State) {
+  require only_adds(before, after)
+  claim every key: SegmentKey {
+    if is_due(after, key) and not is_due(before, key) {
+      before.segments.row(key) is none
+        and after.segments.row(key)?.outcome.status() == :awaiting_elevation
+    }
+  }
+}
+
+proof fn additions_stay_valid(before: State, after: State) {
+  require only_adds(before, after)
+  claim if deciding.is_valid(before) { deciding.is_valid(after) }
+
+  deciding.proposals_keep_ends_in_reach(before, after)
 }
 
 // A row that's wrong wherever it lies is rejected first, so that it proposes no manholes.
@@ -146,6 +190,16 @@ pub spec fn only_advances(before: State, after: State) -> Bool {
         and was?.cells == saved.cells
         and was?.replaces == saved.replaces
         and can_become(before, pending, saved.outcome))
+  }
+}
+
+pub proof fn advances_add_up(first: State, second: State, third: State) {
+  require only_advances(first, second) and identical(first.manholes, second.manholes)
+  require only_advances(second, third)
+  claim only_advances(first, third)
+
+  prove every outcome: Outcome? {
+    deciding.has_ends_in_reach(first, outcome) == deciding.has_ends_in_reach(second, outcome)
   }
 }
 

@@ -9,6 +9,7 @@ import server/sheets
 import server/verbs { Verbs }
 import ./checks
 import ./conflicts
+import ./deciding
 import ./network
 import ./paging { PageSize, usual_page_size }
 import ./segment { Status }
@@ -91,9 +92,14 @@ fn upload(caller: SignedIn<Text>, request: Request, id: Str, body: http.Body) ->
       return http.json_of(200, view(state, id, earlier))
     }
 
+    spec before = state
     state.uploads.insert(id, new)
+    proof deciding.other_tables_dont_matter(before, state)
+
     snapped = network.add_segments(edit state, edit tx, id, rows, settings.Given<Standards>.get())
+    spec filled = state
     checks.schedule(edit state.queued, edit tx, snapped)
+    proof deciding.other_tables_dont_matter(filled, state)
     http.json_of(201, view(state, id, new))
   })
 }
