@@ -178,6 +178,7 @@ fn save(edit state: State, edit tx: Tx, batch: Batch, answer: Grounds?) {
         or batch.segments[done..].has(other)
     }
 
+    // However often a segment is advanced, it's as if that had happened once.
     invariant network.only_advances(old state, state)
 
     spec before = state

@@ -326,10 +326,6 @@ pub proof fn proposals_keep_ends_in_reach(before: State, after: State) {
   claim every outcome: Outcome? {
     if has_ends_in_reach(before, outcome) { has_ends_in_reach(after, outcome) }
   }
-
-  prove every end: End {
-    if end.is_in_reach(before) { end.is_in_reach(after) }
-  }
 }
 
 // No end of a waiting segment is on a manhole that isn't there, or is beyond the tolerance.

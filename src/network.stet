@@ -32,7 +32,7 @@ pub fn add_segments(
   for done, row in rows {
     invariant every earlier in rows[..done] { is_saved(state, upload, earlier, city) }
     invariant only_adds(old state, state)
-    invariant has_new_due(old state, state, snapped)
+    invariant has_new_due(old state, state, snapped)  // Just these will need a job.
 
     key: SegmentKey = (upload, row.number)
     spec before = state
@@ -41,10 +41,10 @@ pub fn add_segments(
     if outcome.status() is :awaiting_elevation { snapped.push(key) }
     state.segments.insert(key, Segment { cells: row.cells, outcome })
 
+    // The earlier rows stand as they did, and this one starts as they did.
     proof proposals_keep_new(before, state)
     proof starts_are_new(proposed)
     proof proposals_keep_new(proposed, state)
-    prove only_adds(before, state)
     proof only_new_segments_fall_due(before, state)
   }
 
@@ -275,13 +275,6 @@ fn stays_put(state: State, point: Point, tolerance: Distance, was: Placement) ->
     result == End { at: point, tolerance, was }.lands_on(state, site)
   }
 
-  spec end = End { at: point, tolerance, was }
-  prove every site: Site, now: Placement {
-    if end.lands_on(state, site) and end.belongs_at(state, now) { now.manhole() == site }
-  } by {
-    deciding.lands_nowhere_else(state, end, site)
-  }
-
   place_again(state, point, tolerance, was)?.manhole() == was.manhole()
 }
 
@@ -289,7 +282,6 @@ fn stays_put(state: State, point: Point, tolerance: Distance, was: Placement) ->
 fn admit(state: State, id: Str, was: Pending, pipe: Pipe) -> Outcome {
   claim deciding.is_right_admission(state, id, was, pipe, result)
 
-  proof deciding.spans_are_parallel()
   if state.original_of(id, pipe) is some(original) { return :rejected(:duplicate(original)) }
   if state.is_joined(pipe.span()) { :conflicting(Contender.of(pipe, was)) } else { :accepted(pipe) }
 }
