@@ -1,6 +1,6 @@
 # Sewer segment snapping service
 
-An HTTP service that rebuilds a city's sewer network from field surveys. Crews upload files of pipe segments. Each endpoint snaps to the nearest manhole within a tolerance, and each pipe's direction, slope and cover are checked before it joins the network. Reviewers confirm new manholes, settle ties, and decide when a new survey replaces a pipe's record.
+An HTTP service that rebuilds a city's sewer network from field surveys. Crews upload files of pipe segments. Each endpoint snaps to the nearest manhole within a tolerance, and each pipe's direction, slope and cover are checked before it joins the network. Reviewers confirm new manholes, at a corrected position if need be, settle ties, and decide when a new survey replaces a pipe's record.
 
 ## Running it
 
@@ -47,7 +47,7 @@ A survey is CSV with those columns in any order, and `id` is optional. An id has
 | `accepted` | It's in the network. If it took a pipe's place, `replaces` has that pipe's `upload` and `row` |
 | `superseded` | It was in the network, until `reviewed_by` put the segment in `replaced_by` in its place |
 | `retired` | It was in the network, until `reviewed_by` took it out, with the note in `detail` |
-| `rejected` | It has a `detail` in words, and a `reason`: `bad_row`, `unknown_diameter`, `uphill`, `zero_length`, `too_flat`, `too_shallow`, `no_ground`, `duplicate`, `manhole_rejected` or `by_reviewer` |
+| `rejected` | It has a `detail` in words, and a `reason`: `bad_row`, `unknown_diameter`, `uphill`, `zero_length`, `too_flat`, `too_shallow`, `no_ground`, `duplicate`, `manhole_rejected`, `manhole_moved` or `by_reviewer` |
 
 A superseded or retired pipe still shows its numbers, manholes and ground. Nothing conflicts with it or duplicates it, and its manholes stay.
 
@@ -65,9 +65,9 @@ The roles are `crew`, `reviewer` and `admin`, and each can do all that the one b
 | `GET /uploads/ID/rejected.csv` | crew | Downloads the rows that are rejected so far, with their reasons. It can be mended and uploaded |
 | `GET /uploads/ID/segments`, `…/segments/ROW` | crew | Shows an upload's segments. The header is row 1 |
 | `GET /segments?status=STATUS` | crew | Lists the network (`accepted`), the ties to review (`held`), or another status |
-| `GET /manholes?status=STATUS`, `GET /manholes/ID` | crew | Shows manholes that are `existing` (the default), `proposed` or `rejected` |
+| `GET /manholes?status=STATUS`, `GET /manholes/ID` | crew | Shows manholes that are `existing` (the default), `proposed` or `rejected`. One that was corrected has `proposed_at`, with the `x` and `y` at which it was proposed |
 | `POST /manholes` | reviewer | Registers up to 10,000 existing manholes, all or none |
-| `POST /manholes/ID/confirm`, `…/reject` | reviewer | Decides a proposal. Confirming answers 409 `too_close`, and names the nearest manhole, if an existing one is within the tolerance or exactly at it. Reject the proposal then, and its ends snap to the manholes in their reach |
+| `POST /manholes/ID/confirm`, `…/reject` | reviewer | Decides a proposal. A confirmation may correct its position, with both `x` and `y`. Confirming answers 409 `too_close`, and names the nearest manhole, if an existing one is within the tolerance or exactly at it. Reject the proposal then, and its ends snap to the manholes in their reach |
 | `POST /uploads/ID/segments/ROW/resolve` | reviewer | Settles a tie, with a manhole's id in `upstream`, `downstream` or both |
 | `POST /uploads/ID/segments/ROW/reject` | reviewer | Rejects a segment that's `held`, `awaiting_manhole`, `awaiting_elevation` or `conflicting`, with a `note`. Its proposals stay open. Any other answers 409 `decided` |
 | `POST /uploads/ID/segments/ROW/replace` | reviewer | Accepts a conflicting segment in the place of one of its conflicts, given by `upload` and `row` |
@@ -77,6 +77,8 @@ The roles are `crew`, `reviewer` and `admin`, and each can do all that the one b
 | `GET /members` | reviewer | Lists the accounts |
 | `POST /members`, `POST /members/ID/disable` | admin | Adds an account with a `name`, `password` and `role`, or disables one |
 
+A corrected manhole keeps its id. Its pipes are measured from the corrected position and get their ground there, but still show the coordinates that were surveyed. `too_close` and later uploads go by that position too. If it's beyond the tolerance of a waiting end, and no other manhole is in reach, that segment is rejected as `manhole_moved`.
+
 Replacing or keeping both answers 409 `no_conflict` if the segment isn't conflicting, now repeats an accepted pipe, or names a pipe that isn't among its conflicts. It answers 409 `outdated` if a manhole that was added meanwhile would take or tie an end, and the segment is then snapped and checked again. The call for a whole upload passes over both kinds. No decision waits for the elevation service.
 
 ## Limits
@@ -84,7 +86,8 @@ Replacing or keeping both answers 409 `no_conflict` if the segment isn't conflic
 - Cover is measured to the invert, so a wide pipe can pass with its top above the ground. Slope is taken over the horizontal distance between the two manholes.
 - Manholes may be registered at any distance from one another, even several at one position. Each end near such a position is held with all of them listed, which takes memory: about 100 MB for a full file and 50 manholes. With 200 the file is refused, but ties that are already held take in any number.
 - Nobody can disable an admin or reset a password. A member who forgets theirs needs a new account.
-- Nothing corrects or removes a manhole, or brings back a pipe that was taken out.
+- Nothing corrects or removes a manhole that's in the network, or brings back a pipe that was taken out. A correction may be of any distance, and is final.
+- Once a manhole has been corrected, an earlier release won't start on the data.
 - Pipes that an earlier release doubled stay accepted until a reviewer replaces or retires them. That release won't start on the data once this one has saved an upload or a conflict.
 - Replacing a whole upload is one change, and other writers wait for it: about 1 s for 10,000 pipes, or 3 s if a further 480,000 segments conflict at their manholes. Many more than that could exceed the store's limits on one change, and the call would be refused.
 
@@ -93,16 +96,18 @@ Replacing or keeping both answers 409 `no_conflict` if the segment isn't conflic
 These take the libraries' word for how tables, jobs and HTTP calls work.
 
 **For every route and job:**
-- No accepted pipe has an end that moved farther than the tolerance, flows uphill, falls less than its minimum slope, or has an invert above the ground minus the cover. No end of a waiting segment is beyond the tolerance either.
+- No accepted pipe has an end that moved farther than the tolerance, flows uphill, falls less than its minimum slope, or has an invert above the ground minus the cover. No end of a waiting segment is beyond the tolerance either, though a proposal that it lists may just have been corrected out of its reach.
 - A segment's measurements are the numbers in its own row's cells. They and its standards stay the same from its upload to its acceptance.
 - A pipe is accepted only on the nearest existing manholes. If another is as close, a reviewer chose this one, from those that were listed as tied. Only a reviewer rejects a segment by hand, and only a waiting one. That they can reject any waiting one, and that its ground is no longer asked for, is only tested.
 - No pipe joins the network beside another between the same two manholes, unless it was conflicting and a reviewer accepted it.
 - Only a reviewer takes a pipe out of the network. Its row, manholes and ground are kept, with who took it out.
 - A pipe is superseded only in the change that accepts a conflicting segment between the same manholes, and each names the other. A segment gets `replaces` only in such a change. Which pairs the call for a whole upload picks is only tested.
 - No waiting segment is stranded. Each has a job, is held for a reviewer, waits only for proposals that are still open, or conflicts with an accepted pipe and repeats none. The proof counts a segment as having a job from when `add_batch` adds one until `end_job` ends it. That jobs run, are tried until they succeed, and aren't held up by another segment's point, is only tested.
-- No proposal is confirmed while an existing manhole is within the tolerance that's set then. That any other can be confirmed, and which manhole a refusal names, is only tested.
+- No proposal is confirmed at a position that has an existing manhole within the tolerance that's set then. That any other can be confirmed, and which manhole a refusal names, is only tested.
 - No change leaves a tied end with a list other than its nearest existing manholes, unless its segment has a job, and checking the segment puts the list right. That this takes only a moment, even in an outage of the elevation service, and that a start mends the lists that an earlier release left, is only tested.
-- Only a reviewer or an admin makes a manhole exist. No manhole is moved or removed, no upload or segment is removed, and a segment that's rejected, superseded or retired never changes again.
+- Only a reviewer or an admin makes a manhole exist. No manhole, upload or segment is removed, and a segment that's rejected, superseded or retired never changes again.
+- A manhole that's in the network never moves. A proposal moves only as it's confirmed, and just those that do record where they were proposed. That it moves to the position in the request is only tested.
+- A pipe is accepted with its manholes' own positions, and its length and slope are checked between those. So one on a corrected manhole was checked at the corrected position.
 
 **Of an upload:**
 - Each cell is the one under its column's name, though a long one in a bad row is cut short, so that none keeps over 120 bytes. A row is called bad only if it is. Decoding the file, splitting it into rows, and skipping none but blank ones, is only tested.
@@ -110,12 +115,12 @@ These take the libraries' word for how tables, jobs and HTTP calls work.
 - An end is snapped to its nearest manhole, or is tied between all that are equally close. It's left to proposals only if no manhole is within the tolerance, and makes one only if no proposal is either.
 
 **Of the step that checks a segment:**
-- A pipe's ground is what the elevation service answered for the positions of its own two manholes, and is within ±9,000 m. Reading that answer's JSON, and rounding it to millimeters, is only tested.
+- A pipe's ground is what the elevation service answered for the positions of its own two manholes, as corrected, and is within ±9,000 m. Reading that answer's JSON, and rounding it to millimeters, is only tested.
 - Once its manholes are settled and the ground is known, a sound segment is a duplicate if it repeats an accepted pipe, is conflicting if any other joins its manholes, and is otherwise accepted. A conflicting one is judged again in the same way, on the ground that it has, unless a new manhole takes or ties an end. A segment goes on waiting only for an open proposal, a tie, the ground or a conflict.
 - An end that's waiting for proposals is neither snapped, nor rejected for want of a manhole, while any proposal within the tolerance is open.
-- A tie is held, unless the other end's proposals were all rejected and it has no manhole.
+- A tie is held, unless the other end's proposals have all been decided and it has no manhole.
 - Each reason for a rejection is true, as are the manholes and numbers that are saved with it. Putting it into words is only tested.
 
 **Checked on every change:** no pipe is a duplicate, an upload has a segment for each row that was read and never gains another, and an account stays within its quota of segments.
 
-**Also only tested:** that a reviewer's request makes the decision that it asks for, and that an `outdated` segment gets a job; the replies and downloads, and that a sheet that isn't mended is rejected again; the other roles' limits; and that files and waiting segments survive crashes, races and outages. The whole server is compared with a plain model (src/model.tests) through uploads, registrations, reviews, replacements and crashes. test/largest.py sends the largest inputs to the built server, and the densest at tolerances from 0 to 100 m.
+**Also only tested:** that a reviewer's request makes the decision that it asks for, and that an `outdated` segment gets a job; the replies and downloads, and that a sheet that isn't mended is rejected again; the other roles' limits; and that files and waiting segments survive crashes, races and outages. The whole server is compared with a plain model (src/model.tests) through uploads, registrations, reviews, corrections, replacements and crashes. test/largest.py sends the largest inputs to the built server, and the densest at tolerances from 0 to 100 m.
