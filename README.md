@@ -93,34 +93,41 @@ Replacing or keeping both answers 409 `no_conflict` if the segment isn't conflic
 
 ## What's proved
 
-These take the libraries' word for how tables, jobs and HTTP calls work.
+These take the libraries' word for how tables, jobs and HTTP calls work. A segment is judged by the settings at the time of its upload, and by the ground as it was when it was fetched. An accepted pipe isn't checked again when those change.
 
 **For every route and job:**
-- No accepted pipe has an end that moved farther than the tolerance, flows uphill, falls less than its minimum slope, or has an invert above the ground minus the cover. No end of a waiting segment is beyond the tolerance either, though a proposal that it lists may just have been corrected out of its reach.
+- No accepted pipe has an end that moved farther than the tolerance, flows uphill, falls less than its minimum slope, or has an invert above the ground minus the cover.
+- A waiting segment lists only manholes and proposals within the tolerance, though a proposal may since have been corrected out of its reach.
 - A segment's measurements are the numbers in its own row's cells. They and its standards stay the same from its upload to its acceptance.
-- A pipe is accepted only on the nearest existing manholes. If another is as close, a reviewer chose this one, from those that were listed as tied. Only a reviewer rejects a segment by hand, and only a waiting one. That they can reject any waiting one, and that its ground is no longer asked for, is only tested.
+- A pipe is accepted only on the manholes that are nearest at that moment, so a closer one that's added later doesn't take its end. If another is as close, a reviewer chose this one from a tie.
+- Only a reviewer rejects a segment by hand, and only a waiting one. That they can reject any waiting one, and that its ground is no longer asked for, is only tested.
 - No pipe joins the network beside another between the same two manholes, unless it was conflicting and a reviewer accepted it.
 - Only a reviewer takes a pipe out of the network. Its row, manholes and ground are kept, with who took it out.
-- A pipe is superseded only in the change that accepts a conflicting segment between the same manholes, and each names the other. A segment gets `replaces` only in such a change. Which pairs the call for a whole upload picks is only tested.
-- No waiting segment is stranded. Each has a job, is held for a reviewer, waits only for proposals that are still open, or conflicts with an accepted pipe and repeats none. The proof counts a segment as having a job from when `add_batch` adds one until `end_job` ends it. That jobs run, are tried until they succeed, and aren't held up by another segment's point, is only tested.
+- A replacement is one step: the old pipe is superseded, a conflicting segment between the same manholes is accepted, and each names the other. Which pipes the call for a whole upload replaces is only tested.
+- No waiting segment is stranded. Either it's queued to be checked, or a reviewer has something to decide: a tie, an open proposal, or a conflict with an accepted pipe that it doesn't repeat.
 - No proposal is confirmed at a position that has an existing manhole within the tolerance that's set then. That any other can be confirmed, and which manhole a refusal names, is only tested.
-- No change leaves a tied end with a list other than its nearest existing manholes, unless its segment has a job, and checking the segment puts the list right. That this takes only a moment, even in an outage of the elevation service, and that a start mends the lists that an earlier release left, is only tested.
+- A tied end lists just its nearest existing manholes, or else it's queued for a check that puts the list right. That a start mends the lists that an earlier release left is only tested.
 - Only a reviewer or an admin makes a manhole exist. No manhole, upload or segment is removed, and a segment that's rejected, superseded or retired never changes again.
 - A manhole that's in the network never moves. A proposal moves only as it's confirmed, and just those that do record where they were proposed. That it moves to the position in the request is only tested.
 - A pipe is accepted with its manholes' own positions, and its length and slope are checked between those. So one on a corrected manhole was checked at the corrected position.
 
+The proofs trust the program's own record of what's queued, and say nothing about time. That a queued check runs, is tried until it succeeds, and puts a tie right even in an outage, is only tested. So is that a point that the elevation service refuses doesn't hold up other segments for good. It can delay them for a long time, as REVIEWS.md shows.
+
 **Of an upload:**
-- Each cell is the one under its column's name, though a long one in a bad row is cut short, so that none keeps over 120 bytes. A row is called bad only if it is. Decoding the file, splitting it into rows, and skipping none but blank ones, is only tested.
+- Each cell is the one under its column's name, less any spaces around it and a spreadsheet's `'` mark, so the id `'007` is read as `007`. A bad row keeps at most 120 bytes of a cell.
+- A row is called bad only if it is. Decoding the file, splitting it into rows, and skipping none but blank ones, is only tested.
 - Each row that was read is saved. It's rejected at once only if it's bad, flows uphill or has no minimum slope, and otherwise gets the city's standards for its own diameter. Reading those from the settings is only tested.
-- An end is snapped to its nearest manhole, or is tied between all that are equally close. It's left to proposals only if no manhole is within the tolerance, and makes one only if no proposal is either.
+- An end is snapped to its nearest manhole, or is tied between all that are equally close. It waits for a proposal only if no manhole is within the tolerance, and makes a new one only if no open proposal is.
 
 **Of the step that checks a segment:**
-- A pipe's ground is what the elevation service answered for the positions of its own two manholes, as corrected, and is within ±9,000 m. Reading that answer's JSON, and rounding it to millimeters, is only tested.
-- Once its manholes are settled and the ground is known, a sound segment is a duplicate if it repeats an accepted pipe, is conflicting if any other joins its manholes, and is otherwise accepted. A conflicting one is judged again in the same way, on the ground that it has, unless a new manhole takes or ties an end. A segment goes on waiting only for an open proposal, a tie, the ground or a conflict.
+- A pipe's ground is what the elevation service answered for the positions of its own two manholes, as corrected, and is within ±9,000 m. Reading that answer, rounding it to millimeters, and telling a height from "no data", is only tested.
+- Once its manholes are settled and the ground is known, a sound segment is a duplicate if it repeats an accepted pipe, is conflicting if any other joins its manholes, and is otherwise accepted.
+- A conflicting segment is judged again in the same way, on the ground that was fetched for it, unless a new manhole takes or ties an end.
+- A segment goes on waiting only for an open proposal, a tie, the ground or a conflict.
 - An end that's waiting for proposals is neither snapped, nor rejected for want of a manhole, while any proposal within the tolerance is open.
 - A tie is held, unless the other end's proposals have all been decided and it has no manhole.
 - Each reason for a rejection is true, as are the manholes and numbers that are saved with it. Putting it into words is only tested.
 
 **Checked on every change:** no pipe is a duplicate, an upload has a segment for each row that was read and never gains another, and an account stays within its quota of segments.
 
-**Also only tested:** that a reviewer's request makes the decision that it asks for, and that an `outdated` segment gets a job; the replies and downloads, and that a sheet that isn't mended is rejected again; the other roles' limits; and that files and waiting segments survive crashes, races and outages. The whole server is compared with a plain model (src/model.tests) through uploads, registrations, reviews, corrections, replacements and crashes. test/largest.py sends the largest inputs to the built server, and the densest at tolerances from 0 to 100 m.
+**Also only tested:** that a reviewer's request makes the decision that it asks for, and that an `outdated` segment is queued for a check; the replies and downloads, and that a sheet that isn't mended is rejected again; the other roles' limits; and that files and waiting segments survive crashes, races and outages. The whole server is compared with a plain model (src/model.tests) through uploads, registrations, reviews, corrections, replacements and crashes. test/largest.py sends the largest inputs to the built server, and the densest at tolerances from 0 to 100 m.
