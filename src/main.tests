@@ -1752,6 +1752,43 @@ test "whatever fails, a corrected manhole's segments are checked where it is" {
   })
 }
 
+fn sheet_of(client: TestClient, id: Str) -> Text { client.get("/uploads/{id}/rejected.csv").body }
+
+// Uploads a file, and returns what becomes of its rows.
+fn verdicts_on(crew: TestClient, id: Str, file: Str) -> List<Text> {
+  expect crew.put("/uploads/{id}", file, :text).status() == 201
+  verdicts(crew, id)
+}
+
+test "a row that a reviewer rejected stays out until the crew clears its reason" {
+  with_a_proposal("98.2", (crew, reviewer, proposal) => {
+    _ = reviewer.post("{path_of("first")}/reject", `{"note":"a private drain"}`)
+    (decision, afresh) = each(("confirm", "accepted"), ("reject", "awaiting_manhole"))
+    expect reviewer.post("{proposal}/{decision}", "").status() == 200
+
+    expect verdicts_on(crew, "again", sheet_of(crew, "first")) == ["resent"]
+    expect verdicts_on(crew, "third", sheet_of(crew, "again")) == ["resent"]
+    expect crew.get(path_of("third")).text_at("detail").contains("Clear its reason cell")
+    expect crew.get("/manholes?status=proposed").int_at("manholes.size") == 0
+
+    cleared = sheet_of(crew, "third").replace(",resent,", ",,")
+    expect verdicts_on(crew, "fourth", cleared) == [afresh]
+  })
+}
+
+test "a duplicate in a sheet doesn't bring back a retired pipe, but a mended row is judged afresh" {
+  with_a_pipe((crew, reviewer) => {
+    expect verdicts_on(crew, "two", survey([s1_at("98.5")])) == ["duplicate"]
+    expect retire(reviewer, "first").status() == 200
+    expect verdicts_on(crew, "again", sheet_of(crew, "two")) == ["resent"]
+    expect accepted_rows(crew).is_empty()
+
+    expect verdicts_on(crew, "slip", survey([s1_at("95.8")])) == ["uphill"]
+    mended = sheet_of(crew, "slip").replace("95.8", "98.5")
+    expect verdicts_on(crew, "mended", mended) == ["accepted"]
+  })
+}
+
 // Everyone shares the city's records, so a "customer" here is a crew with its reviewer. Each has a
 // street of its own, with segments in every state.
 fn set_up_team(name: Str) -> Customer {
