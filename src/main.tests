@@ -12,7 +12,7 @@ import server/scenarios {
   Reply, TestClient, anonymous, as_user, kill, power_loss, start, wait,
 }
 import ./geometry { Meters, Point }
-import ./model { Bore, Entry, Hole, Model, Sketch, Spot, model_settings }
+import ./model { Bore, Entry, Hole, Line, Model, Sketch, Spot, model_settings }
 
 // The ground is at 100 m where x is 0, and falls 1 mm for each meter east. There's no data north
 // of y = 1000.
@@ -1870,6 +1870,7 @@ type Action =
   | register(Spot)
   | survey([Sketch; 4], meanwhile: Spot?)  // That manhole is added while the ground is fetched.
   | survey_again(pick: u8)
+  | send_back(pick: u8)  // A sheet of rejected rows is uploaded unchanged.
   | confirm(pick: u8)
   | correct(pick: u8, place: u8)  // It's confirmed up to four steps from where it was proposed.
   | reject(pick: u8)
@@ -2022,9 +2023,9 @@ fn expect_agreement(client: TestClient, plain: Model) {
 }
 
 // `entries` are all of one upload's.
-fn expect_downloads(client: TestClient, entries: [Entry]) {
-  (path, lines) = ("/uploads/{entries[0].upload}", entries.map(entry => entry.sketch.line()))
-  expect client.get("{path}/file").body == survey(lines.map(line => line[..]))
+fn expect_downloads(client: TestClient, plain: Model, entries: [Entry]) {
+  path = "/uploads/{entries[0].upload}"
+  expect plain.files.get(entries[0].upload) == client.get("{path}/file").body
 
   rejected = entries.filter(entry => entry.verdict is :rejected(_, _))
   sheet = csv.rows(client.get("{path}/rejected.csv").body, ',') catch _ { panic("that isn't CSV") }
@@ -2046,11 +2047,25 @@ fn register_in_both(client: TestClient, edit plain: Model, spot: Spot) {
 }
 
 fn upload_to_both(client: TestClient, edit plain: Model, sketches: [Sketch]) {
-  (id, lines) = ("u{plain.entries.size}", sketches.map(sketch => sketch.line()))
-  expect upload(client, id, lines.map(line => line[..])).status() == 201
+  rows = sketches.map(sketch => sketch.line())
+  lines = sketches.map(sketch => Line { sketch })
+  send_to_both(client, edit plain, survey(rows.map(row => row[..])), lines)
+}
+
+fn send_back_to_both(client: TestClient, edit plain: Model, pick: u8) {
+  rejected = plain.entries.filter(entry => entry.verdict is :rejected(_, _))
+  id = picked(rejected, pick)?.upload else return
+  in_sheet = rejected.filter(entry => entry.upload == id)
+  lines = in_sheet.map(entry => Line { sketch: entry.sketch, reason: entry.status() })
+  send_to_both(client, edit plain, sheet_of(client, id), lines)
+}
+
+fn send_to_both(client: TestClient, edit plain: Model, file: Str, lines: [Line]) {
+  id = "u{plain.entries.size}"
+  expect client.put("/uploads/{id}", file, :text).status() == 201
 
   proposals = seen_manholes(client, "proposed").map(site => site.id)
-  plain.upload(id, sketches, proposals.filter(new => plain.holes.all(hole => hole.id != new)))
+  plain.upload(id, file, lines, proposals.filter(new => plain.holes.all(hole => hole.id != new)))
   expect_agreement(client, plain)
 }
 
@@ -2125,6 +2140,7 @@ fn act_on_both(client: TestClient, edit plain: Model, action: Action) {
       sketch = picked(plain.entries, pick)?.sketch else return
       upload_to_both(client, edit plain, [sketch])
     }
+    :send_back(pick) => send_back_to_both(client, edit plain, pick)
     :confirm(pick) => {
       proposal = picked(proposals, pick) else return
       reply = client.post("/manholes/{proposal.id}/confirm", "")
@@ -2205,7 +2221,7 @@ fn compare_with_model(actions: [Action]) -> Set<Text> {
     }
 
     for entries in plain.entries.chunks_by(entry => entry.upload[..]) {
-      expect_downloads(admin, entries)
+      expect_downloads(admin, plain, entries)
     }
   })
 
@@ -2239,7 +2255,7 @@ fn any_sketch(edit rng: random.Rng) -> Sketch {
 
 fn any_action(edit rng: random.Rng) -> Action {
   pick = u8(rng.below(256))
-  match rng.below(30) {
+  match rng.below(32) {
     0 => :register(any_spot(edit rng))
     1..=4 => {
       meanwhile = if rng.chance(0.3) { some(any_spot(edit rng)) } else { none }
@@ -2263,6 +2279,7 @@ fn any_action(edit rng: random.Rng) -> Action {
     22 => :keep_both(pick)
     23 | 24 => :replace(pick, u8(rng.below(256)))
     25..=27 => :correct(pick, u8(rng.below(256)))
+    28 | 29 => :send_back(pick)
     else => :replace_upload(pick)
   }
 }
@@ -2278,7 +2295,7 @@ test "the server agrees with the model in long runs, which reach every outcome"
 
   expect met.keys().sorted() == [
     "accepted", "awaiting_elevation", "awaiting_manhole", "bad_row", "by_reviewer", "conflicting",
-    "duplicate", "held", "manhole_moved", "manhole_rejected", "no_ground", "retired", "superseded",
-    "too_flat", "too_shallow", "unknown_diameter", "uphill", "zero_length",
+    "duplicate", "held", "manhole_moved", "manhole_rejected", "no_ground", "resent", "retired",
+    "superseded", "too_flat", "too_shallow", "unknown_diameter", "uphill", "zero_length",
   ]
 }

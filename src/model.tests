@@ -83,7 +83,11 @@ pub fn Entry.status(self) -> Text {
 
 pub fn Entry.is_waiting(self) -> Bool { @verdict is :waiting | :conflicting }
 
-pub data Model { holes: List<Hole> = [], entries: List<Entry> = [] }
+// `files` has what was sent for each upload.
+pub data Model { holes: List<Hole> = [], entries: List<Entry> = [], files: Map<Text, Text> = Map() }
+
+// A row of a file. It has a reason if the file is a sheet of rejected rows.
+pub data Line { sketch: Sketch, reason: Text = "" }
 
 pub const sides: List<Text> = ["upstream", "downstream"]
 
@@ -110,11 +114,14 @@ fn Model.reopen_ties_near(edit self, spot: Spot) {
 }
 
 // The spec doesn't say what a proposal is called, so `new_ids` has the service's names, in order.
-pub fn Model.upload(edit self, upload: Str, sketches: [Sketch], new_ids: [Text]) {
+pub fn Model.upload(edit self, upload: Str, file: Str, lines: [Line], new_ids: [Text]) {
+  @files[upload] = file
   known = @holes.size
-  for index, sketch in sketches {
+  for index, Line { sketch, reason } in lines {
     var entry = Entry { upload, row: index + 2, sketch }
-    if sketch.bore is :unreadable {
+    if reason is "by_reviewer" | "duplicate" | "resent" {
+      entry.verdict = :rejected("resent", "afresh")
+    } else if sketch.bore is :unreadable {
       entry.verdict = :rejected("bad_row", "diameter_mm")
     } else if sketch.fall < 0 {
       entry.verdict = :rejected("uphill", "above")
