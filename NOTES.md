@@ -20,12 +20,14 @@
 14. A replacement never leaves both pipes in the network, or neither, whatever else happens at that moment.
 15. A pipe that's accepted on a corrected manhole was checked at the corrected position.
 16. A manhole that's already in the network never moves.
+17. Sending back an unchanged sheet never lets in a row that a reviewer rejected.
 
 ## Other rules
 - A bad row is rejected alone. A file is refused whole, and isn't kept, if it isn't CSV, lacks or repeats a column, or has no segments or too many.
 - A number in a file is never rounded: a row with one finer than a millimeter is rejected.
 - A row is bad if a cell that's read has over 100 bytes. Only the first 120 or so are shown, though the original file has them all.
 - In the sheet of rejected rows, one that had a cell too many or too few has a `?` after each number, and is rejected again until the crew takes those off.
+- A file may have several columns named `reason`, and any of them can make a row `resent`. The cell has to be just that word, in lower case, apart from spaces around it.
 - Blank rows and unknown columns are ignored, as is the case of a column's name.
 - An upload's id has up to 100 letters, digits, dots, dashes and underscores, and all crews share one set of ids.
 - A row that can't be read, flows uphill or has no minimum slope is rejected before snapping, so it proposes no manhole.

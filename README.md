@@ -47,7 +47,9 @@ A survey is CSV with those columns in any order, and `id` is optional. An id has
 | `accepted` | It's in the network. If it took a pipe's place, `replaces` has that pipe's `upload` and `row` |
 | `superseded` | It was in the network, until `reviewed_by` put the segment in `replaced_by` in its place |
 | `retired` | It was in the network, until `reviewed_by` took it out, with the note in `detail` |
-| `rejected` | It has a `detail` in words, and a `reason`: `bad_row`, `unknown_diameter`, `uphill`, `zero_length`, `too_flat`, `too_shallow`, `no_ground`, `duplicate`, `manhole_rejected`, `manhole_moved` or `by_reviewer` |
+| `rejected` | It has a `detail` in words, and a `reason`: `bad_row`, `resent`, `unknown_diameter`, `uphill`, `zero_length`, `too_flat`, `too_shallow`, `no_ground`, `duplicate`, `manhole_rejected`, `manhole_moved` or `by_reviewer` |
+
+A row that says `by_reviewer`, `duplicate` or `resent` in a column named `reason`, as in a sheet of rejected rows that's sent back, is rejected at once as `resent`, and proposes nothing. Clear that cell to have it judged afresh. Only a wrong count of cells comes before this reason. The sheet's other rows are judged afresh, mended or not, so one may be accepted if the manholes, the ground or the settings have changed.
 
 A superseded or retired pipe still shows its numbers, manholes and ground. Nothing conflicts with it or duplicates it, and its manholes stay.
 
@@ -87,7 +89,7 @@ Replacing or keeping both answers 409 `no_conflict` if the segment isn't conflic
 - Manholes may be registered at any distance from one another, even several at one position. Each end near such a position is held with all of them listed, which takes memory: about 100 MB for a full file and 50 manholes. With 200 the file is refused, but ties that are already held take in any number.
 - Nobody can disable an admin or reset a password. A member who forgets theirs needs a new account.
 - Nothing corrects or removes a manhole that's in the network, or brings back a pipe that was taken out. A correction may be of any distance, and is final.
-- Once a manhole has been corrected, an earlier release won't start on the data.
+- Once a manhole has been corrected, or a row rejected as `resent`, an earlier release won't start on the data.
 - Pipes that an earlier release doubled stay accepted until a reviewer replaces or retires them. That release won't start on the data once this one has saved an upload or a conflict.
 - Replacing a whole upload is one change, and other writers wait for it: about 1 s for 10,000 pipes, or 3 s if a further 480,000 segments conflict at their manholes. Many more than that could exceed the store's limits on one change, and the call would be refused.
 
@@ -130,4 +132,4 @@ The proofs trust the program's own record of what's queued, and say nothing abou
 
 **Checked on every change:** no pipe is a duplicate, an upload has a segment for each row that was read and never gains another, and an account stays within its quota of segments.
 
-**Also only tested:** that a reviewer's request makes the decision that it asks for, and that an `outdated` segment is queued for a check; the replies and downloads, and that a sheet that isn't mended is rejected again; the other roles' limits; and that files and waiting segments survive crashes, races and outages. The whole server is compared with a plain model (src/model.tests) through uploads, registrations, reviews, corrections, replacements and crashes. test/largest.py sends the largest inputs to the built server, and the densest at tolerances from 0 to 100 m.
+**Also only tested:** that a reviewer's request makes the decision that it asks for, and that an `outdated` segment is queued for a check; the replies and downloads, and that an unchanged sheet lets in no row that was rejected by a reviewer or as a duplicate; the other roles' limits; and that files and waiting segments survive crashes, races and outages. The whole server is compared with a plain model (src/model.tests) through uploads, registrations, reviews, corrections, replacements and crashes. test/largest.py sends the largest inputs to the built server, and the densest at tolerances from 0 to 100 m.

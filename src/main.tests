@@ -2289,7 +2289,7 @@ test "the server agrees with the model in long runs, which reach every outcome"
     with Peers = ModelTerrain {} {
   set_time_limit(5m)
   var rng = random.new(1), met = Set<Text>()
-  for _ in 0..12 {
+  for _ in 0..20 {
     met.add_all(compare_with_model(List.filled_by(40, _ => any_action(edit rng))))
   }
 

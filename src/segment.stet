@@ -142,6 +142,11 @@ pub fn Rejection.explain(self) -> Explanation {
       "The row doesn't have one cell for each column, so check its numbers in the original file.",
     )
     :misfit(:bad_cell(column)) => because("bad_row", "{column.name} must be {requirement(column)}.")
+    :misfit(:resent) => because(
+      "resent",
+      "This row was rejected before, by a reviewer or as a duplicate. "
+        + "Clear its reason cell to have it judged afresh.",
+    )
     :unknown_diameter =>
       because("unknown_diameter", "No minimum slope is set for so narrow a pipe.")
     :defect(defect) => explain_defect(defect)

@@ -27,7 +27,11 @@ pub data Cells { texts: List<Text> } where texts.size == Column.all.size
 pub fn Cells.get(self, column: Column) -> Str { @texts[Int(column)] }
 
 // Why a row isn't a segment. It spoils only that row.
-pub type Misfit = wrong_cell_count | bad_cell(Column)
+pub type Misfit =
+  | wrong_cell_count
+  | bad_cell(Column)
+  | resent  // It's from a sheet of rejected rows, and its own numbers wouldn't keep it out.
+
 pub type Reading = survey(Survey) | misfit(Misfit)
 
 // `number` is the one that a spreadsheet shows, so the header is row 1.
@@ -52,7 +56,7 @@ spec fn Cells.reads_as(self, reading: Reading) -> Bool {
   match reading {
     :survey(survey) => @say(survey) and every column: Column { is_valid(column, @get(column)) }
     :misfit(:bad_cell(column)) => not is_valid(column, @get(column))
-    :misfit(:wrong_cell_count) => true  // The cells can't show that, so see `read_row`.
+    :misfit(:wrong_cell_count | :resent) => true  // The cells can't show those, so see `read_row`.
   }
 }
 
@@ -98,6 +102,11 @@ fn read_row(number: Int, line: [Text], header: [Text], positions: [Int?]) -> Row
 
   claim result.number == number
   claim (result.reading is :misfit(:wrong_cell_count)) == (line.size != header.size)
+  claim (result.reading is :misfit(:resent))
+    == (line.size == header.size and any index in 0..line.size {
+      header[index] == "reason"
+        and csv.unescape_formula(line[index].trim()) is "by_reviewer" | "duplicate" | "resent"
+    })
 
   // Each cell is the one under its column's name. It's cut short only if the row is bad.
   claim every column: Column {
@@ -112,9 +121,25 @@ fn read_row(number: Int, line: [Text], header: [Text], positions: [Int?]) -> Row
   cells = Cells { texts: positions.map(position => cell_at(line, position)) }
 
   // A cell too many or too few may have moved the numbers to the wrong columns.
-  is_aligned = line.size == header.size
-  reading = if is_aligned { read_cells(cells) } else { Reading.misfit(:wrong_cell_count) }
-  Row { number, cells, reading }
+  if line.size != header.size {
+    return Row { number, cells, reading: :misfit(:wrong_cell_count) }
+  }
+
+  if is_resent(line, header) { return Row { number, cells, reading: :misfit(:resent) } }
+  Row { number, cells, reading: read_cells(cells) }
+}
+
+// A crew may have a `reason` column of its own beside the sheet's, so each one counts.
+fn is_resent(line: [Text], header: [Text]) -> Bool {
+  require line.size == header.size
+
+  for index, name in header {
+    if name != "reason" { continue }
+    reason = csv.unescape_formula(line[index].trim())
+    if reason is "by_reviewer" | "duplicate" | "resent" { return true }
+  }
+
+  false
 }
 
 spec fn is_position(position: Int?, column: Column, header: [Text]) -> Bool {

@@ -26,6 +26,20 @@ test "a bad row says what's wrong with it" {
   expect reading_of("S1,0,0") == :misfit(:wrong_cell_count)
 }
 
+test "only a wrong count of cells comes before a reason from a sheet" {
+  names = header.replace("\n", ", Reason ,note,reason\n")
+  reason = each("by_reviewer", "duplicate", "resent")
+  lines = [
+    "S1,0,0,9,50,0,8,200, {reason} ,,",
+    "S1,east,0,8,50,0,9,200,uphill,,{reason}",
+    "S1,0,0,9,50,0,8,200,{reason},",
+    "S1,0,0,9,50,0,8,200,not {reason},{reason},",
+  ]
+
+  readings = read(names + lines.join("\n")).map(row => row.reading)
+  expect readings is [:misfit(:resent), :misfit(:resent), :misfit(:wrong_cell_count), :survey(_)]
+}
+
 test "an id in another code page is a bad cell" {
   rows = read(concat([header, "S", [0xf6], ",0,0,9,50,0,8,200\nSö,0,0,9,50,0,8,200"]))
   expect rows[0].reading == :misfit(:bad_cell(:id))
