@@ -1479,6 +1479,23 @@ test "a whole survey passes over an id that two segments or two pipes share, eve
   })
 }
 
+test "a whole survey leaves a pipe that it found unchanged, and its twin to a reviewer" {
+  on_the_street((crew, reviewer) => {
+    unchanged = ",0,0,98.5,50,0,98.2,200"
+    _ = upload(crew, "old", [unchanged, ",50,0,98.2,100,0,97.9,200"])
+    expect verdicts(crew, "old") == ["accepted", "accepted"]
+    _ = upload(crew, "new", [unchanged, ",0,0,98,50,0,97.8,600", ",50,0,98.21,100,0,97.9,200"])
+    expect verdicts(crew, "new") == ["duplicate", "conflicting", "conflicting"]
+
+    expect replace_upload(reviewer, "new") == (1, 1)
+    expect verdicts(crew, "old") == ["accepted", "superseded"]
+    expect verdicts(crew, "new") == ["duplicate", "conflicting", "accepted"]
+
+    (decision, body) = each(("keep-both", ""), ("replace", `{"upload":"old","row":2}`))
+    expect reviewer.post("{path_of("new", 3)}/{decision}", body).status() == 200
+  })
+}
+
 test "a whole survey passes over its outdated segments, and has them checked again" {
   with_a_pipe((crew, reviewer) => {
     _ = upload(crew, "elm", [s1_past_b, s1_past_b.replace("S1", "S2")])
