@@ -45,6 +45,14 @@ pub fn replace_upload(edit state: State, edit tx: Tx, upload: Str) -> Tally {
   claim every key: SegmentKey { not is_stranded(state, key) or is_stranded(old state, key) }
   claim if deciding.is_valid(old state) { deciding.is_valid(state) }
 
+  // A pipe that this survey found again stays in the network.
+  claim every row: Int {
+    if (old state).segments.row((upload, row))?.outcome is some(:rejected(:duplicate(pipe)))
+        and (old state).segments.row(pipe)?.outcome is some(:accepted(_)) {
+      state.segments.row(pipe) == (old state).segments.row(pipe)
+    }
+  }
+
   rows = state.segments.all().under(upload).keys()
   keys = rows.filter(key => state.segments.get(key)?.outcome is some(:conflicting(_)))
   spec before = state
