@@ -920,13 +920,16 @@ fn Slip.cells(self) -> List<Text> {
   cells
 }
 
-test "a sheet that isn't mended is rejected again, for the same reasons" (slips: Slips) {
+test "a sheet that isn't mended is rejected again, for the same reasons or as resent" (
+  slips: Slips,
+) {
   on_the_street((crew, _) => {
     var file = csv.Writer.for_programs(',')
     for slip in slips { file.write_row(slip.cells()) }
     _ = upload(crew, "elm", [file.take_text(), "so that the sheet has a row"])
     reasons = verdicts(crew)
       .filter(verdict => verdict is not ("accepted" | "conflicting" | "awaiting_manhole"))
+      .map(reason => if reason == "duplicate" { Text("resent") } else { reason })
 
     _ = crew.put("/uploads/again", crew.get("/uploads/elm/rejected.csv").body, :text)
     expect verdicts(crew, "again") == reasons
