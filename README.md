@@ -75,7 +75,7 @@ The roles are `crew`, `reviewer` and `admin`, and each can do all that the one b
 | `POST /uploads/ID/segments/ROW/replace` | reviewer | Accepts a conflicting segment in the place of one of its conflicts, given by `upload` and `row` |
 | `POST /uploads/ID/segments/ROW/keep-both` | reviewer | Accepts a conflicting segment beside its conflicts, as for twin pipes |
 | `POST /uploads/ID/segments/ROW/retire` | reviewer | Takes an accepted pipe out of the network, with a `note`. Any other segment answers 409 `not_accepted` |
-| `POST /uploads/ID/replace` | reviewer | Settles a whole re-survey, and says how many conflicting segments it `replaced` and `left`. One replaces a pipe if exactly one of its conflicts has its id, that pipe is from an earlier upload, and no other conflicting segment of this upload has that id and those manholes. Two blank ids are equal |
+| `POST /uploads/ID/replace` | reviewer | Settles a whole re-survey, and says how many conflicting segments it `replaced` and `left`. One replaces a pipe if exactly one of its conflicts has its id, that pipe is from an earlier upload, no row of this upload has been rejected as its duplicate, and no other conflicting segment of this upload has that id and those manholes. Two blank ids are equal |
 | `GET /members` | reviewer | Lists the accounts |
 | `POST /members`, `POST /members/ID/disable` | admin | Adds an account with a `name`, `password` and `role`, or disables one |
 
@@ -105,7 +105,7 @@ These take the libraries' word for how tables, jobs and HTTP calls work. A segme
 - Only a reviewer rejects a segment by hand, and only a waiting one. That they can reject any waiting one, and that its ground is no longer asked for, is only tested.
 - No pipe joins the network beside another between the same two manholes, unless it was conflicting and a reviewer accepted it.
 - Only a reviewer takes a pipe out of the network. Its row, manholes and ground are kept, with who took it out.
-- A replacement is one step: the old pipe is superseded, a conflicting segment between the same manholes is accepted, and each names the other. Which pipes the call for a whole upload replaces is only tested.
+- A replacement is one step: the old pipe is superseded, a conflicting segment between the same manholes is accepted, and each names the other. The call for a whole upload keeps each pipe that one of its rows was rejected for duplicating. Which of the others it replaces is only tested.
 - No waiting segment is stranded. Either it's queued to be checked, or a reviewer has something to decide: a tie, an open proposal, or a conflict with an accepted pipe that it doesn't repeat.
 - No proposal is confirmed at a position that has an existing manhole within the tolerance that's set then. That any other can be confirmed, and which manhole a refusal names, is only tested.
 - A tied end lists just its nearest existing manholes, or else it's queued for a check that puts the list right. That a start mends the lists that an earlier release left is only tested.

@@ -56,7 +56,7 @@ pub fn replace_upload(edit state: State, edit tx: Tx, upload: Str) -> Tally {
   rows = state.segments.all().under(upload).keys()
   keys = rows.filter(key => state.segments.get(key)?.outcome is some(:conflicting(_)))
   spec before = state
-  spans = swap_with_namesakes(edit state, upload, keys, tx.user_id)
+  spans = swap_with_namesakes(edit state, upload, keys, originals_of(state, rows), tx.user_id)
   proof deciding.only_contenders_fall_due(before, state, spans)
 
   outdated = keys.filter(key => is_outdated(state, key))
@@ -65,29 +65,57 @@ pub fn replace_upload(edit state: State, edit tx: Tx, upload: Str) -> Tally {
   Tally { replaced: spans.size, left: keys.size - spans.size }
 }
 
-// Returns the manholes of each replacement that it made.
+// The pipes that these rows were rejected for duplicating.
+fn originals_of(state: State, rows: [SegmentKey]) -> Set<SegmentKey> {
+  claim every key in rows {
+    if state.segments.row(key)?.outcome is some(:rejected(:duplicate(original))) {
+      result.has(original)
+    }
+  }
+
+  var originals = Set<SegmentKey>()
+  for key in rows {
+    some(:rejected(:duplicate(original))) = state.segments.get(key)?.outcome else continue
+    originals.add(original)
+  }
+
+  originals
+}
+
+// Returns the manholes of each replacement that it made. It leaves the pipes in `spared` alone.
 fn swap_with_namesakes(
   edit state: State,
   upload: Str,
   keys: [SegmentKey],
+  spared: Set<SegmentKey>,
   reviewer: Str,
 ) -> List<Span> {
   proved require every key in keys { key.0 == upload }
   claim only_swaps(old state, state, upload, reviewer)
   claim only_settles_at(old state, state, result)
+  claim keeps_pipes(old state, state, spared)
 
   namesakes = sole_namesakes(state, keys)
   var spans = List<Span>()
   for key in keys {
     invariant only_swaps(old state, state, upload, reviewer)
     invariant only_settles_at(old state, state, spans)
+    invariant keeps_pipes(old state, state, spared)
 
     rival = namesakes.get(key) else continue
-    if not is_earlier(state, rival.0, upload) { continue }
+    if spared.has(rival) or not is_earlier(state, rival.0, upload) { continue }
     spans.push(swap_pipes(edit state, key, rival, reviewer) catch _ { continue })
   }
 
   spans
+}
+
+spec fn keeps_pipes(before: State, after: State, keys: Set<SegmentKey>) -> Bool {
+  every key: SegmentKey {
+    if keys.has(key) and before.segments.row(key)?.outcome is some(:accepted(_)) {
+      after.segments.row(key) == before.segments.row(key)
+    }
+  }
 }
 
 // Whether all that has happened is that this upload's segments have replaced other uploads' pipes.

@@ -1899,7 +1899,7 @@ type Action =
   | refuse_any(pick: u8)
   | refuse_at_once(pick: u8)  // It's surveyed again, and is refused before the ground is known.
   | retire(pick: u8)
-  | survey_lower(pick: u8)  // A pipe is surveyed again, with other inverts.
+  | survey_lower(pick: u8)  // A pipe is surveyed with other inverts, and perhaps unchanged too.
   | keep_both(pick: u8)
   | replace(pick: u8, rival: u8)
   | replace_upload(pick: u8)
@@ -2201,7 +2201,9 @@ fn act_on_both(client: TestClient, edit plain: Model, action: Action) {
     :retire(pick) => retire_in_both(client, edit plain, aim_at(plain, "accepted", pick) else return)
     :survey_lower(pick) => {
       sketch = plain.entries[aim_at(plain, "accepted", pick) else return].sketch
-      upload_to_both(client, edit plain, [Sketch { ..sketch, top: 4, fall: 3 + pick / 16 % 2 }])
+      var sketches: List<Sketch> = [Sketch { ..sketch, top: 4, fall: 3 + pick / 16 % 2 }]
+      if pick / 32 % 2 == 1 { sketches.push(sketch) }
+      upload_to_both(client, edit plain, sketches)
     }
     :keep_both(pick) => {
       index = aim_at(plain, "conflicting", pick) else return

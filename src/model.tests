@@ -218,6 +218,10 @@ pub fn Model.replace_upload(edit self, upload: Str) -> (Int, Int) {
     id = entry.sketch.id()
     [pipe] = before.conflicts_of(entry).filter(other => other.sketch.id() == id) else continue
     if own.count(other => other.sketch.id() == id and share_holes(other, entry)) > 1 { continue }
+    if before.entries.any(it => it.upload == upload and it.verdict == duplicate_of(pipe)) {
+      continue
+    }
+
     if @replace_pipe(index, earlier.find(pipe) else continue) is none { replaced += 1 }
   }
 
@@ -287,10 +291,14 @@ fn Model.verdict_on(self, entry: Entry, were: [End]) -> Verdict {
 
   conflicts = @conflicts_of(entry)
   if conflicts.first_where(other => is_same(other, entry)) is some(original) {
-    return :rejected("duplicate", "row {original.row} of the upload {original.upload}.")
+    return duplicate_of(original)
   }
 
   if conflicts.is_empty() { :accepted } else { :conflicting }
+}
+
+fn duplicate_of(original: Entry) -> Verdict {
+  :rejected("duplicate", "row {original.row} of the upload {original.upload}.")
 }
 
 pub fn Model.conflicts_of(self, entry: Entry) -> List<Entry> {
