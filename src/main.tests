@@ -1809,6 +1809,25 @@ test "a duplicate in a sheet doesn't bring back a retired pipe, but a mended row
   })
 }
 
+test "a body that was meant for one pipe doesn't replace a whole upload" {
+  with_a_pipe((crew, reviewer) => {
+    expect verdicts_on(crew, "new", survey([s1_at("98.51")])) == ["conflicting"]
+    expect reviewer.post("/uploads/new/replace", link(("first", 2))).status() == 400
+    expect reviewer.post("/uploads/new/replace?dry_run=true", "").status() == 400
+    expect reviewer.post("{path_of("new")}/keep-both", link(("first", 2))).status() == 400
+    expect verdicts(crew, "first") == ["accepted"] and verdicts(crew, "new") == ["conflicting"]
+    expect reviewer.post("/uploads/new/replace", `{}`).int_at("replaced") == 1
+  })
+}
+
+test "a position in the query, or with a rejection, doesn't decide a proposal" {
+  with_a_proposal("98.2", (crew, reviewer, proposal) => {
+    expect reviewer.post("{proposal}/confirm?x=50.2&y=0", "").status() == 400
+    expect reviewer.post("{proposal}/reject", `{"x":50.2,"y":0}`).status() == 400
+    expect crew.get(proposal).text_at("status") == "proposed"
+  })
+}
+
 // Everyone shares the city's records, so a "customer" here is a crew with its reviewer. Each has a
 // street of its own, with segments in every state.
 fn set_up_team(name: Str) -> Customer {
