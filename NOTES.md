@@ -46,7 +46,8 @@
 - A rejected segment has one reason, which is the first that was found.
 - An endpoint with no manhole waits until every proposal within the tolerance is decided, and is then snapped like any other. Its segment is rejected if that leaves no manhole within the tolerance: as `manhole_moved` if one of the proposals that it last listed was confirmed out of its reach, and otherwise as `manhole_rejected`.
 - A corrected manhole counts only at its corrected position. That's where it has to be clear of other manholes, and where it can take or tie an end, even one that wasn't waiting for it.
-- A confirmation's body is read before its manhole is looked up, so a bad one answers 400 even if the manhole is unknown or decided. A null coordinate or an unknown field is bad, as it is for registering.
+- A decision's body and query are checked before its manhole, segment or upload is looked up, so a bad one answers 400 even if that's unknown or decided. A null coordinate or an unknown field is bad, as it is for registering.
+- Where a decision takes no body, `{}` may have white space and any content type. A `?` with nothing after it isn't a query parameter.
 - A proposal that's made after the endpoint's row counts too, but is listed with it only once its segment is snapped again, as when one of its earlier proposals is decided.
 - A decision on a proposal is final, but a later upload can propose the same place again. A proposal stays open even if its segments have been rejected.
 - A reviewer can choose only among the tied manholes, and the choice gives way if a closer one is added before the segment is accepted.

@@ -79,6 +79,8 @@ The roles are `crew`, `reviewer` and `admin`, and each can do all that the one b
 | `GET /members` | reviewer | Lists the accounts |
 | `POST /members`, `POST /members/ID/disable` | admin | Adds an account with a `name`, `password` and `role`, or disables one |
 
+Decisions are final, so every confirm, reject, resolve, replace, keep-both and retire answers 400 to any query parameter. Replacing a whole upload, keeping both and rejecting a proposal answer 400 to any body but an empty one or `{}`. Nothing changes then.
+
 A corrected manhole keeps its id. Its pipes are measured from the corrected position and get their ground there, but still show the coordinates that were surveyed. `too_close` and later uploads go by that position too. If it's beyond the tolerance of a waiting end, and no other manhole is in reach, that segment is rejected as `manhole_moved`.
 
 Replacing or keeping both answers 409 `no_conflict` if the segment isn't conflicting, now repeats an accepted pipe, or names a pipe that isn't among its conflicts. It answers 409 `outdated` if a manhole that was added meanwhile would take or tie an end, and the segment is then snapped and checked again. The call for a whole upload passes over both kinds. No decision waits for the elevation service.

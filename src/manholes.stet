@@ -8,6 +8,7 @@ import ./checks
 import ./deciding
 import ./geometry { Coordinate, Point, squared_distance }
 import ./paging { PageSize, usual_page_size }
+import ./requests
 import ./snapping { Site }
 import ./standards { Standards }
 import ./state { Manhole, ManholeStatus, State, database }
@@ -120,7 +121,8 @@ fn confirm(
   decide(caller, request, id, :confirm(corrected))
 }
 
-fn reject(caller: Staff<Text>, request: Request, id: Str) -> Response {
+fn reject(caller: Staff<Text>, request: Request, id: Str, body: http.Body) -> Response {
+  requests.refuse_body(body)
   decide(caller, request, id, :reject)
 }
 
@@ -141,6 +143,7 @@ fn Decision.applied_to(self, proposal: Manhole) -> Manhole {
 
 // Any number of segments may be waiting for the proposal, so they're taken further by jobs.
 fn decide(caller: Staff<Text>, request: Request, id: Str, decision: Decision) -> Response {
+  requests.refuse_query(request)
   database.write(request, caller, (state, tx) => {
     proposal = error.found(state.manholes.get(id))
     if proposal.status is not :proposed {

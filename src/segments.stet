@@ -9,6 +9,7 @@ import ./geometry { Coordinate, Elevation }
 import ./paging { PageSize, usual_page_size }
 import ./pipes { Junction, Pipe, SurveyedEnd }
 import ./placement { Placement }
+import ./requests
 import ./segment { Outcome, Pending, Segment, SegmentKey, Status }
 import ./snapping { Site }
 import ./standards { Diameter }
@@ -207,6 +208,7 @@ fn review(
   key: SegmentKey,
   decide: pure fn(Outcome) -> Outcome fails error.Error,
 ) -> Response {
+  requests.refuse_query(request)
   database.write(request, caller, (state, tx) => {
     saved = error.found(state.segments.get(key))
     reviewed = Segment { ..saved, outcome: decide(saved.outcome), reviewed_by: tx.user_id }
@@ -223,7 +225,14 @@ fn replace_pipe(caller: Staff<Text>, request: Request, id: Str, row: Int, rival:
   settle(caller, request, (id, row), :replace((rival.upload, rival.row)))
 }
 
-fn keep_both(caller: Staff<Text>, request: Request, id: Str, row: Int) -> Response {
+fn keep_both(
+  caller: Staff<Text>,
+  request: Request,
+  id: Str,
+  row: Int,
+  body: http.Body,
+) -> Response {
+  requests.refuse_body(body)
   settle(caller, request, (id, row), :keep_both)
 }
 
@@ -235,6 +244,7 @@ type Decision = replace(SegmentKey) | keep_both | retire(note: Text)
 
 // Saves a reviewer's decision on which pipes are in the network.
 fn settle(caller: Staff<Text>, request: Request, key: SegmentKey, decision: Decision) -> Response {
+  requests.refuse_query(request)
   database.write(request, caller, (state, tx) => {
     if not state.segments.has(key) { fail error.not_found() }
     match decision {

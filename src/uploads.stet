@@ -12,6 +12,7 @@ import ./conflicts
 import ./deciding
 import ./network
 import ./paging { PageSize, usual_page_size }
+import ./requests
 import ./segment { Status }
 import ./standards { Standards }
 import ./state { State, Upload, database }
@@ -104,7 +105,9 @@ fn upload(caller: SignedIn<Text>, request: Request, id: Str, body: http.Body) ->
   })
 }
 
-fn replace_pipes(caller: Staff<Text>, request: Request, id: Str) -> Response {
+fn replace_pipes(caller: Staff<Text>, request: Request, id: Str, body: http.Body) -> Response {
+  requests.refuse_body(body)
+  requests.refuse_query(request)
   database.write(request, caller, (state, tx) => {
     if not state.uploads.has(id) { fail error.not_found() }
     http.json_of(200, conflicts.replace_upload(edit state, edit tx, id))
