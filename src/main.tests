@@ -1717,11 +1717,33 @@ test "an end doesn't follow its manhole beyond the tolerance, and its crew is to
   })
 }
 
-test "a manhole can be corrected by any distance" {
+test "a manhole can be corrected by up to 5 m" {
   with_a_proposal("98.2", (crew, reviewer, proposal) => {
-    expect confirm_at(reviewer, proposal, "-100000000", "100000000").status() == 200
+    before = crew.get(proposal).body
+    for (x, y) in [("502", "0"), ("53", "4.001"), ("0.2", "0"), ("-100000000", "100000000")] {
+      expect conflict_code(confirm_at(reviewer, proposal, x, y)) == "too_far"
+    }
+
+    expect crew.get(proposal).body == before and verdicts(crew, "first") == ["awaiting_manhole"]
+
+    expect confirm_at(reviewer, proposal, "53", "4").status() == 200
     expect verdicts(crew, "first") == ["manhole_moved"]
     expect crew.get(path_of("first")).text_at("detail").ends_with("the downstream end.")
+    expect conflict_code(confirm_at(reviewer, proposal, "502")) == "decided"
+  })
+}
+
+test "a correction may go as far as the tolerance that's set now, if that's larger" {
+  with_only_a((crew, reviewer) => {
+    start(["SNAP_TOLERANCE=10"])
+    _ = upload(crew, "elm", [s1_at("98.5")])
+    proposal = proposal_of(crew, 2)
+    expect conflict_code(confirm_at(reviewer, proposal, "60.001")) == "too_far"
+    start(["SNAP_TOLERANCE=9.999"])
+    expect conflict_code(confirm_at(reviewer, proposal, "60")) == "too_far"
+    start(["SNAP_TOLERANCE=10"])
+    expect confirm_at(reviewer, proposal, "60").status() == 200
+    expect verdicts(crew) == ["accepted"]
   })
 }
 
