@@ -399,6 +399,15 @@ pub State is saved_state.Stored {
     proved require kept_reviewed
 
     tolerance = settings.Given<Standards>.get().tolerance
+    moved_little = manholes.all_changes(before.manholes, (_, was, now) => {
+      (some(proposal), some(manhole)) = (was, now) else return true
+      is_within(proposal.at, manhole.at, 5) or is_within(proposal.at, manhole.at, tolerance)
+    })
+
+    kept_moved_little =
+      tx.keeps_rule("a manhole moves by at most 5 m, or the tolerance", moved_little)
+    proved require kept_moved_little
+
     stands_apart = manholes.all_changes(before.manholes, (id, was, now) => {
       some(Manhole { at, status: :existing, .. }) = now else return true
       was?.status != :proposed

@@ -93,6 +93,12 @@ test "only a reviewer decides that a manhole exists, and that's final" {
   expect refusal(:admin, state => state.manholes.put("R", manhole(150, :existing))) == rule
 }
 
+test "a manhole moves by at most 5 m, or the tolerance" {
+  rule = "a manhole moves by at most 5 m, or the tolerance"
+  expect refusal(:admin, state => state.manholes.put("P", corrected(100, 105))) == ""
+  expect refusal(:admin, state => state.manholes.put("P", corrected(100, 105.001))) == rule
+}
+
 test "no proposal is confirmed within the tolerance of a manhole" {
   rule = "no proposal is confirmed within the tolerance of a manhole"
   for (x, broken) in [(Meters.units(100_500), rule), (Meters.units(100_501), "")] {
@@ -103,7 +109,10 @@ test "no proposal is confirmed within the tolerance of a manhole" {
     expect refusal_after(before, :admin, state => state.manholes.put("M", confirmed)) == ""
   }
 
-  expect refusal(:admin, state => state.manholes.put("P", corrected(100, 50.5))) == rule
+  var before = city()
+  before.manholes.put("P", manhole(55, :proposed))
+  moved = corrected(55, 50.5)
+  expect refusal_after(before, :admin, state => state.manholes.put("P", moved)) == rule
 }
 
 test "an upload is never changed or removed" {
