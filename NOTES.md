@@ -2,7 +2,6 @@
 
 ## Open questions
 - Should replacing a whole upload also spare a pipe that one of its rows repeats, if that row is `resent` or is still waiting for the ground? For now only a row that has been rejected as a `duplicate` spares it. So a twin that's mended in the sheet, and sent back beside the duplicate, can still take the pipe's place.
-- Should a correction be refused if it takes the manhole beyond the tolerance of an end that's waiting for it? Rule 1 keeps that end off the manhole. For now any distance is allowed, and the segment is rejected as `manhole_moved` unless another manhole is in reach. Both are final, so a slip such as 502 for 50.2 can't be undone.
 
 ## Rules that must always hold
 1. A snapped endpoint never moves farther than the tolerance.
@@ -23,6 +22,7 @@
 16. A manhole that's already in the network never moves.
 17. Sending back an unchanged sheet never lets in a row that a reviewer rejected.
 18. Replacing a whole upload never takes out a pipe that one of its rows was rejected for duplicating.
+19. No correction moves a proposal farther than 5 m, or than the tolerance if that's larger.
 
 ## Other rules
 - A bad row is rejected alone. A file is refused whole, and isn't kept, if it isn't CSV, lacks or repeats a column, or has no segments or too many.

@@ -81,7 +81,7 @@ The roles are `crew`, `reviewer` and `admin`, and each can do all that the one b
 
 Decisions are final, so every confirm, reject, resolve, replace, keep-both and retire answers 400 to any query parameter. Replacing a whole upload, keeping both and rejecting a proposal answer 400 to any body but an empty one or `{}`. Nothing changes then.
 
-A corrected manhole keeps its id. Its pipes are measured from the corrected position and get their ground there, but still show the coordinates that were surveyed. `too_close` and later uploads go by that position too. If it's beyond the tolerance of a waiting end, and no other manhole is in reach, that segment is rejected as `manhole_moved`.
+A correction may move a proposal by at most 5 m, or by the current tolerance if that's larger. A longer one answers 409 `too_far`, which comes after `decided` and before `too_close`. A corrected manhole keeps its id. Its pipes are measured from the corrected position and get their ground there, but still show the coordinates that were surveyed. `too_close` and later uploads go by that position too. If it's beyond the tolerance of a waiting end, and no other manhole is in reach, that segment is rejected as `manhole_moved`.
 
 Replacing or keeping both answers 409 `no_conflict` if the segment isn't conflicting, now repeats an accepted pipe, or names a pipe that isn't among its conflicts. It answers 409 `outdated` if a manhole that was added meanwhile would take or tie an end, and the segment is then snapped and checked again. The call for a whole upload passes over both kinds. No decision waits for the elevation service.
 
@@ -90,7 +90,7 @@ Replacing or keeping both answers 409 `no_conflict` if the segment isn't conflic
 - Cover is measured to the invert, so a wide pipe can pass with its top above the ground. Slope is taken over the horizontal distance between the two manholes.
 - Manholes may be registered at any distance from one another, even several at one position. Each end near such a position is held with all of them listed, which takes memory: about 100 MB for a full file and 50 manholes. With 200 the file is refused, but ties that are already held take in any number.
 - Nobody can disable an admin or reset a password. A member who forgets theirs needs a new account.
-- Nothing corrects or removes a manhole that's in the network, or brings back a pipe that was taken out. A correction may be of any distance, and is final.
+- Nothing corrects or removes a manhole that's in the network, or brings back a pipe that was taken out. A correction is final.
 - Once a manhole has been corrected, or a row rejected as `resent`, an earlier release won't start on the data.
 - Pipes that an earlier release doubled stay accepted until a reviewer replaces or retires them. That release won't start on the data once this one has saved an upload or a conflict.
 - Replacing a whole upload is one change, and other writers wait for it: about 1 s for 10,000 pipes, or 3 s if a further 480,000 segments conflict at their manholes. Many more than that could exceed the store's limits on one change, and the call would be refused.
@@ -112,7 +112,7 @@ These take the libraries' word for how tables, jobs and HTTP calls work. A segme
 - No proposal is confirmed at a position that has an existing manhole within the tolerance that's set then. That any other can be confirmed, and which manhole a refusal names, is only tested.
 - A tied end lists just its nearest existing manholes, or else it's queued for a check that puts the list right. That a start mends the lists that an earlier release left is only tested.
 - Only a reviewer or an admin makes a manhole exist. No manhole, upload or segment is removed, and a segment that's rejected, superseded or retired never changes again.
-- A manhole that's in the network never moves. A proposal moves only as it's confirmed, and just those that do record where they were proposed. That it moves to the position in the request is only tested.
+- A manhole that's in the network never moves. A proposal moves only as it's confirmed, by at most 5 m or the tolerance that's set then, and just those that do record where they were proposed. That it moves to the position in the request, and can go as far as that limit, is only tested.
 - A pipe is accepted with its manholes' own positions, and its length and slope are checked between those. So one on a corrected manhole was checked at the corrected position.
 
 The proofs trust the program's own record of what's queued, and say nothing about time. That a queued check runs, is tried until it succeeds, and puts a tie right even in an outage, is only tested. So is that a point that the elevation service refuses doesn't hold up other segments for good. It can delay them for a long time, as REVIEWS.md shows.

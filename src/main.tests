@@ -1679,11 +1679,11 @@ test "a bad correction, or a crew's, changes nothing" {
 
 test "it's the corrected position that has to be clear of other manholes" {
   with_a_proposal("98.2", (crew, reviewer, proposal) => {
-    register(reviewer, [("C", each("50.4", "50.7"), "0")])
-    (before, x) = (crew.get(proposal).body, each("50.2", "99.5"))
+    register(reviewer, [("C", each("50.4", "50.7"), "0"), ("D", "55", "0")])
+    (before, x) = (crew.get(proposal).body, each("50.2", "54.5"))
     refusal = confirm_at(reviewer, proposal, x)
     expect conflict_code(refusal) == "too_close"
-    expect refusal.text_at("message").words().has(if x == "50.2" { "C" } else { "B" })
+    expect refusal.text_at("message").words().has(if x == "50.2" { "C" } else { "D" })
     expect crew.get(proposal).body == before
 
     id = confirm_at(reviewer, proposal, "49.899").text_at("id")
@@ -1738,7 +1738,8 @@ test "a correction may go as far as the tolerance that's set now, if that's larg
     start(["SNAP_TOLERANCE=10"])
     _ = upload(crew, "elm", [s1_at("98.5")])
     proposal = proposal_of(crew, 2)
-    expect conflict_code(confirm_at(reviewer, proposal, "60.001")) == "too_far"
+    refusal = confirm_at(reviewer, proposal, "60.001")
+    expect conflict_code(refusal) == "too_far" and refusal.contains("at most 10.000 m")
     start(["SNAP_TOLERANCE=9.999"])
     expect conflict_code(confirm_at(reviewer, proposal, "60")) == "too_far"
     start(["SNAP_TOLERANCE=10"])

@@ -6,7 +6,7 @@ import server/http { Request, Response, SignedIn, Staff }
 import server/verbs { Verbs }
 import ./checks
 import ./deciding
-import ./geometry { Coordinate, Point, squared_distance }
+import ./geometry { Coordinate, Distance, Point, is_within, squared_distance }
 import ./paging { PageSize, usual_page_size }
 import ./requests
 import ./snapping { Site }
@@ -102,6 +102,9 @@ fn show(_: SignedIn<Text>, request: Request, id: http.WithSlashes) -> ManholeVie
   database.read(request, state => view(id.text, error.found(state.manholes.get(id.text))))
 }
 
+// How far a correction may move a proposal, unless the tolerance is larger.
+const max_correction: Distance = 5
+
 data Correction { x: Coordinate?, y: Coordinate? }
   where (x is none) == (y is none), "needs both x and y, or neither"
 
@@ -151,7 +154,14 @@ fn decide(caller: Staff<Text>, request: Request, id: Str, decision: Decision) ->
     }
 
     decided = Manhole { ..decision.applied_to(proposal), reviewed_by: tx.user_id }
-    if decided.status is :existing and nearest_manhole(state, decided.at) is some(manhole) {
+    tolerance = settings.Given<Standards>.get().tolerance
+    limit = max(max_correction, tolerance)
+    if not is_within(proposal.at, decided.at, limit) {
+      fail error.conflict("a correction may move a proposal by at most {limit} m", code: "too_far")
+    }
+
+    if decided.status is :existing
+        and nearest_manhole(state, decided.at, tolerance) is some(manhole) {
       return too_close(manhole)
     }
 
@@ -166,9 +176,9 @@ fn decide(caller: Staff<Text>, request: Request, id: Str, decision: Decision) ->
   })
 }
 
-// The closest existing manhole within the tolerance that's set now.
-fn nearest_manhole(state: State, at: Point) -> Site? {
-  near = state.sites_near(at, settings.Given<Standards>.get().tolerance, :existing)
+// The closest existing manhole within the tolerance.
+fn nearest_manhole(state: State, at: Point, tolerance: Distance) -> Site? {
+  near = state.sites_near(at, tolerance, :existing)
   near.min_by(site => squared_distance(at, site.at))
 }
 

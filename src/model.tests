@@ -148,7 +148,8 @@ pub fn Model.upload(edit self, upload: Str, file: Str, lines: [Line], new_ids: [
 // The manholes that stop a proposal from being confirmed here. The refusal has to name one of them.
 pub fn Model.in_the_way(self, spot: Spot) -> List<Hole> { @closest(spot) }
 
-// `spot` is the proposal's own, unless the reviewer corrects it.
+// `spot` is the proposal's own, unless the reviewer corrects it. The map is less than 5 m across,
+// so no correction is too far.
 pub fn Model.decide(edit self, proposal: Hole, status: Str, spot: Spot) {
   proposed_at = if spot == proposal.spot { none } else { some(proposal.spot) }
   for edit hole in @holes {
