@@ -1692,6 +1692,18 @@ test "it's the corrected position that has to be clear of other manholes" {
   })
 }
 
+test "a correction that's too close is blamed, and not its proposal" {
+  with_a_proposal("98.2", (crew, reviewer, proposal) => {
+    register(reviewer, [("E", "54", "0")])
+    before = crew.get(proposal).body
+    refusal = confirm_at(reviewer, proposal, "53.5")
+    expect conflict_code(refusal) == "too_close"
+    expect refusal.text_at("message")
+      == "the manhole E is within the tolerance of the corrected position"
+    expect crew.get(proposal).body == before and verdicts(crew, "first") == ["awaiting_manhole"]
+  })
+}
+
 test "a manhole joins a tie that's near its corrected position" {
   with_only_a((crew, reviewer) => {
     register(reviewer, [("B", "50.3", "0.1"), ("C", "50.3", "-0.1")])
