@@ -2261,6 +2261,8 @@ fn follow_confirmation(reply: Reply, edit plain: Model, proposal: Hole, spot: Sp
   } else {
     expect conflict_code(reply) == "too_close"
     expect rivals.any(hole => reply.text_at("message").words().has(hole.id))
+    blamed = if spot == proposal.spot { "that proposal" } else { "the corrected position" }
+    expect reply.text_at("message").ends_with(blamed)
   }
 }
 
