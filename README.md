@@ -69,7 +69,7 @@ The roles are `crew`, `reviewer` and `admin`, and each can do all that the one b
 | `GET /segments?status=STATUS` | crew | Lists the network (`accepted`), the ties to review (`held`), or another status |
 | `GET /manholes?status=STATUS`, `GET /manholes/ID` | crew | Shows manholes that are `existing` (the default), `proposed` or `rejected`. One that was corrected has `proposed_at`, with the `x` and `y` at which it was proposed |
 | `POST /manholes` | reviewer | Registers up to 10,000 existing manholes, all or none |
-| `POST /manholes/ID/confirm`, `…/reject` | reviewer | Decides a proposal. A confirmation may correct its position, with both `x` and `y`. Confirming answers 409 `too_close`, and names the nearest manhole, if an existing one is within the tolerance or exactly at it. Reject the proposal then, and its ends snap to the manholes in their reach |
+| `POST /manholes/ID/confirm`, `…/reject` | reviewer | Decides a proposal. A confirmation may correct its position, with both `x` and `y`. Confirming answers 409 `too_close`, and names the nearest manhole, if an existing one is within the tolerance or exactly at it. If it names "the corrected position", check that position and confirm again. A proposal that's itself too close can be rejected, and its ends then snap to the manholes in their reach |
 | `POST /uploads/ID/segments/ROW/resolve` | reviewer | Settles a tie, with a manhole's id in `upstream`, `downstream` or both |
 | `POST /uploads/ID/segments/ROW/reject` | reviewer | Rejects a segment that's `held`, `awaiting_manhole`, `awaiting_elevation` or `conflicting`, with a `note`. Its proposals stay open. Any other answers 409 `decided` |
 | `POST /uploads/ID/segments/ROW/replace` | reviewer | Accepts a conflicting segment in the place of one of its conflicts, given by `upload` and `row` |

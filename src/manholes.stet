@@ -162,7 +162,7 @@ fn decide(caller: Staff<Text>, request: Request, id: Str, decision: Decision) ->
 
     if decided.status is :existing
         and nearest_manhole(state, decided.at, tolerance) is some(manhole) {
-      return too_close(manhole)
+      return too_close(manhole, is_corrected: decided.at != proposal.at)
     }
 
     spec before = state
@@ -185,7 +185,8 @@ fn nearest_manhole(state: State, at: Point, tolerance: Distance) -> Site? {
 // This has the form of `http.coded_errors`, whose messages can't hold an id as it's spelled.
 data Refusal is Json { error: Text, message: Text }
 
-fn too_close(manhole: Site) -> Response {
-  message = "the manhole {manhole.id} is within the tolerance of that proposal"
+fn too_close(manhole: Site, is_corrected: Bool) -> Response {
+  place = if is_corrected { "the corrected position" } else { "that proposal" }
+  message = "the manhole {manhole.id} is within the tolerance of {place}"
   http.json(409, json.encode(Refusal { error: "too_close", message }))
 }
