@@ -1927,6 +1927,32 @@ test "a decision that needs no body takes an empty object and no more, whatever 
   })
 }
 
+// Three pipes from A to D, with these cells in a ninth column.
+fn with_notes(first: Str, second: Str, third: Str) -> Text {
+  survey([
+    "S1,0,0,98.5,50,0,98.2,200,{first}",
+    "S2,50,0,98.2,100,0,97.9,200,{second}",
+    "S3,100,0,97.9,150,0,97.6,200,{third}",
+  ]).replace("diameter_mm", "diameter_mm,note")
+}
+
+test "ditto marks that would swallow a row refuse the file" {
+  on_the_street((crew, _) => {
+    refusal = crew.put("/uploads/elm", with_notes("clay", `"`, `"`), :text)
+    expect refusal.status() == 400 and refusal.text_at("message").contains("line 3 ")
+    expect crew.get("/uploads/elm").status() == 404
+  })
+}
+
+test "a note may have an inch mark, or span lines" {
+  on_the_street((crew, reviewer) => {
+    register(reviewer, [("D", "150", "0")])
+    file = with_notes(`8" clay`, "\"cracked,\nroots\"", `6" PVC`)
+    expect verdicts_on(crew, "elm", file) == ["accepted", "accepted", "accepted"]
+    expect crew.get("/uploads/elm/file").body == file
+  })
+}
+
 // Everyone shares the city's records, so a "customer" here is a crew with its reviewer. Each has a
 // street of its own, with segments in every state.
 fn set_up_team(name: Str) -> Customer {
