@@ -85,6 +85,42 @@ test "every row that isn't blank is read once, under its own number" (lines: Lis
   expect read(file).map(row => (row.number, Text(row.cells.get(:id)))) == wanted
 }
 
+table Remark  | cell: Str {
+  plain       | "clay"
+  ditto       | "\""
+  inches      | "8\" clay"
+  inches_last | "clay 8\""
+  quoted      | "\"a,b,c,d,e,f,g,h,i \"\"\""
+  two_lines   | "\"cracked,\nroots\""
+}
+
+type Place = Int where 0 <= it <= 8
+
+fn with_remark(line: Str, place: Place, remark: Remark) -> Text {
+  var cells = line.trim().split(',').map(cell => Text(cell))
+  cells.insert(place, remark.cell)
+  cells.join(",")
+}
+
+test "each row that a crew typed is read, or else ditto marks have refused the file" (
+  heading: Remark,
+  remarks: [Remark; 4],
+  place: Place,
+) {
+  var lines: List<Text> = [with_remark(header, place, heading)]
+  for index, remark in remarks {
+    lines.push(with_remark("S{index},0,0,9,50,0,8,200", place, remark))
+  }
+
+  rows = read(lines.join(each("\n", "\r\n"))) catch e {
+    expect e.status == 400 and (heading is :ditto or remarks.has(:ditto))
+    return
+  }
+
+  expect rows.map(row => Text(row.cells.get(:id))) == ["S0", "S1", "S2", "S3"]
+  expect rows.all(row => row.reading is :survey(_))
+}
+
 test "a file that can't be read is refused whole" {
   row = "S1,0,0,9,50,0,8,200\n"
   missing = header.replace("diameter_mm", "size") + row
