@@ -25,7 +25,9 @@
 19. No correction moves a proposal farther than 5 m, or than the tolerance if that's larger.
 
 ## Other rules
-- A bad row is rejected alone. A file is refused whole, and isn't kept, if it isn't CSV, lacks or repeats a column, or has no segments or too many.
+- A bad row is rejected alone. A file is refused whole, and isn't kept, if it isn't CSV, lacks or repeats a column, has a cell that may hide a row, even in its header, or has no segments or too many.
+- A quote mark that has only spaces before it in its cell refuses the file, as does text after a closing quote.
+- A line break in a cell is an LF, a CR or both. The sheet of rejected rows writes it as one space in any `detail`, and in a crew's own cell only if that would have the sheet refused.
 - A number in a file is never rounded: a row with one finer than a millimeter is rejected.
 - A row is bad if a cell that's read has over 100 bytes. Only the first 120 or so are shown, though the original file has them all.
 - In the sheet of rejected rows, one that had a cell too many or too few has a `?` after each number, and is rejected again until the crew takes those off.

@@ -38,6 +38,8 @@ With the ground at 100 m, S1 is accepted a moment after the upload, S2 waits for
 
 A survey is CSV with those columns in any order, and `id` is optional. An id has up to 100 bytes of UTF-8. Coordinates are meters on the city's map grid, and not degrees. Inverts are meters above the elevation service's datum. Both have up to three decimals. A file may have 4 MiB and 10,000 segments, and an account may upload 500,000 segments and 1 GiB in all.
 
+A quote mark after other text in an unquoted cell is ordinary text, as in `8" clay`. One at the start of a cell opens a quoted cell, which may span lines. But a cell that has a line break, and at least as many commas as separate the header's columns, refuses the file with a 400 that names the line where its row begins. That's how ditto marks (`"`) in two rows would read, and a row would be lost. The sheet of rejected rows writes line breaks in a reviewer's note as spaces, so that it can be sent back.
+
 | A segment's `status` | Means |
 |-|-|
 | `held` | An end is equally close to several manholes, which are listed as `tied`. A moment after another is registered or confirmed, it joins the list if it's just as close, and takes the end if it's closer |

@@ -1953,6 +1953,25 @@ test "a note may have an inch mark, or span lines" {
   })
 }
 
+test "a sheet can be sent back, whatever line breaks and commas went into it" {
+  on_the_street((crew, reviewer) => {
+    (line_break, commas) = (each("\n", "\r\n", "\r"), ",".repeat(12))
+    odd = "one{line_break}two{commas}"
+    register(reviewer, [(odd, "0", "50")])
+
+    // The file is wide enough for that to be an id.
+    rows = [c_to_new, "\"{odd}\",0,0,97,50,0,98,200", "\"S\n3\",0,0,98,0,50,98,200"]
+    file = survey(rows).replace("_mm\n", "_mm{commas}\n").replace("200\n", "200{commas}\n")
+    expect verdicts_on(crew, "elm", file) == ["awaiting_manhole", "uphill", "too_flat"]
+    expect reject(reviewer, 2, note: odd).text_at("detail") == odd
+
+    sheet = sheet_of(crew, "elm")
+    expect sheet.contains("by_reviewer,\"one two{commas}\"")
+    expect verdicts_on(crew, "again", sheet) == ["resent", "uphill", "too_flat"]
+    expect crew.get(path_of("again", 4)).text_at("id") == "S\n3"
+  })
+}
+
 // Everyone shares the city's records, so a "customer" here is a crew with its reviewer. Each has a
 // street of its own, with segments in every state.
 fn set_up_team(name: Str) -> Customer {

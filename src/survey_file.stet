@@ -81,19 +81,36 @@ pub fn read(file: [u8]) -> List<Row> {
 }
 
 fn read_text(text: Str) -> List<Row> {
-  var reader = csv.reader(text, ','), rows = List<Row>()
+  // A note such as 8" clay isn't strict CSV.
+  strict = csv.repair(text, ',', csv.Leniency { quotes: :allow_bare })
+  var reader = csv.reader(strict, ','), rows = List<Row>()
   reader.max_cells = max_columns
   if not reader.next() { return rows }
 
   header = reader.row.map(name => name.trim().lower_ascii())
   positions = Column.all.map(column => position_of(column, header))
+  refuse_hidden_rows(reader, header.size)
   while reader.next() {
+    refuse_hidden_rows(reader, header.size)
     if reader.row.all(cell => cell.is_blank()) { continue }
     if rows.size == max_rows { fail error.new(413, "a file may have {max_rows} segments") }
     rows.push(read_row(reader.row_number, reader.row, header, positions))
   }
 
   rows
+}
+
+fn refuse_hidden_rows(reader: csv.Reader, column_count: Size) {
+  if reader.row.any(cell => may_hide_a_row(cell, column_count)) {
+    fail error.bad_request(
+      "the row on line {reader.line} has a quote mark that seems to swallow the next row"
+    )
+  }
+}
+
+// Ditto marks in two rows read as the quotes around one cell, which has a whole row's commas.
+pub fn may_hide_a_row(cell: Str, column_count: Size) -> Bool {
+  (cell.has('\n') or cell.has('\r')) and cell.count(",") >= column_count - 1
 }
 
 fn read_row(number: Int, line: [Text], header: [Text], positions: [Int?]) -> Row {

@@ -85,6 +85,19 @@ test "every row that isn't blank is read once, under its own number" (lines: Lis
   expect read(file).map(row => (row.number, Text(row.cells.get(:id)))) == wanted
 }
 
+test "a cell that spans lines refuses the file once it has as many commas as the header" {
+  (before, line_break) = (header + "\"S\n1\",0,0,9,50,0,8,200\n\n", each("\n", "\r\n", "\r"))
+  expect read("{before}\",,,{line_break},,,\",0,0,9,50,0,8,200")[1].reading is :survey(_)
+
+  // Its row is the fourth, and begins on the fifth line.
+  _ = read("{before}\"S\n2\",\",,,{line_break},,,,\"") catch e {
+    expect e.status == 400 and "{e}".contains("line 5 ")
+    return
+  }
+
+  panic("that file was read")
+}
+
 table Remark  | cell: Str {
   plain       | "clay"
   ditto       | "\""

@@ -141,11 +141,8 @@ fn download_rejected(_: SignedIn<Text>, request: Request, id: Str) -> Response {
 
     // The second column is the crew's id, which a spreadsheet mustn't take for a number or a date.
     var sheet = csv.Writer.for_people(',', [:general, :words])
-    sheet.write_cell("row")
-    for column in Column.all { sheet.write_cell(column.name) }
-    sheet.write_cell("reason")
-    sheet.write_cell("detail")
-    sheet.end_row()
+    header: List<Text> = ["row"] + Column.all.map(it => Text(it.name)) + ["reason", "detail"]
+    sheet.write_row(header)
 
     for entry in state.segments.all().under(id) {
       saved = entry.value()
@@ -158,14 +155,23 @@ fn download_rejected(_: SignedIn<Text>, request: Request, id: Str) -> Response {
       is_shifted = rejection is :misfit(:wrong_cell_count)
       for column in Column.all {
         mark = if is_shifted and column is not :id { "?" } else { "" }
-        sheet.write_cell("{saved.cells.get(column)}{mark}")
+        sheet.write_cell("{fit_to_upload(saved.cells.get(column), header.size)}{mark}")
       }
 
       sheet.write_cell(explanation.reason)
-      sheet.write_cell(explanation.detail)
+      sheet.write_cell(on_one_line(explanation.detail))
       sheet.end_row()
     }
 
     sheets.download("{id}-rejected.csv", sheet)
   })
+}
+
+// A cell from a file with more columns could have the whole sheet refused.
+fn fit_to_upload(cell: Str, column_count: Size) -> Text {
+  if survey_file.may_hide_a_row(cell, column_count) { on_one_line(cell) } else { cell }
+}
+
+fn on_one_line(text: Str) -> Text {
+  text.replace("\r\n", " ").replace("\r", " ").replace("\n", " ")
 }
