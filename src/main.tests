@@ -357,6 +357,57 @@ test "refused points are found among full batches" with Peers = FussyTerrain {} 
   expect_only_refused_to_wait(List.filled_by(150, index => index is 0 | 37 | 38 | 149))
 }
 
+// It answers 500 at once to any call that has one of these manholes, where number i is at (50i, 0).
+shared type PatchyTerrain { failing: Set<Int>, call_count: Int = 0 }
+
+PatchyTerrain is Peers {
+  fn respond(edit self, request: PeerRequest) -> FakeResponse {
+    @call_count += 1
+    question = json.try_decode<Question>(request.body) else panic("that isn't a list of points")
+    if question.points.any(point => @failing.has(point.x.units / 50_000)) {
+      return FakeResponse { status: 500 }
+    }
+
+    FakeResponse { body: "\{\"elevations\":[{question.points.map(_ => "100").join(",")}]}" }
+  }
+}
+
+// Uploads this many pipes, each from one of those manholes to the next.
+fn along_a_trunk(size: Size, scene: fn(TestClient)) {
+  with_server(() => {
+    admin = log_in("admin")
+    manholes = List.filled_by(size + 1, i => Text("\{\"id\":\"M{i}\",\"x\":{50 * i},\"y\":0}"))
+    for some_of_them in manholes.chunks(10_000) {
+      expect admin.post("/manholes", "\{\"manholes\":[{some_of_them.join(",")}]}").status() == 200
+    }
+
+    rows = List.filled_by(size, i => Text("S{i},{50 * i},0,98.5,{50 * i + 50},0,98.2,200"))
+    expect upload(admin, "elm", rows.map(row => row[..])).status() == 201
+    scene(admin)
+  })
+}
+
+test "a full file's sound segments are accepted within a minute, though 1% of its manholes fail"
+    with Peers = PatchyTerrain { failing: Set.of(List.filled_by(100, i => 100 * i + 50)) } {
+  set_time_limit(5m)
+  along_a_trunk(10_000, admin => {
+    wait(1m)
+    summary = admin.get("/uploads/elm")
+    expect summary.int_at("counts.accepted") == 9_800
+    expect summary.int_at("counts.awaiting_elevation") == 200
+  })
+}
+
+test "a service that fails every call isn't flooded"
+    with Peers = PatchyTerrain { failing: Set.of(List.filled_by(10_001, i => i)) } {
+  set_time_limit(5m)
+  along_a_trunk(10_000, admin => {
+    wait(5m)
+    expect admin.get("/uploads/elm").int_at("counts.awaiting_elevation") == 10_000
+    expect Peers.call_count <= 10_000
+  })
+}
+
 test "an outage doesn't split a batch" {
   on_the_street((crew, _) => {
     set_peer(
