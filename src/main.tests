@@ -398,6 +398,24 @@ test "a full file's sound segments are accepted within a minute, though 1% of it
   })
 }
 
+// These many manholes in a row fail, as where a service lacks a piece of its map.
+data Gap { first: u8, size: u8 }
+
+// They end before the 600th manhole, so the service doesn't fail every call.
+fn manholes_in(gaps: [Gap]) -> Set<Int> {
+  Set.of(gaps.flat_map(gap => List.filled_by(gap.size, i => i + gap.first)))
+}
+
+test "whichever manholes fail, the other segments are accepted within a minute" (gaps: [Gap; 3])
+    with Peers = PatchyTerrain { failing: manholes_in(gaps) } {
+  set_time_limit(5m)
+  failing = manholes_in(gaps)
+  sound = List.filled_by(600, i => i).count(i => not (failing.has(i) or failing.has(i + 1)))
+  along_a_trunk(600, admin => {
+    expect becomes_true(1m, () => admin.get("/uploads/elm").int_at("counts.accepted") == sound)
+  })
+}
+
 test "a service that fails every call isn't flooded"
     with Peers = PatchyTerrain { failing: Set.of(List.filled_by(10_001, i => i)) } {
   set_time_limit(5m)
