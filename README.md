@@ -16,7 +16,9 @@ An HTTP service that rebuilds a city's sewer network from field surveys. Crews u
 | `MIN_SLOPES` | `100:2,150:1,200:0.4,` … `900:0.046`, in src/standards.stet | Diameters in mm, each with its minimum slope in percent. A size in between has the narrower one's slope, and one below them all is rejected |
 | `HOST`, `PORT`, `DATA` | `127.0.0.1`, `8080`, `data` | Where it listens, and its data folder |
 
-It calls `POST $ELEVATION_URL/elevations` with up to 200 points, as in `{"points":[{"x":0.000,"y":0.000}]}`, and expects `{"elevations":[100.25]}` in the same order. A `null`, or a height beyond ±9,000 m such as -9999, means that there's no data at that point, and its segments are rejected. An error never means "no data", whatever its status. After any failure the segments wait, and the call is tried again until it works or a reviewer rejects them. A call that keeps failing is split in two, unless the service is off or busy, so that a point that it refuses holds up only its own segments.
+It calls `POST $ELEVATION_URL/elevations` with up to 200 points, as in `{"points":[{"x":0.000,"y":0.000}]}`, and expects `{"elevations":[100.25]}` in the same order. A `null`, or a height beyond ±9,000 m such as -9999, means that there's no data at that point, and its segments are rejected. An error never means "no data", whatever its status. After any failure the segments wait, and the call is tried again until it works or a reviewer rejects them.
+
+Unless the service is off or busy, a call that fails is followed by one for a single point. If that's answered, the failed call is split in two at once, and otherwise after its third try. So a point that the service refuses at once holds up only its own segments: if it refuses 1% of a full file's manholes, the other segments are judged within a minute. If it fails every call, that file causes fewer than 10,000 calls in the first five minutes. Calls that hang, and a rate limit without `Retry-After`, may still delay an upload by many minutes.
 
 ## A first survey
 
@@ -93,7 +95,7 @@ Replacing or keeping both answers 409 `no_conflict` if the segment isn't conflic
 - Manholes may be registered at any distance from one another, even several at one position. Each end near such a position is held with all of them listed, which takes memory: about 100 MB for a full file and 50 manholes. With 200 the file is refused, but ties that are already held take in any number.
 - Nobody can disable an admin or reset a password. A member who forgets theirs needs a new account.
 - Nothing corrects or removes a manhole that's in the network, or brings back a pipe that was taken out. A correction is final.
-- Once a manhole has been corrected, or a row rejected as `resent`, an earlier release won't start on the data.
+- Once a manhole has been corrected, or a row rejected as `resent`, an earlier release won't start on the data. Nor does it go on trying a segment whose own call has failed under this one.
 - Pipes that an earlier release doubled stay accepted until a reviewer replaces or retires them. That release won't start on the data once this one has saved an upload or a conflict.
 - Replacing a whole upload is one change, and other writers wait for it: about 1 s for 10,000 pipes, or 3 s if a further 480,000 segments conflict at their manholes. Many more than that could exceed the store's limits on one change, and the call would be refused.
 
@@ -117,7 +119,7 @@ These take the libraries' word for how tables, jobs and HTTP calls work. A segme
 - A manhole that's in the network never moves. A proposal moves only as it's confirmed, by at most 5 m or the tolerance that's set then, and just those that do record where they were proposed. That it moves to the position in the request, and can go as far as that limit, is only tested.
 - A pipe is accepted with its manholes' own positions, and its length and slope are checked between those. So one on a corrected manhole was checked at the corrected position.
 
-The proofs trust the program's own record of what's queued, and say nothing about time. That a queued check runs, is tried until it succeeds, and puts a tie right even in an outage, is only tested. So is that a point that the elevation service refuses doesn't hold up other segments for good. It can delay them for a long time, as REVIEWS.md shows.
+The proofs trust the program's own record of what's queued, and say nothing about time. That a queued check runs, is tried until it succeeds, and puts a tie right even in an outage, is only tested. So is that a point that the elevation service refuses doesn't hold up other segments, and that a failing service isn't flooded.
 
 **Of an upload:**
 - Each cell is the one under its column's name, less any spaces around it and a spreadsheet's `'` mark, so the id `'007` is read as `007`. A bad row keeps at most 120 bytes of a cell.

@@ -1,7 +1,6 @@
 // The background jobs that take pending segments further. Each is saved with the change that calls
 // for it, so a crash or an outage of the elevation service only delays a segment.
 import json { Json }
-import settings
 import tasks
 import server/http
 import server/jobs
@@ -12,6 +11,7 @@ import ./deciding { is_stranded }
 import ./elevation { Grounds }
 import ./geometry { Point }
 import ./network
+import ./probes
 import ./segment { SegmentKey, Status }
 import ./state { State, database }
 
@@ -20,6 +20,9 @@ const tries_before_split = 3
 
 data Batch { segments: List<SegmentKey> }
 Batch is Json { is_saved = true }
+
+// A batch's segments are all from one upload.
+fn Batch.upload(self) -> Str { @segments[0].0 }
 
 data Checks {}
 
@@ -37,7 +40,15 @@ Resnaps is jobs.Queue {
   Value = Batch
 }
 
-pub type Work = check | resnap
+// A queue slows down while its calls fail, so a segment that fails by itself is moved to this one.
+data Retries {}
+
+Retries is jobs.Queue {
+  name = "retries"
+  Value = Batch
+}
+
+pub type Work = check | resnap | retry
 
 // The segments that have a job, for the proof that none is stranded, since that can't see the jobs
 // themselves. It holds nothing at run time. A State can't have a proof-only field, so the set is
@@ -55,6 +66,7 @@ pub fn Queued.empty() -> Queued { Queued {} }
 pub fn add_jobs(edit router: http.Router<Text>) {
   options = jobs.Options { give_up: :not_ever }
   router.background(() => Checks {}.run(database, :one_peer, fetch_grounds, save, options))
+  router.background(() => Retries {}.run(database, :one_peer, fetch_again, save, options))
   router.background(() => Resnaps {}.run(database, :exact, should_split, resnap, options))
   router.background(() => resnap_stale_ties())
 }
@@ -104,10 +116,12 @@ fn add_batch(edit queued: Queued, edit tx: Tx, keys: [SegmentKey], work: Work) {
   claim queued.has_gained(old queued, keys)
   claim jobs.Queue.add returned _
 
-  (upload, batch) = (keys[0].0, Batch { segments: copy keys })
+  batch = Batch { segments: copy keys }
+  upload = batch.upload()
   match work {
     :check => Checks {}.add(edit tx, upload, batch)
     :resnap => Resnaps {}.add(edit tx, upload, batch)
+    :retry => Retries {}.add(edit tx, upload, batch)
   }
 
   queued.cell.put(0, proof_only(queued.keys().union(SpecSet.of(keys))))
@@ -125,17 +139,24 @@ spec fn Queued.has_gained(self, before: Queued, keys: [SegmentKey]) -> Bool {
 }
 
 // The ground is asked for afresh for each batch, since streets get regraded. Returns none if the
-// batch should be split, so that a point that makes the call fail holds up only its own segments.
+// batch should be split, or moved to `Retries` if it can't be, so that a point that makes the call
+// fail holds up only its own segments.
 fn fetch_grounds(job: jobs.Job<Batch>) -> Grounds? {
-  points = points_to_measure(database.state(), job.value.segments)
-  if points.is_empty() { return Grounds.empty() }
-  grounds = settings.Given<elevation.Service>.get().ground_at(points) catch e {
+  (upload, points) = (job.value.upload(), points_to_measure(database.state(), job.value.segments))
+  grounds = probes.ground_at(upload, points) catch e {
+    if elevation.is_outage(e) { fail e }
+
+    // Splitting at once would flood a service that fails every call.
     keeps_failing = job.earlier_tries + 1 >= tries_before_split
-    if keeps_failing and job.value.segments.size > 1 and not elevation.is_outage(e) { return none }
-    fail e
+    if not keeps_failing { probes.require_an_answer(upload, points) }
+    return none
   }
 
   grounds
+}
+
+fn fetch_again(job: jobs.Job<Batch>) -> Grounds? {
+  probes.ground_at(job.value.upload(), points_to_measure(database.state(), job.value.segments))
 }
 
 fn points_to_measure(state: State, keys: [SegmentKey]) -> List<Point> {
@@ -187,8 +208,9 @@ fn save(edit state: State, edit tx: Tx, batch: Batch, answer: Grounds?) {
   }
 
   split_at = if answer is none { unmeasured.size / 2 } else { 0 }
-  schedule(edit state.queued, edit tx, unmeasured[..split_at])
-  schedule(edit state.queued, edit tx, unmeasured[split_at..])
+  work: Work = if answer is none and batch.segments.size == 1 { :retry } else { :check }
+  schedule(edit state.queued, edit tx, unmeasured[..split_at], work)
+  schedule(edit state.queued, edit tx, unmeasured[split_at..], work)
 }
 
 // A tie can list any number of manholes, so a batch that has failed may be too much for one change.

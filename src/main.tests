@@ -294,7 +294,11 @@ type Fuss = status(ErrorStatus) | hangs_up | stalls | answers_short
 type MaxPoints = Int where 2 <= it <= 200
 
 // It fails the whole call if that has too many points, or any that's north of y = 1000.
-shared type FussyTerrain { fuss: Fuss = :status(400), max_points: MaxPoints = 200 }
+shared type FussyTerrain {
+  fuss: Fuss = :status(400),
+  max_points: MaxPoints = 200,
+  stall_ms: Int = 20_000,
+}
 
 FussyTerrain is Peers {
   fn respond(edit self, request: PeerRequest) -> FakeResponse {
@@ -307,7 +311,7 @@ FussyTerrain is Peers {
     match @fuss {
       :status(status) => FakeResponse { status }
       :hangs_up => FakeResponse { status: 0 }
-      :stalls => FakeResponse { delay_ms: 20_000 }
+      :stalls => FakeResponse { delay_ms: @stall_ms }
       :answers_short => FakeResponse { body: `{"elevations":[100]}` }
     }
   }
@@ -321,6 +325,11 @@ test "a point that the elevation service refuses doesn't hold up the next row"
     wait(1m)
     expect verdicts(crew) == ["awaiting_elevation", "accepted"]
   })
+}
+
+test "a call that hangs for the whole of its try is still split"
+    with Peers = FussyTerrain { fuss: :stalls, stall_ms: 70_000 } {
+  expect_only_refused_to_wait([true, false])
 }
 
 // Uploads a pipe from A to a manhole of its own for each item, which says whether the service
@@ -371,6 +380,8 @@ PatchyTerrain is Peers {
     FakeResponse { body: "\{\"elevations\":[{question.points.map(_ => "100").join(",")}]}" }
   }
 }
+
+fn PatchyTerrain.fail_only(edit self, take manholes: Set<Int>) { @failing = manholes }
 
 // Uploads this many pipes, each from one of those manholes to the next.
 fn along_a_trunk(size: Size, scene: fn(TestClient)) {
@@ -423,6 +434,38 @@ test "a service that fails every call isn't flooded"
     wait(5m)
     expect admin.get("/uploads/elm").int_at("counts.awaiting_elevation") == 10_000
     expect Peers.call_count <= 10_000
+  })
+}
+
+test "a service that goes from failing some calls to failing all isn't flooded"
+    with Peers = PatchyTerrain { failing: Set.of(List.filled_by(50, i => 200 * i + 50)) } {
+  set_time_limit(5m)
+  along_a_trunk(10_000, admin => {
+    set_peer("elevation", :slow(100ms))
+    expect becomes_true(1m, () => admin.get("/uploads/elm").int_at("counts.accepted") > 0)
+    Peers.fail_only(Set.of(List.filled_by(10_001, i => i)))
+    set_peer("elevation", :ok)
+
+    wait(5m)
+    expect admin.get("/uploads/elm").int_at("counts.awaiting_elevation") >= 5_000
+    expect Peers.call_count <= 10_000
+  })
+}
+
+test "whatever fails, a segment goes on once the service answers for its manhole"
+    with Peers = PatchyTerrain { failing: Set.of([2]) } {
+  set_time_limit(5m)
+  on_the_street((crew, _) => {
+    rows: [Str] = [a_to_b, "S2,50,0,98.2,100,0,97.9,200"]
+    simulate(() => {
+      _ = upload(crew, "elm", rows)
+      wait(1s)
+    })
+
+    _ = upload(crew, "elm", rows)
+    expect becomes_true(15m, () => verdicts(crew) == ["accepted", "awaiting_elevation"])
+    Peers.fail_only(Set())
+    expect becomes_true(15m, () => verdicts(crew) == ["accepted", "accepted"])
   })
 }
 
