@@ -154,12 +154,27 @@ def main():
         wait_for("again", "rejected", ROWS)
         sheet = call("GET", "/uploads/again/rejected.csv").decode("utf-8-sig")
         assert [row["reason"] for row in csv.DictReader(io.StringIO(sheet))] == ["duplicate"] * ROWS
+        assert call("PUT", "/uploads/resent", sheet.encode(), 201)["counts"]["rejected"] == ROWS
+
+        # Each note is all inch marks, and then two ditto marks span the whole file.
+        inches = sound.replace(b"nn", b'n"')
+        call("PUT", "/uploads/inches", inches, 201)
+        wait_for("inches", "rejected", ROWS)
+        call("PUT", "/uploads/dittos", sound.replace(b",nn", b',"n', 1)[:-1] + b'"', 400)
+
+        # Half the pipes are found unchanged, each with a twin of the same id.
+        rows = "".join(f"S{i:099},{i * 50},4500000,98,{i * 50},4500050,97,{diameter},\n"
+                       for i in range(ROWS // 2) for diameter in (200, 600))
+        call("PUT", "/uploads/twins", (HEADER + rows).encode(), 201)
+        wait_for("twins", "awaiting_elevation", 0)
+        reply = call("POST", "/uploads/twins/replace", {}, padded_to=FILE_BYTES)
+        assert reply == {"replaced": 0, "left": ROWS // 2}
 
         # The district is surveyed twice more, 10 mm lower, under the longest names.
         lower, copy = "lower".ljust(100, "r"), "copy".ljust(100, "y")
         for name in (lower, copy):
             resurvey(name, lambda i: (i * 50 + 0.25, 4_500_000, 97.99, i * 50, 4_500_050.25, 96.99))
-        assert [len(it["conflicts"]) for it in listed("conflicting")] == [1] * (2 * ROWS)
+        assert [len(it["conflicts"]) for it in listed("conflicting")] == [1] * (2 * ROWS + ROWS // 2)
         replace_all(lower, ROWS, 0)
         server.kill()
         server.wait()
