@@ -2,6 +2,7 @@
 
 ## Open questions
 - Should replacing a whole upload also spare a pipe that one of its rows repeats, if that row is `resent` or is still waiting for the ground? For now only a row that has been rejected as a `duplicate` spares it. So a twin that's mended in the sheet, and sent back beside the duplicate, can still take the pipe's place.
+- Should fewer commas in a cell that spans lines refuse the file too? For now ditto marks still hide a row if the second is in an earlier column than the first, as when its row is a cell short.
 
 ## Rules that must always hold
 1. A snapped endpoint never moves farther than the tolerance.
@@ -38,7 +39,7 @@
 - An endpoint snaps to an existing manhole even if a proposed one is closer. With no existing one near, it shares the proposals within the tolerance, and only makes its own if there are none.
 - A segment is judged by the settings at the time of its upload, and a confirmation by the tolerance at the time of confirming.
 - A pending segment is snapped again just before it's accepted, so a manhole that was added meanwhile can take an end, or make a tie.
-- While the elevation service fails, segments wait for as long as it takes, or until a reviewer rejects them. Tries are at most ten minutes apart.
+- While the elevation service fails, segments wait for as long as it takes, or until a reviewer rejects them. A try is due at most ten minutes after the last, but only a few are made each second while they fail.
 - A second survey of a pipe is rejected as a duplicate if an accepted pipe has the same id, manholes, diameter and inverts. One that differs in its id or numbers, even by 1 mm or with its ends swapped, is conflicting.
 - A conflicting segment is snapped again whenever it's judged again. It keeps the ground that it shows, however long it has waited, unless an end moves, and is then checked afresh, so it isn't a duplicate of a pipe at the manholes that it has left.
 - A decision that's both `no_conflict` and `outdated` answers `no_conflict`. In the moment between losing its last conflict and being judged again, a segment can still be accepted by `/keep-both`.

@@ -122,9 +122,10 @@ These take the libraries' word for how tables, jobs and HTTP calls work. A segme
 The proofs trust the program's own record of what's queued, and say nothing about time. That a queued check runs, is tried until it succeeds, and puts a tie right even in an outage, is only tested. So is that a point that the elevation service refuses doesn't hold up other segments, and that a failing service isn't flooded.
 
 **Of an upload:**
-- Each cell is the one under its column's name, less any spaces around it and a spreadsheet's `'` mark, so the id `'007` is read as `007`. A bad row keeps at most 120 bytes of a cell.
-- A row is called bad only if it is. Decoding the file, splitting it into rows, and skipping none but blank ones, is only tested.
-- Each row that was read is saved. It's rejected at once only if it's bad, flows uphill or has no minimum slope, and otherwise gets the city's standards for its own diameter. Reading those from the settings is only tested.
+- Each cell is the one under its column's name, less any spaces around it and a spreadsheet's `'` mark, so the id `'007` is read as `007`. A bad or resent row keeps at most 120 bytes of a cell.
+- A row is `resent` just if it has a cell for each column, and one of the three words under `reason`. That the sheet writes those words there is only tested.
+- A row is called bad only if it is. Decoding the file, splitting it into rows, refusing a cell that may hide one, and skipping none but blank ones, is only tested.
+- Each row that was read is saved. It's rejected at once only if it's bad or resent, flows uphill or has no minimum slope, and otherwise gets the city's standards for its own diameter. Reading those from the settings is only tested.
 - An end is snapped to its nearest manhole, or is tied between all that are equally close. It waits for a proposal only if no manhole is within the tolerance, and makes a new one only if no open proposal is.
 
 **Of the step that checks a segment:**
@@ -138,4 +139,4 @@ The proofs trust the program's own record of what's queued, and say nothing abou
 
 **Checked on every change:** no pipe is a duplicate, an upload has a segment for each row that was read and never gains another, and an account stays within its quota of segments.
 
-**Also only tested:** that a reviewer's request makes the decision that it asks for, and that an `outdated` segment is queued for a check; the replies and downloads, and that an unchanged sheet lets in no row that was rejected by a reviewer or as a duplicate; the other roles' limits; and that files and waiting segments survive crashes, races and outages. The whole server is compared with a plain model (src/model.tests) through uploads, registrations, reviews, corrections, replacements and crashes. test/largest.py sends the largest inputs to the built server, and the densest at tolerances from 0 to 100 m.
+**Also only tested:** that a reviewer's request makes the decision that it asks for, or none if it has a query or a body that isn't read, and that an `outdated` segment is queued for a check; the replies and downloads, and that an unchanged sheet lets in no row that was rejected by a reviewer or as a duplicate; the other roles' limits; and that files and waiting segments survive crashes, races and outages. The whole server is compared with a plain model (src/model.tests) through uploads, registrations, reviews, corrections, replacements and crashes. test/largest.py sends the largest inputs to the built server, and the densest at tolerances from 0 to 100 m.
