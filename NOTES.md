@@ -1,9 +1,5 @@
 # Notes
 
-## Open questions
-- Should replacing a whole upload also spare a pipe that one of its rows repeats, if that row is `resent` or is still waiting for the ground? For now only a row that has been rejected as a `duplicate` spares it. So a twin that's mended in the sheet, and sent back beside the duplicate, can still take the pipe's place.
-- Should fewer commas in a cell that spans lines refuse the file too? For now ditto marks still hide a row if the second is in an earlier column than the first, as when its row is a cell short.
-
 ## Rules that must always hold
 1. A snapped endpoint never moves farther than the tolerance.
 2. If two manholes lie equally close to an endpoint, its segment is held, and only a reviewer chooses between them.

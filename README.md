@@ -98,6 +98,16 @@ Replacing or keeping both answers 409 `no_conflict` if the segment isn't conflic
 - Once a manhole has been corrected, or a row rejected as `resent`, an earlier release won't start on the data. Nor does it go on trying a segment whose own call has failed under this one.
 - Pipes that an earlier release doubled stay accepted until a reviewer replaces or retires them. That release won't start on the data once this one has saved an upload or a conflict.
 - Replacing a whole upload is one change, and other writers wait for it: about 1 s for 10,000 pipes, or 3 s if a further 480,000 segments conflict at their manholes. Many more than that could exceed the store's limits on one change, and the call would be refused.
+- A row that's `resent`, or still awaits the ground, doesn't spare its pipe when a whole upload is replaced. Decide twin pipes singly.
+- Ditto marks can hide a row if the second is in an earlier column than the first. Write the values out, and compare the upload's count of `segments` with the file.
+- Retiring a pipe lets one of its conflicting surveys in. To leave no pipe there, reject those first.
+- Paging through the network during a replacement can list both the old pipe and the new one. List it again afterwards.
+- A manhole that's registered beside another can get a pipe recorded twice, once on each. Look for a neighbor before registering one, and retire a pipe that was doubled.
+- A level pipe, or one with both ends at one point, still proposes manholes. Reject any that aren't real.
+- Files that are joined into one are all read by the first header, so upload them separately. A row of over 1,000 cells refuses the file, as does a row of commas above the header, so delete the extra cells or that row.
+- A manhole whose id is `..`, or has a line break, can't be fetched by that id. Find it in `GET /manholes`.
+- An elevation service that fails most points, but not all, can get tens of thousands of calls in seconds. Have it answer `null` where it has no data, and 429 or 503 when it's overloaded.
+- Sending a lost original again doesn't restore it, and a journal that's cut short after a kill passes for a crash. Keep backups of the data folder.
 
 ## What's proved
 
