@@ -13,26 +13,9 @@ import server/scenarios {
 }
 import ./geometry { Meters, Point }
 import ./model { Bore, Entry, Hole, Line, Model, Sketch, Spot, model_settings }
+import ./scenes/terrain { Failure, MaxPoints, Terrain, sloping }
 
-// The ground is at 100 m where x is 0, and falls 1 mm for each meter east. There's no data north
-// of y = 1000.
-shared type FakeTerrain {}
-
-data Question is json.Json { points: List<Point> }
-
-FakeTerrain is Peers {
-  fn respond(edit self, request: PeerRequest) -> FakeResponse {
-    expect request.route == ["POST", "elevations"]
-    question = json.try_decode<Question>(request.body) else panic("that isn't a list of points")
-    heights = question.points.map(point => {
-      if point.y > 1000 { "null" } else { (100.0 - F64(point.x) / 1000.0).to_fixed(6) }
-    })
-
-    FakeResponse { body: "\{\"elevations\":[{heights.join(",")}]}" }
-  }
-}
-
-with scenarios, Peers = FakeTerrain {}
+with scenarios, Peers = Terrain { height_at: sloping }
 
 fn usual_settings() -> List<Text> {
   ["ADMIN_NAME=admin", "ADMIN_PASSWORD=admin password", "ELEVATION_URL={peer_address("elevation")}"]
@@ -287,38 +270,8 @@ test "segments wait out a long outage of the elevation service" {
   })
 }
 
-type ErrorStatus = Int where it is 400 | 404 | 413 | 422 | 500 | 502 | 504
-type Fuss = status(ErrorStatus) | hangs_up | stalls | answers_short
-
-// A service takes at least one pipe's two ends in a call.
-type MaxPoints = Int where 2 <= it <= 200
-
-// It fails the whole call if that has too many points, or any that's north of y = 1000.
-shared type FussyTerrain {
-  fuss: Fuss = :status(400),
-  max_points: MaxPoints = 200,
-  stall_ms: Int = 20_000,
-}
-
-FussyTerrain is Peers {
-  fn respond(edit self, request: PeerRequest) -> FakeResponse {
-    question = json.try_decode<Question>(request.body) else panic("that isn't a list of points")
-    points = question.points
-    if points.size <= @max_points and points.all(point => point.y <= 1000) {
-      return FakeResponse { body: "\{\"elevations\":[{points.map(_ => "100").join(",")}]}" }
-    }
-
-    match @fuss {
-      :status(status) => FakeResponse { status }
-      :hangs_up => FakeResponse { status: 0 }
-      :stalls => FakeResponse { delay_ms: @stall_ms }
-      :answers_short => FakeResponse { body: `{"elevations":[100]}` }
-    }
-  }
-}
-
 test "a point that the elevation service refuses doesn't hold up the next row"
-    with Peers = FussyTerrain {} {
+    with Peers = Terrain { gap: :far_north, failure: :status(400) } {
   on_the_street((crew, reviewer) => {
     _ = reviewer.post("/manholes", far_north)
     _ = upload(crew, "elm", [a_to_north, a_to_b])
@@ -328,7 +281,7 @@ test "a point that the elevation service refuses doesn't hold up the next row"
 }
 
 test "a call that hangs for the whole of its try is still split"
-    with Peers = FussyTerrain { fuss: :stalls, stall_ms: 70_000 } {
+    with Peers = Terrain { gap: :far_north, failure: :stalls, stall_ms: 70_000 } {
   expect_only_refused_to_wait([true, false])
 }
 
@@ -355,35 +308,19 @@ type FewRows = List<Bool> where 1 <= it.size <= 8
 
 test "a segment waits for the ground only if the service won't give its own" (
   are_refused: FewRows,
-  fuss: Fuss,
+  failure: Failure,
   max_points: MaxPoints,
-) with Peers = FussyTerrain { fuss, max_points } {
+) with Peers = Terrain { gap: :far_north, failure, max_points } {
   set_time_limit(5m)
   expect_only_refused_to_wait(are_refused)
 }
 
-test "refused points are found among full batches" with Peers = FussyTerrain {} {
+test "refused points are found among full batches"
+    with Peers = Terrain { gap: :far_north, failure: :status(400) } {
   expect_only_refused_to_wait(List.filled_by(150, index => index is 0 | 37 | 38 | 149))
 }
 
-// It answers 500 at once to any call that has one of these manholes, where number i is at (50i, 0).
-shared type PatchyTerrain { failing: Set<Int>, call_count: Int = 0 }
-
-PatchyTerrain is Peers {
-  fn respond(edit self, request: PeerRequest) -> FakeResponse {
-    @call_count += 1
-    question = json.try_decode<Question>(request.body) else panic("that isn't a list of points")
-    if question.points.any(point => @failing.has(point.x.units / 50_000)) {
-      return FakeResponse { status: 500 }
-    }
-
-    FakeResponse { body: "\{\"elevations\":[{question.points.map(_ => "100").join(",")}]}" }
-  }
-}
-
-fn PatchyTerrain.fail_only(edit self, take manholes: Set<Int>) { @failing = manholes }
-
-// Uploads this many pipes, each from one of those manholes to the next.
+// Uploads this many pipes, each from one manhole to the next, where number i is at (50i, 0).
 fn along_a_trunk(size: Size, scene: fn(TestClient)) {
   with_server(() => {
     admin = log_in("admin")
@@ -399,7 +336,7 @@ fn along_a_trunk(size: Size, scene: fn(TestClient)) {
 }
 
 test "a full file's sound segments are accepted within a minute, though 1% of its manholes fail"
-    with Peers = PatchyTerrain { failing: Set.of(List.filled_by(100, i => 100 * i + 50)) } {
+    with Peers = Terrain { gap: :manholes(Set.of(List.filled_by(100, i => 100 * i + 50))) } {
   set_time_limit(5m)
   along_a_trunk(10_000, admin => {
     wait(1m)
@@ -410,17 +347,18 @@ test "a full file's sound segments are accepted within a minute, though 1% of it
 }
 
 // These many manholes in a row fail, as where a service lacks a piece of its map.
-data Gap { first: u8, size: u8 }
+data Stretch { first: u8, size: u8 }
 
 // They end before the 600th manhole, so the service doesn't fail every call.
-fn manholes_in(gaps: [Gap]) -> Set<Int> {
-  Set.of(gaps.flat_map(gap => List.filled_by(gap.size, i => i + gap.first)))
+fn manholes_in(stretches: [Stretch]) -> Set<Int> {
+  Set.of(stretches.flat_map(stretch => List.filled_by(stretch.size, i => i + stretch.first)))
 }
 
-test "whichever manholes fail, the other segments are accepted within a minute" (gaps: [Gap; 3])
-    with Peers = PatchyTerrain { failing: manholes_in(gaps) } {
+test "whichever manholes fail, the other segments are accepted within a minute" (
+  stretches: [Stretch; 3],
+) with Peers = Terrain { gap: :manholes(manholes_in(stretches)) } {
   set_time_limit(5m)
-  failing = manholes_in(gaps)
+  failing = manholes_in(stretches)
   sound = List.filled_by(600, i => i).count(i => not (failing.has(i) or failing.has(i + 1)))
   along_a_trunk(600, admin => {
     expect becomes_true(1m, () => admin.get("/uploads/elm").int_at("counts.accepted") == sound)
@@ -428,7 +366,7 @@ test "whichever manholes fail, the other segments are accepted within a minute" 
 }
 
 test "a service that fails every call isn't flooded"
-    with Peers = PatchyTerrain { failing: Set.of(List.filled_by(10_001, i => i)) } {
+    with Peers = Terrain { gap: :manholes(Set.of(List.filled_by(10_001, i => i))) } {
   set_time_limit(5m)
   along_a_trunk(10_000, admin => {
     wait(5m)
@@ -438,12 +376,12 @@ test "a service that fails every call isn't flooded"
 }
 
 test "a service that goes from failing some calls to failing all isn't flooded"
-    with Peers = PatchyTerrain { failing: Set.of(List.filled_by(50, i => 200 * i + 50)) } {
+    with Peers = Terrain { gap: :manholes(Set.of(List.filled_by(50, i => 200 * i + 50))) } {
   set_time_limit(5m)
   along_a_trunk(10_000, admin => {
     set_peer("elevation", :slow(100ms))
     expect becomes_true(1m, () => admin.get("/uploads/elm").int_at("counts.accepted") > 0)
-    Peers.fail_only(Set.of(List.filled_by(10_001, i => i)))
+    Peers.set_gap(:manholes(Set.of(List.filled_by(10_001, i => i))))
     set_peer("elevation", :ok)
 
     wait(5m)
@@ -453,7 +391,7 @@ test "a service that goes from failing some calls to failing all isn't flooded"
 }
 
 test "whatever fails, a segment goes on once the service answers for its manhole"
-    with Peers = PatchyTerrain { failing: Set.of([2]) } {
+    with Peers = Terrain { gap: :manholes(Set.of([2])) } {
   set_time_limit(5m)
   on_the_street((crew, _) => {
     rows: [Str] = [a_to_b, "S2,50,0,98.2,100,0,97.9,200"]
@@ -464,7 +402,7 @@ test "whatever fails, a segment goes on once the service answers for its manhole
 
     _ = upload(crew, "elm", rows)
     expect becomes_true(15m, () => verdicts(crew) == ["accepted", "awaiting_elevation"])
-    Peers.fail_only(Set())
+    Peers.set_gap(:nowhere)
     expect becomes_true(15m, () => verdicts(crew) == ["accepted", "accepted"])
   })
 }
@@ -893,25 +831,8 @@ test "a reviewer can reject a held segment" {
   })
 }
 
-// While it has the gap, it fails any call that asks about (100, 0).
-shared type GappedTerrain { has_gap: Bool = true, gap_calls: Int = 0 }
-
-GappedTerrain is Peers {
-  fn respond(edit self, request: PeerRequest) -> FakeResponse {
-    question = json.try_decode<Question>(request.body) else panic("that isn't a list of points")
-    if question.points.has(Point { x: 100, y: 0 }) {
-      @gap_calls += 1
-      if @has_gap { return FakeResponse { status: 500 } }
-    }
-
-    FakeResponse { body: "\{\"elevations\":[{question.points.map(_ => "100").join(",")}]}" }
-  }
-}
-
-fn GappedTerrain.fill_gap(edit self) { @has_gap = false }
-
 test "a reviewer can end the wait for a point that the elevation service always fails"
-    with Peers = GappedTerrain {} {
+    with Peers = Terrain { gap: :manholes(Set.of([2])) } {
   on_the_street((crew, reviewer) => {
     _ = upload(crew, "elm", [from_a_to("50", "0"), "S2,50,0,98.2,100,0,97.9,200"])
     wait(1m)
@@ -923,11 +844,11 @@ test "a reviewer can end the wait for a point that the elevation service always 
     expect crew.get("/uploads/elm/rejected.csv").body
       .contains("3,S2,50,0,98.2,100,0,97.9,200,by_reviewer,outside the area")
 
-    calls = Peers.gap_calls
-    Peers.fill_gap()
+    calls = Peers.call_count
+    Peers.set_gap(:nowhere)
     wait(30m)
     expect verdicts(crew) == ["accepted", "by_reviewer"]
-    expect Peers.gap_calls == calls
+    expect Peers.call_count == calls
     for row in [2, 3] {
       expect conflict_code(reject(reviewer, row)) == "decided"
       expect conflict_code(resolve(reviewer, row, `{"downstream":"B"}`)) == "not_held"
@@ -1711,18 +1632,11 @@ test "a correction can make a pipe steep enough" {
 }
 
 // The ground is at 99.1 m at (50.2, 0), and at 100 m everywhere else.
-shared type DippedTerrain {}
-
-DippedTerrain is Peers {
-  fn respond(edit self, request: PeerRequest) -> FakeResponse {
-    question = json.try_decode<Question>(request.body) else panic("that isn't a list of points")
-    dip = Point { x: 50.2, y: 0 }
-    heights = question.points.map(point => if point == dip { "99.1" } else { "100" })
-    FakeResponse { body: "\{\"elevations\":[{heights.join(",")}]}" }
-  }
+fn dipped(point: Point) -> Text {
+  if point == Point { x: 50.2, y: 0 } { "99.1" } else { "100" }
 }
 
-test "the ground is fetched at the corrected position" with Peers = DippedTerrain {} {
+test "the ground is fetched at the corrected position" with Peers = Terrain { height_at: dipped } {
   with_a_proposal("98.2", (crew, reviewer, proposal) => {
     _ = confirm_at(reviewer, proposal, "50.2")
     expect verdicts(crew, "first") == ["too_shallow"]
@@ -2146,18 +2060,9 @@ test "no sequence of requests breaks a rule" (seed: request_search.Seed) {
 }
 
 // The rest of this file compares the server with the model in model.tests.
-shared type ModelTerrain {}
-
-ModelTerrain is Peers {
-  fn respond(edit self, request: PeerRequest) -> FakeResponse {
-    question = json.try_decode<Question>(request.body) else panic("that isn't a list of points")
-    heights = question.points.map(point => {
-      level = model.ground(Spot { x: point.x.units / 250, y: point.y.units / 250 })
-      level.map(steps => model.meters(steps)) else Text("null")
-    })
-
-    FakeResponse { body: "\{\"elevations\":[{heights.join(",")}]}" }
-  }
+fn model_height(point: Point) -> Text {
+  level = model.ground(Spot { x: point.x.units / 250, y: point.y.units / 250 })
+  level.map(steps => model.meters(steps)) else "null"
 }
 
 // A `pick` chooses one of the things that the action could apply to.
@@ -2529,7 +2434,8 @@ fn compare_with_model(actions: [Action]) -> Set<Text> {
 
 type Actions = List<Action> where it.size <= 12
 
-test "the server agrees with a plain model" (actions: Actions) with Peers = ModelTerrain {} {
+test "the server agrees with a plain model" (actions: Actions)
+    with Peers = Terrain { height_at: model_height } {
   set_time_limit(5m)
 
   // There's a pipe to begin with, so that even a few actions have something to meet.
@@ -2585,7 +2491,7 @@ fn any_action(edit rng: random.Rng) -> Action {
 
 // Generated lists are short, and seldom get as far as a duplicate or a settled tie.
 test "the server agrees with the model in long runs, which reach every outcome"
-    with Peers = ModelTerrain {} {
+    with Peers = Terrain { height_at: model_height } {
   set_time_limit(5m)
   var rng = random.new(1), met = Set<Text>()
   for _ in 0..20 {
