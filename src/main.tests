@@ -37,9 +37,20 @@ fn hire(name: Str, role: Str) -> TestClient {
   log_in(name)
 }
 
+// An id, and then an x and a y as they're written in JSON.
+type NewManhole = (Text, Text, Text)
+
+fn post_manholes(client: TestClient, manholes: [NewManhole]) -> Reply {
+  items = manholes.map(((id, x, y)) => "\{\"id\":{json.quote(id)},\"x\":{x},\"y\":{y}}")
+  client.post("/manholes", "\{\"manholes\":[{items.join(",")}]}")
+}
+
+fn register(reviewer: TestClient, manholes: [NewManhole]) {
+  expect post_manholes(reviewer, manholes).status() == 200
+}
+
 // Three manholes along a street, 50 m apart.
-const street =
-  `{"manholes":[{"id":"A","x":0,"y":0},{"id":"B","x":50,"y":0},{"id":"C","x":100,"y":0}]}`
+const street: List<NewManhole> = [("A", "0", "0"), ("B", "50", "0"), ("C", "100", "0")]
 
 fn survey(rows: [Str]) -> Text {
   "id,upstream_x,upstream_y,upstream_invert,downstream_x,downstream_y,downstream_invert,"
@@ -55,30 +66,30 @@ const a_to_b = "S1,0.1,0.2,98.5,49.9,0,98.2,200"
 test "manholes are registered once, and survive a crash" {
   with_server(() => {
     admin = log_in("admin")
-    expect anonymous().post("/manholes", street).status() == 401
-    expect admin.post("/manholes", street).int_at("added") == 3
+    expect post_manholes(anonymous(), street).status() == 401
+    expect post_manholes(admin, street).int_at("added") == 3
 
     kill()
     start([])
-    expect admin.post("/manholes", street).int_at("added") == 0
+    expect post_manholes(admin, street).int_at("added") == 0
   })
 }
 
 test "a list that moves a manhole, or has a bad position, adds nothing" {
   with_server(() => {
     admin = log_in("admin")
-    moved = `{"manholes":[{"id":"A","x":0,"y":0},{"id":"A","x":1,"y":0}]}`
-    expect admin.post("/manholes", moved).status() == 409
-    expect admin.post("/manholes", `{"manholes":[{"id":"A","x":1e9,"y":0}]}`).status() == 400
-    expect admin.post("/manholes", street).int_at("added") == 3
+    moved: List<NewManhole> = [("A", "0", "0"), ("A", "1", "0")]
+    expect post_manholes(admin, moved).status() == 409
+    expect post_manholes(admin, [("A", "1e9", "0")]).status() == 400
+    expect post_manholes(admin, street).int_at("added") == 3
   })
 }
 
 test "a crew can't register manholes, and only an admin manages accounts" {
   with_server(() => {
     (crew, reviewer) = (hire("cy", "crew"), hire("rae", "reviewer"))
-    expect crew.post("/manholes", street).status() == 403
-    expect reviewer.post("/manholes", street).status() == 200
+    expect post_manholes(crew, street).status() == 403
+    expect post_manholes(reviewer, street).status() == 200
 
     everyone = reviewer.get("/members")
     expect everyone.text_at("members.1.role") == "crew"
@@ -140,8 +151,8 @@ test "a file that's sent again is kept once, and another can't take its id" {
 test "manholes can be listed and looked up" {
   with_server(() => {
     (crew, admin) = (hire("cy", "crew"), log_in("admin"))
-    _ = admin.post("/manholes", street)
-    _ = admin.post("/manholes", `{"manholes":[{"id":"MH-12/3","x":-0.5,"y":7.125}]}`)
+    register(admin, street)
+    register(admin, [("MH-12/3", "-0.5", "7.125")])
     expect crew.get("/manholes").int_at("manholes.size") == 4
     expect crew.get("/manholes?status=proposed").int_at("manholes.size") == 0
     expect crew.get("/manholes/MH-12%2F3").body
@@ -155,7 +166,7 @@ test "manholes can be listed and looked up" {
 fn on_the_street(scene: fn(TestClient, TestClient)) {
   with_server(() => {
     (crew, reviewer) = (hire("cy", "crew"), hire("rae", "reviewer"))
-    expect reviewer.post("/manholes", street).status() == 200
+    register(reviewer, street)
     scene(crew, reviewer)
   })
 }
@@ -164,12 +175,12 @@ fn on_the_street(scene: fn(TestClient, TestClient)) {
 fn segment(client: TestClient, row: Int) -> Reply { client.get("/uploads/elm/segments/{row}") }
 
 // This is 0.6 m from B, so an endpoint at (50, 0.3) is as close to one as to the other.
-const beside_b = `{"manholes":[{"id":"B2","x":50,"y":0.6}]}`
+const beside_b: NewManhole = ("B2", "50", "0.6")
 const a_to_tie = "S2,0,0,98.5,50,0.3,98.2,200"
 
 test "each row is snapped, held, left for a new manhole or rejected" {
   on_the_street((crew, reviewer) => {
-    _ = reviewer.post("/manholes", beside_b)
+    register(reviewer, [beside_b])
     sent = upload(crew, "elm", [
       a_to_b,
       a_to_tie,
@@ -218,12 +229,12 @@ fn verdicts(client: TestClient, id: Str = "elm") -> List<Text> {
   })
 }
 
-const far_north = `{"manholes":[{"id":"N","x":0,"y":1001}]}`
+const far_north: NewManhole = ("N", "0", "1001")
 const a_to_north = "S8,0,0,99,0,1001,90,200"
 
 test "a snapped segment is checked against the ground at its own manholes" {
   on_the_street((crew, reviewer) => {
-    _ = reviewer.post("/manholes", far_north)
+    register(reviewer, [far_north])
     _ = upload(crew, "elm", [
       "S1,0.3,0.4,99,50,0,98.8,200",
       "S2,0,0,99.001,50,0,98.8,200",
@@ -273,7 +284,7 @@ test "segments wait out a long outage of the elevation service" {
 test "a point that the elevation service refuses doesn't hold up the next row"
     with Peers = Terrain { gap: :far_north, failure: :status(400) } {
   on_the_street((crew, reviewer) => {
-    _ = reviewer.post("/manholes", far_north)
+    register(reviewer, [far_north])
     _ = upload(crew, "elm", [a_to_north, a_to_b])
     wait(1m)
     expect verdicts(crew) == ["awaiting_elevation", "accepted"]
@@ -289,14 +300,14 @@ test "a call that hangs for the whole of its try is still split"
 // refuses that manhole.
 fn expect_only_refused_to_wait(are_refused: [Bool]) {
   on_the_street((crew, reviewer) => {
-    var manholes = List<Text>(), rows = List<Text>()
+    var manholes = List<NewManhole>(), rows = List<Text>()
     for index, is_refused in are_refused {
       (x, y) = (index * 2, if is_refused { 1001 } else { 50 })
-      manholes.push("\{\"id\":\"M{index}\",\"x\":{x},\"y\":{y}}")
+      manholes.push(("M{index}", "{x}", "{y}"))
       rows.push("S,0,0,99,{x},{y},90,200")
     }
 
-    _ = reviewer.post("/manholes", "\{\"manholes\":[{manholes.join(",")}]}")
+    register(reviewer, manholes)
     _ = upload(crew, "elm", rows.map(row => row[..]))
     wait(10m)
     wanted = are_refused.map(it => Text(if it { "awaiting_elevation" } else { "accepted" }))
@@ -324,10 +335,8 @@ test "refused points are found among full batches"
 fn along_a_trunk(size: Size, scene: fn(TestClient)) {
   with_server(() => {
     admin = log_in("admin")
-    manholes = List.filled_by(size + 1, i => Text("\{\"id\":\"M{i}\",\"x\":{50 * i},\"y\":0}"))
-    for some_of_them in manholes.chunks(10_000) {
-      expect admin.post("/manholes", "\{\"manholes\":[{some_of_them.join(",")}]}").status() == 200
-    }
+    manholes: List<NewManhole> = List.filled_by(size + 1, i => ("M{i}", "{50 * i}", "0"))
+    for some_of_them in manholes.chunks(10_000) { register(admin, some_of_them) }
 
     rows = List.filled_by(size, i => Text("S{i},{50 * i},0,98.5,{50 * i + 50},0,98.2,200"))
     expect upload(admin, "elm", rows.map(row => row[..])).status() == 201
@@ -429,7 +438,7 @@ test "a manhole that's added while the ground is being fetched still counts" {
     set_peer("elevation", :slow(500ms))
     _ = upload(crew, "elm", [a_to_tie, "S3,0,0,98.5,50,0.4,98.2,200"])
     wait(100ms)
-    _ = reviewer.post("/manholes", beside_b)
+    register(reviewer, [beside_b])
     expect verdicts(crew) == ["held", "accepted"]
     expect segment(crew, 3).text_at("downstream.manhole.id") == "B2"
   })
@@ -483,17 +492,11 @@ test "a confirmed manhole lets its segments be checked, and a rejected one rejec
 test "a rejected proposal gives way to a manhole that was registered meanwhile" {
   on_the_street((crew, reviewer) => {
     _ = upload(crew, "elm", [c_to_new])
-    _ = reviewer.post("/manholes", `{"manholes":[{"id":"D","x":150.1,"y":0}]}`)
+    register(reviewer, [("D", "150.1", "0")])
     _ = reviewer.post("{proposal_of(crew, 2)}/reject", "")
     expect verdicts(crew) == ["accepted"]
     expect segment(crew, 2).text_at("downstream.manhole.id") == "D"
   })
-}
-
-// Each manhole is an id, an x and a y.
-fn register(reviewer: TestClient, manholes: [(Str, Str, Str)]) {
-  items = manholes.map(((id, x, y)) => "\{\"id\":{json.quote(id)},\"x\":{x},\"y\":{y}}")
-  expect reviewer.post("/manholes", "\{\"manholes\":[{items.join(",")}]}").status() == 200
 }
 
 // Like `on_the_street`, but the only manhole is A.
@@ -628,7 +631,7 @@ fn resolve(client: TestClient, row: Int, choices: Str) -> Reply {
 
 test "a held segment waits for a reviewer's choice, and is then checked like any other" {
   on_the_street((crew, reviewer) => {
-    _ = reviewer.post("/manholes", beside_b)
+    register(reviewer, [beside_b])
     _ = upload(crew, "elm", [a_to_tie, "S3,0,0,98.5,50,0.3,98.4,200"])
     expect resolve(crew, 2, `{"downstream":"B2"}`).status() == 403
     expect resolve(reviewer, 2, `{}`).status() == 400
@@ -648,7 +651,7 @@ test "a held segment waits for a reviewer's choice, and is then checked like any
 
 test "a tie and a proposal can be settled in either order" {
   on_the_street((crew, reviewer) => {
-    _ = reviewer.post("/manholes", beside_b)
+    register(reviewer, [beside_b])
     _ = upload(crew, "elm", ["S1,50,0.3,98,150,0,97,200"])
     proposal = proposal_of(crew, 2)
     if each(true, false) {
@@ -667,9 +670,9 @@ test "a tie and a proposal can be settled in either order" {
 
 test "a choice gives way to a closer manhole" {
   on_the_street((crew, reviewer) => {
-    _ = reviewer.post("/manholes", beside_b)
+    register(reviewer, [beside_b])
     _ = upload(crew, "elm", [a_to_tie])
-    _ = reviewer.post("/manholes", `{"manholes":[{"id":"B3","x":50,"y":0.3}]}`)
+    register(reviewer, [("B3", "50", "0.3")])
     _ = resolve(reviewer, 2, `{"downstream":"B"}`)
     expect verdicts(crew) == ["accepted"]
     expect segment(crew, 2).text_at("downstream.manhole.id") == "B3"
@@ -822,7 +825,7 @@ fn reject(client: TestClient, row: Int, note: Str = "Survey it again.") -> Reply
 
 test "a reviewer can reject a held segment" {
   on_the_street((crew, reviewer) => {
-    _ = reviewer.post("/manholes", beside_b)
+    register(reviewer, [beside_b])
     _ = upload(crew, "elm", [a_to_tie, c_to_new])
     expect reject(crew, 2).status() == 403
     expect reject(reviewer, 2).status() == 200
@@ -1021,7 +1024,7 @@ test "a survey that meets a proposal just as it's decided isn't left waiting for
 
 test "when two reviewers settle a tie at once, one decides, and the segment follows" {
   on_the_street((crew, reviewer) => {
-    _ = reviewer.post("/manholes", beside_b)
+    register(reviewer, [beside_b])
     _ = upload(crew, "elm", [a_to_tie])
     admin = log_in("admin")
     (first, second) = simulate(
@@ -1083,7 +1086,7 @@ test "whatever fails, a tie takes in a manhole that was registered" {
   set_time_limit(5m)
   with_a_tie((crew, reviewer) => {
     simulate(() => {
-      _ = reviewer.post("/manholes", `{"manholes":[{"id":"D","x":50.3,"y":0}]}`)
+      _ = post_manholes(reviewer, [("D", "50.3", "0")])
       wait(1s)
     })
 
@@ -1893,7 +1896,7 @@ test "a position in the query, or with a rejection, doesn't decide a proposal" {
 // in this order.
 fn with_every_decision(scene: fn(TestClient, [(Text, Text)])) {
   on_the_street((crew, reviewer) => {
-    _ = reviewer.post("/manholes", beside_b)
+    register(reviewer, [beside_b])
     expect verdicts_on(crew, "first", survey([s1_at("98.5")])) == ["accepted"]
     rivals = survey([s1_at("98.51"), s1_at("98.52", id: "S2"), s1_at("98.53", id: "S3")])
     _ = verdicts_on(crew, "new", rivals)
@@ -2004,11 +2007,11 @@ fn set_up_team(name: Str) -> Customer {
   (crew, reviewer) = (hire("{name}-crew", "crew"), hire("{name}-reviewer", "reviewer"))
   admin = log_in("admin")
   y = admin.get("/members").int_at("members.size") * 10
-  manholes = [("A", "0"), ("B", "50"), ("B2", "50.6")].map(((id, x)) => {
-    "\{\"id\":\"{name}-{id}\",\"x\":{x},\"y\":{y}}"
-  })
-
-  _ = reviewer.post("/manholes", "\{\"manholes\":[{manholes.join(",")}]}")
+  register(reviewer, [
+    ("{name}-A", "0", "{y}"),
+    ("{name}-B", "50", "{y}"),
+    ("{name}-B2", "50.6", "{y}"),
+  ])
 
   ends = ["50", "50.3", "50.3", "50.3", "100", "150", "200", "250", "far"]
   rows = ends.map(x => "{name},0,{y},98,{x},{y},97,200")
@@ -2241,8 +2244,7 @@ fn expect_downloads(client: TestClient, plain: Model, entries: [Entry]) {
 
 fn register_in_both(client: TestClient, edit plain: Model, spot: Spot) {
   id = "M{plain.holes.size}"
-  manhole = "\{\"id\":\"{id}\",\"x\":{model.meters(spot.x)},\"y\":{model.meters(spot.y)}}"
-  expect client.post("/manholes", "\{\"manholes\":[{manhole}]}").status() == 200
+  register(client, [(id, model.meters(spot.x), model.meters(spot.y))])
   plain.register(id, spot)
 }
 
