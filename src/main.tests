@@ -171,8 +171,7 @@ fn on_the_street(scene: fn(TestClient, TestClient)) {
   })
 }
 
-// Row 2 is the first after the header.
-fn segment(client: TestClient, row: Int) -> Reply { client.get("/uploads/elm/segments/{row}") }
+fn segment(client: TestClient, id: Str, row: Int = 2) -> Reply { client.get(path_of(id, row)) }
 
 // This is 0.6 m from B, so an endpoint at (50, 0.3) is as close to one as to the other.
 const beside_b: NewManhole = ("B2", "50", "0.6")
@@ -191,13 +190,13 @@ test "each row is snapped, held, left for a new manhole or rejected" {
     ])
 
     expect sent.int_at("counts.awaiting_elevation") == 1 and sent.int_at("counts.rejected") == 3
-    expect segment(crew, 2).text_at("upstream.manhole.id") == "A"
-    expect segment(crew, 2).text_at("downstream.manhole.id") == "B"
-    expect segment(crew, 3).int_at("downstream.tied.size") == 2
-    expect segment(crew, 4).text_at("status") == "awaiting_manhole"
-    expect segment(crew, 5).text_at("reason") == "uphill"
-    expect segment(crew, 6).text_at("reason") == "unknown_diameter"
-    expect segment(crew, 7).text_at("detail").starts_with("upstream_invert must be")
+    expect segment(crew, "elm", 2).text_at("upstream.manhole.id") == "A"
+    expect segment(crew, "elm", 2).text_at("downstream.manhole.id") == "B"
+    expect segment(crew, "elm", 3).int_at("downstream.tied.size") == 2
+    expect segment(crew, "elm", 4).text_at("status") == "awaiting_manhole"
+    expect segment(crew, "elm", 5).text_at("reason") == "uphill"
+    expect segment(crew, "elm", 6).text_at("reason") == "unknown_diameter"
+    expect segment(crew, "elm", 7).text_at("detail").starts_with("upstream_invert must be")
 
     expect reviewer.get("/segments?status=held").text_at("segments.0.id") == "S2"
     expect crew.get("/uploads/elm/segments").int_at("segments.size") == 6
@@ -213,14 +212,14 @@ test "ends that meet share a proposal, but an existing manhole comes first" {
       "S3,50.5,0,97,100,0,96,200",
     ])
 
-    proposal = segment(crew, 2).text_at("downstream.proposed.0.id")
-    expect segment(crew, 3).text_at("upstream.proposed.0.id") == proposal
-    expect segment(crew, 4).text_at("upstream.manhole.id") == "B"
+    proposal = segment(crew, "elm", 2).text_at("downstream.proposed.0.id")
+    expect segment(crew, "elm", 3).text_at("upstream.proposed.0.id") == proposal
+    expect segment(crew, "elm", 4).text_at("upstream.manhole.id") == "B"
   })
 }
 
 // Waits for the background checks, and returns each row's status, or its reason if it's rejected.
-fn verdicts(client: TestClient, id: Str = "elm") -> List<Text> {
+fn verdicts(client: TestClient, id: Str) -> List<Text> {
   wait(2s)
   all = client.get("/uploads/{id}/segments?limit=1000")
   List.filled_by(all.int_at("segments.size"), index => {
@@ -246,12 +245,12 @@ test "a snapped segment is checked against the ground at its own manholes" {
       a_to_north,
     ])
 
-    expect verdicts(crew) == [
+    expect verdicts(crew, "elm") == [
       "accepted", "too_shallow", "too_flat", "conflicting", "too_shallow", "conflicting",
       "zero_length", "no_ground",
     ]
-    expect segment(crew, 2).json_at("downstream.ground") == "99.950"
-    expect segment(crew, 6).contains("downstream invert must be 1.000 m or more below")
+    expect segment(crew, "elm", 2).json_at("downstream.ground") == "99.950"
+    expect segment(crew, "elm", 6).contains("downstream invert must be 1.000 m or more below")
     expect crew.get("/segments?status=accepted").int_at("segments.size") == 1
   })
 }
@@ -259,7 +258,7 @@ test "a snapped segment is checked against the ground at its own manholes" {
 test "a file that's mended and sent again doesn't double its pipes" {
   on_the_street((crew, _) => {
     _ = upload(crew, "elm", [a_to_b, a_to_b])
-    expect verdicts(crew) == ["accepted", "duplicate"]
+    expect verdicts(crew, "elm") == ["accepted", "duplicate"]
 
     _ = upload(crew, "elm-2", [a_to_b, a_to_b.replace("S1", "its twin")])
     expect verdicts(crew, "elm-2") == ["duplicate", "conflicting"]
@@ -273,11 +272,11 @@ test "segments wait out a long outage of the elevation service" {
     wait(120h, jumps: 10)
     power_loss()
     start([])
-    expect verdicts(crew) == ["awaiting_elevation"]
+    expect verdicts(crew, "elm") == ["awaiting_elevation"]
 
     set_peer("elevation", :ok)
     wait(15m, jumps: 10)
-    expect verdicts(crew) == ["accepted"]
+    expect verdicts(crew, "elm") == ["accepted"]
   })
 }
 
@@ -287,7 +286,7 @@ test "a point that the elevation service refuses doesn't hold up the next row"
     register(reviewer, [far_north])
     _ = upload(crew, "elm", [a_to_north, a_to_b])
     wait(1m)
-    expect verdicts(crew) == ["awaiting_elevation", "accepted"]
+    expect verdicts(crew, "elm") == ["awaiting_elevation", "accepted"]
   })
 }
 
@@ -311,7 +310,7 @@ fn expect_only_refused_to_wait(are_refused: [Bool]) {
     _ = upload(crew, "elm", rows.map(row => row[..]))
     wait(10m)
     wanted = are_refused.map(it => Text(if it { "awaiting_elevation" } else { "accepted" }))
-    expect verdicts(crew) == wanted
+    expect verdicts(crew, "elm") == wanted
   })
 }
 
@@ -331,7 +330,8 @@ test "refused points are found among full batches"
   expect_only_refused_to_wait(List.filled_by(150, index => index is 0 | 37 | 38 | 149))
 }
 
-// Uploads this many pipes, each from one manhole to the next, where number i is at (50i, 0).
+// The upload `elm` has this many pipes, each from one manhole to the next, where number i is at
+// (50i, 0).
 fn along_a_trunk(size: Size, scene: fn(TestClient)) {
   with_server(() => {
     admin = log_in("admin")
@@ -410,9 +410,9 @@ test "whatever fails, a segment goes on once the service answers for its manhole
     })
 
     _ = upload(crew, "elm", rows)
-    expect becomes_true(15m, () => verdicts(crew) == ["accepted", "awaiting_elevation"])
+    expect becomes_true(15m, () => verdicts(crew, "elm") == ["accepted", "awaiting_elevation"])
     Peers.set_gap(:nowhere)
-    expect becomes_true(15m, () => verdicts(crew) == ["accepted", "accepted"])
+    expect becomes_true(15m, () => verdicts(crew, "elm") == ["accepted", "accepted"])
   })
 }
 
@@ -428,7 +428,7 @@ test "an outage doesn't split a batch" {
     since = checkpoint()
     set_peer("elevation", :ok)
     wait(10m)
-    expect verdicts(crew) == ["accepted", "duplicate"]
+    expect verdicts(crew, "elm") == ["accepted", "duplicate"]
     expect since.outgoing_calls("POST").size == 1
   })
 }
@@ -439,8 +439,8 @@ test "a manhole that's added while the ground is being fetched still counts" {
     _ = upload(crew, "elm", [a_to_tie, "S3,0,0,98.5,50,0.4,98.2,200"])
     wait(100ms)
     register(reviewer, [beside_b])
-    expect verdicts(crew) == ["held", "accepted"]
-    expect segment(crew, 3).text_at("downstream.manhole.id") == "B2"
+    expect verdicts(crew, "elm") == ["held", "accepted"]
+    expect segment(crew, "elm", 3).text_at("downstream.manhole.id") == "B2"
   })
 }
 
@@ -460,8 +460,8 @@ test "the standards come from settings, as they were at the upload" {
 }
 
 // The path of the proposal that a row's downstream end is waiting for.
-fn proposal_of(client: TestClient, row: Int) -> Text {
-  "/manholes/{segment(client, row).text_at("downstream.proposed.0.id")}"
+fn proposal_of(client: TestClient, id: Str, row: Int = 2) -> Text {
+  "/manholes/{segment(client, id, row).text_at("downstream.proposed.0.id")}"
 }
 
 const c_to_new = "S3,100,0,98,150,0,97,200"
@@ -469,15 +469,15 @@ const c_to_new = "S3,100,0,98,150,0,97,200"
 test "a confirmed manhole lets its segments be checked, and a rejected one rejects them" {
   on_the_street((crew, reviewer) => {
     _ = upload(crew, "elm", [c_to_new, "S4,150.2,0,97,200,0,96,200", "S5,0,0,98,150,0.1,97.9,200"])
-    (first, second) = (proposal_of(crew, 2), proposal_of(crew, 3))
+    (first, second) = (proposal_of(crew, "elm", 2), proposal_of(crew, "elm", 3))
     expect reviewer.get(first).int_at("proposed_by.row") == 2
     expect crew.post("{first}/confirm", "").status() == 403
-    expect verdicts(crew).all(verdict => verdict == "awaiting_manhole")
+    expect verdicts(crew, "elm").all(verdict => verdict == "awaiting_manhole")
 
     expect reviewer.post("{first}/confirm", "").text_at("status") == "existing"
-    expect verdicts(crew) == ["accepted", "awaiting_manhole", "too_flat"]
+    expect verdicts(crew, "elm") == ["accepted", "awaiting_manhole", "too_flat"]
     expect reviewer.post("{second}/reject", "").text_at("status") == "rejected"
-    expect verdicts(crew) == ["accepted", "manhole_rejected", "too_flat"]
+    expect verdicts(crew, "elm") == ["accepted", "manhole_rejected", "too_flat"]
 
     expect reviewer.post("{second}/confirm", "").status() == 409
     expect reviewer.post("/manholes/A/reject", "").status() == 409
@@ -493,9 +493,9 @@ test "a rejected proposal gives way to a manhole that was registered meanwhile" 
   on_the_street((crew, reviewer) => {
     _ = upload(crew, "elm", [c_to_new])
     register(reviewer, [("D", "150.1", "0")])
-    _ = reviewer.post("{proposal_of(crew, 2)}/reject", "")
-    expect verdicts(crew) == ["accepted"]
-    expect segment(crew, 2).text_at("downstream.manhole.id") == "D"
+    _ = reviewer.post("{proposal_of(crew, "elm", 2)}/reject", "")
+    expect verdicts(crew, "elm") == ["accepted"]
+    expect segment(crew, "elm", 2).text_at("downstream.manhole.id") == "D"
   })
 }
 
@@ -510,8 +510,8 @@ fn with_only_a(scene: fn(TestClient, TestClient)) {
 
 fn from_a_to(x: Str, y: Str, id: Str = "S1") -> Text { "{id},0,0,98.5,{x},{y},98.2,200" }
 
-fn expect_pipe_from_a(client: TestClient, row: Int, to: Str) {
-  shown = segment(client, row)
+fn expect_pipe_from_a(client: TestClient, id: Str, row: Int, to: Str) {
+  shown = segment(client, id, row)
   expect shown.text_at("status") == "accepted"
   expect shown.text_at("upstream.manhole.id") == "A"
   expect shown.text_at("downstream.manhole.id") == to
@@ -525,17 +525,17 @@ fn conflict_code(reply: Reply) -> Text {
 test "a proposal beside a manhole that was registered since can only be rejected" {
   with_only_a((crew, reviewer) => {
     _ = upload(crew, "elm", [from_a_to("50.1", "0")])
-    proposal = proposal_of(crew, 2)
+    proposal = proposal_of(crew, "elm", 2)
     register(reviewer, [("B", "50", "0")])
 
     refusal = reviewer.post("{proposal}/confirm", "")
     expect conflict_code(refusal) == "too_close" and refusal.text_at("message").contains("B")
     expect crew.get(proposal).text_at("status") == "proposed"
-    expect verdicts(crew) == ["awaiting_manhole"]
+    expect verdicts(crew, "elm") == ["awaiting_manhole"]
 
     expect reviewer.post("{proposal}/reject", "").status() == 200
     wait(2s)
-    expect_pipe_from_a(crew, 2, "B")
+    expect_pipe_from_a(crew, "elm", 2, "B")
   })
 }
 
@@ -545,13 +545,13 @@ test "a manhole that's exactly the tolerance from a proposal is too close" {
     x = each("50.6", "50.601")
     register(reviewer, [("B", x, "0")])
 
-    reply = reviewer.post("{proposal_of(crew, 2)}/confirm", "")
+    reply = reviewer.post("{proposal_of(crew, "elm", 2)}/confirm", "")
     if x == "50.6" {
       expect conflict_code(reply) == "too_close"
     } else {
       expect reply.status() == 200
       wait(2s)
-      expect_pipe_from_a(crew, 2, reply.text_at("id"))
+      expect_pipe_from_a(crew, "elm", 2, reply.text_at("id"))
     }
   })
 }
@@ -561,9 +561,9 @@ test "a confirmation goes by the tolerance that's set now, and not the upload's"
     _ = upload(crew, "elm", [from_a_to("50", "0"), from_a_to("60", "0")])
     register(reviewer, [("B", "50.7", "0"), ("C", "60.3", "0")])
     start(["SNAP_TOLERANCE=0.7"])
-    expect conflict_code(reviewer.post("{proposal_of(crew, 2)}/confirm", "")) == "too_close"
+    expect conflict_code(reviewer.post("{proposal_of(crew, "elm", 2)}/confirm", "")) == "too_close"
     start(["SNAP_TOLERANCE=0.299"])
-    expect reviewer.post("{proposal_of(crew, 3)}/confirm", "").status() == 200
+    expect reviewer.post("{proposal_of(crew, "elm", 3)}/confirm", "").status() == 200
   })
 }
 
@@ -572,17 +572,19 @@ test "a refused confirmation names the nearest manhole, however its id is spelle
     _ = upload(crew, "elm", [from_a_to("50", "0")])
     id = each("MH-12/3", "Élm \"St\" 4\\5 \{id}", "N".repeat(100))
     register(reviewer, [("B", "49.7", "0"), (id, "50", "0.2"), ("Z", "50.3", "0")])
-    expect reviewer.post("{proposal_of(crew, 2)}/confirm", "").text_at("message").contains(id)
+    expect reviewer.post("{proposal_of(crew, "elm", 2)}/confirm", "")
+      .text_at("message")
+      .contains(id)
   })
 }
 
 test "an end midway between two proposals is held once both are confirmed" {
   on_the_street((crew, reviewer) => {
     _ = upload(crew, "elm", [c_to_new, "S4,100,0,98,150,0.8,97,200", "S5,100,0,98,150,0.4,97,200"])
-    _ = reviewer.post("{proposal_of(crew, 2)}/confirm", "")
-    expect verdicts(crew) == ["accepted", "awaiting_manhole", "awaiting_manhole"]
-    _ = reviewer.post("{proposal_of(crew, 3)}/confirm", "")
-    expect verdicts(crew) == ["accepted", "accepted", "held"]
+    _ = reviewer.post("{proposal_of(crew, "elm", 2)}/confirm", "")
+    expect verdicts(crew, "elm") == ["accepted", "awaiting_manhole", "awaiting_manhole"]
+    _ = reviewer.post("{proposal_of(crew, "elm", 3)}/confirm", "")
+    expect verdicts(crew, "elm") == ["accepted", "accepted", "held"]
   })
 }
 
@@ -591,27 +593,27 @@ test "an end also waits for a proposal that a later row makes" {
     _ = upload(crew, "elm", [c_to_new, "S4,100,0,98,150,0.4,97,200", "S5,100,0,98,150,0.8,97,200"])
     is_first_real = each(true, false)
     _ = reviewer.post(
-      "{proposal_of(crew, 2)}/{if is_first_real { "confirm" } else { "reject" }}",
+      "{proposal_of(crew, "elm", 2)}/{if is_first_real { "confirm" } else { "reject" }}",
       "",
     )
-    expect verdicts(crew)[1] == "awaiting_manhole"
-    _ = reviewer.post("{proposal_of(crew, 4)}/confirm", "")
-    expect verdicts(crew)[1] == if is_first_real { "held" } else { "accepted" }
+    expect verdicts(crew, "elm")[1] == "awaiting_manhole"
+    _ = reviewer.post("{proposal_of(crew, "elm", 4)}/confirm", "")
+    expect verdicts(crew, "elm")[1] == if is_first_real { "held" } else { "accepted" }
   })
 }
 
 test "a segment with both ends at one proposal has no length" {
   on_the_street((crew, reviewer) => {
     _ = upload(crew, "elm", ["S1,150,0,98,150.3,0,97,200"])
-    _ = reviewer.post("{proposal_of(crew, 2)}/confirm", "")
-    expect verdicts(crew) == ["zero_length"]
+    _ = reviewer.post("{proposal_of(crew, "elm", 2)}/confirm", "")
+    expect verdicts(crew, "elm") == ["zero_length"]
   })
 }
 
 test "when two reviewers disagree at once, one decides, and the segment follows" {
   on_the_street((crew, reviewer) => {
     _ = upload(crew, "elm", [c_to_new])
-    (proposal, admin) = (proposal_of(crew, 2), log_in("admin"))
+    (proposal, admin) = (proposal_of(crew, "elm", 2), log_in("admin"))
     (confirmed, rejected) = simulate(
       only: [],
       () => tasks.all(
@@ -621,31 +623,32 @@ test "when two reviewers disagree at once, one decides, and the segment follows"
     )
 
     expect (confirmed, rejected) is (200, 409) | (409, 200)
-    expect verdicts(crew)[0] == if confirmed == 200 { "accepted" } else { "manhole_rejected" }
+    expect verdicts(crew, "elm")[0]
+      == if confirmed == 200 { "accepted" } else { "manhole_rejected" }
   })
 }
 
-fn resolve(client: TestClient, row: Int, choices: Str) -> Reply {
-  client.post("/uploads/elm/segments/{row}/resolve", choices)
+fn resolve(client: TestClient, id: Str, row: Int, choices: Str) -> Reply {
+  client.post("{path_of(id, row)}/resolve", choices)
 }
 
 test "a held segment waits for a reviewer's choice, and is then checked like any other" {
   on_the_street((crew, reviewer) => {
     register(reviewer, [beside_b])
     _ = upload(crew, "elm", [a_to_tie, "S3,0,0,98.5,50,0.3,98.4,200"])
-    expect resolve(crew, 2, `{"downstream":"B2"}`).status() == 403
-    expect resolve(reviewer, 2, `{}`).status() == 400
-    expect resolve(reviewer, 2, `{"downstream":"C"}`).status() == 409
-    expect resolve(reviewer, 2, `{"upstream":"A","downstream":"B"}`).status() == 409
-    expect verdicts(crew) == ["held", "held"]
+    expect resolve(crew, "elm", 2, `{"downstream":"B2"}`).status() == 403
+    expect resolve(reviewer, "elm", 2, `{}`).status() == 400
+    expect resolve(reviewer, "elm", 2, `{"downstream":"C"}`).status() == 409
+    expect resolve(reviewer, "elm", 2, `{"upstream":"A","downstream":"B"}`).status() == 409
+    expect verdicts(crew, "elm") == ["held", "held"]
 
     for row in [2, 3] {
-      expect resolve(reviewer, row, `{"downstream":"B2"}`).status() == 200
+      expect resolve(reviewer, "elm", row, `{"downstream":"B2"}`).status() == 200
     }
 
-    expect verdicts(crew) == ["accepted", "too_flat"]
-    expect segment(crew, 2).text_at("downstream.manhole.id") == "B2"
-    expect resolve(reviewer, 2, `{"downstream":"B"}`).status() == 409
+    expect verdicts(crew, "elm") == ["accepted", "too_flat"]
+    expect segment(crew, "elm", 2).text_at("downstream.manhole.id") == "B2"
+    expect resolve(reviewer, "elm", 2, `{"downstream":"B"}`).status() == 409
   })
 }
 
@@ -653,18 +656,18 @@ test "a tie and a proposal can be settled in either order" {
   on_the_street((crew, reviewer) => {
     register(reviewer, [beside_b])
     _ = upload(crew, "elm", ["S1,50,0.3,98,150,0,97,200"])
-    proposal = proposal_of(crew, 2)
+    proposal = proposal_of(crew, "elm", 2)
     if each(true, false) {
-      _ = resolve(reviewer, 2, `{"upstream":"B"}`)
-      expect verdicts(crew) == ["awaiting_manhole"]
+      _ = resolve(reviewer, "elm", 2, `{"upstream":"B"}`)
+      expect verdicts(crew, "elm") == ["awaiting_manhole"]
       _ = reviewer.post("{proposal}/confirm", "")
     } else {
       _ = reviewer.post("{proposal}/confirm", "")
-      expect verdicts(crew) == ["held"]
-      _ = resolve(reviewer, 2, `{"upstream":"B"}`)
+      expect verdicts(crew, "elm") == ["held"]
+      _ = resolve(reviewer, "elm", 2, `{"upstream":"B"}`)
     }
 
-    expect verdicts(crew) == ["accepted"]
+    expect verdicts(crew, "elm") == ["accepted"]
   })
 }
 
@@ -673,13 +676,13 @@ test "a choice gives way to a closer manhole" {
     register(reviewer, [beside_b])
     _ = upload(crew, "elm", [a_to_tie])
     register(reviewer, [("B3", "50", "0.3")])
-    _ = resolve(reviewer, 2, `{"downstream":"B"}`)
-    expect verdicts(crew) == ["accepted"]
-    expect segment(crew, 2).text_at("downstream.manhole.id") == "B3"
+    _ = resolve(reviewer, "elm", 2, `{"downstream":"B"}`)
+    expect verdicts(crew, "elm") == ["accepted"]
+    expect segment(crew, "elm", 2).text_at("downstream.manhole.id") == "B3"
   })
 }
 
-// Holds S1, whose downstream end at (50, 0) is 0.3 m from both B and C.
+// The upload `elm` has a held segment, whose downstream end at (50, 0) is 0.3 m from both B and C.
 fn with_a_tie(scene: fn(TestClient, TestClient)) {
   with_only_a((crew, reviewer) => {
     register(reviewer, [("B", "50", "0.3"), ("C", "50", "-0.3")])
@@ -688,9 +691,9 @@ fn with_a_tie(scene: fn(TestClient, TestClient)) {
   })
 }
 
-// The ids in the tie at S1's downstream end, in order.
-fn tie_of(client: TestClient) -> List<Text> {
-  shown = segment(client, 2)
+// The ids in the tie at the first row's downstream end, in order.
+fn tie_of(client: TestClient, id: Str) -> List<Text> {
+  shown = segment(client, id)
   expect shown.text_at("status") == "held"
   size = shown.int_at("downstream.tied.size")
   List.filled_by(size, index => shown.text_at("downstream.tied.{index}.id")).sorted()
@@ -700,10 +703,10 @@ test "a later manhole that's just as close joins a tie, and can be chosen" {
   with_a_tie((crew, reviewer) => {
     register(reviewer, [("D", "50.3", "0")])
     wait(2s)
-    expect tie_of(crew) == ["B", "C", "D"]
-    expect resolve(reviewer, 2, `{"downstream":"D"}`).status() == 200
+    expect tie_of(crew, "elm") == ["B", "C", "D"]
+    expect resolve(reviewer, "elm", 2, `{"downstream":"D"}`).status() == 200
     wait(2s)
-    expect_pipe_from_a(crew, 2, "D")
+    expect_pipe_from_a(crew, "elm", 2, "D")
   })
 }
 
@@ -711,12 +714,12 @@ test "a later manhole that's closer ends a tie, and one that's farther doesn't" 
   with_a_tie((crew, reviewer) => {
     register(reviewer, [("far", "50.4", "0")])
     wait(2s)
-    expect tie_of(crew) == ["B", "C"]
+    expect tie_of(crew, "elm") == ["B", "C"]
 
     register(reviewer, [("D", "50.1", "0")])
     wait(2s)
-    expect_pipe_from_a(crew, 2, "D")
-    expect not segment(crew, 2).contains("reviewed_by")
+    expect_pipe_from_a(crew, "elm", 2, "D")
+    expect not segment(crew, "elm", 2).contains("reviewed_by")
   })
 }
 
@@ -724,10 +727,10 @@ test "a confirmed manhole joins a tie too" {
   with_only_a((crew, reviewer) => {
     register(reviewer, [("B", "50.3", "0.1"), ("C", "50.3", "-0.1")])
     _ = upload(crew, "elm", [from_a_to("50", "0"), from_a_to("49.7", "0.1", id: "S2")])
-    confirmed = reviewer.post("{proposal_of(crew, 3)}/confirm", "")
+    confirmed = reviewer.post("{proposal_of(crew, "elm", 3)}/confirm", "")
     expect confirmed.status() == 200
-    expect verdicts(crew) == ["held", "accepted"]
-    expect tie_of(crew) == [confirmed.text_at("id"), "B", "C"].sorted()
+    expect verdicts(crew, "elm") == ["held", "accepted"]
+    expect tie_of(crew, "elm") == [confirmed.text_at("id"), "B", "C"].sorted()
   })
 }
 
@@ -735,13 +738,12 @@ test "a choice stands while the other end's tie takes in a manhole" {
   with_a_tie((crew, reviewer) => {
     register(reviewer, [("A2", "0", "0.6")])
     _ = upload(crew, "oak", ["S2,0,0.3,98.5,50,0,98.2,200"])
-    path = "/uploads/oak/segments/2"
-    expect reviewer.post("{path}/resolve", `{"upstream":"A2"}`).status() == 200
+    expect resolve(reviewer, "oak", 2, `{"upstream":"A2"}`).status() == 200
 
     register(reviewer, [("A3", "0.3", "0.3"), ("D", "50.3", "0")])
     wait(2s)
-    expect crew.get(path).text_at("upstream.manhole.id") == "A2"
-    expect crew.get(path).int_at("downstream.tied.size") == 3
+    expect segment(crew, "oak").text_at("upstream.manhole.id") == "A2"
+    expect segment(crew, "oak").int_at("downstream.tied.size") == 3
   })
 }
 
@@ -750,7 +752,7 @@ test "a tie takes in a manhole by its own upload's tolerance" {
     start(["SNAP_TOLERANCE={each("0.01", "20")}"])
     register(reviewer, [("D", "49.7", "0")])
     wait(2s)
-    expect tie_of(crew) == ["B", "C", "D"]
+    expect tie_of(crew, "elm") == ["B", "C", "D"]
   })
 }
 
@@ -765,7 +767,7 @@ test "a tie doesn't wait for the elevation service to take in a manhole" {
 
     register(reviewer, [("D", "50.3", "0")])
     wait(1s)
-    expect tie_of(crew) == ["B", "C", "D"]
+    expect tie_of(crew, "elm") == ["B", "C", "D"]
   })
 }
 
@@ -798,7 +800,7 @@ test "a tie that was saved out of date is snapped again when the service starts"
 
     start(["OLD_RELEASE=no"])
     wait(2s)
-    expect tie_of(admin) == ["B", "C", "D"]
+    expect tie_of(admin, "elm") == ["B", "C", "D"]
   })
 }
 
@@ -815,22 +817,22 @@ test "a survey that meets a tie just as it grows lists the whole of it" {
       wait(1s)
     })
 
-    expect tie_of(crew) == ["B", "C", "D", "E"]
+    expect tie_of(crew, "elm") == ["B", "C", "D", "E"]
   })
 }
 
-fn reject(client: TestClient, row: Int, note: Str = "Survey it again.") -> Reply {
-  client.post("/uploads/elm/segments/{row}/reject", json.object().put("note", note).finish())
+fn reject(client: TestClient, id: Str, row: Int = 2, note: Str = "Survey it again.") -> Reply {
+  client.post("{path_of(id, row)}/reject", json.object().put("note", note).finish())
 }
 
 test "a reviewer can reject a held segment" {
   on_the_street((crew, reviewer) => {
     register(reviewer, [beside_b])
     _ = upload(crew, "elm", [a_to_tie, c_to_new])
-    expect reject(crew, 2).status() == 403
-    expect reject(reviewer, 2).status() == 200
-    expect verdicts(crew) == ["by_reviewer", "awaiting_manhole"]
-    expect segment(crew, 2).text_at("detail") == "Survey it again."
+    expect reject(crew, "elm", 2).status() == 403
+    expect reject(reviewer, "elm", 2).status() == 200
+    expect verdicts(crew, "elm") == ["by_reviewer", "awaiting_manhole"]
+    expect segment(crew, "elm", 2).text_at("detail") == "Survey it again."
   })
 }
 
@@ -839,22 +841,22 @@ test "a reviewer can end the wait for a point that the elevation service always 
   on_the_street((crew, reviewer) => {
     _ = upload(crew, "elm", [from_a_to("50", "0"), "S2,50,0,98.2,100,0,97.9,200"])
     wait(1m)
-    expect verdicts(crew) == ["accepted", "awaiting_elevation"]
-    expect conflict_code(resolve(reviewer, 3, `{"downstream":"C"}`)) == "not_held"
-    expect reject(crew, 3).status() == 403
-    expect reject(reviewer, 3, note: " ").status() == 400
-    expect reject(reviewer, 3, note: "outside the area").status() == 200
-    expect crew.get("/uploads/elm/rejected.csv").body
+    expect verdicts(crew, "elm") == ["accepted", "awaiting_elevation"]
+    expect conflict_code(resolve(reviewer, "elm", 3, `{"downstream":"C"}`)) == "not_held"
+    expect reject(crew, "elm", 3).status() == 403
+    expect reject(reviewer, "elm", 3, note: " ").status() == 400
+    expect reject(reviewer, "elm", 3, note: "outside the area").status() == 200
+    expect sheet_of(crew, "elm")
       .contains("3,S2,50,0,98.2,100,0,97.9,200,by_reviewer,outside the area")
 
     calls = Peers.call_count
     Peers.set_gap(:nowhere)
     wait(30m)
-    expect verdicts(crew) == ["accepted", "by_reviewer"]
+    expect verdicts(crew, "elm") == ["accepted", "by_reviewer"]
     expect Peers.call_count == calls
     for row in [2, 3] {
-      expect conflict_code(reject(reviewer, row)) == "decided"
-      expect conflict_code(resolve(reviewer, row, `{"downstream":"B"}`)) == "not_held"
+      expect conflict_code(reject(reviewer, "elm", row)) == "decided"
+      expect conflict_code(resolve(reviewer, "elm", row, `{"downstream":"B"}`)) == "not_held"
     }
   })
 }
@@ -862,19 +864,19 @@ test "a reviewer can end the wait for a point that the elevation service always 
 test "a segment that's rejected while it awaits a manhole leaves its proposal open" {
   with_only_a((crew, reviewer) => {
     _ = upload(crew, "elm", [from_a_to("50", "0")])
-    proposal = proposal_of(crew, 2)
-    expect conflict_code(resolve(reviewer, 2, `{"downstream":"A"}`)) == "not_held"
-    expect reject(reviewer, 2).status() == 200
+    proposal = proposal_of(crew, "elm", 2)
+    expect conflict_code(resolve(reviewer, "elm", 2, `{"downstream":"A"}`)) == "not_held"
+    expect reject(reviewer, "elm", 2).status() == 200
     expect crew.get(proposal).text_at("status") == "proposed"
     expect reviewer.post("{proposal}/confirm", "").status() == 200
-    expect verdicts(crew) == ["by_reviewer"]
+    expect verdicts(crew, "elm") == ["by_reviewer"]
   })
 }
 
 test "when a rejection meets the segment's own check, one decides, and the reply says which" {
   on_the_street((crew, reviewer) => {
     _ = upload(crew, "elm", [c_to_new])
-    (proposal, admin) = (proposal_of(crew, 2), log_in("admin"))
+    (proposal, admin) = (proposal_of(crew, "elm", 2), log_in("admin"))
 
     // It isn't called if the rejection is first.
     set_peer("elevation", :slow(500ms), optional: true)
@@ -885,15 +887,15 @@ test "when a rejection meets the segment's own check, one decides, and the reply
         () => admin.post("{proposal}/confirm", ""),
         () => {
           wait(delay)
-          reject(reviewer, 2)
+          reject(reviewer, "elm", 2)
         },
       ),
     )
 
     if reply.status() == 200 {
-      expect verdicts(crew) == ["by_reviewer"]
+      expect verdicts(crew, "elm") == ["by_reviewer"]
     } else {
-      expect conflict_code(reply) == "decided" and verdicts(crew) == ["accepted"]
+      expect conflict_code(reply) == "decided" and verdicts(crew, "elm") == ["accepted"]
     }
   })
 }
@@ -915,7 +917,7 @@ test "the rejected segments download with their reasons, and can be mended and s
 
     _ = crew.put("/uploads/mended", sheet.body.replace("97.5", "96.5"), :text)
     expect verdicts(crew, "mended") == ["accepted", "too_flat"]
-    expect crew.get("/uploads/mended/segments/2").text_at("id") == "007"
+    expect segment(crew, "mended").text_at("id") == "007"
     expect crew.get("/uploads/oak/rejected.csv").status() == 404
   })
 }
@@ -924,7 +926,7 @@ test "a row with a cell too many isn't made to look sound by the sheet" {
   on_the_street((crew, _) => {
     // The invert 97.500 was written with a comma, so 500 is under diameter_mm.
     _ = upload(crew, "elm", ["S1,0,0,98,50,0,97,500,200"])
-    sheet = crew.get("/uploads/elm/rejected.csv").body
+    sheet = sheet_of(crew, "elm")
     expect sheet.contains("2,S1,0?,0?,98?,50?,0?,97?,500?,bad_row,")
     _ = crew.put("/uploads/again", sheet, :text)
     expect verdicts(crew, "again") == ["bad_row"]
@@ -963,11 +965,11 @@ test "a sheet that isn't mended is rejected again, for the same reasons or as re
     var file = csv.Writer.for_programs(',')
     for slip in slips { file.write_row(slip.cells()) }
     _ = upload(crew, "elm", [file.take_text(), "so that the sheet has a row"])
-    reasons = verdicts(crew)
+    reasons = verdicts(crew, "elm")
       .filter(verdict => verdict is not ("accepted" | "conflicting" | "awaiting_manhole"))
       .map(reason => if reason == "duplicate" { Text("resent") } else { reason })
 
-    _ = crew.put("/uploads/again", crew.get("/uploads/elm/rejected.csv").body, :text)
+    _ = crew.put("/uploads/again", sheet_of(crew, "elm"), :text)
     expect verdicts(crew, "again") == reasons
   })
 }
@@ -985,7 +987,7 @@ test "an upload that's cut off saves nothing" {
 
     (reply, _) = fakes.send_request(8090, head + file, false, 0)
     expect reply.starts_with("HTTP/1.1 201")
-    expect verdicts(crew) == ["accepted"]
+    expect verdicts(crew, "elm") == ["accepted"]
   })
 }
 
@@ -1009,7 +1011,7 @@ test "two crews that survey the same pipes at once add one pipe and one proposal
 test "a survey that meets a proposal just as it's decided isn't left waiting for it" {
   on_the_street((crew, reviewer) => {
     _ = upload(crew, "elm", [c_to_new])
-    proposal = proposal_of(crew, 2)
+    proposal = proposal_of(crew, "elm", 2)
     _ = simulate(
       only: [],
       () => tasks.all(
@@ -1030,14 +1032,14 @@ test "when two reviewers settle a tie at once, one decides, and the segment foll
     (first, second) = simulate(
       only: [],
       () => tasks.all(
-        () => resolve(reviewer, 2, `{"downstream":"B"}`).status(),
-        () => resolve(admin, 2, `{"downstream":"B2"}`).status(),
+        () => resolve(reviewer, "elm", 2, `{"downstream":"B"}`).status(),
+        () => resolve(admin, "elm", 2, `{"downstream":"B2"}`).status(),
       ),
     )
 
     expect (first, second) is (200, 409) | (409, 200)
-    expect verdicts(crew) == ["accepted"]
-    expect segment(crew, 2).text_at("downstream.manhole.id")
+    expect verdicts(crew, "elm") == ["accepted"]
+    expect segment(crew, "elm", 2).text_at("downstream.manhole.id")
       == if first == 200 { "B" } else { "B2" }
   })
 }
@@ -1059,7 +1061,7 @@ test "whatever fails, an upload is kept whole and once, and its segments are dec
       15m,
       () => crew.get("/uploads/elm").int_at("counts.awaiting_elevation") == 0,
     )
-    expect verdicts(crew) == ["accepted", "awaiting_manhole", "too_shallow"]
+    expect verdicts(crew, "elm") == ["accepted", "awaiting_manhole", "too_shallow"]
     expect crew.get("/uploads/elm/file").body == survey(rows)
     expect crew.get("/manholes?status=proposed").int_at("manholes.size") == 1
   })
@@ -1069,7 +1071,7 @@ test "whatever fails, a confirmed manhole's segments go on" {
   set_time_limit(5m)
   on_the_street((crew, reviewer) => {
     _ = upload(crew, "elm", [c_to_new])
-    confirm = "{proposal_of(crew, 2)}/confirm"
+    confirm = "{proposal_of(crew, "elm", 2)}/confirm"
     first = simulate(() => {
       reply = reviewer.post(confirm, "")
       wait(1s)
@@ -1078,7 +1080,7 @@ test "whatever fails, a confirmed manhole's segments go on" {
 
     again = reviewer.post(confirm, "").status()
     expect again == 409 or (again == 200 and first.end is not :status(200))
-    expect becomes_true(15m, () => segment(crew, 2).text_at("status") == "accepted")
+    expect becomes_true(15m, () => segment(crew, "elm", 2).text_at("status") == "accepted")
   })
 }
 
@@ -1091,7 +1093,7 @@ test "whatever fails, a tie takes in a manhole that was registered" {
     })
 
     register(reviewer, [("D", "50.3", "0")])
-    expect becomes_true(15m, () => tie_of(crew) == ["B", "C", "D"])
+    expect becomes_true(15m, () => tie_of(crew, "elm") == ["B", "C", "D"])
   })
 }
 
@@ -1108,6 +1110,7 @@ fn with_a_pipe(scene: fn(TestClient, TestClient)) {
   })
 }
 
+// Row 2 is the first after the header.
 fn path_of(id: Str, row: Int = 2) -> Text { "/uploads/{id}/segments/{row}" }
 
 // The segments that a reply lists in this field, each as UPLOAD/ROW.
@@ -1122,7 +1125,7 @@ fn accepted_rows(client: TestClient) -> List<Text> {
 }
 
 fn conflicts(client: TestClient, id: Str, row: Int = 2) -> List<Text> {
-  rows_in(client.get(path_of(id, row)), "conflicts")
+  rows_in(segment(client, id, row), "conflicts")
 }
 
 test "a second survey of a pipe waits, and shows its ground and the pipe that's there" {
@@ -1133,7 +1136,7 @@ test "a second survey of a pipe waits, and shows its ground and the pipe that's 
     expect rows_in(crew.get("/segments?status=conflicting"), "segments") == ["again/2"]
     expect crew.get("/uploads/again").int_at("counts.conflicting") == 1
 
-    shown = crew.get(path_of("again"))
+    shown = segment(crew, "again")
     expect shown.text_at("downstream.manhole.id") == "B"
     expect shown.json_at("downstream.ground") == "99.950"
     expect shown.json_at("conflicts")
@@ -1147,12 +1150,10 @@ test "every reason for a rejection comes before a conflict, which a reviewer can
     _ = upload(crew, "again", [s1_at("98.5"), s1_at("98.3"), "S2,50,0,98.5,0,0,98.2,200"])
     expect verdicts(crew, "again") == ["duplicate", "too_flat", "conflicting"]
 
-    path = path_of("again", 4)
     expect conflict_code(retire(reviewer, "again", 4)) == "not_accepted"
-    expect conflict_code(reviewer.post("{path}/resolve", `{"upstream":"B"}`)) == "not_held"
-    expect reviewer.post("{path}/reject", `{"note":"backwards"}`).status() == 200
-    expect crew.get("/uploads/again/rejected.csv").body
-      .contains("4,S2,50,0,98.5,0,0,98.2,200,by_reviewer,backwards")
+    expect conflict_code(resolve(reviewer, "again", 4, `{"upstream":"B"}`)) == "not_held"
+    expect reject(reviewer, "again", 4, note: "backwards").status() == 200
+    expect sheet_of(crew, "again").contains("4,S2,50,0,98.5,0,0,98.2,200,by_reviewer,backwards")
     expect accepted_rows(crew) == ["first/2"]
   })
 }
@@ -1195,17 +1196,17 @@ test "a retired pipe keeps its record, and its rival goes on, even after a resta
     start([])
 
     expect verdicts(crew, "again") == ["accepted"]
-    expect not crew.get(path_of("again")).contains("replaces")
+    expect not segment(crew, "again").contains("replaces")
     expect accepted_rows(crew) == ["again/2"]
     expect rows_in(crew.get("/segments?status=retired"), "segments") == ["first/2"]
 
-    shown = crew.get(path_of("first"))
+    shown = segment(crew, "first")
     expect shown.text_at("detail") == "dug up"
       and shown.text_at("reviewed_by") == id_of_rae(reviewer)
     expect shown.json_at("upstream.invert") == "98.500"
     expect shown.json_at("downstream.ground") == "99.950"
     expect conflict_code(retire(reviewer, "first")) == "not_accepted"
-    expect conflict_code(reviewer.post("{path_of("first")}/reject", `{"note":"no"}`)) == "decided"
+    expect conflict_code(reject(reviewer, "first")) == "decided"
   })
 }
 
@@ -1234,11 +1235,11 @@ const s1_past_b = "S1,0,0,98.51,50.3,0,98.2,200"
 test "a segment whose conflict is retired is snapped again before it's accepted" {
   with_a_pipe((crew, reviewer) => {
     _ = upload(crew, "elm", [s1_past_b])
-    expect verdicts(crew) == ["conflicting"]
+    expect verdicts(crew, "elm") == ["conflicting"]
     register(reviewer, [("C", "50.4", "0")])
     _ = retire(reviewer, "first")
     wait(2s)
-    expect_pipe_from_a(crew, 2, "C")
+    expect_pipe_from_a(crew, "elm", 2, "C")
   })
 }
 
@@ -1285,30 +1286,30 @@ test "a reviewer can keep twin pipes, even in an outage, and a copy of the twin 
 test "a segment that a new manhole would tie can't be kept, and is held" {
   with_a_pipe((crew, reviewer) => {
     _ = upload(crew, "elm", [s1_past_b])
-    expect verdicts(crew) == ["conflicting"]
+    expect verdicts(crew, "elm") == ["conflicting"]
     register(reviewer, [("C", "50.6", "0")])
-    expect verdicts(crew) == ["conflicting"]
+    expect verdicts(crew, "elm") == ["conflicting"]
 
     expect conflict_code(keep_both(reviewer, "elm")) == "outdated"
     kill()
     start([])
     wait(2s)
-    expect tie_of(crew) == ["B", "C"]
+    expect tie_of(crew, "elm") == ["B", "C"]
 
     // The choice lasts through the conflict, and stands against a manhole that's just as close.
-    _ = resolve(reviewer, 2, `{"downstream":"B"}`)
-    expect verdicts(crew) == ["conflicting"]
+    _ = resolve(reviewer, "elm", 2, `{"downstream":"B"}`)
+    expect verdicts(crew, "elm") == ["conflicting"]
     register(reviewer, [("D", "50.3", "0.3")])
     _ = if each(true, false) { keep_both(reviewer, "elm") } else { retire(reviewer, "first") }
     wait(2s)
-    expect_pipe_from_a(crew, 2, "B")
+    expect_pipe_from_a(crew, "elm", 2, "B")
   })
 }
 
 test "when two reviewers keep two copies of a twin at once, one is kept" {
   with_a_pipe((crew, reviewer) => {
     _ = upload(crew, "elm", [s1_at("98.51"), s1_at("98.51")])
-    expect verdicts(crew) == ["conflicting", "conflicting"]
+    expect verdicts(crew, "elm") == ["conflicting", "conflicting"]
     admin = log_in("admin")
     (one, other) = simulate(
       only: [],
@@ -1316,7 +1317,7 @@ test "when two reviewers keep two copies of a twin at once, one is kept" {
     )
 
     expect conflict_code(if one.status() == 200 { other } else { one }) == "no_conflict"
-    expect verdicts(crew).sorted() == ["accepted", "duplicate"]
+    expect verdicts(crew, "elm").sorted() == ["accepted", "duplicate"]
   })
 }
 
@@ -1324,40 +1325,40 @@ fn link(key: (Text, Int)) -> Text {
   json.object().put("upload", key.0).put("row", key.1).finish()
 }
 
-fn replace_pipe(client: TestClient, key: (Text, Int), rival: (Text, Int)) -> Reply {
-  client.post("{path_of(key.0, key.1)}/replace", link(rival))
+fn replace_pipe(client: TestClient, id: Str, row: Int, rival: (Text, Int)) -> Reply {
+  client.post("{path_of(id, row)}/replace", link(rival))
 }
 
 test "a new survey replaces a pipe, whose record is kept" {
   with_a_pipe((crew, reviewer) => {
     _ = upload(crew, "again", [s1_at("98.51")])
     expect verdicts(crew, "again") == ["conflicting"]
-    expect replace_pipe(crew, ("again", 2), ("first", 2)).status() == 403
+    expect replace_pipe(crew, "again", 2, ("first", 2)).status() == 403
 
-    new = replace_pipe(reviewer, ("again", 2), ("first", 2))
+    new = replace_pipe(reviewer, "again", 2, ("first", 2))
     expect new.status() == 200 and new.json_at("replaces") == `{"upload":"first","row":2}`
     expect accepted_rows(crew) == ["again/2"]
     expect rows_in(crew.get("/segments?status=superseded"), "segments") == ["first/2"]
 
-    former = crew.get(path_of("first"))
+    former = segment(crew, "first")
     expect former.json_at("replaced_by") == `{"upload":"again","row":2}`
     expect former.json_at("upstream.invert") == "98.500"
     for shown in [new, former] { expect shown.text_at("reviewed_by") == id_of_rae(reviewer) }
 
     summary = crew.get("/uploads/first")
     expect summary.int_at("counts.superseded") == 1 and summary.int_at("counts.accepted") == 0
-    expect crew.get("/uploads/first/rejected.csv").body.lines().size == 1
-    expect conflict_code(replace_pipe(reviewer, ("again", 2), ("first", 2))) == "no_conflict"
+    expect sheet_of(crew, "first").lines().size == 1
+    expect conflict_code(replace_pipe(reviewer, "again", 2, ("first", 2))) == "no_conflict"
     expect conflict_code(retire(reviewer, "first")) == "not_accepted"
-    expect conflict_code(reviewer.post("{path_of("first")}/reject", `{"note":"no"}`)) == "decided"
+    expect conflict_code(reject(reviewer, "first")) == "decided"
 
     _ = upload(crew, "third", [s1_at("98.5")])
     expect verdicts(crew, "third") == ["conflicting"] and conflicts(crew, "third") == ["again/2"]
 
     // The history can be followed both ways.
-    expect replace_pipe(reviewer, ("third", 2), ("again", 2)).status() == 200
-    expect crew.get(path_of("again")).json_at("replaces") == link(("first", 2))
-    expect crew.get(path_of("again")).json_at("replaced_by") == link(("third", 2))
+    expect replace_pipe(reviewer, "third", 2, ("again", 2)).status() == 200
+    expect segment(crew, "again").json_at("replaces") == link(("first", 2))
+    expect segment(crew, "again").json_at("replaced_by") == link(("third", 2))
   })
 }
 
@@ -1365,7 +1366,7 @@ test "a segment can replace only one of its own conflicts" {
   with_a_pipe((crew, reviewer) => {
     register(reviewer, [("C", "100", "0")])
     _ = upload(crew, "elm", [s1_at("98.51"), s1_at("98.52"), "S1,50,0,98.2,100,0,97.9,200"])
-    expect verdicts(crew) == ["conflicting", "conflicting", "accepted"]
+    expect verdicts(crew, "elm") == ["conflicting", "conflicting", "accepted"]
 
     others: List<(Text, Int)> = [
       ("elm", 2),
@@ -1376,26 +1377,26 @@ test "a segment can replace only one of its own conflicts" {
       ("n".repeat(40_000), 2),
     ]
     for rival in others {
-      expect conflict_code(replace_pipe(reviewer, ("elm", 2), rival)) == "no_conflict"
+      expect conflict_code(replace_pipe(reviewer, "elm", 2, rival)) == "no_conflict"
     }
 
-    expect replace_pipe(reviewer, ("elm", 5), ("first", 2)).status() == 404
+    expect replace_pipe(reviewer, "elm", 5, ("first", 2)).status() == 404
     expect reviewer.post("{path_of("elm")}/replace", `{"upload":"first"}`).status() == 400
-    expect verdicts(crew) == ["conflicting", "conflicting", "accepted"]
+    expect verdicts(crew, "elm") == ["conflicting", "conflicting", "accepted"]
   })
 }
 
 test "a segment that a new manhole would take replaces nothing, and is checked again" {
   with_a_pipe((crew, reviewer) => {
     _ = upload(crew, "elm", [s1_past_b])
-    expect verdicts(crew) == ["conflicting"]
+    expect verdicts(crew, "elm") == ["conflicting"]
     register(reviewer, [("C", "50.4", "0")])
-    expect conflict_code(replace_pipe(reviewer, ("elm", 2), ("first", 3))) == "no_conflict"
-    expect verdicts(crew) == ["conflicting"]
+    expect conflict_code(replace_pipe(reviewer, "elm", 2, ("first", 3))) == "no_conflict"
+    expect verdicts(crew, "elm") == ["conflicting"]
 
-    expect conflict_code(replace_pipe(reviewer, ("elm", 2), ("first", 2))) == "outdated"
+    expect conflict_code(replace_pipe(reviewer, "elm", 2, ("first", 2))) == "outdated"
     wait(2s)
-    expect_pipe_from_a(crew, 2, "C")
+    expect_pipe_from_a(crew, "elm", 2, "C")
     expect accepted_rows(crew) == ["elm/2", "first/2"]
   })
 }
@@ -1403,19 +1404,19 @@ test "a segment that a new manhole would take replaces nothing, and is checked a
 test "when several reviewers take out one pipe at once, one does, and one pipe is left" {
   with_a_pipe((crew, reviewer) => {
     _ = upload(crew, "elm", [s1_at("98.51"), s1_at("98.52")])
-    expect verdicts(crew) == ["conflicting", "conflicting"]
+    expect verdicts(crew, "elm") == ["conflicting", "conflicting"]
     (admin, sam) = (log_in("admin"), hire("sam", "reviewer"))
     (one, other, retired) = simulate(
       only: [],
       () => tasks.all(
-        () => replace_pipe(reviewer, ("elm", 2), ("first", 2)).status(),
-        () => replace_pipe(admin, ("elm", 3), ("first", 2)).status(),
+        () => replace_pipe(reviewer, "elm", 2, ("first", 2)).status(),
+        () => replace_pipe(admin, "elm", 3, ("first", 2)).status(),
         () => retire(sam, "first").status(),
       ),
     )
 
     expect [one, other, retired].sorted() == [200, 409, 409]
-    expect verdicts(crew)
+    expect verdicts(crew, "elm")
       == if other == 200 { ["conflicting", "accepted"] } else { ["accepted", "conflicting"] }
     expect verdicts(crew, "first")[0] == if retired == 200 { "retired" } else { "superseded" }
   })
@@ -1425,17 +1426,17 @@ test "whatever fails, a replacement leaves one of the two pipes, and a copy is r
   set_time_limit(5m)
   with_a_pipe((crew, reviewer) => {
     _ = upload(crew, "elm", [s1_at("98.51"), s1_at("98.51")])
-    expect verdicts(crew) == ["conflicting", "conflicting"]
+    expect verdicts(crew, "elm") == ["conflicting", "conflicting"]
     first = simulate(() => {
-      reply = replace_pipe(reviewer, ("elm", 2), ("first", 2))
+      reply = replace_pipe(reviewer, "elm", 2, ("first", 2))
       wait(1s)
       reply
     })
 
     network = accepted_rows(crew)
     expect network == ["elm/2"] or (network == ["first/2"] and first.end is not :status(200))
-    _ = replace_pipe(reviewer, ("elm", 2), ("first", 2))
-    expect becomes_true(15m, () => verdicts(crew) == ["accepted", "duplicate"])
+    _ = replace_pipe(reviewer, "elm", 2, ("first", 2))
+    expect becomes_true(15m, () => verdicts(crew, "elm") == ["accepted", "duplicate"])
     expect verdicts(crew, "first") == ["superseded"]
   })
 }
@@ -1460,9 +1461,9 @@ test "a whole survey replaces the pipes that have its ids" {
     expect crew.post("/uploads/again/replace", "").status() == 403
     expect reviewer.post("/uploads/oak/replace", "").status() == 404
     expect reviewer.post("/uploads/again/replace", "").body == `{"replaced":2,"left":1}`
-    expect crew.get(path_of("first")).json_at("replaced_by") == link(("again", 2))
-    expect crew.get(path_of("twin")).json_at("replaced_by") == link(("again", 3))
-    expect crew.get(path_of("again")).text_at("reviewed_by") == id_of_rae(reviewer)
+    expect segment(crew, "first").json_at("replaced_by") == link(("again", 2))
+    expect segment(crew, "twin").json_at("replaced_by") == link(("again", 3))
+    expect segment(crew, "again").text_at("reviewed_by") == id_of_rae(reviewer)
     expect conflicts(crew, "again", 4) == ["again/2", "again/3"]
     expect replace_upload(reviewer, "again") == (0, 1)
   })
@@ -1480,8 +1481,8 @@ test "a whole survey replaces only earlier pipes, and doesn't wait for the eleva
     set_peer("elevation", :ok)
     expect verdicts(crew, "fourth") == ["duplicate"] and conflicts(crew, "second") == ["third/2"]
     expect replace_upload(reviewer, "second") == (0, 1)
-    expect conflict_code(replace_pipe(reviewer, ("second", 2), ("first", 2))) == "no_conflict"
-    expect replace_pipe(reviewer, ("second", 2), ("third", 2)).status() == 200
+    expect conflict_code(replace_pipe(reviewer, "second", 2, ("first", 2))) == "no_conflict"
+    expect replace_pipe(reviewer, "second", 2, ("third", 2)).status() == 200
   })
 }
 
@@ -1512,9 +1513,9 @@ test "a whole survey passes over an id that two segments or two pipes share, eve
     _ = upload(crew, "elm", [s1_at("98.51"), s1_at("98.51", id: ""), ",50,0,98.5,0,0,98.2,200"])
     wait(2s)
     expect replace_upload(reviewer, "elm") == (0, 3)
-    expect reject(reviewer, 3).status() == 200
+    expect reject(reviewer, "elm", 3).status() == 200
     expect replace_upload(reviewer, "elm") == (1, 1)
-    expect crew.get(path_of("blank")).json_at("replaced_by") == link(("elm", 4))
+    expect segment(crew, "blank").json_at("replaced_by") == link(("elm", 4))
   })
 }
 
@@ -1538,10 +1539,10 @@ test "a whole survey leaves a pipe that it found unchanged, and its twin to a re
 test "a whole survey passes over its outdated segments, and has them checked again" {
   with_a_pipe((crew, reviewer) => {
     _ = upload(crew, "elm", [s1_past_b, s1_past_b.replace("S1", "S2")])
-    expect verdicts(crew) == ["conflicting", "conflicting"]
+    expect verdicts(crew, "elm") == ["conflicting", "conflicting"]
     register(reviewer, [("C", "50.4", "0")])
     expect replace_upload(reviewer, "elm") == (0, 2)
-    expect verdicts(crew) == ["accepted", "conflicting"]
+    expect verdicts(crew, "elm") == ["accepted", "conflicting"]
     expect conflicts(crew, "elm", 3) == ["elm/2"] and accepted_rows(crew) == ["elm/2", "first/2"]
   })
 }
@@ -1565,14 +1566,13 @@ test "when two copies of a survey are settled at once, one replaces the pipe" {
   })
 }
 
-// The manholes are A, and B at (100, 0). S1 runs from A to this invert at (50, 0), and the scene is
-// given the path of the manhole that it proposes there.
+// The manholes are A, and B at (100, 0). The upload `first` has a pipe from A to this invert at
+// (50, 0), and the scene is given the path of the manhole that it proposes there.
 fn with_a_proposal(invert: Str, scene: fn(TestClient, TestClient, Str)) {
   with_only_a((crew, reviewer) => {
     register(reviewer, [("B", "100", "0")])
     _ = upload(crew, "first", ["S1,0,0,98.5,50,0,{invert},200"])
-    id = crew.get(path_of("first")).text_at("downstream.proposed.0.id")
-    scene(crew, reviewer, "/manholes/{id}")
+    scene(crew, reviewer, proposal_of(crew, "first"))
   })
 }
 
@@ -1595,7 +1595,7 @@ test "a proposal is confirmed at a corrected position, and stays there" {
     expect confirmed.json_at("proposed_by") == link(("first", 2))
 
     expect verdicts(crew, "first") == ["accepted"]
-    pipe = crew.get(path_of("first"))
+    pipe = segment(crew, "first")
     expect position(pipe, "downstream.") == "50.000 0.000"
     expect pipe.json_at("downstream.manhole") == "\{\"id\":\"{id}\",\"x\":50.200,\"y\":0.100}"
 
@@ -1653,7 +1653,7 @@ test "each segment that waited for a proposal goes to its corrected position" {
     id = confirm_at(reviewer, proposal, "50.15").text_at("id")
     for (name, side) in [("first", "downstream"), ("next", "upstream")] {
       expect verdicts(crew, name) == ["accepted"]
-      pipe = crew.get(path_of(name))
+      pipe = segment(crew, name)
       expect pipe.text_at("{side}.manhole.id") == id
       expect position(pipe, "{side}.manhole.") == "50.150 0.000"
     }
@@ -1669,7 +1669,7 @@ test "a later survey snaps to the corrected position, and not to the proposed on
     expect crew.get("/manholes?status=proposed").int_at("manholes.size") == 0
 
     _ = upload(crew, "elm", [from_a_to("49.8", "0")])
-    expect verdicts(crew) == ["awaiting_manhole"]
+    expect verdicts(crew, "elm") == ["awaiting_manhole"]
   })
 }
 
@@ -1717,7 +1717,7 @@ test "it's the corrected position that has to be clear of other manholes" {
 
     id = confirm_at(reviewer, proposal, "49.899").text_at("id")
     expect verdicts(crew, "first") == ["accepted"]
-    expect crew.get(path_of("first")).text_at("downstream.manhole.id") == id
+    expect segment(crew, "first").text_at("downstream.manhole.id") == id
   })
 }
 
@@ -1737,9 +1737,9 @@ test "a manhole joins a tie that's near its corrected position" {
   with_only_a((crew, reviewer) => {
     register(reviewer, [("B", "50.3", "0.1"), ("C", "50.3", "-0.1")])
     _ = upload(crew, "elm", [from_a_to("50", "0"), from_a_to("49.4", "0.1", id: "S2")])
-    confirmed = confirm_at(reviewer, proposal_of(crew, 3), "49.7", "0.1")
-    expect verdicts(crew) == ["held", "accepted"]
-    expect tie_of(crew) == [confirmed.text_at("id"), "B", "C"].sorted()
+    confirmed = confirm_at(reviewer, proposal_of(crew, "elm", 3), "49.7", "0.1")
+    expect verdicts(crew, "elm") == ["held", "accepted"]
+    expect tie_of(crew, "elm") == [confirmed.text_at("id"), "B", "C"].sorted()
   })
 }
 
@@ -1750,7 +1750,7 @@ test "an end doesn't follow its manhole beyond the tolerance, and its crew is to
     id = confirm_at(reviewer, proposal, x).text_at("id")
     expect verdicts(crew, "first") == ["accepted"] and verdicts(crew, "next") == [verdict]
     if verdict == "manhole_moved" {
-      expect crew.get("/uploads/next/rejected.csv").body.contains(
+      expect sheet_of(crew, "next").contains(
         "manhole_moved,\"A reviewer confirmed the manhole {id} at (49.799, 0.000), "
           + "which is beyond the tolerance of the upstream end.\""
       )
@@ -1769,7 +1769,7 @@ test "a manhole can be corrected by up to 5 m" {
 
     expect confirm_at(reviewer, proposal, "53", "4").status() == 200
     expect verdicts(crew, "first") == ["manhole_moved"]
-    expect crew.get(path_of("first")).text_at("detail").ends_with("the downstream end.")
+    expect segment(crew, "first").text_at("detail").ends_with("the downstream end.")
     expect conflict_code(confirm_at(reviewer, proposal, "502")) == "decided"
   })
 }
@@ -1778,27 +1778,27 @@ test "a correction may go as far as the tolerance that's set now, if that's larg
   with_only_a((crew, reviewer) => {
     start(["SNAP_TOLERANCE=10"])
     _ = upload(crew, "elm", [s1_at("98.5")])
-    proposal = proposal_of(crew, 2)
+    proposal = proposal_of(crew, "elm", 2)
     refusal = confirm_at(reviewer, proposal, "60.001")
     expect conflict_code(refusal) == "too_far" and refusal.contains("at most 10.000 m")
     start(["SNAP_TOLERANCE=9.999"])
     expect conflict_code(confirm_at(reviewer, proposal, "60")) == "too_far"
     start(["SNAP_TOLERANCE=10"])
     expect confirm_at(reviewer, proposal, "60").status() == 200
-    expect verdicts(crew) == ["accepted"]
+    expect verdicts(crew, "elm") == ["accepted"]
   })
 }
 
 test "an end whose proposal is moved away takes another manhole in its reach" {
   with_only_a((crew, reviewer) => {
     _ = upload(crew, "elm", [from_a_to("50", "0"), from_a_to("50.4", "0"), from_a_to("50.8", "0")])
-    (moved, other) = (proposal_of(crew, 2), proposal_of(crew, 4))
+    (moved, other) = (proposal_of(crew, "elm", 2), proposal_of(crew, "elm", 4))
     _ = confirm_at(reviewer, moved, "49.6")
-    expect verdicts(crew) == ["accepted", "awaiting_manhole", "awaiting_manhole"]
+    expect verdicts(crew, "elm") == ["accepted", "awaiting_manhole", "awaiting_manhole"]
 
     (decision, verdict) = each(("confirm", "accepted"), ("reject", "manhole_rejected"))
     _ = reviewer.post("{other}/{decision}", "")
-    expect verdicts(crew)[1] == verdict
+    expect verdicts(crew, "elm")[1] == verdict
   })
 }
 
@@ -1816,7 +1816,7 @@ test "when two reviewers correct a proposal at once, one does, and the pipe foll
     (winner, loser) = if one.status() == 200 { (one, other) } else { (other, one) }
     expect conflict_code(loser) == "decided" and crew.get(proposal).body == winner.body
     expect verdicts(crew, "first") == ["accepted"]
-    expect position(crew.get(path_of("first")), "downstream.manhole.") == position(winner)
+    expect position(segment(crew, "first"), "downstream.manhole.") == position(winner)
   })
 }
 
@@ -1846,13 +1846,13 @@ fn verdicts_on(crew: TestClient, id: Str, file: Str) -> List<Text> {
 
 test "a row that a reviewer rejected stays out until the crew clears its reason" {
   with_a_proposal("98.2", (crew, reviewer, proposal) => {
-    _ = reviewer.post("{path_of("first")}/reject", `{"note":"a private drain"}`)
+    _ = reject(reviewer, "first", note: "a private drain")
     (decision, afresh) = each(("confirm", "accepted"), ("reject", "awaiting_manhole"))
     expect reviewer.post("{proposal}/{decision}", "").status() == 200
 
     expect verdicts_on(crew, "again", sheet_of(crew, "first")) == ["resent"]
     expect verdicts_on(crew, "third", sheet_of(crew, "again")) == ["resent"]
-    expect crew.get(path_of("third")).text_at("detail").contains("Clear its reason cell")
+    expect segment(crew, "third").text_at("detail").contains("Clear its reason cell")
     expect crew.get("/manholes?status=proposed").int_at("manholes.size") == 0
 
     cleared = sheet_of(crew, "third").replace(",resent,", ",,")
@@ -1902,8 +1902,8 @@ fn with_every_decision(scene: fn(TestClient, [(Text, Text)])) {
     _ = verdicts_on(crew, "new", rivals)
     _ = upload(crew, "elm", [c_to_new, from_a_to("20", "0"), a_to_tie, a_to_tie])
     scene(reviewer, [
-      ("{proposal_of(crew, 2)}/confirm", ""),
-      ("{proposal_of(crew, 3)}/reject", ""),
+      ("{proposal_of(crew, "elm", 2)}/confirm", ""),
+      ("{proposal_of(crew, "elm", 3)}/reject", ""),
       ("{path_of("elm", 4)}/resolve", `{"downstream":"B2"}`),
       ("{path_of("elm", 5)}/reject", `{"note":"no"}`),
       ("/uploads/new/replace", ""),
@@ -1992,12 +1992,12 @@ test "a sheet can be sent back, whatever line breaks and commas went into it" {
     rows = [c_to_new, "\"{odd}\",0,0,97,50,0,98,200", "\"S\n3\",0,0,98,0,50,98,200"]
     file = survey(rows).replace("_mm\n", "_mm{commas}\n").replace("200\n", "200{commas}\n")
     expect verdicts_on(crew, "elm", file) == ["awaiting_manhole", "uphill", "too_flat"]
-    expect reject(reviewer, 2, note: odd).text_at("detail") == odd
+    expect reject(reviewer, "elm", 2, note: odd).text_at("detail") == odd
 
     sheet = sheet_of(crew, "elm")
     expect sheet.contains("by_reviewer,\"one two{commas}\"")
     expect verdicts_on(crew, "again", sheet) == ["resent", "uphill", "too_flat"]
-    expect crew.get(path_of("again", 4)).text_at("id") == "S\n3"
+    expect segment(crew, "again", 4).text_at("id") == "S\n3"
   })
 }
 
@@ -2016,13 +2016,11 @@ fn set_up_team(name: Str) -> Customer {
   ends = ["50", "50.3", "50.3", "50.3", "100", "150", "200", "250", "far"]
   rows = ends.map(x => "{name},0,{y},98,{x},{y},97,200")
   _ = upload(crew, name, rows.map(row => row[..]))
-  path = "/uploads/{name}/segments"
-  _ = reviewer.post("{path}/3/resolve", json.object().put("downstream", "{name}-B").finish())
-  _ = reviewer.post("{path}/4/reject", `{"note":"Survey it again."}`)
+  _ = resolve(reviewer, name, 3, json.object().put("downstream", "{name}-B").finish())
+  _ = reject(reviewer, name, 4)
   correction = "\{\"x\":250.2,\"y\":{y}}"
   for (row, decision, body) in [(6, "confirm", ""), (7, "reject", ""), (9, "confirm", correction)] {
-    proposal = crew.get("{path}/{row}").text_at("downstream.proposed.0.id")
-    _ = reviewer.post("/manholes/{proposal}/{decision}", body)
+    _ = reviewer.post("{proposal_of(crew, name, row)}/{decision}", body)
   }
 
   // The first row's pipe is surveyed again under several names, so that each decision is made.
@@ -2032,7 +2030,7 @@ fn set_up_team(name: Str) -> Customer {
   _ = upload(crew, again, resurveyed.map(row => row[..]))
   wait(1s)
   _ = replace_upload(reviewer, again)
-  _ = replace_pipe(reviewer, (again, 3), (again, 2))
+  _ = replace_pipe(reviewer, again, 3, (again, 2))
   _ = keep_both(reviewer, again, 4)
   _ = retire(reviewer, again, 3)
 
@@ -2272,8 +2270,7 @@ fn send_to_both(client: TestClient, edit plain: Model, file: Str, lines: [Line])
 }
 
 fn refuse_in_both(client: TestClient, edit entry: Entry) {
-  path = "/uploads/{entry.upload}/segments/{entry.row}/reject"
-  reply = client.post(path, `{"note":"Survey it again."}`)
+  reply = reject(client, entry.upload, entry.row, note: "Survey it again.")
   if entry.is_waiting() {
     expect reply.status() == 200
     entry.verdict = :rejected("by_reviewer", "Survey it again.")
@@ -2313,7 +2310,7 @@ fn replace_in_both(client: TestClient, edit plain: Model, index: Int, pick: u8) 
   former = picked(if is_aimed { plain.conflicts_of(entry) } else { copy plain.entries }, pick)
     else panic("a conflicting entry has a conflict")
   rival = plain.entries.find(former) else panic("it was picked from there")
-  reply = replace_pipe(client, entry.key(), former.key())
+  reply = replace_pipe(client, entry.upload, entry.row, former.key())
   expect_answer(reply, plain.replace_pipe(index, rival))
 }
 
@@ -2367,8 +2364,7 @@ fn act_on_both(client: TestClient, edit plain: Model, action: Action) {
       side = picked([0, 1].filter(side => entry.ends[side].is_tied()), pick / 4) else return
       hole = picked(entry.ends[side].holes, pick / 8) else return
       choice = json.object().put(model.sides[side], hole.id).finish()
-      expect client.post("/uploads/{entry.upload}/segments/{entry.row}/resolve", choice).status()
-        == 200
+      expect resolve(client, entry.upload, entry.row, choice).status() == 200
       entry.choose(side, hole)
     }
     :refuse_waiting(pick) => {
