@@ -8,12 +8,21 @@ import server/fakes
 import server/request_search
 import server/rules
 import server/scenarios {
-  FakeResponse, PeerRequest, PeerResponse, Peers, becomes_true, checkpoint, peer_address, set_peer,
-  Reply, TestClient, anonymous, as_user, kill, power_loss, start, wait,
+  PeerResponse, Peers, Reply, TestClient, anonymous, becomes_true, checkpoint, kill, peer_address,
+  power_loss, set_peer, start, wait,
 }
 import ./geometry { Meters, Point }
 import ./model { Bore, Entry, Hole, Line, Model, Sketch, Spot, model_settings }
-import ./scenes/terrain { Failure, MaxPoints, Terrain, sloping }
+import ./scenes/helpers/api {
+  NewManhole, accepted_rows, confirm_at, conflict_code, conflicts, hire, keep_both, link, log_in,
+  path_of, post_manholes, proposal_of, register, reject, replace_pipe, replace_upload, resolve,
+  retire, rows_in, segment, sheet_of, statuses, survey, tie_of, upload, verdicts, verdicts_on,
+}
+import ./scenes/helpers/city {
+  a_to_b, a_to_north, a_to_tie, beside_b, c_to_new, expect_pipe_from_a, far_north, from_a_to,
+  id_of_rae, on_the_street, s1_at, s1_past_b, street, with_a_pipe, with_a_proposal, with_only_a,
+}
+import ./scenes/helpers/terrain { Failure, MaxPoints, Terrain, sloping }
 
 with scenarios, Peers = Terrain { height_at: sloping }
 
@@ -21,47 +30,9 @@ fn usual_settings() -> List<Text> {
   ["ADMIN_NAME=admin", "ADMIN_PASSWORD=admin password", "ELEVATION_URL={peer_address("elevation")}"]
 }
 
-fn with_server(scene: fn()) {
+pub fn with_server(scene: fn()) {
   scenarios.run(main, settings: usual_settings().map(it => it[..]), scene)
 }
-
-fn log_in(name: Str) -> TestClient {
-  as_user(name)
-    .with_login(anonymous().post("/login", "name={name}&password={name}+password", :form))
-}
-
-// Has the admin add an account, and logs in to it.
-fn hire(name: Str, role: Str) -> TestClient {
-  account = json.object().put("name", name).put("password", "{name} password").put("role", role)
-  expect log_in("admin").post("/members", account.finish()).status() == 201
-  log_in(name)
-}
-
-// An id, and then an x and a y as they're written in JSON.
-type NewManhole = (Text, Text, Text)
-
-fn post_manholes(client: TestClient, manholes: [NewManhole]) -> Reply {
-  items = manholes.map(((id, x, y)) => "\{\"id\":{json.quote(id)},\"x\":{x},\"y\":{y}}")
-  client.post("/manholes", "\{\"manholes\":[{items.join(",")}]}")
-}
-
-fn register(reviewer: TestClient, manholes: [NewManhole]) {
-  expect post_manholes(reviewer, manholes).status() == 200
-}
-
-// Three manholes along a street, 50 m apart.
-const street: List<NewManhole> = [("A", "0", "0"), ("B", "50", "0"), ("C", "100", "0")]
-
-fn survey(rows: [Str]) -> Text {
-  "id,upstream_x,upstream_y,upstream_invert,downstream_x,downstream_y,downstream_invert,"
-    + "diameter_mm\n{rows.join("\n")}\n"
-}
-
-fn upload(crew: TestClient, id: Str, rows: [Str]) -> Reply {
-  crew.put("/uploads/{id}", survey(rows), :text)
-}
-
-const a_to_b = "S1,0.1,0.2,98.5,49.9,0,98.2,200"
 
 test "manholes are registered once, and survive a crash" {
   with_server(() => {
@@ -162,21 +133,6 @@ test "manholes can be listed and looked up" {
   })
 }
 
-// Starts the server with the street's manholes, and gives the scene a crew and a reviewer.
-fn on_the_street(scene: fn(TestClient, TestClient)) {
-  with_server(() => {
-    (crew, reviewer) = (hire("cy", "crew"), hire("rae", "reviewer"))
-    register(reviewer, street)
-    scene(crew, reviewer)
-  })
-}
-
-fn segment(client: TestClient, id: Str, row: Int = 2) -> Reply { client.get(path_of(id, row)) }
-
-// This is 0.6 m from B, so an endpoint at (50, 0.3) is as close to one as to the other.
-const beside_b: NewManhole = ("B2", "50", "0.6")
-const a_to_tie = "S2,0,0,98.5,50,0.3,98.2,200"
-
 test "each row is snapped, held, left for a new manhole or rejected" {
   on_the_street((crew, reviewer) => {
     register(reviewer, [beside_b])
@@ -217,19 +173,6 @@ test "ends that meet share a proposal, but an existing manhole comes first" {
     expect segment(crew, "elm", 4).text_at("upstream.manhole.id") == "B"
   })
 }
-
-// Waits for the background checks, and returns each row's status, or its reason if it's rejected.
-fn verdicts(client: TestClient, id: Str) -> List<Text> {
-  wait(2s)
-  all = client.get("/uploads/{id}/segments?limit=1000")
-  List.filled_by(all.int_at("segments.size"), index => {
-    status = all.text_at("segments.{index}.status")
-    if status == "rejected" { all.text_at("segments.{index}.reason") } else { status }
-  })
-}
-
-const far_north: NewManhole = ("N", "0", "1001")
-const a_to_north = "S8,0,0,99,0,1001,90,200"
 
 test "a snapped segment is checked against the ground at its own manholes" {
   on_the_street((crew, reviewer) => {
@@ -459,13 +402,6 @@ test "the standards come from settings, as they were at the upload" {
   })
 }
 
-// The path of the proposal that a row's downstream end is waiting for.
-fn proposal_of(client: TestClient, id: Str, row: Int = 2) -> Text {
-  "/manholes/{segment(client, id, row).text_at("downstream.proposed.0.id")}"
-}
-
-const c_to_new = "S3,100,0,98,150,0,97,200"
-
 test "a confirmed manhole lets its segments be checked, and a rejected one rejects them" {
   on_the_street((crew, reviewer) => {
     _ = upload(crew, "elm", [c_to_new, "S4,150.2,0,97,200,0,96,200", "S5,0,0,98,150,0.1,97.9,200"])
@@ -497,29 +433,6 @@ test "a rejected proposal gives way to a manhole that was registered meanwhile" 
     expect verdicts(crew, "elm") == ["accepted"]
     expect segment(crew, "elm", 2).text_at("downstream.manhole.id") == "D"
   })
-}
-
-// Like `on_the_street`, but the only manhole is A.
-fn with_only_a(scene: fn(TestClient, TestClient)) {
-  with_server(() => {
-    (crew, reviewer) = (hire("cy", "crew"), hire("rae", "reviewer"))
-    register(reviewer, [("A", "0", "0")])
-    scene(crew, reviewer)
-  })
-}
-
-fn from_a_to(x: Str, y: Str, id: Str = "S1") -> Text { "{id},0,0,98.5,{x},{y},98.2,200" }
-
-fn expect_pipe_from_a(client: TestClient, id: Str, row: Int, to: Str) {
-  shown = segment(client, id, row)
-  expect shown.text_at("status") == "accepted"
-  expect shown.text_at("upstream.manhole.id") == "A"
-  expect shown.text_at("downstream.manhole.id") == to
-}
-
-fn conflict_code(reply: Reply) -> Text {
-  expect reply.status() == 409
-  reply.text_at("error")
 }
 
 test "a proposal beside a manhole that was registered since can only be rejected" {
@@ -628,10 +541,6 @@ test "when two reviewers disagree at once, one decides, and the segment follows"
   })
 }
 
-fn resolve(client: TestClient, id: Str, row: Int, choices: Str) -> Reply {
-  client.post("{path_of(id, row)}/resolve", choices)
-}
-
 test "a held segment waits for a reviewer's choice, and is then checked like any other" {
   on_the_street((crew, reviewer) => {
     register(reviewer, [beside_b])
@@ -689,14 +598,6 @@ fn with_a_tie(scene: fn(TestClient, TestClient)) {
     expect upload(crew, "elm", [from_a_to("50", "0")]).int_at("counts.held") == 1
     scene(crew, reviewer)
   })
-}
-
-// The ids in the tie at the first row's downstream end, in order.
-fn tie_of(client: TestClient, id: Str) -> List<Text> {
-  shown = segment(client, id)
-  expect shown.text_at("status") == "held"
-  size = shown.int_at("downstream.tied.size")
-  List.filled_by(size, index => shown.text_at("downstream.tied.{index}.id")).sorted()
 }
 
 test "a later manhole that's just as close joins a tie, and can be chosen" {
@@ -819,10 +720,6 @@ test "a survey that meets a tie just as it grows lists the whole of it" {
 
     expect tie_of(crew, "elm") == ["B", "C", "D", "E"]
   })
-}
-
-fn reject(client: TestClient, id: Str, row: Int = 2, note: Str = "Survey it again.") -> Reply {
-  client.post("{path_of(id, row)}/reject", json.object().put("note", note).finish())
 }
 
 test "a reviewer can reject a held segment" {
@@ -1097,37 +994,6 @@ test "whatever fails, a tie takes in a manhole that was registered" {
   })
 }
 
-// S1 runs from A to B. `top` is its upstream invert.
-fn s1_at(top: Str, id: Str = "S1") -> Text { "{id},0,0,{top},50,0,98.2,200" }
-
-// The manholes are A and B, and the upload `first` has an accepted pipe between them.
-fn with_a_pipe(scene: fn(TestClient, TestClient)) {
-  with_only_a((crew, reviewer) => {
-    register(reviewer, [("B", "50", "0")])
-    _ = upload(crew, "first", [s1_at("98.5")])
-    expect verdicts(crew, "first") == ["accepted"]
-    scene(crew, reviewer)
-  })
-}
-
-// Row 2 is the first after the header.
-fn path_of(id: Str, row: Int = 2) -> Text { "/uploads/{id}/segments/{row}" }
-
-// The segments that a reply lists in this field, each as UPLOAD/ROW.
-fn rows_in(reply: Reply, field: Str) -> List<Text> {
-  List.filled_by(reply.int_at("{field}.size"), index => {
-    "{reply.text_at("{field}.{index}.upload")}/{reply.int_at("{field}.{index}.row")}"
-  })
-}
-
-fn accepted_rows(client: TestClient) -> List<Text> {
-  rows_in(client.get("/segments?status=accepted"), "segments")
-}
-
-fn conflicts(client: TestClient, id: Str, row: Int = 2) -> List<Text> {
-  rows_in(segment(client, id, row), "conflicts")
-}
-
 test "a second survey of a pipe waits, and shows its ground and the pipe that's there" {
   with_a_pipe((crew, _) => {
     _ = upload(crew, "again", [s1_at("98.51")])
@@ -1171,17 +1037,6 @@ test "of two crews' pipes that reach unjoined manholes together, one is accepted
 
     expect (verdicts(cy, "elm") + verdicts(cy, "oak")).sorted() == ["accepted", "conflicting"]
   })
-}
-
-fn retire(client: TestClient, id: Str, row: Int = 2, note: Str = "dug up") -> Reply {
-  client.post("{path_of(id, row)}/retire", json.object().put("note", note).finish())
-}
-
-// The id of the reviewer that `with_only_a` hires.
-fn id_of_rae(reviewer: TestClient) -> Text {
-  everyone = reviewer.get("/members")
-  expect everyone.text_at("members.2.name") == "rae"
-  everyone.text_at("members.2.id")
 }
 
 test "a retired pipe keeps its record, and its rival goes on, even after a restart" {
@@ -1229,9 +1084,6 @@ test "when a pipe is retired in an outage, just one of its rivals takes its plac
   })
 }
 
-// Its downstream end is 0.3 m east of B.
-const s1_past_b = "S1,0,0,98.51,50.3,0,98.2,200"
-
 test "a segment whose conflict is retired is snapped again before it's accepted" {
   with_a_pipe((crew, reviewer) => {
     _ = upload(crew, "elm", [s1_past_b])
@@ -1258,10 +1110,6 @@ test "whatever fails, a retired pipe's rival goes on" {
     expect again == 409 or (again == 200 and first.end is not :status(200))
     expect becomes_true(15m, () => accepted_rows(crew) == ["again/2"])
   })
-}
-
-fn keep_both(client: TestClient, id: Str, row: Int = 2) -> Reply {
-  client.post("{path_of(id, row)}/keep-both", "")
 }
 
 test "a reviewer can keep twin pipes, even in an outage, and a copy of the twin is a duplicate" {
@@ -1319,14 +1167,6 @@ test "when two reviewers keep two copies of a twin at once, one is kept" {
     expect conflict_code(if one.status() == 200 { other } else { one }) == "no_conflict"
     expect verdicts(crew, "elm").sorted() == ["accepted", "duplicate"]
   })
-}
-
-fn link(key: (Text, Int)) -> Text {
-  json.object().put("upload", key.0).put("row", key.1).finish()
-}
-
-fn replace_pipe(client: TestClient, id: Str, row: Int, rival: (Text, Int)) -> Reply {
-  client.post("{path_of(id, row)}/replace", link(rival))
 }
 
 test "a new survey replaces a pipe, whose record is kept" {
@@ -1439,12 +1279,6 @@ test "whatever fails, a replacement leaves one of the two pipes, and a copy is r
     expect becomes_true(15m, () => verdicts(crew, "elm") == ["accepted", "duplicate"])
     expect verdicts(crew, "first") == ["superseded"]
   })
-}
-
-// Returns how many were replaced, and how many were left.
-fn replace_upload(client: TestClient, id: Str) -> (Int, Int) {
-  reply = client.post("/uploads/{id}/replace", "")
-  (reply.int_at("replaced"), reply.int_at("left"))
 }
 
 test "a whole survey replaces the pipes that have its ids" {
@@ -1564,20 +1398,6 @@ test "when two copies of a survey are settled at once, one replaces the pipe" {
     expect accepted_rows(crew) == [if elm == 1 { "elm/2" } else { "oak/2" }]
     expect verdicts(crew, if elm == 1 { "oak" } else { "elm" }) == ["duplicate"]
   })
-}
-
-// The manholes are A, and B at (100, 0). The upload `first` has a pipe from A to this invert at
-// (50, 0), and the scene is given the path of the manhole that it proposes there.
-fn with_a_proposal(invert: Str, scene: fn(TestClient, TestClient, Str)) {
-  with_only_a((crew, reviewer) => {
-    register(reviewer, [("B", "100", "0")])
-    _ = upload(crew, "first", ["S1,0,0,98.5,50,0,{invert},200"])
-    scene(crew, reviewer, proposal_of(crew, "first"))
-  })
-}
-
-fn confirm_at(client: TestClient, proposal: Str, x: Str, y: Str = "0") -> Reply {
-  client.post("{proposal}/confirm", "\{\"x\":{x},\"y\":{y}}")
 }
 
 // The x and y of a reply, or of the field that has this prefix.
@@ -1834,14 +1654,6 @@ test "whatever fails, a corrected manhole's segments are checked where it is" {
     expect becomes_true(15m, () => accepted_rows(crew) == ["first/2"])
     expect position(crew.get(proposal), "proposed_at.") == "50.000 0.000"
   })
-}
-
-fn sheet_of(client: TestClient, id: Str) -> Text { client.get("/uploads/{id}/rejected.csv").body }
-
-// Uploads a file, and returns what becomes of its rows.
-fn verdicts_on(crew: TestClient, id: Str, file: Str) -> List<Text> {
-  expect crew.put("/uploads/{id}", file, :text).status() == 201
-  verdicts(crew, id)
 }
 
 test "a row that a reviewer rejected stays out until the crew clears its reason" {
@@ -2186,12 +1998,6 @@ fn conflict_of(entry: Entry) -> SeenConflict {
     downstream_invert: in_meters(sketch.top - sketch.fall),
   }
 }
-
-// Every status but `rejected`.
-const statuses: List<Text> = [
-  "held", "awaiting_manhole", "awaiting_elevation", "conflicting", "accepted", "superseded",
-  "retired",
-]
 
 fn expect_agreement(client: TestClient, plain: Model) {
   for status in ["existing", "proposed", "rejected"] {

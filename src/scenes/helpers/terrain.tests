@@ -1,7 +1,7 @@
 // A fake of the city's elevation service.
 import json { Json }
 import server/scenarios { FakeResponse, PeerRequest, Peers }
-import ../geometry { Point }
+import ../../geometry { Point }
 
 // It fails the whole of a call that has too many points, or any that's in its gap.
 pub shared type Terrain {
