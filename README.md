@@ -149,4 +149,4 @@ The proofs trust the program's own record of what's queued, and say nothing abou
 
 **Checked on every change:** no pipe is a duplicate, an upload has a segment for each row that was read and never gains another, and an account stays within its quota of segments.
 
-**Also only tested:** that a reviewer's request makes the decision that it asks for, or none if it has a query or a body that isn't read, and that an `outdated` segment is queued for a check; the replies and downloads, and that an unchanged sheet lets in no row that was rejected by a reviewer or as a duplicate; the other roles' limits; and that files and waiting segments survive crashes, races and outages. The whole server is compared with a plain model (src/model.tests) through uploads, registrations, reviews, corrections, replacements and crashes. test/largest.py sends the largest inputs to the built server, and the densest at tolerances from 0 to 100 m.
+**Also only tested:** that a reviewer's request makes the decision that it asks for, or none if it has a query or a body that isn't read, and that an `outdated` segment is queued for a check; the replies and downloads, and that an unchanged sheet lets in no row that was rejected by a reviewer or as a duplicate; the other roles' limits; and that files and waiting segments survive crashes, races and outages. The whole server is compared with a plain model (src/model/model.tests) through uploads, registrations, reviews, corrections, replacements and crashes. test/largest.py sends the largest inputs to the built server, and the densest at tolerances from 0 to 100 m.

@@ -1,5 +1,5 @@
 // A slow, plain version of the service, written from SPEC.md and NOTES.md. It uses none of the
-// service's code. main.tests takes the same steps on both, and compares them after each.
+// service's code. runs.tests takes the same steps on both, and compares them after each.
 
 // The map is so small that ties and near misses are common. Everything is counted in steps of
 // 0.25 m, so the tolerance is two steps, and the cover is one.
