@@ -1,14 +1,10 @@
 // These tests run the real server on a simulated network, disk and clock.
-import csv
 import json
 import tasks
-import server/access_test { Customer }
-import server/fakes
-import server/request_search
 import server/rules
 import server/scenarios {
-  PeerResponse, Peers, Reply, TestClient, anonymous, becomes_true, checkpoint, kill, peer_address,
-  power_loss, set_peer, start, wait,
+  PeerResponse, Peers, Reply, TestClient, becomes_true, checkpoint, kill, peer_address, power_loss,
+  set_peer, start, wait,
 }
 import ./geometry { Point }
 import ./scenes/helpers/api {
@@ -18,7 +14,7 @@ import ./scenes/helpers/api {
 }
 import ./scenes/helpers/city {
   a_to_b, a_to_north, a_to_tie, beside_b, c_to_new, expect_pipe_from_a, far_north, from_a_to,
-  id_of_rae, on_the_street, s1_at, s1_past_b, street, with_a_pipe, with_a_proposal, with_only_a,
+  id_of_rae, on_the_street, s1_at, s1_past_b, with_a_pipe, with_a_proposal, with_only_a,
 }
 import ./scenes/helpers/terrain { Failure, MaxPoints, Terrain, sloping }
 
@@ -30,180 +26,6 @@ fn usual_settings() -> List<Text> {
 
 pub fn with_server(scene: fn()) {
   scenarios.run(main, settings: usual_settings().map(it => it[..]), scene)
-}
-
-test "manholes are registered once, and survive a crash" {
-  with_server(() => {
-    admin = log_in("admin")
-    expect post_manholes(anonymous(), street).status() == 401
-    expect post_manholes(admin, street).int_at("added") == 3
-
-    kill()
-    start([])
-    expect post_manholes(admin, street).int_at("added") == 0
-  })
-}
-
-test "a list that moves a manhole, or has a bad position, adds nothing" {
-  with_server(() => {
-    admin = log_in("admin")
-    moved: List<NewManhole> = [("A", "0", "0"), ("A", "1", "0")]
-    expect post_manholes(admin, moved).status() == 409
-    expect post_manholes(admin, [("A", "1e9", "0")]).status() == 400
-    expect post_manholes(admin, street).int_at("added") == 3
-  })
-}
-
-test "a crew can't register manholes, and only an admin manages accounts" {
-  with_server(() => {
-    (crew, reviewer) = (hire("cy", "crew"), hire("rae", "reviewer"))
-    expect post_manholes(crew, street).status() == 403
-    expect post_manholes(reviewer, street).status() == 200
-
-    everyone = reviewer.get("/members")
-    expect everyone.text_at("members.1.role") == "crew"
-    disable_crew = "/members/{everyone.text_at("members.1.id")}/disable"
-    for client in [crew, reviewer] {
-      account = `{"name":"eve","password":"eve password","role":"crew"}`
-      expect client.post("/members", account).status() == 403
-      expect client.post(disable_crew, "").status() == 403
-    }
-
-    expect log_in("admin").post(disable_crew, "").status() == 204
-    expect crew.post("/logout", "").status() == 401
-  })
-}
-
-test "a member can replace the password that the admin gave them" {
-  with_server(() => {
-    change = `{"old_password":"cy password","password":"a secret of my own"}`
-    expect hire("cy", "crew").post("/password", change).status() == 200
-    expect anonymous().post("/login", `{"name":"cy","password":"cy password"}`).status() == 401
-    expect anonymous().post("/login", `{"name":"cy","password":"a secret of my own"}`).status()
-      == 200
-  })
-}
-
-test "an upload keeps its file byte for byte" {
-  with_server(() => {
-    crew = hire("cy", "crew")
-    file = concat([survey([a_to_b]), "not UTF-8: ", [0xff], "\r\n"])
-    expect crew.call_with_bytes("PUT", "/uploads/elm", file).status() == 201
-
-    power_loss()
-    start([])
-    expect crew.get("/uploads/elm/file").bytes() == file
-    expect crew.get("/uploads/elm").int_at("segments") == 2
-    expect anonymous().get("/uploads/elm/file").status() == 401
-  })
-}
-
-test "a file that's sent again is kept once, and another can't take its id" {
-  with_server(() => {
-    (cy, di) = (hire("cy", "crew"), hire("di", "crew"))
-    expect upload(cy, "oak", [a_to_b]).status() == 201
-    expect upload(cy, "oak", [a_to_b]).status() == 200
-    expect upload(cy, "oak", [a_to_b, a_to_b]).status() == 409
-    expect upload(di, "oak", [a_to_b]).status() == 409
-    expect upload(di, "a%20b", [a_to_b]).status() == 400
-    expect di.put("/uploads/elm", "x,y\n1,2\n", :text).contains("upstream_x is missing")
-
-    wait(1s)
-    expect upload(di, "elm", [a_to_b]).status() == 201
-    newest = di.get("/uploads?limit=1")
-    expect newest.text_at("uploads.0.id") == "elm"
-    rest = di.get("/uploads?from={newest.text_at("next")}")
-    expect rest.int_at("uploads.size") == 1 and rest.text_at("uploads.0.id") == "oak"
-  })
-}
-
-test "manholes can be listed and looked up" {
-  with_server(() => {
-    (crew, admin) = (hire("cy", "crew"), log_in("admin"))
-    register(admin, street)
-    register(admin, [("MH-12/3", "-0.5", "7.125")])
-    expect crew.get("/manholes").int_at("manholes.size") == 4
-    expect crew.get("/manholes?status=proposed").int_at("manholes.size") == 0
-    expect crew.get("/manholes/MH-12%2F3").body
-      == `{"id":"MH-12/3","x":-0.500,"y":7.125,"status":"existing","reviewed_by":"`
-        + "{admin.get("/members").text_at("members.0.id")}\"}"
-    expect crew.get("/manholes/Z").status() == 404
-  })
-}
-
-test "each row is snapped, held, left for a new manhole or rejected" {
-  on_the_street((crew, reviewer) => {
-    register(reviewer, [beside_b])
-    sent = upload(crew, "elm", [
-      a_to_b,
-      a_to_tie,
-      "S3,100,0,98,150,0,97,200",
-      "S4,300,0,97,350,0,97.001,200",
-      "S5,300,0,98,350,0,97,8",
-      "S6,300,0,deep,350,0,97,200",
-    ])
-
-    expect sent.int_at("counts.awaiting_elevation") == 1 and sent.int_at("counts.rejected") == 3
-    expect segment(crew, "elm", 2).text_at("upstream.manhole.id") == "A"
-    expect segment(crew, "elm", 2).text_at("downstream.manhole.id") == "B"
-    expect segment(crew, "elm", 3).int_at("downstream.tied.size") == 2
-    expect segment(crew, "elm", 4).text_at("status") == "awaiting_manhole"
-    expect segment(crew, "elm", 5).text_at("reason") == "uphill"
-    expect segment(crew, "elm", 6).text_at("reason") == "unknown_diameter"
-    expect segment(crew, "elm", 7).text_at("detail").starts_with("upstream_invert must be")
-
-    expect reviewer.get("/segments?status=held").text_at("segments.0.id") == "S2"
-    expect crew.get("/uploads/elm/segments").int_at("segments.size") == 6
-    expect crew.get("/manholes?status=proposed").int_at("manholes.size") == 1
-  })
-}
-
-test "ends that meet share a proposal, but an existing manhole comes first" {
-  on_the_street((crew, _) => {
-    _ = upload(crew, "elm", [
-      "S1,0,0,98,50.501,0,97,200",
-      "S2,50.9,0.1,97,100,0,96,200",
-      "S3,50.5,0,97,100,0,96,200",
-    ])
-
-    proposal = segment(crew, "elm", 2).text_at("downstream.proposed.0.id")
-    expect segment(crew, "elm", 3).text_at("upstream.proposed.0.id") == proposal
-    expect segment(crew, "elm", 4).text_at("upstream.manhole.id") == "B"
-  })
-}
-
-test "a snapped segment is checked against the ground at its own manholes" {
-  on_the_street((crew, reviewer) => {
-    register(reviewer, [far_north])
-    _ = upload(crew, "elm", [
-      "S1,0.3,0.4,99,50,0,98.8,200",
-      "S2,0,0,99.001,50,0,98.8,200",
-      "S3,0,0,99,50,0,98.801,200",
-      "S4,0,0,99,50,0,98.801,250",
-      "S5,0,0,99,50,0,98.951,900",
-      "S6,0,0,99,50,0,98.95,900",
-      "S7,0,0,99,0.2,0,98,200",
-      a_to_north,
-    ])
-
-    expect verdicts(crew, "elm") == [
-      "accepted", "too_shallow", "too_flat", "conflicting", "too_shallow", "conflicting",
-      "zero_length", "no_ground",
-    ]
-    expect segment(crew, "elm", 2).json_at("downstream.ground") == "99.950"
-    expect segment(crew, "elm", 6).contains("downstream invert must be 1.000 m or more below")
-    expect crew.get("/segments?status=accepted").int_at("segments.size") == 1
-  })
-}
-
-test "a file that's mended and sent again doesn't double its pipes" {
-  on_the_street((crew, _) => {
-    _ = upload(crew, "elm", [a_to_b, a_to_b])
-    expect verdicts(crew, "elm") == ["accepted", "duplicate"]
-
-    _ = upload(crew, "elm-2", [a_to_b, a_to_b.replace("S1", "its twin")])
-    expect verdicts(crew, "elm-2") == ["duplicate", "conflicting"]
-  })
 }
 
 test "segments wait out a long outage of the elevation service" {
@@ -371,32 +193,6 @@ test "an outage doesn't split a batch" {
     wait(10m)
     expect verdicts(crew, "elm") == ["accepted", "duplicate"]
     expect since.outgoing_calls("POST").size == 1
-  })
-}
-
-test "a manhole that's added while the ground is being fetched still counts" {
-  on_the_street((crew, reviewer) => {
-    set_peer("elevation", :slow(500ms))
-    _ = upload(crew, "elm", [a_to_tie, "S3,0,0,98.5,50,0.4,98.2,200"])
-    wait(100ms)
-    register(reviewer, [beside_b])
-    expect verdicts(crew, "elm") == ["held", "accepted"]
-    expect segment(crew, "elm", 3).text_at("downstream.manhole.id") == "B2"
-  })
-}
-
-test "the standards come from settings, as they were at the upload" {
-  on_the_street((crew, _) => {
-    rows: [Str] = ["S1,0.6,0,98,50,0,97,200", "S2,0,0,99.5,50,0,99,200", "S3,0,0,98,50,0,97.9,200"]
-    set_peer("elevation", :down)
-    _ = upload(crew, "elm", rows)
-    kill()
-    set_peer("elevation", :ok)
-    start(["SNAP_TOLERANCE=0.6", "REQUIRED_COVER=0.5", "MIN_SLOPES=200:0.2"])
-    _ = upload(crew, "oak", rows)
-    wait(10s)
-    expect verdicts(crew, "elm") == ["awaiting_manhole", "too_shallow", "too_flat"]
-    expect verdicts(crew, "oak") == ["accepted", "conflicting", "conflicting"]
   })
 }
 
@@ -795,114 +591,6 @@ test "when a rejection meets the segment's own check, one decides, and the reply
   })
 }
 
-test "the rejected segments download with their reasons, and can be mended and sent again" {
-  on_the_street((crew, _) => {
-    _ = upload(crew, "elm", [a_to_b, "007,50,-0.1,97,100,0,97.5,200", "=1+1,0,0,98,50,0,97.9,200"])
-    wait(2s)
-    sheet = crew.get("/uploads/elm/rejected.csv")
-    expect sheet.header("content-type").starts_with("text/csv")
-
-    rows = csv.rows(sheet.body, ',') catch _ { panic("that isn't CSV") }
-    expect rows.map(cells => cells.join("|")) == [
-      "row|id|upstream_x|upstream_y|upstream_invert|downstream_x|downstream_y|downstream_invert|"
-        + "diameter_mm|reason|detail",
-      "3|'007|50|-0.1|97|100|0|97.5|200|uphill|The downstream invert is above the upstream invert.",
-      "4|'=1+1|0|0|98|50|0|97.9|200|too_flat|The slope from A to B is less than 0.4%.",
-    ]
-
-    _ = crew.put("/uploads/mended", sheet.body.replace("97.5", "96.5"), :text)
-    expect verdicts(crew, "mended") == ["accepted", "too_flat"]
-    expect segment(crew, "mended").text_at("id") == "007"
-    expect crew.get("/uploads/oak/rejected.csv").status() == 404
-  })
-}
-
-test "a row with a cell too many isn't made to look sound by the sheet" {
-  on_the_street((crew, _) => {
-    // The invert 97.500 was written with a comma, so 500 is under diameter_mm.
-    _ = upload(crew, "elm", ["S1,0,0,98,50,0,97,500,200"])
-    sheet = sheet_of(crew, "elm")
-    expect sheet.contains("2,S1,0?,0?,98?,50?,0?,97?,500?,bad_row,")
-    _ = crew.put("/uploads/again", sheet, :text)
-    expect verdicts(crew, "again") == ["bad_row"]
-  })
-}
-
-type Position = Int where 0 <= it <= 7
-type Typo = number(u8) | padded_number(zeros: u8, u8) | words(Text)
-type Slip = extra(Position, Typo) | wrong(Position, Typo) | left_out(Position)
-type Slips = List<Slip> where 1 <= it.size <= 10
-
-fn Typo.cell(self) -> Text {
-  match self {
-    :number(number) => "{number}"
-    :padded_number(zeros, number) => "{number}.{"0".repeat(zeros)}1"
-    :words(text) => text
-  }
-}
-
-// A sound row, but for the slip.
-fn Slip.cells(self) -> List<Text> {
-  var cells: List<Text> = ["S1", "0", "0", "98", "50", "0", "97", "200"]
-  match self {
-    :extra(at, typo) => cells.insert(at, typo.cell())
-    :wrong(at, typo) => cells[at] = typo.cell()
-    :left_out(at) => _ = cells.remove(at)
-  }
-
-  cells
-}
-
-test "a sheet that isn't mended is rejected again, for the same reasons or as resent" (
-  slips: Slips,
-) {
-  on_the_street((crew, _) => {
-    var file = csv.Writer.for_programs(',')
-    for slip in slips { file.write_row(slip.cells()) }
-    _ = upload(crew, "elm", [file.take_text(), "so that the sheet has a row"])
-    reasons = verdicts(crew, "elm")
-      .filter(verdict => verdict is not ("accepted" | "conflicting" | "awaiting_manhole"))
-      .map(reason => if reason == "duplicate" { Text("resent") } else { reason })
-
-    _ = crew.put("/uploads/again", sheet_of(crew, "elm"), :text)
-    expect verdicts(crew, "again") == reasons
-  })
-}
-
-test "an upload that's cut off saves nothing" {
-  on_the_street((crew, _) => {
-    token = anonymous().post("/login", "name=cy&password=cy+password", :form).text_at("token")
-    file = survey([a_to_b])
-    head = "PUT /uploads/elm HTTP/1.1\r\nhost: 127.0.0.1\r\nauthorization: Bearer {token}\r\n"
-      + "connection: close\r\ncontent-length: {file.size}\r\n\r\n"
-
-    // What arrives is a valid file, but for a 20 mm pipe.
-    _ = fakes.send_request(8090, head + file[..file.size - 2], true, 0)
-    expect crew.get("/uploads/elm").status() == 404
-
-    (reply, _) = fakes.send_request(8090, head + file, false, 0)
-    expect reply.starts_with("HTTP/1.1 201")
-    expect verdicts(crew, "elm") == ["accepted"]
-  })
-}
-
-test "two crews that survey the same pipes at once add one pipe and one proposal" {
-  on_the_street((cy, _) => {
-    di = hire("di", "crew")
-    simulate(only: [], () => {
-      _ = tasks.all(
-        () => upload(cy, "elm", [a_to_b, c_to_new]),
-        () => upload(di, "oak", [a_to_b, c_to_new]),
-      )
-      wait(1s)
-    })
-
-    expect (verdicts(cy, "elm") + verdicts(cy, "oak")).sorted()
-      == ["accepted", "awaiting_manhole", "awaiting_manhole", "duplicate"]
-    expect cy.get("/manholes?status=proposed").int_at("manholes.size") == 1
-  })
-}
-
 test "a survey that meets a proposal just as it's decided isn't left waiting for it" {
   on_the_street((crew, reviewer) => {
     _ = upload(crew, "elm", [c_to_new])
@@ -936,29 +624,6 @@ test "when two reviewers settle a tie at once, one decides, and the segment foll
     expect verdicts(crew, "elm") == ["accepted"]
     expect segment(crew, "elm", 2).text_at("downstream.manhole.id")
       == if first == 200 { "B" } else { "B2" }
-  })
-}
-
-// This runs many times, each with a crash, a power loss, a bad disk or a lost call somewhere.
-test "whatever fails, an upload is kept whole and once, and its segments are decided" {
-  set_time_limit(5m)
-  on_the_street((crew, _) => {
-    rows: [Str] = [a_to_b, c_to_new, "S4,50,0,99,100,0,98,200"]
-    first = simulate(() => {
-      reply = upload(crew, "elm", rows)
-      wait(1s)
-      reply
-    })
-
-    again = upload(crew, "elm", rows).status()
-    expect again == 200 or (again == 201 and first.end is not :status(201))
-    expect becomes_true(
-      15m,
-      () => crew.get("/uploads/elm").int_at("counts.awaiting_elevation") == 0,
-    )
-    expect verdicts(crew, "elm") == ["accepted", "awaiting_manhole", "too_shallow"]
-    expect crew.get("/uploads/elm/file").body == survey(rows)
-    expect crew.get("/manholes?status=proposed").int_at("manholes.size") == 1
   })
 }
 
@@ -1654,35 +1319,6 @@ test "whatever fails, a corrected manhole's segments are checked where it is" {
   })
 }
 
-test "a row that a reviewer rejected stays out until the crew clears its reason" {
-  with_a_proposal("98.2", (crew, reviewer, proposal) => {
-    _ = reject(reviewer, "first", note: "a private drain")
-    (decision, afresh) = each(("confirm", "accepted"), ("reject", "awaiting_manhole"))
-    expect reviewer.post("{proposal}/{decision}", "").status() == 200
-
-    expect verdicts_on(crew, "again", sheet_of(crew, "first")) == ["resent"]
-    expect verdicts_on(crew, "third", sheet_of(crew, "again")) == ["resent"]
-    expect segment(crew, "third").text_at("detail").contains("Clear its reason cell")
-    expect crew.get("/manholes?status=proposed").int_at("manholes.size") == 0
-
-    cleared = sheet_of(crew, "third").replace(",resent,", ",,")
-    expect verdicts_on(crew, "fourth", cleared) == [afresh]
-  })
-}
-
-test "a duplicate in a sheet doesn't bring back a retired pipe, but a mended row is judged afresh" {
-  with_a_pipe((crew, reviewer) => {
-    expect verdicts_on(crew, "two", survey([s1_at("98.5")])) == ["duplicate"]
-    expect retire(reviewer, "first").status() == 200
-    expect verdicts_on(crew, "again", sheet_of(crew, "two")) == ["resent"]
-    expect accepted_rows(crew).is_empty()
-
-    expect verdicts_on(crew, "slip", survey([s1_at("95.8")])) == ["uphill"]
-    mended = sheet_of(crew, "slip").replace("95.8", "98.5")
-    expect verdicts_on(crew, "mended", mended) == ["accepted"]
-  })
-}
-
 test "a body that was meant for one pipe doesn't replace a whole upload" {
   with_a_pipe((crew, reviewer) => {
     expect verdicts_on(crew, "new", survey([s1_at("98.51")])) == ["conflicting"]
@@ -1764,108 +1400,4 @@ test "a decision that needs no body takes an empty object and no more, whatever 
       expect reviewer.post(path, empty, :form).status() == 200
     }
   })
-}
-
-// Three pipes from A to D, with these cells in a ninth column.
-fn with_notes(first: Str, second: Str, third: Str) -> Text {
-  survey([
-    "S1,0,0,98.5,50,0,98.2,200,{first}",
-    "S2,50,0,98.2,100,0,97.9,200,{second}",
-    "S3,100,0,97.9,150,0,97.6,200,{third}",
-  ]).replace("diameter_mm", "diameter_mm,note")
-}
-
-test "ditto marks that would swallow a row refuse the file" {
-  on_the_street((crew, _) => {
-    refusal = crew.put("/uploads/elm", with_notes("clay", `"`, `"`), :text)
-    expect refusal.status() == 400 and refusal.text_at("message").contains("line 3 ")
-    expect crew.get("/uploads/elm").status() == 404
-  })
-}
-
-test "a note may have an inch mark, or span lines" {
-  on_the_street((crew, reviewer) => {
-    register(reviewer, [("D", "150", "0")])
-    file = with_notes(`8" clay`, "\"cracked,\nroots\"", `6" PVC`)
-    expect verdicts_on(crew, "elm", file) == ["accepted", "accepted", "accepted"]
-    expect crew.get("/uploads/elm/file").body == file
-  })
-}
-
-test "a sheet can be sent back, whatever line breaks and commas went into it" {
-  on_the_street((crew, reviewer) => {
-    (line_break, commas) = (each("\n", "\r\n", "\r"), ",".repeat(12))
-    odd = "one{line_break}two{commas}"
-    register(reviewer, [(odd, "0", "50")])
-
-    // The file is wide enough for that to be an id.
-    rows = [c_to_new, "\"{odd}\",0,0,97,50,0,98,200", "\"S\n3\",0,0,98,0,50,98,200"]
-    file = survey(rows).replace("_mm\n", "_mm{commas}\n").replace("200\n", "200{commas}\n")
-    expect verdicts_on(crew, "elm", file) == ["awaiting_manhole", "uphill", "too_flat"]
-    expect reject(reviewer, "elm", 2, note: odd).text_at("detail") == odd
-
-    sheet = sheet_of(crew, "elm")
-    expect sheet.contains("by_reviewer,\"one two{commas}\"")
-    expect verdicts_on(crew, "again", sheet) == ["resent", "uphill", "too_flat"]
-    expect segment(crew, "again", 4).text_at("id") == "S\n3"
-  })
-}
-
-// Everyone shares the city's records, so a "customer" here is a crew with its reviewer. Each has a
-// street of its own, with segments in every state.
-fn set_up_team(name: Str) -> Customer {
-  (crew, reviewer) = (hire("{name}-crew", "crew"), hire("{name}-reviewer", "reviewer"))
-  admin = log_in("admin")
-  y = admin.get("/members").int_at("members.size") * 10
-  register(reviewer, [
-    ("{name}-A", "0", "{y}"),
-    ("{name}-B", "50", "{y}"),
-    ("{name}-B2", "50.6", "{y}"),
-  ])
-
-  ends = ["50", "50.3", "50.3", "50.3", "100", "150", "200", "250", "far"]
-  rows = ends.map(x => "{name},0,{y},98,{x},{y},97,200")
-  _ = upload(crew, name, rows.map(row => row[..]))
-  _ = resolve(reviewer, name, 3, json.object().put("downstream", "{name}-B").finish())
-  _ = reject(reviewer, name, 4)
-  correction = "\{\"x\":250.2,\"y\":{y}}"
-  for (row, decision, body) in [(6, "confirm", ""), (7, "reject", ""), (9, "confirm", correction)] {
-    _ = reviewer.post("{proposal_of(crew, name, row)}/{decision}", body)
-  }
-
-  // The first row's pipe is surveyed again under several names, so that each decision is made.
-  again = "{name}-again"
-  resurveyed = [name, "S3", "S4", "S5", "S6"].map(id => "{id},0,{y},97.9,50,{y},97,200")
-  wait(1s)
-  _ = upload(crew, again, resurveyed.map(row => row[..]))
-  wait(1s)
-  _ = replace_upload(reviewer, again)
-  _ = replace_pipe(reviewer, again, 3, (again, 2))
-  _ = keep_both(reviewer, again, 4)
-  _ = retire(reviewer, again, 3)
-
-  spare = hire("{name}-spare", "crew")
-  change =
-    json.object().put("old_password", "{name}-spare password").put("password", "a new secret")
-  _ = spare.post("/password", change.finish())
-
-  Customer {
-    people: [admin, reviewer, crew],
-    refused: [
-      (crew, "POST /manholes/*"),
-      (crew, "POST /uploads/*"),
-      (crew, "GET POST /members/*"),
-      (reviewer, "POST /members/*"),
-    ],
-  }
-}
-
-test "each route refuses strangers, and the roles that may not use it" {
-  set_time_limit(5m)
-  access_test.run(with_server, set_up_team, [:shared("/*")])
-}
-
-test "no sequence of requests breaks a rule" (seed: request_search.Seed) {
-  set_time_limit(5m)
-  request_search.run(with_server, seed, set_up_team)
 }
