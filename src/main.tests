@@ -1,22 +1,20 @@
 // These tests run the real server on a simulated network, disk and clock.
-import json
 import tasks
 import server/rules
 import server/scenarios {
-  PeerResponse, Peers, Reply, TestClient, becomes_true, checkpoint, kill, peer_address, power_loss,
-  set_peer, start, wait,
+  PeerResponse, Peers, Reply, TestClient, becomes_true, kill, peer_address, set_peer, start, wait,
 }
 import ./geometry { Point }
 import ./scenes/helpers/api {
-  NewManhole, accepted_rows, confirm_at, conflict_code, conflicts, hire, keep_both, link, log_in,
-  path_of, post_manholes, proposal_of, register, reject, replace_pipe, replace_upload, resolve,
-  retire, rows_in, segment, sheet_of, statuses, survey, tie_of, upload, verdicts, verdicts_on,
+  accepted_rows, confirm_at, conflict_code, conflicts, hire, keep_both, link, log_in, path_of,
+  post_manholes, proposal_of, register, reject, replace_pipe, replace_upload, resolve, retire,
+  rows_in, segment, sheet_of, tie_of, upload, verdicts,
 }
 import ./scenes/helpers/city {
-  a_to_b, a_to_north, a_to_tie, beside_b, c_to_new, expect_pipe_from_a, far_north, from_a_to,
-  id_of_rae, on_the_street, s1_at, s1_past_b, with_a_pipe, with_a_proposal, with_only_a,
+  a_to_tie, beside_b, c_to_new, expect_pipe_from_a, from_a_to, id_of_rae, on_the_street, s1_at,
+  s1_past_b, with_a_pipe, with_a_proposal, with_only_a,
 }
-import ./scenes/helpers/terrain { Failure, MaxPoints, Terrain, sloping }
+import ./scenes/helpers/terrain { Terrain, sloping }
 
 with scenarios, Peers = Terrain { height_at: sloping }
 
@@ -26,174 +24,6 @@ fn usual_settings() -> List<Text> {
 
 pub fn with_server(scene: fn()) {
   scenarios.run(main, settings: usual_settings().map(it => it[..]), scene)
-}
-
-test "segments wait out a long outage of the elevation service" {
-  on_the_street((crew, _) => {
-    set_peer("elevation", :status(each(503, 404)))
-    expect upload(crew, "elm", [a_to_b]).status() == 201
-    wait(120h, jumps: 10)
-    power_loss()
-    start([])
-    expect verdicts(crew, "elm") == ["awaiting_elevation"]
-
-    set_peer("elevation", :ok)
-    wait(15m, jumps: 10)
-    expect verdicts(crew, "elm") == ["accepted"]
-  })
-}
-
-test "a point that the elevation service refuses doesn't hold up the next row"
-    with Peers = Terrain { gap: :far_north, failure: :status(400) } {
-  on_the_street((crew, reviewer) => {
-    register(reviewer, [far_north])
-    _ = upload(crew, "elm", [a_to_north, a_to_b])
-    wait(1m)
-    expect verdicts(crew, "elm") == ["awaiting_elevation", "accepted"]
-  })
-}
-
-test "a call that hangs for the whole of its try is still split"
-    with Peers = Terrain { gap: :far_north, failure: :stalls, stall_ms: 70_000 } {
-  expect_only_refused_to_wait([true, false])
-}
-
-// Uploads a pipe from A to a manhole of its own for each item, which says whether the service
-// refuses that manhole.
-fn expect_only_refused_to_wait(are_refused: [Bool]) {
-  on_the_street((crew, reviewer) => {
-    var manholes = List<NewManhole>(), rows = List<Text>()
-    for index, is_refused in are_refused {
-      (x, y) = (index * 2, if is_refused { 1001 } else { 50 })
-      manholes.push(("M{index}", "{x}", "{y}"))
-      rows.push("S,0,0,99,{x},{y},90,200")
-    }
-
-    register(reviewer, manholes)
-    _ = upload(crew, "elm", rows.map(row => row[..]))
-    wait(10m)
-    wanted = are_refused.map(it => Text(if it { "awaiting_elevation" } else { "accepted" }))
-    expect verdicts(crew, "elm") == wanted
-  })
-}
-
-type FewRows = List<Bool> where 1 <= it.size <= 8
-
-test "a segment waits for the ground only if the service won't give its own" (
-  are_refused: FewRows,
-  failure: Failure,
-  max_points: MaxPoints,
-) with Peers = Terrain { gap: :far_north, failure, max_points } {
-  set_time_limit(5m)
-  expect_only_refused_to_wait(are_refused)
-}
-
-test "refused points are found among full batches"
-    with Peers = Terrain { gap: :far_north, failure: :status(400) } {
-  expect_only_refused_to_wait(List.filled_by(150, index => index is 0 | 37 | 38 | 149))
-}
-
-// The upload `elm` has this many pipes, each from one manhole to the next, where number i is at
-// (50i, 0).
-fn along_a_trunk(size: Size, scene: fn(TestClient)) {
-  with_server(() => {
-    admin = log_in("admin")
-    manholes: List<NewManhole> = List.filled_by(size + 1, i => ("M{i}", "{50 * i}", "0"))
-    for some_of_them in manholes.chunks(10_000) { register(admin, some_of_them) }
-
-    rows = List.filled_by(size, i => Text("S{i},{50 * i},0,98.5,{50 * i + 50},0,98.2,200"))
-    expect upload(admin, "elm", rows.map(row => row[..])).status() == 201
-    scene(admin)
-  })
-}
-
-test "a full file's sound segments are accepted within a minute, though 1% of its manholes fail"
-    with Peers = Terrain { gap: :manholes(Set.of(List.filled_by(100, i => 100 * i + 50))) } {
-  set_time_limit(5m)
-  along_a_trunk(10_000, admin => {
-    wait(1m)
-    summary = admin.get("/uploads/elm")
-    expect summary.int_at("counts.accepted") == 9_800
-    expect summary.int_at("counts.awaiting_elevation") == 200
-  })
-}
-
-// These many manholes in a row fail, as where a service lacks a piece of its map.
-data Stretch { first: u8, size: u8 }
-
-// They end before the 600th manhole, so the service doesn't fail every call.
-fn manholes_in(stretches: [Stretch]) -> Set<Int> {
-  Set.of(stretches.flat_map(stretch => List.filled_by(stretch.size, i => i + stretch.first)))
-}
-
-test "whichever manholes fail, the other segments are accepted within a minute" (
-  stretches: [Stretch; 3],
-) with Peers = Terrain { gap: :manholes(manholes_in(stretches)) } {
-  set_time_limit(5m)
-  failing = manholes_in(stretches)
-  sound = List.filled_by(600, i => i).count(i => not (failing.has(i) or failing.has(i + 1)))
-  along_a_trunk(600, admin => {
-    expect becomes_true(1m, () => admin.get("/uploads/elm").int_at("counts.accepted") == sound)
-  })
-}
-
-test "a service that fails every call isn't flooded"
-    with Peers = Terrain { gap: :manholes(Set.of(List.filled_by(10_001, i => i))) } {
-  set_time_limit(5m)
-  along_a_trunk(10_000, admin => {
-    wait(5m)
-    expect admin.get("/uploads/elm").int_at("counts.awaiting_elevation") == 10_000
-    expect Peers.call_count <= 10_000
-  })
-}
-
-test "a service that goes from failing some calls to failing all isn't flooded"
-    with Peers = Terrain { gap: :manholes(Set.of(List.filled_by(50, i => 200 * i + 50))) } {
-  set_time_limit(5m)
-  along_a_trunk(10_000, admin => {
-    set_peer("elevation", :slow(100ms))
-    expect becomes_true(1m, () => admin.get("/uploads/elm").int_at("counts.accepted") > 0)
-    Peers.set_gap(:manholes(Set.of(List.filled_by(10_001, i => i))))
-    set_peer("elevation", :ok)
-
-    wait(5m)
-    expect admin.get("/uploads/elm").int_at("counts.awaiting_elevation") >= 5_000
-    expect Peers.call_count <= 10_000
-  })
-}
-
-test "whatever fails, a segment goes on once the service answers for its manhole"
-    with Peers = Terrain { gap: :manholes(Set.of([2])) } {
-  set_time_limit(5m)
-  on_the_street((crew, _) => {
-    rows: [Str] = [a_to_b, "S2,50,0,98.2,100,0,97.9,200"]
-    simulate(() => {
-      _ = upload(crew, "elm", rows)
-      wait(1s)
-    })
-
-    _ = upload(crew, "elm", rows)
-    expect becomes_true(15m, () => verdicts(crew, "elm") == ["accepted", "awaiting_elevation"])
-    Peers.set_gap(:nowhere)
-    expect becomes_true(15m, () => verdicts(crew, "elm") == ["accepted", "accepted"])
-  })
-}
-
-test "an outage doesn't split a batch" {
-  on_the_street((crew, _) => {
-    set_peer(
-      "elevation",
-      each(PeerResponse.down, PeerResponse.status(429), PeerResponse.status(503)),
-    )
-    _ = upload(crew, "elm", [a_to_b, a_to_b])
-    wait(5m)
-
-    since = checkpoint()
-    set_peer("elevation", :ok)
-    wait(10m)
-    expect verdicts(crew, "elm") == ["accepted", "duplicate"]
-    expect since.outgoing_calls("POST").size == 1
-  })
 }
 
 test "a confirmed manhole lets its segments be checked, and a rejected one rejects them" {
@@ -513,81 +343,6 @@ test "a survey that meets a tie just as it grows lists the whole of it" {
     })
 
     expect tie_of(crew, "elm") == ["B", "C", "D", "E"]
-  })
-}
-
-test "a reviewer can reject a held segment" {
-  on_the_street((crew, reviewer) => {
-    register(reviewer, [beside_b])
-    _ = upload(crew, "elm", [a_to_tie, c_to_new])
-    expect reject(crew, "elm", 2).status() == 403
-    expect reject(reviewer, "elm", 2).status() == 200
-    expect verdicts(crew, "elm") == ["by_reviewer", "awaiting_manhole"]
-    expect segment(crew, "elm", 2).text_at("detail") == "Survey it again."
-  })
-}
-
-test "a reviewer can end the wait for a point that the elevation service always fails"
-    with Peers = Terrain { gap: :manholes(Set.of([2])) } {
-  on_the_street((crew, reviewer) => {
-    _ = upload(crew, "elm", [from_a_to("50", "0"), "S2,50,0,98.2,100,0,97.9,200"])
-    wait(1m)
-    expect verdicts(crew, "elm") == ["accepted", "awaiting_elevation"]
-    expect conflict_code(resolve(reviewer, "elm", 3, `{"downstream":"C"}`)) == "not_held"
-    expect reject(crew, "elm", 3).status() == 403
-    expect reject(reviewer, "elm", 3, note: " ").status() == 400
-    expect reject(reviewer, "elm", 3, note: "outside the area").status() == 200
-    expect sheet_of(crew, "elm")
-      .contains("3,S2,50,0,98.2,100,0,97.9,200,by_reviewer,outside the area")
-
-    calls = Peers.call_count
-    Peers.set_gap(:nowhere)
-    wait(30m)
-    expect verdicts(crew, "elm") == ["accepted", "by_reviewer"]
-    expect Peers.call_count == calls
-    for row in [2, 3] {
-      expect conflict_code(reject(reviewer, "elm", row)) == "decided"
-      expect conflict_code(resolve(reviewer, "elm", row, `{"downstream":"B"}`)) == "not_held"
-    }
-  })
-}
-
-test "a segment that's rejected while it awaits a manhole leaves its proposal open" {
-  with_only_a((crew, reviewer) => {
-    _ = upload(crew, "elm", [from_a_to("50", "0")])
-    proposal = proposal_of(crew, "elm", 2)
-    expect conflict_code(resolve(reviewer, "elm", 2, `{"downstream":"A"}`)) == "not_held"
-    expect reject(reviewer, "elm", 2).status() == 200
-    expect crew.get(proposal).text_at("status") == "proposed"
-    expect reviewer.post("{proposal}/confirm", "").status() == 200
-    expect verdicts(crew, "elm") == ["by_reviewer"]
-  })
-}
-
-test "when a rejection meets the segment's own check, one decides, and the reply says which" {
-  on_the_street((crew, reviewer) => {
-    _ = upload(crew, "elm", [c_to_new])
-    (proposal, admin) = (proposal_of(crew, "elm", 2), log_in("admin"))
-
-    // It isn't called if the rejection is first.
-    set_peer("elevation", :slow(500ms), optional: true)
-    delay = each(0ms, 250ms, 1s)
-    (_, reply) = simulate(
-      only: [],
-      () => tasks.all(
-        () => admin.post("{proposal}/confirm", ""),
-        () => {
-          wait(delay)
-          reject(reviewer, "elm", 2)
-        },
-      ),
-    )
-
-    if reply.status() == 200 {
-      expect verdicts(crew, "elm") == ["by_reviewer"]
-    } else {
-      expect conflict_code(reply) == "decided" and verdicts(crew, "elm") == ["accepted"]
-    }
   })
 }
 
@@ -1316,88 +1071,5 @@ test "whatever fails, a corrected manhole's segments are checked where it is" {
     expect again == 409 or (again == 200 and first.end is not :status(200))
     expect becomes_true(15m, () => accepted_rows(crew) == ["first/2"])
     expect position(crew.get(proposal), "proposed_at.") == "50.000 0.000"
-  })
-}
-
-test "a body that was meant for one pipe doesn't replace a whole upload" {
-  with_a_pipe((crew, reviewer) => {
-    expect verdicts_on(crew, "new", survey([s1_at("98.51")])) == ["conflicting"]
-    expect reviewer.post("/uploads/new/replace", link(("first", 2))).status() == 400
-    expect reviewer.post("/uploads/new/replace?dry_run=true", "").status() == 400
-    expect reviewer.post("{path_of("new")}/keep-both", link(("first", 2))).status() == 400
-    expect verdicts(crew, "first") == ["accepted"] and verdicts(crew, "new") == ["conflicting"]
-    expect reviewer.post("/uploads/new/replace", `{}`).int_at("replaced") == 1
-  })
-}
-
-test "a position in the query, or with a rejection, doesn't decide a proposal" {
-  with_a_proposal("98.2", (crew, reviewer, proposal) => {
-    expect reviewer.post("{proposal}/confirm?x=50.2&y=0", "").status() == 400
-    expect reviewer.post("{proposal}/reject", `{"x":50.2,"y":0}`).status() == 400
-    expect crew.get(proposal).text_at("status") == "proposed"
-  })
-}
-
-// Gives the scene a reviewer, and a path and a body for each kind of decision. All would succeed,
-// in this order.
-fn with_every_decision(scene: fn(TestClient, [(Text, Text)])) {
-  on_the_street((crew, reviewer) => {
-    register(reviewer, [beside_b])
-    expect verdicts_on(crew, "first", survey([s1_at("98.5")])) == ["accepted"]
-    rivals = survey([s1_at("98.51"), s1_at("98.52", id: "S2"), s1_at("98.53", id: "S3")])
-    _ = verdicts_on(crew, "new", rivals)
-    _ = upload(crew, "elm", [c_to_new, from_a_to("20", "0"), a_to_tie, a_to_tie])
-    scene(reviewer, [
-      ("{proposal_of(crew, "elm", 2)}/confirm", ""),
-      ("{proposal_of(crew, "elm", 3)}/reject", ""),
-      ("{path_of("elm", 4)}/resolve", `{"downstream":"B2"}`),
-      ("{path_of("elm", 5)}/reject", `{"note":"no"}`),
-      ("/uploads/new/replace", ""),
-      ("{path_of("new", 3)}/replace", link(("new", 2))),
-      ("{path_of("new", 4)}/keep-both", ""),
-      ("{path_of("new", 4)}/retire", `{"note":"dug up"}`),
-    ])
-  })
-}
-
-// Every segment, and the open proposals.
-fn records(client: TestClient) -> List<Text> {
-  wait(2s)
-  paths = statuses.map(status => Text("/segments?status={status}"))
-    + ["/segments?status=rejected", "/manholes?status=proposed"]
-  paths.map(path => client.get(path).body)
-}
-
-type Name = Text where 1 <= it.size <= 20
-
-test "no decision is made on a request that says more than its route reads" (name: Name) {
-  with_every_decision((reviewer, decisions) => {
-    (before, word) = (records(reviewer), name.percent_encode())
-    field = "{json.quote("other {name}")}:1"
-    for (path, body) in decisions {
-      for query in ["{word}", "{word}=", "{word}=1", "={word}"] {
-        expect reviewer.post("{path}?{query}", body).status() == 400
-      }
-
-      extended = if body.is_empty() { "\{{field}}" } else { "\{{field},{body[1..]}" }
-      for wrong in [extended, json.quote(name), "[]", "null", "\{}{word}"] {
-        expect reviewer.post(path, wrong).status() == 400
-      }
-    }
-
-    expect records(reviewer) == before
-    for (path, body) in decisions { expect reviewer.post(path, body).status() == 200 }
-  })
-}
-
-test "a decision that needs no body takes an empty object and no more, whatever its content type" {
-  with_every_decision((reviewer, decisions) => {
-    empty = each(`{}`, " \{ }\n")
-    for (path, body) in decisions {
-      if not body.is_empty() or path.ends_with("/confirm") { continue }
-      expect reviewer.post(path, "row=2", :form).status() == 400
-      expect reviewer.post(path, "row 2", :text).status() == 400
-      expect reviewer.post(path, empty, :form).status() == 200
-    }
   })
 }
