@@ -1,8 +1,10 @@
 // Registering and listing the city's manholes.
 import server/scenarios { Peers, anonymous, kill, start }
 import ../main { with_server }
-import ./helpers/api { NewManhole, hire, log_in, post_manholes, register }
-import ./helpers/city { street }
+import ./helpers/api {
+  NewManhole, accepted_rows, hire, log_in, post_manholes, register, survey, verdicts_on,
+}
+import ./helpers/city { expect_pipe_from_a, from_a_to, on_the_street, street }
 import ./helpers/terrain { Terrain, sloping }
 
 with scenarios, Peers = Terrain { height_at: sloping }
@@ -40,5 +42,18 @@ test "manholes can be listed and looked up" {
       == `{"id":"MH-12/3","x":-0.500,"y":7.125,"status":"existing","reviewed_by":"`
         + "{admin.get("/members").text_at("members.0.id")}\"}"
     expect crew.get("/manholes/Z").status() == 404
+  })
+}
+
+test "a manhole that's registered beside another can get a pipe recorded twice" {
+  on_the_street((crew, reviewer) => {
+    file = survey([from_a_to("50.4", "0")])
+    expect verdicts_on(crew, "one", file) == ["accepted"]
+    register(reviewer, [("E", "50.4", "0")])
+    expect verdicts_on(crew, "two", file) == ["accepted"]
+
+    expect_pipe_from_a(crew, "one", 2, "B")
+    expect_pipe_from_a(crew, "two", 2, "E")
+    expect accepted_rows(crew) == ["one/2", "two/2"]
   })
 }

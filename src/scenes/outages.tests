@@ -4,7 +4,7 @@ import server/scenarios {
 }
 import ../main { with_server }
 import ./helpers/api { NewManhole, log_in, register, upload, verdicts }
-import ./helpers/city { a_to_b, a_to_north, far_north, on_the_street }
+import ./helpers/city { a_to_b, a_to_north, b_to_c, far_north, on_the_street }
 import ./helpers/terrain { Failure, MaxPoints, Terrain, sloping }
 
 with scenarios, Peers = Terrain { height_at: sloping }
@@ -164,7 +164,7 @@ test "whatever fails, a segment goes on once the service answers for its manhole
     with Peers = Terrain { gap: :manholes(Set.of([2])) } {
   set_time_limit(5m)
   on_the_street((crew, _) => {
-    rows: [Str] = [a_to_b, "S2,50,0,98.2,100,0,97.9,200"]
+    rows: [Str] = [a_to_b, b_to_c]
     simulate(() => {
       _ = upload(crew, "elm", rows)
       wait(1s)

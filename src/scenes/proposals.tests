@@ -2,7 +2,9 @@
 import tasks
 import server/scenarios { Peers, becomes_true, start, wait }
 import ./helpers/api { conflict_code, log_in, proposal_of, register, segment, upload, verdicts }
-import ./helpers/city { c_to_new, expect_pipe_from_a, from_a_to, on_the_street, with_only_a }
+import ./helpers/city {
+  c_to_new, expect_pipe_from_a, from_a_to, on_the_street, with_a_proposal, with_only_a,
+}
 import ./helpers/terrain { Terrain, sloping }
 
 with scenarios, Peers = Terrain { height_at: sloping }
@@ -125,6 +127,14 @@ test "a segment with both ends at one proposal has no length" {
     _ = upload(crew, "elm", ["S1,150,0,98,150.3,0,97,200"])
     _ = reviewer.post("{proposal_of(crew, "elm", 2)}/confirm", "")
     expect verdicts(crew, "elm") == ["zero_length"]
+  })
+}
+
+test "a level pipe proposes a manhole, and is too flat once that's confirmed" {
+  with_a_proposal("98.5", (crew, reviewer, proposal) => {
+    expect verdicts(crew, "first") == ["awaiting_manhole"]
+    expect reviewer.post("{proposal}/confirm", "").status() == 200
+    expect verdicts(crew, "first") == ["too_flat"]
   })
 }
 

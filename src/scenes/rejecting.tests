@@ -5,7 +5,9 @@ import ./helpers/api {
   conflict_code, log_in, proposal_of, register, reject, resolve, segment, sheet_of, upload,
   verdicts,
 }
-import ./helpers/city { a_to_tie, beside_b, c_to_new, from_a_to, on_the_street, with_only_a }
+import ./helpers/city {
+  a_to_tie, b_to_c, beside_b, c_to_new, from_a_to, on_the_street, with_only_a,
+}
 import ./helpers/terrain { Terrain, sloping }
 
 with scenarios, Peers = Terrain { height_at: sloping }
@@ -24,7 +26,7 @@ test "a reviewer can reject a held segment" {
 test "a reviewer can end the wait for a point that the elevation service always fails"
     with Peers = Terrain { gap: :manholes(Set.of([2])) } {
   on_the_street((crew, reviewer) => {
-    _ = upload(crew, "elm", [from_a_to("50", "0"), "S2,50,0,98.2,100,0,97.9,200"])
+    _ = upload(crew, "elm", [from_a_to("50", "0"), b_to_c])
     wait(1m)
     expect verdicts(crew, "elm") == ["accepted", "awaiting_elevation"]
     expect conflict_code(resolve(reviewer, "elm", 3, `{"downstream":"C"}`)) == "not_held"

@@ -3,9 +3,9 @@ import tasks
 import server/scenarios { Peers, set_peer, wait }
 import ./helpers/api {
   accepted_rows, conflict_code, conflicts, keep_both, link, log_in, path_of, register, reject,
-  replace_pipe, replace_upload, segment, upload, verdicts,
+  replace_pipe, replace_upload, segment, sheet_of, survey, upload, verdicts, verdicts_on,
 }
-import ./helpers/city { id_of_rae, on_the_street, s1_at, s1_past_b, with_a_pipe }
+import ./helpers/city { b_to_c, id_of_rae, on_the_street, s1_at, s1_past_b, with_a_pipe }
 import ./helpers/terrain { Terrain, sloping }
 
 with scenarios, Peers = Terrain { height_at: sloping }
@@ -61,7 +61,7 @@ test "a survey is later than one that was saved before it, even if the clock wen
 test "a whole survey doesn't replace its own pipe" {
   with_a_pipe((crew, reviewer) => {
     register(reviewer, [("C", "100", "0")])
-    _ = upload(crew, "next", ["S2,50,0,98.2,100,0,97.9,200", "S2,50,0,98.2,100,0,97.8,200"])
+    _ = upload(crew, "next", [b_to_c, "S2,50,0,98.2,100,0,97.8,200"])
     expect verdicts(crew, "next").sorted() == ["accepted", "conflicting"]
     expect replace_upload(reviewer, "next") == (0, 1)
   })
@@ -96,6 +96,18 @@ test "a whole survey leaves a pipe that it found unchanged, and its twin to a re
 
     (decision, body) = each(("keep-both", ""), ("replace", `{"upload":"old","row":2}`))
     expect reviewer.post("{path_of("new", 3)}/{decision}", body).status() == 200
+  })
+}
+
+test "a row that's resent doesn't spare its pipe from a twin that was mended beside it" {
+  with_a_pipe((crew, reviewer) => {
+    twins = survey([s1_at("98.5"), "S1,0,0,97,50,0,97.8,600"])
+    expect verdicts_on(crew, "new", twins) == ["duplicate", "uphill"]
+    mended = sheet_of(crew, "new").replace(",97,", ",98,")
+    expect verdicts_on(crew, "mended", mended) == ["resent", "conflicting"]
+
+    expect replace_upload(reviewer, "mended") == (1, 0)
+    expect verdicts(crew, "first") == ["superseded"]
   })
 }
 

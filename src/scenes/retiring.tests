@@ -35,6 +35,13 @@ test "a retired pipe keeps its record, and its rival goes on, even after a resta
   })
 }
 
+test "a note has up to 1,000 letters" {
+  with_a_pipe((_, reviewer) => {
+    expect retire(reviewer, "first", note: "n".repeat(1_001)).status() == 400
+    expect retire(reviewer, "first", note: "n".repeat(1_000)).status() == 200
+  })
+}
+
 test "nothing repeats a retired pipe, or conflicts with it" {
   with_a_pipe((crew, reviewer) => {
     _ = retire(reviewer, "first")

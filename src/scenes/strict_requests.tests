@@ -2,7 +2,8 @@
 import json
 import server/scenarios { Peers, TestClient, wait }
 import ./helpers/api {
-  link, path_of, proposal_of, register, statuses, survey, upload, verdicts, verdicts_on,
+  conflict_code, link, path_of, proposal_of, register, statuses, survey, upload, verdicts,
+  verdicts_on,
 }
 import ./helpers/city {
   a_to_tie, beside_b, c_to_new, from_a_to, on_the_street, s1_at, with_a_pipe, with_a_proposal,
@@ -59,6 +60,17 @@ test "a position in the query, or with a rejection, doesn't decide a proposal" {
     expect reviewer.post("{proposal}/confirm?x=50.2&y=0", "").status() == 400
     expect reviewer.post("{proposal}/reject", `{"x":50.2,"y":0}`).status() == 400
     expect crew.get(proposal).text_at("status") == "proposed"
+  })
+}
+
+test "a request is checked before its manhole is looked up, and a bare ? isn't a query" {
+  with_a_proposal("98.5", (_, reviewer, proposal) => {
+    expect reviewer.post("/manholes/Z/reject", `{"x":1}`).status() == 400
+    expect reviewer.post("/manholes/Z/reject", "").status() == 404
+
+    expect reviewer.post("{proposal}/confirm?", "").status() == 200
+    expect reviewer.post("{proposal}/confirm?x=1", "").status() == 400
+    expect conflict_code(reviewer.post("{proposal}/confirm", "")) == "decided"
   })
 }
 

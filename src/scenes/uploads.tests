@@ -4,7 +4,7 @@ import server/fakes
 import server/scenarios { Peers, anonymous, becomes_true, power_loss, start, wait }
 import ../main { with_server }
 import ./helpers/api { hire, register, survey, upload, verdicts, verdicts_on }
-import ./helpers/city { a_to_b, c_to_new, on_the_street }
+import ./helpers/city { a_to_b, b_to_c, c_to_new, on_the_street, s1_at }
 import ./helpers/terrain { Terrain, sloping }
 
 with scenarios, Peers = Terrain { height_at: sloping }
@@ -51,6 +51,13 @@ test "a file that's sent again is kept once, and another can't take its id" {
   })
 }
 
+test "an upload's id has up to 100 letters" {
+  on_the_street((crew, _) => {
+    expect upload(crew, "e".repeat(101), [s1_at("98.5")]).status() == 400
+    expect verdicts_on(crew, "e".repeat(100), survey([s1_at("98.5")])) == ["accepted"]
+  })
+}
+
 test "ditto marks that would swallow a row refuse the file" {
   on_the_street((crew, _) => {
     refusal = crew.put("/uploads/elm", with_notes("clay", `"`, `"`), :text)
@@ -65,6 +72,38 @@ test "a note may have an inch mark, or span lines" {
     file = with_notes(`8" clay`, "\"cracked,\nroots\"", `6" PVC`)
     expect verdicts_on(crew, "elm", file) == ["accepted", "accepted", "accepted"]
     expect crew.get("/uploads/elm/file").body == file
+  })
+}
+
+test "a space before a quoted cell, or text after it, refuses the file" {
+  on_the_street((crew, _) => {
+    file = survey(["{s1_at("98.5")},NOTE"]).replace("diameter_mm", "diameter_mm,note")
+    for note in [` "clay"`, `"clay" pipe`] {
+      expect crew.put("/uploads/elm", file.replace("NOTE", note), :text).status() == 400
+      expect crew.get("/uploads/elm").status() == 404
+    }
+
+    expect verdicts_on(crew, "elm", file.replace("NOTE", `"clay"`)) == ["accepted"]
+  })
+}
+
+test "a row of over 1,000 cells refuses the file, as does a row of commas above the header" {
+  on_the_street((crew, _) => {
+    too_wide = upload(crew, "elm", [s1_at("98.5"), b_to_c + ",".repeat(993)])
+    expect too_wide.status() == 400 and too_wide.text_at("message").contains("line 3")
+
+    headless = crew.put("/uploads/elm", ",,,,,,,\n{survey([s1_at("98.5")])}", :text)
+    expect headless.status() == 400 and headless.contains("the column upstream_x is missing")
+
+    widest = survey([s1_at("98.5"), b_to_c + ",".repeat(992)])
+    expect verdicts_on(crew, "elm", widest) == ["accepted", "bad_row"]
+  })
+}
+
+test "a second header is a bad row, and the rows after it go on" {
+  on_the_street((crew, _) => {
+    joined = survey([s1_at("98.5")]) + survey([b_to_c])
+    expect verdicts_on(crew, "elm", joined) == ["accepted", "bad_row", "accepted"]
   })
 }
 

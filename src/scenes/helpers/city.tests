@@ -14,7 +14,7 @@ pub const far_north: NewManhole = ("N", "0", "1001")
 pub const a_to_north = "S8,0,0,99,0,1001,90,200"
 
 pub const a_to_b = "S1,0.1,0.2,98.5,49.9,0,98.2,200"
-
+pub const b_to_c = "S2,50,0,98.2,100,0,97.9,200"
 pub const c_to_new = "S3,100,0,98,150,0,97,200"
 
 pub fn from_a_to(x: Str, y: Str, id: Str = "S1") -> Text { "{id},0,0,98.5,{x},{y},98.2,200" }
