@@ -1,67 +1,19 @@
-// The background jobs that take pending segments further. Each is saved with the change that calls
-// for it, so a crash or an outage of the elevation service only delays a segment.
-import json { Json }
+// The background jobs that take waiting segments further.
 import tasks
 import server/http
-import server/jobs
+import server/jobs { Queue }
 import server/rules
 import server/saved_state { Tx }
-import server/store
 import ./deciding { is_stranded }
 import ./elevation { Grounds }
 import ./geometry { Point }
 import ./network
 import ./probes
+import ./queues { Batch, Checks, Resnaps, Retries, Work, batch_size, end_job, schedule }
 import ./segment { SegmentKey, Status }
 import ./state { State, database }
 
-const batch_size = 100
 const tries_before_split = 3
-
-data Batch { segments: List<SegmentKey> }
-Batch is Json { is_saved = true }
-
-// A batch's segments are all from one upload.
-fn Batch.upload(self) -> Str { @segments[0].0 }
-
-data Checks {}
-
-Checks is jobs.Queue {
-  name = "checks"
-  Value = Batch
-}
-
-// A tie needs no ground to be snapped again, nor a conflict to be judged again, so they don't queue
-// behind the calls that are failing.
-data Resnaps {}
-
-Resnaps is jobs.Queue {
-  name = "resnaps"
-  Value = Batch
-}
-
-// A queue slows down while its calls fail, so a segment that fails by itself is moved to this one.
-data Retries {}
-
-Retries is jobs.Queue {
-  name = "retries"
-  Value = Batch
-}
-
-pub type Work = check | resnap | retry
-
-// The segments that have a job, for the proof that none is stranded, since that can't see the jobs
-// themselves. It holds nothing at run time. A State can't have a proof-only field, so the set is
-// the one row of a table that isn't saved.
-pub type Queued {
-  cell: store.Table<Int, ProofOnly<SpecSet<SegmentKey>>, store.Unsaved> = store.Table(),
-}
-
-pub Queued is store.Tables { may edit }
-
-pub spec fn Queued.keys(self) -> SpecSet<SegmentKey> { @cell.row(0) else SpecSet<SegmentKey>() }
-
-pub fn Queued.empty() -> Queued { Queued {} }
 
 pub fn add_jobs(edit router: http.Router<Text>) {
   options = jobs.Options { give_up: :not_ever }
@@ -83,58 +35,6 @@ fn resnap_stale_ties() {
     }
 
     if not tasks.yield_now() { return }
-  }
-}
-
-// Uploads take turns, so a large one doesn't hold up the others.
-pub fn schedule(edit queued: Queued, edit tx: Tx, keys: [SegmentKey], work: Work = :check) {
-  claim queued.has_gained(old queued, keys)
-
-  uploads = keys.chunks_by(key => key.0[..])
-  for done, in_upload in uploads {
-    invariant queued.has_gained(old queued, uploads[..done].flat_map(run => run))
-
-    add_batches(edit queued, edit tx, in_upload, work)
-  }
-}
-
-fn add_batches(edit queued: Queued, edit tx: Tx, keys: [SegmentKey], work: Work) {
-  claim queued.has_gained(old queued, keys)
-
-  for batch in keys.chunks(batch_size) {
-    invariant every key: SegmentKey {
-      (queued.keys().has(key) or _rest.remaining().any(later => later.has(key)))
-        == ((old queued).keys().has(key) or keys.has(key))
-    }
-
-    add_batch(edit queued, edit tx, batch, work)
-  }
-}
-
-// This is the only way into `queued`, so keep it too short to be wrong.
-fn add_batch(edit queued: Queued, edit tx: Tx, keys: [SegmentKey], work: Work) {
-  claim queued.has_gained(old queued, keys)
-  claim jobs.Queue.add returned _
-
-  batch = Batch { segments: copy keys }
-  upload = batch.upload()
-  match work {
-    :check => Checks {}.add(edit tx, upload, batch)
-    :resnap => Resnaps {}.add(edit tx, upload, batch)
-    :retry => Retries {}.add(edit tx, upload, batch)
-  }
-
-  queued.cell.put(0, proof_only(queued.keys().union(SpecSet.of(keys))))
-}
-
-// The change that saves a job's result removes the job, so each has to begin with this.
-fn end_job(edit queued: Queued, batch: Batch) {
-  queued.cell.put(0, proof_only(queued.keys().difference(SpecSet.of(batch.segments))))
-}
-
-spec fn Queued.has_gained(self, before: Queued, keys: [SegmentKey]) -> Bool {
-  every key: SegmentKey {
-    @keys().has(key) == (before.keys().has(key) or keys.has(key))
   }
 }
 

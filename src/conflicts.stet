@@ -1,10 +1,10 @@
 // A reviewer's decisions on which pipes are in the network. Each is part of a change.
 import json { Json }
 import server/saved_state { Tx }
-import ./checks
 import ./deciding { is_contender, is_stranded, only_settles_at }
 import ./network
 import ./pipes { Pipe, Span }
+import ./queues
 import ./segment { Segment, SegmentKey }
 import ./state { State }
 
@@ -60,7 +60,7 @@ pub fn replace_upload(edit state: State, edit tx: Tx, upload: Str) -> Tally {
   proof deciding.only_contenders_fall_due(before, state, spans)
 
   outdated = keys.filter(key => is_outdated(state, key))
-  checks.schedule(edit state.queued, edit tx, outdated, :resnap)
+  queues.schedule(edit state.queued, edit tx, outdated, :resnap)
   judge_again(edit state, edit tx, spans)
   Tally { replaced: spans.size, left: keys.size - spans.size }
 }
@@ -277,5 +277,5 @@ fn judge_again(edit state: State, edit tx: Tx, spans: [Span]) {
   }
 
   keys.sort()  // so that an upload's segments share their jobs
-  checks.schedule(edit state.queued, edit tx, keys, :resnap)
+  queues.schedule(edit state.queued, edit tx, keys, :resnap)
 }

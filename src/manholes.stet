@@ -4,10 +4,10 @@ import json { Json }
 import settings
 import server/http { Request, Response, SignedIn, Staff }
 import server/verbs { Verbs }
-import ./checks
 import ./deciding
 import ./geometry { Coordinate, Distance, Point, is_within, squared_distance }
 import ./paging { PageSize, usual_page_size }
+import ./queues
 import ./requests
 import ./snapping { Site }
 import ./standards { Standards }
@@ -52,7 +52,7 @@ fn register(caller: Staff<Text>, request: Request, new: NewManholes) -> Response
     }
 
     proof deciding.only_near_ties_go_stale(before, state, added)
-    checks.schedule(edit state.queued, edit tx, state.segments_tied_near(added), :resnap)
+    queues.schedule(edit state.queued, edit tx, state.segments_tied_near(added), :resnap)
     http.json_of(200, Registered { added: added.size })
   })
 }
@@ -167,11 +167,11 @@ fn decide(caller: Staff<Text>, request: Request, id: Str, decision: Decision) ->
 
     spec before = state
     state.manholes.put(id, decided)
-    checks.schedule(edit state.queued, edit tx, state.segments_awaiting(id))
+    queues.schedule(edit state.queued, edit tx, state.segments_awaiting(id))
 
     added: List<Point> = if decided.status is :existing { [decided.at] } else { [] }
     proof deciding.only_near_ties_go_stale(before, state, added)
-    checks.schedule(edit state.queued, edit tx, state.segments_tied_near(added), :resnap)
+    queues.schedule(edit state.queued, edit tx, state.segments_tied_near(added), :resnap)
     http.json_of(200, view(id, decided))
   })
 }

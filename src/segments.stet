@@ -3,12 +3,12 @@ import error
 import json { Json }
 import server/http { Request, Response, SignedIn, Staff }
 import server/verbs { Verbs }
-import ./checks
 import ./conflicts { Obstacle }
 import ./geometry { Coordinate, Elevation }
 import ./paging { PageSize, usual_page_size }
 import ./pipes { Junction, Pipe, SurveyedEnd }
 import ./placement { Placement }
+import ./queues
 import ./requests
 import ./segment { Outcome, Pending, Segment, SegmentKey, Status }
 import ./snapping { Site }
@@ -214,7 +214,7 @@ fn review(
     reviewed = Segment { ..saved, outcome: decide(saved.outcome), reviewed_by: tx.user_id }
     state.segments.put(key, reviewed)
     if reviewed.outcome.status() is :awaiting_elevation {
-      checks.schedule(edit state.queued, edit tx, [key])
+      queues.schedule(edit state.queued, edit tx, [key])
     }
 
     http.json_of(200, view(state, key, reviewed))
@@ -261,7 +261,7 @@ fn settle(caller: Staff<Text>, request: Request, key: SegmentKey, decision: Deci
     if refusal.code == "outdated" {
       database.change(
         caller,
-        (state, tx) => checks.schedule(edit state.queued, edit tx, [key], :resnap),
+        (state, tx) => queues.schedule(edit state.queued, edit tx, [key], :resnap),
       )
     }
 

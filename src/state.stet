@@ -4,11 +4,11 @@ import server/attachments
 import server/saved_state { Tx }
 import server/store
 import ./access
-import ./checks { Queued }
 import ./deciding
 import ./geometry { Distance, Point, is_within, lies_within, squared_distance }
 import ./pipes { Pipe, Span }
 import ./placement { Placement }
+import ./queues { Queued }
 import ./segment { Outcome, Pending, Segment, SegmentKey }
 import ./snapping { Site, has_no_repeats }
 import ./standards { Standards }

@@ -7,11 +7,11 @@ import server/attachments
 import server/http { Request, Response, SignedIn, Staff }
 import server/sheets
 import server/verbs { Verbs }
-import ./checks
 import ./conflicts
 import ./deciding
 import ./network
 import ./paging { PageSize, usual_page_size }
+import ./queues
 import ./requests
 import ./segment { Status }
 import ./standards { Standards }
@@ -99,7 +99,7 @@ fn upload(caller: SignedIn<Text>, request: Request, id: Str, body: http.Body) ->
 
     snapped = network.add_segments(edit state, edit tx, id, rows, settings.Given<Standards>.get())
     spec filled = state
-    checks.schedule(edit state.queued, edit tx, snapped)
+    queues.schedule(edit state.queued, edit tx, snapped)
     proof deciding.other_tables_dont_matter(filled, state)
     http.json_of(201, view(state, id, new))
   })
