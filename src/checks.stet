@@ -1,15 +1,20 @@
-// The background jobs that take waiting segments further.
+// The background jobs that take waiting segments further. Each job first makes a `Plan` for its
+// batch, and one change then carries that out. If either fails, the job is tried again later.
+import error
+import settings
 import tasks
 import server/http
-import server/jobs { Queue }
+import server/jobs { Job, Queue }
 import server/rules
 import server/saved_state { Tx }
-import ./deciding { is_stranded }
+import ./deciding { is_due, is_stranded }
 import ./elevation { Grounds }
 import ./geometry { Point }
+import ./last_answers { Answered }
 import ./network
-import ./probes
-import ./queues { Batch, Checks, Resnaps, Retries, Work, batch_size, end_job, schedule }
+import ./queues {
+  Batch, Checks, Queued, Resnaps, Retries, Work, batch_size, end_job, schedule, schedule_halves,
+}
 import ./segment { SegmentKey, Status }
 import ./state { State, database }
 
@@ -17,46 +22,69 @@ const tries_before_split = 3
 
 pub fn add_jobs(edit router: http.Router<Text>) {
   options = jobs.Options { give_up: :not_ever }
-  router.background(() => Checks {}.run(database, :one_peer, fetch_grounds, save, options))
-  router.background(() => Retries {}.run(database, :one_peer, fetch_again, save, options))
-  router.background(() => Resnaps {}.run(database, :exact, should_split, resnap, options))
+  router.background(() => Checks {}.run(database, :one_peer, plan_check, carry_out, options))
+  router.background(() => Retries {}.run(database, :one_peer, plan_retry, carry_out, options))
+  router.background(() => Resnaps {}.run(database, :exact, plan_resnap, carry_out, options))
   router.background(() => resnap_stale_ties())
 }
 
-// A tie may be out of date with no job, if it was saved by a release that didn't snap ties again.
-fn resnap_stale_ties() {
-  held = database.state().segments.all_with_key(it => it.status, Status.held.name).keys()
-  for keys in held.chunks(batch_size) {
-    stale = keys.filter(key => network.may_be_stale(database.state(), key))
-    if not stale.is_empty() {
-      database.change(rules.no_caller(), (state, tx) => {
-        schedule(edit state.queued, edit tx, stale, :resnap)
-      })
-    }
+type Plan =
+  | advance(Grounds)  // Take each segment as far as these answers allow.
+  | split(Work)       // Queue the batch's two halves for this work.
+  | set_aside         // Move its one segment to `Retries`.
 
-    if not tasks.yield_now() { return }
+// The ground is asked for afresh for each batch, since streets get regraded.
+fn plan_check(job: Job<Batch>) -> Plan {
+  points = points_to_measure(database.state(), job.value.segments)
+  grounds = ground_at(job.value.upload(), points) catch failure {
+    return plan_after_failure(job, points, failure)
   }
+
+  :advance(grounds)
 }
 
-// The ground is asked for afresh for each batch, since streets get regraded. Returns none if the
-// batch should be split, or moved to `Retries` if it can't be, so that a point that makes the call
-// fail holds up only its own segments.
-fn fetch_grounds(job: jobs.Job<Batch>) -> Grounds? {
-  (upload, points) = (job.value.upload(), points_to_measure(database.state(), job.value.segments))
-  grounds = probes.ground_at(upload, points) catch e {
-    if elevation.is_outage(e) { fail e }
+// Says what follows a failed call. If one of its points may be to blame, the batch is narrowed
+// down, so that the point holds up only its own segments. Otherwise this fails, and the batch
+// waits whole.
+fn plan_after_failure(job: Job<Batch>, points: [Point], failure: error.Error) -> Plan {
+  if elevation.is_outage(failure) { fail failure }
 
-    // Splitting at once would flood a service that fails every call.
-    keeps_failing = job.earlier_tries + 1 >= tries_before_split
-    if not keeps_failing { probes.require_an_answer(upload, points) }
-    return none
-  }
+  // Splitting at once would flood a service that fails every call.
+  keeps_failing = job.earlier_tries + 1 >= tries_before_split
+  if not keeps_failing { require_an_answer(job.value.upload(), points) }
 
+  if job.value.segments.size == 1 { :set_aside } else { :split(:check) }
+}
+
+// There's nothing left to narrow down, so after a failed call the segment just waits.
+fn plan_retry(job: Job<Batch>) -> Plan {
+  :advance(ground_at(job.value.upload(), points_to_measure(database.state(), job.value.segments)))
+}
+
+// This makes no call. But a tie can list any number of manholes, so a batch that has failed may be
+// too much for one change.
+fn plan_resnap(job: Job<Batch>) -> Plan {
+  may_be_too_large = job.earlier_tries > 0 and job.value.segments.size > 1
+  if may_be_too_large { :split(:resnap) } else { :advance(Grounds.empty()) }
+}
+
+fn ground_at(upload: Str, points: [Point]) -> Grounds {
+  first = points.first() else return Grounds.empty()
+  grounds = settings.Given<elevation.Service>.get().ground_at(points)
+  Answered.remember(upload, first)
   grounds
 }
 
-fn fetch_again(job: jobs.Job<Batch>) -> Grounds? {
-  probes.ground_at(job.value.upload(), points_to_measure(database.state(), job.value.segments))
+// Asks about the one point that's likeliest to be answered, and fails if it isn't. That tells a
+// service that fails some points from one that fails every call.
+fn require_an_answer(upload: Str, points: [Point]) {
+  require not points.is_empty()
+
+  likeliest = Answered.recall(upload) else points[Random.below(points.size)]
+  _ = ground_at(upload, [likeliest]) catch e {
+    Answered.forget(upload)
+    fail e
+  }
 }
 
 fn points_to_measure(state: State, keys: [SegmentKey]) -> List<Point> {
@@ -81,22 +109,44 @@ spec fn are_manholes_among(state: State, key: SegmentKey, points: [Point]) -> Bo
   points.has(from.at) and points.has(to.at)
 }
 
-// A segment may have reached other manholes since the call, and then it needs another.
-fn save(edit state: State, edit tx: Tx, batch: Batch, answer: Grounds?) {
+fn carry_out(edit state: State, edit tx: Tx, batch: Batch, plan: Plan) {
   claim every key: SegmentKey { not is_stranded(state, key) or is_stranded(old state, key) }
   claim network.only_advances(old state, state)
   claim network.admits_alone(old state, state)
 
   end_job(edit state.queued, batch)
 
-  grounds = answer else Grounds.empty()
+  // A segment may have reached other manholes since the call, so even answers can leave some.
+  left = match plan {
+    :advance(grounds) => advance_all(edit state, batch.segments, grounds)
+    :split(:resnap) => copy batch.segments  // It was advancing them that failed.
+    :split(_) | :set_aside => advance_all(edit state, batch.segments, Grounds.empty())
+  }
+
+  match plan {
+    :advance(_) => schedule(edit state.queued, edit tx, left, :check)
+    :split(work) => schedule_halves(edit state.queued, edit tx, left, work)
+    :set_aside => schedule(edit state.queued, edit tx, left, :retry)
+  }
+}
+
+// Returns the segments that still need the ground.
+fn advance_all(edit state: State, keys: [SegmentKey], grounds: Grounds) -> List<SegmentKey> {
+  claim every key: SegmentKey {
+    if is_due(state, key) {
+      result.has(key) or (is_due(old state, key) and not keys.has(key))
+    }
+  }
+
+  claim network.only_advances(old state, state)
+  claim network.admits_alone(old state, state)
+
   var unmeasured = List<SegmentKey>()
-  for done, key in batch.segments {
+  for done, key in keys {
     invariant every other: SegmentKey {
-      not is_stranded(state, other)
-        or is_stranded(old state, other)
-        or unmeasured.has(other)
-        or batch.segments[done..].has(other)
+      if is_due(state, other) {
+        unmeasured.has(other) or (is_due(old state, other) and not keys[..done].has(other))
+      }
     }
 
     // However often a segment is advanced, it's as if that had happened once.
@@ -107,22 +157,20 @@ fn save(edit state: State, edit tx: Tx, batch: Batch, answer: Grounds?) {
     proof network.advances_add_up(old state, before, state)
   }
 
-  split_at = if answer is none { unmeasured.size / 2 } else { 0 }
-  work: Work = if answer is none and batch.segments.size == 1 { :retry } else { :check }
-  schedule(edit state.queued, edit tx, unmeasured[..split_at], work)
-  schedule(edit state.queued, edit tx, unmeasured[split_at..], work)
+  unmeasured
 }
 
-// A tie can list any number of manholes, so a batch that has failed may be too much for one change.
-fn should_split(job: jobs.Job<Batch>) -> Bool {
-  job.earlier_tries > 0 and job.value.segments.size > 1
-}
+// A tie may be out of date with no job, if it was saved by a release that didn't snap ties again.
+fn resnap_stale_ties() {
+  held = database.state().segments.all_with_key(it => it.status, Status.held.name).keys()
+  for keys in held.chunks(batch_size) {
+    stale = keys.filter(key => network.may_be_stale(database.state(), key))
+    if not stale.is_empty() {
+      database.change(rules.no_caller(), (state, tx) => {
+        schedule(edit state.queued, edit tx, stale, :resnap)
+      })
+    }
 
-fn resnap(edit state: State, edit tx: Tx, batch: Batch, splits: Bool) {
-  if not splits { return save(edit state, edit tx, batch, Grounds.empty()) }
-
-  end_job(edit state.queued, batch)
-  half = batch.segments.size / 2
-  schedule(edit state.queued, edit tx, batch.segments[..half], :resnap)
-  schedule(edit state.queued, edit tx, batch.segments[half..], :resnap)
+    if not tasks.yield_now() { return }
+  }
 }

@@ -14,8 +14,8 @@ import ./access { Role }
 import ./accounts
 import ./checks
 import ./elevation
+import ./last_answers
 import ./manholes
-import ./probes
 import ./segments
 import ./standards
 import ./state { database }
@@ -48,7 +48,7 @@ fn main() {
   http_config.validate(host)
   city = standards.from_settings()
   elevations = elevation.from_settings()
-  with saved_state.Store = database.open(), probes.Answered = probes.LastAnswers() {
+  with saved_state.Store = database.open(), last_answers.Answered = last_answers.LastAnswers() {
     members.add_admin_from_env("ADMIN_NAME", "ADMIN_PASSWORD", database, role: Role.admin.rank)
     cores.each(config.core_count(port), _ => {
       with settings.Given = settings.give(city),

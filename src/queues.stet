@@ -14,6 +14,7 @@ pub Batch is Json { is_saved = true }
 // A batch's segments are all from one upload.
 pub fn Batch.upload(self) -> Str { @segments[0].0 }
 
+// Most segments go here, to have their ground fetched.
 pub data Checks {}
 
 pub Checks is jobs.Queue {
@@ -38,6 +39,7 @@ pub Retries is jobs.Queue {
   Value = Batch
 }
 
+// Which of the three queues a job goes in.
 pub type Work = check | resnap | retry
 
 // The segments that have a job, for the proof that none is stranded, since that can't see the jobs
@@ -63,6 +65,14 @@ pub fn schedule(edit queued: Queued, edit tx: Tx, keys: [SegmentKey], work: Work
 
     add_batches(edit queued, edit tx, in_upload, work)
   }
+}
+
+pub fn schedule_halves(edit queued: Queued, edit tx: Tx, keys: [SegmentKey], work: Work) {
+  claim queued.has_gained(old queued, keys)
+
+  half = keys.size / 2
+  schedule(edit queued, edit tx, keys[..half], work)
+  schedule(edit queued, edit tx, keys[half..], work)
 }
 
 fn add_batches(edit queued: Queued, edit tx: Tx, keys: [SegmentKey], work: Work) {
