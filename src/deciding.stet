@@ -9,6 +9,7 @@ import ./snapping { Site }
 import ./standards { Standards }
 import ./state { State }
 import ./survey_file { Reading }
+import ./tie_search { is_tied_near }
 
 // One end of a pending segment, and where it stood before this step.
 pub data End { at: Point, tolerance: Distance, was: Placement }
@@ -406,7 +407,7 @@ pub proof fn only_near_ties_go_stale(before: State, after: State, points: [Point
   require only_adds_at(before, after, points) and identical(before.segments, after.segments)
   claim every key: SegmentKey {
     if has_stale_tie(after, key) and not has_stale_tie(before, key) {
-      any point in points { after.is_tied_near(key, point) }
+      any point in points { is_tied_near(after, key, point) }
     }
   }
 

@@ -6,12 +6,14 @@ import server/http { Request, Response, SignedIn, Staff }
 import server/verbs { Verbs }
 import ./deciding
 import ./geometry { Coordinate, Distance, Point, is_within, squared_distance }
+import ./manhole_search { sites_near }
 import ./paging { PageSize, usual_page_size }
 import ./queues
 import ./requests
 import ./snapping { Site }
 import ./standards { Standards }
 import ./state { Manhole, ManholeStatus, State, database }
+import ./tie_search { segments_tied_near }
 
 pub fn add_routes(edit router: http.Router<Text>) {
   router.read("GET /manholes", list)
@@ -52,7 +54,7 @@ fn register(caller: Staff<Text>, request: Request, new: NewManholes) -> Response
     }
 
     proof deciding.only_near_ties_go_stale(before, state, added)
-    queues.schedule(edit state.queued, edit tx, state.segments_tied_near(added), :resnap)
+    queues.schedule(edit state.queued, edit tx, segments_tied_near(state, added), :resnap)
     http.json_of(200, Registered { added: added.size })
   })
 }
@@ -171,14 +173,14 @@ fn decide(caller: Staff<Text>, request: Request, id: Str, decision: Decision) ->
 
     added: List<Point> = if decided.status is :existing { [decided.at] } else { [] }
     proof deciding.only_near_ties_go_stale(before, state, added)
-    queues.schedule(edit state.queued, edit tx, state.segments_tied_near(added), :resnap)
+    queues.schedule(edit state.queued, edit tx, segments_tied_near(state, added), :resnap)
     http.json_of(200, view(id, decided))
   })
 }
 
 // The closest existing manhole within the tolerance.
 fn nearest_manhole(state: State, at: Point, tolerance: Distance) -> Site? {
-  near = state.sites_near(at, tolerance, :existing)
+  near = sites_near(state, at, tolerance, :existing)
   near.min_by(site => squared_distance(at, site.at))
 }
 

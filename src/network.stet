@@ -6,6 +6,7 @@ import ./deciding {
 }
 import ./elevation { Grounds }
 import ./geometry { Distance, Point, lies_within }
+import ./manhole_search { sites_near }
 import ./pipes { Junction, Pipe, Side }
 import ./placement { Placement, place }
 import ./segment { Contender, Outcome, Pending, Rejection, Segment, SegmentKey, Status }
@@ -168,11 +169,11 @@ fn place_or_propose(
     }
   }
 
-  existing = state.sites_near(point, tolerance, :existing)
+  existing = sites_near(state, point, tolerance, :existing)
   if place(point, tolerance, existing, none) is some(placement) { return placement }
 
   // The pipes that meet at one new manhole share its proposal.
-  proposals = state.sites_near(point, tolerance, :proposed)
+  proposals = sites_near(state, point, tolerance, :proposed)
   if not proposals.is_empty() { return :proposed(proposals) }
 
   id = tx.new_id()
@@ -339,11 +340,11 @@ fn place_again(state: State, point: Point, tolerance: Distance, was: Placement) 
   // It waits for every proposal in reach, even a later one, so that neither the order of the rows
   // nor that of the reviewers' decisions can break a tie.
   if was is :proposed(_) {
-    undecided = state.sites_near(point, tolerance, :proposed)
+    undecided = sites_near(state, point, tolerance, :proposed)
     if not undecided.is_empty() { return :proposed(undecided) }
   }
 
-  place(point, tolerance, state.sites_near(point, tolerance, :existing), was.choice())
+  place(point, tolerance, sites_near(state, point, tolerance, :existing), was.choice())
 }
 
 // Whether snapping a tied end again would give it another list, if only in its order.

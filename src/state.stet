@@ -6,13 +6,14 @@ import server/store
 import ./access
 import ./deciding
 import ./geometry { Distance, Point, is_within, lies_within, squared_distance }
+import ./manhole_search { ManholeGrid, sites_near }
 import ./pipes { Pipe, Span }
 import ./placement { Placement }
 import ./queues { Queued }
 import ./segment { Outcome, Pending, Segment, SegmentKey }
 import ./snapping { Site, has_no_repeats }
 import ./standards { Standards }
-import ./ties { Scale, Square }
+import ./tie_search { Square }
 
 const max_rows_per_account = 500_000
 
@@ -34,35 +35,13 @@ pub data ManholeIndexes {
 pub ManholeIndexes is store.Indexes<Text, Manhole> {
   fn add_keys(edit self, _id: Text, manhole: Manhole) {
     claim every key: (Text, Int, Int, Int) {
-      @square.has(key) == ((old @square).has(key) or any grid: Grid { key == grid.key_of(manhole) })
+      @square.has(key)
+        == ((old @square).has(key) or any grid: ManholeGrid { key == grid.key_of(manhole) })
     }
 
     @status.add(manhole.status.name)
-    for grid in Grid.all { @square.add(grid.key_of(manhole)) }
+    for grid in ManholeGrid.all { @square.add(grid.key_of(manhole)) }
   }
-}
-
-// The map is cut into squares of several widths, in millimeters. A search takes the grid that suits
-// its tolerance, so that it visits few squares, and none of them can hold many proposals.
-table Grid | width: Int {
-  finest   | 10
-  fine     | 250
-  usual    | 5_000
-  coarse   | 100_000
-}
-
-table grid_for(reach: Int) -> Grid {
-  0..=24      => :finest
-  25..=499    => :fine
-  500..=9_999 => :usual
-  else        => :coarse
-}
-
-// The column that an easting is in, or the row that a northing is in.
-fn Grid.line(self, millimeters: Int) -> Int { millimeters.floor_div(@width) }
-
-fn Grid.key_of(self, manhole: Manhole) -> (Text, Int, Int, Int) {
-  (manhole.status.name, @width, @line(manhole.at.x.units), @line(manhole.at.y.units))
 }
 
 // `crew` is the id of the member who sent the file. `number` counts from 1 in the order of saving,
@@ -134,7 +113,8 @@ pub SegmentIndexes is store.Indexes<SegmentKey, Segment> {
     }
 
     claim every square: Square {
-      @tie.has(square) == ((old @tie).has(square) or ties.squares_of(saved.outcome).has(square))
+      @tie.has(square)
+        == ((old @tie).has(square) or tie_search.squares_of(saved.outcome).has(square))
     }
 
     claim every span: Span {
@@ -148,7 +128,7 @@ pub SegmentIndexes is store.Indexes<SegmentKey, Segment> {
     @status.add(saved.outcome.status().name)
     if saved.outcome is :accepted(pipe) { @joins.add(pipe.span()) }
     if saved.outcome is :conflicting(contender) { @contests.add(contender.pipe.span()) }
-    for square in ties.squares_of(saved.outcome) { @tie.add(square) }
+    for square in tie_search.squares_of(saved.outcome) { @tie.add(square) }
     if Fingerprint.of(saved) is some(fingerprint) { @fingerprint.add_unique(fingerprint) }
     if saved.outcome is :pending(pending) {
       for site in pending.upstream.proposals() { @proposal.add(site.id) }
@@ -169,78 +149,6 @@ pub State is store.Tables
 // Whether `site` is a stored manhole that has this status.
 pub spec fn State.has_site(self, site: Site, status: ManholeStatus) -> Bool {
   @manholes.row(site.id) is some(manhole) and manhole.at == site.at and manhole.status == status
-}
-
-// The manholes with this status that are within the tolerance of a point.
-pub fn State.sites_near(
-  self,
-  point: Point,
-  tolerance: Distance,
-  status: ManholeStatus,
-) -> List<Site> {
-  claim every site: Site {
-    result.has(site) == (@has_site(site, status) and lies_within(point, site.at, tolerance))
-  }
-
-  claim has_no_repeats(result)
-
-  (x, y, reach) = (point.x.units, point.y.units, tolerance.units)
-  grid = grid_for(reach)
-  (west, east) = (grid.line(x - reach), grid.line(x + reach))
-  (south, north) = (grid.line(y - reach), grid.line(y + reach))
-  var sites = List<Site>()
-  for column in west..east + 1 {
-    // So far, it has just the manholes in the columns west of this one.
-    invariant every site: Site {
-      sites.has(site)
-        == (@has_site(site, status) and grid.has_in_block(site, west, column - 1, south, north))
-    }
-
-    invariant has_no_repeats(sites)
-
-    for row in south..north + 1 {
-      invariant every site: Site {
-        sites.has(site)
-          == (@has_site(site, status)
-            and (grid.has_in_block(site, west, column - 1, south, north)
-              or grid.has_in_block(site, column, column, south, row - 1)))
-      }
-
-      sites.append(@sites_in_square(status, grid, column, row))
-    }
-  }
-
-  // The circle is inside the block that was searched.
-  prove every site: Site {
-    if lies_within(point, site.at, tolerance) {
-      x - reach <= site.at.x.units <= x + reach and y - reach <= site.at.y.units <= y + reach
-    }
-  }
-
-  sites.filter(site => is_within(point, site.at, tolerance))
-}
-
-// Whether a site is in this block of the grid's squares.
-spec fn Grid.has_in_block(self, site: Site, west: Int, east: Int, south: Int, north: Int) -> Bool {
-  west <= @line(site.at.x.units) <= east and south <= @line(site.at.y.units) <= north
-}
-
-fn State.sites_in_square(
-  self,
-  status: ManholeStatus,
-  grid: Grid,
-  column: Int,
-  row: Int,
-) -> List<Site> {
-  claim every site: Site {
-    result.has(site)
-      == (@has_site(site, status) and grid.has_in_block(site, column, column, row, row))
-  }
-
-  claim has_no_repeats(result)
-
-  found = @manholes.all_with_key(it => it.square, (status.name, grid.width, column, row)).to_list()
-  found.map(((id, manhole)) => Site { id, at: manhole.at })
 }
 
 // The segments that are listed as waiting for this proposal.
@@ -287,78 +195,6 @@ pub fn State.original_of(self, id: Str, pipe: Pipe) -> SegmentKey? {
   }
 
   @segments.find(it => it.fingerprint, Fingerprint.new(id, pipe))?.0
-}
-
-// The segments that have a tied end within its tolerance of any of these points, in order.
-pub fn State.segments_tied_near(self, points: [Point]) -> List<SegmentKey> {
-  claim every key: SegmentKey {
-    result.has(key) == any point in points { @is_tied_near(key, point) }
-  }
-
-  var keys =
-    @ties_at_scale(:fine, points) + @ties_at_scale(:usual, points) + @ties_at_scale(:coarse, points)
-  keys.sort()
-  keys.dedup()
-  keys
-}
-
-pub spec fn State.is_tied_near(self, key: SegmentKey, point: Point) -> Bool {
-  @segments.row(key) is some(saved) and ties.is_near(saved.outcome, point)
-}
-
-spec fn State.is_filed_in(self, key: SegmentKey, square: Square) -> Bool {
-  @segments.row(key) is some(saved) and ties.squares_of(saved.outcome).has(square)
-}
-
-// Each square is read once, however many of the points are in it.
-fn State.ties_at_scale(self, scale: Scale, points: [Point]) -> List<SegmentKey> {
-  claim every key in result {
-    any point in points { @is_tied_near(key, point) }
-  }
-
-  claim every key: SegmentKey, point: Point {
-    if points.has(point)
-        and @is_tied_near(key, point)
-        and @is_filed_in(key, scale.square_of(point)) {
-      result.has(key)
-    }
-  }
-
-  groups = points.group_by(point => scale.square_of(point))
-  var keys = List<SegmentKey>()
-  for square, inside in groups {
-    invariant every key in keys {
-      any point in points { @is_tied_near(key, point) }
-    }
-
-    invariant every key: SegmentKey, point: Point {
-      if points.has(point)
-          and @is_tied_near(key, point)
-          and @is_filed_in(key, scale.square_of(point)) {
-        keys.has(key) or _rest.has(scale.square_of(point))
-      }
-    }
-
-    prove every point: Point {
-      inside.has(point) == (points.has(point) and scale.square_of(point) == square)
-    }
-
-    keys.append(@ties_in_square(square, inside))
-  }
-
-  keys
-}
-
-fn State.ties_in_square(self, square: Square, points: [Point]) -> List<SegmentKey> {
-  claim every key: SegmentKey {
-    result.has(key)
-      == (@is_filed_in(key, square) and any point in points { @is_tied_near(key, point) })
-  }
-
-  @segments.all_with_key(it => it.tie, square).keys().filter(key => {
-    saved = @segments.get(key) else panic("an index has only stored rows")
-    points.any(point => ties.is_near(saved.outcome, point))
-  })
 }
 
 pub const database = saved_state.Database<State>.new()
@@ -411,7 +247,7 @@ pub State is saved_state.Stored {
     stands_apart = manholes.all_changes(before.manholes, (id, was, now) => {
       some(Manhole { at, status: :existing, .. }) = now else return true
       was?.status != :proposed
-        or after.sites_near(at, tolerance, :existing).all(site => site.id == id)
+        or sites_near(after, at, tolerance, :existing).all(site => site.id == id)
     })
 
     kept_stands_apart =
@@ -568,7 +404,7 @@ pub fn State.is_snapped_right(self, pipe: Pipe, was: Pending) -> Bool {
 
 // This checks the result of snapping, so it mustn't call that code.
 fn State.is_best_site(self, site: Site, point: Point, tolerance: Distance, was: Placement) -> Bool {
-  near = @sites_near(point, tolerance, :existing)
+  near = sites_near(self, point, tolerance, :existing)
   near.has(site) and near.all(other => {
     lead = squared_distance(point, other.at) - squared_distance(point, site.at)
     other == site or lead > 0 or (lead == 0 and was.choice() == site)

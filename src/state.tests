@@ -16,7 +16,7 @@ fn upload(crew: Str, row_count: Size) -> Upload {
   Upload { crew, at: Moment.epoch(), file: attachments.fake_file(), row_count }
 }
 
-fn row_with(outcome: Outcome) -> Segment {
+pub fn row_with(outcome: Outcome) -> Segment {
   Segment { cells: Cells { texts: List.filled(8, Text()) }, outcome }
 }
 
@@ -148,38 +148,10 @@ test "a segment is never removed, and a decision on it is final" {
   expect refusal(:admin, state => state.segments.put(("elm", 0), another_reason)) == rule
 }
 
-type Offset = Int where -11 <= it <= 11
-type Reach = Int where 0 <= it <= 11
-
-// Steps of these many millimeters land on the edges of each grid's squares, and of the tolerance.
-type Step = Int where it is 1 | 25 | 500 | 5_000
-
-fn in_steps(step: Step, x: Offset, y: Offset) -> Point {
-  Point { x: Meters.units(x * step), y: Meters.units(y * step) }
-}
-
-test "a search finds what looking at every manhole does, once each" (
-  manholes: List<(Offset, Offset, ManholeStatus)>,
-  center: (Offset, Offset),
-  reach: Reach,
-  step: Step,
-) {
-  var state = State {}, wanted = List<Text>()
-  for index, (x, y, status) in manholes {
-    state.manholes.put("{index}", Manhole { at: in_steps(step, x, y), status })
-    is_near = (x - center.0).pow(2) + (y - center.1).pow(2) <= reach * reach
-    if is_near and status is :existing { wanted.push("{index}") }
-  }
-
-  point = in_steps(step, center.0, center.1)
-  found = state.sites_near(point, Meters.units(reach * step), :existing)
-  expect found.map(site => site.id).sorted() == wanted.sorted()
-}
-
-fn site_at(id: Str, x: geometry.Coordinate) -> Site { Site { id, at: Point { x, y: 0 } } }
+pub fn site_at(id: Str, x: geometry.Coordinate) -> Site { Site { id, at: Point { x, y: 0 } } }
 
 // A segment from A to an endpoint at `x`.
-fn pending_to(x: geometry.Coordinate, downstream: Placement) -> Pending {
+pub fn pending_to(x: geometry.Coordinate, downstream: Placement) -> Pending {
   Pending {
     survey: Survey {
       upstream: SurveyedEnd { at: Point { x: 0, y: 0 }, invert: 98 },
@@ -190,33 +162,6 @@ fn pending_to(x: geometry.Coordinate, downstream: Placement) -> Pending {
     upstream: :snapped(site_at("A", 0)),
     downstream,
   }
-}
-
-// Each tie has a tolerance of its own, and is at the end that its Bool says.
-test "a search finds the ties that looking at every segment does, once each" (
-  tied: List<(Offset, Offset, Reach, Bool)>,
-  added: List<(Offset, Offset)>,
-  step: Step,
-) {
-  var state = State {}, wanted = List<SegmentKey>()
-  for row, (x, y, reach, is_upstream) in tied {
-    var pending = pending_to(0, :snapped(site_at("A", 0)))
-    pending.criteria.tolerance = Meters.units(reach * step)
-    if is_upstream {
-      pending.survey.upstream.at = in_steps(step, x, y)
-      pending.upstream = :tied([])
-    } else {
-      pending.survey.downstream.at = in_steps(step, x, y)
-      pending.downstream = :tied([])
-    }
-
-    state.segments.put(("elm", row), row_with(:pending(pending)))
-    if added.any(((east, north)) => (x - east).pow(2) + (y - north).pow(2) <= reach * reach) {
-      wanted.push(("elm", row))
-    }
-  }
-
-  expect state.segments_tied_near(added.map(((x, y)) => in_steps(step, x, y))) == wanted
 }
 
 // B2 is 0.6 m east of B.
