@@ -13,7 +13,7 @@ import ./geometry { Point }
 import ./last_answers { Answered }
 import ./network
 import ./queues {
-  Batch, Checks, Queued, Resnaps, Retries, Work, batch_size, end_job, schedule, schedule_halves,
+  Batch, Checks, Resnaps, Retries, Work, batch_size, end_job, schedule, schedule_halves,
 }
 import ./segment { SegmentKey, Status }
 import ./state { State, database }

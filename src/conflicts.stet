@@ -5,6 +5,7 @@ import ./deciding { is_contender, is_stranded, only_settles_at }
 import ./network
 import ./pipes { Pipe, Span }
 import ./queues
+import ./rules/segment_rules { is_snapped_right }
 import ./segment { Segment, SegmentKey }
 import ./state { State }
 
@@ -147,7 +148,7 @@ spec fn has_swapped(
     and before.segments.row(rival) is some(former)
     and former.outcome is :accepted(outgoing)
     and outgoing.span() == contender.pipe.span()
-    and before.is_snapped_right(contender.pipe, contender.pending())
+    and is_snapped_right(before, contender.pipe, contender.pending())
     and after.segments.row(key) is some(new)
     and new.cells == saved.cells
     and new.outcome == :accepted(contender.pipe)
@@ -242,7 +243,7 @@ fn pipe_to_accept(state: State, saved: Segment) -> Pipe {
   claim if succeeds {
     saved.outcome is :conflicting(contender)
       and result == contender.pipe
-      and state.is_snapped_right(result, contender.pending())
+      and is_snapped_right(state, result, contender.pending())
   }
 
   :conflicting(contender) = saved.outcome else fail Obstacle.no_conflict
