@@ -107,11 +107,11 @@ spec fn has_to_wait(state: State, was: Pending, grounds: Grounds, now: Pending) 
 spec fn is_right_pipe(state: State, was: Pending, grounds: Grounds, pipe: Pipe) -> Bool {
   pipe.survey == was.survey
     and pipe.criteria == was.criteria
-    and joins(state, was, grounds, pipe.upstream, pipe.downstream)
+    and are_own_junctions(state, was, grounds, pipe.upstream, pipe.downstream)
 }
 
 // Whether these are the segment's own manholes, with the service's answers for them.
-pub spec fn joins(
+pub spec fn are_own_junctions(
   state: State,
   was: Pending,
   grounds: Grounds,
@@ -134,7 +134,7 @@ spec fn is_true_reason(state: State, was: Pending, grounds: Grounds, why: Reject
         and (site == from or site == to)
     }
     :defect(defect) => any top: Junction, bottom: Junction {
-      joins(state, was, grounds, top, bottom)
+      are_own_junctions(state, was, grounds, top, bottom)
         and has_defect(was.survey, was.criteria, top, bottom, defect)
     }
     :misfit(_) | :unknown_diameter | :by_reviewer(_) | :duplicate(_) => false
@@ -144,7 +144,8 @@ spec fn is_true_reason(state: State, was: Pending, grounds: Grounds, why: Reject
 // Whether the segment has a manhole at each end, and meets every standard between them.
 pub spec fn is_fit(state: State, was: Pending, grounds: Grounds) -> Bool {
   any top: Junction, bottom: Junction {
-    joins(state, was, grounds, top, bottom) and is_sound(was.survey, was.criteria, top, bottom)
+    are_own_junctions(state, was, grounds, top, bottom)
+      and is_sound(was.survey, was.criteria, top, bottom)
   }
 }
 
@@ -164,7 +165,8 @@ pub proof fn fit_is_accepted(state: State, was: Pending, grounds: Grounds, now: 
 
   (upstream, downstream) = (end_of(was, :upstream), end_of(was, :downstream))
   prove every top: Junction, bottom: Junction {
-    if joins(state, was, grounds, top, bottom) and is_sound(was.survey, was.criteria, top, bottom) {
+    if are_own_junctions(state, was, grounds, top, bottom)
+        and is_sound(was.survey, was.criteria, top, bottom) {
       now is :accepted(_)
     }
   } by {
@@ -258,7 +260,7 @@ pub spec fn is_right_step(state: State, was: Segment, grounds: Grounds, now: Out
 
   match now {
     :rejected(:duplicate(original)) => any top: Junction, bottom: Junction {
-      joins(state, pending, grounds, top, bottom)
+      are_own_junctions(state, pending, grounds, top, bottom)
         and is_sound(survey, pending.criteria, top, bottom)
         and is_same_pipe(state.segments.row(original), id, survey, top.manhole, bottom.manhole)
     }
@@ -362,8 +364,8 @@ pub spec fn is_due(state: State, key: SegmentKey) -> Bool {
 
   :pending(pending) = saved.outcome else return false
   pending.manholes() is not none
-    or is_outdated(state, pending.upstream)
-    or is_outdated(state, pending.downstream)
+    or has_stale_proposals(state, pending.upstream)
+    or has_stale_proposals(state, pending.downstream)
     or has_stale_tie(state, key)
 }
 
@@ -389,7 +391,7 @@ pub spec fn End.has_stale_tie(self, state: State) -> Bool {
 }
 
 // Whether an end is waiting for nothing, or for a proposal that's no longer open.
-pub spec fn is_outdated(state: State, end: Placement) -> Bool {
+pub spec fn has_stale_proposals(state: State, end: Placement) -> Bool {
   :proposed(sites) = end else return false
   sites.is_empty() or sites.any(site => state.manholes.row(site.id)?.status != :proposed)
 }

@@ -11,21 +11,21 @@ import server/http
 import server/members
 import server/saved_state
 import ./access { Role }
-import ./accounts
+import ./account_routes
 import ./checks
 import ./elevation
 import ./last_answers
-import ./manholes
-import ./segments
+import ./manhole_routes
+import ./segment_routes
 import ./standards
 import ./state { database }
-import ./uploads
+import ./upload_routes
 
 fn add_routes(edit router: http.Router<Text>) {
-  accounts.add_routes(edit router)
-  manholes.add_routes(edit router)
-  segments.add_routes(edit router)
-  uploads.add_routes(edit router)
+  account_routes.add_routes(edit router)
+  manhole_routes.add_routes(edit router)
+  segment_routes.add_routes(edit router)
+  upload_routes.add_routes(edit router)
   checks.add_jobs(edit router)
   router.health("/healthz", () => true)
 }

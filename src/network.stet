@@ -1,7 +1,7 @@
 // The steps that take a segment from a crew's file into the network. Each is part of a change.
 import server/saved_state { Tx }
 import ./deciding {
-  End, end_of, is_due, is_fit, is_outdated, is_right_outcome, is_right_start, is_right_step,
+  End, end_of, has_stale_proposals, is_due, is_fit, is_right_outcome, is_right_start, is_right_step,
   only_proposes, starts_at,
 }
 import ./elevation { Grounds }
@@ -86,7 +86,9 @@ spec fn is_new(state: State, saved: Segment) -> Bool {
 }
 
 spec fn is_new_end(state: State, end: End) -> Bool {
-  end.was is not :chosen(_) and not is_outdated(state, end.was) and not end.has_stale_tie(state)
+  end.was is not :chosen(_)
+    and not has_stale_proposals(state, end.was)
+    and not end.has_stale_tie(state)
 }
 
 proof fn proposals_keep_new(before: State, after: State) {

@@ -185,10 +185,10 @@ fn nearest_manhole(state: State, at: Point, tolerance: Distance) -> Site? {
 }
 
 // This has the form of `http.coded_errors`, whose messages can't hold an id as it's spelled.
-data Refusal is Json { error: Text, message: Text }
+data ErrorReply is Json { error: Text, message: Text }
 
 fn too_close(manhole: Site, is_corrected: Bool) -> Response {
   place = if is_corrected { "the corrected position" } else { "that proposal" }
   message = "the manhole {manhole.id} is within the tolerance of {place}"
-  http.json(409, json.encode(Refusal { error: "too_close", message }))
+  http.json(409, json.encode(ErrorReply { error: "too_close", message }))
 }

@@ -192,11 +192,11 @@ fn with_choice(placement: Placement, id: Text?) -> Placement {
 }
 
 type Note = Text where not it.is_blank() and it.size <= 1_000
-data Refusal is Json { note: Note }
+data NoteBody is Json { note: Note }
 
-fn reject(caller: Staff<Text>, request: Request, id: Str, row: Int, refusal: Refusal) -> Response {
+fn reject(caller: Staff<Text>, request: Request, id: Str, row: Int, body: NoteBody) -> Response {
   review(caller, request, (id, row), was => match was {
-    :pending(_) | :conflicting(_) => :rejected(:by_reviewer(refusal.note))
+    :pending(_) | :conflicting(_) => :rejected(:by_reviewer(body.note))
     else => fail error.conflict("that segment is already {was.status()}", code: "decided")
   })
 }
@@ -236,8 +236,8 @@ fn keep_both(
   settle(caller, request, (id, row), :keep_both)
 }
 
-fn retire(caller: Staff<Text>, request: Request, id: Str, row: Int, why: Refusal) -> Response {
-  settle(caller, request, (id, row), :retire(why.note))
+fn retire(caller: Staff<Text>, request: Request, id: Str, row: Int, body: NoteBody) -> Response {
+  settle(caller, request, (id, row), :retire(body.note))
 }
 
 type Decision = replace(SegmentKey) | keep_both | retire(note: Text)
