@@ -10,6 +10,7 @@ import ./manhole_search { sites_near }
 import ./paging { PageSize, usual_page_size }
 import ./queues
 import ./requests
+import ./segment_views { RowLink }
 import ./snapping { Site }
 import ./standards { Standards }
 import ./state { Manhole, ManholeStatus, State, database }
@@ -59,14 +60,12 @@ fn register(caller: Staff<Text>, request: Request, new: NewManholes) -> Response
   })
 }
 
-data RowView is Json { upload: Text, row: Int }
-
 data ManholeView is Json {
   id: Text,
   x: Coordinate,
   y: Coordinate,
   status: ManholeStatus,
-  proposed_by: RowView?,
+  proposed_by: RowLink?,
   proposed_at: Point?,
   reviewed_by: Text?,
 }
@@ -77,13 +76,13 @@ fn view(id: Str, manhole: Manhole) -> ManholeView {
     x: manhole.at.x,
     y: manhole.at.y,
     status: manhole.status,
-    proposed_by: manhole.proposed_by.map(((upload, row)) => RowView { upload, row }),
+    proposed_by: manhole.proposed_by.map(RowLink.to),
     proposed_at: manhole.proposed_at,
     reviewed_by: manhole.reviewed_by,
   }
 }
 
-data Wanted is http.Query {
+data WantedManholes is http.Query {
   status: ManholeStatus = :existing,
   from: Text = "",
   limit: PageSize = usual_page_size,
@@ -91,7 +90,7 @@ data Wanted is http.Query {
 
 data ManholeList is Json { manholes: List<ManholeView>, next: Text? }
 
-fn list(_: SignedIn<Text>, request: Request, wanted: Wanted) -> ManholeList {
+fn list(_: SignedIn<Text>, request: Request, wanted: WantedManholes) -> ManholeList {
   database.read(request, state => {
     rows = state.manholes.all_with_key(it => it.status, wanted.status.name)
     page = rows.page(wanted.from, wanted.limit, (id, manhole) => view(id, manhole))

@@ -4,16 +4,13 @@ import json { Json }
 import server/http { Request, Response, SignedIn, Staff }
 import server/verbs { Verbs }
 import ./conflicts { Obstacle }
-import ./geometry { Coordinate, Elevation }
-import ./paging { PageSize, usual_page_size }
-import ./pipes { Junction, Pipe, SurveyedEnd }
+import ./paging { PageSize, WantedPage, usual_page_size }
 import ./placement { Placement }
 import ./queues
 import ./requests
 import ./segment { Outcome, Pending, Segment, SegmentKey, Status }
-import ./snapping { Site }
-import ./standards { Diameter }
-import ./state { State, database }
+import ./segment_views { RowLink, SegmentView, view }
+import ./state { database }
 
 pub fn add_routes(edit router: http.Router<Text>) {
   router.read("GET /segments", list)
@@ -26,128 +23,15 @@ pub fn add_routes(edit router: http.Router<Text>) {
   router.write("POST /uploads/:id/segments/:row/retire", retire)
 }
 
-data SiteView is Json { id: Text, x: Coordinate, y: Coordinate }
-
-// The point that was surveyed, and one of `manhole`, `tied` and `proposed`.
-data EndView is Json {
-  x: Coordinate,
-  y: Coordinate,
-  invert: Elevation,
-  manhole: SiteView? = none,
-  ground: Elevation? = none,  // at the manhole, once the segment has passed its checks
-  tied: List<SiteView>? = none,
-  proposed: List<SiteView>? = none,
-}
-
-data Link is Json { upload: Text, row: Int }
-
-data ConflictView is Json {
-  upload: Text,
-  row: Int,
-  id: Text,
-  diameter_mm: Diameter,
-  upstream_invert: Elevation,
-  downstream_invert: Elevation,
-}
-
-data SegmentView is Json {
-  upload: Text,
-  row: Int,
-  id: Text,
+data WantedSegments is http.Query {
   status: Status,
-  diameter_mm: Diameter? = none,
-  upstream: EndView? = none,
-  downstream: EndView? = none,
-  conflicts: List<ConflictView>? = none,
-  replaces: Link?,
-  replaced_by: Link? = none,
-  reason: Text? = none,
-  detail: Text? = none,
-  reviewed_by: Text?,
+  from: Text = "",
+  limit: PageSize = usual_page_size,
 }
 
-fn link_to(key: SegmentKey) -> Link { Link { upload: key.0, row: key.1 } }
-
-fn site_view(site: Site) -> SiteView { SiteView { id: site.id, x: site.at.x, y: site.at.y } }
-
-fn end_view(end: SurveyedEnd, placement: Placement) -> EndView {
-  var shown = EndView { x: end.at.x, y: end.at.y, invert: end.invert }
-  match placement {
-    :snapped(site) | :chosen(site) => shown.manhole = site_view(site)
-    :tied(sites) => shown.tied = sites.map(site_view)
-    :proposed(sites) => shown.proposed = sites.map(site_view)
-  }
-
-  shown
-}
-
-fn junction_view(end: SurveyedEnd, junction: Junction) -> EndView {
-  EndView { ..end_view(end, :snapped(junction.manhole)), ground: junction.ground }
-}
-
-fn conflict_view(key: SegmentKey, saved: Segment) -> ConflictView {
-  :accepted(pipe) = saved.outcome else panic("a conflict is an accepted pipe")
-  ConflictView {
-    upload: key.0,
-    row: key.1,
-    id: saved.cells.get(:id),
-    diameter_mm: pipe.survey.diameter,
-    upstream_invert: pipe.survey.upstream.invert,
-    downstream_invert: pipe.survey.downstream.invert,
-  }
-}
-
-fn SegmentView.add_pipe(edit self, pipe: Pipe) {
-  @diameter_mm = pipe.survey.diameter
-  @upstream = junction_view(pipe.survey.upstream, pipe.upstream)
-  @downstream = junction_view(pipe.survey.downstream, pipe.downstream)
-}
-
-fn view(state: State, key: SegmentKey, saved: Segment) -> SegmentView {
-  var shown = SegmentView {
-    upload: key.0,
-    row: key.1,
-    id: saved.cells.get(:id),
-    status: saved.outcome.status(),
-    replaces: saved.replaces.map(link_to),
-    reviewed_by: saved.reviewed_by,
-  }
-
-  match saved.outcome {
-    :pending(pending) => {
-      shown.diameter_mm = pending.survey.diameter
-      shown.upstream = end_view(pending.survey.upstream, pending.upstream)
-      shown.downstream = end_view(pending.survey.downstream, pending.downstream)
-    }
-    :conflicting(contender) => {
-      shown.add_pipe(contender.pipe)
-      rivals = state.pipes_at(contender.pipe.span())
-      shown.conflicts = rivals.map(((other, rival)) => conflict_view(other, rival))
-    }
-    :accepted(pipe) => shown.add_pipe(pipe)
-    :superseded(pipe, successor) => {
-      shown.add_pipe(pipe)
-      shown.replaced_by = link_to(successor)
-    }
-    :retired(pipe, note) => {
-      shown.add_pipe(pipe)
-      shown.detail = note
-    }
-    :rejected(rejection) => {
-      explanation = rejection.explain()
-      shown.reason = explanation.reason
-      shown.detail = explanation.detail
-    }
-  }
-
-  shown
-}
-
-data Wanted is http.Query { status: Status, from: Text = "", limit: PageSize = usual_page_size }
-data WantedPage is http.Query { from: Text = "", limit: PageSize = usual_page_size }
 data SegmentList is Json { segments: List<SegmentView>, next: Text? }
 
-fn list(_: SignedIn<Text>, request: Request, wanted: Wanted) -> SegmentList {
+fn list(_: SignedIn<Text>, request: Request, wanted: WantedSegments) -> SegmentList {
   database.read(request, state => {
     rows = state.segments.all_with_key(it => it.status, wanted.status.name)
     page = rows.page(wanted.from, wanted.limit, (key, saved) => view(state, key, saved))
@@ -221,8 +105,14 @@ fn review(
   })
 }
 
-fn replace_pipe(caller: Staff<Text>, request: Request, id: Str, row: Int, rival: Link) -> Response {
-  settle(caller, request, (id, row), :replace((rival.upload, rival.row)))
+fn replace_pipe(
+  caller: Staff<Text>,
+  request: Request,
+  id: Str,
+  row: Int,
+  rival: RowLink,
+) -> Response {
+  settle(caller, request, (id, row), :replace(rival.key()))
 }
 
 fn keep_both(

@@ -10,7 +10,7 @@ import server/verbs { Verbs }
 import ./conflicts
 import ./deciding
 import ./network
-import ./paging { PageSize, usual_page_size }
+import ./paging { WantedPage }
 import ./queues
 import ./requests
 import ./segment { Status }
@@ -114,10 +114,9 @@ fn replace_pipes(caller: Staff<Text>, request: Request, id: Str, body: http.Body
   })
 }
 
-data Wanted is http.Query { from: Text = "", limit: PageSize = usual_page_size }
 data UploadList is Json { uploads: List<UploadView>, next: Text? }
 
-fn list(_: SignedIn<Text>, request: Request, wanted: Wanted) -> UploadList {
+fn list(_: SignedIn<Text>, request: Request, wanted: WantedPage) -> UploadList {
   database.read(request, state => {
     newest_first = state.uploads.all_by(it => it.time).reversed()
     page = newest_first.page(wanted.from, wanted.limit, (id, saved) => view(state, id, saved))
