@@ -7,12 +7,12 @@ import server/attachments
 import server/http { Request, Response, SignedIn, Staff }
 import server/sheets
 import server/verbs { Verbs }
-import ./conflicts
 import ./deciding
 import ./network
 import ./paging { WantedPage }
 import ./queues
 import ./requests
+import ./resurveys
 import ./segment { Status }
 import ./standards { Standards }
 import ./state { State, Upload, database }
@@ -110,7 +110,7 @@ fn replace_pipes(caller: Staff<Text>, request: Request, id: Str, body: http.Body
   requests.refuse_query(request)
   database.write(request, caller, (state, tx) => {
     if not state.uploads.has(id) { fail error.not_found() }
-    http.json_of(200, conflicts.replace_upload(edit state, edit tx, id))
+    http.json_of(200, resurveys.replace_upload(edit state, edit tx, id))
   })
 }
 
