@@ -1,11 +1,11 @@
 // Replaces pipes with a whole upload's conflicting segments, as part of one change.
 import json { Json }
 import server/saved_state { Tx }
-import ./conflicts { has_swapped, judge_again, swap_pipes }
 import ./deciding { is_stranded, only_settles_at }
 import ./network
 import ./pipes { Span }
 import ./queues
+import ./reviews { has_swapped, judge_again, swap_pipes }
 import ./segment { Segment, SegmentKey }
 import ./state { State }
 

@@ -1,27 +1,72 @@
-// A reviewer's decisions on which pipes are in the network. Each is part of a change.
+// A reviewer's decisions on one segment. Each is part of a change.
 import server/saved_state { Tx }
 import ./deciding { is_contender }
 import ./network
 import ./pipes { Pipe, Span }
+import ./placement { Placement }
 import ./queues
 import ./rules/segment_rules { is_snapped_right }
-import ./segment { Segment, SegmentKey }
+import ./segment { Outcome, Pending, Segment, SegmentKey, Status }
 import ./state { State }
 
-// Why a decision can't be made.
-pub type Obstacle = not_accepted | no_conflict | outdated
+pub type Decision =
+  | resolve(upstream: Text?, downstream: Text?)  // a manhole's id for each tie that's settled
+  | reject(note: Text)
+  | replace(rival: SegmentKey)
+  | keep_both
+  | retire(note: Text)
 
-pub fn retire(edit state: State, edit tx: Tx, key: SegmentKey, note: Str) {
-  saved = state.segments.get(key) else panic("the route has found the segment")
-  :accepted(pipe) = saved.outcome else fail Obstacle.not_accepted
-  retired = Segment { ..saved, outcome: :retired(pipe, note), reviewed_by: tx.user_id }
-  spec before = state
-  state.segments.put(key, retired)
-  proof deciding.only_contenders_fall_due(before, state, [pipe.span()])
-  judge_again(edit state, edit tx, [pipe.span()])
+// Why a decision can't be made.
+pub type Obstacle = not_held | not_tied | decided(Status) | not_accepted | no_conflict | outdated
+
+// Fails with an `Obstacle`.
+pub fn apply(edit state: State, edit tx: Tx, key: SegmentKey, decision: Decision) {
+  match decision {
+    :resolve(upstream, downstream) => resolve(edit state, edit tx, key, upstream, downstream)
+    :reject(note) => reject(edit state, key, note, tx.user_id)
+    :replace(rival) => replace_pipe(edit state, edit tx, key, rival)
+    :keep_both => keep_both(edit state, edit tx, key)
+    :retire(note) => retire(edit state, edit tx, key, note)
+  }
 }
 
-pub fn keep_both(edit state: State, edit tx: Tx, key: SegmentKey) {
+fn resolve(edit state: State, edit tx: Tx, key: SegmentKey, upstream: Text?, downstream: Text?) {
+  saved = state.segments.get(key) else panic("the route has found the segment")
+  :pending(held) = saved.outcome else fail Obstacle.not_held
+  if saved.outcome.status() is not :held { fail Obstacle.not_held }
+
+  outcome = Outcome.pending(Pending {
+    ..held,
+    upstream: with_choice(held.upstream, upstream),
+    downstream: with_choice(held.downstream, downstream),
+  })
+
+  state.segments.put(key, Segment { ..saved, outcome, reviewed_by: tx.user_id })
+  if outcome.status() is :awaiting_elevation { queues.schedule(edit state.queued, edit tx, [key]) }
+}
+
+fn with_choice(placement: Placement, id: Text?) -> Placement {
+  placement.choose(id else return placement) else fail Obstacle.not_tied
+}
+
+fn reject(edit state: State, key: SegmentKey, note: Str, reviewer: Str) {
+  saved = state.segments.get(key) else panic("the route has found the segment")
+  if saved.outcome is not (:pending(_) | :conflicting(_)) {
+    fail Obstacle.decided(saved.outcome.status())
+  }
+
+  rejected = Segment { ..saved, outcome: :rejected(:by_reviewer(note)), reviewed_by: reviewer }
+  state.segments.put(key, rejected)
+}
+
+fn replace_pipe(edit state: State, edit tx: Tx, key: SegmentKey, rival: SegmentKey) {
+  spec before = state
+  span = swap_pipes(edit state, key, rival, tx.user_id)
+  proof deciding.only_contenders_fall_due(before, state, [span])
+  judge_again(edit state, edit tx, [span])
+}
+
+fn keep_both(edit state: State, edit tx: Tx, key: SegmentKey) {
   saved = state.segments.get(key) else panic("the route has found the segment")
   pipe = pipe_to_accept(state, saved)
   spec before = state
@@ -30,11 +75,14 @@ pub fn keep_both(edit state: State, edit tx: Tx, key: SegmentKey) {
   judge_again(edit state, edit tx, [pipe.span()])
 }
 
-pub fn replace_pipe(edit state: State, edit tx: Tx, key: SegmentKey, rival: SegmentKey) {
+fn retire(edit state: State, edit tx: Tx, key: SegmentKey, note: Str) {
+  saved = state.segments.get(key) else panic("the route has found the segment")
+  :accepted(pipe) = saved.outcome else fail Obstacle.not_accepted
+  retired = Segment { ..saved, outcome: :retired(pipe, note), reviewed_by: tx.user_id }
   spec before = state
-  span = swap_pipes(edit state, key, rival, tx.user_id)
-  proof deciding.only_contenders_fall_due(before, state, [span])
-  judge_again(edit state, edit tx, [span])
+  state.segments.put(key, retired)
+  proof deciding.only_contenders_fall_due(before, state, [pipe.span()])
+  judge_again(edit state, edit tx, [pipe.span()])
 }
 
 // Puts a conflicting segment in the place of its rival, and returns their manholes.
