@@ -9,7 +9,6 @@ import ./geometry { Distance, Point, lies_within }
 import ./manhole_search { sites_near }
 import ./pipes { Junction, Pipe, Side }
 import ./placement { Placement, place }
-import ./rules/segment_rules { is_snapped_right }
 import ./segment { Contender, Outcome, Pending, Rejection, Segment, SegmentKey, Status }
 import ./snapping { Site }
 import ./standards { Standards }
@@ -227,7 +226,7 @@ spec fn can_become(state: State, was: Pending, now: Outcome) -> Bool {
         or not deciding.has_ends_in_reach(state, :pending(was)))
       and (later.upstream is not :chosen(_) or later.upstream == was.upstream)
       and (later.downstream is not :chosen(_) or later.downstream == was.downstream)
-    :accepted(pipe) => is_snapped_right(state, pipe, was)
+    :accepted(pipe) => state.is_snapped_right(pipe, was)
     :superseded(_, _) | :retired(_, _) => false
     :rejected(why) => why is not :by_reviewer(_)
   }
@@ -267,7 +266,7 @@ pub fn advance(edit state: State, key: SegmentKey, grounds: Grounds) -> Status {
 // Whether snapping it again would leave both ends on their manholes.
 pub fn is_up_to_date(state: State, contender: Contender) -> Bool {
   claim result == deciding.still_lands(state, contender)
-  claim if result { is_snapped_right(state, contender.pipe, contender.pending()) }
+  claim if result { state.is_snapped_right(contender.pipe, contender.pending()) }
 
   Pending { survey, criteria, upstream, downstream } = contender.pending()
   stays_put(state, survey.upstream.at, criteria.tolerance, upstream)

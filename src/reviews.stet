@@ -5,7 +5,6 @@ import ./network
 import ./pipes { Pipe, Span }
 import ./placement { Placement }
 import ./queues
-import ./rules/segment_rules { is_snapped_right }
 import ./segment { Outcome, Pending, Segment, SegmentKey, Status }
 import ./state { State }
 
@@ -134,7 +133,7 @@ pub spec fn has_swapped(
     and before.segments.row(rival) is some(former)
     and former.outcome is :accepted(outgoing)
     and outgoing.span() == contender.pipe.span()
-    and is_snapped_right(before, contender.pipe, contender.pending())
+    and before.is_snapped_right(contender.pipe, contender.pending())
     and after.segments.row(key) is some(new)
     and new.cells == saved.cells
     and new.outcome == :accepted(contender.pipe)
@@ -156,7 +155,7 @@ fn pipe_to_accept(state: State, saved: Segment) -> Pipe {
   claim if succeeds {
     saved.outcome is :conflicting(contender)
       and result == contender.pipe
-      and is_snapped_right(state, result, contender.pending())
+      and state.is_snapped_right(result, contender.pending())
   }
 
   :conflicting(contender) = saved.outcome else fail Obstacle.no_conflict

@@ -1,17 +1,20 @@
 // The stored tables, and their indexes. rules/ has what every change to them has to pass.
+part rules/manhole_rules, rules/upload_rules, rules/segment_rules
+
+import settings
 import server/attachments
 import server/saved_state { Tx }
 import server/store
+import ./access
 import ./deciding
-import ./geometry { Point }
-import ./manhole_search { ManholeGrid }
+import ./geometry { Distance, Point, is_within, squared_distance }
+import ./manhole_search { ManholeGrid, sites_near }
 import ./pipes { Pipe, Span }
+import ./placement { Placement }
 import ./queues { Queued }
-import ./rules/manhole_rules
-import ./rules/segment_rules
-import ./rules/upload_rules
-import ./segment { Segment, SegmentKey }
+import ./segment { Outcome, Pending, Segment, SegmentKey }
 import ./snapping { Site }
+import ./standards { Standards }
 import ./tie_search { Square }
 
 pub type ManholeStatus = existing | proposed | rejected
@@ -205,9 +208,24 @@ pub State is saved_state.Stored {
     // A new table won't compile until it's listed here.
     State { manholes: _, uploads: _, segments: _, queued: _ } = after
 
-    manhole_rules.enforce(before, after, edit tx)
-    upload_rules.enforce(before, after, edit tx)
-    segment_rules.enforce(before, after, edit tx)
+    manhole_moves_only_when_confirmed(before, after, edit tx)
+    manhole_records_its_correction(before, after, edit tx)
+    manhole_is_decided_by_a_reviewer(before, after, edit tx)
+    manhole_moves_little(before, after, edit tx)
+    manhole_is_confirmed_clear_of_others(before, after, edit tx)
+
+    upload_never_changes(before, after, edit tx)
+    upload_has_all_its_segments(before, after, edit tx)
+    upload_stays_within_quota(before, after, edit tx)
+
+    segment_comes_with_its_upload(before, after, edit tx)
+    segment_is_decided_once(before, after, edit tx)
+    segment_leaves_only_by_review(before, after, edit tx)
+    segment_stays_as_surveyed(before, after, edit tx)
+    segment_joins_the_nearest_manholes(before, after, edit tx)
+    segment_is_settled_by_a_reviewer(before, after, edit tx)
+    segment_is_doubled_only_by_review(before, after, edit tx)
+    segment_is_replaced_in_one_step(before, after, edit tx)
 
     // These two aren't guarded, since one decision can affect any number of segments.
     if not tx.skips_proof {

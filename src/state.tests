@@ -1,12 +1,9 @@
 // These tests break each rule in `State.rules` on purpose. The routes never do, so nothing else
 // would notice if a rule were weakened or removed.
-import settings
 import ./access { Role }
 import ./geometry { Meters }
 import ./pipes { Junction, Survey, SurveyedEnd }
-import ./placement { Placement }
-import ./segment { Outcome, Pending }
-import ./standards { Criteria, Standards }
+import ./standards { Criteria }
 import ./survey_file { Cells }
 
 with settings.Given = settings.give(Standards { tolerance: 0.5 })

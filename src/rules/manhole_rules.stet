@@ -1,21 +1,7 @@
 // What every change to the manholes has to pass.
-import settings
-import server/saved_state { Tx }
-import ../access
-import ../geometry { is_within }
-import ../manhole_search { sites_near }
-import ../standards { Standards }
-import ../state { Manhole, ManholeStatus, State }
+part of state
 
-pub inline fn enforce(before: State, after: State, edit tx: Tx) {
-  moves_only_when_confirmed(before, after, edit tx)
-  records_its_correction(before, after, edit tx)
-  is_decided_by_a_reviewer(before, after, edit tx)
-  moves_little(before, after, edit tx)
-  is_confirmed_clear_of_others(before, after, edit tx)
-}
-
-inline fn moves_only_when_confirmed(before: State, after: State, edit tx: Tx) {
+fn manhole_moves_only_when_confirmed(before: State, after: State, edit tx: Tx) {
   stay_put = after.manholes.all_changes(before.manholes, (_, was, now) => {
     was is none or was?.at == now?.at or (was?.status == :proposed and now?.status == :existing)
   })
@@ -24,7 +10,7 @@ inline fn moves_only_when_confirmed(before: State, after: State, edit tx: Tx) {
   proved require kept
 }
 
-inline fn records_its_correction(before: State, after: State, edit tx: Tx) {
+fn manhole_records_its_correction(before: State, after: State, edit tx: Tx) {
   traceable = after.manholes.all_changes(before.manholes, (_, was, now) => {
     has_moved = was is not none and was?.at != now?.at
     now?.proposed_at == if has_moved { was?.at } else { was?.proposed_at }
@@ -34,7 +20,7 @@ inline fn records_its_correction(before: State, after: State, edit tx: Tx) {
   proved require kept
 }
 
-inline fn is_decided_by_a_reviewer(before: State, after: State, edit tx: Tx) {
+fn manhole_is_decided_by_a_reviewer(before: State, after: State, edit tx: Tx) {
   by_reviewer = access.is_reviewer(tx.role)
   reviewed = after.manholes.all_changes(before.manholes, (_, was, now) => {
     is_manhole_step(was?.status, now?.status, by_reviewer)
@@ -51,7 +37,7 @@ fn is_manhole_step(was: ManholeStatus?, now: ManholeStatus?, by_reviewer: Bool) 
   }
 }
 
-inline fn moves_little(before: State, after: State, edit tx: Tx) {
+fn manhole_moves_little(before: State, after: State, edit tx: Tx) {
   tolerance = settings.Given<Standards>.get().tolerance
   moved_little = after.manholes.all_changes(before.manholes, (_, was, now) => {
     (some(proposal), some(manhole)) = (was, now) else return true
@@ -62,7 +48,7 @@ inline fn moves_little(before: State, after: State, edit tx: Tx) {
   proved require kept
 }
 
-inline fn is_confirmed_clear_of_others(before: State, after: State, edit tx: Tx) {
+fn manhole_is_confirmed_clear_of_others(before: State, after: State, edit tx: Tx) {
   tolerance = settings.Given<Standards>.get().tolerance
   stands_apart = after.manholes.all_changes(before.manholes, (id, was, now) => {
     some(Manhole { at, status: :existing, .. }) = now else return true

@@ -1,26 +1,7 @@
 // What every change to the segments has to pass.
-import server/saved_state { Tx }
-import ../access
-import ../geometry { Distance, Point, squared_distance }
-import ../manhole_search { sites_near }
-import ../pipes { Pipe }
-import ../placement { Placement }
-import ../segment { Outcome, Pending, Segment, SegmentKey }
-import ../snapping { Site }
-import ../state { State }
+part of state
 
-pub inline fn enforce(before: State, after: State, edit tx: Tx) {
-  comes_with_its_upload(before, after, edit tx)
-  is_decided_once(before, after, edit tx)
-  leaves_only_by_review(before, after, edit tx)
-  stays_as_surveyed(before, after, edit tx)
-  joins_the_nearest_manholes(before, after, edit tx)
-  is_settled_by_a_reviewer(before, after, edit tx)
-  is_doubled_only_by_review(before, after, edit tx)
-  is_replaced_in_one_step(before, after, edit tx)
-}
-
-inline fn comes_with_its_upload(before: State, after: State, edit tx: Tx) {
+fn segment_comes_with_its_upload(before: State, after: State, edit tx: Tx) {
   in_an_upload = after.segments.all_changes(before.segments, (key, was, _) => {
     was is not none or (after.uploads.has(key.0) and not before.uploads.has(key.0))
   })
@@ -28,7 +9,7 @@ inline fn comes_with_its_upload(before: State, after: State, edit tx: Tx) {
   tx.guard_rule("a segment is only added along with its upload", in_an_upload)
 }
 
-inline fn is_decided_once(before: State, after: State, edit tx: Tx) {
+fn segment_is_decided_once(before: State, after: State, edit tx: Tx) {
   settled_once = after.segments.all_changes(before.segments, (_, was, now) => {
     is_open = is_waiting(was?.outcome) or was?.outcome is some(:accepted(_))
     was is none or (is_open and was?.cells == now?.cells)
@@ -40,7 +21,7 @@ inline fn is_decided_once(before: State, after: State, edit tx: Tx) {
 
 fn is_waiting(outcome: Outcome?) -> Bool { outcome is some(:pending(_) | :conflicting(_)) }
 
-inline fn leaves_only_by_review(before: State, after: State, edit tx: Tx) {
+fn segment_leaves_only_by_review(before: State, after: State, edit tx: Tx) {
   by_reviewer = access.is_reviewer(tx.role)
   left_by_review = after.segments.all_changes(before.segments, (_, was, now) => {
     some(Segment { outcome: :accepted(pipe), .. }) = was else return former_pipe(now) is none
@@ -56,7 +37,7 @@ fn former_pipe(saved: Segment?) -> Pipe? {
   if saved?.outcome is some(:superseded(pipe, _) | :retired(pipe, _)) { pipe } else { none }
 }
 
-inline fn stays_as_surveyed(before: State, after: State, edit tx: Tx) {
+fn segment_stays_as_surveyed(before: State, after: State, edit tx: Tx) {
   as_surveyed = after.segments.all_changes(before.segments, (_, was, now) => keeps_terms(was, now))
   kept =
     tx.keeps_rule("a segment keeps its row's measurements, and its first criteria", as_surveyed)
@@ -70,11 +51,11 @@ fn keeps_terms(was: Segment?, now: Segment?) -> Bool {
   earlier.outcome.terms() == (survey, criteria)
 }
 
-inline fn joins_the_nearest_manholes(before: State, after: State, edit tx: Tx) {
+fn segment_joins_the_nearest_manholes(before: State, after: State, edit tx: Tx) {
   snapped_right = after.segments.all_changes(before.segments, (_, was, now) => {
     some(:accepted(pipe)) = now?.outcome else return true
     pending = was?.outcome.waiting() else return false
-    is_snapped_right(after, pipe, pending)
+    after.is_snapped_right(pipe, pending)
   })
 
   kept = tx.keeps_rule(
@@ -84,32 +65,24 @@ inline fn joins_the_nearest_manholes(before: State, after: State, edit tx: Tx) {
   proved require kept
 }
 
-pub fn is_snapped_right(state: State, pipe: Pipe, was: Pending) -> Bool {
+pub fn State.is_snapped_right(self, pipe: Pipe, was: Pending) -> Bool {
   (survey, tolerance) = (was.survey, was.criteria.tolerance)
   pipe.survey == survey
     and pipe.criteria == was.criteria
-    and is_best_site(state, pipe.upstream.manhole, survey.upstream.at, tolerance, was.upstream)
-    and is_best_site(
-      state, pipe.downstream.manhole, survey.downstream.at, tolerance, was.downstream,
-    )
+    and @is_best_site(pipe.upstream.manhole, survey.upstream.at, tolerance, was.upstream)
+    and @is_best_site(pipe.downstream.manhole, survey.downstream.at, tolerance, was.downstream)
 }
 
 // This checks the result of snapping, so it mustn't call that code.
-fn is_best_site(
-  state: State,
-  site: Site,
-  point: Point,
-  tolerance: Distance,
-  was: Placement,
-) -> Bool {
-  near = sites_near(state, point, tolerance, :existing)
+fn State.is_best_site(self, site: Site, point: Point, tolerance: Distance, was: Placement) -> Bool {
+  near = sites_near(self, point, tolerance, :existing)
   near.has(site) and near.all(other => {
     lead = squared_distance(point, other.at) - squared_distance(point, site.at)
     other == site or lead > 0 or (lead == 0 and was.choice() == site)
   })
 }
 
-inline fn is_settled_by_a_reviewer(before: State, after: State, edit tx: Tx) {
+fn segment_is_settled_by_a_reviewer(before: State, after: State, edit tx: Tx) {
   by_reviewer = access.is_reviewer(tx.role)
   chosen_in_review = after.segments.all_changes(before.segments, (_, was, now) => {
     is_reviewed_right(was?.outcome, now?.outcome, by_reviewer)
@@ -139,7 +112,7 @@ fn is_chosen_right(was: Placement?, now: Placement?, by_reviewer: Bool) -> Bool 
   was == now or (by_reviewer and was is some(:tied(sites)) and sites.has(site))
 }
 
-inline fn is_doubled_only_by_review(before: State, after: State, edit tx: Tx) {
+fn segment_is_doubled_only_by_review(before: State, after: State, edit tx: Tx) {
   by_reviewer = access.is_reviewer(tx.role)
   joins_alone = after.segments.all_changes(before.segments, (key, was, now) => {
     some(:accepted(pipe)) = now?.outcome else return true
@@ -151,7 +124,7 @@ inline fn is_doubled_only_by_review(before: State, after: State, edit tx: Tx) {
   proved require kept
 }
 
-inline fn is_replaced_in_one_step(before: State, after: State, edit tx: Tx) {
+fn segment_is_replaced_in_one_step(before: State, after: State, edit tx: Tx) {
   swapped_whole = after.segments.all_changes(before.segments, (key, was, now) => {
     saved = now else return true
     if saved.outcome is :superseded(_, successor) and not is_swap(before, after, key, successor) {

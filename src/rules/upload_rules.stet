@@ -1,23 +1,16 @@
 // What every change to the uploads has to pass.
-import server/saved_state { Tx }
-import ../state { State }
+part of state
 
 // Segments are kept in memory, so one account mustn't be able to fill it.
 const max_rows_per_account = 500_000
 
-pub inline fn enforce(before: State, after: State, edit tx: Tx) {
-  never_changes(before, after, edit tx)
-  has_all_its_segments(before, after, edit tx)
-  stays_within_quota(before, after, edit tx)
-}
-
-inline fn never_changes(before: State, after: State, edit tx: Tx) {
+fn upload_never_changes(before: State, after: State, edit tx: Tx) {
   uploads_stay = after.uploads.all_old_rows(before.uploads, _ => false)
   kept = tx.keeps_rule("an upload is never changed or removed", uploads_stay)
   proved require kept
 }
 
-inline fn has_all_its_segments(before: State, after: State, edit tx: Tx) {
+fn upload_has_all_its_segments(before: State, after: State, edit tx: Tx) {
   complete = after.uploads.all_changes(before.uploads, (id, _, now) => {
     now?.row_count == after.segments.count_under(id)
   })
@@ -25,7 +18,7 @@ inline fn has_all_its_segments(before: State, after: State, edit tx: Tx) {
   tx.guard_rule("an upload has a segment for each of its rows", complete)
 }
 
-inline fn stays_within_quota(before: State, after: State, edit tx: Tx) {
+fn upload_stays_within_quota(before: State, after: State, edit tx: Tx) {
   within_quota = after.uploads.all_new_values(
     before.uploads,
     upload => upload.crew,
