@@ -130,39 +130,52 @@ pub type Rejection =
   | duplicate(SegmentKey)
   | manhole_moved(side: Side, corrected: Site)
 
-// A code for programs, and a sentence for the crew.
-pub data Explanation { reason: Text, detail: Text }
+// A rejection as clients see it. rejected_sheet.stet writes these names, and reads some back.
+pub type Reason =
+  | bad_row
+  | resent
+  | unknown_diameter
+  | uphill
+  | zero_length
+  | too_flat
+  | too_shallow
+  | no_ground
+  | duplicate
+  | manhole_rejected
+  | manhole_moved
+  | by_reviewer
 
-fn because(reason: Str, detail: Str) -> Explanation { Explanation { reason, detail } }
+// A code for programs, and a sentence for the crew.
+pub data Explanation { reason: Reason, detail: Text }
+
+fn because(reason: Reason, detail: Str) -> Explanation { Explanation { reason, detail } }
 
 pub fn Rejection.explain(self) -> Explanation {
   match self {
     :misfit(:wrong_cell_count) => because(
-      "bad_row",
+      :bad_row,
       "The row doesn't have one cell for each column, so check its numbers in the original file.",
     )
-    :misfit(:bad_cell(column)) => because("bad_row", "{column.name} must be {requirement(column)}.")
+    :misfit(:bad_cell(column)) => because(:bad_row, "{column.name} must be {requirement(column)}.")
     :misfit(:resent) => because(
-      "resent",
+      :resent,
       "This row was rejected before, by a reviewer or as a duplicate. "
         + "Clear its reason cell to have it judged afresh.",
     )
-    :unknown_diameter =>
-      because("unknown_diameter", "No minimum slope is set for so narrow a pipe.")
+    :unknown_diameter => because(:unknown_diameter, "No minimum slope is set for so narrow a pipe.")
     :defect(defect) => explain_defect(defect)
     :manhole_rejected(side) => because(
-      "manhole_rejected",
+      :manhole_rejected,
       "A reviewer rejected the manhole that was proposed for the {side.name} end.",
     )
     :manhole_moved(side, Site { id, at }) => because(
-      "manhole_moved",
+      :manhole_moved,
       "A reviewer confirmed the manhole {id} at ({at.x}, {at.y}), "
         + "which is beyond the tolerance of the {side.name} end.",
     )
-    :by_reviewer(note) => because("by_reviewer", note)
-    :no_ground(site) => because("no_ground", "The elevation service has no data at {site.id}.")
-    :duplicate((upload, row)) =>
-      because("duplicate", "It repeats row {row} of the upload {upload}.")
+    :by_reviewer(note) => because(:by_reviewer, note)
+    :no_ground(site) => because(:no_ground, "The elevation service has no data at {site.id}.")
+    :duplicate((upload, row)) => because(:duplicate, "It repeats row {row} of the upload {upload}.")
   }
 }
 
@@ -179,14 +192,14 @@ fn requirement(column: Column) -> Str {
 
 fn explain_defect(defect: Defect) -> Explanation {
   match defect {
-    :uphill => because("uphill", "The downstream invert is above the upstream invert.")
-    :zero_length => because("zero_length", "Both ends snap to the same place.")
+    :uphill => because(:uphill, "The downstream invert is above the upstream invert.")
+    :zero_length => because(:zero_length, "Both ends snap to the same place.")
     :too_flat(from, to, min_slope) => because(
-      "too_flat",
+      :too_flat,
       "The slope from {from.id} to {to.id} is less than {min_slope.text().without_trailing_zeros()}%.",
     )
     :too_shallow(side, junction, cover) => because(
-      "too_shallow",
+      :too_shallow,
       "The {side.name} invert must be {cover} m or more below the ground, "
         + "which is at {junction.ground} m at {junction.manhole.id}.",
     )

@@ -3,7 +3,7 @@ import json { Json }
 import ./geometry { Coordinate, Elevation }
 import ./pipes { Junction, Pipe, SurveyedEnd }
 import ./placement { Placement }
-import ./segment { Segment, SegmentKey, Status }
+import ./segment { Reason, Segment, SegmentKey, Status }
 import ./snapping { Site }
 import ./standards { Diameter }
 import ./state { State }
@@ -47,7 +47,7 @@ pub data SegmentView is Json {
   conflicts: List<ConflictView>? = none,
   replaces: RowLink?,
   replaced_by: RowLink? = none,
-  reason: Text? = none,
+  reason: Reason? = none,
   detail: Text? = none,
   reviewed_by: Text?,
 }

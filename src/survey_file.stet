@@ -3,6 +3,7 @@ import csv
 import error
 import ./geometry { Coordinate, Elevation, Meters, Point }
 import ./pipes { Survey, SurveyedEnd }
+import ./rejected_sheet
 import ./standards
 
 pub const max_rows = 10_000
@@ -142,21 +143,11 @@ fn read_row(number: Int, line: [Text], header: [Text], positions: [Int?]) -> Row
     return Row { number, cells, reading: :misfit(:wrong_cell_count) }
   }
 
-  if is_resent(line, header) { return Row { number, cells, reading: :misfit(:resent) } }
-  Row { number, cells, reading: read_cells(cells) }
-}
-
-// A crew may have a `reason` column of its own beside the sheet's, so each one counts.
-fn is_resent(line: [Text], header: [Text]) -> Bool {
-  require line.size == header.size
-
-  for index, name in header {
-    if name != "reason" { continue }
-    reason = csv.unescape_formula(line[index].trim())
-    if reason is "by_reviewer" | "duplicate" | "resent" { return true }
+  if rejected_sheet.is_resent(line, header) {
+    return Row { number, cells, reading: :misfit(:resent) }
   }
 
-  false
+  Row { number, cells, reading: read_cells(cells) }
 }
 
 spec fn is_position(position: Int?, column: Column, header: [Text]) -> Bool {

@@ -1,5 +1,4 @@
 // The routes for survey files.
-import csv
 import error
 import json { Json }
 import settings
@@ -11,12 +10,13 @@ import ./deciding
 import ./network
 import ./paging { WantedPage }
 import ./queues
+import ./rejected_sheet
 import ./requests
 import ./resurveys
 import ./segment { Status }
 import ./standards { Standards }
 import ./state { State, Upload, database }
-import ./survey_file { Column }
+import ./survey_file
 
 const max_file_bytes = 4 << 20
 
@@ -133,44 +133,9 @@ fn download(_: SignedIn<Text>, edit out: http.Stream, request: Request, id: Str)
   attachments.send(request, database.upload_folder(), file, "text/csv", "{id}.csv", edit out)
 }
 
-// It has the columns of a survey, so a crew can mend the rows and upload it.
 fn download_rejected(_: SignedIn<Text>, request: Request, id: Str) -> Response {
   database.read(request, state => {
     if not state.uploads.has(id) { fail error.not_found() }
-
-    // The second column is the crew's id, which a spreadsheet mustn't take for a number or a date.
-    var sheet = csv.Writer.for_people(',', [:general, :words])
-    header: List<Text> = ["row"] + Column.all.map(it => Text(it.name)) + ["reason", "detail"]
-    sheet.write_row(header)
-
-    for entry in state.segments.all().under(id) {
-      saved = entry.value()
-      :rejected(rejection) = saved.outcome else continue
-      explanation = rejection.explain()
-      sheet.write_cell("{entry.key().1}")
-
-      // These numbers may be in the wrong columns, so they mustn't read as numbers until someone
-      // has checked them.
-      is_shifted = rejection is :misfit(:wrong_cell_count)
-      for column in Column.all {
-        mark = if is_shifted and column is not :id { "?" } else { "" }
-        sheet.write_cell("{fit_to_upload(saved.cells.get(column), header.size)}{mark}")
-      }
-
-      sheet.write_cell(explanation.reason)
-      sheet.write_cell(on_one_line(explanation.detail))
-      sheet.end_row()
-    }
-
-    sheets.download("{id}-rejected.csv", sheet)
+    sheets.download("{id}-rejected.csv", rejected_sheet.write(state, id))
   })
-}
-
-// A cell from a file with more columns could have the whole sheet refused.
-fn fit_to_upload(cell: Str, column_count: Size) -> Text {
-  if survey_file.may_hide_a_row(cell, column_count) { on_one_line(cell) } else { cell }
-}
-
-fn on_one_line(text: Str) -> Text {
-  text.replace("\r\n", " ").replace("\r", " ").replace("\n", " ")
 }
