@@ -323,6 +323,14 @@ fn next_outcome(state: State, was: Pending, grounds: Grounds) -> Outcome {
 
 // The end has no manhole in its reach, so any proposal of its that exists was confirmed elsewhere.
 fn why_no_manhole(state: State, side: Side, was: Placement) -> Rejection {
+  claim match result {
+    :manhole_moved(end, corrected) => end == side
+      and state.has_site(corrected, :existing)
+      and was.proposals().any(site => site.id == corrected.id)
+    else => result == :manhole_rejected(side)
+      and every site in was.proposals() { state.manholes.row(site.id)?.status != :existing }
+  }
+
   for Site { id, .. } in was.proposals() {
     if state.manholes.get(id) is some(Manhole { at, status: :existing, .. }) {
       return :manhole_moved(side, Site { id, at })
