@@ -2,6 +2,63 @@
 
 An HTTP service that rebuilds a city's sewer network from field surveys. Crews upload files of pipe segments. Each endpoint snaps to the nearest manhole within a tolerance, and each pipe's direction, slope and cover are checked before it joins the network. Reviewers confirm new manholes, at a corrected position if need be, settle ties, and decide when a new survey replaces a pipe's record.
 
+## A first survey
+
+You need Stet, Python 3 and curl. Run these commands in one shell, from the project's folder.
+
+Build the service, which takes about a minute, and start it. `demo/flat_ground.py` stands in for the city's elevation service, and says that the ground is at 100 m everywhere.
+
+```sh
+stet build
+python3 demo/flat_ground.py 9000 &
+ground=$!
+DATA=$(mktemp -d) ELEVATION_URL=http://127.0.0.1:9000 \
+  ADMIN_NAME=admin ADMIN_PASSWORD='a long password' tmp/main &
+server=$!
+until curl -s -o /dev/null 127.0.0.1:8080/healthz; do sleep 1; done
+```
+
+Log in, and define `api` to call the service as the admin.
+
+```sh
+token=$(curl -s 127.0.0.1:8080/login --json '{"name":"admin","password":"a long password"}' |
+  sed 's/.*"token":"\([^"]*\)".*/\1/')
+api() {
+  route=$1; shift
+  curl -s -w '\n' -H "Authorization: Bearer $token" "127.0.0.1:8080$route" "$@"
+}
+```
+
+Register two manholes, upload a survey of three pipes, and wait for it to be checked.
+
+```sh
+api /manholes --json '{"manholes":[{"id":"A","x":0,"y":0},{"id":"B","x":50,"y":0}]}'
+api /uploads/elm-street -X PUT --data-binary @- <<END
+id,upstream_x,upstream_y,upstream_invert,downstream_x,downstream_y,downstream_invert,diameter_mm
+S1,0.1,0.2,98.5,49.9,0,98.2,200
+S2,50,0,98.2,100,0,97.9,200
+S3,50,0,98.2,0,0,98.5,200
+END
+until api /uploads/elm-street | grep -q '"awaiting_elevation":0'; do sleep 1; done
+api /uploads/elm-street/segments
+api /uploads/elm-street/rejected.csv
+```
+
+S1 has snapped to A and B, and is `accepted`. S3 is rejected because it flows uphill. S2 ends where there's no manhole, so it has proposed one. Confirm that, and the network has both S1 and S2.
+
+```sh
+proposal=$(api '/manholes?status=proposed' | sed 's/.*"id":"\([^"]*\)".*/\1/')
+api "/manholes/$proposal/confirm" -X POST
+until api /uploads/elm-street | grep -q '"accepted":2'; do sleep 1; done
+api '/segments?status=accepted'
+```
+
+Stop both programs when you're done.
+
+```sh
+kill $server $ground
+```
+
 ## Running it
 
     stet build
@@ -20,23 +77,7 @@ It calls `POST $ELEVATION_URL/elevations` with up to 200 points, as in `{"points
 
 Unless the service is off or busy, a call that fails is followed by one for a single point. If that's answered, the failed call is split in two at once, and otherwise after its third try. So a point that the service refuses at once holds up only its own segments: if it refuses 1% of a full file's manholes, the other segments are judged within a minute. If it fails every call, that file causes fewer than 10,000 calls in the first five minutes. Calls that hang, and a rate limit without `Retry-After`, may still delay an upload by many minutes.
 
-## A first survey
-
-    token=$(curl -s 127.0.0.1:8080/login --json '{"name":"admin","password":"a long password"}' |
-      sed 's/.*"token":"\([^"]*\)".*/\1/')
-    api() { route=$1; shift; curl -s -H "Authorization: Bearer $token" "127.0.0.1:8080$route" "$@"; }
-
-    api /manholes --json '{"manholes":[{"id":"A","x":0,"y":0},{"id":"B","x":50,"y":0}]}'
-    api /uploads/elm-street -X PUT --data-binary @- <<END
-    id,upstream_x,upstream_y,upstream_invert,downstream_x,downstream_y,downstream_invert,diameter_mm
-    S1,0.1,0.2,98.5,49.9,0,98.2,200
-    S2,50,0,98.2,100,0,97.9,200
-    S3,50,0,98.2,0,0,98.5,200
-    END
-    api /uploads/elm-street/segments
-    api /uploads/elm-street/rejected.csv
-
-With the ground at 100 m, S1 is accepted a moment after the upload, S2 waits for a proposed manhole, and S3 is rejected as uphill.
+## Surveys and segments
 
 A survey is CSV with those columns in any order, and `id` is optional. An id has up to 100 bytes of UTF-8. Coordinates are meters on the city's map grid, and not degrees. Inverts are meters above the elevation service's datum. Both have up to three decimals. A file may have 4 MiB and 10,000 segments, and an account may upload 500,000 segments and 1 GiB in all.
 

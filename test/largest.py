@@ -9,12 +9,17 @@ import http.server
 import io
 import json
 import os
+import pathlib
 import subprocess
+import sys
 import tempfile
 import threading
 import time
 import urllib.error
 import urllib.request
+
+sys.path.append(str(pathlib.Path(__file__).resolve().parent.parent / "demo"))
+from flat_ground import FlatGround
 
 ROWS = 10_000
 FILE_BYTES = 4 << 20
@@ -25,17 +30,8 @@ SOUTH, NORTH = 4_500_000, 4_500_050  # the northings of the district's two stree
 token = ""
 
 
-class FlatGround(http.server.BaseHTTPRequestHandler):
-    def do_POST(self):
-        points = json.loads(self.rfile.read(int(self.headers["content-length"])))["points"]
-        body = json.dumps({"elevations": [100.0] * len(points)}).encode()
-        self.send_response(200 if self.path == "/terrain/elevations" else 404)
-        self.send_header("content-length", str(len(body)))
-        self.end_headers()
-        self.wfile.write(body)
-
-    def log_message(self, *_):
-        pass
+class Terrain(FlatGround):
+    route = "/terrain/elevations"  # ELEVATION_URL may have a path.
 
 
 def call(method, path, body=None, status=200, padded_to=0):
@@ -333,7 +329,7 @@ def compare_tolerances(elevation_port):
 
 
 def main():
-    ground = http.server.ThreadingHTTPServer(("127.0.0.1", 0), FlatGround)
+    ground = http.server.ThreadingHTTPServer(("127.0.0.1", 0), Terrain)
     threading.Thread(target=ground.serve_forever, daemon=True).start()
     for scenario in SCENARIOS:
         print(f"{scenario.__name__}:", flush=True)
