@@ -37,7 +37,7 @@
 - If those proposals leave it no manhole, the reason is `manhole_moved` if one that it last listed was confirmed out of its reach, and otherwise `manhole_rejected`.
 - A confirmation goes by the tolerance at the time of confirming.
 - A corrected manhole counts only at its corrected position. That's where it has to be clear of other manholes, and where it can take or tie an end, even one that wasn't waiting for it.
-- A later upload can propose a rejected place again.
+- A proposal stays open however its segments were rejected. If it's rejected itself, a later upload can propose the same place again.
 
 ### Snapping again
 - A waiting segment is snapped again, at both ends, so a manhole that was added meanwhile can take an end or make a tie. That happens just before it's accepted or judged again, when one of its listed proposals is decided, when a manhole is registered or confirmed within a tied end's own tolerance, and when the service starts and finds its tie out of date. It also happens to each outdated conflicting segment of an upload that's replaced whole, whatever its id. Registering a manhole changes no other segment.
